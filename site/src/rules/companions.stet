@@ -1,0 +1,64 @@
+// Conditions that keep each other company on the sheet, always or only usually.
+import ./sheet { Carton, Condition, conditions_of, count_with, count_with_both }
+
+// Two conditions that always occurred together, so that no test can tell which is to blame.
+pub data Twins { first: Condition, second: Condition }
+
+// Two conditions that usually occurred together. `shared` cartons have both, and `total` have at
+// least one.
+pub data Companions { first: Condition, second: Condition, shared: Int, total: Int }
+
+pub fn inseparable(cartons: [Carton]) -> List<Twins> {
+  // Whatever is reported did always occur together.
+  claim every twins in result {
+    twins.first != twins.second
+      and every carton in cartons { carton.has(twins.first) == carton.has(twins.second) }
+  }
+
+  // Whatever always occurred together is reported.
+  claim every first in conditions_of(cartons) {
+    every second in conditions_of(cartons) {
+      if Int(first.factor) < Int(second.factor)
+          and every carton in cartons { carton.has(first) == carton.has(second) } {
+        result.has(Twins { first, second })
+      }
+    }
+  }
+
+  conditions = conditions_of(cartons)
+  var found = List<Twins>()
+  for first in conditions {
+    for second in conditions {
+      if Int(first.factor) >= Int(second.factor) { continue }
+      if cartons.all(carton => carton.has(first) == carton.has(second)) {
+        found.push(Twins { first, second })
+      }
+    }
+  }
+
+  found
+}
+
+// Two conditions are usual companions if they share at least three cartons, and at least three in
+// five of the cartons that have either, but not all of them.
+pub fn usual_companions(cartons: [Carton]) -> List<Companions> {
+  conditions = conditions_of(cartons)
+  var found = List<Companions>()
+  for first in conditions {
+    for second in conditions {
+      if Int(first.factor) >= Int(second.factor) { continue }
+      shared = count_with_both(cartons, first, second)
+      if shared < 3 { continue }
+      total = count_with(cartons, first) + count_with(cartons, second) - shared
+      if shared < total and shared * 5 >= total * 3 {
+        found.push(Companions { first, second, shared, total })
+      }
+    }
+  }
+
+  found
+}
+
+pub fn Companions.came_apart_in(self, carton: Carton) -> Bool {
+  carton.has(@first) != carton.has(@second)
+}

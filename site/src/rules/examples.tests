@@ -1,0 +1,32 @@
+// Small sheets, and short ways to write them, for the tests of the rules.
+import ./sheet { Carton, Condition }
+
+pub fn glue(value: Str) -> Condition { Condition { factor: :glue, value } }
+pub fn press(value: Str) -> Condition { Condition { factor: :press, value } }
+pub fn mold(value: Str) -> Condition { Condition { factor: :mold, value } }
+pub fn shift(value: Str) -> Condition { Condition { factor: :shift, value } }
+
+// Each row has a letter for the glue, the press, the mold and the shift. Cartons count from 1.
+pub fn sheet_of(rows: [Str]) -> List<Carton> {
+  List.filled_by(rows.size, at => {
+    row = rows[at]
+    Carton { id: "{at + 1}", glue: row[0..1], press: row[1..2], mold: row[2..3], shift: row[3..4] }
+  })
+}
+
+// Glue A ran on press 1 except in carton 4. Glue C and mold z always occurred together.
+pub fn small_sheet() -> List<Carton> {
+  sheet_of(["A1xD", "A1yN", "A1xN", "A2yD", "B2xD", "B2yN", "C2zD", "C3zN"])
+}
+
+// With so few values, generated cartons often share them.
+pub type Level = a | b | c
+pub data Recipe { glue: Level, press: Level, mold: Level, is_night: Bool }
+
+pub fn sheet_from(first: Recipe, others: [Recipe]) -> List<Carton> {
+  rows = ([first] + others[..min(others.size, 11)]).map(recipe => {
+    "{recipe.glue.name}{recipe.press.name}{recipe.mold.name}{if recipe.is_night { "N" } else { "D" }}"
+  })
+
+  sheet_of(rows.map(row => row[..]))
+}

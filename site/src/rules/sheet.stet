@@ -1,0 +1,56 @@
+// What a production sheet records about each carton.
+
+pub table Factor | label: Str {
+  glue           | "Glue"
+  press          | "Press"
+  mold           | "Mold"
+  shift          | "Shift"
+}
+
+pub data Carton { key id: Text, glue: Text, press: Text, mold: Text, shift: Text }
+
+// One value of one factor, such as press 2 or the night shift.
+pub data Condition { factor: Factor, value: Text }
+
+pub fn Carton.value(self, factor: Factor) -> Str {
+  match factor {
+    :glue => @glue
+    :press => @press
+    :mold => @mold
+    :shift => @shift
+  }
+}
+
+pub fn Carton.condition(self, factor: Factor) -> Condition {
+  Condition { factor, value: @value(factor) }
+}
+
+pub fn Carton.has(self, condition: Condition) -> Bool {
+  @value(condition.factor) == condition.value
+}
+
+// Lists each condition once, by factor and then in the order that the sheet first mentions it.
+pub fn conditions_of(cartons: [Carton]) -> List<Condition> {
+  claim every condition in result { cartons.any(carton => carton.has(condition)) }
+  claim every carton in cartons {
+    every factor in Factor.all { result.has(carton.condition(factor)) }
+  }
+
+  var found = List<Condition>()
+  for factor in Factor.all {
+    for carton in cartons {
+      condition = carton.condition(factor)
+      if not found.has(condition) { found.push(condition) }
+    }
+  }
+
+  found
+}
+
+pub fn count_with(cartons: [Carton], condition: Condition) -> Size {
+  cartons.count(carton => carton.has(condition))
+}
+
+pub fn count_with_both(cartons: [Carton], first: Condition, second: Condition) -> Size {
+  cartons.count(carton => carton.has(first) and carton.has(second))
+}
