@@ -1,0 +1,117 @@
+// The explanations that a sheet allows: each condition alone, and each pair of them.
+import ./sheet { Carton, Condition, conditions_of, count_with, count_with_both }
+
+pub type Cause =
+  | unrecorded  // Something that the sheet doesn't show, in any carton.
+  | single(Condition)
+  | together(Condition, Condition)  // Soles peel only where the two meet.
+  | either(Condition, Condition)    // There are two separate faults.
+
+pub fn Cause.touches(self, carton: Carton) -> Bool {
+  match self {
+    :unrecorded => true
+    :single(condition) => carton.has(condition)
+    :together(first, second) => carton.has(first) and carton.has(second)
+    :either(first, second) => carton.has(first) or carton.has(second)
+  }
+}
+
+pub fn Cause.conditions(self) -> List<Condition> {
+  match self {
+    :unrecorded => []
+    :single(condition) => [condition]
+    :together(first, second) | :either(first, second) => [first, second]
+  }
+}
+
+// Causes that touch the very same cartons make one suspect, because no test could favor any of
+// them. `cause` is the simplest.
+pub data Suspect { cause: Cause, lookalikes: List<Cause> = [] }
+
+pub fn Suspect.includes(self, cause: Cause) -> Bool { @cause == cause or @lookalikes.has(cause) }
+
+pub fn Suspect.conditions(self) -> Set<Condition> {
+  Set.of(@cause.conditions() + @lookalikes.flat_map(cause => cause.conditions()))
+}
+
+// Causes are the same suspect if they touch the same cartons, and only then.
+spec fn is_grouped(suspects: [Suspect], cartons: [Carton]) -> Bool {
+  every at, suspect in suspects {
+    touched = footprint(suspect.cause, cartons)
+    (every other in suspect.lookalikes { footprint(other, cartons) == touched })
+      and every earlier in 0..at { footprint(suspects[earlier].cause, cartons) != touched }
+  }
+}
+
+pub fn line_up(cartons: [Carton]) -> List<Suspect> {
+  // Every condition is suspected, and so is something that isn't on the sheet.
+  claim any suspect in result { suspect.includes(:unrecorded) }
+  claim every condition in conditions_of(cartons) {
+    any suspect in result { suspect.includes(:single(condition)) }
+  }
+
+  claim is_grouped(result, cartons)
+
+  conditions = conditions_of(cartons)
+  singles = conditions.map(condition => Cause.single(condition))
+  group([Cause.unrecorded] + singles + pairs(conditions, cartons), cartons)
+}
+
+// Leaves out a pair that touches no carton, every carton, or just those of one of its halves, since
+// it would add nothing to a simpler cause.
+fn pairs(conditions: [Condition], cartons: [Carton]) -> List<Cause> {
+  counts = conditions.map(condition => count_with(cartons, condition))
+  var meetings = List<Cause>(), alternatives = List<Cause>()
+  for i, first in conditions {
+    for j in i + 1..conditions.size {
+      second = conditions[j]
+      shared = count_with_both(cartons, first, second)
+      if shared == min(counts[i], counts[j]) { continue }
+      if shared > 0 { meetings.push(:together(first, second)) }
+      if counts[i] + counts[j] - shared < cartons.size { alternatives.push(:either(first, second)) }
+    }
+  }
+
+  meetings + alternatives
+}
+
+// Says of each carton whether the cause touches it.
+fn footprint(cause: Cause, cartons: [Carton]) -> List<Bool> {
+  cartons.map(carton => cause.touches(carton))
+}
+
+fn group(causes: [Cause], cartons: [Carton]) -> List<Suspect> {
+  claim every cause in causes {
+    any suspect in result { suspect.includes(cause) }
+  }
+
+  claim is_grouped(result, cartons)
+
+  var suspects = List<Suspect>(), places = Map<List<Bool>, Size>()
+  for done, cause in causes {
+    invariant every touched, at in places {
+      at < suspects.size and footprint(suspects[at].cause, cartons) == touched
+    }
+
+    invariant every at, suspect in suspects { places.get(footprint(suspect.cause, cartons)) == at }
+    invariant every suspect in suspects {
+      every other in suspect.lookalikes {
+        footprint(other, cartons) == footprint(suspect.cause, cartons)
+      }
+    }
+
+    invariant every seen in causes[..done] {
+      places.get(footprint(seen, cartons)) is some(at) and suspects[at].includes(seen)
+    }
+
+    touched = footprint(cause, cartons)
+    if places.get(touched) is some(at) {
+      suspects[at].lookalikes.push(cause)
+    } else {
+      places[touched] = suspects.size
+      suspects.push(Suspect { cause })
+    }
+  }
+
+  suspects
+}
