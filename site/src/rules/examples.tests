@@ -1,4 +1,5 @@
 // Small sheets, and short ways to write them, for the tests of the rules.
+import ./evidence { PairCount, Sample }
 import ./sheet { Carton, Condition }
 
 pub fn glue(value: Str) -> Condition { Condition { factor: :glue, value } }
@@ -17,6 +18,11 @@ pub fn sheet_of(rows: [Str]) -> List<Carton> {
 // Glue A ran on press 1 except in carton 4. Glue C and mold z always occurred together.
 pub fn small_sheet() -> List<Carton> {
   sheet_of(["A1xD", "A1yN", "A1xN", "A2yD", "B2xD", "B2yN", "C2zD", "C3zN"])
+}
+
+// A sample from the small sheet.
+pub fn sample(carton: Int, peeled: Int, of: PairCount = 5) -> Sample {
+  Sample { carton: small_sheet()[carton - 1], tested: of, peeled }
 }
 
 // With so few values, generated cartons often share them.

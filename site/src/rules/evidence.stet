@@ -1,0 +1,100 @@
+// How much a sample says for or against a cause.
+//
+// Evidence is counted in whole points, and ten points double a cause's odds. Points are logarithms
+// of likelihood ratios, so adding them up is Bayes' rule.
+import ./sheet { Carton }
+import ./suspects { Cause }
+
+pub const points_to_double = 10
+
+// A carton can be mislabeled, and its pairs aren't independent, so no sample counts for more than
+// these. A failed one always counts for something, however many sound pairs came with it.
+const most_doubt = 45
+const most_support = 70
+const least_support = 10
+
+// Something off the sheet is taken to affect one carton in three, so it expects each failure less
+// than a cause that names the carton does, and a clean sample hardly surprises it.
+const unrecorded_discount = 16
+const unrecorded_most_doubt = 5
+
+// The share of pairs that peel in an affected carton, against 1.5% in any other. The last two
+// columns are the points that follow for each peeled pair and each sound one.
+pub table Severity | percent: Int | pairs_to_test: PairCount | per_peeled: Int | per_sound: Int {
+  occasional       | 20           | 10                       | 37              | 3
+  frequent         | 40           | 5                        | 47              | 7
+  severe           | 70           | 3                        | 55              | 17
+}
+
+pub const max_pairs = 999
+
+pub type PairCount = Int where 1 <= it <= max_pairs
+pub data Sample { carton: Carton, tested: PairCount, peeled: Int } where 0 <= peeled <= tested
+
+pub fn Sample.is_clean(self) -> Bool { @peeled == 0 }
+
+// Simpler causes start ahead: a single one is 8 times as likely as a meeting of two conditions, and
+// 16 times as likely as two separate faults.
+pub table head_start(cause: Cause) -> Int {
+  :single(_)      => 0
+  :unrecorded     => -10
+  :together(_, _) => -30
+  :either(_, _)   => -40
+}
+
+// The points that a cause gains from a failed sample.
+pub fn support_from(sample: Sample, cause: Cause, severity: Severity) -> Int {
+  claim result >= 0
+  claim (result > 0) == (sample.peeled > 0 and cause.touches(sample.carton))
+
+  if sample.is_clean() or not cause.touches(sample.carton) { return 0 }
+  sound = sample.tested - sample.peeled
+  raw = sample.peeled * severity.per_peeled - sound * severity.per_sound
+  points = raw.clamp(least_support, most_support)
+  if cause is :unrecorded { max(1, points - unrecorded_discount) } else { points }
+}
+
+// The points that a cause loses to a clean sample.
+pub fn doubt_from(sample: Sample, cause: Cause, severity: Severity) -> Int {
+  claim result >= 0
+  claim (result > 0) == (sample.peeled == 0 and cause.touches(sample.carton))
+
+  if not sample.is_clean() or not cause.touches(sample.carton) { return 0 }
+  most = if cause is :unrecorded { unrecorded_most_doubt } else { most_doubt }
+  min(sample.tested * severity.per_sound, most)
+}
+
+// What all the samples say about one cause.
+pub data Tally {
+  score: Int,
+  doubt: Int,            // What the clean samples took off the score.
+  clean_samples: Int,    // These came from cartons that it touches.
+  missed_failures: Int,  // These came from cartons that it doesn't.
+}
+
+pub fn tally(cause: Cause, samples: [Sample], severity: Severity) -> Tally {
+  support = samples.sum(sample => support_from(sample, cause, severity))
+  doubt = samples.sum(sample => doubt_from(sample, cause, severity))
+  Tally {
+    score: head_start(cause) + support - doubt,
+    doubt,
+    clean_samples: samples.count(it => it.is_clean() and cause.touches(it.carton)),
+    missed_failures: samples.count(it => not it.is_clean() and not cause.touches(it.carton)),
+  }
+}
+
+// A sample that's clean lowers the score of each cause that touches its carton, one that fails
+// raises it, and neither changes any other cause's.
+pub proof fn sample_moves_score(
+  cause: Cause,
+  earlier: [Sample],
+  sample: Sample,
+  later: [Sample],
+  severity: Severity,
+) {
+  require later == earlier + [sample]
+
+  spec change = tally(cause, later, severity).score - tally(cause, earlier, severity).score
+  claim (change < 0) == (cause.touches(sample.carton) and sample.peeled == 0)
+  claim (change > 0) == (cause.touches(sample.carton) and sample.peeled > 0)
+}

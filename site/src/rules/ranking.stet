@@ -1,0 +1,110 @@
+// Ranks the suspects by the evidence, and decides which of them remain.
+import ./evidence { Sample, Severity, Tally, points_to_double, tally }
+import ./sheet { Condition }
+import ./suspects { Cause, Suspect }
+
+// A suspect this many points behind the leader is 64 times less likely.
+const far_behind = 60
+
+const leader_weight = 1_000_000_000
+
+// A suspect's odds, on a scale where the leader has the most. They never reach zero.
+pub type Weight = Int where 1 <= it <= leader_weight
+
+pub data Standing { suspect: Suspect, tally: Tally, weight: Weight, remains: Bool }
+
+// A suspect is cleared once it's far behind and two samples have spoken against it in the same way.
+// Where those are failures that it can't explain, it has to be far behind without counting its
+// clean samples, so that a first clean sample can never be what tips it over.
+fn is_cleared(own: Tally, best_score: Int) -> Bool {
+  (own.clean_samples >= 2 and own.score + far_behind <= best_score)
+    or (own.missed_failures >= 2 and own.score + own.doubt + far_behind <= best_score)
+}
+
+fn best_score(suspects: [Suspect], samples: [Sample], severity: Severity) -> Int {
+  suspects.map(suspect => tally(suspect.cause, samples, severity).score).max() else 0
+}
+
+fn remains(cause: Cause, suspects: [Suspect], samples: [Sample], severity: Severity) -> Bool {
+  not is_cleared(tally(cause, samples, severity), best_score(suspects, samples, severity))
+}
+
+fn weigh(points_behind: Int) -> Weight {
+  odds = (F64(-points_behind) / F64(points_to_double)).exp2()
+  (odds * F64(leader_weight)).to_int_clamped(1, leader_weight)
+}
+
+// Puts the best supported suspect first. The simpler of two that tie comes first.
+pub fn rank(suspects: [Suspect], samples: [Sample], severity: Severity) -> List<Standing> {
+  claim result.size == suspects.size
+  claim every suspect in suspects {
+    any standing in result { standing.suspect == suspect }
+  }
+
+  claim every standing in result {
+    standing.tally == tally(standing.suspect.cause, samples, severity)
+      and standing.remains == remains(standing.suspect.cause, suspects, samples, severity)
+  }
+
+  claim every standing in result { standing.tally.score <= result[0].tally.score }
+  claim if not suspects.is_empty() { result[0].remains }
+
+  best = best_score(suspects, samples, severity)
+  var standings = suspects.map(suspect => {
+    own = tally(suspect.cause, samples, severity)
+    Standing {
+      suspect,
+      tally: own,
+      weight: weigh(best - own.score),
+      remains: not is_cleared(own, best),
+    }
+  })
+
+  standings.sort_by(standing => -standing.tally.score)
+  standings
+}
+
+// Whatever else is known, a clean sample can't clear a cause unless it's from a carton that the
+// cause touches, and an earlier clean sample was too.
+pub proof fn one_clean_sample_clears_nothing(
+  cause: Cause,
+  suspects: [Suspect],
+  earlier: [Sample],
+  clean: Sample,
+  later: [Sample],
+  severity: Severity,
+) {
+  require later == earlier + [clean] and clean.peeled == 0
+  require remains(cause, suspects, earlier, severity)
+
+  spec is_first = not earlier.any(sample => sample.peeled == 0 and cause.touches(sample.carton))
+  claim if is_first or not cause.touches(clean.carton) { remains(cause, suspects, later, severity) }
+}
+
+// The harm would be to let the real cause go. One that fits every sample, or all but one, remains.
+pub proof fn one_surprise_is_forgiven(
+  cause: Cause,
+  suspects: [Suspect],
+  samples: [Sample],
+  severity: Severity,
+) {
+  require samples.count(sample => cause.touches(sample.carton) != (sample.peeled > 0)) <= 1
+  claim remains(cause, suspects, samples, severity)
+}
+
+pub fn total_weight(standings: [Standing]) -> Int {
+  standings.sum(standing => Int(standing.weight))
+}
+
+// For each condition, the chance from 0 to 1 that it's part of the cause.
+pub fn suspicions(standings: [Standing]) -> Map<Condition, F64> {
+  total = F64(total_weight(standings))
+  var chances = Map<Condition, F64>()
+  for standing in standings {
+    for condition in standing.suspect.conditions() {
+      chances.get_or_insert(condition, 0.0) += F64(standing.weight) / total
+    }
+  }
+
+  chances
+}

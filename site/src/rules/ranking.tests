@@ -1,0 +1,90 @@
+import ./examples { Recipe, glue, mold, press, sample, sheet_from, shift, small_sheet }
+import ./suspects { line_up }
+
+fn standing_of(cause: Cause, samples: [Sample]) -> Standing {
+  rank(line_up(small_sheet()), samples, :frequent).first_where(it => it.suspect.includes(cause))
+    else panic("every cause that's tested here is in the line-up")
+}
+
+fn leader(samples: [Sample]) -> Cause {
+  rank(line_up(small_sheet()), samples, :frequent)[0].suspect.cause
+}
+
+test "the leader is what the failed cartons have in common" {
+  expect leader([sample(1, 3), sample(2, 3), sample(4, 3), sample(5, 0)]) == :single(glue("A"))
+}
+
+test "a pair of causes leads when no single one fits" {
+  met = [sample(2, 3), sample(3, 3), sample(1, 0), sample(4, 0), sample(6, 0), sample(8, 0)]
+  expect leader(met + [sample(1, 0)]) == :together(glue("A"), shift("N"))
+
+  apart = [sample(5, 3), sample(6, 3), sample(8, 3), sample(7, 0), sample(2, 0), sample(4, 0)]
+  expect leader(apart + [sample(5, 3), sample(8, 3), sample(1, 0), sample(7, 0)])
+    == :either(glue("B"), press("3"))
+}
+
+test "even a huge clean sample leaves a cause in, and a second one clears it" {
+  cause = Cause.single(mold("z"))
+  once = [sample(1, 5), sample(7, 0, of: 999)]
+  expect standing_of(cause, once).remains
+  expect not standing_of(cause, once + [sample(8, 0)]).remains
+}
+
+test "a cause is cleared by the second failure that it can't explain" {
+  cause = Cause.single(glue("B"))
+  expect standing_of(cause, [sample(1, 5)]).remains
+  expect not standing_of(cause, [sample(1, 5), sample(2, 5)]).remains
+}
+
+test "two clean samples don't clear a cause that's less than 64 times behind" {
+  cause = Cause.single(glue("B"))
+  expect standing_of(cause, [sample(5, 0, of: 4), sample(6, 0, of: 4)]).remains
+  expect not standing_of(cause, [sample(5, 0, of: 4), sample(6, 0, of: 5)]).remains
+}
+
+test "a suspect that's ten points behind has half the weight" {
+  expect standing_of(:single(glue("A")), []).weight == 1_000_000_000
+  expect standing_of(:unrecorded, []).weight == 500_000_000
+}
+
+test "a condition's suspicion adds up the suspects that name it" {
+  suspects = [
+    Suspect { cause: :single(glue("A")) },
+    Suspect { cause: :single(glue("C")), lookalikes: [:single(mold("z"))] },
+    Suspect {
+      cause: :together(glue("A"), shift("N")),
+      lookalikes: [:together(glue("A"), mold("y"))],
+    },
+  ]
+
+  // The weights are 8, 8 and 1.
+  chances = suspicions(rank(suspects, [], :frequent))
+  seventeenths = [glue("A"), glue("C"), mold("z"), shift("N")].map(it => {
+    ((chances.get(it) else 0.0) * 17.0).to_fixed(3)
+  })
+
+  expect seventeenths == ["9.000", "8.000", "8.000", "1.000"]
+}
+
+test "a clean sample lowers the chance of each recorded cause that touches it" (
+  first: Recipe,
+  others: [Recipe],
+  peeled: [Bool],
+  severity: Severity,
+) {
+  cartons = sheet_from(first, others)
+  earlier = List.filled_by(min(peeled.size, 3), at => {
+    Sample { carton: cartons[at % cartons.size], tested: 2, peeled: if peeled[at] { 1 } else { 0 } }
+  })
+
+  suspects = line_up(cartons)
+  was = rank(suspects, earlier, severity)
+  now = rank(suspects, earlier + [Sample { carton: cartons[0], tested: 2, peeled: 0 }], severity)
+  (total_was, total_now) = (F64(total_weight(was)), F64(total_weight(now)))
+  weights = Map.of(was, standing => (standing.suspect.cause, standing.weight))
+  for standing in now {
+    cause = standing.suspect.cause
+    if cause is :unrecorded or not cause.touches(cartons[0]) { continue }
+    expect F64(standing.weight) / total_now < F64(weights.get(cause) else 0) / total_was
+  }
+}
