@@ -46,15 +46,34 @@ spec fn is_grouped(suspects: [Suspect], cartons: [Carton]) -> Bool {
 pub fn line_up(cartons: [Carton]) -> List<Suspect> {
   // Every condition is suspected, and so is something that isn't on the sheet.
   claim any suspect in result { suspect.includes(:unrecorded) }
-  claim every condition in conditions_of(cartons) {
-    any suspect in result { suspect.includes(:single(condition)) }
+  claim every condition: Condition {
+    if cartons.any(carton => carton.has(condition)) {
+      any suspect in result { suspect.includes(:single(condition)) }
+    }
   }
 
   claim is_grouped(result, cartons)
 
   conditions = conditions_of(cartons)
+  prove every carton in cartons {
+    every condition: Condition {
+      if carton.has(condition) { condition == carton.condition(condition.factor) }
+    }
+  }
+
   singles = conditions.map(condition => Cause.single(condition))
   group([Cause.unrecorded] + singles + pairs(conditions, cartons), cartons)
+}
+
+// A suspect's simplest cause can speak for all of them.
+pub proof fn lookalikes_agree(cartons: [Carton], suspect: Suspect, cause: Cause) {
+  require line_up(cartons).has(suspect) and suspect.includes(cause)
+  claim every carton in cartons { cause.touches(carton) == suspect.cause.touches(carton) }
+
+  prove footprint(cause, cartons) == footprint(suspect.cause, cartons)
+  prove every at, carton in cartons {
+    footprint(cause, cartons)[at] == suspect.cause.touches(carton)
+  }
 }
 
 // Leaves out a pair that touches no carton, every carton, or just those of one of its halves, since

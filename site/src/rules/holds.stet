@@ -1,0 +1,49 @@
+// Which cartons have to stay in the plant.
+import ./evidence { Sample, Severity }
+import ./ranking { Standing, one_surprise_is_forgiven, rank }
+import ./sheet { Carton, Condition }
+import ./suspects { line_up, lookalikes_agree }
+
+pub fn has_failed(carton: Carton, samples: [Sample]) -> Bool {
+  samples.any(sample => sample.carton == carton and not sample.is_clean())
+}
+
+pub fn hold_list(cartons: [Carton], samples: [Sample], standings: [Standing]) -> List<Carton> {
+  // It has exactly the cartons that a remaining suspect touches, and those that failed.
+  claim result == cartons.filter(carton => {
+    (any standing in standings { standing.remains and standing.suspect.cause.touches(carton) })
+      or any sample in samples { sample.carton == carton and sample.peeled > 0 }
+  })
+
+  remaining = standings.filter(standing => standing.remains)
+  cartons.filter(carton => {
+    has_failed(carton, samples) or remaining.any(standing => standing.suspect.cause.touches(carton))
+  })
+}
+
+// The harm would be to ship bad shoes. If one condition is to blame, and no more than one sample
+// has been misleading, then every carton that was made under it is held.
+pub proof fn no_affected_carton_ships(
+  cartons: [Carton],
+  culprit: Condition,
+  carton: Carton,
+  samples: [Sample],
+  severity: Severity,
+) {
+  require cartons.has(carton) and carton.has(culprit)
+  require every sample in samples { cartons.has(sample.carton) }
+  require samples.count(sample => sample.carton.has(culprit) != (sample.peeled > 0)) <= 1
+  claim if hold_list(cartons, samples, rank(line_up(cartons), samples, severity)) returns held {
+    held.has(carton)
+  }
+
+  if line_up(cartons) returns suspects {
+    suspect = suspects.first_where(it => it.includes(:single(culprit))) else return
+    lookalikes_agree(cartons, suspect, :single(culprit))
+    prove every sample in samples {
+      suspect.cause.touches(sample.carton) == sample.carton.has(culprit)
+    }
+
+    one_surprise_is_forgiven(suspect.cause, suspects, samples, severity)
+  }
+}
