@@ -1,0 +1,144 @@
+// Chooses the carton whose test would best separate the remaining suspects.
+import ./companions { Companions }
+import ./evidence { Sample }
+import ./ranking { Standing }
+import ./sheet { Carton, Condition }
+
+// No carton is asked for more often than this, so every interview ends.
+pub const most_samples = 3
+
+// Companions are only worth separating while each has this chance of being part of the cause.
+const notable_suspicion = 0.05
+
+// What a test of one carton would put at stake.
+pub data Split {
+  touching: Int,  // The weight of the remaining suspects that expect it to peel.
+  sparing: Int,   // The weight of those that expect it to be clean.
+}
+
+pub fn split_by(carton: Carton, remaining: [Standing]) -> Split {
+  claim (result.touching > 0) == any it in remaining { it.suspect.cause.touches(carton) }
+  claim (result.sparing > 0) == any it in remaining { not it.suspect.cause.touches(carton) }
+
+  var split = Split { touching: 0, sparing: 0 }
+  for standing in remaining {
+    if standing.suspect.cause.touches(carton) {
+      split.touching += standing.weight
+    } else {
+      split.sparing += standing.weight
+    }
+  }
+
+  split
+}
+
+// The weight that the test will speak against, whichever way it turns out.
+fn evenness(carton: Carton, remaining: [Standing]) -> Int {
+  split = split_by(carton, remaining)
+  min(split.touching, split.sparing)
+}
+
+pub fn times_sampled(carton: Carton, samples: [Sample]) -> Size {
+  samples.count(sample => sample.carton == carton)
+}
+
+// The companions that are both under suspicion, with the most suspected first.
+pub fn suspected(companions: [Companions], suspicions: Map<Condition, F64>) -> List<Companions> {
+  companions
+    .filter(pair => lesser_suspicion(pair, suspicions) >= notable_suspicion)
+    .sorted_by(pair => -lesser_suspicion(pair, suspicions))
+}
+
+fn lesser_suspicion(pair: Companions, suspicions: Map<Condition, F64>) -> F64 {
+  min(suspicions.get(pair.first) else 0.0, suspicions.get(pair.second) else 0.0)
+}
+
+fn parts_any(carton: Carton, companions: [Companions]) -> Bool {
+  companions.any(pair => pair.came_apart_in(carton))
+}
+
+// A carton is worth half as much again if companions came apart in it, and half as much for each
+// sample that it has already given.
+table bonus(parts_companions: Bool, earlier_samples: Size) -> Int {
+  true  | 0 => 12
+  false | 0 => 8
+  true  | 1 => 6
+  false | 1 => 4
+  true  | 2 => 3
+  false | 2 => 2
+  _     | _ => 0
+}
+
+fn worth(
+  carton: Carton,
+  remaining: [Standing],
+  samples: [Sample],
+  companions: [Companions],
+) -> Int {
+  evenness(carton, remaining) * bonus(parts_any(carton, companions), times_sampled(carton, samples))
+}
+
+spec fn is_worth_asking(carton: Carton, remaining: [Standing], samples: [Sample]) -> Bool {
+  times_sampled(carton, samples) < most_samples
+    and (any it in remaining { it.suspect.cause.touches(carton) })
+    and (any it in remaining { not it.suspect.cause.touches(carton) })
+}
+
+pub fn choose(
+  within_reach: [Carton],
+  remaining: [Standing],
+  samples: [Sample],
+  companions: [Companions],
+) -> Carton? {
+  // She's never sent to a carton that the suspects agree about, and the interview doesn't end while
+  // there's one that they disagree about.
+  claim if result is some(chosen) {
+    within_reach.has(chosen) and is_worth_asking(chosen, remaining, samples)
+  }
+
+  claim if result is none {
+    every carton in within_reach { not is_worth_asking(carton, remaining, samples) }
+  }
+
+  // No carton is worth more.
+  claim if result is some(chosen) {
+    every other in within_reach {
+      worth(other, remaining, samples, companions) <= worth(chosen, remaining, samples, companions)
+    }
+  }
+
+  // Among cartons that were sampled as often, a more even split only loses to one where companions
+  // came apart, and one where they came apart only loses to a more even split.
+  claim if result is some(chosen) {
+    every other in within_reach {
+      if times_sampled(other, samples) == times_sampled(chosen, samples) {
+        lead = evenness(chosen, remaining) - evenness(other, remaining)
+        match (parts_any(chosen, companions), parts_any(other, companions)) {
+          (true, false) => true
+          (false, true) => lead > 0
+          else => lead >= 0
+        }
+      }
+    }
+  }
+
+  var best: Carton? = none
+  var best_worth = 0
+  for done, carton in within_reach {
+    invariant match best {
+      some(it) =>
+        within_reach.has(it) and 0 < best_worth == worth(it, remaining, samples, companions)
+      none => best_worth == 0
+    }
+
+    invariant every it in within_reach[..done] {
+      worth(it, remaining, samples, companions) returns _
+        and worth(it, remaining, samples, companions) <= best_worth
+    }
+
+    own_worth = worth(carton, remaining, samples, companions)
+    if own_worth > best_worth { (best, best_worth) = (carton, own_worth) }
+  }
+
+  best
+}
