@@ -1,0 +1,155 @@
+// Reads a production sheet from a CSV file, or from cells that were copied out of a spreadsheet.
+import csv
+import unicode
+import ./evidence { PairCount, Sample, max_pairs }
+import ./sheet { Carton, Condition, Factor }
+
+// Every pair of conditions is tried on every carton, so a larger sheet would make the page slow.
+pub const max_cartons = 2000
+pub const max_conditions = 80
+
+// `samples` has the results that were already on the sheet.
+pub data Reading { cartons: List<Carton>, samples: List<Sample>, unused_columns: List<Text> }
+
+// `message` says what's wrong, in words for the person who made the sheet.
+pub data Unreadable { message: Text }
+
+table Column | headings: [Str] {
+  carton     | ["carton", "carton id", "carton no", "carton number", "box", "id"]
+  glue       | ["glue", "glue batch", "glue lot", "adhesive", "adhesive batch"]
+  press      | ["press", "press id", "press no", "press number"]
+  mold       | ["mold", "mould", "mold id", "mould id", "mold no", "mould no"]
+  shift      | ["shift"]
+  tested     | ["tested", "pairs tested"]
+  peeled     | ["peeled", "pairs peeled"]
+}
+
+// One row's cells, with the line that it's on.
+data Row { line: Int, cells: Map<Column, Text> }
+
+pub fn read(text: Str) -> Reading fails Unreadable {
+  (rows, unused_columns) = read_rows(text) catch csv.ParseError(problem) {
+    fail Unreadable { message: "Line {problem.line} can't be read: {problem.kind.message()}." }
+  }
+
+  if rows.is_empty() {
+    fail Unreadable { message: "There are no cartons under the headings." }
+  }
+
+  var reading = Reading { cartons: [], samples: [], unused_columns }
+  var ids = Set<Text>(), spellings = Spellings {}
+  for row in rows {
+    carton = row.carton(edit spellings)
+    if not ids.add(unicode.name_key(carton.id)) { row.refuse("repeats carton {carton.id}.") }
+    if row.sample(carton) is some(sample) { reading.samples.push(sample) }
+    reading.cartons.push(carton)
+  }
+
+  if spellings.first_seen.size > max_conditions {
+    fail Unreadable {
+      message: "There are {spellings.first_seen.size} different glues, presses, molds and shifts, and this page can compare {max_conditions}. Try a shorter period.",
+    }
+  }
+
+  reading
+}
+
+fn read_rows(text: Str) -> (List<Row>, List<Text>) {
+  separator = csv.guess_separator(text)
+  repaired = csv.repair(text, separator)
+  var reader = csv.reader(repaired, separator)
+  if not reader.next() { fail Unreadable { message: "The sheet is empty." } }
+  headings = reader.row.map(heading => Text(unicode.trim(heading)))
+  places = find_columns(headings)
+  var rows = List<Row>()
+  while reader.next() {
+    cells = reader.row.map(cell => Text(unicode.trim(cell)))
+    if cells.all(cell => cell.is_empty()) { continue }
+    row = Row {
+      line: reader.line,
+      cells: Map.of(places, ((column, at)) => (column, cells.get(at) else "")),
+    }
+
+    // A stray separator would put every later value under the wrong heading.
+    if cells[min(headings.size, cells.size)..].any(cell => not cell.is_empty()) {
+      row.refuse("has more cells than there are headings.")
+    }
+
+    if rows.size == max_cartons {
+      fail Unreadable {
+        message: "This page can take {max_cartons.with_commas()} cartons. Try a shorter period.",
+      }
+    }
+
+    rows.push(row)
+  }
+
+  used = places.map(((_, at)) => headings[at])
+  (rows, headings.filter(heading => not heading.is_empty() and not used.has(heading)))
+}
+
+fn find_columns(headings: [Text]) -> List<(Column, Size)> {
+  keys = headings.map(heading => {
+    unicode.name_key(heading.replace("_", " ").replace(".", "").replace("#", ""))
+  })
+
+  var places = List<(Column, Size)>()
+  for column in Column.all {
+    found = column.headings.filter_map(name => keys.find_where(key => key == name))
+    if found.first() is some(at) {
+      places.push((column, at))
+    } else if column is not :tested | :peeled {
+      fail Unreadable {
+        message: "There's no “{column.name}” column. The first row needs the headings carton, glue, press, mold and shift.",
+      }
+    }
+  }
+
+  places
+}
+
+// "Night" and "night" are one shift, which is spelled as it was the first time.
+data Spellings { first_seen: Map<Condition, Text> = Map() }
+
+fn Spellings.usual(edit self, factor: Factor, typed: Str) -> Text {
+  @first_seen.get_or_insert(Condition { factor, value: unicode.name_key(typed) }, typed)
+}
+
+fn Row.refuse(self, reason: Str) -> never { fail Unreadable { message: "Line {@line} {reason}" } }
+
+fn Row.cell(self, column: Column) -> Str { @cells.get(column) else "" }
+
+fn Row.required(self, column: Column) -> Str {
+  if @cell(column).is_empty() { @refuse("has no {column.name}.") }
+  @cell(column)
+}
+
+fn Row.carton(self, edit spellings: Spellings) -> Carton {
+  Carton {
+    id: @required(:carton),
+    glue: spellings.usual(:glue, @required(:glue)),
+    press: spellings.usual(:press, @required(:press)),
+    mold: spellings.usual(:mold, @required(:mold)),
+    shift: spellings.usual(:shift, @required(:shift)),
+  }
+}
+
+fn Row.pairs(self, column: Column) -> Int? {
+  if @cell(column).is_empty() { return none }
+  if @cell(column).to_int() is some(count) and 0 <= count <= max_pairs { return count }
+  @refuse(
+    "has “{@cell(column)}” for {column.name}, which should be a number of pairs from 0 to {max_pairs}."
+  )
+}
+
+// Peeled pairs with no number tested are returns, and are all that's known of their carton.
+fn Row.sample(self, carton: Carton) -> Sample? {
+  (tested, peeled) = match (@pairs(:tested), @pairs(:peeled)) {
+    (none | some(0), none) => return none
+    (some(_), none) => @refuse("says that pairs were tested, but not how many peeled.")
+    (tested, some(peeled)) => (tested else peeled, peeled)
+  }
+
+  if peeled > tested { @refuse("has more pairs peeled than tested.") }
+  Sample { carton, tested: try PairCount.of(tested), peeled }
+}

@@ -1,0 +1,62 @@
+const headings = "carton,glue,press,mold,shift,tested,peeled\n"
+
+fn refusal(text: Str) -> Text {
+  _ = read(text) catch problem { return problem.message }
+  "accepted"
+}
+
+fn numbered_sheet(cartons: Int, glues: Int) -> Text {
+  headings + List.filled_by(cartons, at => "{at},G{at % glues},1,x,Day").join("\n")
+}
+
+test "columns are found by their headings, in any order, case or usual wording" {
+  reading = read("\u{feff}Shift;Mould;Date;Carton #;Glue_Batch;Press No.\r\nDay;M1;Mon;C1;G1;2\r\n")
+  expect reading.cartons == [Carton { id: "C1", glue: "G1", press: "2", mold: "M1", shift: "Day" }]
+  expect reading.unused_columns == ["Date"]
+}
+
+test "cells from a spreadsheet are read, without their spaces or empty rows" {
+  reading =
+    read("carton\tglue\tpress\tmold\tshift\n1\t G1 \t1\tx\tNight\n\t\t\t\t\n2\tg1\t1\tx\tnight")
+  expect reading.cartons.map(it => "{it.id} {it.glue} {it.shift}") == ["1 G1 Night", "2 G1 Night"]
+}
+
+test "results on the sheet become samples" {
+  rows = "1,A,1,x,D,5,2\n2,A,1,x,D,4,0\n3,A,1,x,D,,3\n4,A,1,x,D,,\n5,A,1,x,D,,0\n6,A,1,x,D,0,0\n7,A,1,x,D,0,"
+  expect read(headings + rows).samples.map(it => "{it.carton.id}: {it.peeled}/{it.tested}")
+    == ["1: 2/5", "2: 0/4", "3: 3/3"]
+}
+
+test "a row that's wrong is refused, with its line" {
+  rows = [
+    ("c1,B,2,y,N", "repeats carton c1."),
+    ("C2,B,,y,N", "has no press."),
+    ("C2,B,2,y", "has no shift."),
+    ("C2,B,2,y,N,5,0,7", "has more cells than there are headings."),
+    ("C2,B,2,y,N,2,3", "has more pairs peeled than tested."),
+    ("C2,B,2,y,N,5,", "says that pairs were tested, but not how many peeled."),
+    ("C2,B,2,y,N,5,-1", "has “-1” for peeled, which should be a number of pairs from 0 to 999."),
+    ("C2,B,2,y,N,all,1", "has “all” for tested, which should be a number of pairs from 0 to 999."),
+  ]
+
+  for (row, reason) in rows {
+    expect refusal("{headings}C1,A,1,x,D\n\n{row}") == "Line 4 {reason}"
+  }
+}
+
+test "a sheet needs its headings and a carton" {
+  expect refusal("") == "The sheet is empty."
+  expect refusal(headings) == "There are no cartons under the headings."
+  expect refusal("carton,glue,press,shift\n1,A,1,D").starts_with("There's no “mold” column.")
+}
+
+test "a sheet is taken up to the limits, and no further" {
+  expect refusal(numbered_sheet(2000, 77)) == "accepted"
+  expect refusal(numbered_sheet(2001, 1)).starts_with("This page can take 2,000 cartons.")
+  expect refusal(numbered_sheet(100, 78)).starts_with("There are 81 different")
+}
+
+test "no text makes the reader panic" (text: Text) {
+  _ = refusal(text)
+  _ = refusal(headings + text)
+}
