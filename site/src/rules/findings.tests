@@ -1,0 +1,88 @@
+import json
+import ./evidence { Sample }
+import ./examples { Recipe, glue, sample, sheet_from, sheet_of, small_sheet }
+
+fn with_samples(samples: [Sample]) -> Investigation {
+  Investigation(1, "Test", small_sheet(), samples)
+}
+
+fn findings_of(investigation: Investigation) -> Findings {
+  assess(investigation, survey(investigation.cartons))
+}
+
+// Answers each question truthfully, for a plant where glue A is bad.
+fn finish(edit investigation: Investigation) -> Findings {
+  while findings_of(investigation).next is some(carton) {
+    investigation.record(Sample {
+      carton,
+      tested: 5,
+      peeled: if carton.glue == "A" { 3 } else { 0 },
+    })
+  }
+
+  findings_of(investigation)
+}
+
+test "an interview settles on the cause, and holds just its cartons" {
+  var investigation = with_samples([sample(1, 3)])
+  expect findings_of(investigation).stage() == :searching
+  findings = finish(edit investigation)
+  expect findings.stage() == :settled
+  expect findings.leader().suspect.cause == :single(glue("A"))
+  expect findings.held.map(carton => carton.id) == ["1", "2", "3", "4"]
+}
+
+test "without the one carton that separates two suspects, both remain and it's still held" {
+  var investigation = with_samples([sample(1, 3)])
+  investigation.set_reachable(small_sheet()[3], false)
+  findings = finish(edit investigation)
+  expect findings.stage() == :stuck
+  expect findings.held.map(carton => carton.id) == ["1", "2", "3", "4"]
+  investigation.set_reachable(small_sheet()[3], true)
+  expect findings_of(investigation).next?.id == "4"
+}
+
+test "clean samples alone support no explanation" {
+  expect findings_of(with_samples([sample(1, 0), sample(5, 0)])).stage() == :nothing_peeled
+}
+
+test "a sheet of one carton has nothing to ask, and holds it" {
+  findings = findings_of(Investigation(1, "Test", sheet_of(["A1xD"]), [sample(1, 1)]))
+  expect findings.next is none and findings.held.size == 1
+  expect findings.leader().suspect.cause == :unrecorded
+}
+
+test "a saved investigation reads back, unless a sample is from another sheet" {
+  investigation = with_samples([sample(8, 3)])
+  saved = json.encode(investigation)
+  expect json.try_decode<Investigation>(saved) == investigation
+  expect json.try_decode<Investigation>(saved.replace(`"carton":{"id":"8"`, `"carton":{"id":"9"`))
+    is none
+}
+
+test "the hold list covers every cause of every remaining suspect" (
+  first: Recipe,
+  others: [Recipe],
+  results: [(u8, Bool)],
+) {
+  cartons = sheet_from(first, others)
+  samples = results[..min(results.size, 12)].map(((at, has_peeled)) => {
+    Sample {
+      carton: cartons[Int(at) % cartons.size],
+      tested: 5,
+      peeled: if has_peeled { 3 } else { 0 },
+    }
+  })
+
+  findings = findings_of(Investigation(1, "Test", cartons, samples))
+  var expected = Set.of(samples.filter(it => it.peeled > 0).map(it => it.carton.id))
+  for standing in findings.remaining {
+    for cause in [standing.suspect.cause] + standing.suspect.lookalikes {
+      for carton in cartons {
+        if cause.touches(carton) { _ = expected.add(carton.id) }
+      }
+    }
+  }
+
+  expect findings.held.map(carton => carton.id).sorted() == expected.keys().sorted()
+}

@@ -1,0 +1,60 @@
+// A sheet and all that has been learned about it. This is what the page saves.
+import json { Json }
+import ./evidence { Sample, Severity }
+import ./sheet { Carton }
+import ./suspects { Cause }
+
+pub type Investigation {
+  pub readonly id: Int,
+  pub readonly title: Text,
+  pub readonly cartons: List<Carton>,
+  pub readonly samples: List<Sample> = [],
+  pub readonly planted: Cause? = none,  // Only a practice case knows its real cause.
+  pub readonly out_of_reach: List<Carton> = [],
+  pub severity: Severity = :frequent,
+} where not cartons.is_empty()
+  // allow(slow-guard): A sheet has at most 2,000 cartons, and about as many samples.
+  claim every sample in @samples { @cartons.has(sample.carton) }
+
+pub Investigation is Json
+
+pub fn Investigation.new(
+  id: Int,
+  title: Str,
+  cartons: [Carton],
+  samples: [Sample],
+  planted: Cause? = none,
+) -> Investigation {
+  require not cartons.is_empty()
+
+  Investigation {
+    id,
+    title,
+    cartons,
+    samples: samples.filter(it => cartons.has(it.carton)),
+    planted,
+  }
+}
+
+// Adds a sample after the others, unless it's from another sheet.
+pub fn Investigation.record(edit self, sample: Sample) {
+  claim @samples == if @cartons.has(sample.carton) { old @samples + [sample] } else { old @samples }
+
+  @insert(@samples.size, sample)
+}
+
+pub fn Investigation.insert(edit self, at: Size, sample: Sample) {
+  if @cartons.has(sample.carton) { @samples.insert(min(at, @samples.size), sample) }
+}
+
+// Returns false if that sample is no longer in that place.
+pub fn Investigation.remove(edit self, at: Size, sample: Sample) -> Bool {
+  if @samples.get(at) != sample { return false }
+  _ = @samples.remove(at)
+  true
+}
+
+pub fn Investigation.set_reachable(edit self, carton: Carton, is_reachable: Bool) {
+  @out_of_reach.retain(other => other != carton)
+  if not is_reachable { @out_of_reach.push(carton) }
+}
