@@ -34,10 +34,11 @@ pub data Sample { carton: Carton, tested: PairCount, peeled: Int } where 0 <= pe
 pub fn Sample.is_clean(self) -> Bool { @peeled == 0 }
 
 // Simpler causes start ahead: a single one is 8 times as likely as a meeting of two conditions, and
-// 16 times as likely as two separate faults.
+// 16 times as likely as two separate faults. `unrecorded` stands for every other cause at once, and
+// with less of a start it would too often lose to a pair that fits by chance.
 pub table head_start(cause: Cause) -> Int {
   :single(_)      => 0
-  :unrecorded     => -10
+  :unrecorded     => 10
   :together(_, _) => -30
   :either(_, _)   => -40
 }

@@ -24,5 +24,5 @@ test "a tally counts what spoke against a cause" {
   expect tally(:together(glue("A"), shift("N")), samples, :frequent)
     == Tally { score: -30 + 70 - 35, doubt: 35, clean_samples: 1, missed_failures: 1 }
   expect tally(:unrecorded, samples, :frequent)
-    == Tally { score: -10 + 54 + 3 - 15, doubt: 15, clean_samples: 3, missed_failures: 0 }
+    == Tally { score: 10 + 54 + 3 - 15, doubt: 15, clean_samples: 3, missed_failures: 0 }
 }

@@ -3,6 +3,7 @@ import ./companions { Companions }
 import ./evidence { Sample }
 import ./ranking { Standing }
 import ./sheet { Carton, Condition }
+import ./suspects { Cause }
 
 // No carton is asked for more often than this, so every interview ends.
 pub const most_samples = 3
@@ -10,23 +11,29 @@ pub const most_samples = 3
 // Companions are only worth separating while each has this chance of being part of the cause.
 const notable_suspicion = 0.05
 
-// What a test of one carton would put at stake.
-pub data Split {
-  touching: Int,  // The weight of the remaining suspects that expect it to peel.
-  sparing: Int,   // The weight of those that expect it to be clean.
+// How the remaining suspects' weight divides over whether one carton is affected.
+pub data Split { affected: Int, sound: Int }
+
+// How sure a cause is that the carton is affected, in thirds. Something off the sheet could be in
+// any carton, but isn't in most.
+fn thirds_affected(cause: Cause, carton: Carton) -> Int {
+  if cause is :unrecorded { 1 } else if cause.touches(carton) { 3 } else { 0 }
+}
+
+spec fn may_spare(cause: Cause, carton: Carton) -> Bool {
+  cause is :unrecorded or not cause.touches(carton)
 }
 
 pub fn split_by(carton: Carton, remaining: [Standing]) -> Split {
-  claim (result.touching > 0) == any it in remaining { it.suspect.cause.touches(carton) }
-  claim (result.sparing > 0) == any it in remaining { not it.suspect.cause.touches(carton) }
+  claim result.affected >= 0 and result.sound >= 0
+  claim (result.affected > 0) == any it in remaining { it.suspect.cause.touches(carton) }
+  claim (result.sound > 0) == any it in remaining { may_spare(it.suspect.cause, carton) }
 
-  var split = Split { touching: 0, sparing: 0 }
+  var split = Split { affected: 0, sound: 0 }
   for standing in remaining {
-    if standing.suspect.cause.touches(carton) {
-      split.touching += standing.weight
-    } else {
-      split.sparing += standing.weight
-    }
+    thirds = thirds_affected(standing.suspect.cause, carton)
+    split.affected += standing.weight * thirds
+    split.sound += standing.weight * (3 - thirds)
   }
 
   split
@@ -35,7 +42,7 @@ pub fn split_by(carton: Carton, remaining: [Standing]) -> Split {
 // The weight that the test will speak against, whichever way it turns out.
 fn evenness(carton: Carton, remaining: [Standing]) -> Int {
   split = split_by(carton, remaining)
-  min(split.touching, split.sparing)
+  min(split.affected, split.sound)
 }
 
 pub fn times_sampled(carton: Carton, samples: [Sample]) -> Size {
@@ -57,13 +64,13 @@ fn parts_any(carton: Carton, companions: [Companions]) -> Bool {
   companions.any(pair => pair.came_apart_in(carton))
 }
 
-// A carton is worth half as much again if companions came apart in it, and half as much for each
-// sample that it has already given.
+// A carton is worth half as much again if companions came apart in it, and a third as much for
+// each sample that it has already given.
 table bonus(parts_companions: Bool, earlier_samples: Size) -> Int {
-  true  | 0 => 12
-  false | 0 => 8
-  true  | 1 => 6
-  false | 1 => 4
+  true  | 0 => 27
+  false | 0 => 18
+  true  | 1 => 9
+  false | 1 => 6
   true  | 2 => 3
   false | 2 => 2
   _     | _ => 0
@@ -79,9 +86,10 @@ fn worth(
 }
 
 spec fn is_worth_asking(carton: Carton, remaining: [Standing], samples: [Sample]) -> Bool {
-  times_sampled(carton, samples) < most_samples
+  remaining.size > 1
+    and times_sampled(carton, samples) < most_samples
     and (any it in remaining { it.suspect.cause.touches(carton) })
-    and (any it in remaining { not it.suspect.cause.touches(carton) })
+    and (any it in remaining { may_spare(it.suspect.cause, carton) })
 }
 
 pub fn choose(
@@ -122,6 +130,7 @@ pub fn choose(
     }
   }
 
+  if remaining.size <= 1 { return none }
   var best: Carton? = none
   var best_worth = 0
   for done, carton in within_reach {

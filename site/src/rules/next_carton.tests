@@ -17,7 +17,7 @@ fn pair(first: Condition, second: Condition) -> Companions {
 
 test "a split adds up the suspects on each side" {
   expect split_by(small_sheet()[3], tied([glue("A"), press("1"), mold("x")]))
-    == Split { touching: 1_000_000_000, sparing: 2_000_000_000 }
+    == Split { affected: 3_000_000_000, sound: 6_000_000_000 }
 }
 
 test "the one carton that separates two suspects is asked for, up to three times" {
@@ -38,7 +38,17 @@ test "a carton where companions came apart is preferred" {
   expect chosen(rivals, companions: [pair(glue("A"), press("1"))]) == "4"
 }
 
-test "nothing is asked when one suspect is left" { expect chosen([glue("A")]) is none }
+test "nothing is asked when one suspect is left" {
+  expect chosen([glue("A")]) is none
+  expect choose(small_sheet(), rank([Suspect { cause: :unrecorded }], [], :frequent), [], [])
+    is none
+}
+
+test "against something off the sheet, a cause is tried on the cartons that it says are bad" {
+  samples = [sample(5, 3), sample(1, 0)]
+  suspects = [Suspect { cause: :unrecorded }, Suspect { cause: :single(glue("B")) }]
+  expect choose(small_sheet(), rank(suspects, samples, :frequent), samples, [])?.id == "6"
+}
 
 test "companions count only while both are under suspicion" {
   suspicions = Map.of(

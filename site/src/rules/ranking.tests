@@ -43,8 +43,8 @@ test "two clean samples don't clear a cause that's less than 64 times behind" {
 }
 
 test "a suspect that's ten points behind has half the weight" {
-  expect standing_of(:single(glue("A")), []).weight == 1_000_000_000
-  expect standing_of(:unrecorded, []).weight == 500_000_000
+  expect standing_of(:unrecorded, []).weight == 1_000_000_000
+  expect standing_of(:single(glue("A")), []).weight == 500_000_000
 }
 
 test "a condition's suspicion adds up the suspects that name it" {

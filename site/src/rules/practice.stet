@@ -1,0 +1,76 @@
+// An imaginary plant, where the real cause is known and the page can play the test bench.
+import random
+import ./evidence { PairCount, Sample }
+import ./investigation { Investigation }
+import ./sheet { Carton, Condition, Factor }
+import ./sheet_csv
+import ./suspects { Cause, line_up }
+
+// Four days on four presses. Glue G-212 usually went to press 2, mold M1 was usually on press 1,
+// and mold M5 never left press 4.
+pub const sheet_text: Str = embed "practice.csv"
+
+const affected_rate = 0.5
+const background_rate = 0.01
+
+pub table Case | title: Str             | teaser: Str {
+  companions   | "The usual companions" | "The failed cartons share a glue and a press. Only one is to blame."
+  meeting      | "A bad combination"    | "Every glue, press, mold and shift has made good shoes. Yet some peel."
+  twins        | "Never seen apart"     | "Some questions can't be answered from the cartons that you have."
+  mystery      | "A new mystery"        | "A different cause each time. It could be one thing, or it could be two."
+}
+
+pub fn cartons() -> List<Carton> {
+  (sheet_csv.read(sheet_text) catch _ { panic("the practice sheet is valid") }).cartons
+}
+
+fn made_with(factor: Factor, value: Str) -> Condition { Condition { factor, value } }
+
+// Returns the cause, and the two cartons that customers have already complained about.
+fn plant(case: Case, sheet: [Carton], seed: Int) -> (Cause, List<Text>) {
+  match case {
+    :companions => (:single(made_with(:glue, "G-212")), ["C-106", "C-134"])
+    :meeting =>
+      (:together(made_with(:glue, "G-214"), made_with(:shift, "Night")), ["C-133", "C-147"])
+    :twins => (:single(made_with(:mold, "M5")), ["C-104", "C-116"])
+    :mystery => {
+      var rng = random.new(seed)
+      cause = draw_cause(sheet, edit rng)
+      affected = sheet.filter(carton => cause.touches(carton)).map(carton => carton.id)
+      (cause, rng.sample(affected, 2))
+    }
+  }
+}
+
+// Each kind of cause is as likely as the others, and touches from four cartons to half the sheet.
+fn draw_cause(sheet: [Carton], edit rng: random.Rng) -> Cause {
+  kind = rng.below(3)
+  causes = line_up(sheet).map(suspect => suspect.cause).filter(cause => {
+    is_of_kind = match cause {
+      :single(_) => kind == 0
+      :together(_, _) => kind == 1
+      :either(_, _) => kind == 2
+      :unrecorded => false
+    }
+
+    is_of_kind and 4 <= sheet.count(carton => cause.touches(carton)) <= sheet.size / 2
+  })
+
+  rng.choice(causes) else panic("the practice sheet has causes of each kind")
+}
+
+pub fn open(case: Case, id: Int) -> Investigation {
+  sheet = cartons()
+  (cause, returned) = plant(case, sheet, id)
+  complaints = sheet
+    .filter(carton => returned.has(carton.id))
+    .map(carton => Sample { carton, tested: 5, peeled: 2 })
+  Investigation(id, case.title, sheet, complaints, planted: cause)
+}
+
+// Says whether each pair peels. Like a real bench, it can miss a bad carton or fail a good one.
+pub fn flex(planted: Cause, carton: Carton, pairs: PairCount, seed: Int) -> List<Bool> {
+  rate = if planted.touches(carton) { affected_rate } else { background_rate }
+  var rng = random.new(seed)
+  List.filled_by(pairs, _ => rng.chance(rate))
+}
