@@ -1,0 +1,53 @@
+// The first screen, which says what the page does and offers something to investigate.
+import icons { Icon }
+import ../desk
+import ../rules/practice { Case }
+import ./shoe { Shoe }
+
+pub view Start(on.open) {
+  <main class="start">
+    <header>
+      <div>
+        <p class="eyebrow">"A factory interview"</p>
+        <h1>"Tracing the Peeling Soles"</h1>
+        <p class="lead">
+          "Is it the glue, the press, the mold or the shift? Test a few pairs from one well-chosen "
+          "carton at a time, until you know what to fix and which cartons to hold."
+        </p>
+      </div>
+      <Shoe is_peeled={true} class="hero"/>
+    </header>
+    if desk.current is some(investigation) {
+      <p class="resume">
+        <span>"You have " <strong>{investigation.title}</strong> " open."</span>
+        <button class="primary" on.click={on.open()}>"Carry on"</button>
+      </p>
+    }
+    <section>
+      <h2>"Try it on a practice plant"</h2>
+      <div class="cases">
+        for case in Case.all {
+          <button
+            class="plain case"
+            aria-label={case.title}
+            on.click={
+              desk.start_practice(case)
+              on.open()
+            }
+          >
+            <Icon name={icon(case)}/>
+            <strong>{case.title}</strong>
+            <span>{case.teaser}</span>
+          </button>
+        }
+      </div>
+    </section>
+  </main>
+}
+
+table icon(case: Case) -> icons.Drawing {
+  :companions => icons.split
+  :meeting    => icons.blend
+  :twins      => icons.link
+  :mystery    => icons.dices
+}

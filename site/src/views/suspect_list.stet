@@ -1,0 +1,44 @@
+// The remaining suspects, with the best supported first.
+import ../rules/companions { Twins }
+import ../rules/findings { Findings }
+import ../rules/ranking { Standing }
+import ../wording
+import ./names { CauseName }
+
+pub view SuspectList(findings: Findings, twins: [Twins], at_first: Size) {
+  var extra: Size = 0
+  live shown = min(at_first + @extra, findings.remaining.size)
+  live others = findings.remaining[@shown..].sum(standing => Int(standing.weight))
+
+  <ol class="suspects">
+    for standing in findings.remaining[..@shown] key standing.suspect.cause {
+      <Suspect standing={standing} chance={findings.chance(standing.weight)} twins={twins}/>
+    }
+  </ol>
+  if @shown < findings.remaining.size {
+    <p class="others">
+      <span>
+        "{findings.remaining.size - @shown} more, with {wording.percent(findings.chance(@others))} in all"
+      </span>
+      <button class="link" on.click={@extra += 20}>"Show more"</button>
+    </p>
+  }
+}
+
+view Suspect(standing: Standing, chance: F64, twins: [Twins]) {
+  live lookalikes = wording.lookalike_names(standing.suspect, twins)
+  live has_twin = twins.any(it => standing.suspect.cause.conditions().has(it.first))
+
+  <li>
+    <span><CauseName cause={standing.suspect.cause} twins={twins}/></span>
+    <strong class="chance">{wording.percent(chance)}</strong>
+    <span class="meter"><span style.width="{chance * 100.0}%"></span></span>
+    <small class="record">
+      if @has_twin { <b>"Inseparable. "</b> }
+      {wording.objections(standing.tally)}
+    </small>
+    if not @lookalikes.is_empty() {
+      <small class="lookalikes">"Touches the same cartons as: {@lookalikes.join("; ")}."</small>
+    }
+  </li>
+}

@@ -1,0 +1,47 @@
+// An open investigation: where it stands, and the screens for working on it.
+import icons { Icon }
+import ../rules/findings { Findings, assess, survey }
+import ../rules/investigation { Investigation }
+import ./shoe { Shoe }
+import ./suspect_list { SuspectList }
+
+pub view Workspace(investigation: Investigation, on.leave) {
+  // The survey is the slow part, and this keeps a new sample from repeating it.
+  live cartons = investigation.cartons
+  live sheet = survey(@cartons)
+  live findings = assess(investigation, @sheet)
+
+  <main class="workspace">
+    <header>
+      <Shoe is_peeled={true} class="logo"/>
+      <div class="title">
+        <p class="eyebrow">"Tracing the Peeling Soles"</p>
+        <h1>{investigation.title}</h1>
+      </div>
+      <Totals investigation={investigation} findings={@findings}/>
+      <button class="ghost leave" on.click={on.leave()}>
+        <Icon name={icons.house}/>"Start page"
+      </button>
+    </header>
+    <section class="panel">
+      <h2>"Suspects"</h2>
+      <SuspectList findings={@findings} twins={@sheet.twins} at_first={5}/>
+    </section>
+  </main>
+}
+
+view Totals(investigation: Investigation, findings: Findings) {
+  <dl class="totals">
+    <div><dt>"Samples"</dt><dd><b>{investigation.samples.size}</b></dd></div>
+    <div>
+      <dt>"Suspects left"</dt>
+      <dd>
+        <b>{findings.remaining.size}</b> " of {findings.remaining.size + findings.cleared.size}"
+      </dd>
+    </div>
+    <div>
+      <dt>"Cartons held"</dt>
+      <dd><b>{findings.held.size}</b> " of {investigation.cartons.size}"</dd>
+    </div>
+  </dl>
+}
