@@ -17,8 +17,9 @@
   --clean: light-dark(#27753f, #6fcf8b);
 }
 
-body { background: var(--paper) }
-h1, h2 { font-weight: 700; letter-spacing: -0.01em }
+html, body { background: var(--paper) }
+h1, h2, h3, p { margin: 0 }
+h1, h2 { font-family: var(--font-heading); font-weight: 700; letter-spacing: -0.01em }
 h2 { font-size: 1.3rem }
 
 /* Each factor keeps its color wherever it appears. */

@@ -5,7 +5,7 @@ with test_tabs
 test "a practice case opens with what its two failed cartons have in common" {
   tab = open_tab("/")
   tab.click("The usual companions")
-  expect tab.texts(css(".suspects .cause"))[..3] == ["Glue G-212", "Press 2", "Mold M2"]
+  expect tab.texts(css(".suspects .cause"))[..2] == ["Glue G-212", "Press 2"]
   expect tab.texts(css(".totals dd"))[2] == "48 of 48"
 }
 

@@ -1,8 +1,10 @@
 // The investigation that's open, which is saved in the browser.
 import json { Json }
 import storage
+import ./rules/evidence { Sample }
 import ./rules/investigation { Investigation }
 import ./rules/practice
+import ./rules/sheet { Carton }
 
 data Saved { current: Investigation? = none }
 Saved is Json
@@ -15,4 +17,17 @@ fn new_id() -> Int { Random.below(1_000_000_000) }
 
 pub fn start_practice(case: practice.Case) {
   @store.set(Saved { current: practice.open(case, new_id()) })
+}
+
+// Another tab may have opened a different investigation, which `id` keeps from being changed.
+fn change(id: Int, make_change: pure fn(edit Investigation)) {
+  @store.change(saved => {
+    if edit saved.current is some(open) and open.id == id { make_change(edit open) }
+  })
+}
+
+pub fn record(id: Int, sample: Sample) { change(id, it => it.record(sample)) }
+
+pub fn set_reachable(id: Int, carton: Carton, is_reachable: Bool) {
+  change(id, it => it.set_reachable(carton, is_reachable))
 }

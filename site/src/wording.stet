@@ -67,3 +67,7 @@ pub fn objections(tally: Tally) -> Text {
     else => "{clean} against it, and can't explain {missed}."
   }
 }
+
+pub fn result(peeled: Int, tested: Int) -> Text {
+  "{if peeled == 0 { "none" } else { "{peeled}" }} of {tested} peeled"
+}

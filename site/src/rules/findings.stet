@@ -5,7 +5,7 @@ import ./investigation { Investigation }
 import ./next_carton { choose, suspected }
 import ./ranking { Standing, rank, suspicions, total_weight }
 import ./sheet { Carton, Condition, conditions_of }
-import ./suspects { Suspect, line_up }
+import ./suspects { Cause, Suspect, line_up }
 
 // What the sheet says by itself, which no sample changes.
 pub data Survey {
@@ -71,4 +71,12 @@ pub fn Findings.stage(self) -> Stage {
   if @remaining.size == 1 { return :settled }
   if @next is none { return :stuck }
   if @chance(@leader().weight) > 0.5 { :confirming } else { :searching }
+}
+
+// The best supported suspect that would gain from this result. Something off the sheet allows
+// either result, so it's only named if nothing else expects this one.
+pub fn Findings.favored(self, carton: Carton, has_peeled: Bool) -> Cause? {
+  causes = @remaining.map(standing => standing.suspect.cause)
+  causes.first_where(cause => cause is not :unrecorded and cause.touches(carton) == has_peeled)
+    else causes.first_where(cause => cause is :unrecorded)
 }

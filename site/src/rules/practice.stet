@@ -29,7 +29,7 @@ fn made_with(factor: Factor, value: Str) -> Condition { Condition { factor, valu
 // Returns the cause, and the two cartons that customers have already complained about.
 fn plant(case: Case, sheet: [Carton], seed: Int) -> (Cause, List<Text>) {
   match case {
-    :companions => (:single(made_with(:glue, "G-212")), ["C-106", "C-134"])
+    :companions => (:single(made_with(:glue, "G-212")), ["C-106", "C-122"])
     :meeting =>
       (:together(made_with(:glue, "G-214"), made_with(:shift, "Night")), ["C-133", "C-147"])
     :twins => (:single(made_with(:mold, "M5")), ["C-104", "C-116"])

@@ -2,8 +2,8 @@
 import icons { Icon }
 import ../rules/findings { Findings, assess, survey }
 import ../rules/investigation { Investigation }
+import ./interview { Interview }
 import ./shoe { Shoe }
-import ./suspect_list { SuspectList }
 
 pub view Workspace(investigation: Investigation, on.leave) {
   // The survey is the slow part, and this keeps a new sample from repeating it.
@@ -23,10 +23,7 @@ pub view Workspace(investigation: Investigation, on.leave) {
         <Icon name={icons.house}/>"Start page"
       </button>
     </header>
-    <section class="panel">
-      <h2>"Suspects"</h2>
-      <SuspectList findings={@findings} twins={@sheet.twins} at_first={5}/>
-    </section>
+    <Interview investigation={investigation} sheet={@sheet} findings={@findings}/>
   </main>
 }
 

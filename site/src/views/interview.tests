@@ -1,0 +1,104 @@
+import test_tabs { css, open_tab, wait }
+import ../steps { answer, asked_carton, open_case, open_sheet, open_three_cartons, text_of }
+
+with test_tabs
+
+test "the question is about a carton where the companions came apart, and says so" {
+  tab = open_case("The usual companions")
+  expect text_of(tab, ".carton dd") == "C-115 | G-212 | 3 | M4 | Day"
+  expect text_of(tab, ".reason")
+    == "Glue G-212 and Press 2 went together in 10 of their 14 cartons. Here they came apart: this one had Press 3 instead."
+}
+
+test "the suspects' chances and the stakes are as worked out by hand" {
+  tab = open_three_cartons()
+  expect text_of(tab, ".suspects .cause")
+    == "Glue A | Press 2 | Something not on the sheet | Glue A with Press 2 | Glue B"
+  expect text_of(tab, ".suspects .chance") == "36% | 36% | 24% | 4% | <1%"
+  expect text_of(tab, ".suspects .lookalikes") == "Touches the same cartons as: Mold x / Shift D."
+  expect text_of(tab, ".others span") == "2 more, with <1% in all"
+  expect text_of(tab, ".carton dd") == "1 | A | 1 | x | D"
+  expect text_of(tab, ".stakes .cause") == "Glue A | Press 2"
+  expect text_of(tab, ".odds") == "Chance that this carton is affected: 44%"
+  tab.click("Show more")
+  expect tab.count(css(".suspects li")) == 7
+}
+
+test "one clean sample lowers a suspect without clearing it" {
+  tab = open_three_cartons()
+  answer(tab, 0)
+  expect text_of(tab, ".suspects .cause")
+    .starts_with("Press 2 | Something not on the sheet | Glue A with Press 2 | Glue A |")
+  expect text_of(tab, ".suspects .chance") == "59% | 28% | 7% | 5% | <1%"
+  expect tab.texts(css(".suspects .record"))[3..]
+    == ["1 clean sample against it.", "Can't explain 1 failure."]
+  expect text_of(tab, ".totals dd") == "2 | 7 of 7 | 3 of 3"
+  expect asked_carton(tab) == "3" and tab.is_focused(css("#question"))
+}
+
+test "nothing is recorded until a result is chosen, even by a double click" {
+  tab = open_three_cartons()
+  expect tab.is_disabled("Record")
+  tab.click("Pair 2 peeled")
+  tab.click("Pair 2 peeled")
+  expect tab.is_disabled("Record")
+  tab.click("None peeled")
+  tab.double_click("Record: none of 5 peeled")
+  expect tab.texts(css(".totals dd"))[0] == "2" and tab.is_disabled("Record")
+}
+
+test "the button says what will be recorded, from one pair to twelve" {
+  tab = open_three_cartons()
+  tab.click("None peeled")
+  for pair in [1, 5] { tab.click("Pair {pair} peeled") }
+  expect text_of(tab, ".submit") == "Record: 2 of 5 peeled"
+  for _ in 0..4 { tab.click("One pair fewer") }
+  expect text_of(tab, ".submit") == "Record: 1 of 1 peeled" and tab.is_disabled("One pair fewer")
+  for _ in 0..11 { tab.click("One pair more") }
+  tab.click("None peeled")
+  expect text_of(tab, ".submit") == "Record: none of 12 peeled" and tab.is_disabled("One pair more")
+}
+
+test "skipping a carton asks for another, and drops its half-filled marks" {
+  tab = open_three_cartons()
+  tab.click("Pair 1 peeled")
+  tab.click("I can't get this carton")
+  expect asked_carton(tab) == "3" and tab.is_disabled("Record")
+}
+
+test "a carton that's asked for again starts with an empty bench" {
+  tab = open_sheet(["A1xD", "B1xD"], [(1, 2)])
+  tab.click("I can't get this carton")
+  answer(tab, 1)
+  expect text_of(tab, "#question") == "Test a few more pairs from carton 1"
+  expect tab.is_disabled("Record")
+}
+
+test "the practice bench marks the pairs, and leaves her to record them" {
+  tab = open_case("The usual companions")
+  tab.double_click("Flex them for me")
+  expect tab.is_disabled("None peeled")
+  wait(2s)
+  expect text_of(tab, ".submit").starts_with("Record: ") and tab.texts(css(".totals dd"))[0] == "2"
+  tab.click(css(".submit"))
+  expect tab.texts(css(".totals dd"))[0] == "3" and tab.is_visible("Flex them for me")
+}
+
+test "skipping a carton while it's being flexed marks nothing on the next one" {
+  tab = open_case("The usual companions")
+  tab.click("Flex them for me")
+  wait(500ms)
+  tab.click("I can't get this carton")
+  wait(2s)
+  expect tab.count(css("form [aria-pressed=true]")) == 0 and tab.is_visible("Flex them for me")
+}
+
+test "two tabs add to the same investigation" {
+  first = open_three_cartons()
+  second = open_tab("/")
+  second.click("Pair 1 peeled")
+  answer(first, 0)
+  expect asked_carton(second) == "3" and second.is_disabled("Record")
+  answer(second, 2)
+  expect first.texts(css(".totals dd"))[0] == "3"
+}
