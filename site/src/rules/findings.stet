@@ -1,6 +1,6 @@
 // Puts the rules together, to say where an investigation stands.
 import ./companions { Companions, Twins, inseparable, usual_companions }
-import ./holds { hold_list }
+import ./holds { has_failed, hold_list }
 import ./investigation { Investigation }
 import ./next_carton { choose, suspected }
 import ./ranking { Standing, rank, suspicions, total_weight }
@@ -39,7 +39,7 @@ pub data Findings {
   companions: List<Companions>,  // These are the ones that are under suspicion.
   held: List<Carton>,
   next: Carton?,
-  has_failure: Bool,
+  failed: List<Carton>,
 }
 
 pub fn assess(investigation: Investigation, sheet: Survey) -> Findings {
@@ -57,7 +57,7 @@ pub fn assess(investigation: Investigation, sheet: Survey) -> Findings {
     total_weight: total_weight(standings),
     suspicions: chances,
     companions,
-    has_failure: samples.any(sample => not sample.is_clean()),
+    failed: investigation.cartons.filter(carton => has_failed(carton, samples)),
   }
 }
 
@@ -67,7 +67,7 @@ pub fn Findings.leader(self) -> read Standing { @remaining[0] }
 pub fn Findings.chance(self, weight: Int) -> F64 { F64(weight) / F64(@total_weight) }
 
 pub fn Findings.stage(self) -> Stage {
-  if not @has_failure { return :nothing_peeled }
+  if @failed.is_empty() { return :nothing_peeled }
   if @remaining.size == 1 { return :settled }
   if @next is none { return :stuck }
   if @chance(@leader().weight) > 0.5 { :confirming } else { :searching }
@@ -79,4 +79,10 @@ pub fn Findings.favored(self, carton: Carton, has_peeled: Bool) -> Cause? {
   causes = @remaining.map(standing => standing.suspect.cause)
   causes.first_where(cause => cause is not :unrecorded and cause.touches(carton) == has_peeled)
     else causes.first_where(cause => cause is :unrecorded)
+}
+
+pub fn Findings.standing_of(self, cause: Cause) -> Standing {
+  @remaining.first_where(it => it.suspect.cause == cause)
+    else @cleared.first_where(it => it.suspect.cause == cause)
+    else panic("the cause is one of this sheet's suspects")
 }

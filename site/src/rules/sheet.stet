@@ -54,3 +54,17 @@ pub fn count_with(cartons: [Carton], condition: Condition) -> Size {
 pub fn count_with_both(cartons: [Carton], first: Condition, second: Condition) -> Size {
   cartons.count(carton => carton.has(first) and carton.has(second))
 }
+
+// The conditions that every one of these cartons had.
+pub fn in_common(cartons: [Carton]) -> List<Condition> {
+  claim every condition in result { cartons.all(carton => carton.has(condition)) }
+  claim every first in cartons {
+    every factor in Factor.all {
+      if cartons.all(carton => carton.value(factor) == first.value(factor)) {
+        result.has(first.condition(factor))
+      }
+    }
+  }
+
+  conditions_of(cartons).filter(condition => cartons.all(carton => carton.has(condition)))
+}

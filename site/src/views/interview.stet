@@ -5,6 +5,7 @@ import ../rules/findings { Findings, Survey }
 import ../rules/investigation { Investigation }
 import ../rules/sheet { Carton }
 import ./bench { Bench }
+import ./latest { InCommon, Latest }
 import ./question { Question }
 import ./suspect_list { SuspectList }
 
@@ -20,6 +21,7 @@ pub view Interview(investigation: Investigation, sheet: Survey, findings: Findin
   }
 
   <div class="interview">
+    <Latest investigation={investigation} sheet={sheet} findings={findings}/>
     <section class="panel">
       if findings.next is some(carton) {
         <Question
@@ -44,6 +46,7 @@ pub view Interview(investigation: Investigation, sheet: Survey, findings: Findin
     </section>
     <section class="panel">
       <h2>"Suspects"</h2>
+      <InCommon failed={findings.failed}/>
       <SuspectList findings={findings} twins={sheet.twins} at_first={5}/>
     </section>
   </div>

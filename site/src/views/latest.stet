@@ -1,0 +1,51 @@
+// What has been learned so far: the latest sample's effects, and what the failures share.
+import ../news
+import ../rules/findings { Findings, Survey }
+import ../rules/investigation { Investigation }
+import ../rules/sheet { Carton, in_common }
+import ../wording
+import ./names { ConditionName }
+import ./shoe { Shoe }
+
+pub view Latest(investigation: Investigation, sheet: Survey, findings: Findings) {
+  live latest = news.latest(investigation, sheet, findings)
+
+  <div class="latest" role="status">
+    if @latest is some(report) {
+      sample = report.sample
+      <Shoe is_peeled={not sample.is_clean()} class="picture" class.failed={not sample.is_clean()}/>
+      <p>
+        <b>"Latest, carton {sample.carton.id}: {wording.result(sample.peeled, sample.tested)}."</b>
+        " {report.effects}"
+      </p>
+    } else {
+      <Shoe is_peeled={false} class="picture"/>
+      <p>"There are no samples yet. If you know of a carton that peeled, record that one first."</p>
+    }
+  </div>
+}
+
+pub view InCommon(failed: [Carton]) {
+  live shared = in_common(failed)
+
+  <p class="in-common">
+    if failed.is_empty() {
+      "No carton has failed yet."
+    } else if @shared.is_empty() {
+      "The {failed.size} failed cartons have nothing in common on the sheet."
+    } else {
+      if failed.size == 1 {
+        "The failed carton had "
+      } else {
+        "The {failed.size} failed cartons share "
+      }
+      for at, condition in @shared key at {
+        if at > 0 {
+          if at == @shared.size - 1 { " and " } else { ", " }
+        }
+        <ConditionName condition={condition}/>
+      }
+      "."
+    }
+  </p>
+}
