@@ -1,4 +1,5 @@
 // Shows the investigation that's open, or else the start page.
+import widgets/toasts
 import ./desk
 import ./views/start { Start }
 import ./views/workspace { Workspace }
@@ -15,4 +16,5 @@ view Page() {
   } else {
     <Start on.open={@is_on_start_page = false}/>
   }
+  <toasts.ToastList/>
 }

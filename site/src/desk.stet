@@ -1,7 +1,8 @@
 // The investigation that's open, which is saved in the browser.
 import json { Json }
 import storage
-import ./rules/evidence { Sample }
+import widgets/toasts
+import ./rules/evidence { Sample, Severity }
 import ./rules/investigation { Investigation }
 import ./rules/practice
 import ./rules/sheet { Carton }
@@ -30,4 +31,16 @@ pub fn record(id: Int, sample: Sample) { change(id, it => it.record(sample)) }
 
 pub fn set_reachable(id: Int, carton: Carton, is_reachable: Bool) {
   change(id, it => it.set_reachable(carton, is_reachable))
+}
+
+pub fn set_severity(id: Int, severity: Severity) { change(id, it => it.severity = severity) }
+
+pub action remove_sample(id: Int, at: Size, sample: Sample) {
+  overlap if running
+
+  if @current?.samples.get(at) != sample { return }
+  change(id, it => _ = it.remove(at, sample))
+  if await toasts.show_with_button("Removed a sample from carton {sample.carton.id}.", "Undo") {
+    change(id, it => it.insert(at, sample))
+  }
 }

@@ -6,6 +6,7 @@ import ../rules/investigation { Investigation }
 import ../rules/sheet { Carton }
 import ./bench { Bench }
 import ./latest { InCommon, Latest }
+import ./notebook { Notebook }
 import ./question { Question }
 import ./suspect_list { SuspectList }
 
@@ -31,7 +32,7 @@ pub view Interview(investigation: Investigation, sheet: Survey, findings: Findin
           carton={carton}
         />
         <Bench
-          key={carton.id}
+          key={(carton.id, investigation.severity)}
           investigation={investigation}
           carton={carton}
           on.record={record(value)}
@@ -49,5 +50,6 @@ pub view Interview(investigation: Investigation, sheet: Survey, findings: Findin
       <InCommon failed={findings.failed}/>
       <SuspectList findings={findings} twins={sheet.twins} at_first={5}/>
     </section>
+    <Notebook investigation={investigation}/>
   </div>
 }
