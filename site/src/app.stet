@@ -1,5 +1,6 @@
 // Shows the investigation that's open, or else the start page.
 import widgets/toasts
+import widgets/tooltips
 import ./desk
 import ./views/start { Start }
 import ./views/workspace { Workspace }
@@ -17,4 +18,5 @@ view Page() {
     <Start on.open={@is_on_start_page = false}/>
   }
   <toasts.ToastList/>
+  <tooltips.Tooltips/>
 }

@@ -1,4 +1,5 @@
-// The main screen, with the next question beside the suspects.
+// The main screen, with the next question beside the suspects, and the evidence below.
+import ../carton_states { CartonState }
 import ../desk
 import ../rules/evidence { Sample }
 import ../rules/findings { Findings, Survey }
@@ -9,22 +10,37 @@ import ./latest { InCommon, Latest }
 import ./notebook { Notebook }
 import ./question { Question }
 import ./suspect_list { SuspectList }
+import ./trail { Trail }
 
-pub view Interview(investigation: Investigation, sheet: Survey, findings: Findings) {
+// `picked` is a carton that she has chosen to test, in place of the one that the page suggests.
+pub view Interview(
+  investigation: Investigation,
+  sheet: Survey,
+  findings: Findings,
+  states: [CartonState],
+  edit picked: Carton?,
+) {
+  live asked = if @picked is none { findings.next } else { @picked }
+
+  fn ask_about(carton: Carton?) {
+    @picked = carton
+    Window.focus("question")
+  }
+
   fn record(sample: Sample) {
     desk.record(investigation.id, sample)
-    Window.focus("question")
+    ask_about(none)
   }
 
   fn skip(carton: Carton) {
     desk.set_reachable(investigation.id, carton, false)
-    Window.focus("question")
+    ask_about(none)
   }
 
   <div class="interview">
     <Latest investigation={investigation} sheet={sheet} findings={findings}/>
     <section class="panel">
-      if findings.next is some(carton) {
+      if @asked is some(carton) {
         <Question
           investigation={investigation}
           findings={findings}
@@ -37,9 +53,17 @@ pub view Interview(investigation: Investigation, sheet: Survey, findings: Findin
           carton={carton}
           on.record={record(value)}
         >
-          <button type="button" class="ghost" on.click={skip(carton)}>
-            "I can't get this carton"
-          </button>
+          if findings.next == carton {
+            <button
+              type="button"
+              class="ghost"
+              on.click={if event.click_count < 2 { skip(carton) }}
+            >
+              "I can't get this carton"
+            </button>
+          } else {
+            <button type="button" class="ghost" on.click={ask_about(none)}>"Put it back"</button>
+          }
         </Bench>
       } else {
         <h2 id="question" tabindex="-1">"There's nothing more to ask"</h2>
@@ -50,6 +74,13 @@ pub view Interview(investigation: Investigation, sheet: Survey, findings: Findin
       <InCommon failed={findings.failed}/>
       <SuspectList findings={findings} twins={sheet.twins} at_first={5}/>
     </section>
+    <Trail
+      states={states}
+      conditions={sheet.conditions}
+      suspicions={findings.suspicions}
+      asked={@asked}
+      on.pick={ask_about(value)}
+    />
     <Notebook investigation={investigation}/>
   </div>
 }

@@ -41,7 +41,7 @@ test "a carton that was out of reach can be brought back" {
 test "where peeling is rare, more pairs are asked for and a clean sample counts for less" {
   tab = open_three_cartons()
   answer(tab, 0)
-  tab.type(css("select"), "about 20% of pairs to peel")
+  tab.type(css(".severity select"), "about 20% of pairs to peel")
   expect text_of(tab, "output") == "10 pairs"
   expect text_of(tab, ".suspects .chance") == "51% | 24% | 18% | 6% | 1%"
 }

@@ -1,7 +1,9 @@
 // An open investigation: where it stands, and the screens for working on it.
 import icons { Icon }
+import ../carton_states { carton_states }
 import ../rules/findings { Findings, assess, survey }
 import ../rules/investigation { Investigation }
+import ../rules/sheet { Carton }
 import ./interview { Interview }
 import ./shoe { Shoe }
 
@@ -10,6 +12,8 @@ pub view Workspace(investigation: Investigation, on.leave) {
   live cartons = investigation.cartons
   live sheet = survey(@cartons)
   live findings = assess(investigation, @sheet)
+  live states = carton_states(investigation, @findings)
+  var picked: Carton? = none
 
   <main class="workspace">
     <header>
@@ -23,7 +27,13 @@ pub view Workspace(investigation: Investigation, on.leave) {
         <Icon name={icons.house}/>"Start page"
       </button>
     </header>
-    <Interview investigation={investigation} sheet={@sheet} findings={@findings}/>
+    <Interview
+      investigation={investigation}
+      sheet={@sheet}
+      findings={@findings}
+      states={@states}
+      picked={edit @picked}
+    />
   </main>
 }
 

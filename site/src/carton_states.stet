@@ -1,0 +1,34 @@
+// Each carton with all that the page knows of it, for the chart and the tables.
+import ./rules/findings { Findings }
+import ./rules/investigation { Investigation }
+import ./rules/sheet { Carton }
+import ./wording
+
+pub type Outcome = untested | clean | failed
+
+pub data CartonState { carton: Carton, tested: Int, peeled: Int, is_held: Bool }
+
+pub fn carton_states(investigation: Investigation, findings: Findings) -> List<CartonState> {
+  held = Set.of(findings.held.map(carton => carton.id))
+  investigation.cartons.map(carton => {
+    samples = investigation.samples.filter(sample => sample.carton == carton)
+    CartonState {
+      carton,
+      tested: samples.sum(sample => Int(sample.tested)),
+      peeled: samples.sum(sample => sample.peeled),
+      is_held: held.has(carton.id),
+    }
+  })
+}
+
+pub fn CartonState.outcome(self) -> Outcome {
+  if @peeled > 0 { :failed } else if @tested > 0 { :clean } else { :untested }
+}
+
+pub fn CartonState.result(self) -> Text {
+  if @tested == 0 { "not tested" } else { wording.result(@peeled, @tested) }
+}
+
+pub fn CartonState.status(self) -> Str {
+  if @is_held { "held" } else { "released" }
+}

@@ -1,0 +1,43 @@
+.trail { grid-column: 1 / -1 }
+header { display: flex; flex-wrap: wrap; justify-content: space-between; align-items: start; gap: 0.5rem 1rem }
+header label { display: flex; align-items: center; gap: 0.5rem; font-weight: 400; white-space: nowrap }
+
+.chart { --row: 1.3rem; display: grid; grid-template-columns: fit-content(9rem) minmax(0, 1fr) 7.5rem; gap: 0.6rem; font-size: 0.85rem }
+.names, .chances, .column { display: grid; grid-template: 2rem repeat(var(--rows), var(--row)) / minmax(0, 1fr); align-items: center; align-content: start }
+.names span { color: var(--factor); font-weight: 600; white-space: nowrap; overflow: hidden; text-overflow: ellipsis }
+.chart small { color: var(--muted-foreground); line-height: 1.1 }
+.chances span { position: relative; height: calc(var(--row) - 3px); background: var(--muted); border-radius: 2px }
+.chances i { position: absolute; inset: 0 auto 0 0; border-radius: inherit; background: var(--factor); opacity: 0.35; transition: width 0.5s }
+.chances b { position: absolute; inset: 0 0.3rem; display: grid; place-items: center end; line-height: 1; font-weight: 500; font-variant-numeric: tabular-nums }
+
+.plot { display: flex; overflow-x: auto }
+.column {
+  flex: 1 0 0.8rem; width: auto; min-width: 0; height: auto; gap: 0; padding: 0; border: 0; border-radius: 0; justify-items: stretch;
+  background: repeating-linear-gradient(var(--border) 0 1px, transparent 0 var(--row)) 0 calc(2rem + var(--row) / 2) / 100% 100% no-repeat;
+}
+.column:hover { background-color: var(--accent) }
+.column i { height: 0.6rem; background: color-mix(in srgb, var(--factor) 42%, var(--card)) }
+.column[data-outcome="failed"] { background-color: color-mix(in srgb, var(--peeled) 18%, transparent) }
+.column[data-outcome="clean"] { background-color: color-mix(in srgb, var(--clean) 16%, transparent) }
+.column[data-outcome="failed"] i { background: var(--peeled) }
+.column[data-outcome="clean"] i { background: var(--clean) }
+.column.asked i { background: var(--foreground) }
+.column.asked, .box.asked { outline: 2px solid var(--foreground); outline-offset: -2px; border-radius: 3px }
+
+.box {
+  display: grid; place-items: center; justify-self: center; width: min(82%, 1.1rem); height: 1.1rem; font-size: 0.75rem; font-weight: 700; line-height: 1;
+  border: 1px dashed var(--input); border-radius: 2px; transition: background-color 0.6s;
+}
+.box.held { border: 0; color: var(--kraft-ink); background: var(--kraft) }
+[data-outcome="failed"] .box.held { color: var(--card); background: var(--peeled) }
+[data-outcome="failed"] .box::before { content: "✕" }
+[data-outcome="clean"] .box:not(.held) { color: var(--clean) }
+[data-outcome="clean"] .box::before { content: "✓" }
+
+.legend { display: flex; flex-wrap: wrap; gap: 0.3rem 1.2rem; margin: 0; padding: 0; list-style: none; font-size: 0.85rem; color: var(--muted-foreground) }
+.legend li { display: flex; align-items: center; gap: 0.4rem; margin: 0 }
+.legend .box { width: 1.1rem }
+
+@media (max-width: 40rem) {
+  .chart { grid-template-columns: fit-content(6rem) minmax(0, 1fr) 3rem; gap: 0.35rem; font-size: 0.75rem }
+}

@@ -1,0 +1,115 @@
+// The whole sheet as a chart, with a column for each carton and a row for each condition.
+import ../carton_states { CartonState }
+import ../rules/sheet { Carton, Condition, Factor }
+import ../wording
+
+pub view Trail(
+  states: [CartonState],
+  conditions: [Condition],
+  suspicions: Map<Condition, F64>,
+  asked: Carton?,
+  on.pick: Carton,
+) {
+  var grouping: Factor? = :glue
+  live rows = in_reading_order(conditions)
+  live row_of = Map.of(List.filled_by(@rows.size, at => at), at => (@rows[at], at))
+  live columns = grouped(states, @grouping, @row_of)
+
+  <section class="panel trail">
+    <header>
+      <div>
+        <h2>"The trail"</h2>
+        <p class="muted">
+          "Each column is a carton. Look for the row that the red columns share, and the green ones miss."
+        </p>
+      </div>
+      <label>
+        "Order by"
+        <select value={edit @grouping}>
+          for factor in Factor.all { <option value={factor.name}>{factor.label}</option> }
+          <option value="">"Place on the sheet"</option>
+        </select>
+      </label>
+    </header>
+    <div class="chart" style.--rows={@rows.size}>
+      <div class="names">
+        <small>"Cartons"</small>
+        for condition in @rows key condition {
+          <span data-factor={condition.factor}>{wording.condition_name(condition)}</span>
+        }
+      </div>
+      <div class="plot">
+        for state in @columns key state.carton.id {
+          <Column
+            state={state}
+            row_of={@row_of}
+            is_asked={asked == state.carton}
+            on.pick={on.pick(state.carton)}
+          />
+        }
+      </div>
+      <div class="chances">
+        <small>"Part of the cause"</small>
+        for condition in @rows key condition {
+          chance = suspicions.get(condition) else 0.0
+          <span data-factor={condition.factor}>
+            <i style.width="{chance * 100.0}%"></i><b>{wording.percent(chance)}</b>
+          </span>
+        }
+      </div>
+    </div>
+    <Legend/>
+  </section>
+}
+
+// The Sheet tab offers the same choice to a keyboard, without a stop for each of these.
+view Column(state: CartonState, row_of: Map<Condition, Int>, is_asked: Bool, on.pick) {
+  live summary = "{state.carton.id}: {state.result()}, {state.status()}"
+
+  <button
+    class="plain column"
+    class.asked={is_asked}
+    data-outcome={state.outcome()}
+    tabindex="-1"
+    aria-label={@summary}
+    data-tip={@summary}
+    on.click={on.pick()}
+  >
+    <span class="box" class.held={state.is_held}></span>
+    for factor in Factor.all {
+      row = row_of.get(state.carton.condition(factor)) else continue
+      <i data-factor={factor} style.grid-row={row + 2}></i>
+    }
+  </button>
+}
+
+view Legend() {
+  <ul class="legend">
+    <li><span class="box held"></span>"Held"</li>
+    <li><span class="box"></span>"Released"</li>
+    <li data-outcome="failed"><span class="box held"></span>"Peeled"</li>
+    <li data-outcome="clean"><span class="box"></span>"Tested clean"</li>
+    <li><span class="box asked"></span>"On the bench"</li>
+    <li>"Choose any column to test that carton."</li>
+  </ul>
+}
+
+// Puts M2 before M10, and leaves the shifts in the order that they were worked.
+fn in_reading_order(conditions: [Condition]) -> List<Condition> {
+  conditions.sorted_by(condition => {
+    value = if condition.factor == :shift { "" } else { condition.value[..] }
+    (Int(condition.factor), value.size, value)
+  })
+}
+
+fn grouped(
+  states: [CartonState],
+  grouping: Factor?,
+  row_of: Map<Condition, Int>,
+) -> List<CartonState> {
+  first = grouping else return states
+  factors = [first] + Factor.all.filter(factor => factor != first)
+  states.sorted_by(
+    state => factors.map(factor => row_of.get(state.carton.condition(factor)) else 0)
+  )
+}

@@ -1,0 +1,60 @@
+import test_tabs { BrowserTab, css }
+import ../steps { answer, asked_carton, open_sheet, open_three_cartons, text_of }
+
+with test_tabs
+
+fn columns(tab: BrowserTab) -> List<Text> {
+  List.filled_by(tab.count(css(".column")), at => {
+    tab.attribute(css(".column:nth-child({at + 1})"), "aria-label") else ""
+  })
+}
+
+// Glue A is named by suspects with odds of 1 and 0.125, out of 2.80, and so is press 2. Mold x and
+// shift D are in every carton, so they share the chance of something off the sheet.
+test "each row gives the chance that its condition is part of the cause" {
+  tab = open_three_cartons()
+  expect text_of(tab, ".names span") == "Glue A | Glue B | Press 1 | Press 2 | Mold x | Shift D"
+  expect text_of(tab, ".chances b") == "40% | <1% | <1% | 40% | 24% | 24%"
+}
+
+test "each mark is level with the name of its carton's condition" {
+  tab = open_sheet(["B2yN", "A1xD"], [])
+  for (column, names) in [
+    (1, ["Glue A", "Press 1", "Mold x", "Shift D"]),
+    (2, ["Glue B", "Press 2", "Mold y", "Shift N"]),
+  ] {
+    for at, name in names {
+      mark = tab.bounding_box(css(".column:nth-child({column}) i:nth-of-type({at + 1})"))
+      label = tab.bounding_box(css(".names span", text: name))
+      expect label.y <= mark.y and mark.y + mark.height <= label.y + label.height
+    }
+  }
+}
+
+test "the columns show results and holds, in the order that she chooses" {
+  results = [(2, 2), (2, 3), (2, 2), (1, 0), (3, 0), (1, 0), (3, 0), (1, 0)]
+  tab = open_sheet(["B1xD", "A1xD", "B1xD", "A1xD"], results)
+  expect columns(tab) == [
+    "2: 7 of 15 peeled, held",
+    "4: not tested, held",
+    "1: none of 15 peeled, released",
+    "3: none of 10 peeled, released",
+  ]
+  expect ["[data-outcome=failed]", "[data-outcome=clean]", " .held"].map(
+    it => tab.count(css(".column{it}"))
+  ) == [1, 2, 2]
+  tab.type(css(".trail select"), "Place on the sheet")
+  expect columns(tab).map(label => Text(label[..1])) == ["1", "2", "3", "4"]
+}
+
+test "she can test a carton of her own choosing, or put it back" {
+  tab = open_three_cartons()
+  tab.click("3: not tested, held")
+  expect asked_carton(tab) == "3" and tab.is_visible("Your choice")
+  expect tab.attribute(css(".column.asked"), "aria-label") == "3: not tested, held"
+  tab.double_click("Put it back")
+  expect asked_carton(tab) == "1"
+  tab.click("3: not tested, held")
+  answer(tab, 1)
+  expect columns(tab)[2] == "3: 1 of 5 peeled, held" and tab.is_visible("Next inspection")
+}
