@@ -1,6 +1,6 @@
 // Things that the page tests do again and again.
 import json
-import test_tabs { BrowserTab, css, open_blank_tab, open_tab }
+import test_tabs { BrowserTab, css, open_blank_tab, open_tab, wait }
 import ./rules/evidence { Sample }
 import ./rules/examples { sheet_of }
 import ./rules/investigation { Investigation }
@@ -37,4 +37,12 @@ pub fn answer(tab: BrowserTab, peeled: Int) {
   if peeled == 0 { tab.click("None peeled") }
   for pair in 1..=peeled { tab.click("Pair {pair} peeled") }
   tab.click(css(".submit"))
+}
+
+pub fn play_to_the_end(tab: BrowserTab) {
+  while tab.is_visible("Flex them for me") {
+    tab.click("Flex them for me")
+    wait(2s)
+    tab.click(css(".submit"))
+  }
 }

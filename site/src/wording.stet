@@ -71,3 +71,11 @@ pub fn objections(tally: Tally) -> Text {
 pub fn result(peeled: Int, tested: Int) -> Text {
   "{if peeled == 0 { "none" } else { "{peeled}" }} of {tested} peeled"
 }
+
+// Says "Press 4 and Mold M5 are inseparable." for each half of the cause that has twins.
+pub fn inseparable_sentences(cause: Cause, twins: [Twins]) -> List<Text> {
+  cause.conditions()
+    .map(condition => with_twins(condition, twins))
+    .filter(group => group.size > 1)
+    .map(group => "{group.map(condition_name).join(" and ")} are inseparable.")
+}

@@ -11,6 +11,7 @@ import ./notebook { Notebook }
 import ./question { Question }
 import ./suspect_list { SuspectList }
 import ./trail { Trail }
+import ./verdict { Verdict }
 
 // `picked` is a carton that she has chosen to test, in place of the one that the page suggests.
 pub view Interview(
@@ -54,11 +55,7 @@ pub view Interview(
           on.record={record(value)}
         >
           if findings.next == carton {
-            <button
-              type="button"
-              class="ghost"
-              on.click={if event.click_count < 2 { skip(carton) }}
-            >
+            <button type="button" class="ghost" on.click={skip(carton)}>
               "I can't get this carton"
             </button>
           } else {
@@ -66,7 +63,7 @@ pub view Interview(
           }
         </Bench>
       } else {
-        <h2 id="question" tabindex="-1">"There's nothing more to ask"</h2>
+        <Verdict investigation={investigation} findings={findings} twins={sheet.twins}/>
       }
     </section>
     <section class="panel">

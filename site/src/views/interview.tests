@@ -15,7 +15,7 @@ test "the suspects' chances and the stakes are as worked out by hand" {
   expect text_of(tab, ".suspects .cause")
     == "Glue A | Press 2 | Something not on the sheet | Glue A with Press 2 | Glue B"
   expect text_of(tab, ".suspects .chance") == "36% | 36% | 24% | 4% | <1%"
-  expect text_of(tab, ".suspects .lookalikes") == "Touches the same cartons as: Mold x / Shift D."
+  expect text_of(tab, ".suspects .lookalikes") == "Inseparable from: Mold x / Shift D."
   expect text_of(tab, ".others span") == "2 more, with <1% in all"
   expect text_of(tab, ".carton dd") == "1 | A | 1 | x | D"
   expect text_of(tab, ".stakes .cause") == "Glue A | Press 2"

@@ -30,17 +30,26 @@ pub view Question(
       <p class="reason">
         if findings.companions.first_where(it => it.came_apart_in(carton)) is some(pair) {
           <CameApart pair={pair} carton={carton}/>
-        } else if not @is_suggested {
-          "Any carton's result counts as evidence."
-        } else if findings.stage() == :confirming {
-          "One suspect is well ahead. This carton puts it to the test against those that are left."
         } else {
-          "The remaining suspects disagree about this carton, so either result narrows them down."
+          {reason(findings, carton)}
         }
       </p>
     </div>
   </div>
   <Stakes findings={findings} twins={twins} carton={carton}/>
+}
+
+fn reason(findings: Findings, carton: Carton) -> Str {
+  leader = findings.leader().suspect.cause
+  if findings.next != carton {
+    "Any carton's result counts as evidence."
+  } else if findings.stage() != :confirming or leader is :unrecorded {
+    "The remaining suspects disagree about this carton, so either result narrows them down."
+  } else if leader.touches(carton) {
+    "The leading suspect says that this carton is bad, and some of its rivals say that it isn't."
+  } else {
+    "The leading suspect says that this carton is fine. It takes clean samples to rule out the others, and so to get cartons off hold."
+  }
 }
 
 view CameApart(pair: Companions, carton: Carton) {

@@ -27,18 +27,19 @@ pub view SuspectList(findings: Findings, twins: [Twins], at_first: Size) {
 
 view Suspect(standing: Standing, chance: F64, twins: [Twins]) {
   live lookalikes = wording.lookalike_names(standing.suspect, twins)
-  live has_twin = twins.any(it => standing.suspect.cause.conditions().has(it.first))
 
   <li>
     <span><CauseName cause={standing.suspect.cause} twins={twins}/></span>
     <strong class="chance">{wording.percent(chance)}</strong>
     <span class="meter"><span style.width="{chance * 100.0}%"></span></span>
     <small class="record">
-      if @has_twin { <b>"Inseparable. "</b> }
+      for sentence in wording.inseparable_sentences(standing.suspect.cause, twins) {
+        <b>"{sentence} "</b>
+      }
       {wording.objections(standing.tally)}
     </small>
     if not @lookalikes.is_empty() {
-      <small class="lookalikes">"Touches the same cartons as: {@lookalikes.join("; ")}."</small>
+      <small class="lookalikes">"Inseparable from: {@lookalikes.join("; ")}."</small>
     }
   </li>
 }

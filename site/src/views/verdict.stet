@@ -1,0 +1,122 @@
+// The best supported explanation, and how far it can be trusted.
+import ../rules/companions { Twins }
+import ../rules/evidence { Sample }
+import ../rules/findings { Findings, Stage }
+import ../rules/investigation { Investigation }
+import ../rules/suspects { Cause }
+import ../wording
+import ./names { CauseName }
+
+pub view Verdict(investigation: Investigation, findings: Findings, twins: [Twins]) {
+  live leader = findings.leader()
+  live cause = @leader.suspect.cause
+  live lookalikes = wording.lookalike_names(@leader.suspect, twins)
+
+  <div class="verdict">
+    <div class="words">
+      <p class="eyebrow">{heading(findings.stage())}</p>
+      <h2 id="question" tabindex="-1">
+        if findings.stage() == :nothing_peeled {
+          "No explanation is supported"
+        } else {
+          <CauseName cause={@cause} twins={twins}/>
+        }
+      </h2>
+      <p class="summary">{summary(findings)}</p>
+    </div>
+    <p class="stamp">
+      <span>"Hold"</span> " "
+      <b>{findings.held.size}</b> " "
+      <span>"of {investigation.cartons.size}"</span>
+    </p>
+  </div>
+  if findings.stage() != :nothing_peeled {
+    if @cause is :unrecorded {
+      <p class="caveat">
+        "No condition or pair on the sheet fits the samples as well. Look at what it doesn't record, such as the soles' supplier or the humidity."
+      </p>
+    } else {
+      <Contrast investigation={investigation} cause={@cause}/>
+    }
+    for sentence in wording.inseparable_sentences(@cause, twins) {
+      <p class="caveat">
+        "{sentence} No carton on this sheet can show which is to blame, so make a trial run that has one without the other."
+      </p>
+    }
+    if not @lookalikes.is_empty() {
+      <p class="caveat">
+        "It's inseparable from whatever touches the same cartons: {@lookalikes.join("; ")}."
+      </p>
+    }
+  }
+  if findings.next is none and investigation.planted is some(planted) {
+    <Reveal investigation={investigation} findings={findings} planted={planted}/>
+  }
+}
+
+table heading(stage: Stage) -> Str {
+  :nothing_peeled => "Nothing has peeled"
+  :searching      => "Too early to say"
+  :confirming     => "Best supported so far"
+  :settled        => "The best supported explanation"
+  :stuck          => "As far as these cartons can go"
+}
+
+fn summary(findings: Findings) -> Text {
+  leader = findings.leader()
+  chance = "Its chance is {wording.percent(findings.chance(leader.weight))}"
+  ties = findings.remaining.count(it => it.tally.score == leader.tally.score) - 1
+  tie = if ties > 0 { ", level with {ties.with_noun("other", "others")}" } else { "" }
+  rivals = (findings.remaining.size - 1).with_noun("other suspect remains", "other suspects remain")
+  match findings.stage() {
+    :nothing_peeled => "No sample has failed, so there's nothing to explain yet."
+    :searching | :confirming => "{chance}{tie}. {rivals}, so keep testing."
+    :settled => "{chance}, and no other suspect remains."
+    :stuck => "{chance}{tie}. {rivals}, and no carton is left that could separate them."
+  }
+}
+
+// Compares the samples from the cartons that the cause touches with those from the rest.
+view Contrast(investigation: Investigation, cause: Cause) {
+  live touched = investigation.cartons.count(carton => cause.touches(carton))
+
+  <dl class="contrast">
+    <Group
+      title="In the {wording.cartons(@touched)} that it touches"
+      samples={investigation.samples.filter(it => cause.touches(it.carton))}
+    />
+    <Group
+      title="In the other {wording.cartons(investigation.cartons.size - @touched)}"
+      samples={investigation.samples.filter(it => not cause.touches(it.carton))}
+    />
+  </dl>
+}
+
+const most_dots = 120
+
+view Group(title: Str, samples: [Sample]) {
+  live tested = samples.sum(sample => Int(sample.tested))
+  live peeled = samples.sum(sample => sample.peeled)
+
+  <div>
+    <dt>{title}</dt>
+    <dd class="figure">
+      if @tested == 0 { "nothing was tested" } else { {wording.result(@peeled, @tested)} }
+    </dd>
+    if @tested <= most_dots {
+      <dd class="dots" aria-hidden="true">
+        for pair in 0..@tested { <i class.peeled={pair < @peeled}></i> }
+      </dd>
+    }
+  </div>
+}
+
+view Reveal(investigation: Investigation, findings: Findings, planted: Cause) {
+  live affected = investigation.cartons.filter(carton => planted.touches(carton))
+  live caught = @affected.count(carton => findings.held.has(carton))
+
+  <p class="reveal">
+    "The cause planted in this practice case was " <CauseName cause={planted} twins={[]}/>
+    ". Your hold list has {@caught} of its {wording.cartons(@affected.size)}."
+  </p>
+}

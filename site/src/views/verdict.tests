@@ -1,0 +1,49 @@
+import test_tabs { css }
+import ../steps { open_case, open_sheet, play_to_the_end, text_of }
+
+with test_tabs
+
+test "the first case ends by blaming the glue, and not its companion" {
+  tab = open_case("The usual companions")
+  play_to_the_end(tab)
+  expect text_of(tab, ".verdict h2") == "Glue G-212" and text_of(tab, ".stamp") == "Hold 12 of 48"
+  expect text_of(tab, ".summary").ends_with("and no other suspect remains.")
+  expect text_of(tab, ".reveal")
+    == "The cause planted in this practice case was Glue G-212. Your hold list has 12 of its 12 cartons."
+  expect tab.count(css(".caveat")) == 0 and tab.is_focused(css("#question"))
+}
+
+test "the second case ends with a pair of causes" {
+  tab = open_case("A bad combination")
+  play_to_the_end(tab)
+  expect text_of(tab, ".verdict h2") == "Glue G-214 with Night shift"
+  expect text_of(tab, ".stamp") == "Hold 6 of 48"
+}
+
+test "the third case ends with two conditions that are reported as inseparable" {
+  tab = open_case("Never seen apart")
+  play_to_the_end(tab)
+  expect text_of(tab, ".verdict h2") == "Press 4 / Mold M5"
+  expect tab.texts(css(".caveat"))[0].starts_with("Press 4 and Mold M5 are inseparable.")
+}
+
+test "with no carton left to ask for, a tie is called a tie" {
+  tab = open_sheet(["A1xD", "A2xD", "B2xD"], [(2, 2)])
+  for _ in 0..3 { tab.click("I can't get this carton") }
+  expect text_of(tab, ".summary")
+    == "Its chance is 36%, level with 1 other. 6 other suspects remain, and no carton is left that could separate them."
+  expect text_of(tab, ".contrast dt") == "In the 2 cartons that it touches | In the other 1 carton"
+  expect text_of(tab, ".figure") == "2 of 5 peeled | nothing was tested"
+  expect (tab.count(css(".dots i")), tab.count(css(".dots .peeled"))) == (5, 2)
+}
+
+test "nothing is blamed when nothing has peeled" {
+  tab = open_sheet(["A1xD"], [(1, 0)])
+  expect text_of(tab, ".verdict h2") == "No explanation is supported"
+}
+
+test "failures everywhere point off the sheet, and hold everything" {
+  tab = open_sheet(["A1xD", "B2xN", "C3yD"], List.filled_by(9, at => (at % 3 + 1, 3)))
+  expect text_of(tab, ".verdict h2") == "Something not on the sheet"
+  expect text_of(tab, ".stamp") == "Hold 3 of 3"
+}
