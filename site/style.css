@@ -37,3 +37,14 @@ h2 { font-size: 1.3rem }
   display: grid; grid-template-columns: minmax(0, 1fr); gap: 0.9rem; align-content: start; padding: 1.25rem;
   background: var(--card); border: 1px solid var(--border); border-radius: 12px;
 }
+
+.carton-id { font-family: var(--font-label); font-weight: 700 }
+
+@media screen {
+  .cartons { max-height: 75vh }
+}
+
+@media print {
+  html, body { background: none }
+  .screen-only { display: none !important }
+}

@@ -20,6 +20,7 @@ pub view Interview(
   findings: Findings,
   states: [CartonState],
   edit picked: Carton?,
+  on.finish,
 ) {
   live asked = if @picked is none { findings.next } else { @picked }
 
@@ -40,7 +41,7 @@ pub view Interview(
 
   <div class="interview">
     <Latest investigation={investigation} sheet={sheet} findings={findings}/>
-    <section class="panel">
+    <section class="panel" id="question" tabindex="-1" aria-label="Inspection">
       if @asked is some(carton) {
         <Question
           investigation={investigation}
@@ -64,6 +65,7 @@ pub view Interview(
         </Bench>
       } else {
         <Verdict investigation={investigation} findings={findings} twins={sheet.twins}/>
+        <button class="primary finish" on.click={on.finish()}>"See the hold list"</button>
       }
     </section>
     <section class="panel">

@@ -70,7 +70,7 @@ test "a carton that's asked for again starts with an empty bench" {
   tab = open_sheet(["A1xD", "B1xD"], [(1, 2)])
   tab.click("I can't get this carton")
   answer(tab, 1)
-  expect text_of(tab, "#question") == "Test a few more pairs from carton 1"
+  expect text_of(tab, "#question h2") == "Test a few more pairs from carton 1"
   expect tab.is_disabled("Record")
 }
 

@@ -1,6 +1,6 @@
 .question { display: grid; grid-template-columns: 13rem minmax(0, 1fr); gap: 1.25rem; align-items: center }
 .words { display: grid; gap: 0.45rem }
-h2 { font-size: 1.6rem; line-height: 1.15; outline: none; overflow-wrap: anywhere }
+h2 { font-size: 1.6rem; line-height: 1.15; overflow-wrap: anywhere }
 .reason { line-height: 1.6 }
 
 .stakes { display: grid; grid-template-columns: 1fr 1fr; gap: 0.4rem 1.5rem; padding: 0.75rem 0.9rem; border-radius: var(--radius); background: var(--muted) }

@@ -24,9 +24,7 @@ pub view Question(
       <p class="eyebrow">
         if @is_suggested { "Next inspection" } else { "Your choice" }
       </p>
-      <h2 id="question" tabindex="-1">
-        "Test a few {if @is_repeat { "more " } else { "" }}pairs from carton {carton.id}"
-      </h2>
+      <h2>"Test a few {if @is_repeat { "more " } else { "" }}pairs from carton {carton.id}"</h2>
       <p class="reason">
         if findings.companions.first_where(it => it.came_apart_in(carton)) is some(pair) {
           <CameApart pair={pair} carton={carton}/>

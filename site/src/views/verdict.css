@@ -1,6 +1,6 @@
 .verdict { display: flex; gap: 1.5rem; align-items: center; justify-content: space-between }
 .words { display: grid; gap: 0.6rem; min-width: 0 }
-h2 { font-size: clamp(1.5rem, 4vw, 2.2rem); line-height: 1.5; outline: none }
+h2 { font-size: clamp(1.5rem, 4vw, 2.2rem); line-height: 1.5 }
 
 .stamp {
   flex: none; display: grid; justify-items: center; margin: 0.5rem; padding: 0.5rem 1.1rem; rotate: 6deg;

@@ -15,7 +15,7 @@ pub view Verdict(investigation: Investigation, findings: Findings, twins: [Twins
   <div class="verdict">
     <div class="words">
       <p class="eyebrow">{heading(findings.stage())}</p>
-      <h2 id="question" tabindex="-1">
+      <h2>
         if findings.stage() == :nothing_peeled {
           "No explanation is supported"
         } else {

@@ -1,11 +1,18 @@
 // An open investigation: where it stands, and the screens for working on it.
 import icons { Icon }
+import widgets/tabs
 import ../carton_states { carton_states }
 import ../rules/findings { Findings, assess, survey }
 import ../rules/investigation { Investigation }
 import ../rules/sheet { Carton }
 import ./interview { Interview }
+import ./report { Report }
 import ./shoe { Shoe }
+
+table Screen | label: Str {
+  interview  | "Interview"
+  report     | "Report"
+}
 
 pub view Workspace(investigation: Investigation, on.leave) {
   // The survey is the slow part, and this keeps a new sample from repeating it.
@@ -13,6 +20,7 @@ pub view Workspace(investigation: Investigation, on.leave) {
   live sheet = survey(@cartons)
   live findings = assess(investigation, @sheet)
   live states = carton_states(investigation, @findings)
+  var screen = Screen.interview
   var picked: Carton? = none
 
   <main class="workspace">
@@ -23,17 +31,41 @@ pub view Workspace(investigation: Investigation, on.leave) {
         <h1>{investigation.title}</h1>
       </div>
       <Totals investigation={investigation} findings={@findings}/>
-      <button class="ghost leave" on.click={on.leave()}>
+      <button class="ghost screen-only" on.click={on.leave()}>
         <Icon name={icons.house}/>"Start page"
       </button>
     </header>
-    <Interview
-      investigation={investigation}
-      sheet={@sheet}
-      findings={@findings}
-      states={@states}
-      picked={edit @picked}
-    />
+    <tabs.Tabs
+      id="screens"
+      class="screen-only"
+      aria-label="Screens"
+      items={Screen.all}
+      selected={@screen}
+      on.select={@screen = value}
+    >
+      view label(tab) { {tab.label} }
+    </tabs.Tabs>
+    <tabs.Panel id="screens">
+      // The interview is only hidden, so that a half-marked sample survives a look elsewhere.
+      <div hidden={@screen != :interview}>
+        <Interview
+          investigation={investigation}
+          sheet={@sheet}
+          findings={@findings}
+          states={@states}
+          picked={edit @picked}
+          on.finish={@screen = :report}
+        />
+      </div>
+      if @screen == :report {
+        <Report
+          investigation={investigation}
+          findings={@findings}
+          twins={@sheet.twins}
+          states={@states}
+        />
+      }
+    </tabs.Panel>
   </main>
 }
 

@@ -1,0 +1,100 @@
+// What to hand to the warehouse and the line: the explanation, and the cartons to hold.
+import browser
+import icons { Icon }
+import extra/data_table
+import widgets/toasts
+import ../carton_rows { carton_rows, to_csv }
+import ../carton_states { CartonState }
+import ../rules/companions { Twins }
+import ../rules/findings { Findings }
+import ../rules/investigation { Investigation }
+import ../wording
+import ./names { ConditionName }
+import ./suspect_list { SuspectList }
+import ./verdict { Verdict }
+
+pub view Report(
+  investigation: Investigation,
+  findings: Findings,
+  twins: [Twins],
+  states: [CartonState],
+) {
+  <div class="report">
+    <section class="panel">
+      <Verdict investigation={investigation} findings={findings} twins={twins}/>
+    </section>
+    <section class="panel">
+      <h2>"Remaining suspects"</h2>
+      <SuspectList findings={findings} twins={twins} at_first={3}/>
+      if not twins.is_empty() { <Inseparable twins={twins}/> }
+    </section>
+    <HoldList held={states.filter(state => state.is_held)} findings={findings} twins={twins}/>
+  </div>
+}
+
+view Inseparable(twins: [Twins]) {
+  live leaders =
+    Set.of(twins.map(it => it.first).filter(first => not twins.any(it => it.second == first)))
+
+  <h2 class="later">"Inseparable on this sheet"</h2>
+  <ul class="twins">
+    for leader in @leaders key leader {
+      <li>
+        for at, condition in wording.with_twins(leader, twins) key at {
+          if at > 0 { " and " }
+          <ConditionName condition={condition}/>
+        }
+        " always occurred together."
+      </li>
+    }
+  </ul>
+}
+
+view HoldList(held: [CartonState], findings: Findings, twins: [Twins]) {
+  live rows = carton_rows(held, findings, twins)
+  live columns = [
+    data_table.column("id", "Carton", cell_class: "carton-id"),
+    data_table.column("glue", "Glue"),
+    data_table.column("press", "Press"),
+    data_table.column("mold", "Mold"),
+    data_table.column("shift", "Shift"),
+    data_table.column("result", "Result"),
+    data_table.column("reason", "Held because of", cell_class: "wrap"),
+  ]
+  live table = data_table.table(@rows, row => row.id, @columns, is_paged: false)
+
+  action copy_ids() {
+    skip if running
+
+    count = @rows.size
+    if await Clipboard.write(@rows.map(row => row.id).join("\n")) {
+      toasts.show("Copied {wording.cartons(count)}.", kind: :success)
+    } else {
+      toasts.show("This browser wouldn't copy the list. Download it instead.", kind: :error)
+    }
+  }
+
+  <section class="panel holds">
+    <header>
+      <div>
+        <h2>"Hold {wording.cartons(held.size)}"</h2>
+        <p class="muted">
+          "These are the cartons that failed, and all that a remaining suspect touches."
+        </p>
+      </div>
+      <div class="row screen-only">
+        <button class="primary" on.click={Files.download(File([to_csv(@rows)], "hold-list.csv"))}>
+          <Icon name={icons.download}/>"Download"
+        </button>
+        <button on.click={copy_ids()}><Icon name={icons.clipboard}/>"Copy"</button>
+        <button on.click={Window.print()}><Icon name={icons.printer}/>"Print"</button>
+      </div>
+    </header>
+    <data_table.Table
+      table={@table}
+      label="Cartons to hold"
+      cards={false}
+      class="cartons pin-first"
+    />
+  </section>
+}
