@@ -1,16 +1,19 @@
 // An open investigation: where it stands, and the screens for working on it.
 import icons { Icon }
 import widgets/tabs
+import ../carton_rows { carton_rows }
 import ../carton_states { carton_states }
 import ../rules/findings { Findings, assess, survey }
 import ../rules/investigation { Investigation }
 import ../rules/sheet { Carton }
 import ./interview { Interview }
 import ./report { Report }
+import ./sheet_table { SheetTable }
 import ./shoe { Shoe }
 
 table Screen | label: Str {
   interview  | "Interview"
+  sheet      | "Sheet"
   report     | "Report"
 }
 
@@ -22,6 +25,12 @@ pub view Workspace(investigation: Investigation, on.leave) {
   live states = carton_states(investigation, @findings)
   var screen = Screen.interview
   var picked: Carton? = none
+
+  fn pick(id: Str) {
+    @picked = @cartons.first_where(carton => carton.id == id)
+    @screen = :interview
+    Window.focus("question")
+  }
 
   <main class="workspace">
     <header>
@@ -57,6 +66,9 @@ pub view Workspace(investigation: Investigation, on.leave) {
           on.finish={@screen = :report}
         />
       </div>
+      if @screen == :sheet {
+        <SheetTable rows={carton_rows(@states, @findings, @sheet.twins)} on.pick={pick(value)}/>
+      }
       if @screen == :report {
         <Report
           investigation={investigation}
