@@ -1,4 +1,5 @@
 // Shows the investigation that's open, or else the start page.
+import widgets/dialog
 import widgets/toasts
 import widgets/tooltips
 import ./desk
@@ -17,6 +18,7 @@ view Page() {
   } else {
     <Start on.open={@is_on_start_page = false}/>
   }
+  <dialog.ConfirmDialog/>
   <toasts.ToastList/>
   <tooltips.Tooltips/>
 }

@@ -1,10 +1,10 @@
 // The investigation that's open, which is saved in the browser.
 import json { Json }
 import storage
+import widgets/dialog
 import widgets/toasts
 import ./rules/evidence { Sample, Severity }
 import ./rules/investigation { Investigation }
-import ./rules/practice
 import ./rules/sheet { Carton }
 
 data Saved { current: Investigation? = none }
@@ -13,17 +13,32 @@ Saved is Json
 live store = storage.slot("investigation", Saved {})
 
 pub live current = @store.value.current
+pub live is_unreadable = @store.is_unreadable
 
-fn new_id() -> Int { Random.below(1_000_000_000) }
+pub fn new_id() -> Int { Random.below(1_000_000_000) }
 
-pub fn start_practice(case: practice.Case) {
-  @store.set(Saved { current: practice.open(case, new_id()) })
+// Only one investigation is kept, so this asks before it replaces one of her own. It returns false
+// if she declines.
+pub fn open(take investigation: Investigation) -> Bool {
+  if @current is some(earlier) and earlier.planted is none {
+    is_sure = await dialog.confirm(
+      "Replace “{earlier.title}”?",
+      detail: "Its sheet and its {earlier.samples.size.with_noun("sample", "samples")} will be erased from this browser.",
+      accept: "Replace it",
+      decline: "Keep it",
+      is_destructive: true,
+    )
+    if not is_sure { return false }
+  }
+
+  @store.set(Saved { current: investigation })
+  true
 }
 
 // Another tab may have opened a different investigation, which `id` keeps from being changed.
 fn change(id: Int, make_change: pure fn(edit Investigation)) {
   @store.change(saved => {
-    if edit saved.current is some(open) and open.id == id { make_change(edit open) }
+    if edit saved.current is some(it) and it.id == id { make_change(edit it) }
   })
 }
 

@@ -1,10 +1,22 @@
 // The first screen, which says what the page does and offers something to investigate.
 import icons { Icon }
 import ../desk
+import ../rules/investigation { Investigation }
 import ../rules/practice { Case }
+import ./own_sheet { NamedSheet, OwnSheet }
 import ./shoe { Shoe }
 
 pub view Start(on.open) {
+  action open(take investigation: Investigation) {
+    skip if running
+
+    if await desk.open(investigation) { await on.open() }
+  }
+
+  fn open_sheet(sheet: NamedSheet) {
+    open(Investigation(desk.new_id(), sheet.title, sheet.reading.cartons, sheet.reading.samples))
+  }
+
   <main class="start">
     <header>
       <div>
@@ -17,6 +29,9 @@ pub view Start(on.open) {
       </div>
       <Shoe is_peeled={true} class="hero"/>
     </header>
+    if desk.is_unreadable {
+      <p class="alert warning">"The investigation that was saved in this browser can't be read."</p>
+    }
     if desk.current is some(investigation) {
       <p class="resume">
         <span>"You have " <strong>{investigation.title}</strong> " open."</span>
@@ -30,10 +45,7 @@ pub view Start(on.open) {
           <button
             class="plain case"
             aria-label={case.title}
-            on.click={
-              desk.start_practice(case)
-              on.open()
-            }
+            on.click={open(practice.open(case, desk.new_id()))}
           >
             <Icon name={icon(case)}/>
             <strong>{case.title}</strong>
@@ -41,6 +53,10 @@ pub view Start(on.open) {
           </button>
         }
       </div>
+    </section>
+    <section>
+      <h2>"Investigate your own sheet"</h2>
+      <OwnSheet on.start={open_sheet(value)}/>
     </section>
   </main>
 }

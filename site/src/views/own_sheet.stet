@@ -1,0 +1,114 @@
+// Takes her own production sheet, as a file or as pasted cells, and shows what it made of it.
+import browser
+import icons { Icon }
+import uploads
+import ../rules/practice
+import ../rules/sheet { conditions_of }
+import ../rules/sheet_csv { Reading }
+import ../wording
+
+const max_file_bytes = 2_000_000
+const default_title = "My production sheet"
+
+const placeholder =
+  "carton,glue,press,mold,shift,tested,peeled\nC-101,G-211,1,M1,Day,,\nC-102,G-212,2,M2,Night,5,2"
+
+pub data NamedSheet { title: Text, reading: Reading }
+
+type Attempt = blank | unreadable(Text) | ready(Reading)
+
+fn attempt_to_read(text: Str) -> Attempt {
+  if text.is_blank() { return :blank }
+  :ready(sheet_csv.read(text) catch problem { return :unreadable(problem.message) })
+}
+
+pub view OwnSheet(on.start: NamedSheet) {
+  var text = ""
+  var title = default_title
+  var file_problem: Text? = none
+  live attempt = if @file_problem is some(problem) {
+    Attempt.unreadable(problem)
+  } else {
+    attempt_to_read(@text)
+  }
+
+  action open_file(file: File) {
+    restart if running
+
+    (@text, @title, @file_problem) = ("", default_title, none)
+    name = Files.name(file)
+    if Files.size(file) > max_file_bytes {
+      @file_problem = "{name} is too large to be a production sheet."
+    } else if await Files.read_text(file) is some(contents) {
+      (@text, @title) = (contents, name.strip_suffix(".csv") else name)
+    } else {
+      @file_problem = "{name} isn't plain text. Save it as “CSV UTF-8”, or paste its cells here."
+    }
+  }
+
+  fn open_first(files: [File]) {
+    if files.first() is some(file) { open_file(file) }
+  }
+
+  <uploads.DropZone class="own-sheet" on.files={open_first(value)}>
+    <div class="about">
+      <p>
+        "It needs a row for each carton, with columns for "
+        <b>"carton, glue, press, mold"</b>
+        " and "
+        <b>"shift"</b>
+        ". If you already have results, add "
+        <b>"tested"</b>
+        " and "
+        <b>"peeled"</b>
+        ", in pairs. Nothing leaves this browser."
+      </p>
+      <div class="row">
+        <uploads.FileButton accept=".csv,.tsv,.txt" multiple={false} on.files={open_first(value)}>
+          <Icon name={icons.file_up}/>"Open a CSV file"
+        </uploads.FileButton>
+        <button
+          class="link"
+          on.click={Files.download(File([practice.sheet_text], "example-sheet.csv"))}
+        >
+          "Download an example"
+        </button>
+      </div>
+    </div>
+    <form
+      on.submit={if @attempt is :ready(reading) { on.start(NamedSheet { title: @title, reading }) }}
+    >
+      <label>
+        "Or paste the cells from a spreadsheet"
+        <textarea
+          value={edit @text}
+          placeholder={placeholder}
+          spellcheck="false"
+          on.input={(@title, @file_problem) = (default_title, none)}
+        ></textarea>
+      </label>
+      <div class="outcome">
+        <p role="status">
+          match @attempt {
+            :blank => {}
+            :unreadable(problem) => <span class="danger">{problem}</span>
+            :ready(reading) => "{describe(reading)}"
+          }
+        </p>
+        <button class="primary" disabled={@attempt is not :ready(_)}>"Start the interview"</button>
+      </div>
+    </form>
+  </uploads.DropZone>
+}
+
+fn describe(reading: Reading) -> Text {
+  conditions = conditions_of(reading.cartons).size
+  results = reading.samples.size.with_noun("result", "results")
+  unused = if reading.unused_columns.is_empty() {
+    ""
+  } else {
+    " Not used: {reading.unused_columns.join(", ")}."
+  }
+
+  "Found {wording.cartons(reading.cartons.size)}, {conditions} conditions and {results}.{unused}"
+}

@@ -1,0 +1,81 @@
+import test_tabs { BrowserTab, css, open_blank_tab, open_tab }
+import ../steps { open_three_cartons, text_of }
+
+with test_tabs
+
+const paste_box = "Or paste the cells from a spreadsheet"
+
+const cells =
+  "carton,glue,press,mold,shift,tested,peeled,notes\n1,A,1,x,D\n2,A,2,x,D,5,2\n3,B,2,x,D"
+
+fn drop_file(tab: BrowserTab, name: Str, bytes: [u8]) {
+  tab.add_file(name, "text/csv", bytes)
+  tab.drop_files(css(".own-sheet"), [name])
+}
+
+test "a pasted sheet is described, and then investigated with its results" {
+  tab = open_tab("/")
+  expect tab.is_disabled("Start the interview")
+  tab.type(paste_box, cells)
+  expect text_of(tab, ".outcome p")
+    == "Found 3 cartons, 6 conditions and 1 result. Not used: notes."
+  tab.click("Start the interview")
+  expect text_of(tab, ".suspects .chance") == "36% | 36% | 24% | 4% | <1%"
+  expect tab.is_disabled("Record") and not tab.is_visible("Flex them for me")
+}
+
+test "a mistake in the sheet is pointed out, and can be mended in place" {
+  tab = open_tab("/")
+  drop_file(tab, "week 12.csv", "{cells}\n4,B,,x,D")
+  expect text_of(tab, ".outcome p") == "Line 5 has no press."
+    and tab.is_disabled("Start the interview")
+  tab.type(paste_box, cells)
+  expect not tab.is_disabled("Start the interview")
+}
+
+test "a file gives the investigation its name, and a bad file doesn't leave the last one ready" {
+  tab = open_tab("/")
+  drop_file(tab, "week 11.csv", cells)
+  drop_file(tab, "week.xlsx", [0x50, 0x4b, 0xff, 0xfe])
+  expect text_of(tab, ".outcome p").starts_with("week.xlsx isn't plain text.")
+  expect tab.is_disabled("Start the interview")
+  drop_file(tab, "week 12.csv", cells)
+  tab.click("Start the interview")
+  expect text_of(tab, "h1") == "week 12"
+}
+
+test "the example can be opened again" {
+  tab = open_tab("/")
+  tab.click("Download an example")
+  drop_file(tab, "example.csv", tab.downloads()[0].body)
+  expect text_of(tab, ".outcome p") == "Found 48 cartons, 16 conditions and 0 results."
+}
+
+test "her own investigation isn't replaced without asking" {
+  tab = open_three_cartons()
+  tab.click("Start page")
+  tab.click("A new mystery")
+  tab.click("Keep it")
+  expect text_of(tab, ".resume strong") == "Week 12"
+  tab.click("A new mystery")
+  tab.click("Replace it")
+  expect text_of(tab, "h1") == "A new mystery"
+}
+
+test "Undo doesn't put a sample into a later investigation of the same sheet" {
+  tab = open_three_cartons()
+  tab.click("Remove sample 1")
+  tab.click("Start page")
+  tab.type(paste_box, cells)
+  tab.click("Start the interview")
+  tab.click("Replace it")
+  tab.click("Undo")
+  expect tab.count(css(".samples li")) == 1
+}
+
+test "a damaged save is reported" {
+  tab = open_blank_tab()
+  tab.store(:local, "investigation", `{"current":{"id":1,"title":"x","cartons":[]}}`)
+  tab.visit("/")
+  expect tab.is_visible("The investigation that was saved in this browser can't be read.")
+}
