@@ -72,10 +72,14 @@ pub view Interview(
       <h2>"Suspects"</h2>
       <InCommon failed={findings.failed}/>
       <SuspectList findings={findings} twins={sheet.twins} at_first={5}/>
+      <small class="rule">
+        "A suspect is only cleared once two samples have gone against it, and it's 64 times less likely than the leader."
+      </small>
     </section>
     <Trail
       states={states}
       conditions={sheet.conditions}
+      twins={sheet.twins}
       suspicions={findings.suspicions}
       asked={@asked}
       on.pick={ask_about(value)}

@@ -102,3 +102,10 @@ test "two tabs add to the same investigation" {
   answer(second, 2)
   expect first.texts(css(".totals dd"))[0] == "3"
 }
+
+test "once few suspects remain, the nearest that were cleared are listed with the reason" {
+  tab = open_sheet(["A1xD", "B1xD", "B1xD"], [(1, 2), (2, 0), (3, 0)])
+  expect text_of(tab, ".cleared .cause") == "Glue B"
+  expect text_of(tab, ".cleared small")
+    == "2 clean samples against it, and can't explain 1 failure."
+}

@@ -17,7 +17,7 @@ test "the hold list has the suspect's cartons and the one that failed, and no ot
   tab = open_finished()
   expect text_of(tab, ".holds h2") == "Hold 4 cartons"
   expect text_of(tab, "td.carton-id") == "1 | 2 | 3 | 5"
-  expect text_of(tab, "td.wrap")
+  expect text_of(tab, "td.reason")
     == "Failed its test | Failed its test | Failed its test | Glue A (99%)"
   expect text_of(tab, ".figure") == "13 of 25 peeled | 1 of 50 peeled"
 }
@@ -47,7 +47,7 @@ test "a report can be had midway, and says that it's early" {
   tab.click("Pair 2 peeled")
   tab.click("Report")
   expect text_of(tab, ".verdict .eyebrow") == "Too early to say"
-  expect text_of(tab, "td.wrap") == "Glue A (36%) | Failed its test | Press 2 (36%)"
+  expect text_of(tab, "td.reason") == "Glue A (36%) | Failed its test | Press 2 (36%)"
   tab.click("Interview")
   expect text_of(tab, ".submit") == "Record: 1 of 5 peeled"
 }

@@ -7,3 +7,7 @@ b { color: var(--foreground) }
 .meter { height: 5px; border-radius: 3px; background: var(--secondary) }
 .meter span { display: block; height: 100%; min-width: 2px; border-radius: inherit; background: var(--foreground); transition: width 0.5s }
 .others { display: flex; justify-content: space-between; gap: 1rem; color: var(--muted-foreground) }
+
+h3 { padding-top: 0.9rem; border-top: 1px solid var(--border); font-size: 0.9rem; color: var(--muted-foreground) }
+.cleared { list-style: none; margin: 0; padding: 0; display: grid; gap: 0.7rem; filter: grayscale(1) }
+.cleared li { grid-template-columns: 1fr; gap: 0.1rem }

@@ -23,6 +23,18 @@ pub view SuspectList(findings: Findings, twins: [Twins], at_first: Size) {
       <button class="link" on.click={@extra += 20}>"Show more"</button>
     </p>
   }
+  if @shown < at_first and not findings.cleared.is_empty() {
+    <h3>"The likeliest that were cleared"</h3>
+    <ul class="cleared">
+      for standing in findings.cleared[..min(at_first - @shown, findings.cleared.size)]
+          key standing.suspect.cause {
+        <li>
+          <span><CauseName cause={standing.suspect.cause} twins={twins}/></span>
+          <small>{wording.objections(standing.tally)}</small>
+        </li>
+      }
+    </ul>
+  }
 }
 
 view Suspect(standing: Standing, chance: F64, twins: [Twins]) {

@@ -8,7 +8,8 @@ header label { display: flex; align-items: center; gap: 0.5rem; font-weight: 400
 .chart small { color: var(--muted-foreground); line-height: 1.1 }
 .chances span { position: relative; height: calc(var(--row) - 3px); background: var(--muted); border-radius: 2px }
 .chances i { position: absolute; inset: 0 auto 0 0; border-radius: inherit; background: var(--factor); opacity: 0.35; transition: width 0.5s }
-.chances b { position: absolute; inset: 0 0.3rem; display: grid; place-items: center end; line-height: 1; font-weight: 500; font-variant-numeric: tabular-nums }
+.chances em { position: absolute; inset: 0 auto 0 0.3rem; font-size: 0.75rem; line-height: 1.5 }
+.chances b { position: absolute; inset: 0 0.3rem 0 auto; display: grid; place-items: center end; line-height: 1; font-weight: 500; font-variant-numeric: tabular-nums }
 
 .plot { display: flex; overflow-x: auto }
 .column {
@@ -40,4 +41,5 @@ header label { display: flex; align-items: center; gap: 0.5rem; font-weight: 400
 
 @media (max-width: 40rem) {
   .chart { grid-template-columns: fit-content(6rem) minmax(0, 1fr) 3rem; gap: 0.35rem; font-size: 0.75rem }
+  .chances em { display: none }
 }

@@ -1,11 +1,13 @@
 // The whole sheet as a chart, with a column for each carton and a row for each condition.
 import ../carton_states { CartonState }
+import ../rules/companions { Twins }
 import ../rules/sheet { Carton, Condition, Factor }
 import ../wording
 
 pub view Trail(
   states: [CartonState],
   conditions: [Condition],
+  twins: [Twins],
   suspicions: Map<Condition, F64>,
   asked: Carton?,
   on.pick: Carton,
@@ -52,8 +54,15 @@ pub view Trail(
         <small>"Part of the cause"</small>
         for condition in @rows key condition {
           chance = suspicions.get(condition) else 0.0
+          is_shared = twins.any(it => it.first == condition or it.second == condition)
           <span data-factor={condition.factor}>
-            <i style.width="{chance * 100.0}%"></i><b>{wording.percent(chance)}</b>
+            <i style.width="{chance * 100.0}%"></i>
+            if is_shared {
+              <em data-tip="It shares this chance with a condition that it always occurred with.">
+                "shared"
+              </em>
+            }
+            <b>{wording.percent(chance)}</b>
           </span>
         }
       </div>

@@ -15,6 +15,7 @@ test "each row gives the chance that its condition is part of the cause" {
   tab = open_three_cartons()
   expect text_of(tab, ".names span") == "Glue A | Glue B | Press 1 | Press 2 | Mold x | Shift D"
   expect text_of(tab, ".chances b") == "40% | <1% | <1% | 40% | 24% | 24%"
+  expect text_of(tab, ".chances span:has(em) b") == "24% | 24%"
 }
 
 test "each mark is level with the name of its carton's condition" {
