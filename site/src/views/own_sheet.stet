@@ -24,7 +24,7 @@ fn attempt_to_read(text: Str) -> Attempt {
 
 pub view OwnSheet(on.start: NamedSheet) {
   var text = ""
-  var title = default_title
+  var title = ""
   var file_problem: Text? = none
   live attempt = if @file_problem is some(problem) {
     Attempt.unreadable(problem)
@@ -35,7 +35,7 @@ pub view OwnSheet(on.start: NamedSheet) {
   action open_file(file: File) {
     restart if running
 
-    (@text, @title, @file_problem) = ("", default_title, none)
+    (@text, @title, @file_problem) = ("", "", none)
     name = Files.name(file)
     if Files.size(file) > max_file_bytes {
       @file_problem = "{name} is too large to be a production sheet."
@@ -50,6 +50,14 @@ pub view OwnSheet(on.start: NamedSheet) {
     if files.first() is some(file) { open_file(file) }
   }
 
+  fn start() {
+    :ready(reading) = @attempt else return
+    on.start(NamedSheet {
+      title: if @title.is_blank() { default_title } else { @title.trim() },
+      reading,
+    })
+  }
+
   <uploads.DropZone class="own-sheet" on.files={open_first(value)}>
     <div class="about">
       <p>
@@ -61,7 +69,7 @@ pub view OwnSheet(on.start: NamedSheet) {
         <b>"tested"</b>
         " and "
         <b>"peeled"</b>
-        ", in pairs. Nothing leaves this browser."
+        ", as numbers of pairs. Nothing leaves this browser."
       </p>
       <div class="row">
         <uploads.FileButton accept=".csv,.tsv,.txt" multiple={false} on.files={open_first(value)}>
@@ -75,26 +83,28 @@ pub view OwnSheet(on.start: NamedSheet) {
         </button>
       </div>
     </div>
-    <form
-      on.submit={if @attempt is :ready(reading) { on.start(NamedSheet { title: @title, reading }) }}
-    >
+    <form on.submit={start()}>
       <label>
         "Or paste the cells from a spreadsheet"
+        // A spreadsheet also copies a picture of its cells, which the drop zone would take as a
+        // file.
         <textarea
           value={edit @text}
           placeholder={placeholder}
           spellcheck="false"
-          on.input={(@title, @file_problem) = (default_title, none)}
+          on.paste={event.stop_propagation()}
+          on.input={@file_problem = none}
         ></textarea>
       </label>
-      <div class="outcome">
-        <p role="status">
-          match @attempt {
-            :blank => {}
-            :unreadable(problem) => <span class="danger">{problem}</span>
-            :ready(reading) => "{describe(reading)}"
-          }
-        </p>
+      <p role="status" class="outcome">
+        match @attempt {
+          :blank => {}
+          :unreadable(problem) => <span class="danger">{problem}</span>
+          :ready(reading) => "{describe(reading)}"
+        }
+      </p>
+      <div class="finish">
+        <label>"Name" <input value={edit @title} placeholder={default_title}/></label>
         <button class="primary" disabled={@attempt is not :ready(_)}>"Start the interview"</button>
       </div>
     </form>

@@ -17,8 +17,7 @@ test "a pasted sheet is described, and then investigated with its results" {
   tab = open_tab("/")
   expect tab.is_disabled("Start the interview")
   tab.type(paste_box, cells)
-  expect text_of(tab, ".outcome p")
-    == "Found 3 cartons, 6 conditions and 1 result. Not used: notes."
+  expect text_of(tab, ".outcome") == "Found 3 cartons, 6 conditions and 1 result. Not used: notes."
   tab.click("Start the interview")
   expect text_of(tab, ".suspects .chance") == "36% | 36% | 24% | 4% | <1%"
   expect tab.is_disabled("Record") and not tab.is_visible("Flex them for me")
@@ -27,17 +26,18 @@ test "a pasted sheet is described, and then investigated with its results" {
 test "a mistake in the sheet is pointed out, and can be mended in place" {
   tab = open_tab("/")
   drop_file(tab, "week 12.csv", "{cells}\n4,B,,x,D")
-  expect text_of(tab, ".outcome p") == "Line 5 has no press."
+  expect text_of(tab, ".outcome") == "Line 5 has no press."
     and tab.is_disabled("Start the interview")
   tab.type(paste_box, cells)
-  expect not tab.is_disabled("Start the interview")
+  tab.click("Start the interview")
+  expect text_of(tab, "h1") == "week 12"
 }
 
 test "a file gives the investigation its name, and a bad file doesn't leave the last one ready" {
   tab = open_tab("/")
   drop_file(tab, "week 11.csv", cells)
   drop_file(tab, "week.xlsx", [0x50, 0x4b, 0xff, 0xfe])
-  expect text_of(tab, ".outcome p").starts_with("week.xlsx isn't plain text.")
+  expect text_of(tab, ".outcome").starts_with("week.xlsx isn't plain text.")
   expect tab.is_disabled("Start the interview")
   drop_file(tab, "week 12.csv", cells)
   tab.click("Start the interview")
@@ -48,7 +48,7 @@ test "the example can be opened again" {
   tab = open_tab("/")
   tab.click("Download an example")
   drop_file(tab, "example.csv", tab.downloads()[0].body)
-  expect text_of(tab, ".outcome p") == "Found 48 cartons, 16 conditions and 0 results."
+  expect text_of(tab, ".outcome") == "Found 48 cartons, 16 conditions and 0 results."
 }
 
 test "her own investigation isn't replaced without asking" {
