@@ -34,11 +34,11 @@ h2 { font-size: 1.3rem }
 }
 
 .panel {
-  --background: var(--card);
   display: grid; grid-template-columns: minmax(0, 1fr); gap: 0.9rem; align-content: start; padding: 1.25rem;
   background: var(--card); border: 1px solid var(--border); border-radius: 12px;
 }
 
+.panel tr { --row-background: var(--card) }
 .carton-id { font-family: var(--font-label); font-weight: 700 }
 
 @media screen {

@@ -12,6 +12,7 @@ pub const sheet_text: Str = embed "practice.csv"
 
 const affected_rate = 0.5
 const background_rate = 0.01
+const peeled_in_complaint = 2
 
 pub table Case | title: Str             | teaser: Str {
   companions   | "The usual companions" | "The failed cartons share a glue and a press. Only one is to blame."
@@ -64,8 +65,14 @@ pub fn open(case: Case, id: Int) -> Investigation {
   (cause, returned) = plant(case, sheet, id)
   complaints = sheet
     .filter(carton => returned.has(carton.id))
-    .map(carton => Sample { carton, tested: 5, peeled: 2 })
+    .map(carton => Sample { carton, tested: 5, peeled: peeled_in_complaint })
   Investigation(id, case.title, sheet, complaints, planted: cause)
+}
+
+// Whether this is a practice case that still has only its two complaints.
+pub fn is_untouched(investigation: Investigation) -> Bool {
+  investigation.planted is not none
+    and investigation.samples.map(it => it.peeled) == [peeled_in_complaint, peeled_in_complaint]
 }
 
 // Says whether each pair peels. Like a real bench, it can miss a bad carton or fail a good one.

@@ -20,5 +20,5 @@ output { min-width: 3.8rem; text-align: center }
 
 @media (max-width: 30rem) {
   .pairs { gap: 0.25rem }
-  .options:last-child > :global(*) { flex: 1 1 100% }
+  form > .options > :global(*) { flex: 1 1 100% }
 }

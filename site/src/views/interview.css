@@ -1,5 +1,5 @@
 .interview { display: grid; grid-template-columns: minmax(0, 3fr) minmax(0, 2fr); gap: 1rem }
-#question { outline: none; scroll-margin-top: 5rem }
+#question { outline: none }
 .rule { color: var(--muted-foreground) }
 .finish { justify-self: start; min-width: 14rem; min-height: 2.8rem; font-size: 1.05rem }
 

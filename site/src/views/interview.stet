@@ -26,7 +26,7 @@ pub view Interview(
 
   fn ask_about(carton: Carton?) {
     @picked = carton
-    Window.focus("question")
+    focus_question()
   }
 
   fn record(sample: Sample) {
@@ -86,4 +86,10 @@ pub view Interview(
     />
     <Notebook investigation={investigation}/>
   </div>
+}
+
+// On a phone, the next question begins well above the button that she has just pressed.
+pub fn focus_question() {
+  Window.focus("question")
+  Window.scroll_into_view("latest")
 }

@@ -2,6 +2,7 @@
 import ../news
 import ../rules/findings { Findings, Survey }
 import ../rules/investigation { Investigation }
+import ../rules/practice
 import ../rules/sheet { Carton, in_common }
 import ../wording
 import ./names { ConditionName }
@@ -10,8 +11,14 @@ import ./shoe { Shoe }
 pub view Latest(investigation: Investigation, sheet: Survey, findings: Findings) {
   live latest = news.latest(investigation, sheet, findings)
 
-  <div class="latest" role="status">
-    if @latest is some(report) {
+  <div class="latest" id="latest" role="status">
+    if practice.is_untouched(investigation) {
+      <Shoe is_peeled={true} class="picture failed"/>
+      <p>
+        <b>"Customers have sent back pairs from two cartons."</b>
+        " This practice plant has a hidden fault, and the page can flex each sample for you."
+      </p>
+    } else if @latest is some(report) {
       sample = report.sample
       <Shoe is_peeled={not sample.is_clean()} class="picture" class.failed={not sample.is_clean()}/>
       <p>

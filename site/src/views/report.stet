@@ -53,12 +53,12 @@ view Inseparable(twins: [Twins]) {
 view HoldList(held: [CartonState], findings: Findings, twins: [Twins]) {
   live rows = carton_rows(held, findings, twins)
   live columns = [
-    data_table.column("id", "Carton", width: 130, cell_class: "carton-id wrap"),
-    data_table.column("glue", "Glue", width: 130, cell_class: "wrap"),
-    data_table.column("press", "Press", width: 110, cell_class: "wrap"),
-    data_table.column("mold", "Mold", width: 110, cell_class: "wrap"),
-    data_table.column("shift", "Shift", width: 120, cell_class: "wrap"),
-    data_table.column("result", "Result", width: 170, cell_class: "wrap"),
+    data_table.column("id", "Carton", width: 110, cell_class: "carton-id wrap"),
+    data_table.column("glue", "Glue", width: 100, cell_class: "wrap"),
+    data_table.column("press", "Press", width: 80, cell_class: "wrap"),
+    data_table.column("mold", "Mold", width: 80, cell_class: "wrap"),
+    data_table.column("shift", "Shift", width: 90, cell_class: "wrap"),
+    data_table.column("result", "Result", width: 150, cell_class: "wrap"),
     data_table.column("reason", "Held because of", cell_class: "reason wrap"),
   ]
   live table = data_table.table(@rows, row => row.id, @columns, is_paged: false)

@@ -8,8 +8,13 @@ import ./names { CauseName }
 pub view SuspectList(findings: Findings, twins: [Twins], at_first: Size) {
   var extra: Size = 0
   live shown = min(at_first + @extra, findings.remaining.size)
+  live inseparables = Set.of(findings.remaining[..@shown].flat_map(standing => {
+    wording.inseparable_sentences(standing.suspect.cause, twins)
+  }))
+
   live others = findings.remaining[@shown..].sum(standing => Int(standing.weight))
 
+  for sentence in @inseparables key sentence { <p class="inseparable">{sentence}</p> }
   <ol class="suspects">
     for standing in findings.remaining[..@shown] key standing.suspect.cause {
       <Suspect standing={standing} chance={findings.chance(standing.weight)} twins={twins}/>
@@ -44,12 +49,7 @@ view Suspect(standing: Standing, chance: F64, twins: [Twins]) {
     <span><CauseName cause={standing.suspect.cause} twins={twins}/></span>
     <strong class="chance">{wording.percent(chance)}</strong>
     <span class="meter"><span style.width="{chance * 100.0}%"></span></span>
-    <small class="record">
-      for sentence in wording.inseparable_sentences(standing.suspect.cause, twins) {
-        <b>"{sentence} "</b>
-      }
-      {wording.objections(standing.tally)}
-    </small>
+    <small class="record">{wording.objections(standing.tally)}</small>
     if not @lookalikes.is_empty() {
       <small class="lookalikes">"Inseparable from: {@lookalikes.join("; ")}."</small>
     }

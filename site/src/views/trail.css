@@ -2,7 +2,7 @@
 header { display: flex; flex-wrap: wrap; justify-content: space-between; align-items: start; gap: 0.5rem 1rem }
 header label { display: flex; align-items: center; gap: 0.5rem; font-weight: 400; white-space: nowrap }
 
-.chart { --row: 1.3rem; display: grid; grid-template-columns: fit-content(9rem) minmax(0, 1fr) 7.5rem; gap: 0.6rem; font-size: 0.85rem }
+.chart { --row: 1.3rem; --tested-width: 0.9rem; display: grid; grid-template-columns: fit-content(9rem) minmax(0, 1fr) 7.5rem; gap: 0.6rem; font-size: 0.85rem }
 .names, .chances, .column { display: grid; grid-template: 2rem repeat(var(--rows), var(--row)) / minmax(0, 1fr); align-items: center; align-content: start }
 .names span { color: var(--factor); font-weight: 600; white-space: nowrap; overflow: hidden; text-overflow: ellipsis }
 .chart small { color: var(--muted-foreground); line-height: 1.1 }
@@ -13,9 +13,11 @@ header label { display: flex; align-items: center; gap: 0.5rem; font-weight: 400
 
 .plot { display: flex; overflow-x: auto }
 .column {
-  flex: 1 0 0.8rem; width: auto; min-width: 0; height: auto; gap: 0; padding: 0; border: 0; border-radius: 0; justify-items: stretch;
+  flex: 1 1 0; width: auto; min-width: 2px; overflow: hidden; height: auto; gap: 0; padding: 0; border: 0; border-radius: 0; justify-items: stretch;
   background: repeating-linear-gradient(var(--border) 0 1px, transparent 0 var(--row)) 0 calc(2rem + var(--row) / 2) / 100% 100% no-repeat;
 }
+/* Where there isn't room for every carton, the untested ones give way, to keep the evidence in view. */
+.column:not([data-outcome="untested"]), .column.asked { min-width: var(--tested-width) }
 .column:hover { background-color: var(--accent) }
 .column i { height: 0.6rem; background: color-mix(in srgb, var(--factor) 42%, var(--card)) }
 .column[data-outcome="failed"] { background-color: color-mix(in srgb, var(--peeled) 18%, transparent) }
@@ -40,6 +42,7 @@ header label { display: flex; align-items: center; gap: 0.5rem; font-weight: 400
 .legend .box { width: 1.1rem }
 
 @media (max-width: 40rem) {
-  .chart { grid-template-columns: fit-content(6rem) minmax(0, 1fr) 3rem; gap: 0.35rem; font-size: 0.75rem }
+  .chart { --tested-width: 0.5rem; grid-template-columns: fit-content(6rem) minmax(0, 1fr) 3rem; gap: 0.35rem; font-size: 0.75rem }
   .chances em { display: none }
+  .chart small, .chart .box { font-size: 0.6rem }
 }

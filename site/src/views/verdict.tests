@@ -22,6 +22,7 @@ test "the second case ends with a pair of causes" {
 
 test "the third case ends with two conditions that are reported as inseparable" {
   tab = open_case("Never seen apart")
+  expect text_of(tab, ".inseparable") == "Press 4 and Mold M5 are inseparable."
   play_to_the_end(tab)
   expect text_of(tab, ".verdict h2") == "Press 4 / Mold M5"
   expect tab.texts(css(".caveat"))[0].starts_with("Press 4 and Mold M5 are inseparable.")

@@ -2,7 +2,7 @@
 header { display: flex; align-items: center; gap: 0.75rem 1rem }
 .logo { width: 3.8rem; flex: none; margin-top: 0.4rem; --canvas: #c4482b }
 .title { flex: 1; min-width: 0 }
-h1 { font-size: 1.6rem; line-height: 1.15; overflow-wrap: anywhere }
+h1 { font-size: 1.6rem; line-height: 1.15; outline: none; overflow-wrap: anywhere }
 
 .totals { display: flex; margin: 0 }
 .totals div { padding: 0 1.25rem; border-inline-end: 1px solid var(--border); white-space: nowrap }

@@ -6,7 +6,7 @@ import ../carton_states { carton_states }
 import ../rules/findings { Findings, assess, survey }
 import ../rules/investigation { Investigation }
 import ../rules/sheet { Carton }
-import ./interview { Interview }
+import ./interview { Interview, focus_question }
 import ./report { Report }
 import ./sheet_table { SheetTable }
 import ./shoe { Shoe }
@@ -29,7 +29,12 @@ pub view Workspace(investigation: Investigation, on.leave) {
   fn pick(id: Str) {
     @picked = @cartons.first_where(carton => carton.id == id)
     @screen = :interview
-    Window.focus("question")
+    focus_question()
+  }
+
+  fn show_report() {
+    @screen = :report
+    Window.focus("title")
   }
 
   <main class="workspace">
@@ -37,7 +42,7 @@ pub view Workspace(investigation: Investigation, on.leave) {
       <Shoe is_peeled={true} class="logo"/>
       <div class="title">
         <p class="eyebrow">"Tracing the Peeling Soles"</p>
-        <h1>{investigation.title}</h1>
+        <h1 id="title" tabindex="-1" autofocus>{investigation.title}</h1>
       </div>
       <Totals investigation={investigation} findings={@findings}/>
       <button class="ghost screen-only" on.click={on.leave()}>
@@ -63,7 +68,7 @@ pub view Workspace(investigation: Investigation, on.leave) {
           findings={@findings}
           states={@states}
           picked={edit @picked}
-          on.finish={@screen = :report}
+          on.finish={show_report()}
         />
       </div>
       if @screen == :sheet {
