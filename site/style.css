@@ -47,5 +47,9 @@ h2 { font-size: 1.3rem }
 
 @media print {
   html, body { background: none }
+
+  /* Every column of the hold list has to fit on the paper. */
+  .cartons table { width: 100% !important; min-width: 0 !important; table-layout: auto !important; font-size: 0.8rem }
+  .cartons :is(col, th, td) { width: auto !important; min-width: 0 !important; height: auto; padding-block: 0.2rem }
   .screen-only { display: none !important }
 }

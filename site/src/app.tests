@@ -32,7 +32,7 @@ test "every screen fits a phone, and each new question is brought into view" {
   tab.resize(360, 640)
   expect not tab.overflows_horizontally(css("html"))
   tab.click("A bad combination")
-  expect tab.bounding_box(css("h1")).y >= 0.0
+  expect tab.bounding_box(css("main")).y == 0.0
   answer(tab, 0)
   expect tab.bounding_box(css("#question h2")).y >= 0.0
   for screen in ["Sheet", "Report", "Interview"] {

@@ -25,7 +25,7 @@ pub view SuspectList(findings: Findings, twins: [Twins], at_first: Size) {
       <span>
         "{findings.remaining.size - @shown} more, with {wording.percent(findings.chance(@others))} in all"
       </span>
-      <button class="link" on.click={@extra += 20}>"Show more"</button>
+      <button class="link screen-only" on.click={@extra += 20}>"Show more"</button>
     </p>
   }
   if @shown < at_first and not findings.cleared.is_empty() {

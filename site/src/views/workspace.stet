@@ -34,15 +34,17 @@ pub view Workspace(investigation: Investigation, on.leave) {
 
   fn show_report() {
     @screen = :report
-    Window.focus("title")
+    go_to_top()
   }
 
-  <main class="workspace">
+  task arrive { go_to_top() }
+
+  <main class="workspace" id="workspace">
     <header>
       <Shoe is_peeled={true} class="logo"/>
       <div class="title">
         <p class="eyebrow">"Tracing the Peeling Soles"</p>
-        <h1 id="title" tabindex="-1" autofocus>{investigation.title}</h1>
+        <h1 id="title" tabindex="-1">{investigation.title}</h1>
       </div>
       <Totals investigation={investigation} findings={@findings}/>
       <button class="ghost screen-only" on.click={on.leave()}>
@@ -84,6 +86,11 @@ pub view Workspace(investigation: Investigation, on.leave) {
       }
     </tabs.Panel>
   </main>
+}
+
+fn go_to_top() {
+  Window.focus("title")
+  Window.scroll_to("workspace")
 }
 
 view Totals(investigation: Investigation, findings: Findings) {
