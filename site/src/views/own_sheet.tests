@@ -1,5 +1,5 @@
 import test_tabs { BrowserTab, css, open_blank_tab, open_tab }
-import ../steps { open_three_cartons, text_of }
+import ../steps { answer, open_three_cartons, text_of }
 
 with test_tabs
 
@@ -78,4 +78,16 @@ test "a damaged save is reported" {
   tab.store(:local, "investigation", `{"current":{"id":1,"title":"x","cartons":[]}}`)
   tab.visit("/")
   expect tab.is_visible("The investigation that was saved in this browser can't be read.")
+}
+
+test "the largest sheet can be opened, tested and reported on" {
+  set_time_limit(120s)
+  rows = List.filled_by(2000, at => "C{at},G{at / 67},{at % 12},M{at % 35},{at / 12 % 3}")
+  tab = open_tab("/")
+  drop_file(tab, "month.csv", "carton,glue,press,mold,shift\n{rows.join("\n")}")
+  expect text_of(tab, ".outcome") == "Found 2,000 cartons, 80 conditions and 0 results."
+  tab.click("Start the interview")
+  answer(tab, 2)
+  tab.click("Report")
+  expect text_of(tab, ".holds h2") == "Hold 2,000 cartons"
 }

@@ -69,7 +69,7 @@ fn summary(findings: Findings) -> Text {
   tie = if ties > 0 { ", level with {ties.with_noun("other", "others")}" } else { "" }
   rivals = (findings.remaining.size - 1).with_noun("other suspect remains", "other suspects remain")
   match findings.stage() {
-    :nothing_peeled => "No sample has failed, so there's nothing to explain yet."
+    :nothing_peeled => "No sample has failed, so there's nothing to explain yet. The page assumes that soles are peeling somewhere, and so still holds what its suspects touch."
     :searching | :confirming => "{chance}{tie}. {rivals}, so keep testing."
     :settled => "{chance}, and no other suspect remains."
     :stuck => "{chance}{tie}. {rivals}, and no carton is left that could separate them."
