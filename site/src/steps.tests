@@ -4,15 +4,16 @@ import test_tabs { BrowserTab, css, open_blank_tab, open_tab, wait }
 import ./rules/evidence { Sample }
 import ./rules/examples { sheet_of }
 import ./rules/investigation { Investigation }
+import ./rules/suspects { Cause }
 
 // Opens a sheet as if it had been saved. Each result is a carton's number, and how many of five
 // pairs peeled.
-pub fn open_sheet(rows: [Str], results: [(Int, Int)]) -> BrowserTab {
+pub fn open_sheet(rows: [Str], results: [(Int, Int)], planted: Cause? = none) -> BrowserTab {
   cartons = sheet_of(rows)
   samples =
     results.map(((number, peeled)) => Sample { carton: cartons[number - 1], tested: 5, peeled })
   tab = open_blank_tab()
-  saved = json.encode(Investigation(1, "Week 12", cartons, samples))
+  saved = json.encode(Investigation(1, "Week 12", cartons, samples, planted: planted))
   tab.store(:local, "investigation", `{"current":` + saved + "}")
   tab.visit("/")
   tab
@@ -45,4 +46,11 @@ pub fn play_to_the_end(tab: BrowserTab) {
     wait(2s)
     tab.click(css(".submit"))
   }
+}
+
+// The width that a bar is given, to the nearest percent.
+pub fn bar_width(tab: BrowserTab, selector: Str) -> Text {
+  style = tab.attribute(css(selector), "style") else panic("a bar has a style")
+  number = style.replace("width:", "").replace("%", "").replace(";", "")
+  (number.trim().to_float() else panic("its style is just a width")).to_fixed(0)
 }

@@ -86,3 +86,10 @@ test "the hold list covers every cause of every remaining suspect" (
 
   expect findings.held.map(carton => carton.id).sorted() == expected.keys().sorted()
 }
+
+test "the carton where glue A and press 1 came apart wins over a slightly more even split" {
+  samples = [sample(3, 3), sample(6, 3)]
+  findings = findings_of(with_samples(samples))
+  expect choose(small_sheet(), findings.remaining, samples, [])?.id == "1"
+  expect findings.next?.id == "4"
+}

@@ -1,5 +1,7 @@
 import test_tabs { css, open_tab, wait }
-import ../steps { answer, asked_carton, open_case, open_sheet, open_three_cartons, text_of }
+import ../steps {
+  answer, asked_carton, bar_width, open_case, open_sheet, open_three_cartons, text_of,
+}
 
 with test_tabs
 
@@ -20,6 +22,8 @@ test "the suspects' chances and the stakes are as worked out by hand" {
   expect text_of(tab, ".carton dd") == "1 | A | 1 | x | D"
   expect text_of(tab, ".stakes .cause") == "Glue A | Press 2"
   expect text_of(tab, ".odds") == "Chance that this carton is affected: 44%"
+  expect bar_width(tab, ".balance span") == "44"
+  expect bar_width(tab, ".suspects li:nth-child(3) .meter span") == "24"
   tab.click("Show more")
   expect tab.count(css(".suspects li")) == 7
 }
@@ -108,4 +112,14 @@ test "once few suspects remain, the nearest that were cleared are listed with th
   expect text_of(tab, ".cleared .cause") == "Glue B"
   expect text_of(tab, ".cleared small")
     == "2 clean samples against it, and can't explain 1 failure."
+}
+
+// Two failures give glue A odds of 1 against 0.22 for something off the sheet, which is 82%.
+test "once a suspect leads, the question says what it expects of the carton" {
+  tab = open_sheet(["A1xD", "B1xD", "A1xD"], [(1, 2), (1, 2)])
+  expect asked_carton(tab) == "3"
+  expect text_of(tab, ".reason").starts_with("The leading suspect says that this carton is bad")
+  tab.click("I can't get this carton")
+  expect asked_carton(tab) == "2"
+  expect text_of(tab, ".reason").starts_with("The leading suspect says that this carton is fine")
 }

@@ -1,5 +1,5 @@
 import test_tabs { css }
-import ../steps { answer, asked_carton, open_case, text_of }
+import ../steps { answer, asked_carton, open_case, open_sheet, text_of }
 
 with test_tabs
 
@@ -14,4 +14,11 @@ test "a carton can be found on the sheet and tested, and the sheet then has its 
   tab.type(css("input[type=search]"), "C-148")
   expect text_of(tab, "tbody td")
     == "C-148 | G-214 | 4 | M5 | Night | none of 5 peeled | held | Test"
+}
+
+test "the sheet says which cartons are held" {
+  results = List.filled_by(9, at => (at % 3 + 1, if at % 3 == 1 { 3 } else { 0 }))
+  tab = open_sheet(["B1xD", "A1xD", "B1xD", "A1xD"], results)
+  tab.click("Sheet")
+  expect text_of(tab, "td .badge") == "released | held | released | held"
 }

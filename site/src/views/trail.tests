@@ -1,5 +1,5 @@
 import test_tabs { BrowserTab, css }
-import ../steps { answer, asked_carton, open_sheet, open_three_cartons, text_of }
+import ../steps { answer, asked_carton, bar_width, open_sheet, open_three_cartons, text_of }
 
 with test_tabs
 
@@ -15,6 +15,7 @@ test "each row gives the chance that its condition is part of the cause" {
   tab = open_three_cartons()
   expect text_of(tab, ".names span") == "Glue A | Glue B | Press 1 | Press 2 | Mold x | Shift D"
   expect text_of(tab, ".chances b") == "40% | <1% | <1% | 40% | 24% | 24%"
+  expect bar_width(tab, ".chances span:nth-of-type(4) i") == "40"
   expect text_of(tab, ".chances span:has(em) b") == "24% | 24%"
 }
 

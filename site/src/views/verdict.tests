@@ -1,4 +1,5 @@
 import test_tabs { css }
+import ../rules/examples { press }
 import ../steps { open_case, open_sheet, play_to_the_end, text_of }
 
 with test_tabs
@@ -47,4 +48,11 @@ test "failures everywhere point off the sheet, and hold everything" {
   tab = open_sheet(["A1xD", "B2xN", "C3yD"], List.filled_by(9, at => (at % 3 + 1, 3)))
   expect text_of(tab, ".verdict h2") == "Something not on the sheet"
   expect text_of(tab, ".stamp") == "Hold 3 of 3"
+}
+
+test "a practice case owns up to the cartons that the hold list missed" {
+  results = List.filled_by(12, at => (at % 4 + 1, if at % 4 < 2 { 3 } else { 0 }))
+  tab = open_sheet(["A1xD", "A2xD", "B1xD", "B2xD"], results, planted: :single(press("1")))
+  expect text_of(tab, ".verdict h2") == "Glue A"
+  expect text_of(tab, ".reveal").ends_with("was Press 1. Your hold list has 1 of its 2 cartons.")
 }
