@@ -55,12 +55,6 @@ pub fn line_up(cartons: [Carton]) -> List<Suspect> {
   claim is_grouped(result, cartons)
 
   conditions = conditions_of(cartons)
-  prove every carton in cartons {
-    every condition: Condition {
-      if carton.has(condition) { condition == carton.condition(condition.factor) }
-    }
-  }
-
   singles = conditions.map(condition => Cause.single(condition))
   group([Cause.unrecorded] + singles + pairs(conditions, cartons), cartons)
 }
@@ -69,11 +63,6 @@ pub fn line_up(cartons: [Carton]) -> List<Suspect> {
 pub proof fn lookalikes_agree(cartons: [Carton], suspect: Suspect, cause: Cause) {
   require line_up(cartons).has(suspect) and suspect.includes(cause)
   claim every carton in cartons { cause.touches(carton) == suspect.cause.touches(carton) }
-
-  prove footprint(cause, cartons) == footprint(suspect.cause, cartons)
-  prove every at, carton in cartons {
-    footprint(cause, cartons)[at] == suspect.cause.touches(carton)
-  }
 }
 
 // Leaves out a pair that touches no carton, every carton, or just those of one of its halves, since
@@ -108,16 +97,12 @@ fn group(causes: [Cause], cartons: [Carton]) -> List<Suspect> {
 
   var suspects = List<Suspect>(), places = Map<List<Bool>, Size>()
   for done, cause in causes {
+    // `places` finds each suspect by its footprint, and each cause so far has joined its own.
     invariant every touched, at in places {
       at < suspects.size and footprint(suspects[at].cause, cartons) == touched
     }
 
     invariant every at, suspect in suspects { places.get(footprint(suspect.cause, cartons)) == at }
-    invariant every suspect in suspects {
-      every other in suspect.lookalikes {
-        footprint(other, cartons) == footprint(suspect.cause, cartons)
-      }
-    }
 
     invariant every seen in causes[..done] {
       places.get(footprint(seen, cartons)) is some(at) and suspects[at].includes(seen)
