@@ -21,8 +21,8 @@ The brief leaves these open, so they're this page's choices.
 
 - **The suspects** are each condition alone, each two where they meet, each two as separate faults, and something that isn't on the sheet. That last one touches every carton, so everything is held while it remains. Causes that touch the very same cartons are one suspect.
 - **Their chances** follow Bayes' rule, with simpler causes starting ahead and a limit on what one sample can count for. The page assumes that soles are peeling somewhere, in 40% of an affected carton's pairs (or 20% or 70%, as you choose) and 1.5% of any other's. It takes samples to be independent, even two from one carton. The percentages are only as good as those assumptions.
-- **A suspect is cleared** when it's 64 times less likely than the leader, and has either two clean samples against it or two failures that it can't explain. A later sample can bring it back. So cartons come off hold late: ruling out a second fault takes two clean samples for each condition, and a sheet with many molds makes a long interview.
-- **The next carton** is the one that divides the remaining suspicion most evenly. It counts half as much again if *usual companions* came apart in it, and a third as much for each sample that it has already given, up to three. Those are two conditions that share at least three cartons and 60% of their cartons, and that each have a 5% chance of being part of the cause.
+- **A suspect is cleared** when it's 64 times less likely than the leader, and has either two clean samples against it or two failures that it can't explain. A later sample can bring it back. So cartons come off hold late: ruling out a second fault takes two clean samples that had each innocent condition, and a sheet with many molds makes a long interview.
+- **The next carton** is the one that divides the remaining suspicion most evenly. It counts half as much again if *usual companions* came apart in it, and a third as much for each sample that it has already given, up to three. Usual companions are two conditions that share at least three cartons and 60% of their cartons, and that each have a 5% chance of being part of the cause.
 
 ## The rules that it keeps
 
@@ -37,8 +37,8 @@ These are proved of the functions in site/src/rules/, for every input on which t
 | A cause is never cleared by its first clean sample, however large, or by one from a carton that it doesn't touch. | `one_clean_sample_clears_nothing` |
 | If one condition is to blame, and at most one sample has been misleading, all of its cartons are held. | `no_affected_carton_ships` |
 | The suspect with the best score comes first, and always remains. | `rank` |
-| The carton that's asked for is one that the remaining suspects disagree about, and there's a question for as long as such a carton is within reach and has given fewer than three samples. | `choose` |
-| Of two cartons that were sampled as often, one where companions came apart only loses to a more even split. | `choose` |
+| The carton that's asked for is one that the remaining suspects disagree about, and there's a question for as long as such a carton is within reach and has given fewer than three samples. Something off the sheet counts as disagreeing with any other suspect. | `choose` |
+| Of two cartons that were sampled as often, one where companions came apart beats one where they didn't, unless that one splits the suspicion more evenly. | `choose` |
 
 The rest is only tested:
 
