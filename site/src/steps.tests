@@ -12,9 +12,12 @@ pub fn open_sheet(rows: [Str], results: [(Int, Int)], planted: Cause? = none) ->
   cartons = sheet_of(rows)
   samples =
     results.map(((number, peeled)) => Sample { carton: cartons[number - 1], tested: 5, peeled })
+  open_saved(Investigation(1, "Week 12", cartons, samples, planted: planted))
+}
+
+pub fn open_saved(investigation: Investigation) -> BrowserTab {
   tab = open_blank_tab()
-  saved = json.encode(Investigation(1, "Week 12", cartons, samples, planted: planted))
-  tab.store(:local, "investigation", `{"current":` + saved + "}")
+  tab.store(:local, "investigation", `{"current":` + json.encode(investigation) + "}")
   tab.visit("/")
   tab
 }

@@ -1,5 +1,6 @@
 // Small sheets, and short ways to write them, for the tests of the rules.
 import ./evidence { PairCount, Sample }
+import ./practice
 import ./sheet { Carton, Condition }
 
 pub fn glue(value: Str) -> Condition { Condition { factor: :glue, value } }
@@ -23,6 +24,11 @@ pub fn small_sheet() -> List<Carton> {
 // A sample from the small sheet.
 pub fn sample(carton: Int, peeled: Int, of: PairCount = 5) -> Sample {
   Sample { carton: small_sheet()[carton - 1], tested: of, peeled }
+}
+
+// The example sheet, as if the whole run had used one batch of glue.
+pub fn one_glue_sheet() -> List<Carton> {
+  practice.cartons().map(carton => Carton { ..carton, glue: "G-211" })
 }
 
 // With so few values, generated cartons often share them.

@@ -1,0 +1,58 @@
+// What the page makes of a fault that's in every carton.
+import test_tabs { BrowserTab }
+import ../rules/evidence { Sample }
+import ../rules/examples { one_glue_sheet }
+import ../rules/investigation { Investigation }
+import ../rules/practice
+import ../rules/sheet { Carton }
+import ../steps { answer, asked_carton, open_saved, text_of }
+
+with test_tabs
+
+// Each result is the number in a carton's name, and how many of five pairs peeled.
+fn open_with(cartons: [Carton], results: [(Int, Int)]) -> BrowserTab {
+  samples =
+    results.map(((number, peeled)) => Sample { carton: cartons[number - 101], tested: 5, peeled })
+  open_saved(Investigation(1, "Week 12", cartons, samples))
+}
+
+// They're all from presses 1 and 2, so they say nothing of the other 24 cartons.
+fn thirteen_results() -> List<(Int, Int)> {
+  failed = [102, 105, 106, 109, 110, 113, 114, 118, 121, 133, 138]
+  failed.map(number => (number, 2)) + [(101, 0), (117, 0)]
+}
+
+test "a glue that every carton had leads two presses that fit no better" {
+  tab = open_with(one_glue_sheet(), thirteen_results())
+  expect text_of(tab, ".totals dd") == "13 | 2 of 98 | 48 of 48"
+  expect text_of(tab, ".suspects .cause") == "Glue G-211 | Press 1 and, separately, Press 2"
+  expect text_of(tab, ".suspects .chance") == "94% | 6%"
+  expect asked_carton(tab) == "C-103"
+}
+
+test "a fault in every carton is a suspect even if they share nothing on the sheet" {
+  tab = open_with(practice.cartons(), thirteen_results())
+  expect text_of(tab, ".totals dd") == "13 | 3 of 191 | 48 of 48"
+  expect text_of(tab, ".suspects li:first-child .cause") == "Something in every carton"
+  expect text_of(tab, ".suspects li:first-child .chance") == "89%"
+}
+
+test "two samples that happen to be clean release nothing" {
+  tab = open_with(if each(true, false) { one_glue_sheet() } else { practice.cartons() }, [(106, 2)])
+  var questions = 0
+  while asked_carton(tab) != "" {
+    questions += 1
+    answer(tab, if questions is 5 | 10 { 0 } else { 2 })
+  }
+
+  expect text_of(tab, ".stamp") == "Hold 48 of 48"
+}
+
+test "if every carton has peeled, the glue that they all had is the explanation" {
+  tab = open_with(one_glue_sheet(), List.filled_by(48, at => (101 + at, 3)))
+  expect text_of(tab, ".verdict h2") == "Glue G-211" and asked_carton(tab) == ""
+  expect text_of(tab, ".suspects .cause") == "Glue G-211 | Something not on the sheet"
+  expect text_of(tab, ".suspects .chance") == ">99% | <1%"
+  expect text_of(tab, ".stamp") == "Hold 48 of 48"
+  expect not tab.screen().contains("No condition")
+}
