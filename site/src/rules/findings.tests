@@ -1,5 +1,5 @@
 import json
-import ./evidence { Sample }
+import ./evidence { Sample, Severity }
 import ./examples { Recipe, glue, sample, sheet_from, sheet_of, small_sheet }
 
 fn with_samples(samples: [Sample]) -> Investigation {
@@ -60,20 +60,24 @@ test "a saved investigation reads back, unless a sample is from another sheet" {
     is none
 }
 
-test "the hold list covers every cause of every remaining suspect" (
-  first: Recipe,
-  others: [Recipe],
-  results: [(u8, Bool)],
-) {
-  cartons = sheet_from(first, others)
-  samples = results[..min(results.size, 12)].map(((at, has_peeled)) => {
+// Each result picks a carton, and says whether it peeled.
+fn drawn_samples(cartons: [Carton], results: [(u8, Bool)]) -> List<Sample> {
+  results[..min(results.size, 12)].map(((at, has_peeled)) => {
     Sample {
       carton: cartons[Int(at) % cartons.size],
       tested: 5,
       peeled: if has_peeled { 3 } else { 0 },
     }
   })
+}
 
+test "the hold list covers every cause of every remaining suspect" (
+  first: Recipe,
+  others: [Recipe],
+  results: [(u8, Bool)],
+) {
+  cartons = sheet_from(first, others)
+  samples = drawn_samples(cartons, results)
   findings = findings_of(Investigation(1, "Test", cartons, samples))
   var expected = Set.of(samples.filter(it => it.peeled > 0).map(it => it.carton.id))
   for standing in findings.remaining {
@@ -85,6 +89,28 @@ test "the hold list covers every cause of every remaining suspect" (
   }
 
   expect findings.held.map(carton => carton.id).sorted() == expected.keys().sorted()
+}
+
+test "a fault in every carton is as likely as any narrower one, until a sample outside that is clean" (
+  first: Recipe,
+  others: [Recipe],
+  results: [(u8, Bool)],
+  severity: Severity,
+) {
+  cartons = sheet_from(first, others)
+  samples = drawn_samples(cartons, results)
+  var investigation = Investigation(1, "Test", cartons, samples)
+  investigation.severity = severity
+  findings = findings_of(investigation)
+  recorded =
+    (findings.remaining + findings.cleared).filter(it => it.suspect.cause is not :unrecorded)
+  widest = recorded.filter(it => cartons.all(carton => it.suspect.cause.touches(carton)))
+  expect widest.size == 1
+  for standing in recorded {
+    if samples.all(it => it.peeled > 0 or standing.suspect.cause.touches(it.carton)) {
+      expect findings.chance(widest[0].weight) >= findings.chance(standing.weight)
+    }
+  }
 }
 
 test "the carton where glue A and press 1 came apart wins over a slightly more even split" {

@@ -47,3 +47,20 @@ pub proof fn no_affected_carton_ships(
     one_surprise_is_forgiven(suspect.cause, suspects, samples, severity)
   }
 }
+
+// Nor is a carton shipped on failures alone, which can't show where a fault stops. That takes two
+// clean samples from cartons that the leader doesn't touch.
+pub proof fn release_takes_two_clean_samples(
+  cartons: [Carton],
+  carton: Carton,
+  samples: [Sample],
+  severity: Severity,
+) {
+  require cartons.has(carton)
+  require every sample in samples { cartons.has(sample.carton) }
+  claim if rank(line_up(cartons), samples, severity) returns standings {
+    leader = standings[0].suspect.cause
+    hold_list(cartons, samples, standings).has(carton)
+      or samples.count(sample => sample.peeled == 0 and not leader.touches(sample.carton)) >= 2
+  }
+}

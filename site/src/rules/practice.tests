@@ -1,3 +1,4 @@
+import ./examples { one_glue_sheet }
 import ./findings { Findings, assess, survey }
 
 data Outcome { questions: Int, found_cause: Bool, shipped_bad_carton: Bool }
@@ -71,4 +72,25 @@ test "a cause that's off the sheet is usually reported as that" {
   }
 
   expect recognized >= 90
+}
+
+// Here every pair has a 40% chance of peeling, so about one sample in 13 is clean by luck.
+test "when every carton is bad, hardly any interview releases one" {
+  set_time_limit(120s)
+  all = one_glue_sheet()
+  sheet = survey(all)
+  var releases = 0
+  for seed in 0..200 {
+    var rng = random.new(seed)
+    complaints = rng.sample(all, 2).map(carton => Sample { carton, tested: 5, peeled: 2 })
+    var investigation = Investigation(seed, "Test", all, complaints)
+    while assess(investigation, sheet).next is some(carton) {
+      peeled = List.filled_by(5, _ => rng.chance(0.4)).count(it => it)
+      investigation.record(Sample { carton, tested: 5, peeled })
+    }
+
+    if assess(investigation, sheet).held != all { releases += 1 }
+  }
+
+  expect releases <= 2
 }

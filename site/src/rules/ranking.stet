@@ -1,7 +1,7 @@
 // Ranks the suspects by the evidence, and decides which of them remain.
 import ./evidence { Sample, Severity, Tally, points_to_double, tally }
-import ./sheet { Condition }
-import ./suspects { Cause, Suspect }
+import ./sheet { Carton, Condition }
+import ./suspects { Cause, Suspect, line_up }
 
 // A suspect this many points behind the leader is 64 times less likely.
 const far_behind = 60
@@ -90,6 +90,26 @@ pub proof fn one_surprise_is_forgiven(
 ) {
   require samples.count(sample => cause.touches(sample.carton) != (sample.peeled > 0)) <= 1
   claim remains(cause, suspects, samples, severity)
+}
+
+// A fault in every carton is a suspect, apart from something off the sheet. A cause that touches
+// fewer cartons only gets ahead of it by a clean sample from one of the rest.
+pub proof fn only_clean_samples_narrow_a_fault(
+  cartons: [Carton],
+  narrower: Cause,
+  samples: [Sample],
+  severity: Severity,
+) {
+  require cartons.any(carton => not narrower.touches(carton))
+  require every sample in samples { cartons.has(sample.carton) }
+  require every sample in samples { sample.peeled > 0 or narrower.touches(sample.carton) }
+  claim if rank(line_up(cartons), samples, severity) returns standings {
+    any standing in standings {
+      standing.suspect.cause is not :unrecorded
+        and cartons.all(carton => standing.suspect.cause.touches(carton))
+        and standing.tally.score >= tally(narrower, samples, severity).score
+    }
+  }
 }
 
 pub fn total_weight(standings: [Standing]) -> Int {
