@@ -19,7 +19,8 @@ It's written in Stet, whose pages are experimental, and has only been tried in C
 
 The brief leaves these open, so they're this page's choices.
 
-- **The suspects** are each condition alone, each two where they meet, each two as separate faults, and something that isn't on the sheet. That last one touches every carton, so everything is held while it remains. Causes that touch the very same cartons are one suspect.
+- **The suspects** are each condition alone, each two where they meet, each two as separate faults, a fault in every carton, and something that isn't on the sheet. Causes that touch the very same cartons are one suspect, except that something off the sheet is never merged with anything.
+- **A fault in every carton** is weighed and cleared just as a single condition is. It's named for the conditions that every carton had, or else "Something in every carton". **Something not on the sheet** is a scattered fault, taken to affect one carton in three. Everything is held while either remains, and once only those two do, the interview ends.
 - **Their chances** follow Bayes' rule, with simpler causes starting ahead and a limit on what one sample can count for. The page assumes that soles are peeling somewhere, in 40% of an affected carton's pairs (or 20% or 70%, as you choose) and 1.5% of any other's. It takes samples to be independent, even two from one carton. The percentages are only as good as those assumptions.
 - **A suspect is cleared** when it's 64 times less likely than the leader, and has either two clean samples against it or two failures that it can't explain. A later sample can bring it back. So cartons come off hold late: ruling out a second fault takes two clean samples that had each innocent condition, and a sheet with many molds makes a long interview.
 - **The next carton** is the one that divides the remaining suspicion most evenly. It counts half as much again if *usual companions* came apart in it, and a third as much for each sample that it has already given, up to three. Usual companions are two conditions that share at least three cartons and 60% of their cartons, and that each have a 5% chance of being part of the cause.
@@ -31,13 +32,15 @@ These are proved of the functions in site/src/rules/, for every input on which t
 | Rule | Where |
 |-|-|
 | Any two conditions that always occurred together are found to be inseparable, and no others are. | `inseparable` |
-| Every condition on the sheet is a suspect. Causes are merged into one suspect if they touch the same cartons, and only then. | `line_up` |
+| Every condition on the sheet is a suspect, and so is a fault in every carton. Something off the sheet is a suspect by itself. Other causes are merged into one suspect if they touch the same cartons, and only then. | `line_up` |
 | The hold list has exactly the cartons that a remaining suspect touches, plus those that failed. | `hold_list` |
 | A clean sample lowers the score of each cause that touches its carton, and changes no other score. | `sample_moves_score` |
 | A cause is never cleared by its first clean sample, however large, or by one from a carton that it doesn't touch. | `one_clean_sample_clears_nothing` |
 | If one condition is to blame, and at most one sample has been misleading, all of its cartons are held. | `no_affected_carton_ships` |
+| No carton is released until two samples have come back clean from cartons that the leading suspect doesn't touch. | `release_takes_two_clean_samples` |
+| A fault in every carton never scores less than a suspect that touches fewer cartons, unless a sample from outside that suspect was clean. | `only_clean_samples_narrow_a_fault` |
 | The suspect with the best score comes first, and always remains. | `rank` |
-| The carton that's asked for is one that the remaining suspects disagree about, and there's a question for as long as such a carton is within reach and has given fewer than three samples. Something off the sheet counts as disagreeing with any other suspect. | `choose` |
+| The carton that's asked for is one that the remaining suspects disagree about, and there's a question for as long as such a carton is within reach and has given fewer than three samples. Something off the sheet counts as disagreeing with any other suspect, but nothing is asked once only it and a fault in every carton remain. | `choose` |
 | Of two cartons that were sampled as often, one where companions came apart beats one where they didn't, unless that one splits the suspicion more evenly. | `choose` |
 
 The rest is only tested:
@@ -45,7 +48,7 @@ The rest is only tested:
 - which cartons a cause touches, which pairs of causes are lined up, and which conditions count as usual companions
 - how many points a sample is worth, turning scores into percentages, and that suspects do get cleared. A clean sample can raise the percentage for something off the sheet, if it hurts the others more
 - reading a sheet, saving, passing each rule's answer to the next, and all that the page shows
-- whole interviews. In 200 runs of each practice case, with a bench that's sometimes wrong, at least 198 end on the planted cause, at most 2 release an affected carton, and they average no more than 13 questions. If the bad cartons are a random third of the sheet, at least 90 runs in 100 say that the cause is off the sheet. The others blame something that fits by chance
+- whole interviews. In 200 runs of each practice case, with a bench that's sometimes wrong, at least 198 end on the planted cause, at most 2 release an affected carton, and they average no more than 13 questions. If the bad cartons are a random third of the sheet, at least 90 runs in 100 say that the cause is off the sheet or is something in every carton. The others blame something that fits by chance. If every carton is bad, and 40% of pairs peel, at most 2 runs in 200 release one
 
 ## The code
 

@@ -23,8 +23,8 @@ pub fn open_saved(investigation: Investigation) -> BrowserTab {
 }
 
 // This is small enough to work out by hand. After carton 2's failure, the suspects' odds are:
-//   glue A 1, press 2 1, off the sheet 0.66, glue A with press 2 0.125, glue B 0.008,
-//   press 1 0.008, and either of those two 0.0005, which add up to 2.80.
+//   glue A 1, press 2 1, mold x / shift D 1, off the sheet 0.66, glue A with press 2 0.125,
+//   glue B 0.008, press 1 0.008, and either of those two 0.0005, which add up to 3.80.
 pub fn open_three_cartons() -> BrowserTab { open_sheet(["A1xD", "A2xD", "B2xD"], [(2, 2)]) }
 
 pub fn open_case(title: Str) -> BrowserTab {

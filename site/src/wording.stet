@@ -5,8 +5,6 @@ import ./rules/evidence { Tally }
 import ./rules/sheet { Condition }
 import ./rules/suspects { Cause, Suspect }
 
-pub const unrecorded_name = "Something not on the sheet"
-
 // Gives "Press 2" whether the sheet says "2" or "Press 2", and "Night shift" but "Shift B".
 pub fn condition_name(condition: Condition) -> Text {
   value = condition.value
@@ -30,7 +28,8 @@ pub fn link(cause: Cause) -> Str {
 }
 
 pub fn cause_name(cause: Cause, twins: [Twins]) -> Text {
-  if cause is :unrecorded { return unrecorded_name }
+  if cause is :unrecorded { return "Something not on the sheet" }
+  if cause is :everywhere { return "Something in every carton" }
   cause.conditions()
     .map(condition => with_twins(condition, twins).map(condition_name).join(" / "))
     .join(" {link(cause)} ")
@@ -39,7 +38,9 @@ pub fn cause_name(cause: Cause, twins: [Twins]) -> Text {
 // The other causes that touch a suspect's very cartons, apart from those that its name covers.
 pub fn lookalike_names(suspect: Suspect, twins: [Twins]) -> List<Text> {
   suspect.lookalikes
-    .filter(cause => not twins.any(it => cause.conditions().has(it.second)))
+    .filter(
+      cause => cause is not :everywhere and not twins.any(it => cause.conditions().has(it.second))
+    )
     .map(cause => cause_name(cause, twins))
 }
 

@@ -38,6 +38,7 @@ pub fn Sample.is_clean(self) -> Bool { @peeled == 0 }
 // with less of a start it would too often lose to a pair that fits by chance.
 pub table head_start(cause: Cause) -> Int {
   :single(_)      => 0
+  :everywhere     => 0
   :unrecorded     => 10
   :together(_, _) => -30
   :either(_, _)   => -40
@@ -82,6 +83,26 @@ pub fn tally(cause: Cause, samples: [Sample], severity: Severity) -> Tally {
     clean_samples: samples.count(it => it.is_clean() and cause.touches(it.carton)),
     missed_failures: samples.count(it => not it.is_clean() and not cause.touches(it.carton)),
   }
+}
+
+// A cause gains on a fault in every carton only by the clean samples that it doesn't touch.
+pub proof fn lead_over_every_carton(cause: Cause, samples: [Sample], severity: Severity) {
+  require cause is not :unrecorded
+
+  spec spared = samples.count(sample => sample.peeled == 0 and not cause.touches(sample.carton))
+  claim tally(cause, samples, severity).score
+    <= tally(:everywhere, samples, severity).score + spared * most_doubt
+
+  if samples.size > 0 { lead_over_every_carton(cause, samples[1..], severity) }
+}
+
+// A fault in every carton is weighed just as a condition that every carton had.
+pub proof fn weighed_as_every_carton(cause: Cause, samples: [Sample], severity: Severity) {
+  require cause is :everywhere | :single(_)
+  require every sample in samples { cause.touches(sample.carton) }
+  claim tally(cause, samples, severity) == tally(:everywhere, samples, severity)
+
+  if samples.size > 0 { weighed_as_every_carton(cause, samples[1..], severity) }
 }
 
 // A sample that's clean lowers the score of each cause that touches its carton, one that fails

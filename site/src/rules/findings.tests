@@ -49,7 +49,7 @@ test "clean samples alone support no explanation" {
 test "a sheet of one carton has nothing to ask, and holds it" {
   findings = findings_of(Investigation(1, "Test", sheet_of(["A1xD"]), [sample(1, 1)]))
   expect findings.next is none and findings.held.size == 1
-  expect findings.leader().suspect.cause == :unrecorded
+  expect findings.leader().suspect.cause == :single(glue("A"))
 }
 
 test "a saved investigation reads back, unless a sample is from another sheet" {
@@ -114,7 +114,7 @@ test "a fault in every carton is as likely as any narrower one, until a sample o
 }
 
 test "the carton where glue A and press 1 came apart wins over a slightly more even split" {
-  samples = [sample(3, 3), sample(6, 3)]
+  samples = [sample(3, 3), sample(8, 3)]
   findings = findings_of(with_samples(samples))
   expect choose(small_sheet(), findings.remaining, samples, [])?.id == "1"
   expect findings.next?.id == "4"

@@ -1,6 +1,6 @@
 // Which cartons have to stay in the plant.
-import ./evidence { Sample, Severity }
-import ./ranking { Standing, one_surprise_is_forgiven, rank }
+import ./evidence { Sample, Severity, lead_over_every_carton }
+import ./ranking { Standing, every_carton_is_suspected, one_surprise_is_forgiven, rank }
 import ./sheet { Carton, Condition }
 import ./suspects { line_up, lookalikes_agree }
 
@@ -62,5 +62,17 @@ pub proof fn release_takes_two_clean_samples(
     leader = standings[0].suspect.cause
     hold_list(cartons, samples, standings).has(carton)
       or samples.count(sample => sample.peeled == 0 and not leader.touches(sample.carton)) >= 2
+  }
+
+  if rank(line_up(cartons), samples, severity) returns standings {
+    leader = standings[0].suspect.cause
+    if leader is :unrecorded { return }
+    every_carton_is_suspected(cartons, samples, severity)
+    lead_over_every_carton(leader, samples, severity)
+    prove every standing in standings {
+      standing.remains
+        or standing.tally.score + standing.tally.doubt + 60 <= standings[0].tally.score
+        or standing.tally.score + 60 <= standings[0].tally.score
+    }
   }
 }

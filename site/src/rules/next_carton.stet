@@ -1,7 +1,7 @@
 // Chooses the carton whose test would best separate the remaining suspects.
 import ./companions { Companions }
 import ./evidence { Sample }
-import ./ranking { Standing }
+import ./ranking { Standing, all_hold_everything }
 import ./sheet { Carton, Condition }
 import ./suspects { Cause }
 
@@ -87,6 +87,9 @@ fn worth(
 
 spec fn is_worth_asking(carton: Carton, remaining: [Standing], samples: [Sample]) -> Bool {
   remaining.size > 1
+    and (any it in remaining {
+      not it.suspect.includes(:everywhere) and not it.suspect.includes(:unrecorded)
+    })
     and times_sampled(carton, samples) < most_samples
     and (any it in remaining { it.suspect.cause.touches(carton) })
     and (any it in remaining { may_spare(it.suspect.cause, carton) })
@@ -99,7 +102,8 @@ pub fn choose(
   companions: [Companions],
 ) -> Carton? {
   // She's never sent to a carton that the suspects agree about, and the interview doesn't end while
-  // there's one that they disagree about.
+  // there's one that they disagree about, unless all that's left is a fault in every carton and
+  // something off the sheet.
   claim if result is some(chosen) {
     within_reach.has(chosen) and is_worth_asking(chosen, remaining, samples)
   }
@@ -130,7 +134,7 @@ pub fn choose(
     }
   }
 
-  if remaining.size <= 1 { return none }
+  if remaining.size <= 1 or all_hold_everything(remaining) { return none }
   var best: Carton? = none
   var best_worth = 0
   for done, carton in within_reach {

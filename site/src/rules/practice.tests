@@ -68,7 +68,8 @@ test "a cause that's off the sheet is usually reported as that" {
       })
     }
 
-    if assess(investigation, sheet).leader().suspect.cause is :unrecorded { recognized += 1 }
+    cause = assess(investigation, sheet).leader().suspect.cause
+    if cause is :unrecorded | :everywhere { recognized += 1 }
   }
 
   expect recognized >= 90

@@ -1,7 +1,9 @@
 // Ranks the suspects by the evidence, and decides which of them remain.
-import ./evidence { Sample, Severity, Tally, points_to_double, tally }
+import ./evidence {
+  Sample, Severity, Tally, lead_over_every_carton, points_to_double, tally, weighed_as_every_carton,
+}
 import ./sheet { Carton, Condition }
-import ./suspects { Cause, Suspect, line_up }
+import ./suspects { Cause, Suspect, line_up, lookalikes_agree }
 
 // A suspect this many points behind the leader is 64 times less likely.
 const far_behind = 60
@@ -92,8 +94,29 @@ pub proof fn one_surprise_is_forgiven(
   claim remains(cause, suspects, samples, severity)
 }
 
-// A fault in every carton is a suspect, apart from something off the sheet. A cause that touches
-// fewer cartons only gets ahead of it by a clean sample from one of the rest.
+// A fault in every carton is always a suspect, and its tally is the same whatever it's named for.
+pub proof fn every_carton_is_suspected(cartons: [Carton], samples: [Sample], severity: Severity) {
+  require every sample in samples { cartons.has(sample.carton) }
+  claim if rank(line_up(cartons), samples, severity) returns standings {
+    any standing in standings {
+      standing.suspect.cause is not :unrecorded
+        and cartons.all(carton => standing.suspect.cause.touches(carton))
+        and standing.tally == tally(:everywhere, samples, severity)
+    }
+  }
+
+  if line_up(cartons) returns suspects {
+    widest = suspects.first_where(it => {
+      it.includes(:everywhere) and it.cause is :everywhere | :single(_)
+    }) else return
+
+    lookalikes_agree(cartons, widest, :everywhere)
+    weighed_as_every_carton(widest.cause, samples, severity)
+  }
+}
+
+// A cause that touches fewer cartons only gets ahead of a fault in every carton by a clean sample
+// from one of the rest.
 pub proof fn only_clean_samples_narrow_a_fault(
   cartons: [Carton],
   narrower: Cause,
@@ -110,6 +133,14 @@ pub proof fn only_clean_samples_narrow_a_fault(
         and standing.tally.score >= tally(narrower, samples, severity).score
     }
   }
+
+  every_carton_is_suspected(cartons, samples, severity)
+  lead_over_every_carton(narrower, samples, severity)
+}
+
+// Whether there's nothing here but a fault in every carton and something off the sheet.
+pub fn all_hold_everything(standings: [Standing]) -> Bool {
+  standings.all(it => it.suspect.includes(:everywhere) or it.suspect.includes(:unrecorded))
 }
 
 pub fn total_weight(standings: [Standing]) -> Int {

@@ -9,11 +9,12 @@ test "each kind of cause touches its own cartons" {
     :single(glue("A")),
     :together(glue("A"), shift("N")),
     :either(glue("B"), press("3")),
+    :everywhere,
     :unrecorded,
   ]
 
   touched = causes.map(cause => small_sheet().filter(it => cause.touches(it)).map(it => it.id))
-  expect touched.map(ids => ids.join("")) == ["1234", "23", "568", "12345678"]
+  expect touched.map(ids => ids.join("")) == ["1234", "23", "568", "12345678", "12345678"]
 }
 
 test "inseparable conditions are one suspect, and mere companions are two" {
@@ -28,13 +29,17 @@ test "a pair that's no different from one of its halves is left out" {
   expect suspect_for(:together(glue("A"), press("2")), small_sheet()) is not none
 }
 
-test "a condition of every carton can't be told from something off the sheet" {
-  expect suspect_for(:single(shift("D")), sheet_of(["A1xD", "B2yD"]))?.cause == Cause.unrecorded
+test "a fault in every carton is one suspect with the conditions that they all had, if any" {
+  expect suspect_for(:everywhere, sheet_of(["A1xD", "B2xD"]))
+    == Suspect { cause: :single(mold("x")), lookalikes: [:single(shift("D")), :everywhere] }
+  expect suspect_for(:everywhere, small_sheet()) == Suspect { cause: :everywhere }
 }
 
 test "some suspect stands for each pair that touches a carton" (first: Recipe, others: [Recipe]) {
   cartons = sheet_from(first, others)
-  known = line_up(cartons).map(suspect => footprint(suspect.cause, cartons))
+  known = line_up(cartons)
+    .filter(suspect => suspect.cause is not :unrecorded)
+    .map(suspect => footprint(suspect.cause, cartons))
   for a in conditions_of(cartons) {
     for b in conditions_of(cartons) {
       meeting = cartons.map(carton => carton.has(a) and carton.has(b))

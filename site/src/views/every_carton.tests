@@ -1,5 +1,5 @@
 // What the page makes of a fault that's in every carton.
-import test_tabs { BrowserTab }
+import test_tabs { BrowserTab, css }
 import ../rules/evidence { Sample }
 import ../rules/examples { one_glue_sheet }
 import ../rules/investigation { Investigation }
@@ -22,12 +22,42 @@ fn thirteen_results() -> List<(Int, Int)> {
   failed.map(number => (number, 2)) + [(101, 0), (117, 0)]
 }
 
+fn ids_from(presses: [Str]) -> List<Text> {
+  one_glue_sheet().filter(carton => presses.has(carton.press)).map(carton => carton.id)
+}
+
 test "a glue that every carton had leads two presses that fit no better" {
   tab = open_with(one_glue_sheet(), thirteen_results())
   expect text_of(tab, ".totals dd") == "13 | 2 of 98 | 48 of 48"
   expect text_of(tab, ".suspects .cause") == "Glue G-211 | Press 1 and, separately, Press 2"
   expect text_of(tab, ".suspects .chance") == "94% | 6%"
   expect asked_carton(tab) == "C-103"
+}
+
+test "it takes clean samples from the other presses to get their cartons off hold" {
+  tab = open_with(one_glue_sheet(), thirteen_results())
+  answer(tab, 0)
+  expect text_of(tab, ".suspects .cause") == "Glue G-211 | Press 1 and, separately, Press 2"
+  expect text_of(tab, ".suspects .chance") == "58% | 41%" and asked_carton(tab) == "C-104"
+  answer(tab, 0)
+  expect text_of(tab, ".suspects .cause") == "Press 1 and, separately, Press 2 | Glue G-211"
+  expect text_of(tab, ".suspects .chance") == "88% | 11%" and asked_carton(tab) == "C-107"
+  expect text_of(tab, ".totals dd") == "15 | 2 of 98 | 48 of 48"
+  answer(tab, 0)
+  expect text_of(tab, ".suspects .cause") == "Press 1 and, separately, Press 2"
+  tab.click("See the hold list")
+  expect tab.texts(css("td.carton-id")) == ids_from(["1", "2"])
+}
+
+test "one bad press is still found on a sheet with one glue" {
+  tab = open_with(one_glue_sheet(), [(106, 2)])
+  while asked_carton(tab) != "" {
+    answer(tab, if ids_from(["2"]).has(asked_carton(tab)) { 2 } else { 0 })
+  }
+
+  expect text_of(tab, ".verdict h2") == "Press 2" and text_of(tab, ".stamp") == "Hold 12 of 48"
+  tab.click("See the hold list")
+  expect tab.texts(css("td.carton-id")) == ids_from(["2"])
 }
 
 test "a fault in every carton is a suspect even if they share nothing on the sheet" {

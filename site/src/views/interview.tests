@@ -15,17 +15,25 @@ test "the question is about a carton where the companions came apart, and says s
 test "the suspects' chances and the stakes are as worked out by hand" {
   tab = open_three_cartons()
   expect text_of(tab, ".suspects .cause")
-    == "Glue A | Press 2 | Something not on the sheet | Glue A with Press 2 | Glue B"
-  expect text_of(tab, ".suspects .chance") == "36% | 36% | 24% | 4% | <1%"
-  expect text_of(tab, ".suspects .lookalikes") == "Inseparable from: Mold x / Shift D."
-  expect text_of(tab, ".others span") == "2 more, with <1% in all"
+    == "Glue A | Press 2 | Mold x / Shift D | Something not on the sheet | Glue A with Press 2"
+  expect text_of(tab, ".suspects .chance") == "26% | 26% | 26% | 17% | 3%"
+  expect text_of(tab, ".inseparable") == "Mold x and Shift D are inseparable."
+  expect tab.count(css(".lookalikes")) == 0
+  expect text_of(tab, ".others span") == "3 more, with <1% in all"
   expect text_of(tab, ".carton dd") == "1 | A | 1 | x | D"
   expect text_of(tab, ".stakes .cause") == "Glue A | Press 2"
-  expect text_of(tab, ".odds") == "Chance that this carton is affected: 44%"
-  expect bar_width(tab, ".balance span") == "44"
-  expect bar_width(tab, ".suspects li:nth-child(3) .meter span") == "24"
+  expect text_of(tab, ".odds") == "Chance that this carton is affected: 59%"
+  expect bar_width(tab, ".balance span") == "59"
+  expect bar_width(tab, ".suspects li:nth-child(4) .meter span") == "17"
   tab.click("Show more")
-  expect tab.count(css(".suspects li")) == 7
+  expect tab.count(css(".suspects li")) == 8
+}
+
+test "a suspect is listed with the other causes that touch its very cartons" {
+  tab = open_sheet(["A1xD", "B1yN", "C2zD", "C2zN", "D3xN"], [(1, 2), (2, 2), (3, 0)])
+  expect text_of(tab, ".suspects li:first-child .cause") == "Press 1"
+  expect text_of(tab, ".suspects li:first-child .lookalikes")
+    == "Inseparable from: Glue A and, separately, Glue B / Mold y."
 }
 
 test "one clean sample lowers a suspect without clearing it" {
@@ -33,11 +41,12 @@ test "one clean sample lowers a suspect without clearing it" {
   answer(tab, 0)
   expect text_of(tab, ".suspects .cause")
     .starts_with("Press 2 | Something not on the sheet | Glue A with Press 2 | Glue A |")
-  expect text_of(tab, ".suspects .chance") == "59% | 28% | 7% | 5% | <1%"
-  expect tab.texts(css(".suspects .record"))[3..]
-    == ["1 clean sample against it.", "Can't explain 1 failure."]
-  expect text_of(tab, ".totals dd") == "2 | 7 of 7 | 3 of 3"
+  expect text_of(tab, ".suspects .chance") == "56% | 26% | 7% | 5% | 5%"
+  expect text_of(tab, ".totals dd") == "2 | 8 of 8 | 3 of 3"
   expect asked_carton(tab) == "3" and tab.is_focused(css("#question"))
+  tab.click("Show more")
+  expect tab.texts(css(".suspects .record"))[3..6]
+    == ["1 clean sample against it.", "1 clean sample against it.", "Can't explain 1 failure."]
 }
 
 test "nothing is recorded until a result is chosen, even by a double click" {
@@ -109,14 +118,14 @@ test "two tabs add to the same investigation" {
 
 test "once few suspects remain, the nearest that were cleared are listed with the reason" {
   tab = open_sheet(["A1xD", "B1xD", "B1xD"], [(1, 2), (2, 0), (3, 0)])
-  expect text_of(tab, ".cleared .cause") == "Glue B"
+  expect text_of(tab, ".cleared .cause") == "Press 1 / Mold x / Shift D | Glue B"
   expect text_of(tab, ".cleared small")
-    == "2 clean samples against it, and can't explain 1 failure."
+    == "2 clean samples against it. | 2 clean samples against it, and can't explain 1 failure."
 }
 
-// Two failures give glue A odds of 1 against 0.22 for something off the sheet, which is 82%.
+// Glue A has odds of 1, against 0.15 off the sheet and 0.09 in every carton, which is 80%.
 test "once a suspect leads, the question says what it expects of the carton" {
-  tab = open_sheet(["A1xD", "B1xD", "A1xD"], [(1, 2), (1, 2)])
+  tab = open_sheet(["A1xD", "B1xD", "A1xD"], [(1, 2), (1, 2), (2, 0)])
   expect asked_carton(tab) == "3"
   expect text_of(tab, ".reason").starts_with("The leading suspect says that this carton is bad")
   tab.click("I can't get this carton")

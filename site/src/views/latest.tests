@@ -7,15 +7,21 @@ test "the news says what a clean sample did, and that it cleared nothing" {
   tab = open_three_cartons()
   answer(tab, 0)
   expect text_of(tab, ".latest")
-    == "Latest, carton 1: none of 5 peeled. Glue A fell from 36% to 5%, but one clean sample doesn't clear it."
+    == "Latest, carton 1: none of 5 peeled. Glue A fell from 26% to 5%, but one clean sample doesn't clear it."
 }
 
 const two_glues: [Str] = ["A1xD", "B1xD", "B1xD"]
 
 test "the news counts the suspects that were cleared" {
-  tab = open_sheet(two_glues, [(1, 2), (2, 0), (3, 0)])
+  tab = open_sheet(two_glues, [(1, 2), (1, 2), (2, 0), (3, 0)])
   expect text_of(tab, ".latest")
-    == "Latest, carton 3: none of 5 peeled. Glue B fell a little. 1 suspect was cleared."
+    == "Latest, carton 3: none of 5 peeled. Press 1 / Mold x / Shift D fell from 7% to 1%. 1 suspect was cleared."
+}
+
+test "the news gives no figures for a move that's too small to show" {
+  tab = open_sheet(["A1xD", "B1xD", "B1xD", "C1xD"], [(1, 2), (4, 0), (4, 0), (2, 0), (3, 0)])
+  expect text_of(tab, ".latest")
+    == "Latest, carton 3: none of 5 peeled. Glue A and, separately, Glue B fell a little. 2 suspects were cleared."
 }
 
 // Something off the sheet starts 10 ahead of glue A, loses 16 to each failure and 5 to each clean

@@ -10,7 +10,9 @@ pub view ConditionName(condition: Condition) {
 
 pub view CauseName(cause: Cause, twins: [Twins]) {
   <span class="cause">
-    if cause is :unrecorded { <span class="name">{wording.unrecorded_name}</span> }
+    if cause.conditions().is_empty() {
+      <span class="name">{wording.cause_name(cause, twins)}</span>
+    }
     for half, condition in cause.conditions() key half {
       if half > 0 { " {wording.link(cause)} " }
       for at, twin in wording.with_twins(condition, twins) key at {

@@ -20,7 +20,7 @@ test "removing a sample takes back what it did to the suspects" {
   tab = open_three_cartons()
   answer(tab, 0)
   tab.click("Remove sample 2")
-  expect text_of(tab, ".suspects .chance") == "36% | 36% | 24% | 4% | <1%"
+  expect text_of(tab, ".suspects .chance") == "26% | 26% | 26% | 17% | 3%"
 }
 
 test "a double click removes just one sample" {
@@ -37,11 +37,11 @@ test "a carton that was out of reach can be brought back" {
   expect asked_carton(tab) == "1" and tab.count(css(".skipped")) == 0
 }
 
-// Glue A loses 15 points in place of 35, so the odds are 1, 0.47, 0.35, 0.125 and some crumbs.
+// A clean sample costs 15 points and not 35, so the odds are 1, 0.47, 0.35, 0.35, 0.125 and crumbs.
 test "where peeling is rare, more pairs are asked for and a clean sample counts for less" {
   tab = open_three_cartons()
   answer(tab, 0)
   tab.type(css(".severity select"), "about 20% of pairs to peel")
   expect text_of(tab, "output") == "10 pairs"
-  expect text_of(tab, ".suspects .chance") == "51% | 24% | 18% | 6% | 1%"
+  expect text_of(tab, ".suspects .chance") == "43% | 20% | 15% | 15% | 5%"
 }

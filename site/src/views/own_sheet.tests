@@ -19,7 +19,7 @@ test "a pasted sheet is described, and then investigated with its results" {
   tab.type(paste_box, cells)
   expect text_of(tab, ".outcome") == "Found 3 cartons, 6 conditions and 1 result. Not used: notes."
   tab.click("Start the interview")
-  expect text_of(tab, ".suspects .chance") == "36% | 36% | 24% | 4% | <1%"
+  expect text_of(tab, ".suspects .chance") == "26% | 26% | 26% | 17% | 3%"
   expect tab.is_disabled("Record") and not tab.is_visible("Flex them for me")
 }
 

@@ -47,7 +47,7 @@ test "a report can be had midway, and says that it's early" {
   tab.click("Pair 2 peeled")
   tab.click("Report")
   expect text_of(tab, ".verdict .eyebrow") == "Too early to say"
-  expect text_of(tab, "td.reason") == "Glue A (36%) | Failed its test | Press 2 (36%)"
+  expect text_of(tab, "td.reason") == "Glue A (26%) | Failed its test | Press 2 (26%)"
   tab.click("Interview")
   expect text_of(tab, ".submit") == "Record: 1 of 5 peeled"
 }

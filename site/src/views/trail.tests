@@ -9,14 +9,14 @@ fn columns(tab: BrowserTab) -> List<Text> {
   })
 }
 
-// Glue A is named by suspects with odds of 1 and 0.125, out of 2.80, and so is press 2. Mold x and
-// shift D are in every carton, so they share the chance of something off the sheet.
+// Glue A is named by suspects with odds of 1 and 0.125, out of 3.80, and so is press 2. Mold x and
+// shift D are in every carton, so they share the chance of a fault in every carton.
 test "each row gives the chance that its condition is part of the cause" {
   tab = open_three_cartons()
   expect text_of(tab, ".names span") == "Glue A | Glue B | Press 1 | Press 2 | Mold x | Shift D"
-  expect text_of(tab, ".chances b") == "40% | <1% | <1% | 40% | 24% | 24%"
-  expect bar_width(tab, ".chances span:nth-of-type(4) i") == "40"
-  expect text_of(tab, ".chances span:has(em) b") == "24% | 24%"
+  expect text_of(tab, ".chances b") == "30% | <1% | <1% | 30% | 26% | 26%"
+  expect bar_width(tab, ".chances span:nth-of-type(4) i") == "30"
+  expect text_of(tab, ".chances span:has(em) b") == "26% | 26%"
 }
 
 test "each mark is level with the name of its carton's condition" {

@@ -33,7 +33,7 @@ test "with no carton left to ask for, a tie is called a tie" {
   tab = open_sheet(["A1xD", "A2xD", "B2xD"], [(2, 2)])
   for _ in 0..3 { tab.click("I can't get this carton") }
   expect text_of(tab, ".summary")
-    == "Its chance is 36%, level with 1 other. 6 other suspects remain, and no carton is left that could separate them."
+    == "Its chance is 26%, level with 2 others. 7 other suspects remain, and no carton is left that could separate them."
   expect text_of(tab, ".contrast dt") == "In the 2 cartons that it touches | In the other 1 carton"
   expect text_of(tab, ".figure") == "2 of 5 peeled | nothing was tested"
   expect (tab.count(css(".dots i")), tab.count(css(".dots .peeled"))) == (5, 2)
@@ -44,9 +44,17 @@ test "nothing is blamed when nothing has peeled" {
   expect text_of(tab, ".verdict h2") == "No explanation is supported"
 }
 
-test "failures everywhere point off the sheet, and hold everything" {
+test "failures everywhere point to something in every carton, and hold everything" {
   tab = open_sheet(["A1xD", "B2xN", "C3yD"], List.filled_by(9, at => (at % 3 + 1, 3)))
+  expect text_of(tab, ".verdict h2") == "Something in every carton"
+  expect text_of(tab, ".stamp") == "Hold 3 of 3"
+}
+
+test "scattered failures point off the sheet, and hold everything" {
+  results = List.filled_by(9, at => (at % 3 + 1, if at < 3 { 3 } else { 0 }))
+  tab = open_sheet(["A1xD", "B2xN", "C3yD"], results)
   expect text_of(tab, ".verdict h2") == "Something not on the sheet"
+  expect text_of(tab, ".caveat").starts_with("No condition or pair on the sheet fits")
   expect text_of(tab, ".stamp") == "Hold 3 of 3"
 }
 
