@@ -20,7 +20,8 @@ It's written in Stet, whose pages are experimental, and has only been tried in C
 The brief leaves these open, so they're this page's choices.
 
 - **The suspects** are each condition alone, each two where they meet, each two as separate faults, a fault in every carton, and something that isn't on the sheet. Causes that touch the very same cartons are one suspect, except that something off the sheet is never merged with anything.
-- **A fault in every carton** is weighed and cleared just as a single condition is. It's named for the conditions that every carton had, or else "Something in every carton". **Something not on the sheet** is a scattered fault, taken to affect one carton in three. Everything is held while either remains, and once only those two do, the interview ends.
+- **A fault in every carton** is weighed and cleared just as a single condition is. It's named for the conditions that every carton had, or else "Something in every carton". When it leads, the verdict warns that the sheet can't tell it from anything else that all the cartons shared.
+- **Something not on the sheet** is a scattered fault, taken to affect one carton in three. Everything is held while it or a fault in every carton remains. Once only those two do, the interview ends, and the page says that both hold every carton.
 - **Their chances** follow Bayes' rule, with simpler causes starting ahead and a limit on what one sample can count for. The page assumes that soles are peeling somewhere, in 40% of an affected carton's pairs (or 20% or 70%, as you choose) and 1.5% of any other's. It takes samples to be independent, even two from one carton. The percentages are only as good as those assumptions.
 - **A suspect is cleared** when it's 64 times less likely than the leader, and has either two clean samples against it or two failures that it can't explain. A later sample can bring it back. So cartons come off hold late: ruling out a second fault takes two clean samples that had each innocent condition, and a sheet with many molds makes a long interview.
 - **The next carton** is the one that divides the remaining suspicion most evenly. It counts half as much again if *usual companions* came apart in it, and a third as much for each sample that it has already given, up to three. Usual companions are two conditions that share at least three cartons and 60% of their cartons, and that each have a 5% chance of being part of the cause.

@@ -3,7 +3,7 @@ import ./companions { Companions, Twins, inseparable, usual_companions }
 import ./holds { has_failed, hold_list }
 import ./investigation { Investigation }
 import ./next_carton { choose, suspected }
-import ./ranking { Standing, rank, suspicions, total_weight }
+import ./ranking { Standing, all_hold_everything, rank, suspicions, total_weight }
 import ./sheet { Carton, Condition, conditions_of }
 import ./suspects { Cause, Suspect, line_up }
 
@@ -29,6 +29,7 @@ pub type Stage =
   | searching
   | confirming  // One suspect is more likely than all the others together.
   | settled     // Only one suspect remains.
+  | all_held    // Only a fault in every carton and something off the sheet remain.
   | stuck       // Several remain, and no carton is left that could separate them.
 
 pub data Findings {
@@ -69,6 +70,7 @@ pub fn Findings.chance(self, weight: Int) -> F64 { F64(weight) / F64(@total_weig
 pub fn Findings.stage(self) -> Stage {
   if @failed.is_empty() { return :nothing_peeled }
   if @remaining.size == 1 { return :settled }
+  if all_hold_everything(@remaining) { return :all_held }
   if @next is none { return :stuck }
   if @chance(@leader().weight) > 0.5 { :confirming } else { :searching }
 }

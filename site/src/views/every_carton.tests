@@ -5,9 +5,11 @@ import ../rules/examples { one_glue_sheet }
 import ../rules/investigation { Investigation }
 import ../rules/practice
 import ../rules/sheet { Carton }
-import ../steps { answer, asked_carton, open_saved, text_of }
+import ../steps { answer, asked_carton, open_saved, open_sheet, text_of }
 
 with test_tabs
+
+const warning = "This sheet can't tell it from anything else that all the cartons shared, such as the soles' supplier."
 
 // Each result is the number in a carton's name, and how many of five pairs peeled.
 fn open_with(cartons: [Carton], results: [(Int, Int)]) -> BrowserTab {
@@ -56,6 +58,7 @@ test "one bad press is still found on a sheet with one glue" {
   }
 
   expect text_of(tab, ".verdict h2") == "Press 2" and text_of(tab, ".stamp") == "Hold 12 of 48"
+  expect tab.count(css(".caveat, .all-held")) == 0
   tab.click("See the hold list")
   expect tab.texts(css("td.carton-id")) == ids_from(["2"])
 }
@@ -85,4 +88,34 @@ test "if every carton has peeled, the glue that they all had is the explanation"
   expect text_of(tab, ".suspects .chance") == ">99% | <1%"
   expect text_of(tab, ".stamp") == "Hold 48 of 48"
   expect not tab.screen().contains("No condition")
+  expect text_of(tab, ".summary") == "Its chance is >99%. 1 other suspect remains."
+  expect text_of(tab, ".all-held")
+    == "Both Glue G-211 and Something not on the sheet hold every carton, so there's nothing more to ask."
+  expect text_of(tab, ".caveat") == warning
+  expect text_of(tab, ".contrast dt") == "In the 48 cartons that it touches"
+  expect text_of(tab, ".figure") == "144 of 240 peeled"
+}
+
+test "a report that's read midway has the warning too" {
+  tab = open_with(one_glue_sheet(), thirteen_results())
+  tab.click("Report")
+  expect text_of(tab, ".caveat") == warning and tab.count(css(".all-held")) == 0
+}
+
+test "a sheet of one carton blames all that it had, and asks nothing" {
+  tab = open_sheet(["A1xD"], [(1, 2)])
+  expect text_of(tab, ".verdict h2") == "Glue A / Press 1 / Mold x / Shift D"
+  expect text_of(tab, ".summary") == "Its chance is 60%. 1 other suspect remains."
+  expect asked_carton(tab) == "" and text_of(tab, ".stamp") == "Hold 1 of 1"
+  expect text_of(tab, ".inseparable")
+    == "Glue A and Press 1 and Mold x and Shift D are inseparable."
+  expect tab.count(css(".lookalikes")) == 0
+}
+
+test "the last two suspects also end the interview if the one off the sheet leads" {
+  results: List<(Int, Int)> = [(1, 2), (2, 0)]
+  tab = open_sheet(["A1xD", "A1xD"], results[each(0, 1)..])
+  expect text_of(tab, ".all-held")
+    .starts_with("Both Something not on the sheet and Glue A / Press 1 / Mold x / Shift D hold")
+  expect asked_carton(tab) == "" and not tab.screen().contains(warning)
 }

@@ -21,7 +21,7 @@ dd { margin: 0 }
 .dots .peeled { border-color: var(--peeled); background: var(--peeled) }
 
 .caveat { padding: 0.7rem 0.9rem; border-radius: var(--radius); background: var(--warning-soft) }
-.reveal { line-height: 1.6 }
+.reveal, .all-held { line-height: 1.6 }
 
 @media (max-width: 34rem) {
   .verdict { gap: 0.5rem }

@@ -3,6 +3,7 @@ import ../rules/companions { Twins }
 import ../rules/evidence { Sample }
 import ../rules/findings { Findings, Stage }
 import ../rules/investigation { Investigation }
+import ../rules/ranking { all_hold_everything }
 import ../rules/suspects { Cause }
 import ../wording
 import ./names { CauseName }
@@ -23,6 +24,13 @@ pub view Verdict(investigation: Investigation, findings: Findings, twins: [Twins
         }
       </h2>
       <p class="summary">{summary(findings)}</p>
+      if findings.remaining is [first, second] and all_hold_everything(findings.remaining) {
+        <p class="all-held">
+          "Both " <CauseName cause={first.suspect.cause} twins={twins}/>
+          " and " <CauseName cause={second.suspect.cause} twins={twins}/>
+          " hold every carton, so there's nothing more to ask."
+        </p>
+      }
     </div>
     <p class="stamp">
       <span>"Hold"</span> " "
@@ -37,6 +45,11 @@ pub view Verdict(investigation: Investigation, findings: Findings, twins: [Twins
       </p>
     } else {
       <Contrast investigation={investigation} cause={@cause}/>
+    }
+    if @leader.suspect.includes(:everywhere) {
+      <p class="caveat">
+        "This sheet can't tell it from anything else that all the cartons shared, such as the soles' supplier."
+      </p>
     }
     for sentence in wording.inseparable_sentences(@cause, twins) {
       <p class="caveat">
@@ -59,6 +72,7 @@ table heading(stage: Stage) -> Str {
   :searching      => "Too early to say"
   :confirming     => "Best supported so far"
   :settled        => "The best supported explanation"
+  :all_held       => "The best supported explanation"
   :stuck          => "As far as these cartons can go"
 }
 
@@ -72,6 +86,7 @@ fn summary(findings: Findings) -> Text {
     :nothing_peeled => "No sample has failed, so there's nothing to explain yet. The page assumes that soles are peeling somewhere, and so still holds what its suspects touch."
     :searching | :confirming => "{chance}{tie}. {rivals}, so keep testing."
     :settled => "{chance}, and no other suspect remains."
+    :all_held => "{chance}{tie}. {rivals}."
     :stuck => "{chance}{tie}. {rivals}, and no carton is left that could separate them."
   }
 }
@@ -85,10 +100,12 @@ view Contrast(investigation: Investigation, cause: Cause) {
       title="In the {wording.cartons(@touched)} that it touches"
       samples={investigation.samples.filter(it => cause.touches(it.carton))}
     />
-    <Group
-      title="In the other {wording.cartons(investigation.cartons.size - @touched)}"
-      samples={investigation.samples.filter(it => not cause.touches(it.carton))}
-    />
+    if @touched < investigation.cartons.size {
+      <Group
+        title="In the other {wording.cartons(investigation.cartons.size - @touched)}"
+        samples={investigation.samples.filter(it => not cause.touches(it.carton))}
+      />
+    }
   </dl>
 }
 

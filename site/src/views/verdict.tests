@@ -47,6 +47,7 @@ test "nothing is blamed when nothing has peeled" {
 test "failures everywhere point to something in every carton, and hold everything" {
   tab = open_sheet(["A1xD", "B2xN", "C3yD"], List.filled_by(9, at => (at % 3 + 1, 3)))
   expect text_of(tab, ".verdict h2") == "Something in every carton"
+  expect text_of(tab, ".caveat").starts_with("This sheet can't tell it from anything else")
   expect text_of(tab, ".stamp") == "Hold 3 of 3"
 }
 
