@@ -1,6 +1,6 @@
 // Which cartons have to stay in the plant.
 import ./evidence { Sample, Severity, lead_over_every_carton }
-import ./ranking { Standing, every_carton_is_suspected, one_surprise_is_forgiven, rank }
+import ./ranking { Standing, every_carton_is_suspected, far_behind, one_surprise_is_forgiven, rank }
 import ./sheet { Carton, Condition }
 import ./suspects { line_up, lookalikes_agree }
 
@@ -69,10 +69,12 @@ pub proof fn release_takes_two_clean_samples(
     if leader is :unrecorded { return }
     every_carton_is_suspected(cartons, samples, severity)
     lead_over_every_carton(leader, samples, severity)
+
+    // A fault in every carton has to be cleared first, and one sample can't put it that far behind.
     prove every standing in standings {
       standing.remains
-        or standing.tally.score + standing.tally.doubt + 60 <= standings[0].tally.score
-        or standing.tally.score + 60 <= standings[0].tally.score
+        or standing.tally.missed_failures > 0
+        or standing.tally.score + far_behind <= standings[0].tally.score
     }
   }
 }

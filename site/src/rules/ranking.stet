@@ -6,7 +6,7 @@ import ./sheet { Carton, Condition }
 import ./suspects { Cause, Suspect, line_up, lookalikes_agree }
 
 // A suspect this many points behind the leader is 64 times less likely.
-const far_behind = 60
+pub const far_behind = 60
 
 const leader_weight = 1_000_000_000
 

@@ -68,17 +68,11 @@ pub fn line_up(cartons: [Carton]) -> List<Suspect> {
 
   // The singles go first, so that a condition of every carton names the fault in every carton.
   causes = singles + [Cause.everywhere] + pairs(conditions, cartons)
-  grouped = group(causes, cartons)
-  prove causes[conditions.size] == :everywhere
-  prove any suspect in grouped {
-    suspect.includes(:everywhere) and suspect.cause is :everywhere | :single(_)
-  }
-
   prove every condition: Condition {
     if cartons.any(carton => carton.has(condition)) { causes.has(:single(condition)) }
   }
 
-  [Suspect { cause: :unrecorded }] + grouped
+  [Suspect { cause: :unrecorded }] + group(causes, cartons)
 }
 
 // A suspect's simplest cause can speak for all of them.
@@ -128,7 +122,7 @@ fn group(causes: [Cause], cartons: [Carton]) -> List<Suspect> {
 
   var suspects = List<Suspect>(), places = Map<List<Bool>, Size>()
   for done, cause in causes {
-    // `places` finds each suspect by its footprint, and each cause so far has joined its own.
+    // `places` finds each suspect by its footprint.
     invariant every touched, at in places {
       at < suspects.size and footprint(suspects[at].cause, cartons) == touched
     }
@@ -136,6 +130,8 @@ fn group(causes: [Cause], cartons: [Carton]) -> List<Suspect> {
     invariant every at, suspect in suspects { places.get(footprint(suspect.cause, cartons)) == at }
 
     invariant every suspect in suspects { causes[..done].has(suspect.cause) }
+
+    // Each cause so far has joined its own suspect.
     invariant every place, seen in causes[..done] {
       places.get(footprint(seen, cartons)) is some(at)
         and suspects[at].includes(seen)
