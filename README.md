@@ -33,11 +33,13 @@ These are proved of the functions in site/src/rules/, for every input on which t
 | Rule | Where |
 |-|-|
 | Any two conditions that always occurred together are found to be inseparable, and no others are. | `inseparable` |
+| A condition touches the cartons that have it in its own column. Two that meet touch those that have both, two separate faults those that have either, and the other causes touch them all. | `Carton.has`, `Cause.touches` |
+| Each pair of either kind that touches a carton has a suspect with just the same cartons, which is named for that pair or for something at least as simple. | `line_up` |
 | Every condition on the sheet is a suspect, and so is a fault in every carton. Something off the sheet is a suspect by itself. Other causes are merged into one suspect if they touch the same cartons, and only then. | `line_up` |
 | The hold list has exactly the cartons that a remaining suspect touches, plus those that failed. | `hold_list` |
 | A clean sample lowers the score of each cause that touches its carton, and changes no other score. | `sample_moves_score` |
 | A cause is never cleared by its first clean sample, however large, or by one from a carton that it doesn't touch. | `one_clean_sample_clears_nothing` |
-| If one condition is to blame, and at most one sample has been misleading, all of its cartons are held. | `no_affected_carton_ships` |
+| If a condition, a pair or a fault in every carton is to blame, and at most one sample has been misleading, all of its cartons are held. | `no_affected_carton_ships` |
 | No carton is released until two samples have come back clean from cartons that the leading suspect doesn't touch. | `release_takes_two_clean_samples` |
 | A fault in every carton never scores less than a suspect that touches fewer cartons, unless a sample from outside that suspect was clean. | `only_clean_samples_narrow_a_fault` |
 | The suspect with the best score comes first, and always remains. | `rank` |
@@ -46,7 +48,7 @@ These are proved of the functions in site/src/rules/, for every input on which t
 
 The rest is only tested:
 
-- which cartons a cause touches, which pairs of causes are lined up, and which conditions count as usual companions
+- which conditions count as usual companions
 - how many points a sample is worth, turning scores into percentages, and that suspects do get cleared. A clean sample can raise the percentage for something off the sheet, if it hurts the others more
 - reading a sheet, saving, passing each rule's answer to the next, and all that the page shows
 - whole interviews. In 200 runs of each practice case, with a bench that's sometimes wrong, at least 198 end on the planted cause, at most 2 release an affected carton, and they average no more than 13 questions. If the bad cartons are a random third of the sheet, at least 90 runs in 100 say that the cause is off the sheet or is something in every carton. The others blame something that fits by chance. If every carton is bad, and 40% of pairs peel, at most 2 runs in 200 release one

@@ -1,8 +1,8 @@
 // Which cartons have to stay in the plant.
 import ./evidence { Sample, Severity, lead_over_every_carton }
 import ./ranking { Standing, every_carton_is_suspected, far_behind, one_surprise_is_forgiven, rank }
-import ./sheet { Carton, Condition }
-import ./suspects { line_up, lookalikes_agree }
+import ./sheet { Carton }
+import ./suspects { Cause, line_up, stands_for }
 
 pub fn has_failed(carton: Carton, samples: [Sample]) -> Bool {
   samples.any(sample => sample.carton == carton and not sample.is_clean())
@@ -21,27 +21,27 @@ pub fn hold_list(cartons: [Carton], samples: [Sample], standings: [Standing]) ->
   })
 }
 
-// The harm would be to ship bad shoes. If one condition is to blame, and no more than one sample
-// has been misleading, then every carton that was made under it is held.
+// The harm would be to ship bad shoes. If a condition, a pair or a fault in every carton is to
+// blame, and no more than one sample has been misleading, then every carton that it touches is
+// held.
 pub proof fn no_affected_carton_ships(
   cartons: [Carton],
-  culprit: Condition,
+  culprit: Cause,
   carton: Carton,
   samples: [Sample],
   severity: Severity,
 ) {
-  require cartons.has(carton) and carton.has(culprit)
+  require culprit is not :unrecorded and cartons.has(carton) and culprit.touches(carton)
   require every sample in samples { cartons.has(sample.carton) }
-  require samples.count(sample => sample.carton.has(culprit) != (sample.peeled > 0)) <= 1
+  require samples.count(sample => culprit.touches(sample.carton) != (sample.peeled > 0)) <= 1
   claim if hold_list(cartons, samples, rank(line_up(cartons), samples, severity)) returns held {
     held.has(carton)
   }
 
   if line_up(cartons) returns suspects {
-    suspect = suspects.first_where(it => it.includes(:single(culprit))) else return
-    lookalikes_agree(cartons, suspect, :single(culprit))
+    suspect = suspects.first_where(it => stands_for(it.cause, culprit, cartons)) else return
     prove every sample in samples {
-      suspect.cause.touches(sample.carton) == sample.carton.has(culprit)
+      suspect.cause.touches(sample.carton) == culprit.touches(sample.carton)
     }
 
     one_surprise_is_forgiven(suspect.cause, suspects, samples, severity)

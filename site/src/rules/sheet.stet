@@ -26,6 +26,14 @@ pub fn Carton.condition(self, factor: Factor) -> Condition {
 }
 
 pub fn Carton.has(self, condition: Condition) -> Bool {
+  // A condition is looked for in its own column, so press 2 is never taken for mold 2.
+  claim result == match condition.factor {
+    :glue => @glue == condition.value
+    :press => @press == condition.value
+    :mold => @mold == condition.value
+    :shift => @shift == condition.value
+  }
+
   @value(condition.factor) == condition.value
 }
 

@@ -2,6 +2,8 @@
 // carton, and something off the sheet.
 import ./sheet { Carton, Condition, conditions_of, count_with, count_with_both }
 
+part proofs/suspects
+
 pub type Cause =
   | unrecorded  // Something that the sheet doesn't show, scattered among the cartons.
   | everywhere  // A fault in every carton.
@@ -10,6 +12,15 @@ pub type Cause =
   | either(Condition, Condition)    // There are two separate faults.
 
 pub fn Cause.touches(self, carton: Carton) -> Bool {
+  // A carton needs all of the conditions that a cause names, or just one if they're separate
+  // faults.
+  claim result
+    == if self is :either(_, _) {
+      @conditions().any(condition => carton.has(condition))
+    } else {
+      @conditions().all(condition => carton.has(condition))
+    }
+
   match self {
     :unrecorded | :everywhere => true
     :single(condition) => carton.has(condition)
@@ -45,7 +56,39 @@ spec fn is_grouped(suspects: [Suspect], cartons: [Carton]) -> Bool {
   }
 }
 
+// No sample from this sheet could favor one of these over the other.
+pub spec fn touch_alike(first: Cause, second: Cause, cartons: [Carton]) -> Bool {
+  every carton in cartons { first.touches(carton) == second.touches(carton) }
+}
+
+// A condition, a pair of either kind or a fault in every carton, if it touches any carton at all.
+pub spec fn is_on_sheet(cause: Cause, cartons: [Carton]) -> Bool {
+  cause is not :unrecorded and any carton in cartons { cause.touches(carton) }
+}
+
+pub spec fn complexity(cause: Cause) -> Int {
+  match cause {
+    :together(_, _) => 1
+    :either(_, _) => 2
+    else => 0
+  }
+}
+
+// Whether `named` is the same explanation as `cause`, in a form that's at least as simple.
+pub spec fn stands_for(named: Cause, cause: Cause, cartons: [Carton]) -> Bool {
+  named is not :unrecorded
+    and complexity(named) <= complexity(cause)
+    and touch_alike(named, cause, cartons)
+}
+
 pub fn line_up(cartons: [Carton]) -> List<Suspect> {
+  // Whichever condition or pair is to blame, it has a suspect.
+  claim every cause: Cause {
+    if is_on_sheet(cause, cartons) {
+      any suspect in result { stands_for(suspect.cause, cause, cartons) }
+    }
+  }
+
   // Every condition is suspected, and so is a fault in every carton, which never counts as a pair.
   claim any suspect in result {
     suspect.includes(:everywhere) and suspect.cause is :everywhere | :single(_)
@@ -63,16 +106,63 @@ pub fn line_up(cartons: [Carton]) -> List<Suspect> {
   claim every suspect in result[1..] { not suspect.includes(:unrecorded) }
   claim is_grouped(result[1..], cartons)
 
-  conditions = conditions_of(cartons)
-  singles = conditions.map(condition => Cause.single(condition))
-
-  // The singles go first, so that a condition of every carton names the fault in every carton.
-  causes = singles + [Cause.everywhere] + pairs(conditions, cartons)
-  prove every condition: Condition {
-    if cartons.any(carton => carton.has(condition)) { causes.has(:single(condition)) }
+  causes = causes_of(cartons)
+  suspects = group(causes, cartons)
+  prove every cause in causes {
+    any suspect in suspects {
+      suspect.includes(cause) and stands_for(suspect.cause, cause, cartons)
+    }
   }
 
-  [Suspect { cause: :unrecorded }] + group(causes, cartons)
+  [Suspect { cause: :unrecorded }] + suspects
+}
+
+// Lists the causes that the sheet allows, with the simplest first.
+fn causes_of(cartons: [Carton]) -> List<Cause> {
+  claim result.has(:everywhere) and not result.has(:unrecorded)
+  claim every condition: Condition {
+    if cartons.any(carton => carton.has(condition)) { result.has(:single(condition)) }
+  }
+
+  claim every at, cause in result {
+    every earlier in 0..at { complexity(result[earlier]) <= complexity(cause) }
+  }
+
+  claim every cause: Cause {
+    if is_on_sheet(cause, cartons) {
+      any listed in result { stands_for(listed, cause, cartons) }
+    }
+  }
+
+  conditions = conditions_of(cartons)
+  singles = conditions.map(condition => Cause.single(condition))
+  (meetings, alternatives) = pairs(conditions, cartons)
+
+  // The singles go first, so that a condition of every carton names the fault in every carton.
+  causes = singles + [Cause.everywhere] + meetings + alternatives
+  prove every condition: Condition {
+    if cartons.any(carton => carton.has(condition)) {
+      conditions.has(condition) and causes.has(:single(condition))
+    }
+  }
+
+  prove every i, a in conditions {
+    every j in i + 1..conditions.size { has_pairs_of(a, conditions[j], causes, causes, cartons) }
+  }
+
+  prove every cause: Cause {
+    if is_on_sheet(cause, cartons) {
+      any listed in causes { stands_for(listed, cause, cartons) }
+    }
+  } by {
+    if cause is :together(first, second) | :either(first, second) {
+      pair_is_listed(cause, first, second, conditions, causes, cartons)
+    } else {
+      prove causes.has(cause) and stands_for(cause, cause, cartons)
+    }
+  }
+
+  causes
 }
 
 // A suspect's simplest cause can speak for all of them.
@@ -81,16 +171,60 @@ pub proof fn lookalikes_agree(cartons: [Carton], suspect: Suspect, cause: Cause)
   claim every carton in cartons { cause.touches(carton) == suspect.cause.touches(carton) }
 }
 
+spec fn is_within(inner: Condition, outer: Condition, cartons: [Carton]) -> Bool {
+  every carton in cartons { not carton.has(inner) or carton.has(outer) }
+}
+
+// Both pairs of these two conditions are listed, unless they'd add nothing to a simpler cause.
+spec fn has_pairs_of(
+  first: Condition,
+  second: Condition,
+  meetings: [Cause],
+  alternatives: [Cause],
+  cartons: [Carton],
+) -> Bool {
+  if not is_within(first, second, cartons) and not is_within(second, first, cartons) {
+    (meetings.has(:together(first, second))
+        or every it in cartons { not (it.has(first) and it.has(second)) })
+      and (alternatives.has(:either(first, second))
+        or every it in cartons { it.has(first) or it.has(second) })
+  } else {
+    true
+  }
+}
+
 // Leaves out a pair that touches no carton, every carton, or just those of one of its halves, since
 // it would add nothing to a simpler cause.
-fn pairs(conditions: [Condition], cartons: [Carton]) -> List<Cause> {
-  claim not result.has(:unrecorded)
+fn pairs(conditions: [Condition], cartons: [Carton]) -> (List<Cause>, List<Cause>) {
+  claim result.0.all(it => it is :together(_, _)) and result.1.all(it => it is :either(_, _))
+  claim every i, first in conditions {
+    every j in i + 1..conditions.size {
+      has_pairs_of(first, conditions[j], result.0, result.1, cartons)
+    }
+  }
 
   counts = conditions.map(condition => count_with(cartons, condition))
   var meetings = List<Cause>(), alternatives = List<Cause>()
   for i, first in conditions {
+    invariant every a in 0..i {
+      every b in a + 1..conditions.size {
+        has_pairs_of(conditions[a], conditions[b], meetings, alternatives, cartons)
+      }
+    }
+
     for j in i + 1..conditions.size {
+      invariant every a in 0..i {
+        every b in a + 1..conditions.size {
+          has_pairs_of(conditions[a], conditions[b], meetings, alternatives, cartons)
+        }
+      }
+
+      invariant every b in i + 1..j {
+        has_pairs_of(first, conditions[b], meetings, alternatives, cartons)
+      }
+
       second = conditions[j]
+      proof counts_compare(first, second, cartons)
       shared = count_with_both(cartons, first, second)
       if shared == min(counts[i], counts[j]) { continue }
       if shared > 0 { meetings.push(:together(first, second)) }
@@ -98,7 +232,7 @@ fn pairs(conditions: [Condition], cartons: [Carton]) -> List<Cause> {
     }
   }
 
-  meetings + alternatives
+  (meetings, alternatives)
 }
 
 // Says of each carton whether the cause touches it.

@@ -1,0 +1,65 @@
+// Why the line-up misses no cause.
+part of suspects
+
+// What the counts in `pairs` say about the cartons.
+proof fn counts_compare(first: Condition, second: Condition, cartons: [Carton]) {
+  spec shared = count_with_both(cartons, first, second)
+  spec in_either = count_with(cartons, first) + count_with(cartons, second) - shared
+  claim shared <= count_with(cartons, first) and shared <= count_with(cartons, second)
+  claim in_either <= cartons.size
+  claim if shared == count_with(cartons, first) { is_within(first, second, cartons) }
+  claim if shared == count_with(cartons, second) { is_within(second, first, cartons) }
+  claim if shared == 0 {
+    every it in cartons { not (it.has(first) and it.has(second)) }
+  }
+
+  claim if in_either == cartons.size {
+    every it in cartons { it.has(first) or it.has(second) }
+  }
+
+  if cartons.size > 0 { counts_compare(first, second, cartons[1..]) }
+}
+
+// A pair that's left out touches the same cartons as a simpler cause that's listed.
+proof fn pair_is_listed(
+  cause: Cause,
+  first: Condition,
+  second: Condition,
+  conditions: [Condition],
+  causes: [Cause],
+  cartons: [Carton],
+) {
+  require cause == :together(first, second) or cause == :either(first, second)
+  require is_on_sheet(cause, cartons)
+  require causes.has(:everywhere)
+  require every condition: Condition {
+    if cartons.any(carton => carton.has(condition)) {
+      conditions.has(condition) and causes.has(:single(condition))
+    }
+  }
+
+  require every i, a in conditions {
+    every j in i + 1..conditions.size { has_pairs_of(a, conditions[j], causes, causes, cartons) }
+  }
+
+  claim any listed in causes { stands_for(listed, cause, cartons) }
+
+  if is_within(first, second, cartons) {
+    prove stands_for(:single(if cause is :together(_, _) { first } else { second }), cause, cartons)
+  } else if is_within(second, first, cartons) {
+    prove stands_for(:single(if cause is :together(_, _) { second } else { first }), cause, cartons)
+  } else {
+    prove conditions.has(first) and conditions.has(second)
+    i = conditions.find(first) else return
+    j = conditions.find(second) else return
+    (a, b) = (conditions[min(i, j)], conditions[max(i, j)])
+    prove has_pairs_of(a, b, causes, causes, cartons)
+    if cause is :together(_, _) {
+      prove stands_for(:together(a, b), cause, cartons)
+    } else if causes.has(:either(a, b)) {
+      prove stands_for(:either(a, b), cause, cartons)
+    } else {
+      prove stands_for(:everywhere, cause, cartons)
+    }
+  }
+}
