@@ -43,6 +43,7 @@ These are proved of the functions in site/src/rules/, for every input on which t
 | No carton is released until two samples have come back clean from cartons that the leading suspect doesn't touch. | `release_takes_two_clean_samples` |
 | A fault in every carton never scores less than a suspect that touches fewer cartons, unless a sample from outside that suspect was clean. | `only_clean_samples_narrow_a_fault` |
 | The suspect with the best score comes first, and always remains. | `rank` |
+| A suspect with a better score never has less weight, and has more unless it's over 33 million times behind the leader. | `rank` |
 | The carton that's asked for is one that the remaining suspects disagree about, and there's a question for as long as such a carton is within reach and has given fewer than three samples. Something off the sheet counts as disagreeing with any other suspect, but nothing is asked once only it and a fault in every carton remain. | `choose` |
 | Of two cartons that were sampled as often, one where companions came apart beats one where they didn't, unless that one splits the suspicion more evenly. | `choose` |
 

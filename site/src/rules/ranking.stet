@@ -5,6 +5,8 @@ import ./evidence {
 import ./sheet { Carton, Condition }
 import ./suspects { Cause, Suspect, line_up, lookalikes_agree }
 
+part proofs/ranking
+
 // A suspect this many points behind the leader is 64 times less likely.
 pub const far_behind = 60
 
@@ -31,9 +33,24 @@ fn remains(cause: Cause, suspects: [Suspect], samples: [Sample], severity: Sever
   not is_cleared(tally(cause, samples, severity), best_score(suspects, samples, severity))
 }
 
-fn weigh(points_behind: Int) -> Weight {
+// The weight for each number of points behind the leader, until it's down to 1. It's a table so
+// that the proofs can read it, which they couldn't do with `exp2`.
+const weights: List<Weight> = List.filled_by(30 * points_to_double, points_behind => {
   odds = (F64(-points_behind) / F64(points_to_double)).exp2()
   (odds * F64(leader_weight)).to_int_clamped(1, leader_weight)
+})
+
+fn weigh(points_behind: Int) -> Weight { weights[min(points_behind, weights.size - 1)] }
+
+// Up to this many points behind, or 33 million times less likely, each point shows in a weight.
+const weighed_apart = 250
+
+// A better score never has less weight, and has more unless both are lost in the rounding.
+pub spec fn keeps_order(one: Standing, other: Standing, leader: Standing) -> Bool {
+  (if one.tally.score >= other.tally.score { one.weight >= other.weight })
+    and if one.tally.score > max(other.tally.score, leader.tally.score - weighed_apart) {
+      one.weight > other.weight
+    }
 }
 
 // Puts the best supported suspect first. The simpler of two that tie comes first.
@@ -50,6 +67,9 @@ pub fn rank(suspects: [Suspect], samples: [Sample], severity: Severity) -> List<
 
   claim every standing in result { standing.tally.score <= result[0].tally.score }
   claim if not suspects.is_empty() { result[0].remains }
+  claim every one in result {
+    every other in result { keeps_order(one, other, result[0]) }
+  }
 
   best = best_score(suspects, samples, severity)
   var standings = suspects.map(suspect => {
@@ -63,6 +83,18 @@ pub fn rank(suspects: [Suspect], samples: [Sample], severity: Severity) -> List<
   })
 
   standings.sort_by(standing => -standing.tally.score)
+  prove if not suspects.is_empty() { standings[0].tally.score == best }
+  prove every standing in standings {
+    standing.tally.score <= best and standing.weight == weigh(best - standing.tally.score)
+  }
+
+  prove every one in standings {
+    every other in standings { keeps_order(one, other, standings[0]) }
+  } by {
+    (high, low) = (max(one.tally.score, other.tally.score), min(one.tally.score, other.tally.score))
+    weights_fall(best - high, best - low)
+  }
+
   standings
 }
 

@@ -46,6 +46,12 @@ test "a suspect that's ten points behind has half the weight" {
   expect standing_of(:single(glue("A")), []).weight == 500_000_000
 }
 
+test "every ten points halve a weight, however far behind, and none falls below 1" {
+  for points in 0..400 { expect weigh(points + 10) == max(1, weigh(points) / 2) }
+  expect [0, 1, 5, 9, 1_000_000].map(weigh)
+    == [1_000_000_000, 933_032_991, 707_106_781, 535_886_731, 1]
+}
+
 test "a condition's suspicion adds up the suspects that name it" {
   suspects = [
     Suspect { cause: :single(glue("A")) },
