@@ -23,7 +23,7 @@ The brief leaves these open, so they're this page's choices.
 - **A fault in every carton** is weighed and cleared just as a single condition is. It's named for the conditions that every carton had, or else "Something in every carton". When it leads, the verdict warns that the sheet can't tell it from anything else that all the cartons shared.
 - **Something not on the sheet** is a scattered fault, taken to affect one carton in three. Everything is held while it or a fault in every carton remains. Once only those two do, the interview ends, and the page says that both hold every carton.
 - **Their chances** follow Bayes' rule, with simpler causes starting ahead and a limit on what one sample can count for. The page assumes that soles are peeling somewhere, in 40% of an affected carton's pairs (or 20% or 70%, as you choose) and 1.5% of any other's. It takes samples to be independent, even two from one carton. The percentages are only as good as those assumptions.
-- **A suspect is cleared** when it's 64 times less likely than the leader, and has either two clean samples against it or two failures that it can't explain. A later sample can bring it back. So cartons come off hold late: ruling out a second fault takes two clean samples that had each innocent condition, and a sheet with many molds makes a long interview.
+- **A suspect is cleared** in one of two ways. Either it has two clean samples against it, and is 64 times less likely than the leader. Or there are two failures that it can't explain, and it would be that far behind even with its own clean samples left out, so that a first clean sample never tips it over. A later sample can bring it back. So cartons come off hold late: ruling out a second fault takes two clean samples that had each innocent condition, and a sheet with many molds makes a long interview.
 - **The next carton** is the one that divides the remaining suspicion most evenly. It counts half as much again if *usual companions* came apart in it, and a third as much for each sample that it has already given, up to three. Usual companions are two conditions that share at least three cartons and 60% of their cartons, and that each have a 5% chance of being part of the cause.
 
 ## The rules that it keeps
@@ -44,13 +44,14 @@ These are proved of the functions in site/src/rules/, for every input on which t
 | A fault in every carton never scores less than a suspect that touches fewer cartons, unless a sample from outside that suspect was clean. | `only_clean_samples_narrow_a_fault` |
 | The suspect with the best score comes first, and always remains. | `rank` |
 | A suspect with a better score never has less weight, and has more unless it's over 33 million times behind the leader. | `rank` |
+| A suspect is cleared exactly when the rule above says so. | `rank` |
 | The carton that's asked for is one that the remaining suspects disagree about, and there's a question for as long as such a carton is within reach and has given fewer than three samples. Something off the sheet counts as disagreeing with any other suspect, but nothing is asked once only it and a fault in every carton remain. | `choose` |
 | Of two cartons that were sampled as often, one where companions came apart beats one where they didn't, unless that one splits the suspicion more evenly. | `choose` |
 
 The rest is only tested:
 
 - which conditions count as usual companions
-- how many points a sample is worth, turning scores into percentages, and that suspects do get cleared. A clean sample can raise the percentage for something off the sheet, if it hurts the others more
+- how many points a sample is worth, and turning weights into percentages. A clean sample can raise the percentage for something off the sheet, if it hurts the others more
 - reading a sheet, saving, passing each rule's answer to the next, and all that the page shows
 - whole interviews. In 200 runs of each practice case, with a bench that's sometimes wrong, at least 198 end on the planted cause, at most 2 release an affected carton, and they average no more than 13 questions. If the bad cartons are a random third of the sheet, at least 90 runs in 100 say that the cause is off the sheet or is something in every carton. The others blame something that fits by chance. If every carton is bad, and 40% of pairs peel, at most 2 runs in 200 release one
 

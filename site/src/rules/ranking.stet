@@ -53,6 +53,33 @@ pub spec fn keeps_order(one: Standing, other: Standing, leader: Standing) -> Boo
     }
 }
 
+// The rule for clearing as README.md words it, for the claims to hold `is_cleared` to.
+pub spec fn is_ruled_out(
+  cause: Cause,
+  leading_score: Int,
+  samples: [Sample],
+  severity: Severity,
+) -> Bool {
+  clean = samples.count(it => it.peeled == 0 and cause.touches(it.carton))
+  unexplained = samples.count(it => it.peeled > 0 and not cause.touches(it.carton))
+  gap = leading_score - tally(cause, samples, severity).score
+  gap_from_failures =
+    leading_score - tally(cause, samples.filter(it => it.peeled > 0), severity).score
+  (clean >= 2 and gap >= 60) or (unexplained >= 2 and gap_from_failures >= 60)
+}
+
+fn judge(suspect: Suspect, best: Int, samples: [Sample], severity: Severity) -> Standing {
+  claim result.remains != is_ruled_out(suspect.cause, best, samples, severity)
+  claim if result.tally.score == best { result.weight == leader_weight }
+  claim (result.weight * 64 <= leader_weight) == (best - result.tally.score >= 60)
+
+  own = tally(suspect.cause, samples, severity)
+  weight = weigh(best - own.score)
+  proof score_from_failures(suspect.cause, samples, severity)
+  proof weights_fall(best - own.score, best - own.score)
+  Standing { suspect, tally: own, weight, remains: not is_cleared(own, best) }
+}
+
 // Puts the best supported suspect first. The simpler of two that tie comes first.
 pub fn rank(suspects: [Suspect], samples: [Sample], severity: Severity) -> List<Standing> {
   claim result.size == suspects.size
@@ -71,19 +98,28 @@ pub fn rank(suspects: [Suspect], samples: [Sample], severity: Severity) -> List<
     every other in result { keeps_order(one, other, result[0]) }
   }
 
-  best = best_score(suspects, samples, severity)
-  var standings = suspects.map(suspect => {
-    own = tally(suspect.cause, samples, severity)
-    Standing {
-      suspect,
-      tally: own,
-      weight: weigh(best - own.score),
-      remains: not is_cleared(own, best),
-    }
-  })
+  // Suspects are cleared by the rule and by nothing else, and its 60 points are a factor of 64.
+  claim every standing in result {
+    standing.remains
+      != is_ruled_out(standing.suspect.cause, result[0].tally.score, samples, severity)
+  }
 
+  claim every standing in result {
+    (standing.weight * 64 <= result[0].weight)
+      == (result[0].tally.score - standing.tally.score >= 60)
+  }
+
+  best = best_score(suspects, samples, severity)
+  var standings = suspects.map(suspect => judge(suspect, best, samples, severity))
   standings.sort_by(standing => -standing.tally.score)
-  prove if not suspects.is_empty() { standings[0].tally.score == best }
+  prove if not suspects.is_empty() {
+    standings[0].tally.score == best and standings[0].weight == leader_weight
+  }
+
+  prove every standing in standings {
+    (standing.weight * 64 <= leader_weight) == (best - standing.tally.score >= 60)
+  }
+
   prove every standing in standings {
     standing.tally.score <= best and standing.weight == weigh(best - standing.tally.score)
   }

@@ -35,6 +35,17 @@ test "a cause is cleared by the second failure that it can't explain" {
   expect not standing_of(cause, [sample(1, 5), sample(2, 5)]).remains
 }
 
+// Glue A leads with 38 points, and glue B's clean sample takes it from 0 to -35.
+test "one clean sample doesn't add to the gap that two unexplained failures have to open" {
+  cause = Cause.single(glue("B"))
+  samples = [sample(1, 1), sample(2, 1), sample(5, 0)]
+  standing = standing_of(cause, samples)
+  expect standing.tally == Tally { score: -35, doubt: 35, clean_samples: 1, missed_failures: 2 }
+  expect standing.weight * 64 < standing_of(leader(samples), samples).weight
+  expect standing.remains
+  expect not standing_of(cause, samples + [sample(6, 0, of: 1)]).remains
+}
+
 test "two clean samples don't clear a cause that's less than 64 times behind" {
   cause = Cause.single(glue("B"))
   expect standing_of(cause, [sample(5, 0, of: 4), sample(6, 0, of: 4)]).remains

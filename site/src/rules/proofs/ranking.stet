@@ -1,13 +1,21 @@
-// Why the weights keep the scores' order.
+// Why the weights keep the scores' order, and why `is_cleared` is the rule for clearing.
 part of ranking
 
 proof fn weights_fall(nearer: Int, further: Int) {
   require 0 <= nearer <= further
   claim weigh(nearer) >= weigh(further)
   claim if nearer < further and nearer < weighed_apart { weigh(nearer) > weigh(further) }
-  claim (weigh(nearer) * 64 <= weigh(0)) == (nearer >= far_behind)
+  claim (weigh(nearer) * 64 <= leader_weight) == (nearer >= far_behind)
 
   prove every points in 0..weighed_apart { weigh(points) > weigh(points + 1) }
 
   if nearer < further { weights_fall(nearer + 1, further) }
+}
+
+// Giving a cause back its doubt is the same as leaving out the clean samples.
+proof fn score_from_failures(cause: Cause, samples: [Sample], severity: Severity) {
+  spec own = tally(cause, samples, severity)
+  claim own.score + own.doubt == tally(cause, samples.filter(it => it.peeled > 0), severity).score
+
+  if samples.size > 0 { score_from_failures(cause, samples[1..], severity) }
 }
