@@ -1,22 +1,26 @@
 // Puts the rules together, to say where an investigation stands.
 import ./companions { Companions, Twins, inseparable, usual_companions }
+import ./evidence { tally }
 import ./holds { has_failed, hold_list }
 import ./investigation { Investigation }
-import ./next_carton { choose, suspected }
-import ./ranking { Standing, all_hold_everything, rank, suspicions, total_weight }
+import ./next_carton { choose, is_preferred, is_worth_asking, suspected }
+import ./ranking { Standing, all_hold_everything, is_ruled_out, rank, suspicions, total_weight }
 import ./sheet { Carton, Condition, conditions_of }
 import ./suspects { Cause, Suspect, line_up }
 
 // What the sheet says by itself, which no sample changes.
-pub data Survey {
-  conditions: List<Condition>,
-  suspects: List<Suspect>,
-  twins: List<Twins>,
-  companions: List<Companions>,
+pub type Survey {
+  pub readonly cartons: List<Carton>,
+  pub readonly conditions: List<Condition>,
+  pub readonly suspects: List<Suspect>,
+  pub readonly twins: List<Twins>,
+  pub readonly companions: List<Companions>,
 }
+  claim line_up(@cartons) returns _ and @suspects == line_up(@cartons)
 
 pub fn survey(cartons: [Carton]) -> Survey {
   Survey {
+    cartons,
     conditions: conditions_of(cartons),
     suspects: line_up(cartons),
     twins: inseparable(cartons),
@@ -43,10 +47,72 @@ pub data Findings {
   failed: List<Carton>,
 }
 
+pub spec fn Findings.standings(self) -> [Standing] { @remaining + @cleared }
+
+// This is what the page calls, so its claims say all that the page relies on.
 pub fn assess(investigation: Investigation, sheet: Survey) -> Findings {
+  require sheet.cartons == investigation.cartons
+
+  spec cartons = investigation.cartons
+  spec tested = investigation.samples
+  spec severity = investigation.severity
+
+  // Each suspect is listed once, with its own tally, and the leader has the best score.
+  claim result.standings().size == sheet.suspects.size
+  claim every suspect in sheet.suspects {
+    any it in result.standings() { it.suspect == suspect }
+  }
+
+  claim result.remaining.size > 0
+  claim every it in result.standings() {
+    sheet.suspects.has(it.suspect)
+      and it.tally == tally(it.suspect.cause, tested, severity)
+      and it.tally.score <= result.leader().tally.score
+  }
+
+  // The rule for clearing decides which list it's in.
+  claim every it in result.remaining {
+    not is_ruled_out(it.suspect.cause, result.leader().tally.score, tested, severity)
+  }
+
+  claim every it in result.cleared {
+    is_ruled_out(it.suspect.cause, result.leader().tally.score, tested, severity)
+  }
+
+  // The hold list has exactly the cartons that a remaining suspect touches, and those that failed.
+  claim result.failed == cartons.filter(carton => {
+    any sample in tested { sample.carton == carton and sample.peeled > 0 }
+  })
+
+  claim result.held == cartons.filter(carton => {
+    (any it in result.remaining { it.suspect.cause.touches(carton) })
+      or any sample in tested { sample.carton == carton and sample.peeled > 0 }
+  })
+
+  // There's a question for as long as one is worth asking, and no carton would make a better one.
+  claim match result.next {
+    some(chosen) => investigation.can_reach(chosen)
+      and is_worth_asking(chosen, result.remaining, tested)
+      and every other in cartons {
+        if investigation.can_reach(other) {
+          is_preferred(chosen, other, result.remaining, tested, result.companions)
+        }
+      }
+    none => every carton in cartons {
+      not (investigation.can_reach(carton) and is_worth_asking(carton, result.remaining, tested))
+    }
+  }
+
   samples = investigation.samples
   standings = rank(sheet.suspects, samples, investigation.severity)
   remaining = standings.filter(standing => standing.remains)
+  cleared = standings.filter(standing => not standing.remains)
+  proof permutation_partition(standings, it => it.remains, it => not it.remains)
+  prove every carton in cartons {
+    (any it in remaining { it.suspect.cause.touches(carton) })
+      == any it in standings { it.remains and it.suspect.cause.touches(carton) }
+  }
+
   chances = suspicions(standings)
   companions = suspected(sheet.companions, chances)
   within_reach = investigation.cartons.filter(carton => not investigation.out_of_reach.has(carton))
@@ -54,7 +120,7 @@ pub fn assess(investigation: Investigation, sheet: Survey) -> Findings {
     next: choose(within_reach, remaining, samples, companions),
     held: hold_list(investigation.cartons, samples, standings),
     remaining,
-    cleared: standings.filter(standing => not standing.remains),
+    cleared,
     total_weight: total_weight(standings),
     suspicions: chances,
     companions,

@@ -58,3 +58,7 @@ pub fn Investigation.set_reachable(edit self, carton: Carton, is_reachable: Bool
   @out_of_reach.retain(other => other != carton)
   if not is_reachable { @out_of_reach.push(carton) }
 }
+
+pub spec fn Investigation.can_reach(self, carton: Carton) -> Bool {
+  @cartons.has(carton) and not @out_of_reach.has(carton)
+}

@@ -85,7 +85,7 @@ fn worth(
   evenness(carton, remaining) * bonus(parts_any(carton, companions), times_sampled(carton, samples))
 }
 
-spec fn is_worth_asking(carton: Carton, remaining: [Standing], samples: [Sample]) -> Bool {
+pub spec fn is_worth_asking(carton: Carton, remaining: [Standing], samples: [Sample]) -> Bool {
   remaining.size > 1
     and (any it in remaining {
       not it.suspect.includes(:everywhere) and not it.suspect.includes(:unrecorded)
@@ -93,6 +93,27 @@ spec fn is_worth_asking(carton: Carton, remaining: [Standing], samples: [Sample]
     and times_sampled(carton, samples) < most_samples
     and (any it in remaining { it.suspect.cause.touches(carton) })
     and (any it in remaining { may_spare(it.suspect.cause, carton) })
+}
+
+// The other carton is worth no more. And if the two were sampled as often, a more even split only
+// loses to one where companions came apart, and one where they came apart only loses to a more even
+// split.
+pub spec fn is_preferred(
+  chosen: Carton,
+  other: Carton,
+  remaining: [Standing],
+  samples: [Sample],
+  companions: [Companions],
+) -> Bool {
+  lead = evenness(chosen, remaining) - evenness(other, remaining)
+  worth(other, remaining, samples, companions) <= worth(chosen, remaining, samples, companions)
+    and if times_sampled(other, samples) == times_sampled(chosen, samples) {
+      match (parts_any(chosen, companions), parts_any(other, companions)) {
+        (true, false) => true
+        (false, true) => lead > 0
+        else => lead >= 0
+      }
+    }
 }
 
 pub fn choose(
@@ -112,26 +133,8 @@ pub fn choose(
     every carton in within_reach { not is_worth_asking(carton, remaining, samples) }
   }
 
-  // No carton is worth more.
   claim if result is some(chosen) {
-    every other in within_reach {
-      worth(other, remaining, samples, companions) <= worth(chosen, remaining, samples, companions)
-    }
-  }
-
-  // Among cartons that were sampled as often, a more even split only loses to one where companions
-  // came apart, and one where they came apart only loses to a more even split.
-  claim if result is some(chosen) {
-    every other in within_reach {
-      if times_sampled(other, samples) == times_sampled(chosen, samples) {
-        lead = evenness(chosen, remaining) - evenness(other, remaining)
-        match (parts_any(chosen, companions), parts_any(other, companions)) {
-          (true, false) => true
-          (false, true) => lead > 0
-          else => lead >= 0
-        }
-      }
-    }
+    every other in within_reach { is_preferred(chosen, other, remaining, samples, companions) }
   }
 
   if remaining.size <= 1 or all_hold_everything(remaining) { return none }

@@ -88,7 +88,8 @@ pub fn rank(suspects: [Suspect], samples: [Sample], severity: Severity) -> List<
   }
 
   claim every standing in result {
-    standing.tally == tally(standing.suspect.cause, samples, severity)
+    suspects.has(standing.suspect)
+      and standing.tally == tally(standing.suspect.cause, samples, severity)
       and standing.remains == remains(standing.suspect.cause, suspects, samples, severity)
   }
 
