@@ -1,5 +1,6 @@
 import ./examples { glue, sample, small_sheet }
-import ./suspects { Suspect }
+import ./ranking { rank }
+import ./suspects { Suspect, line_up }
 
 fn held(samples: [Sample]) -> Text {
   suspects = [Suspect { cause: :single(glue("A")) }, Suspect { cause: :single(glue("B")) }]

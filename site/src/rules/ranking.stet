@@ -1,14 +1,12 @@
 // Ranks the suspects by the evidence, and decides which of them remain.
-import ./evidence {
-  Sample, Severity, Tally, lead_over_every_carton, points_to_double, tally, weighed_as_every_carton,
-}
-import ./sheet { Carton, Condition }
-import ./suspects { Cause, Suspect, line_up, lookalikes_agree }
+import ./evidence { Sample, Severity, Tally, points_to_double, tally }
+import ./sheet { Condition }
+import ./suspects { Cause, Suspect }
 
 part proofs/ranking
 
 // A suspect this many points behind the leader is 64 times less likely.
-pub const far_behind = 60
+const far_behind = 60
 
 const leader_weight = 1_000_000_000
 
@@ -27,10 +25,6 @@ fn is_cleared(own: Tally, best_score: Int) -> Bool {
 
 fn best_score(suspects: [Suspect], samples: [Sample], severity: Severity) -> Int {
   suspects.map(suspect => tally(suspect.cause, samples, severity).score).max() else 0
-}
-
-fn remains(cause: Cause, suspects: [Suspect], samples: [Sample], severity: Severity) -> Bool {
-  not is_cleared(tally(cause, samples, severity), best_score(suspects, samples, severity))
 }
 
 // The weight for each number of points behind the leader, until it's down to 1. It's a table so
@@ -90,7 +84,6 @@ pub fn rank(suspects: [Suspect], samples: [Sample], severity: Severity) -> List<
   claim every standing in result {
     suspects.has(standing.suspect)
       and standing.tally == tally(standing.suspect.cause, samples, severity)
-      and standing.remains == remains(standing.suspect.cause, suspects, samples, severity)
   }
 
   claim every standing in result { standing.tally.score <= result[0].tally.score }
@@ -133,78 +126,6 @@ pub fn rank(suspects: [Suspect], samples: [Sample], severity: Severity) -> List<
   }
 
   standings
-}
-
-// Whatever else is known, a clean sample can't clear a cause unless it's from a carton that the
-// cause touches, and an earlier clean sample was too.
-pub proof fn one_clean_sample_clears_nothing(
-  cause: Cause,
-  suspects: [Suspect],
-  earlier: [Sample],
-  clean: Sample,
-  later: [Sample],
-  severity: Severity,
-) {
-  require later == earlier + [clean] and clean.peeled == 0
-  require remains(cause, suspects, earlier, severity)
-
-  spec is_first = not earlier.any(sample => sample.peeled == 0 and cause.touches(sample.carton))
-  claim if is_first or not cause.touches(clean.carton) { remains(cause, suspects, later, severity) }
-}
-
-// The harm would be to let the real cause go. One that fits every sample, or all but one, remains.
-pub proof fn one_surprise_is_forgiven(
-  cause: Cause,
-  suspects: [Suspect],
-  samples: [Sample],
-  severity: Severity,
-) {
-  require samples.count(sample => cause.touches(sample.carton) != (sample.peeled > 0)) <= 1
-  claim remains(cause, suspects, samples, severity)
-}
-
-// A fault in every carton is always a suspect, and its tally is the same whatever it's named for.
-pub proof fn every_carton_is_suspected(cartons: [Carton], samples: [Sample], severity: Severity) {
-  require every sample in samples { cartons.has(sample.carton) }
-  claim if rank(line_up(cartons), samples, severity) returns standings {
-    any standing in standings {
-      standing.suspect.cause is not :unrecorded
-        and cartons.all(carton => standing.suspect.cause.touches(carton))
-        and standing.tally == tally(:everywhere, samples, severity)
-    }
-  }
-
-  if line_up(cartons) returns suspects {
-    widest = suspects.first_where(it => {
-      it.includes(:everywhere) and it.cause is :everywhere | :single(_)
-    }) else return
-
-    lookalikes_agree(cartons, widest, :everywhere)
-    weighed_as_every_carton(widest.cause, samples, severity)
-  }
-}
-
-// A cause that touches fewer cartons only gets ahead of a fault in every carton by a clean sample
-// from one of the rest.
-pub proof fn only_clean_samples_narrow_a_fault(
-  cartons: [Carton],
-  narrower: Cause,
-  samples: [Sample],
-  severity: Severity,
-) {
-  require cartons.any(carton => not narrower.touches(carton))
-  require every sample in samples { cartons.has(sample.carton) }
-  require every sample in samples { sample.peeled > 0 or narrower.touches(sample.carton) }
-  claim if rank(line_up(cartons), samples, severity) returns standings {
-    any standing in standings {
-      standing.suspect.cause is not :unrecorded
-        and cartons.all(carton => standing.suspect.cause.touches(carton))
-        and standing.tally.score >= tally(narrower, samples, severity).score
-    }
-  }
-
-  every_carton_is_suspected(cartons, samples, severity)
-  lead_over_every_carton(narrower, samples, severity)
 }
 
 // Whether there's nothing here but a fault in every carton and something off the sheet.

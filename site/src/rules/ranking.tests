@@ -1,4 +1,5 @@
 import ./examples { Recipe, glue, mold, press, sample, sheet_from, shift, small_sheet }
+import ./suspects { line_up }
 
 fn standing_of(cause: Cause, samples: [Sample]) -> Standing {
   rank(line_up(small_sheet()), samples, :frequent).first_where(it => it.suspect.includes(cause))

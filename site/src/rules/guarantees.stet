@@ -1,0 +1,164 @@
+// What the quality lead can count on, proved of the findings that the page shows her.
+import ./evidence {
+  Sample, Severity, lead_over_every_carton, sample_moves_score, tally, weighed_as_every_carton,
+}
+import ./findings { Findings, Survey, assess }
+import ./investigation { Investigation }
+import ./ranking { Standing, is_ruled_out }
+import ./suspects { Cause, is_on_sheet, stands_for }
+
+part proofs/guarantees
+
+// Whether `findings` is what `assess` gives the page.
+spec fn is_assessed(findings: Findings, investigation: Investigation, sheet: Survey) -> Bool {
+  sheet.cartons == investigation.cartons
+    and assess(investigation, sheet) returns _
+    and identical(findings, assess(investigation, sheet))
+}
+
+// A sample misleads if it's clean though the culprit touches its carton, or the other way round.
+spec fn times_misled(culprit: Cause, samples: [Sample]) -> Int {
+  samples.count(sample => culprit.touches(sample.carton) != (sample.peeled > 0))
+}
+
+// The harm would be to ship bad shoes. If a condition, a pair or a fault in every carton is to
+// blame, and no more than one sample has misled, then it's still suspected and its cartons are
+// held.
+pub proof fn no_affected_carton_ships(
+  findings: Findings,
+  investigation: Investigation,
+  sheet: Survey,
+  culprit: Cause,
+) {
+  require is_assessed(findings, investigation, sheet)
+  require is_on_sheet(culprit, investigation.cartons)
+    and times_misled(culprit, investigation.samples) <= 1
+  claim any it in findings.remaining {
+    stands_for(it.suspect.cause, culprit, investigation.cartons)
+  }
+
+  claim every carton in investigation.cartons {
+    if culprit.touches(carton) { findings.held.has(carton) }
+  }
+
+  own = findings.standings()
+      .first_where(it => stands_for(it.suspect.cause, culprit, investigation.cartons))
+    else return
+  prove every sample in investigation.samples {
+    own.suspect.cause.touches(sample.carton) == culprit.touches(sample.carton)
+  }
+
+  one_surprise_is_forgiven(
+    own.suspect.cause,
+    findings.leader().tally.score,
+    investigation.samples,
+    investigation.severity,
+  )
+  prove findings.remaining.has(own)
+}
+
+// Nor is a carton shipped on failures alone, which can't show where a fault stops. That takes two
+// clean samples from cartons that the leader doesn't touch.
+pub proof fn release_takes_two_clean_samples(
+  findings: Findings,
+  investigation: Investigation,
+  sheet: Survey,
+) {
+  require is_assessed(findings, investigation, sheet)
+
+  spec leader = findings.leader().suspect.cause
+  spec spared = investigation.samples.count(it => it.peeled == 0 and not leader.touches(it.carton))
+  claim spared >= 2 or every carton in investigation.cartons { findings.held.has(carton) }
+
+  if leader is :unrecorded { return }
+
+  // A fault in every carton has to be cleared first, and one sample can't put it that far behind.
+  prove is_on_sheet(:everywhere, investigation.cartons)
+  widest = findings.standings()
+      .first_where(it => stands_for(it.suspect.cause, :everywhere, investigation.cartons))
+    else return
+  weighed_as_every_carton(widest.suspect.cause, investigation.samples, investigation.severity)
+  lead_over_every_carton(leader, investigation.samples, investigation.severity)
+  prove findings.standings().has(findings.leader())
+  prove spared >= 2
+    or not is_ruled_out(
+      widest.suspect.cause,
+      findings.leader().tally.score,
+      investigation.samples,
+      investigation.severity,
+    )
+  prove spared >= 2 or findings.remaining.has(widest)
+}
+
+// Whatever else is known, a clean sample can't clear a suspect unless it's from a carton that the
+// suspect touches, and an earlier clean sample was too.
+pub proof fn one_clean_sample_clears_nothing(
+  was: Findings,
+  earlier: Investigation,
+  clean: Sample,
+  now: Findings,
+  later: Investigation,
+  sheet: Survey,
+  standing: Standing,
+) {
+  require is_assessed(was, earlier, sheet) and is_assessed(now, later, sheet)
+  require later.samples == earlier.samples + [clean] and later.severity == earlier.severity
+  require clean.peeled == 0 and was.remaining.has(standing)
+  require not standing.suspect.cause.touches(clean.carton)
+    or not earlier.samples.any(it => it.peeled == 0 and standing.suspect.cause.touches(it.carton))
+  claim any it in now.remaining { it.suspect == standing.suspect }
+
+  // No score rises, so the leader's doesn't.
+  prove now.standings().has(now.leader()) and sheet.suspects.has(now.leader().suspect)
+
+  rival = was.standings().first_where(it => it.suspect == now.leader().suspect) else return
+  sample_moves_score(rival.suspect.cause, earlier.samples, clean, later.samples, later.severity)
+  scores = (was.leader().tally.score, now.leader().tally.score)
+  first_clean_sample_is_forgiven(
+    standing.suspect.cause, scores.0, scores.1, earlier.samples, clean, later.samples,
+    later.severity,
+  )
+}
+
+// A fault in every carton is always a suspect, and its tally is the same whatever it's named for.
+pub proof fn every_carton_is_suspected(
+  findings: Findings,
+  investigation: Investigation,
+  sheet: Survey,
+) {
+  require is_assessed(findings, investigation, sheet)
+  claim any widest in findings.standings() {
+    stands_for(widest.suspect.cause, :everywhere, investigation.cartons)
+      and widest.tally == tally(:everywhere, investigation.samples, investigation.severity)
+  }
+
+  prove is_on_sheet(:everywhere, investigation.cartons)
+
+  widest = findings.standings()
+      .first_where(it => stands_for(it.suspect.cause, :everywhere, investigation.cartons))
+    else return
+  weighed_as_every_carton(widest.suspect.cause, investigation.samples, investigation.severity)
+}
+
+// A cause that touches fewer cartons only gets ahead of a fault in every carton by a clean sample
+// from one of the rest.
+pub proof fn only_clean_samples_narrow_a_fault(
+  findings: Findings,
+  investigation: Investigation,
+  sheet: Survey,
+  narrower: Cause,
+) {
+  require is_assessed(findings, investigation, sheet)
+  require investigation.cartons.any(carton => not narrower.touches(carton))
+  require every sample in investigation.samples {
+    sample.peeled > 0 or narrower.touches(sample.carton)
+  }
+
+  claim any widest in findings.standings() {
+    stands_for(widest.suspect.cause, :everywhere, investigation.cartons)
+      and widest.tally.score >= tally(narrower, investigation.samples, investigation.severity).score
+  }
+
+  every_carton_is_suspected(findings, investigation, sheet)
+  lead_over_every_carton(narrower, investigation.samples, investigation.severity)
+}
