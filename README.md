@@ -41,9 +41,9 @@ These are proved of the functions in site/src/rules/, for every input on which t
 | A cause is never cleared by its first clean sample, however large, or by one from a carton that it doesn't touch. | `one_clean_sample_clears_nothing` |
 | If a condition, a pair or a fault in every carton is to blame, and at most one sample has been misleading, all of its cartons are held. | `no_affected_carton_ships` |
 | No carton is released until two samples have come back clean from cartons that the leading suspect doesn't touch. | `release_takes_two_clean_samples` |
-| A fault in every carton never scores less than a suspect that touches fewer cartons, unless a sample from outside that suspect was clean. | `only_clean_samples_narrow_a_fault` |
+| A fault in every carton is never less likely than a suspect that touches fewer cartons, unless a sample from outside that suspect was clean. | `only_clean_samples_narrow_a_fault` |
 | The suspect with the best score comes first, and always remains. | `rank` |
-| A suspect with a better score never has less weight, and has more unless it's over 33 million times behind the leader. | `rank` |
+| A suspect with a better score is listed earlier, and never has a lower chance. Its chance is higher unless it's over 33 million times behind the leader. No chance is zero. | `assess`, `chances_keep_the_order` |
 | A suspect is cleared exactly when the rule above says so. | `rank` |
 | The carton that's asked for is one that the remaining suspects disagree about, and there's a question for as long as such a carton is within reach and has given fewer than three samples. Something off the sheet counts as disagreeing with any other suspect, but nothing is asked once only it and a fault in every carton remain. | `choose` |
 | Of two cartons that were sampled as often, one where companions came apart beats one where they didn't, unless that one splits the suspicion more evenly. | `choose` |
@@ -54,7 +54,7 @@ That the page passes `assess` the suspects of the same sheet is checked on every
 The rest is only tested:
 
 - which conditions count as usual companions
-- how many points a sample is worth, and turning weights into percentages. A clean sample can raise the percentage for something off the sheet, if it hurts the others more
+- how many points a sample is worth, and rounding a chance to a percentage. A clean sample can raise the percentage for something off the sheet, if it hurts the others more
 - reading a sheet, saving, and all that the page shows
 - whole interviews. In 200 runs of each practice case, with a bench that's sometimes wrong, at least 198 end on the planted cause, at most 2 release an affected carton, and they average no more than 13 questions. If the bad cartons are a random third of the sheet, at least 90 runs in 100 say that the cause is off the sheet or is something in every carton. The others blame something that fits by chance. If every carton is bad, and 40% of pairs peel, at most 2 runs in 200 release one
 

@@ -4,7 +4,10 @@ import ./evidence { tally }
 import ./holds { has_failed, hold_list }
 import ./investigation { Investigation }
 import ./next_carton { choose, is_preferred, is_worth_asking, suspected }
-import ./ranking { Standing, all_hold_everything, is_ruled_out, rank, suspicions, total_weight }
+import ./ranking {
+  Standing, all_hold_everything, is_best_first, is_ruled_out, keeps_order, rank, suspicions,
+  total_weight,
+}
 import ./sheet { Carton, Condition, conditions_of }
 import ./suspects { Cause, Suspect, line_up }
 
@@ -70,6 +73,14 @@ pub fn assess(investigation: Investigation, sheet: Survey) -> Findings {
       and it.tally.score <= result.leader().tally.score
   }
 
+  // The chances share out all of the weight, and keep the scores' order, as the lists do.
+  claim result.total_weight == result.standings().sum(it => Int(it.weight))
+  claim every one in result.standings() {
+    every other in result.standings() { keeps_order(one, other, result.leader()) }
+  }
+
+  claim is_best_first(result.remaining) and is_best_first(result.cleared)
+
   // The rule for clearing decides which list it's in.
   claim every it in result.remaining {
     not is_ruled_out(it.suspect.cause, result.leader().tally.score, tested, severity)
@@ -78,6 +89,8 @@ pub fn assess(investigation: Investigation, sheet: Survey) -> Findings {
   claim every it in result.cleared {
     is_ruled_out(it.suspect.cause, result.leader().tally.score, tested, severity)
   }
+
+  claim every it in result.cleared { it.weight * 64 <= result.leader().weight }
 
   // The hold list has exactly the cartons that a remaining suspect touches, and those that failed.
   claim result.failed == cartons.filter(carton => {
@@ -107,6 +120,7 @@ pub fn assess(investigation: Investigation, sheet: Survey) -> Findings {
   standings = rank(sheet.suspects, samples, investigation.severity)
   remaining = standings.filter(standing => standing.remains)
   cleared = standings.filter(standing => not standing.remains)
+  prove remaining.size > 0 and remaining[0] == standings[0]
   proof permutation_partition(standings, it => it.remains, it => not it.remains)
   prove every carton in cartons {
     (any it in remaining { it.suspect.cause.touches(carton) })

@@ -4,7 +4,7 @@ import ./evidence {
 }
 import ./findings { Findings, Survey, assess }
 import ./investigation { Investigation }
-import ./ranking { Standing, is_ruled_out }
+import ./ranking { Standing, Weight, is_ruled_out, weighed_apart }
 import ./suspects { Cause, is_on_sheet, stands_for }
 
 part proofs/guarantees
@@ -113,11 +113,41 @@ pub proof fn one_clean_sample_clears_nothing(
 
   rival = was.standings().first_where(it => it.suspect == now.leader().suspect) else return
   sample_moves_score(rival.suspect.cause, earlier.samples, clean, later.samples, later.severity)
+  prove now.leader().tally.score <= rival.tally.score <= was.leader().tally.score
+  prove was.standings().has(standing) and sheet.suspects.has(standing.suspect)
+  own = now.standings().first_where(it => it.suspect == standing.suspect) else return
   scores = (was.leader().tally.score, now.leader().tally.score)
   first_clean_sample_is_forgiven(
     standing.suspect.cause, scores.0, scores.1, earlier.samples, clean, later.samples,
     later.severity,
   )
+  prove now.remaining.has(own)
+}
+
+// A better score never has a lower chance. It has a higher one unless it's too far behind the
+// leader for a weight to show the difference, and no chance is ever zero.
+pub proof fn chances_keep_the_order(
+  findings: Findings,
+  investigation: Investigation,
+  sheet: Survey,
+  one: Standing,
+  other: Standing,
+) {
+  require is_assessed(findings, investigation, sheet)
+  require findings.standings().has(one) and findings.standings().has(other)
+
+  spec is_near = findings.leader().tally.score - one.tally.score < weighed_apart
+  claim 0.0 < findings.chance(one.weight) <= 1.0
+  claim if one.tally.score >= other.tally.score {
+    findings.chance(one.weight) >= findings.chance(other.weight)
+  }
+
+  claim if one.tally.score > other.tally.score and is_near {
+    findings.chance(one.weight) > findings.chance(other.weight)
+  }
+
+  prove one.weight <= findings.total_weight and other.weight <= findings.total_weight
+  shares_keep_order(findings, one.weight, other.weight)
 }
 
 // A fault in every carton is always a suspect, and its tally is the same whatever it's named for.
@@ -140,25 +170,38 @@ pub proof fn every_carton_is_suspected(
   weighed_as_every_carton(widest.suspect.cause, investigation.samples, investigation.severity)
 }
 
-// A cause that touches fewer cartons only gets ahead of a fault in every carton by a clean sample
-// from one of the rest.
+// A suspect that touches fewer cartons only gets more likely than a fault in every carton by a
+// clean sample from one of the rest.
 pub proof fn only_clean_samples_narrow_a_fault(
   findings: Findings,
   investigation: Investigation,
   sheet: Survey,
-  narrower: Cause,
+  narrower: Standing,
 ) {
-  require is_assessed(findings, investigation, sheet)
-  require investigation.cartons.any(carton => not narrower.touches(carton))
+  require is_assessed(findings, investigation, sheet) and findings.standings().has(narrower)
+  require investigation.cartons.any(carton => not narrower.suspect.cause.touches(carton))
   require every sample in investigation.samples {
-    sample.peeled > 0 or narrower.touches(sample.carton)
+    sample.peeled > 0 or narrower.suspect.cause.touches(sample.carton)
   }
 
   claim any widest in findings.standings() {
     stands_for(widest.suspect.cause, :everywhere, investigation.cartons)
-      and widest.tally.score >= tally(narrower, investigation.samples, investigation.severity).score
+      and widest.tally.score >= narrower.tally.score
+      and findings.chance(widest.weight) >= findings.chance(narrower.weight)
   }
 
   every_carton_is_suspected(findings, investigation, sheet)
-  lead_over_every_carton(narrower, investigation.samples, investigation.severity)
+  widest = findings.standings().first_where(it => {
+    stands_for(it.suspect.cause, :everywhere, investigation.cartons)
+      and it.tally == tally(:everywhere, investigation.samples, investigation.severity)
+  }) else return
+
+  lead_over_every_carton(narrower.suspect.cause, investigation.samples, investigation.severity)
+  prove investigation.samples.count(
+    it => it.peeled == 0 and not narrower.suspect.cause.touches(it.carton)
+  ) == 0
+  prove narrower.tally
+    == tally(narrower.suspect.cause, investigation.samples, investigation.severity)
+  prove widest.tally.score >= narrower.tally.score
+  chances_keep_the_order(findings, investigation, sheet, widest, narrower)
 }

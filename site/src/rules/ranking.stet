@@ -37,7 +37,7 @@ const weights: List<Weight> = List.filled_by(30 * points_to_double, points_behin
 fn weigh(points_behind: Int) -> Weight { weights[min(points_behind, weights.size - 1)] }
 
 // Up to this many points behind, or 33 million times less likely, each point shows in a weight.
-const weighed_apart = 250
+pub const weighed_apart = 250
 
 // A better score never has less weight, and has more unless both are lost in the rounding.
 pub spec fn keeps_order(one: Standing, other: Standing, leader: Standing) -> Bool {
@@ -45,6 +45,12 @@ pub spec fn keeps_order(one: Standing, other: Standing, leader: Standing) -> Boo
     and if one.tally.score > max(other.tally.score, leader.tally.score - weighed_apart) {
       one.weight > other.weight
     }
+}
+
+pub spec fn is_best_first(standings: [Standing]) -> Bool {
+  every at, standing in standings {
+    every earlier in 0..at { standings[earlier].tally.score >= standing.tally.score }
+  }
 }
 
 // The rule for clearing as README.md words it, for the claims to hold `is_cleared` to.
@@ -64,6 +70,7 @@ pub spec fn is_ruled_out(
 
 fn judge(suspect: Suspect, best: Int, samples: [Sample], severity: Severity) -> Standing {
   claim result.remains != is_ruled_out(suspect.cause, best, samples, severity)
+  claim result.remains or result.weight * 64 <= leader_weight
   claim if result.tally.score == best { result.weight == leader_weight }
   claim (result.weight * 64 <= leader_weight) == (best - result.tally.score >= 60)
 
@@ -88,6 +95,7 @@ pub fn rank(suspects: [Suspect], samples: [Sample], severity: Severity) -> List<
 
   claim every standing in result { standing.tally.score <= result[0].tally.score }
   claim if not suspects.is_empty() { result[0].remains }
+  claim is_best_first(result)
   claim every one in result {
     every other in result { keeps_order(one, other, result[0]) }
   }
@@ -102,6 +110,8 @@ pub fn rank(suspects: [Suspect], samples: [Sample], severity: Severity) -> List<
     (standing.weight * 64 <= result[0].weight)
       == (result[0].tally.score - standing.tally.score >= 60)
   }
+
+  claim every standing in result { standing.remains or standing.weight * 64 <= result[0].weight }
 
   best = best_score(suspects, samples, severity)
   var standings = suspects.map(suspect => judge(suspect, best, samples, severity))

@@ -1,4 +1,4 @@
-// What the rule for clearing means for one cause.
+// The smaller facts that the guarantees rest on.
 part of guarantees
 
 proof fn one_surprise_is_forgiven(
@@ -28,4 +28,12 @@ proof fn first_clean_sample_is_forgiven(
 
   sample_moves_score(cause, earlier, clean, later, severity)
   prove later.filter(it => it.peeled > 0) == earlier.filter(it => it.peeled > 0)
+}
+
+// Dividing by the total rounds, but never enough to swap two weights or make them level.
+proof fn shares_keep_order(findings: Findings, one: Weight, other: Weight) {
+  require one <= findings.total_weight and other <= findings.total_weight
+  claim 0.0 < findings.chance(one) <= 1.0
+  claim if one >= other { findings.chance(one) >= findings.chance(other) }
+  claim if one > other { findings.chance(one) > findings.chance(other) }
 }
