@@ -40,6 +40,7 @@ These are proved of the functions in site/src/rules/, for every input on which t
 | A clean sample lowers the score of each cause that touches its carton, and changes no other score. | `sample_moves_score` |
 | A cause is never cleared by its first clean sample, however large, or by one from a carton that it doesn't touch. | `one_clean_sample_clears_nothing` |
 | If a condition, a pair or a fault in every carton is to blame, and at most one sample has been misleading, all of its cartons are held. | `no_affected_carton_ships` |
+| If one of those is to blame and no sample has been misleading, the interview ends with just its cartons held. That needs a sheet of at least 8 cartons, none of them skipped, and the suggested number of pairs in each clean sample. It leaves out two separate faults at 20%. With fewer cartons, or in that case, sound ones can stay on hold. | `every_sound_carton_is_released` |
 | No carton is released until two samples have come back clean from cartons that the leading suspect doesn't touch. | `release_takes_two_clean_samples` |
 | A fault in every carton is never less likely than a suspect that touches fewer cartons, unless a sample from outside that suspect was clean. | `only_clean_samples_narrow_a_fault` |
 | The suspect with the best score comes first, and always remains. | `rank` |

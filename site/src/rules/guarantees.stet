@@ -1,11 +1,14 @@
 // What the quality lead can count on, proved of the findings that the page shows her.
 import ./evidence {
-  Sample, Severity, lead_over_every_carton, sample_moves_score, tally, weighed_as_every_carton,
+  Sample, Severity, head_start, lead_over_every_carton, sample_moves_score, tally,
+  weighed_as_every_carton,
 }
 import ./findings { Findings, Survey, assess }
 import ./investigation { Investigation }
+import ./next_carton { is_worth_asking, times_sampled }
 import ./ranking { Standing, Weight, is_ruled_out, weighed_apart }
-import ./suspects { Cause, is_on_sheet, stands_for }
+import ./sheet { Carton, are_distinct }
+import ./suspects { Cause, is_on_sheet, lookalikes_agree, stands_for }
 
 part proofs/guarantees
 
@@ -19,6 +22,11 @@ spec fn is_assessed(findings: Findings, investigation: Investigation, sheet: Sur
 // A sample misleads if it's clean though the culprit touches its carton, or the other way round.
 spec fn times_misled(culprit: Cause, samples: [Sample]) -> Int {
   samples.count(sample => culprit.touches(sample.carton) != (sample.peeled > 0))
+}
+
+// Each clean sample has at least as many pairs as the page suggests.
+spec fn is_thorough(samples: [Sample], severity: Severity) -> Bool {
+  every sample in samples { sample.peeled > 0 or sample.tested >= severity.pairs_to_test }
 }
 
 // The harm would be to ship bad shoes. If a condition, a pair or a fault in every carton is to
@@ -55,6 +63,49 @@ pub proof fn no_affected_carton_ships(
     investigation.severity,
   )
   prove findings.remaining.has(own)
+}
+
+// The opposite harm would be to hold good shoes for ever. If no sample has misled, and she has
+// tested as many pairs as the page suggests from every carton that it asked for, then the interview
+// ends with just the culprit's cartons on hold.
+pub proof fn every_sound_carton_is_released(
+  findings: Findings,
+  investigation: Investigation,
+  sheet: Survey,
+  culprit: Cause,
+) {
+  require is_assessed(findings, investigation, sheet) and findings.next is none
+  require is_on_sheet(culprit, investigation.cartons)
+    and times_misled(culprit, investigation.samples) == 0
+  require investigation.out_of_reach.is_empty()
+    and is_thorough(investigation.samples, investigation.severity)
+
+  // With fewer cartons, there may be too few samples to clear something off the sheet.
+  require investigation.cartons.size >= 8 and are_distinct(investigation.cartons)
+
+  // Where peeling is rare, three clean samples don't make up for this kind's late start.
+  require not (culprit is :either(_, _) and investigation.severity == :occasional)
+  claim findings.held == investigation.cartons.filter(carton => culprit.touches(carton))
+
+  no_affected_carton_ships(findings, investigation, sheet, culprit)
+  own = findings.remaining.first_where(
+    it => stands_for(it.suspect.cause, culprit, investigation.cartons)
+  ) else return
+  prove every sample in investigation.samples {
+    culprit.touches(sample.carton) == (sample.peeled > 0)
+  }
+
+  prove every sample in investigation.samples {
+    own.suspect.cause.touches(sample.carton) == (sample.peeled > 0)
+  }
+
+  prove every rival in findings.remaining {
+    every carton in investigation.cartons {
+      own.suspect.cause.touches(carton) or not rival.suspect.cause.touches(carton)
+    }
+  } by {
+    no_rival_is_wider(findings, investigation, sheet, own, rival, carton)
+  }
 }
 
 // Nor is a carton shipped on failures alone, which can't show where a fault stops. That takes two

@@ -37,6 +37,13 @@ pub fn Carton.has(self, condition: Condition) -> Bool {
   @value(condition.factor) == condition.value
 }
 
+// No carton is listed twice.
+pub spec fn are_distinct(cartons: [Carton]) -> Bool {
+  every at, carton in cartons {
+    every earlier in 0..at { cartons[earlier].id != carton.id }
+  }
+}
+
 // Lists each condition once, by factor and then in the order that the sheet first mentions it.
 pub fn conditions_of(cartons: [Carton]) -> List<Condition> {
   claim every condition in result { cartons.any(carton => carton.has(condition)) }

@@ -37,3 +37,119 @@ proof fn shares_keep_order(findings: Findings, one: Weight, other: Weight) {
   claim if one >= other { findings.chance(one) >= findings.chance(other) }
   claim if one > other { findings.chance(one) > findings.chance(other) }
 }
+
+// If a rival touched a carton that the right suspect doesn't, the interview wouldn't have ended
+// without three clean samples from it, and those would have cleared the rival.
+proof fn no_rival_is_wider(
+  findings: Findings,
+  investigation: Investigation,
+  sheet: Survey,
+  own: Standing,
+  rival: Standing,
+  carton: Carton,
+) {
+  require is_assessed(findings, investigation, sheet) and findings.next is none
+  require investigation.out_of_reach.is_empty()
+    and is_thorough(investigation.samples, investigation.severity)
+  require investigation.cartons.size >= 8 and are_distinct(investigation.cartons)
+  require findings.remaining.has(own)
+    and findings.remaining.has(rival)
+    and investigation.cartons.has(carton)
+  require own.suspect.cause is not :unrecorded
+  require not (own.suspect.cause is :either(_, _) and investigation.severity == :occasional)
+  require every sample in investigation.samples {
+    own.suspect.cause.touches(sample.carton) == (sample.peeled > 0)
+  }
+
+  claim own.suspect.cause.touches(carton) or not rival.suspect.cause.touches(carton)
+
+  (right, wrong, samples) = (own.suspect.cause, rival.suspect.cause, investigation.samples)
+  if right.touches(carton) or not wrong.touches(carton) { return }
+  prove findings.standings().has(own) and sheet.suspects.has(own.suspect)
+  prove own.tally == tally(right, samples, investigation.severity)
+    and own.tally.score <= findings.leader().tally.score
+  if own.suspect.includes(:everywhere) { lookalikes_agree(sheet.cartons, own.suspect, :everywhere) }
+  if own.suspect.includes(:unrecorded) { lookalikes_agree(sheet.cartons, own.suspect, :unrecorded) }
+  prove not own.suspect.includes(:everywhere) and not own.suspect.includes(:unrecorded)
+  prove findings.remaining.size > 1
+  prove not is_worth_asking(carton, findings.remaining, samples)
+  prove times_sampled(carton, samples) >= 3
+  if wrong is :unrecorded {
+    prove every other in investigation.cartons { times_sampled(other, samples) >= 3 } by {
+      prove not is_worth_asking(other, findings.remaining, samples)
+    }
+
+    samples_add_up(investigation.cartons, samples)
+  }
+
+  wider_rival_is_cleared(
+    right,
+    wrong,
+    carton,
+    findings.leader().tally.score,
+    samples,
+    investigation.severity,
+  )
+}
+
+proof fn wider_rival_is_cleared(
+  right: Cause,
+  wrong: Cause,
+  carton: Carton,
+  leading_score: Int,
+  samples: [Sample],
+  severity: Severity,
+) {
+  require right is not :unrecorded and not (right is :either(_, _) and severity == :occasional)
+  require every sample in samples { right.touches(sample.carton) == (sample.peeled > 0) }
+  require is_thorough(samples, severity) and tally(right, samples, severity).score <= leading_score
+  require wrong.touches(carton)
+    and not right.touches(carton)
+    and times_sampled(carton, samples) >= 3
+  require wrong is not :unrecorded or samples.size >= 24
+  claim is_ruled_out(wrong, leading_score, samples, severity)
+
+  rival_falls_behind(right, wrong, carton, samples, severity)
+}
+
+// A cause that fits every sample gains on any other with each one from a carton that only the other
+// touches, and on something off the sheet with each one at all.
+proof fn rival_falls_behind(
+  right: Cause,
+  wrong: Cause,
+  carton: Carton,
+  samples: [Sample],
+  severity: Severity,
+) {
+  require right is not :unrecorded and wrong.touches(carton) and not right.touches(carton)
+  require every sample in samples { right.touches(sample.carton) == (sample.peeled > 0) }
+  require is_thorough(samples, severity)
+
+  spec gain = (tally(right, samples, severity).score - head_start(right))
+    - (tally(wrong, samples, severity).score - head_start(wrong))
+  spec times = times_sampled(carton, samples)
+  claim samples.count(it => it.peeled == 0 and wrong.touches(it.carton)) >= times
+  claim if wrong is :unrecorded {
+    gain >= 5 * samples.size
+  } else if severity == :occasional {
+    gain >= 30 * times
+  } else {
+    gain >= 35 * times
+  }
+
+  if samples.size > 0 {
+    rival_falls_behind(right, wrong, carton, samples[1..], severity)
+  }
+}
+
+proof fn samples_add_up(cartons: [Carton], samples: [Sample]) {
+  require are_distinct(cartons) and every carton in cartons { times_sampled(carton, samples) >= 3 }
+  claim samples.count(sample => cartons.has(sample.carton)) >= 3 * cartons.size
+
+  last = cartons.last() else return
+  rest = cartons[..cartons.size - 1]
+  samples_add_up(rest, samples)
+  prove not rest.has(last)
+  prove samples.count(it => cartons.has(it.carton))
+    == samples.count(it => rest.has(it.carton)) + times_sampled(last, samples)
+}

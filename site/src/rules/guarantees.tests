@@ -1,0 +1,56 @@
+import ./examples { Recipe, glue, press, sheet_from, sheet_of }
+import ./findings { survey }
+import ./suspects { line_up }
+
+// Runs a whole interview with a bench that's never wrong, and returns the cartons that are held.
+fn held_at_the_end(
+  cartons: [Carton],
+  culprit: Cause,
+  severity: Severity,
+  peeled: Int = 2,
+) -> List<Carton> {
+  var investigation = Investigation(1, "Test", cartons, [])
+  investigation.severity = severity
+  sheet = survey(cartons)
+  while assess(investigation, sheet).next is some(carton) {
+    investigation.record(Sample {
+      carton,
+      tested: severity.pairs_to_test,
+      peeled: if culprit.touches(carton) { peeled } else { 0 },
+    })
+  }
+
+  assess(investigation, sheet).held
+}
+
+type Recipes = List<Recipe> where 7 <= it.size <= 11
+
+// This shows that real interviews meet what `every_sound_carton_is_released` requires.
+test "a truthful interview holds just the culprit's cartons, however few pairs peel" (
+  first: Recipe,
+  others: Recipes,
+  pick: u16,
+  severity: Severity,
+  peeled: Bool,
+) {
+  cartons = sheet_from(first, others)
+  causes = line_up(cartons).map(it => it.cause).filter(cause => {
+    cause is not :unrecorded and not (cause is :either(_, _) and severity == :occasional)
+  })
+
+  culprit = causes[Int(pick) % causes.size]
+  expect held_at_the_end(cartons, culprit, severity, peeled: if peeled { 3 } else { 1 })
+    == cartons.filter(carton => culprit.touches(carton))
+}
+
+test "a very small sheet can end with a sound carton on hold" {
+  cartons = sheet_of(["A1xD", "B1xD"])
+  expect held_at_the_end(cartons, :single(glue("A")), :frequent, peeled: 1) == cartons
+}
+
+test "where peeling is rare, two separate faults can end with a sound carton on hold" {
+  cartons = sheet_of(["A1xD", "A2xD", "A3xD", "B1xD", "C1xD", "A2xD", "B1xD", "B2xD"])
+  culprit = Cause.either(glue("A"), press("1"))
+  expect held_at_the_end(cartons, culprit, :occasional) == cartons
+  expect held_at_the_end(cartons, culprit, :frequent) == cartons[..7]
+}
