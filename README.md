@@ -33,6 +33,8 @@ These are proved of the functions in site/src/rules/, for every input on which t
 | Rule | Where |
 |-|-|
 | Any two conditions that always occurred together are found to be inseparable, and no others are. | `inseparable` |
+| A cause's name has each of its conditions, along with all that are inseparable from it. Each half that has any gets a sentence that names them all, and no other half does. | `cause_name`, `inseparable_sentences`, `twins_are_named_together` |
+| The report's groups of inseparable conditions put two together if they always occurred together, and only then. | `twin_groups`, `twins_share_a_group` |
 | A condition touches the cartons that have it in its own column. Two that meet touch those that have both, two separate faults those that have either, and the other causes touch them all. | `Carton.has`, `Cause.touches` |
 | Each pair of either kind that touches a carton has a suspect with just the same cartons, which is named for that pair or for something at least as simple. | `line_up` |
 | Every condition on the sheet is a suspect, and so is a fault in every carton. Something off the sheet is a suspect by itself. Other causes are merged into one suspect if they touch the same cartons, and only then. | `line_up` |

@@ -1,12 +1,17 @@
 // Names and numbers, as the page says them.
 import unicode
-import ./rules/companions { Twins }
+import ./rules/companions { Twins, always_together }
 import ./rules/evidence { Tally }
-import ./rules/sheet { Condition }
+import ./rules/findings { Survey }
+import ./rules/sheet { Carton, Condition, Factor, conditions_of }
 import ./rules/suspects { Cause, Suspect }
+
+part proofs/wording
 
 // Gives "Press 2" whether the sheet says "2" or "Press 2", and "Night shift" but "Shift B".
 pub fn condition_name(condition: Condition) -> Text {
+  claim result.contains(condition.value)
+
   value = condition.value
   if unicode.lower(value).contains(condition.factor.name) { return value }
   is_word = value.char_count() > 2 and not value.bytes.any(byte => byte.is_digit())
@@ -19,7 +24,40 @@ pub fn condition_name(condition: Condition) -> Text {
 
 // A condition is always named along with its twins, so that none of them takes the blame alone.
 pub fn with_twins(condition: Condition, twins: [Twins]) -> List<Condition> {
-  [condition] + twins.filter(it => it.first == condition).map(it => it.second)
+  claim is_group_of(result, condition, twins)
+
+  [condition]
+    + twins.filter(it => it.second == condition).map(it => it.first)
+    + twins.filter(it => it.first == condition).map(it => it.second)
+}
+
+// Each group of conditions that always occurred together, led by the one whose column comes first.
+pub fn twin_groups(twins: [Twins]) -> List<List<Condition>> {
+  claim every group in result {
+    any it in twins { is_group_of(group, it.first, twins) }
+  }
+
+  claim every it in twins {
+    twins.any(other => other.second == it.first)
+      or any group in result { is_group_of(group, it.first, twins) }
+  }
+
+  leaders = twins.map(it => it.first).filter(first => not twins.any(it => it.second == first))
+  Set.of(leaders).keys().map(leader => with_twins(leader, twins))
+}
+
+// The condition comes first, and then just its twins.
+spec fn is_group_of(group: [Condition], condition: Condition, twins: [Twins]) -> Bool {
+  group.first() == condition and every other: Condition {
+    group[1..].has(other)
+      == (twins.has(Twins { first: condition, second: other })
+        or twins.has(Twins { first: other, second: condition }))
+  }
+}
+
+// Whether the text names each of these conditions.
+spec fn names_all(text: Str, conditions: [Condition]) -> Bool {
+  every condition in conditions { text.contains(condition_name(condition)) }
 }
 
 // The words between the two halves of a pair.
@@ -28,6 +66,8 @@ pub fn link(cause: Cause) -> Str {
 }
 
 pub fn cause_name(cause: Cause, twins: [Twins]) -> Text {
+  claim every half in cause.conditions() { names_all(result, with_twins(half, twins)) }
+
   if cause is :unrecorded { return "Something not on the sheet" }
   if cause is :everywhere { return "Something in every carton" }
   cause.conditions()
@@ -37,6 +77,16 @@ pub fn cause_name(cause: Cause, twins: [Twins]) -> Text {
 
 // The other causes that touch a suspect's very cartons, apart from those that its name covers.
 pub fn lookalike_names(suspect: Suspect, twins: [Twins]) -> List<Text> {
+  claim every name in result {
+    any cause in suspect.lookalikes { name == cause_name(cause, twins) }
+  }
+
+  claim every cause in suspect.lookalikes {
+    result.has(cause_name(cause, twins))
+      or cause is :everywhere
+      or any it in twins { cause.conditions().has(it.second) }
+  }
+
   suspect.lookalikes
     .filter(
       cause => cause is not :everywhere and not twins.any(it => cause.conditions().has(it.second))
@@ -75,6 +125,15 @@ pub fn result(peeled: Int, tested: Int) -> Text {
 
 // Says "Press 4 and Mold M5 are inseparable." for each half of the cause that has twins.
 pub fn inseparable_sentences(cause: Cause, twins: [Twins]) -> List<Text> {
+  claim result.size == cause.conditions().count(half => with_twins(half, twins).size > 1)
+  claim every half in cause.conditions() {
+    if with_twins(half, twins).size > 1 {
+      any sentence in result {
+        names_all(sentence, with_twins(half, twins)) and sentence.ends_with(" are inseparable.")
+      }
+    }
+  }
+
   cause.conditions()
     .map(condition => with_twins(condition, twins))
     .filter(group => group.size > 1)

@@ -1,5 +1,6 @@
 import ./rules/companions { inseparable }
-import ./rules/examples { glue, mold, press, sheet_of, shift, small_sheet }
+import ./rules/examples { Recipe, glue, mold, press, sheet_from, sheet_of, shift, small_sheet }
+import ./rules/sheet { Carton, conditions_of }
 import ./rules/suspects { line_up }
 
 test "a condition's name says its factor once" {
@@ -15,6 +16,49 @@ test "a cause's name has its twins, and says how a pair acts" {
   expect cause_name(:single(glue("C")), twins) == "Glue C / Mold z"
   expect cause_name(:together(glue("C"), shift("N")), twins) == "Glue C / Mold z with Shift N"
   expect cause_name(:either(glue("A"), press("3")), twins) == "Glue A and, separately, Press 3"
+}
+
+test "a twin is named with the rest, whichever of them is blamed" {
+  twins = inseparable(sheet_of(["A1xD", "A1yD", "B2xN", "C3yN", "B3xN", "C2xN"]))
+  expect cause_name(:single(shift("D")), twins) == "Shift D / Glue A / Press 1"
+  expect inseparable_sentences(:either(mold("y"), press("1")), twins)
+    == ["Press 1 and Glue A and Shift D are inseparable."]
+}
+
+test "each half of a pair gets a sentence, and each group of twins is listed once" {
+  twins = inseparable(sheet_of(["A1xD", "A1yN", "B2xD", "C2zN", "B3zN", "C3xD"]))
+  expect inseparable_sentences(:together(glue("A"), mold("x")), twins)
+    == ["Glue A and Press 1 are inseparable.", "Mold x and Shift D are inseparable."]
+  expect twin_groups(twins) == [[glue("A"), press("1")], [mold("x"), shift("D")]]
+}
+
+// The ways to write a cause, worked out from the cartons and not from the twins.
+fn spellings(cause: Cause, cartons: [Carton]) -> List<Text> {
+  halves = cause.conditions().map(half => {
+    alike = conditions_of(cartons).filter(other => cartons.all(it => it.has(other) == it.has(half)))
+    alike.map(condition_name).join(" / ")
+  })
+
+  between = if cause is :together(_, _) { " with " } else { " and, separately, " }
+  [halves.join(between), halves.reversed().join(between)]
+}
+
+test "each cause that a suspect stands for is shown exactly once" (
+  first: Recipe,
+  others: [Recipe],
+) {
+  cartons = sheet_from(first, others[..min(others.size, 5)])
+  twins = inseparable(cartons)
+  for suspect in line_up(cartons) {
+    if suspect.cause.conditions().is_empty() { continue }
+    shown = [cause_name(suspect.cause, twins)] + lookalike_names(suspect, twins)
+    causes = [suspect.cause] + suspect.lookalikes.filter(cause => cause is not :everywhere)
+    for cause in causes {
+      expect shown.count(name => spellings(cause, cartons).has(name)) == 1
+    }
+
+    expect shown.all(name => causes.any(cause => spellings(cause, cartons).has(name)))
+  }
 }
 
 test "lookalikes are named unless they only swap a twin" {

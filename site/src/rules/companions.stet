@@ -8,30 +8,48 @@ pub data Twins { first: Condition, second: Condition }
 // least one.
 pub data Companions { first: Condition, second: Condition, shared: Int, total: Int }
 
+pub spec fn always_together(first: Condition, second: Condition, cartons: [Carton]) -> Bool {
+  every carton in cartons { carton.has(first) == carton.has(second) }
+}
+
 pub fn inseparable(cartons: [Carton]) -> List<Twins> {
-  // Whatever is reported did always occur together.
+  // Whatever is reported is on the sheet, and did always occur together.
   claim every twins in result {
-    twins.first != twins.second
-      and every carton in cartons { carton.has(twins.first) == carton.has(twins.second) }
+    Int(twins.first.factor) < Int(twins.second.factor)
+      and cartons.any(carton => carton.has(twins.first))
+      and always_together(twins.first, twins.second, cartons)
   }
 
   // Whatever always occurred together is reported.
-  claim every first in conditions_of(cartons) {
-    every second in conditions_of(cartons) {
+  claim every first: Condition {
+    every second: Condition {
       if Int(first.factor) < Int(second.factor)
-          and every carton in cartons { carton.has(first) == carton.has(second) } {
+          and cartons.any(carton => carton.has(first))
+          and always_together(first, second, cartons) {
         result.has(Twins { first, second })
       }
     }
   }
 
   conditions = conditions_of(cartons)
+  prove every condition: Condition {
+    if cartons.any(carton => carton.has(condition)) { conditions.has(condition) }
+  }
+
   var found = List<Twins>()
   for first in conditions {
     for second in conditions {
       if Int(first.factor) >= Int(second.factor) { continue }
       if cartons.all(carton => carton.has(first) == carton.has(second)) {
         found.push(Twins { first, second })
+      }
+    }
+  }
+
+  prove every first in conditions {
+    every second in conditions {
+      if Int(first.factor) < Int(second.factor) and always_together(first, second, cartons) {
+        found.has(Twins { first, second })
       }
     }
   }

@@ -20,6 +20,7 @@ pub type Survey {
   pub readonly companions: List<Companions>,
 }
   claim line_up(@cartons) returns _ and @suspects == line_up(@cartons)
+  claim inseparable(@cartons) returns _ and @twins == inseparable(@cartons)
 
 pub fn survey(cartons: [Carton]) -> Survey {
   Survey {

@@ -33,14 +33,11 @@ pub view Report(
 }
 
 view Inseparable(twins: [Twins]) {
-  live leaders =
-    Set.of(twins.map(it => it.first).filter(first => not twins.any(it => it.second == first)))
-
   <h2 class="later">"Inseparable on this sheet"</h2>
   <ul class="twins">
-    for leader in @leaders key leader {
+    for group in wording.twin_groups(twins) key group {
       <li>
-        for at, condition in wording.with_twins(leader, twins) key at {
+        for at, condition in group key at {
           if at > 0 { " and " }
           <ConditionName condition={condition}/>
         }

@@ -42,6 +42,23 @@ test "conditions that always occurred together are reported as one group" {
     == "Press 1 and Mold x and Shift D always occurred together."
 }
 
+test "each group of inseparable conditions has a line of its own" {
+  tab = open_sheet(["A1xD", "A1yN", "B2xD", "C2zN", "B3zN", "C3xD"], [(1, 2)])
+  tab.click("Report")
+  expect tab.texts(css(".twins li")) == [
+    "Glue A and Press 1 always occurred together.",
+    "Mold x and Shift D always occurred together.",
+  ]
+}
+
+test "the explanation names the other causes that touch its very cartons" {
+  tab = open_sheet(["A1xD", "B1yN", "C2zD", "C2zN", "D3xN"], [(1, 2), (2, 2), (3, 0)])
+  tab.click("Report")
+  expect text_of(tab, ".verdict h2") == "Press 1"
+  expect text_of(tab, ".caveat")
+    == "It's inseparable from whatever touches the same cartons: Glue A and, separately, Glue B / Mold y."
+}
+
 test "a report can be had midway, and says that it's early" {
   tab = open_three_cartons()
   tab.click("Pair 2 peeled")
