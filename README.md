@@ -39,6 +39,7 @@ These are proved of the functions in site/src/rules/, for every input on which t
 | Each pair of either kind that touches a carton has a suspect with just the same cartons, which is named for that pair or for something at least as simple. | `line_up` |
 | Every condition on the sheet is a suspect, and so is a fault in every carton. Something off the sheet is a suspect by itself. Other causes are merged into one suspect if they touch the same cartons, and only then. | `line_up` |
 | The hold list has exactly the cartons that a remaining suspect touches, plus those that failed. | `hold_list` |
+| The rows that the report is given to show, copy and download are that list, carton for carton. | `rows_are_the_hold_list` |
 | A clean sample lowers the score of each cause that touches its carton, and changes no other score. | `sample_moves_score` |
 | A cause is never cleared by its first clean sample, however large, or by one from a carton that it doesn't touch. | `one_clean_sample_clears_nothing` |
 | If a condition, a pair or a fault in every carton is to blame, and at most one sample has been misleading, all of its cartons are held. | `no_affected_carton_ships` |

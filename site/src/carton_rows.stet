@@ -1,9 +1,11 @@
 // Cartons as rows of text, for the tables and for the hold list's file.
 import csv
 import fields
-import ./carton_states { CartonState }
+import ./carton_states { CartonState, carton_states }
 import ./rules/companions { Twins }
-import ./rules/findings { Findings }
+import ./rules/findings { Findings, Survey, is_assessed }
+import ./rules/investigation { Investigation }
+import ./rules/sheet { Carton }
 import ./wording
 
 pub data CartonRow {
@@ -19,7 +21,44 @@ pub data CartonRow {
 
 pub CartonRow is fields.Fields
 
+spec fn CartonRow.describes(self, carton: Carton) -> Bool {
+  carton == Carton { id: @id, glue: @glue, press: @press, mold: @mold, shift: @shift }
+}
+
+// The rows of the hold list, as it's shown, copied, printed and downloaded.
+pub fn hold_rows(states: [CartonState], findings: Findings, twins: [Twins]) -> List<CartonRow> {
+  spec held = states.filter(state => state.is_held)
+  claim result.size == held.size
+  claim every at, row in result { row.describes(held[at].carton) }
+
+  carton_rows(states.filter(state => state.is_held), findings, twins)
+}
+
+// The rows are the hold list of `assess`, carton for carton.
+pub proof fn rows_are_the_hold_list(
+  findings: Findings,
+  investigation: Investigation,
+  sheet: Survey,
+) {
+  require is_assessed(findings, investigation, sheet)
+  claim if carton_states(investigation, findings) returns states {
+    if hold_rows(states, findings, sheet.twins) returns rows {
+      rows.size == findings.held.size and every at, row in rows { row.describes(findings.held[at]) }
+    }
+  }
+
+  if carton_states(investigation, findings) returns states {
+    prove findings.held == investigation.cartons.filter(carton => findings.held.has(carton))
+    prove states.filter(state => state.is_held).map(state => state.carton) == findings.held
+  }
+}
+
 pub fn carton_rows(states: [CartonState], findings: Findings, twins: [Twins]) -> List<CartonRow> {
+  claim result.size == states.size
+  claim every at, row in result {
+    row.describes(states[at].carton) and (row.status == "held") == states[at].is_held
+  }
+
   states.map(state => CartonRow {
     id: state.carton.id,
     glue: state.carton.glue,

@@ -9,14 +9,21 @@ pub type Outcome = untested | clean | failed
 pub data CartonState { carton: Carton, tested: Int, peeled: Int, is_held: Bool }
 
 pub fn carton_states(investigation: Investigation, findings: Findings) -> List<CartonState> {
-  held = Set.of(findings.held.map(carton => carton.id))
+  claim result.map(state => state.carton) == investigation.cartons
+  claim every state in result { state.is_held == findings.held.has(state.carton) }
+  claim every state in result {
+    (state.outcome() == :failed)
+      == any sample in investigation.samples { sample.carton == state.carton and sample.peeled > 0 }
+  }
+
+  held = Set.of(findings.held)
   investigation.cartons.map(carton => {
     samples = investigation.samples.filter(sample => sample.carton == carton)
     CartonState {
       carton,
       tested: samples.sum(sample => Int(sample.tested)),
       peeled: samples.sum(sample => sample.peeled),
-      is_held: held.has(carton.id),
+      is_held: held.has(carton),
     }
   })
 }

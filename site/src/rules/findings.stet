@@ -143,6 +143,13 @@ pub fn assess(investigation: Investigation, sheet: Survey) -> Findings {
   }
 }
 
+// Whether `findings` is what `assess` gives the page.
+pub spec fn is_assessed(findings: Findings, investigation: Investigation, sheet: Survey) -> Bool {
+  sheet.cartons == investigation.cartons
+    and assess(investigation, sheet) returns _
+    and identical(findings, assess(investigation, sheet))
+}
+
 pub fn Findings.leader(self) -> read Standing { @remaining[0] }
 
 // Turns a weight into a chance from 0 to 1.

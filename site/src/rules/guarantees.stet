@@ -3,7 +3,7 @@ import ./evidence {
   Sample, Severity, head_start, lead_over_every_carton, sample_moves_score, tally,
   weighed_as_every_carton,
 }
-import ./findings { Findings, Survey, assess }
+import ./findings { Findings, Survey, is_assessed }
 import ./investigation { Investigation }
 import ./next_carton { is_worth_asking, times_sampled }
 import ./ranking { Standing, Weight, is_ruled_out, weighed_apart }
@@ -11,13 +11,6 @@ import ./sheet { Carton, are_distinct }
 import ./suspects { Cause, is_on_sheet, lookalikes_agree, stands_for }
 
 part proofs/guarantees
-
-// Whether `findings` is what `assess` gives the page.
-spec fn is_assessed(findings: Findings, investigation: Investigation, sheet: Survey) -> Bool {
-  sheet.cartons == investigation.cartons
-    and assess(investigation, sheet) returns _
-    and identical(findings, assess(investigation, sheet))
-}
 
 // A sample misleads if it's clean though the culprit touches its carton, or the other way round.
 spec fn times_misled(culprit: Cause, samples: [Sample]) -> Int {

@@ -1,5 +1,5 @@
 import ./examples { Recipe, glue, press, sheet_from, sheet_of }
-import ./findings { survey }
+import ./findings { assess, survey }
 import ./suspects { line_up }
 
 // Runs a whole interview with a bench that's never wrong, and returns the cartons that are held.

@@ -3,7 +3,7 @@ import browser
 import icons { Icon }
 import extra/data_table
 import widgets/toasts
-import ../carton_rows { carton_rows, to_csv }
+import ../carton_rows { CartonRow, hold_rows, to_csv }
 import ../carton_states { CartonState }
 import ../rules/companions { Twins }
 import ../rules/findings { Findings }
@@ -28,7 +28,7 @@ pub view Report(
       <SuspectList findings={findings} twins={twins} at_first={3}/>
       if not twins.is_empty() { <Inseparable twins={twins}/> }
     </section>
-    <HoldList held={states.filter(state => state.is_held)} findings={findings} twins={twins}/>
+    <HoldList rows={hold_rows(states, findings, twins)}/>
   </div>
 }
 
@@ -47,8 +47,7 @@ view Inseparable(twins: [Twins]) {
   </ul>
 }
 
-view HoldList(held: [CartonState], findings: Findings, twins: [Twins]) {
-  live rows = carton_rows(held, findings, twins)
+view HoldList(rows: [CartonRow]) {
   live columns = [
     data_table.column("id", "Carton", width: 110, cell_class: "carton-id wrap"),
     data_table.column("glue", "Glue", width: 100, cell_class: "wrap"),
@@ -58,13 +57,13 @@ view HoldList(held: [CartonState], findings: Findings, twins: [Twins]) {
     data_table.column("result", "Result", width: 150, cell_class: "wrap"),
     data_table.column("reason", "Held because of", cell_class: "reason wrap"),
   ]
-  live table = data_table.table(@rows, row => row.id, @columns, is_paged: false)
+  live table = data_table.table(rows, row => row.id, @columns, is_paged: false)
 
   action copy_ids() {
     skip if running
 
-    count = @rows.size
-    if await Clipboard.write(@rows.map(row => row.id).join("\n")) {
+    count = rows.size
+    if await Clipboard.write(rows.map(row => row.id).join("\n")) {
       toasts.show("Copied {wording.cartons(count)}.", kind: :success)
     } else {
       toasts.show("This browser wouldn't copy the list. Download it instead.", kind: :error)
@@ -74,13 +73,13 @@ view HoldList(held: [CartonState], findings: Findings, twins: [Twins]) {
   <section class="panel holds">
     <header>
       <div>
-        <h2>"Hold {wording.cartons(held.size)}"</h2>
+        <h2>"Hold {wording.cartons(rows.size)}"</h2>
         <p class="muted">
           "These are the cartons that failed, and all that a remaining suspect touches."
         </p>
       </div>
       <div class="row screen-only">
-        <button class="primary" on.click={Files.download(File([to_csv(@rows)], "hold-list.csv"))}>
+        <button class="primary" on.click={Files.download(File([to_csv(rows)], "hold-list.csv"))}>
           <Icon name={icons.download}/>"Download"
         </button>
         <button on.click={copy_ids()}><Icon name={icons.clipboard}/>"Copy"</button>
