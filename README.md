@@ -51,13 +51,14 @@ These are proved of the functions in site/src/rules/, for every input on which t
 | A suspect is cleared exactly when the rule above says so. | `rank` |
 | The carton that's asked for is one that the remaining suspects disagree about, and there's a question for as long as such a carton is within reach and has given fewer than three samples. Something off the sheet counts as disagreeing with any other suspect, but nothing is asked once only it and a fault in every carton remain. | `choose` |
 | Of two cartons that were sampled as often, one where companions came apart beats one where they didn't, unless that one splits the suspicion more evenly. | `choose` |
+| The companions that count are just those that the rule above calls usual, given each condition's chance. | `usual_companions`, `assess` |
 | The remaining and cleared suspects, the hold list and the next carton that the page is given all keep the rules above. | `assess` |
 
 That the page passes `assess` the suspects of the same sheet is checked on every call.
 
 The rest is only tested:
 
-- which conditions count as usual companions
+- adding up each condition's chance of being part of the cause
 - how many points a sample is worth, and rounding a chance to a percentage. A clean sample can raise the percentage for something off the sheet, if it hurts the others more
 - reading a sheet, saving, and all that the page shows
 - whole interviews. In 200 runs of each practice case, with a bench that's sometimes wrong, at least 198 end on the planted cause, at most 2 release an affected carton, and they average no more than 13 questions. If the bad cartons are a random third of the sheet, at least 90 runs in 100 say that the cause is off the sheet or is something in every carton. The others blame something that fits by chance. If every carton is bad, and 40% of pairs peel, at most 2 runs in 200 release one

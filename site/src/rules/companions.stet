@@ -59,15 +59,59 @@ pub fn inseparable(cartons: [Carton]) -> List<Twins> {
 
 // Two conditions are usual companions if they share at least three cartons, and at least three in
 // five of the cartons that have either, but not all of them.
+spec fn are_usual(pair: Companions, cartons: [Carton]) -> Bool {
+  Int(pair.first.factor) < Int(pair.second.factor)
+    and pair.shared == cartons.count(it => it.has(pair.first) and it.has(pair.second))
+    and pair.total == cartons.count(it => it.has(pair.first) or it.has(pair.second))
+    and 3 <= pair.shared < pair.total
+    and pair.shared * 100 >= pair.total * 60
+}
+
 pub fn usual_companions(cartons: [Carton]) -> List<Companions> {
+  claim every pair in result { are_usual(pair, cartons) }
+  claim every pair: Companions {
+    if are_usual(pair, cartons) { result.has(pair) }
+  }
+
   conditions = conditions_of(cartons)
+  prove every condition: Condition {
+    if cartons.any(carton => carton.has(condition)) { conditions.has(condition) }
+  }
+
   var found = List<Companions>()
-  for first in conditions {
-    for second in conditions {
+  for i, first in conditions {
+    invariant every pair: Companions {
+      if are_usual(pair, cartons)
+          and conditions[..i].has(pair.first)
+          and conditions.has(pair.second) {
+        found.has(pair)
+      }
+    }
+
+    invariant every pair in found { are_usual(pair, cartons) }
+
+    for j, second in conditions {
+      invariant every pair: Companions {
+        if are_usual(pair, cartons)
+            and conditions[..i].has(pair.first)
+            and conditions.has(pair.second) {
+          found.has(pair)
+        }
+      }
+
+      invariant every pair: Companions {
+        if are_usual(pair, cartons) and pair.first == first and conditions[..j].has(pair.second) {
+          found.has(pair)
+        }
+      }
+
+      invariant every pair in found { are_usual(pair, cartons) }
+
       if Int(first.factor) >= Int(second.factor) { continue }
       shared = count_with_both(cartons, first, second)
       if shared < 3 { continue }
       total = count_with(cartons, first) + count_with(cartons, second) - shared
+      prove total == cartons.count(it => it.has(first) or it.has(second))
       if shared < total and shared * 5 >= total * 3 {
         found.push(Companions { first, second, shared, total })
       }

@@ -3,7 +3,7 @@ import ./companions { Companions, Twins, inseparable, usual_companions }
 import ./evidence { tally }
 import ./holds { has_failed, hold_list }
 import ./investigation { Investigation }
-import ./next_carton { choose, is_preferred, is_worth_asking, suspected }
+import ./next_carton { choose, is_preferred, is_suspected, is_worth_asking, suspected }
 import ./ranking {
   Standing, all_hold_everything, is_best_first, is_ruled_out, keeps_order, rank, suspicions,
   total_weight,
@@ -21,6 +21,7 @@ pub type Survey {
 }
   claim line_up(@cartons) returns _ and @suspects == line_up(@cartons)
   claim inseparable(@cartons) returns _ and @twins == inseparable(@cartons)
+  claim usual_companions(@cartons) returns _ and @companions == usual_companions(@cartons)
 
 pub fn survey(cartons: [Carton]) -> Survey {
   Survey {
@@ -102,6 +103,15 @@ pub fn assess(investigation: Investigation, sheet: Survey) -> Findings {
     (any it in result.remaining { it.suspect.cause.touches(carton) })
       or any sample in tested { sample.carton == carton and sample.peeled > 0 }
   })
+
+  // The companions that count are the usual ones that are both under suspicion.
+  claim every pair in result.companions {
+    sheet.companions.has(pair) and is_suspected(pair, result.suspicions)
+  }
+
+  claim every pair in sheet.companions {
+    result.companions.has(pair) or not is_suspected(pair, result.suspicions)
+  }
 
   // There's a question for as long as one is worth asking, and no carton would make a better one.
   claim match result.next {

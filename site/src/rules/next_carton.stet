@@ -29,6 +29,19 @@ pub fn split_by(carton: Carton, remaining: [Standing]) -> Split {
   claim (result.affected > 0) == any it in remaining { it.suspect.cause.touches(carton) }
   claim (result.sound > 0) == any it in remaining { may_spare(it.suspect.cause, carton) }
 
+  // Each suspect's weight is shared out in thirds, and only something off the sheet is on both
+  // sides.
+  claim result.affected + result.sound == 3 * remaining.sum(it => Int(it.weight))
+  claim result.affected == remaining.sum(it => {
+    if it.suspect.cause is :unrecorded {
+      Int(it.weight)
+    } else if it.suspect.cause.touches(carton) {
+      3 * it.weight
+    } else {
+      0
+    }
+  })
+
   var split = Split { affected: 0, sound: 0 }
   for standing in remaining {
     thirds = thirds_affected(standing.suspect.cause, carton)
@@ -49,8 +62,15 @@ pub fn times_sampled(carton: Carton, samples: [Sample]) -> Size {
   samples.count(sample => sample.carton == carton)
 }
 
+pub spec fn is_suspected(pair: Companions, suspicions: Map<Condition, F64>) -> Bool {
+  (suspicions.get(pair.first) else 0.0) >= 0.05 and (suspicions.get(pair.second) else 0.0) >= 0.05
+}
+
 // The companions that are both under suspicion, with the most suspected first.
 pub fn suspected(companions: [Companions], suspicions: Map<Condition, F64>) -> List<Companions> {
+  claim every pair in result { companions.has(pair) and is_suspected(pair, suspicions) }
+  claim every pair in companions { result.has(pair) or not is_suspected(pair, suspicions) }
+
   companions
     .filter(pair => lesser_suspicion(pair, suspicions) >= notable_suspicion)
     .sorted_by(pair => -lesser_suspicion(pair, suspicions))
@@ -75,6 +95,9 @@ table bonus(parts_companions: Bool, earlier_samples: Size) -> Int {
   false | 2 => 2
   _     | _ => 0
 }
+
+claim every earlier in 0..most_samples { bonus(true, earlier) * 2 == bonus(false, earlier) * 3 }
+claim every earlier in 1..most_samples { bonus(false, earlier) * 3 == bonus(false, earlier - 1) }
 
 fn worth(
   carton: Carton,
