@@ -52,6 +52,7 @@ These are proved of the functions in site/src/rules/, for every input on which t
 | The carton that's asked for is one that the remaining suspects disagree about, and there's a question for as long as such a carton is within reach and has given fewer than three samples. Something off the sheet counts as disagreeing with any other suspect, but nothing is asked once only it and a fault in every carton remain. | `choose` |
 | Of two cartons that were sampled as often, one where companions came apart beats one where they didn't, unless that one splits the suspicion more evenly. | `choose` |
 | The companions that count are just those that the rule above calls usual, given each condition's chance. | `usual_companions`, `assess` |
+| A sheet that's accepted has no carton twice. Recording, removing or restoring a sample changes only that sample, and skipping a carton changes only whether that one can be asked for. | `read`, `Investigation` |
 | The remaining and cleared suspects, the hold list and the next carton that the page is given all keep the rules above. | `assess` |
 
 That the page passes `assess` the suspects of the same sheet is checked on every call.

@@ -26,6 +26,8 @@ pub fn Investigation.new(
   planted: Cause? = none,
 ) -> Investigation {
   require not cartons.is_empty()
+  claim result.cartons == cartons and result.out_of_reach.is_empty()
+  claim if samples.all(sample => cartons.has(sample.carton)) { result.samples == samples }
 
   Investigation {
     id,
@@ -39,22 +41,43 @@ pub fn Investigation.new(
 // Adds a sample after the others, unless it's from another sheet.
 pub fn Investigation.record(edit self, sample: Sample) {
   claim @samples == if @cartons.has(sample.carton) { old @samples + [sample] } else { old @samples }
+  claim identical(self, Investigation { ..old self, samples: @samples })
 
   @insert(@samples.size, sample)
 }
 
 pub fn Investigation.insert(edit self, at: Size, sample: Sample) {
+  spec place = min(at, old @samples.size)
+  claim if @cartons.has(sample.carton) {
+    @samples == (old @samples)[..place] + [sample] + (old @samples)[place..]
+  } else {
+    @samples == old @samples
+  }
+
+  claim identical(self, Investigation { ..old self, samples: @samples })
+
   if @cartons.has(sample.carton) { @samples.insert(min(at, @samples.size), sample) }
 }
 
 // Returns false if that sample is no longer in that place.
 pub fn Investigation.remove(edit self, at: Size, sample: Sample) -> Bool {
+  claim result == ((old @samples).get(at) == sample)
+  claim @samples == if result { (old @samples).without(at) } else { old @samples }
+  claim identical(self, Investigation { ..old self, samples: @samples })
+
   if @samples.get(at) != sample { return false }
   _ = @samples.remove(at)
   true
 }
 
 pub fn Investigation.set_reachable(edit self, carton: Carton, is_reachable: Bool) {
+  claim every other: Carton {
+    @out_of_reach.has(other)
+      == if other == carton { not is_reachable } else { (old @out_of_reach).has(other) }
+  }
+
+  claim identical(self, Investigation { ..old self, out_of_reach: @out_of_reach })
+
   @out_of_reach.retain(other => other != carton)
   if not is_reachable { @out_of_reach.push(carton) }
 }

@@ -2,7 +2,7 @@
 import csv
 import unicode
 import ./evidence { PairCount, Sample, max_pairs }
-import ./sheet { Carton, Condition, Factor }
+import ./sheet { Carton, Condition, Factor, are_distinct }
 
 // Every pair of conditions is tried on every carton, so a larger sheet would make the page slow.
 pub const max_cartons = 2000
@@ -28,6 +28,15 @@ table Column | headings: [Str] {
 data Row { line: Int, cells: Map<Column, Text> }
 
 pub fn read(text: Str) -> Reading fails Unreadable {
+  // This is what an investigation and its guarantees need of a sheet.
+  claim if succeeds {
+    not result.cartons.is_empty() and are_distinct(result.cartons)
+  }
+
+  claim if succeeds {
+    every sample in result.samples { result.cartons.has(sample.carton) }
+  }
+
   (rows, unused_columns) = read_rows(text) catch csv.ParseError(problem) {
     fail Unreadable { message: "Line {problem.line} can't be read: {problem.kind.message()}." }
   }
@@ -38,7 +47,11 @@ pub fn read(text: Str) -> Reading fails Unreadable {
 
   var reading = Reading { cartons: [], samples: [], unused_columns }
   var ids = Set<Text>(), spellings = Spellings {}
-  for row in rows {
+  for done, row in rows {
+    invariant reading.cartons.size == done and are_distinct(reading.cartons)
+    invariant every seen in reading.cartons { ids.has(unicode.name_key(seen.id)) }
+    invariant every sample in reading.samples { reading.cartons.has(sample.carton) }
+
     carton = row.carton(edit spellings)
     if not ids.add(unicode.name_key(carton.id)) { row.refuse("repeats carton {carton.id}.") }
     if row.sample(carton) is some(sample) { reading.samples.push(sample) }

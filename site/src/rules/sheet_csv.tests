@@ -1,3 +1,6 @@
+import random
+import ./examples { Recipe, sheet_from }
+
 const headings = "carton,glue,press,mold,shift,tested,peeled\n"
 
 fn refusal(text: Str) -> Text {
@@ -25,6 +28,41 @@ test "results on the sheet become samples" {
   rows = "1,A,1,x,D,5,2\n2,A,1,x,D,4,0\n3,A,1,x,D,,3\n4,A,1,x,D,,\n5,A,1,x,D,,0\n6,A,1,x,D,0,0\n7,A,1,x,D,0,"
   expect read(headings + rows).samples.map(it => "{it.carton.id}: {it.peeled}/{it.tested}")
     == ["1: 2/5", "2: 0/4", "3: 3/3"]
+}
+
+test "any sheet and its results read back, whatever the order of the columns" (
+  first: Recipe,
+  others: [Recipe],
+  results: [(PairCount, u16)?],
+  seed: u32,
+) {
+  cartons = sheet_from(first, others)
+  var order = List.filled_by(7, at => at), rng = random.new(seed)
+  rng.shuffle(edit order)
+  separator = [",", ";", "\t"][rng.below(3)]
+  var rows: List<List<Text>> = [["carton", "glue", "press", "mold", "shift", "tested", "peeled"]]
+  var samples = List<Sample>()
+  for at, carton in cartons {
+    var cells: List<Text> = [
+      carton.id,
+      carton.glue,
+      carton.press,
+      carton.mold,
+      carton.shift,
+      "",
+      "",
+    ]
+    if results.get(at) is some(some((tested, drawn))) {
+      peeled = Int(drawn) % (tested + 1)
+      samples.push(Sample { carton, tested, peeled })
+      (cells[5], cells[6]) = ("{tested}", "{peeled}")
+    }
+
+    rows.push(cells)
+  }
+
+  text = rows.map(cells => order.map(at => cells[at]).join(separator)).join("\n")
+  expect read(text) == Reading { cartons, samples, unused_columns: [] }
 }
 
 test "a row that's wrong is refused, with its line" {
