@@ -62,7 +62,22 @@ The rest is only tested:
 - adding up each condition's chance of being part of the cause
 - how many points a sample is worth, and rounding a chance to a percentage. A clean sample can raise the percentage for something off the sheet, if it hurts the others more
 - reading a sheet, saving, and all that the page shows
-- whole interviews. In 200 runs of each practice case, with a bench that's sometimes wrong, at least 198 end on the planted cause, at most 2 release an affected carton, and they average no more than 13 questions. If the bad cartons are a random third of the sheet, at least 90 runs in 100 say that the cause is off the sheet or is something in every carton. The others blame something that fits by chance. If every carton is bad, and 40% of pairs peel, at most 2 runs in 200 release one
+- whole interviews. In 200 runs of each practice case, with a bench that's sometimes wrong, at least 198 end on the planted cause, at most 2 release an affected carton, and they average no more than 13 questions. If every carton is bad, and 40% of pairs peel, at most 2 runs in 200 release one
+
+### Scattered faults
+
+No proof covers a fault that isn't on the sheet, and the page does release bad cartons then, when some condition or pair fits the samples by chance. Each row is 300 interviews on the example sheet, with the bad cartons drawn at random. They start from two complaints, and pairs peel at the rates that the page assumes, 40% and 1.5%.
+
+| Bad cartons, of 48 | Runs that release a bad carton | Bad cartons released in such a run, on average | Runs that say it's off the sheet or in every carton |
+|-:|-:|-:|-:|
+| 4 | 98 (33%) | 1 | 89 |
+| 8 | 53 (18%) | 3 | 239 |
+| 16 | 34 (11%) | 6 | 266 |
+| 24 | 76 (25%) | 9 | 224 |
+| 32 | 93 (31%) | 13 | 207 |
+| 40 | 30 (10%) | 19 | 270 |
+
+With a random third bad and a bench that's never wrong, at least 90 runs in 100 say that the cause is off the sheet or in every carton.
 
 ## The code
 

@@ -1,5 +1,5 @@
 import ./examples { one_glue_sheet }
-import ./findings { Findings, assess, survey }
+import ./findings { Findings, Survey, assess, survey }
 
 data Outcome { questions: Int, found_cause: Bool, shipped_bad_carton: Bool }
 
@@ -50,29 +50,61 @@ test "the first case begins with a carton where the glue and the press came apar
   expect (next.glue == "G-212") != (next.press == "2")
 }
 
+data Scattered { is_recognized: Bool, bad_released: Int }
+
+// On a steady bench, 2 pairs of 5 peel in each bad carton and none in any other. On a noisy one,
+// each pair peels by chance, at the rates that the page assumes.
+type Bench = steady | noisy
+
+// Runs interviews on the example sheet, each with this many bad cartons drawn at random.
+fn play_scattered(runs: Size, bad: Size, bench: Bench) -> List<Scattered> {
+  sheet = survey(cartons())
+  List.filled_by(runs, seed => {
+    var rng = random.new(seed)
+    affected = rng.sample(sheet.cartons, bad)
+    complaints = affected[..2].map(carton => Sample { carton, tested: 5, peeled: 2 })
+    var investigation = Investigation(seed, "Test", sheet.cartons, complaints)
+    var findings = assess(investigation, sheet)
+    while findings.next is some(carton) {
+      is_bad = affected.has(carton)
+      peeled = match bench {
+        :steady => if is_bad { 2 } else { 0 }
+        :noisy =>
+          List.filled_by(5, _ => rng.chance(if is_bad { 0.4 } else { 0.015 })).count(it => it)
+      }
+
+      investigation.record(Sample { carton, tested: 5, peeled })
+      findings = assess(investigation, sheet)
+    }
+
+    Scattered {
+      is_recognized: findings.leader().suspect.cause is :unrecorded | :everywhere,
+      bad_released: affected.count(carton => not findings.held.has(carton)),
+    }
+  })
+}
+
 // Here the bad cartons are a third of the sheet, drawn at random.
 test "a cause that's off the sheet is usually reported as that" {
   set_time_limit(120s)
-  sheet = survey(cartons())
-  var recognized = 0
-  for seed in 0..100 {
-    var rng = random.new(seed)
-    affected = rng.sample(cartons(), 16)
-    complaints = affected[..2].map(carton => Sample { carton, tested: 5, peeled: 2 })
-    var investigation = Investigation(seed, "Test", cartons(), complaints)
-    while assess(investigation, sheet).next is some(carton) {
-      investigation.record(Sample {
-        carton,
-        tested: 5,
-        peeled: if affected.has(carton) { 2 } else { 0 },
-      })
-    }
+  expect play_scattered(100, 16, :steady).count(it => it.is_recognized) >= 90
+}
 
-    cause = assess(investigation, sheet).leader().suspect.cause
-    if cause is :unrecorded | :everywhere { recognized += 1 }
-  }
-
-  expect recognized >= 90
+// This is README.md's table. It records a weakness and not a target, so change the two together.
+test "a scattered fault releases bad cartons as often as the README says" {
+  set_time_limit(120s)
+  (bad, recognized, releasing, released) = each(
+    (4, 89, 98, 135),
+    (8, 239, 53, 153),
+    (16, 266, 34, 194),
+    (24, 224, 76, 649),
+    (32, 207, 93, 1239),
+    (40, 270, 30, 558),
+  )
+  runs = play_scattered(300, bad, :noisy)
+  expect runs.count(it => it.is_recognized) == recognized
+  expect runs.count(it => it.bad_released > 0) == releasing
+  expect runs.sum(it => it.bad_released) == released
 }
 
 // Here every pair has a 40% chance of peeling, so about one sample in 13 is clean by luck.
