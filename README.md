@@ -22,7 +22,8 @@ The brief leaves these open, so they're this page's choices.
 - **The suspects** are each condition alone, each two where they meet, each two as separate faults, a fault in every carton, and something that isn't on the sheet. Causes that touch the very same cartons are one suspect, except that something off the sheet is never merged with anything.
 - **A fault in every carton** is weighed and cleared just as a single condition is. It's named for the conditions that every carton had, or else "Something in every carton". When it leads, the verdict warns that the sheet can't tell it from anything else that all the cartons shared.
 - **Something not on the sheet** is a scattered fault, taken to affect one carton in three. Everything is held while it or a fault in every carton remains. Once only those two do, the interview ends, and the page says that both hold every carton.
-- **Their chances** follow Bayes' rule, with simpler causes starting ahead and a limit on what one sample can count for. The page assumes that soles are peeling somewhere, in 40% of an affected carton's pairs (or 20% or 70%, as you choose) and 1.5% of any other's. It takes samples to be independent, even two from one carton. The percentages are only as good as those assumptions.
+- **Their chances** follow Bayes' rule, with simpler causes starting ahead, except for the limits below. The page assumes that soles are peeling somewhere, in 40% of an affected carton's pairs (or 20% or 70%, as you choose) and 1.5% of any other's. It takes samples to be independent, even two from one carton. The percentages are only as good as those assumptions.
+- **One sample's weight is limited.** A clean one divides the odds of a cause that touches its carton by at most 23, and a failed one multiplies them by at most 128. A failed sample always counts in favor, and at least doubles the odds of such a cause on the sheet. That's so even for 1 pair in 100, which Bayes' rule would count heavily against it. So large samples mislead: at 1.5%, three in four sound cartons would fail a test of 100 pairs, and be held.
 - **A suspect is cleared** in one of two ways. Either it has two clean samples against it, and is 64 times less likely than the leader. Or there are two failures that it can't explain, and it would be that far behind even with its own clean samples left out, so that a first clean sample never tips it over. A later sample can bring it back. So cartons come off hold late: ruling out a second fault takes two clean samples that had each innocent condition, and a sheet with many molds makes a long interview.
 - **The next carton** is the one that divides the remaining suspicion most evenly. It counts half as much again if *usual companions* came apart in it, and a third as much for each sample that it has already given, up to three. Usual companions are two conditions that share at least three cartons and 60% of their cartons, and that each have a 5% chance of being part of the cause.
 
@@ -40,7 +41,7 @@ These are proved of the functions in site/src/rules/, for every input on which t
 | Every condition on the sheet is a suspect, and so is a fault in every carton. Something off the sheet is a suspect by itself. Other causes are merged into one suspect if they touch the same cartons, and only then. | `line_up` |
 | The hold list has exactly the cartons that a remaining suspect touches, plus those that failed. | `hold_list` |
 | The rows that the report is given to show, copy and download are that list, carton for carton. | `rows_are_the_hold_list` |
-| A clean sample lowers the score of each cause that touches its carton, and changes no other score. | `sample_moves_score` |
+| A clean sample lowers the score of each cause that touches its carton, and a failed one raises it, within the limits above. Neither changes any other score. | `sample_moves_score`, `support_from`, `doubt_from` |
 | A cause is never cleared by its first clean sample, however large, or by one from a carton that it doesn't touch. | `one_clean_sample_clears_nothing` |
 | If a condition, a pair or a fault in every carton is to blame, and at most one sample has been misleading, all of its cartons are held. | `no_affected_carton_ships` |
 | If one of those is to blame and no sample has been misleading, the interview ends with just its cartons held. That needs a sheet of at least 8 cartons, none of them skipped, and the suggested number of pairs in each clean sample. It leaves out two separate faults at 20%. With fewer cartons, or in that case, sound ones can stay on hold. | `every_sound_carton_is_released` |

@@ -1,7 +1,7 @@
 // How much a sample says for or against a cause.
 //
 // Evidence is counted in whole points, and ten points double a cause's odds. Points are logarithms
-// of likelihood ratios, so adding them up is Bayes' rule.
+// of likelihood ratios, so adding them up is Bayes' rule, apart from the limits below.
 import ./sheet { Carton }
 import ./suspects { Cause }
 
@@ -49,6 +49,9 @@ pub fn support_from(sample: Sample, cause: Cause, severity: Severity) -> Int {
   claim result >= 0
   claim (result > 0) == (sample.peeled > 0 and cause.touches(sample.carton))
 
+  // It multiplies the odds by at most 128, and at least doubles them for a cause on the sheet.
+  claim result <= 70 and if result > 0 and cause is not :unrecorded { result >= 10 }
+
   if sample.is_clean() or not cause.touches(sample.carton) { return 0 }
   sound = sample.tested - sample.peeled
   raw = sample.peeled * severity.per_peeled - sound * severity.per_sound
@@ -60,6 +63,9 @@ pub fn support_from(sample: Sample, cause: Cause, severity: Severity) -> Int {
 pub fn doubt_from(sample: Sample, cause: Cause, severity: Severity) -> Int {
   claim result >= 0
   claim (result > 0) == (sample.peeled == 0 and cause.touches(sample.carton))
+
+  // It divides the odds by at most 23.
+  claim result <= 45
 
   if not sample.is_clean() or not cause.touches(sample.carton) { return 0 }
   most = if cause is :unrecorded { unrecorded_most_doubt } else { most_doubt }

@@ -8,6 +8,33 @@ test "the points for a pair follow from the share of pairs that peel" {
   }
 }
 
+// What Bayes' rule alone makes of a sample, in points for its carton being affected.
+fn bayes_points(peeled: Int, tested: Int, severity: Severity) -> F64 {
+  rate = F64(severity.percent) / 100.0
+  10.0
+    * (F64(peeled) * (rate / 0.015).log2() + F64(tested - peeled) * ((1.0 - rate) / 0.985).log2())
+}
+
+// The points for each pair are rounded, so each may be out by half of one.
+test "every sample that the bench can give follows Bayes' rule, within the limits" {
+  for severity in Severity.all {
+    for tested in 1..=12 {
+      for peeled in 0..=tested {
+        exact = bayes_points(peeled, tested, severity)
+        limited = if peeled == 0 { max(exact, -45.0) } else { exact.clamp(10.0, 70.0) }
+        score = tally(:single(glue("A")), [sample(1, peeled, of: tested)], severity).score
+        expect (F64(score) - limited).abs() <= F64(tested) / 2.0
+      }
+    }
+  }
+}
+
+test "one pair in a hundred counts for a cause, though Bayes' rule would count it heavily against" {
+  severity = each(Severity.all)
+  expect bayes_points(1, 100, severity) < -250.0
+  expect tally(:single(glue("A")), [sample(1, 1, of: 100)], severity).score == 10
+}
+
 test "a sample counts for more as more of it peels, within limits" {
   results: List<(PairCount, Int)> = [(1, 0), (5, 0), (50, 0), (50, 1), (5, 1), (1, 1), (5, 5)]
   scores = results.map(((tested, peeled)) => {
