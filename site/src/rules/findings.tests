@@ -42,6 +42,18 @@ test "without the one carton that separates two suspects, both remain and it's s
   expect findings_of(investigation).next?.id == "4"
 }
 
+test "a cleared suspect keeps its share of the chances" {
+  var investigation = with_samples([sample(1, 3)])
+  findings = finish(edit investigation)
+  everyone = findings.remaining + findings.cleared
+  expect (everyone.sum(it => findings.chance(it.weight)) - 1.0).abs() < 1e-9
+  for condition in conditions_of(small_sheet()) {
+    naming = everyone.filter(it => it.suspect.conditions().has(condition))
+    chance = findings.suspicions.get(condition) else panic("every condition is suspected")
+    expect (chance - findings.chance(naming.sum(it => Int(it.weight)))).abs() < 1e-9
+  }
+}
+
 test "clean samples alone support no explanation" {
   expect findings_of(with_samples([sample(1, 0), sample(5, 0)])).stage() == :nothing_peeled
 }

@@ -1,5 +1,5 @@
 import test_tabs { BrowserTab, css }
-import ../steps { open_case, open_sheet, open_three_cartons, play_to_the_end, text_of }
+import ../steps { answer, open_case, open_sheet, open_three_cartons, play_to_the_end, text_of }
 
 with test_tabs
 
@@ -51,6 +51,18 @@ test "each group of inseparable conditions has a line of its own" {
   ]
 }
 
+test "when both halves of a pair have twins, the explanation and the hold list name all four" {
+  rows = ["A1xD", "A1yN", "B2xD", "C2zN", "B3zN", "C3xD", "A1xD"]
+  tab = open_sheet(rows, [(1, 3), (1, 3), (1, 3), (2, 0), (2, 0), (2, 0), (3, 0), (3, 0), (6, 0)])
+  tab.click("Report")
+  name = "Glue A / Press 1 with Mold x / Shift D"
+  expect text_of(tab, ".verdict h2") == name
+  expect tab.texts(css(".caveat")).map(caveat => Text(caveat.cut('.').0))
+    == ["Glue A and Press 1 are inseparable", "Mold x and Shift D are inseparable"]
+  expect tab.texts(css("td.carton-id")).last() == "7"
+  expect tab.texts(css("td.reason")).last()?.starts_with("{name} (") == true
+}
+
 test "the explanation names the other causes that touch its very cartons" {
   tab = open_sheet(["A1xD", "B1yN", "C2zD", "C2zN", "D3xN"], [(1, 2), (2, 2), (3, 0)])
   tab.click("Report")
@@ -67,6 +79,14 @@ test "a report can be had midway, and says that it's early" {
   expect text_of(tab, "td.reason") == "Glue A (26%) | Failed its test | Press 2 (26%)"
   tab.click("Interview")
   expect text_of(tab, ".submit") == "Record: 1 of 5 peeled"
+}
+
+test "a report stops saying that it's early once its leader is more likely than not" {
+  tab = open_three_cartons()
+  answer(tab, 0)
+  tab.click("Report")
+  expect text_of(tab, ".verdict .eyebrow") == "Best supported so far"
+  expect text_of(tab, ".summary") == "Its chance is 56%. 7 other suspects remain, so keep testing."
 }
 
 test "a finished interview leads to the hold list" {
