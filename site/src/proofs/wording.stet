@@ -11,13 +11,6 @@ pub proof fn twins_are_named_together(
   require sheet.cartons.any(carton => carton.has(condition))
     and is_group_of(group, condition, sheet.twins)
   claim group.has(other) == always_together(condition, other, sheet.cartons)
-
-  carton = sheet.cartons.first_where(it => it.has(condition)) else return
-  if other != condition and always_together(condition, other, sheet.cartons) {
-    prove carton.has(other) and other.factor != condition.factor
-    prove sheet.twins.has(Twins { first: condition, second: other })
-      or sheet.twins.has(Twins { first: other, second: condition })
-  }
 }
 
 // The report has a group for any two conditions that always occurred together.
@@ -35,19 +28,14 @@ pub proof fn twins_share_a_group(sheet: Survey, condition: Condition, other: Con
     it => always_together(carton.condition(it), condition, sheet.cartons)
   ) else return
   leader = carton.condition(factor)
-  prove every it in sheet.twins { it.second != leader } by {
-    if it.second == leader {
-      prove carton.condition(it.first.factor) == it.first
-      prove always_together(it.first, condition, sheet.cartons)
-    }
-  }
+  prove every it in sheet.twins { it.second != leader }
 
   follower = if leader == condition { other } else { condition }
-  prove Int(leader.factor) < Int(follower.factor)
-    and always_together(leader, follower, sheet.cartons)
   prove sheet.twins.has(Twins { first: leader, second: follower })
   if twin_groups(sheet.twins) returns groups {
     group = groups.first_where(it => is_group_of(it, leader, sheet.twins)) else return
+
+    // The leader's group has them both.
     twins_are_named_together(sheet, group, leader, condition)
     twins_are_named_together(sheet, group, leader, other)
   }

@@ -32,10 +32,6 @@ pub fn inseparable(cartons: [Carton]) -> List<Twins> {
   }
 
   conditions = conditions_of(cartons)
-  prove every condition: Condition {
-    if cartons.any(carton => carton.has(condition)) { conditions.has(condition) }
-  }
-
   var found = List<Twins>()
   for first in conditions {
     for second in conditions {

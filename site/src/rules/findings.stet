@@ -5,8 +5,8 @@ import ./holds { has_failed, hold_list }
 import ./investigation { Investigation }
 import ./next_carton { choose, is_preferred, is_suspected, is_worth_asking, suspected }
 import ./ranking {
-  Standing, all_hold_everything, is_best_first, is_ruled_out, keeps_order, rank, suspicions,
-  total_weight,
+  Standing, all_hold_everything, filtering_keeps_order, is_best_first, is_ruled_out, keeps_order,
+  rank, suspicions, total_weight,
 }
 import ./sheet { Carton, Condition, conditions_of }
 import ./suspects { Cause, Suspect, line_up }
@@ -54,7 +54,7 @@ pub data Findings {
 
 pub spec fn Findings.standings(self) -> [Standing] { @remaining + @cleared }
 
-// This is what the page calls, so its claims say all that the page relies on.
+// This is what the page calls, so its claims pass on the rules, and guarantees.stet builds on them.
 pub fn assess(investigation: Investigation, sheet: Survey) -> Findings {
   require sheet.cartons == investigation.cartons
 
@@ -132,6 +132,7 @@ pub fn assess(investigation: Investigation, sheet: Survey) -> Findings {
   remaining = standings.filter(standing => standing.remains)
   cleared = standings.filter(standing => not standing.remains)
   prove remaining.size > 0 and remaining[0] == standings[0]
+  proof filtering_keeps_order(standings)
   proof permutation_partition(standings, it => it.remains, it => not it.remains)
   prove every carton in cartons {
     (any it in remaining { it.suspect.cause.touches(carton) })

@@ -55,7 +55,6 @@ pub proof fn no_affected_carton_ships(
     investigation.samples,
     investigation.severity,
   )
-  prove findings.remaining.has(own)
 }
 
 // The opposite harm would be to hold good shoes for ever. If no sample has misled, and she has

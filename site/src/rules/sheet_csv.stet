@@ -50,7 +50,6 @@ pub fn read(text: Str) -> Reading fails Unreadable {
   for done, row in rows {
     invariant reading.cartons.size == done and are_distinct(reading.cartons)
     invariant every seen in reading.cartons { ids.has(unicode.name_key(seen.id)) }
-    invariant every sample in reading.samples { reading.cartons.has(sample.carton) }
 
     carton = row.carton(edit spellings)
     if not ids.add(unicode.name_key(carton.id)) { row.refuse("repeats carton {carton.id}.") }

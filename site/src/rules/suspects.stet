@@ -146,10 +146,6 @@ fn causes_of(cartons: [Carton]) -> List<Cause> {
     }
   }
 
-  prove every i, a in conditions {
-    every j in i + 1..conditions.size { has_pairs_of(a, conditions[j], causes, causes, cartons) }
-  }
-
   prove every cause: Cause {
     if is_on_sheet(cause, cartons) {
       any listed in causes { stands_for(listed, cause, cartons) }
@@ -261,8 +257,8 @@ fn group(causes: [Cause], cartons: [Carton]) -> List<Suspect> {
       at < suspects.size and footprint(suspects[at].cause, cartons) == touched
     }
 
+    // Each suspect is in `places`, so no two share a footprint.
     invariant every at, suspect in suspects { places.get(footprint(suspect.cause, cartons)) == at }
-
     invariant every suspect in suspects { causes[..done].has(suspect.cause) }
 
     // Each cause so far has joined its own suspect.

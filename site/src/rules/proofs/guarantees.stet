@@ -66,13 +66,13 @@ proof fn no_rival_is_wider(
   (right, wrong, samples) = (own.suspect.cause, rival.suspect.cause, investigation.samples)
   if right.touches(carton) or not wrong.touches(carton) { return }
   prove findings.standings().has(own) and sheet.suspects.has(own.suspect)
-  prove own.tally == tally(right, samples, investigation.severity)
-    and own.tally.score <= findings.leader().tally.score
   if own.suspect.includes(:everywhere) { lookalikes_agree(sheet.cartons, own.suspect, :everywhere) }
   if own.suspect.includes(:unrecorded) { lookalikes_agree(sheet.cartons, own.suspect, :unrecorded) }
-  prove not own.suspect.includes(:everywhere) and not own.suspect.includes(:unrecorded)
   prove findings.remaining.size > 1
   prove not is_worth_asking(carton, findings.remaining, samples)
+
+  // The two disagree about the carton, so the only reason not to ask is that it has given its
+  // three.
   prove times_sampled(carton, samples) >= 3
   if wrong is :unrecorded {
     prove every other in investigation.cartons { times_sampled(other, samples) >= 3 } by {
@@ -149,7 +149,6 @@ proof fn samples_add_up(cartons: [Carton], samples: [Sample]) {
   last = cartons.last() else return
   rest = cartons[..cartons.size - 1]
   samples_add_up(rest, samples)
-  prove not rest.has(last)
   prove samples.count(it => cartons.has(it.carton))
     == samples.count(it => rest.has(it.carton)) + times_sampled(last, samples)
 }

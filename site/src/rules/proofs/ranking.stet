@@ -1,4 +1,4 @@
-// Why the weights keep the scores' order, and why `is_cleared` is the rule for clearing.
+// Why the weights and lists keep the scores' order, and why `is_cleared` is the rule for clearing.
 part of ranking
 
 proof fn weights_fall(nearer: Int, further: Int) {
@@ -18,4 +18,13 @@ proof fn score_from_failures(cause: Cause, samples: [Sample], severity: Severity
   claim own.score + own.doubt == tally(cause, samples.filter(it => it.peeled > 0), severity).score
 
   if samples.size > 0 { score_from_failures(cause, samples[1..], severity) }
+}
+
+// Taking out the remaining suspects, or the cleared ones, leaves the rest in order.
+pub proof fn filtering_keeps_order(standings: [Standing]) {
+  require is_best_first(standings)
+  claim is_best_first(standings.filter(it => it.remains))
+  claim is_best_first(standings.filter(it => not it.remains))
+
+  if standings.size > 0 { filtering_keeps_order(standings[..standings.size - 1]) }
 }

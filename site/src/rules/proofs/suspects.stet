@@ -45,21 +45,15 @@ proof fn pair_is_listed(
   claim any listed in causes { stands_for(listed, cause, cartons) }
 
   if is_within(first, second, cartons) {
+    // The meeting is then the smaller half, and the alternative is the larger one.
     prove stands_for(:single(if cause is :together(_, _) { first } else { second }), cause, cartons)
   } else if is_within(second, first, cartons) {
+    // The same goes the other way round.
     prove stands_for(:single(if cause is :together(_, _) { second } else { first }), cause, cartons)
   } else {
-    prove conditions.has(first) and conditions.has(second)
+    // Otherwise it's listed with its halves in the sheet's order, unless it touches every carton.
     i = conditions.find(first) else return
     j = conditions.find(second) else return
-    (a, b) = (conditions[min(i, j)], conditions[max(i, j)])
-    prove has_pairs_of(a, b, causes, causes, cartons)
-    if cause is :together(_, _) {
-      prove stands_for(:together(a, b), cause, cartons)
-    } else if causes.has(:either(a, b)) {
-      prove stands_for(:either(a, b), cause, cartons)
-    } else {
-      prove stands_for(:everywhere, cause, cartons)
-    }
+    prove has_pairs_of(conditions[min(i, j)], conditions[max(i, j)], causes, causes, cartons)
   }
 }
