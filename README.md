@@ -9,6 +9,11 @@ Soles are peeling, and you have a production sheet with each carton's glue batch
 
 It's written in Stet, whose pages are experimental, and has only been tried in Chromium. Its tests and `stet run` need Node 22.15 or later.
 
+## Open questions
+
+- **Should it be harder to release cartons?** If the fault is scattered and isn't on the sheet, up to a third of interviews release a bad carton (see [Scattered faults](#scattered-faults)). Making that rarer would mean longer interviews for every other fault, so the rule for clearing stands.
+- **Should a few peeled pairs in a large sample count against a cause?** Today even 1 of 100 counts in favor. The bench takes at most 12 pairs, but a sheet's results can have 999.
+
 ## Using it
 
 1. Open a practice case, where the page can flex the pairs for you, or your own sheet as a CSV file or pasted cells. It needs the columns `carton`, `glue`, `press`, `mold` and `shift`, and may have `tested` and `peeled`. Peeled pairs with no number tested count as returns. A sheet can have 2,000 cartons and 80 *conditions*, such as "press 2".
@@ -29,41 +34,54 @@ The brief leaves these open, so they're this page's choices.
 
 ## The rules that it keeps
 
-These are proved of the functions in site/src/rules/, for every input on which they return.
+These are proved for every sheet and any samples, of each call that returns. That no call panics is only tested. The page gets its suspects, hold list and next carton from `assess`, so the rules about those are proved of what `assess` returns. That it's given the suspects of the same sheet is checked on every call.
 
-| Rule | Where |
+A sample is *misleading* if it's clean though its carton is affected, or if any pair peels though it isn't.
+
+| What's held | Where |
+|-|-|
+| The hold list has exactly the cartons that a remaining suspect touches, plus those that failed. | `assess` |
+| The rows that the report is given to show, copy and download are that list, carton for carton. | `rows_are_the_hold_list` |
+| If a condition, a pair of either kind or a fault in every carton is to blame, and at most one sample has been misleading, it's still suspected and all of its cartons are held. | `no_affected_carton_ships` |
+| If one of those is to blame and no sample has been misleading, just its cartons are held once the interview has ended. That needs a sheet of at least 8 cartons, none of them skipped, and the suggested number of pairs in each clean sample. It leaves out two separate faults at 20%. Outside those limits, sound cartons can stay on hold. | `every_sound_carton_is_released` |
+| No carton is released until two samples have come back clean from cartons that the leading suspect doesn't touch. | `release_takes_two_clean_samples` |
+
+| Who is suspected | Where |
+|-|-|
+| A condition touches the cartons that have it in its own column. Two that meet touch those that have both, two separate faults those that have either, and the other causes touch them all. | `Carton.has`, `Cause.touches` |
+| Every condition on the sheet is a suspect, and so is a fault in every carton. Each pair that touches a carton has a suspect with just the same cartons, which is a pair of that kind or something simpler. | `line_up` |
+| Something off the sheet is a suspect by itself. Other causes are merged into one suspect if they touch the same cartons, and only then. | `line_up` |
+| A suspect is cleared exactly when the rule above says so. The one with the best score leads, and always remains. | `assess`, `rank` |
+| A suspect is never cleared by its first clean sample, however large, or by one from a carton that it doesn't touch. | `one_clean_sample_clears_nothing` |
+
+| How likely they are | Where |
+|-|-|
+| A clean sample lowers the score of each cause that touches its carton, and a failed one raises it, within the limits above. Neither changes any other score. | `sample_moves_score`, `support_from`, `doubt_from` |
+| The remaining suspects are in order of score, and so are the cleared ones. A better score never has a lower chance, and has a higher one unless it's some 33 million times behind the leader. No chance is zero. | `assess`, `chances_keep_the_order` |
+| A fault in every carton is never less likely than a suspect that touches fewer cartons, unless a sample from outside that suspect was clean. | `only_clean_samples_narrow_a_fault` |
+
+| What's inseparable | Where |
 |-|-|
 | Any two conditions that always occurred together are found to be inseparable, and no others are. | `inseparable` |
-| A cause's name has each of its conditions, along with all that are inseparable from it. Each half that has any gets a sentence that names them all, and no other half does. | `cause_name`, `inseparable_sentences`, `twins_are_named_together` |
-| The report's groups of inseparable conditions put two together if they always occurred together, and only then. | `twin_groups`, `twins_share_a_group` |
-| A condition touches the cartons that have it in its own column. Two that meet touch those that have both, two separate faults those that have either, and the other causes touch them all. | `Carton.has`, `Cause.touches` |
-| Each pair of either kind that touches a carton has a suspect with just the same cartons, which is named for that pair or for something at least as simple. | `line_up` |
-| Every condition on the sheet is a suspect, and so is a fault in every carton. Something off the sheet is a suspect by itself. Other causes are merged into one suspect if they touch the same cartons, and only then. | `line_up` |
-| The hold list has exactly the cartons that a remaining suspect touches, plus those that failed. | `hold_list` |
-| The rows that the report is given to show, copy and download are that list, carton for carton. | `rows_are_the_hold_list` |
-| A clean sample lowers the score of each cause that touches its carton, and a failed one raises it, within the limits above. Neither changes any other score. | `sample_moves_score`, `support_from`, `doubt_from` |
-| A cause is never cleared by its first clean sample, however large, or by one from a carton that it doesn't touch. | `one_clean_sample_clears_nothing` |
-| If a condition, a pair or a fault in every carton is to blame, and at most one sample has been misleading, all of its cartons are held. | `no_affected_carton_ships` |
-| If one of those is to blame and no sample has been misleading, the interview ends with just its cartons held. That needs a sheet of at least 8 cartons, none of them skipped, and the suggested number of pairs in each clean sample. It leaves out two separate faults at 20%. With fewer cartons, or in that case, sound ones can stay on hold. | `every_sound_carton_is_released` |
-| No carton is released until two samples have come back clean from cartons that the leading suspect doesn't touch. | `release_takes_two_clean_samples` |
-| A fault in every carton is never less likely than a suspect that touches fewer cartons, unless a sample from outside that suspect was clean. | `only_clean_samples_narrow_a_fault` |
-| The suspect with the best score comes first, and always remains. | `rank` |
-| A suspect with a better score is listed earlier, and never has a lower chance. Its chance is higher unless it's over 33 million times behind the leader. No chance is zero. | `assess`, `chances_keep_the_order` |
-| A suspect is cleared exactly when the rule above says so. | `rank` |
-| The carton that's asked for is one that the remaining suspects disagree about, and there's a question for as long as such a carton is within reach and has given fewer than three samples. Something off the sheet counts as disagreeing with any other suspect, but nothing is asked once only it and a fault in every carton remain. | `choose` |
-| Of two cartons that were sampled as often, one where companions came apart beats one where they didn't, unless that one splits the suspicion more evenly. | `choose` |
-| The companions that count are just those that the rule above calls usual, given each condition's chance. | `usual_companions`, `assess` |
-| A sheet that's accepted has no carton twice. Recording, removing or restoring a sample changes only that sample, and skipping a carton changes only whether that one can be asked for. | `read`, `Investigation` |
-| The remaining and cleared suspects, the hold list and the next carton that the page is given all keep the rules above. | `assess` |
+| A cause's name has each of its conditions, and all that are inseparable from them. Each of its conditions that has any gets a sentence that names them all, and there are no other such sentences. | `cause_name`, `inseparable_sentences`, `twins_are_named_together` |
+| Two conditions are in one of the report's groups if they always occurred together, and only then. | `twin_groups`, `twins_share_a_group` |
 
-That the page passes `assess` the suspects of the same sheet is checked on every call.
+| What's asked and recorded | Where |
+|-|-|
+| The carton that's asked for is one that the remaining suspects disagree about, and there's a question for as long as such a carton is within reach and has given fewer than three samples. Something off the sheet counts as disagreeing with any other suspect, but nothing is asked once only it and a fault in every carton remain. | `assess` |
+| Of two cartons that were sampled as often, one where companions came apart beats one where they didn't, unless that one splits the suspicion more evenly. | `assess`, `split_by` |
+| The companions that count are just those that the rule above calls usual, given each condition's chance. | `usual_companions`, `assess` |
+| A sheet that's accepted has no carton twice. Recording, removing or restoring a sample changes only that sample, and skipping a carton changes only whether that one can be asked for. | `sheet_csv.read`, `Investigation` |
 
 The rest is only tested:
 
-- adding up each condition's chance of being part of the cause
-- how many points a sample is worth, and rounding a chance to a percentage. A clean sample can raise the percentage for something off the sheet, if it hurts the others more
-- reading a sheet, saving, and all that the page shows
-- whole interviews. In 200 runs of each practice case, with a bench that's sometimes wrong, at least 198 end on the planted cause, at most 2 release an affected carton, and they average no more than 13 questions. If every carton is bad, and 40% of pairs peel, at most 2 runs in 200 release one
+- the head starts, and how many points a sample is worth within its limits. Each result that the bench can give is compared with Bayes' rule
+- that ten points halve a chance, that the chances add up to 100%, each condition's chance of being part of the cause, and rounding to a percentage
+- that a clean sample lowers the *chance* of each cause on the sheet that touches its carton. It can raise the chance of something off the sheet, if it hurts the others more
+- which cartons count as those where companions came apart
+- how a condition's name is spelled, and that each cause that was merged into a suspect is shown once
+- reading a sheet's cells, writing the hold list's file, saving, and all that the views draw, including which names and sentences they pick
+- whole interviews. In 200 runs of each practice case, where half of an affected carton's pairs peel and 1% of any other's, at least 198 end on the planted cause, at most 2 release an affected carton, and they average no more than 13 questions. If every carton is bad, and 40% of pairs peel, at most 2 runs in 200 release one
 
 ### Scattered faults
 
@@ -82,7 +100,7 @@ With a random third bad and a bench that's never wrong, at least 90 runs in 100 
 
 ## The code
 
-site/src/rules/ has the rules, which findings.stet puts together. desk.stet has what's saved, site/src/views/ has the screens, and the other files in site/src/ turn findings into words and rows.
+site/src/rules/ has the rules, which findings.stet puts together, and guarantees.stet says what follows from them. The folders named proofs/ in site/src/ have supporting lemmas. desk.stet has what's saved, site/src/views/ has the screens, and the other files in site/src/ turn findings into words and rows.
 
 The page uses Stet's look, data table, tabs, dialog, toasts, tooltips, uploads and icons. It leaves these:
 
