@@ -11,7 +11,7 @@ It's written in Stet, whose pages are experimental, and has only been tried in C
 
 ## Open questions
 
-- **Should it be harder to release cartons?** If the fault is scattered and isn't on the sheet, up to a third of interviews release a bad carton (see [Scattered faults](#scattered-faults)). Making that rarer would mean longer interviews for every other fault, so the rule for clearing stands.
+- **Should it be harder to release cartons?** If the fault is scattered and isn't on the sheet, from a tenth to a third of simulated interviews release a bad carton (see [Scattered faults](#scattered-faults)). The owner has accepted the rule for clearing, and a stricter one would likely make every interview longer, so it stands.
 - **Should a few peeled pairs in a large sample count against a cause?** Today even 1 of 100 counts in favor. The bench takes at most 12 pairs, but a sheet's results can have 999.
 
 ## Using it
