@@ -65,6 +65,16 @@ test "any sheet and its results read back, whatever the order of the columns" (
   expect read(text) == Reading { cartons, samples, unused_columns: [] }
 }
 
+test "a second round of results under the same headings is refused" {
+  expect refusal("carton,glue,press,mold,shift,tested,peeled,tested,peeled\n1,A,1,x,D,5,0,5,3")
+    == "There's more than one “tested” column. Combine them, or rename the ones to leave out."
+}
+
+test "a column with no heading is named by its place, unless it's empty" {
+  expect read("carton,glue,press,mold,shift,,,\n1,A,1,x,D,5,3,").unused_columns
+    == ["column 6", "column 7"]
+}
+
 test "a row that's wrong is refused, with its line" {
   rows = [
     ("c1,B,2,y,N", "repeats carton c1."),
