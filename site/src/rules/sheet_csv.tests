@@ -75,6 +75,25 @@ test "a column with no heading is named by its place, unless it's empty" {
     == ["column 6", "column 7"]
 }
 
+const extra_headings: [Str] = ["", "notes", "id", "adhesive", "Carton", "MOLD", "shift", "peeled"]
+
+test "every column is read or is named as unused, or else the sheet is refused" (
+  extras: [(u8, u8)],
+) {
+  var names: List<Text> = ["carton", "glue", "press", "mold", "shift", "tested", "peeled"]
+  for (pick, place) in extras[..min(extras.size, 3)] {
+    names.insert(Int(place) % (names.size + 1), extra_headings[Int(pick) % extra_headings.size])
+  }
+
+  text = "{names.join(",")}\n{List.filled(names.size, "1").join(",")}"
+  is_ambiguous = Column.all.any(column => names.count(it => it.lower_ascii() == column.name) > 1)
+  if is_ambiguous {
+    expect read(text) fails Unreadable { .. }
+  } else {
+    expect read(text).unused_columns.size == names.size - 7
+  }
+}
+
 test "a row that's wrong is refused, with its line" {
   rows = [
     ("c1,B,2,y,N", "repeats carton c1."),
