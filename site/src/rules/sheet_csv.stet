@@ -73,7 +73,7 @@ fn read_rows(text: Str) -> (List<Row>, List<Text>) {
   if not reader.next() { fail Unreadable { message: "The sheet is empty." } }
   headings = reader.row.map(heading => Text(unicode.trim(heading)))
   places = find_columns(headings)
-  var rows = List<Row>()
+  var rows = List<Row>(), filled = Set<Int>()
   while reader.next() {
     cells = reader.row.map(cell => Text(unicode.trim(cell)))
     if cells.all(cell => cell.is_empty()) { continue }
@@ -93,11 +93,29 @@ fn read_rows(text: Str) -> (List<Row>, List<Text>) {
       }
     }
 
+    for at, cell in cells {
+      if not cell.is_empty() { _ = filled.add(at) }
+    }
+
     rows.push(row)
   }
 
-  used = places.map(((_, at)) => headings[at])
-  (rows, headings.filter(heading => not heading.is_empty() and not used.has(heading)))
+  (rows, name_unused(headings, places.map(((_, at)) => at), filled))
+}
+
+// A column with no heading is named by its place, if there's anything in it.
+fn name_unused(headings: [Text], used: [Size], filled: Set<Int>) -> List<Text> {
+  var names = List<Text>()
+  for at, heading in headings {
+    if used.has(at) { continue }
+    if not heading.is_empty() {
+      names.push(heading)
+    } else if filled.has(at) {
+      names.push("column {at + 1}")
+    }
+  }
+
+  names
 }
 
 fn find_columns(headings: [Text]) -> List<(Column, Size)> {
@@ -109,6 +127,12 @@ fn find_columns(headings: [Text]) -> List<(Column, Size)> {
   for column in Column.all {
     found = column.headings.filter_map(name => keys.find_where(key => key == name))
     if found.first() is some(at) {
+      if keys.count(key => key == keys[at]) > 1 {
+        fail Unreadable {
+          message: "There's more than one “{headings[at]}” column. Combine them, or rename the ones to leave out.",
+        }
+      }
+
       places.push((column, at))
     } else if column is not :tested | :peeled {
       fail Unreadable {
