@@ -94,6 +94,12 @@ test "every column is read or is named as unused, or else the sheet is refused" 
   }
 }
 
+test "ditto marks don't swallow a carton" {
+  rows = ["carton,glue,press,mold,shift,notes", "1,A,1,x,D,damp", `2,A,1,x,D,"`, `3,A,1,x,D,"`]
+  expect refusal(rows.join("\n").replace(",", each(",", "\t")))
+    == "Line 3 has a quotation mark that runs on into the next row. If it's a ditto mark, write out what it stands for."
+}
+
 test "a row that's wrong is refused, with its line" {
   rows = [
     ("c1,B,2,y,N", "repeats carton c1."),
