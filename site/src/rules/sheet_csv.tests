@@ -100,6 +100,34 @@ test "ditto marks don't swallow a carton" {
     == "Line 3 has a quotation mark that runs on into the next row. If it's a ditto mark, write out what it stands for."
 }
 
+const stray_quotes: [Str] = [`"`, `"rush`, `9"`]
+
+// It's quoted properly, and has as many commas as a row.
+const long_note = "\"Toe, heel, \"\"arch\"\", side, and edge.\nSee Jo; or Al, today.\""
+
+test "every row gives a carton, or else the sheet is refused for a stray quotation mark" (
+  seed: u32,
+) {
+  var rng = random.new(seed)
+  var rows: List<List<Text>> = [["carton", "glue", "press", "mold", "shift"]]
+  for id in 1..=3 { rows.push(["{id}", "A", "1", "x", "D"]) }
+  for _ in 0..rng.below(4) {
+    place = rng.below(rows[0].size + 1)
+    rows[0].insert(place, "notes")
+    for at in 1..=3 { rows[at].insert(place, ["", "ok", long_note][rng.below(3)]) }
+  }
+
+  strays = rng.below(4)
+  for _ in 0..strays {
+    (row, column) = (1 + rng.below(3), rng.below(rows[0].size))
+    rows[row][column] = stray_quotes[rng.below(3)]
+  }
+
+  separator = [",", ";", "\t"][rng.below(3)]
+  text = rows.map(cells => cells.join(separator)).join("\n")
+  if strays == 0 or refusal(text) == "accepted" { expect read(text).cartons.size == 3 }
+}
+
 test "a row that's wrong is refused, with its line" {
   rows = [
     ("c1,B,2,y,N", "repeats carton c1."),
