@@ -82,6 +82,12 @@ fn read_rows(text: Str) -> (List<Row>, List<Text>) {
       cells: Map.of(places, ((column, at)) => (column, cells.get(at) else "")),
     }
 
+    if reader.row.any(cell => hides_a_row(cell, separator)) {
+      row.refuse(
+        "has a quotation mark that runs on into the next row. If it's a ditto mark, write out what it stands for."
+      )
+    }
+
     // A stray separator would put every later value under the wrong heading.
     if cells[min(headings.size, cells.size)..].any(cell => not cell.is_empty()) {
       row.refuse("has more cells than there are headings.")
@@ -101,6 +107,15 @@ fn read_rows(text: Str) -> (List<Row>, List<Text>) {
   }
 
   (rows, name_unused(headings, places.map(((_, at)) => at), filled))
+}
+
+// Stray quotation marks in two rows make one cell of all that's between them. It has a line break,
+// and at least a separator for each factor. A note can have both too, but its punctuation is
+// followed by a space.
+fn hides_a_row(cell: Str, separator: csv.Separator) -> Bool {
+  unpunctuated = cell.replace(", ", "").replace("; ", "")
+  (cell.has('\n') or cell.has('\r'))
+    and unpunctuated.bytes.count(byte => byte == separator) >= Factor.all.size
 }
 
 // A column with no heading is named by its place, if there's anything in it.
