@@ -24,6 +24,11 @@ test "cells from a spreadsheet are read, without their spaces or empty rows" {
   expect reading.cartons.map(it => "{it.id} {it.glue} {it.shift}") == ["1 G1 Night", "2 G1 Night"]
 }
 
+test "a value is the same with or without its factor's name" {
+  reading = read("{headings}1,A,2,x,Night\n2,A,Press 2,x,Night shift")
+  expect reading.cartons.map(it => "{it.press} {it.shift}") == ["2 Night", "2 Night"]
+}
+
 test "results on the sheet become samples" {
   rows = "1,A,1,x,D,5,2\n2,A,1,x,D,4,0\n3,A,1,x,D,,3\n4,A,1,x,D,,\n5,A,1,x,D,,0\n6,A,1,x,D,0,0\n7,A,1,x,D,0,"
   expect read(headings + rows).samples.map(it => "{it.carton.id}: {it.peeled}/{it.tested}")
