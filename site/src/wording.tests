@@ -1,6 +1,7 @@
 import ./rules/companions { inseparable }
 import ./rules/examples { Recipe, glue, mold, press, sheet_from, sheet_of, shift, small_sheet }
 import ./rules/sheet { Carton, conditions_of }
+import ./rules/sheet_csv
 import ./rules/suspects { line_up }
 
 test "a condition's name says its factor once" {
@@ -9,6 +10,45 @@ test "a condition's name says its factor once" {
   ]
   expect conditions.map(condition_name)
     == ["Press 2", "Press 2", "Night shift", "Shift B", "Shift 06-14", "Mold M1"]
+}
+
+// The ways that people write one value. A browser shows any run of spaces as one.
+fn written(value: Str, factor: Factor) -> List<Text> {
+  [
+    value,
+    unicode.upper(value),
+    value.replace(" ", "  "),
+    value.replace(" ", "\u{a0}"),
+    "{factor.label} {value}",
+    "{value} {factor.name}",
+    condition_name(Condition { factor, value }),
+  ]
+}
+
+test "a sheet has one condition, with a name of its own, for each value however it's written" (
+  factor: Factor,
+  first: (u8, u8),
+  others: [(u8, u8)],
+) {
+  values: [Str] = ["2", "12", "1 2", "B", "Night", "Late night", "Express", "Ex"]
+  picks = [first] + others[..min(others.size, 8)]
+  meant = picks.map(((pick, _)) => values[Int(pick) % values.size])
+  var text = "carton,glue,press,mold,shift"
+  for at, value in meant {
+    ways = written(value, factor)
+    cell = ways[Int(picks[at].1) % ways.size]
+    text.add("\n{at},{Factor.all.map(it => if it == factor { cell } else { "x" }).join(",")}")
+  }
+
+  names = sheet_csv.read(text).cartons.map(carton => condition_name(carton.condition(factor)))
+  for at, name in names {
+    for earlier in 0..at {
+      expect (names[earlier] == name) == (meant[earlier] == meant[at])
+    }
+  }
+
+  conditions = conditions_of(sheet_csv.read(text).cartons).filter(it => it.factor == factor)
+  expect conditions.size == Set.of(meant).size
 }
 
 test "a cause's name has its twins, and says how a pair acts" {
