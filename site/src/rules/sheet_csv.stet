@@ -159,11 +159,13 @@ fn find_columns(headings: [Text]) -> List<(Column, Size)> {
   places
 }
 
-// "Night" and "night" are one shift, which is spelled as it was the first time.
+// "Night", "night" and "Night shift" are one shift, which is spelled as it was the first time.
 data Spellings { first_seen: Map<Condition, Text> = Map() }
 
 fn Spellings.usual(edit self, factor: Factor, typed: Str) -> Text {
-  @first_seen.get_or_insert(Condition { factor, value: unicode.name_key(typed) }, typed)
+  key = unicode.name_key(typed)
+  value = unicode.words(key).filter(word => word != factor.name).join(" ")
+  @first_seen.get_or_insert(Condition { factor, value }, typed)
 }
 
 fn Row.refuse(self, reason: Str) -> never { fail Unreadable { message: "Line {@line} {reason}" } }
