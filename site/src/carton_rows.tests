@@ -30,3 +30,21 @@ test "the file reads back as the hold list, and just the held cartons have a rea
     if row.status == "held" { expect row.reason != "" } else { expect row.reason == "" }
   }
 }
+
+test "the file marks just the values that a spreadsheet would turn into other ones" {
+  (value, written) = each(
+    ("340123450000000017", "'340123450000000017"),
+    ("007", "'007"),
+    ("3-4", "'3-4"),
+    ("1E5", "'1E5"),
+    ("C-101", "C-101"),
+    ("12", "12"),
+  )
+  cartons = [Carton { id: value, glue: value, press: value, mold: value, shift: value }]
+  investigation =
+    Investigation(1, "Test", cartons, [Sample { carton: cartons[0], tested: 5, peeled: 2 }])
+  findings = assess(investigation, survey(cartons))
+  file = to_csv(hold_rows(carton_states(investigation, findings), findings, []))
+  expect csv.rows(file, ',')[1]
+    == List.filled(5, Text(written)) + ["2 of 5 peeled", "Failed its test"]
+}
