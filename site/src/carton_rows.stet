@@ -81,7 +81,8 @@ fn reason_to_hold(state: CartonState, findings: Findings, twins: [Twins]) -> Tex
 }
 
 pub fn to_csv(rows: [CartonRow]) -> Text {
-  var writer = csv.Writer.for_people(',')
+  // The sheet's five columns are words, or a spreadsheet would round a long id and make 7 of 007.
+  var writer = csv.Writer.for_people(',', List.filled(5, csv.ColumnFormat.words))
   writer.write_row(["carton", "glue", "press", "mold", "shift", "result", "reason"])
   for row in rows {
     writer.write_row([row.id, row.glue, row.press, row.mold, row.shift, row.result, row.reason])
