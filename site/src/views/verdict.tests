@@ -59,6 +59,15 @@ test "scattered failures point off the sheet, and hold everything" {
   expect text_of(tab, ".stamp") == "Hold 3 of 3"
 }
 
+// Glue A and glue B each peeled, and nothing speaks against the two as separate faults.
+test "something off the sheet doesn't claim the best fit when it leads by its head start" {
+  tab = open_sheet(["A1xD", "B2yN", "C3zD", "C3zN", "C1zD", "C2zN"], [(1, 2), (2, 2), (3, 0)])
+  tab.click("Report")
+  expect text_of(tab, ".verdict h2") == "Something not on the sheet"
+  expect text_of(tab, ".caveat")
+    == "It leads only because it starts ahead. Glue A / Mold x and, separately, Glue B / Mold y fits the samples at least as well."
+}
+
 test "a practice case owns up to the cartons that the hold list missed" {
   results = List.filled_by(12, at => (at % 4 + 1, if at % 4 < 2 { 3 } else { 0 }))
   tab = open_sheet(["A1xD", "A2xD", "B1xD", "B2xD"], results, planted: :single(press("1")))
