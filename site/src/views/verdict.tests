@@ -1,6 +1,8 @@
 import test_tabs { css }
-import ../rules/examples { press }
-import ../steps { open_case, open_sheet, play_to_the_end, text_of }
+import ../rules/evidence { Sample, Severity }
+import ../rules/examples { Recipe, press, sheet_from }
+import ../rules/suspects { line_up }
+import ../steps { open_case, open_saved, open_sheet, play_to_the_end, text_of }
 
 with test_tabs
 
@@ -66,6 +68,32 @@ test "something off the sheet doesn't claim the best fit when it leads by its he
   expect text_of(tab, ".verdict h2") == "Something not on the sheet"
   expect text_of(tab, ".caveat")
     == "It leads only because it starts ahead. Glue A / Mold x and, separately, Glue B / Mold y fits the samples at least as well."
+}
+
+test "the sheet is never ruled out while a condition or pair on it fits every sample" (
+  first: Recipe,
+  others: [Recipe],
+  pick: u16,
+  sampled: [u8],
+  severity: Severity,
+) {
+  set_time_limit(120s)
+  cartons = sheet_from(first, others)
+  causes = line_up(cartons).map(it => it.cause).filter(it => not it.conditions().is_empty())
+  culprit = causes[Int(pick) % causes.size]
+  samples = sampled[..min(sampled.size, 5)].map(at => {
+    carton = cartons[Int(at) % cartons.size]
+    peeled = if culprit.touches(carton) { 1 + Int(at) % 3 } else { 0 }
+    Sample { carton, tested: severity.pairs_to_test, peeled }
+  })
+
+  // With no carton to ask for, the page opens at its verdict.
+  var investigation = Investigation(1, "Week 12", cartons, samples)
+  investigation.severity = severity
+  for carton in cartons { investigation.set_reachable(carton, false) }
+  tab = open_saved(investigation)
+  expect tab.count(css(".verdict")) == 1
+  expect not text_of(tab, ".caveat").contains("No condition or pair")
 }
 
 test "a practice case owns up to the cartons that the hold list missed" {
