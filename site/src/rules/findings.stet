@@ -1,6 +1,6 @@
 // Puts the rules together, to say where an investigation stands.
 import ./companions { Companions, Twins, inseparable, usual_companions }
-import ./evidence { tally }
+import ./evidence { head_start, tally }
 import ./holds { has_failed, hold_list }
 import ./investigation { Investigation }
 import ./next_carton { choose, is_preferred, is_suspected, is_worth_asking, suspected }
@@ -181,6 +181,16 @@ pub fn Findings.favored(self, carton: Carton, has_peeled: Bool) -> Cause? {
   causes.first_where(cause => cause is not :unrecorded and cause.touches(carton) == has_peeled)
     else causes.first_where(cause => cause is :unrecorded)
 }
+
+// The best supported condition or pair that fits the samples at least as well as the leader, head
+// starts aside.
+pub fn Findings.as_good_a_fit(self) -> Cause? {
+  (@remaining + @cleared)
+    .first_where(it => not it.suspect.cause.conditions().is_empty() and fit(it) >= fit(@leader()))
+    .map(it => it.suspect.cause)
+}
+
+fn fit(standing: Standing) -> Int { standing.tally.score - head_start(standing.suspect.cause) }
 
 pub fn Findings.standing_of(self, cause: Cause) -> Standing {
   @remaining.first_where(it => it.suspect.cause == cause)

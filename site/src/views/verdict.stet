@@ -41,7 +41,12 @@ pub view Verdict(investigation: Investigation, findings: Findings, twins: [Twins
   if findings.stage() != :nothing_peeled {
     if @cause is :unrecorded {
       <p class="caveat">
-        "No condition or pair on the sheet fits the samples as well. Look at what it doesn't record, such as the soles' supplier or the humidity."
+        if findings.as_good_a_fit() is some(rival) {
+          "It leads only because it starts ahead. " <CauseName cause={rival} twins={twins}/>
+          " fits the samples at least as well."
+        } else {
+          "No condition or pair on the sheet fits the samples as well. Look at what it doesn't record, such as the soles' supplier or the humidity."
+        }
       </p>
     } else {
       <Contrast investigation={investigation} cause={@cause}/>
