@@ -79,6 +79,13 @@ test "skipping a carton asks for another, and drops its half-filled marks" {
   expect asked_carton(tab) == "3" and tab.is_disabled("Record")
 }
 
+test "her marks survive a change to the share of pairs that she expects to peel" {
+  tab = open_three_cartons()
+  for pair in [1, 2] { tab.click("Pair {pair} peeled") }
+  tab.type(css(".severity select"), "about 70% of pairs to peel")
+  expect asked_carton(tab) == "1" and text_of(tab, ".submit") == "Record: 2 of 5 peeled"
+}
+
 test "a carton that's asked for again starts with an empty bench" {
   tab = open_sheet(["A1xD", "B1xD"], [(1, 2)])
   tab.click("I can't get this carton")
