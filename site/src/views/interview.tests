@@ -1,4 +1,4 @@
-import test_tabs { css, open_tab, wait }
+import test_tabs { BrowserTab, css, open_tab, wait }
 import ../steps {
   answer, asked_carton, bar_width, open_case, open_sheet, open_three_cartons, text_of,
 }
@@ -84,6 +84,35 @@ test "her marks survive a change to the share of pairs that she expects to peel"
   for pair in [1, 2] { tab.click("Pair {pair} peeled") }
   tab.type(css(".severity select"), "about 70% of pairs to peel")
   expect asked_carton(tab) == "1" and text_of(tab, ".submit") == "Record: 2 of 5 peeled"
+}
+
+type Aside = expect_rare | expect_severe | remove_sample | bring_back | record_in_another_tab
+type Work = mark | mark_clean | add_pair
+
+fn bench_of(tab: BrowserTab) -> Text {
+  "{asked_carton(tab)}, {text_of(tab, "output")}, {text_of(tab, ".submit")}"
+}
+
+test "once she has begun on a carton, nothing that's done away from the bench changes it" {
+  (work, aside) = (each(Work.all), each(Aside.all))
+  tab = open_sheet(["A1xD", "A2xD", "B2xD", "B1yN"], [(2, 2)])
+  tab.click("I can't get this carton")
+  tab.click(match work {
+    :mark => "Pair 4 peeled"
+    :mark_clean => "None peeled"
+    :add_pair => "One pair more"
+  })
+
+  begun = bench_of(tab)
+  match aside {
+    :expect_rare => tab.type(css(".severity select"), "about 20% of pairs to peel")
+    :expect_severe => tab.type(css(".severity select"), "about 70% of pairs to peel")
+    :remove_sample => tab.click("Remove sample 1")
+    :bring_back => tab.click(css(".skipped button"))
+    :record_in_another_tab => answer(open_tab("/"), 0)
+  }
+
+  expect bench_of(tab) == begun
 }
 
 test "a carton that's asked for again starts with an empty bench" {
