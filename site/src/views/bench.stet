@@ -9,12 +9,20 @@ import ./shoe { Shoe }
 
 const most_pairs = 12
 
-pub view Bench(investigation: Investigation, carton: Carton, on.record: Sample, children: view()) {
+// `on.begin` says that she has started on this carton, so another mustn't take its place.
+pub view Bench(
+  investigation: Investigation,
+  carton: Carton,
+  on.begin,
+  on.record: Sample,
+  children: view(),
+) {
   var marks = List.filled(investigation.severity.pairs_to_test, false)
 
   // A clean result has to be chosen, or a second click on Record would invent one for the next
   // carton.
   var is_marked_clean = false
+  var is_begun = false
   var flexing: Size? = none
 
   live tested = PairCount.of(@marks.size) else panic("the bench has from 1 to 12 pairs")
@@ -22,20 +30,45 @@ pub view Bench(investigation: Investigation, carton: Carton, on.record: Sample, 
   live is_answered = @peeled > 0 or @is_marked_clean
   live offers_to_flex = investigation.planted is not none and (flex.running or not @is_answered)
 
+  task lay_out_pairs {
+    run while not @is_begun
+    restart on investigation.severity
+
+    @marks = List.filled(investigation.severity.pairs_to_test, false)
+  }
+
+  fn begin() {
+    @is_begun = true
+    on.begin()
+  }
+
   fn toggle(at: Size) {
+    begin()
     @marks[at] = not @marks[at]
     @is_marked_clean = false
   }
 
   fn mark_clean() {
+    begin()
     @marks.fill(false)
     @is_marked_clean = true
+  }
+
+  fn add_pair() {
+    begin()
+    @marks.push(false)
+  }
+
+  fn drop_pair() {
+    begin()
+    _ = @marks.pop()
   }
 
   action flex() {
     skip if running
 
     planted = investigation.planted else return
+    begin()
     seed = investigation.id * 10_000 + investigation.samples.size
     for at, has_peeled in practice.flex(planted, carton, @tested, seed) {
       @flexing = at
@@ -53,6 +86,7 @@ pub view Bench(investigation: Investigation, carton: Carton, on.record: Sample, 
     on.record(Sample { carton, tested: @tested, peeled: @peeled })
     @marks.fill(false)
     @is_marked_clean = false
+    @is_begun = false
   }
 
   <form on.submit={submit()}>
@@ -83,7 +117,7 @@ pub view Bench(investigation: Investigation, carton: Carton, on.record: Sample, 
             class="icon ghost"
             aria-label="One pair fewer"
             disabled={@tested == 1}
-            on.click={_ = @marks.pop()}
+            on.click={drop_pair()}
           >
             <Icon name={icons.minus}/>
           </button>
@@ -93,7 +127,7 @@ pub view Bench(investigation: Investigation, carton: Carton, on.record: Sample, 
             class="icon ghost"
             aria-label="One pair more"
             disabled={@tested == most_pairs}
-            on.click={@marks.push(false)}
+            on.click={add_pair()}
           >
             <Icon name={icons.plus}/>
           </button>

@@ -13,7 +13,8 @@ import ./suspect_list { SuspectList }
 import ./trail { Trail }
 import ./verdict { Verdict }
 
-// `picked` is a carton that she has chosen to test, in place of the one that the page suggests.
+// `picked` is a carton that she has chosen or begun to test, which stays whatever the page
+// suggests.
 pub view Interview(
   investigation: Investigation,
   sheet: Survey,
@@ -50,9 +51,10 @@ pub view Interview(
           carton={carton}
         />
         <Bench
-          key={(carton.id, investigation.severity)}
+          key={carton.id}
           investigation={investigation}
           carton={carton}
+          on.begin={@picked = carton}
           on.record={record(value)}
         >
           if findings.next == carton {

@@ -147,9 +147,10 @@ test "two tabs add to the same investigation" {
   second = open_tab("/")
   second.click("Pair 1 peeled")
   answer(first, 0)
-  expect asked_carton(second) == "3" and second.is_disabled("Record")
-  answer(second, 2)
-  expect first.texts(css(".totals dd"))[0] == "3"
+  expect asked_carton(first) == "3" and asked_carton(second) == "1"
+  second.click("Record: 1 of 5 peeled")
+  expect text_of(first, ".samples li") == "2 2 of 5 peeled | 1 none of 5 peeled | 1 1 of 5 peeled"
+  expect asked_carton(second) == asked_carton(first) and second.is_disabled("Record")
 }
 
 test "once few suspects remain, the nearest that were cleared are listed with the reason" {
