@@ -44,6 +44,15 @@ test "a file gives the investigation its name, and a bad file doesn't leave the 
   expect text_of(tab, "h1") == "week 12"
 }
 
+test "a file that's refused leaves the cells and the name that she typed" {
+  tab = open_tab("/")
+  tab.type(paste_box, cells)
+  tab.type("Name", "Week 12")
+  drop_file(tab, "week.xlsx", [0x50, 0x4b, 0xff, 0xfe])
+  expect text_of(tab, ".outcome").starts_with("week.xlsx ")
+  expect tab.value(paste_box) == cells and tab.value("Name") == "Week 12"
+}
+
 test "the example can be opened again" {
   tab = open_tab("/")
   tab.click("Download an example")
