@@ -48,9 +48,13 @@ test "a file that's refused leaves the cells and the name that she typed" {
   tab = open_tab("/")
   tab.type(paste_box, cells)
   tab.type("Name", "Week 12")
-  drop_file(tab, "week.xlsx", [0x50, 0x4b, 0xff, 0xfe])
+  (byte, size) = each((u8(0xff), 4), (u8('a'), max_file_bytes + 1))
+  drop_file(tab, "week.xlsx", List.filled(size, byte))
   expect text_of(tab, ".outcome").starts_with("week.xlsx ")
   expect tab.value(paste_box) == cells and tab.value("Name") == "Week 12"
+  tab.type(paste_box, "{cells}\n")
+  tab.click("Start the interview")
+  expect text_of(tab, "h1") == "Week 12"
 }
 
 test "the example can be opened again" {
