@@ -35,12 +35,11 @@ pub view OwnSheet(on.start: NamedSheet) {
   action open_file(file: File) {
     restart if running
 
-    (@text, @title, @file_problem) = ("", "", none)
     name = Files.name(file)
     if Files.size(file) > max_file_bytes {
       @file_problem = "{name} is too large to be a production sheet."
     } else if await Files.read_text(file) is some(contents) {
-      (@text, @title) = (contents, name.strip_suffix(".csv") else name)
+      (@text, @title, @file_problem) = (contents, name.strip_suffix(".csv") else name, none)
     } else {
       @file_problem = "{name} isn't plain text. Save it as “CSV UTF-8”, or paste its cells here."
     }
@@ -105,7 +104,9 @@ pub view OwnSheet(on.start: NamedSheet) {
       </p>
       <div class="finish">
         <label>"Name" <input value={edit @title} placeholder={default_title}/></label>
-        <button class="primary" disabled={@attempt is not :ready(_)}>"Start the interview"</button>
+        <button class="primary" disabled={open_file.running or @attempt is not :ready(_)}>
+          "Start the interview"
+        </button>
       </div>
     </form>
   </uploads.DropZone>
