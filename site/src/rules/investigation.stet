@@ -25,38 +25,29 @@ pub fn Investigation.new(
   samples: [Sample],
   planted: Cause? = none,
 ) -> Investigation {
-  require not cartons.is_empty()
-  claim result.cartons == cartons and result.out_of_reach.is_empty()
-  claim if samples.all(sample => cartons.has(sample.carton)) { result.samples == samples }
+  require not cartons.is_empty() and samples.all(sample => cartons.has(sample.carton))
+  claim result.cartons == cartons and result.samples == samples and result.out_of_reach.is_empty()
 
-  Investigation {
-    id,
-    title,
-    cartons,
-    samples: samples.filter(it => cartons.has(it.carton)),
-    planted,
-  }
+  Investigation { id, title, cartons, samples, planted }
 }
 
-// Adds a sample after the others, unless it's from another sheet.
+// Adds a sample after the others.
 pub fn Investigation.record(edit self, sample: Sample) {
-  claim @samples == if @cartons.has(sample.carton) { old @samples + [sample] } else { old @samples }
+  require @cartons.has(sample.carton)
+  claim @samples == old @samples + [sample]
   claim identical(self, Investigation { ..old self, samples: @samples })
 
   @insert(@samples.size, sample)
 }
 
 pub fn Investigation.insert(edit self, at: Size, sample: Sample) {
-  spec place = min(at, old @samples.size)
-  claim if @cartons.has(sample.carton) {
-    @samples == (old @samples)[..place] + [sample] + (old @samples)[place..]
-  } else {
-    @samples == old @samples
-  }
+  require @cartons.has(sample.carton)
 
+  spec place = min(at, old @samples.size)
+  claim @samples == (old @samples)[..place] + [sample] + (old @samples)[place..]
   claim identical(self, Investigation { ..old self, samples: @samples })
 
-  if @cartons.has(sample.carton) { @samples.insert(min(at, @samples.size), sample) }
+  @samples.insert(min(at, @samples.size), sample)
 }
 
 // Returns false if that sample is no longer in that place.

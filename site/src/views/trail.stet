@@ -53,7 +53,7 @@ pub view Trail(
       <div class="chances">
         <small>"Part of the cause"</small>
         for condition in @rows key condition {
-          chance = suspicions.get(condition) else 0.0
+          chance = suspicions.get(condition) else panic("every condition is suspected")
           is_shared = twins.any(it => it.first == condition or it.second == condition)
           <span data-factor={condition.factor}>
             <i style.width="{chance * 100.0}%"></i>
@@ -86,8 +86,7 @@ view Column(state: CartonState, row_of: Map<Condition, Int>, is_asked: Bool, on.
   >
     <span class="box" class.held={state.is_held}></span>
     for factor in Factor.all {
-      row = row_of.get(state.carton.condition(factor)) else continue
-      <i data-factor={factor} style.grid-row={row + 2}></i>
+      <i data-factor={factor} style.grid-row={row_for(state.carton, factor, row_of) + 2}></i>
     }
   </button>
 }
@@ -111,6 +110,10 @@ fn in_reading_order(conditions: [Condition]) -> List<Condition> {
   })
 }
 
+fn row_for(carton: Carton, factor: Factor, row_of: Map<Condition, Int>) -> Int {
+  row_of.get(carton.condition(factor)) else panic("each of the sheet's conditions has a row")
+}
+
 fn grouped(
   states: [CartonState],
   grouping: Factor?,
@@ -118,7 +121,5 @@ fn grouped(
 ) -> List<CartonState> {
   first = grouping else return states
   factors = [first] + Factor.all.filter(factor => factor != first)
-  states.sorted_by(
-    state => factors.map(factor => row_of.get(state.carton.condition(factor)) else 0)
-  )
+  states.sorted_by(state => factors.map(factor => row_for(state.carton, factor, row_of)))
 }
