@@ -1,4 +1,5 @@
-import ./examples { one_glue_sheet }
+import ./evidence { Severity }
+import ./examples { glue, one_glue_sheet }
 import ./findings { Findings, Survey, assess, survey }
 
 data Outcome { questions: Int, found_cause: Bool, shipped_bad_carton: Bool }
@@ -126,4 +127,68 @@ test "when every carton is bad, hardly any interview releases one" {
   }
 
   expect releases <= 2
+}
+
+// Each pair peels by chance, at `rate` in a carton that the culprit touches and 1.5% in any other.
+fn noisy_sample(
+  culprit: Cause,
+  carton: Carton,
+  tested: PairCount,
+  rate: F64,
+  edit rng: random.Rng,
+) -> Sample {
+  chance = if culprit.touches(carton) { rate } else { 0.015 }
+  Sample { carton, tested, peeled: List.filled_by(tested, _ => rng.chance(chance)).count(it => it) }
+}
+
+// This is README.md's table too. `covered` counts the runs that `no_affected_carton_ships` is
+// about.
+test "a fault that's on the sheet releases bad cartons as often as the README says" {
+  set_time_limit(120s)
+  (faults, rate, severity, covered, releasing) = each(
+    (1, 0.4, Severity.frequent, 222, 0),
+    (1, 0.2, Severity.frequent, 154, 10),
+    (2, 0.4, Severity.frequent, 234, 3),
+    (2, 0.2, Severity.occasional, 167, 8),
+    (2, 0.2, Severity.frequent, 74, 83),
+  )
+  sheet = survey(cartons())
+  culprits = sheet.suspects.map(it => it.cause).filter(cause => {
+    if faults == 1 { cause is :single(_) } else { cause is :either(_, _) }
+  })
+
+  var counts = (0, 0)
+  for seed in 0..300 {
+    var rng = random.new(seed)
+    culprit = rng.choice(culprits) else panic("the practice sheet has causes of each kind")
+    affected = sheet.cartons.filter(carton => culprit.touches(carton))
+    complaints = rng.sample(affected, 2).map(carton => Sample { carton, tested: 5, peeled: 2 })
+    var investigation = Investigation(seed, "Test", sheet.cartons, complaints)
+    investigation.severity = severity
+    while assess(investigation, sheet).next is some(carton) {
+      investigation.record(noisy_sample(culprit, carton, severity.pairs_to_test, rate, edit rng))
+    }
+
+    held = assess(investigation, sheet).held
+    misled = investigation.samples.count(it => culprit.touches(it.carton) == it.is_clean())
+    if misled <= 1 { counts.0 += 1 }
+    if affected.any(carton => not held.has(carton)) { counts.1 += 1 }
+  }
+
+  expect counts == (covered, releasing)
+}
+
+// These figures are in README.md's open questions.
+test "large samples hide a bad glue as often as the README says, but release none of it" {
+  set_time_limit(120s)
+  (tested, found) = each((20, 100), (50, 92), (100, 16), (200, 0))
+  (sheet, culprit) = (survey(cartons()), Cause.single(glue("G-212")))
+  runs = List.filled_by(100, seed => {
+    var rng = random.new(seed)
+    samples = sheet.cartons.map(carton => noisy_sample(culprit, carton, tested, 0.4, edit rng))
+    assess(Investigation(seed, "Test", sheet.cartons, samples), sheet)
+  })
+
+  expect runs.count(it => it.leader().suspect.includes(culprit)) == found
+  expect runs.all(it => it.held.count(carton => culprit.touches(carton)) == 12)
 }
