@@ -153,6 +153,15 @@ test "two tabs add to the same investigation" {
   expect asked_carton(second) == asked_carton(first) and second.is_disabled("Record")
 }
 
+test "a tab follows another to a new sheet, and leaves its begun carton behind" {
+  first = open_three_cartons()
+  first.click("Pair 1 peeled")
+  second = open_tab("/")
+  for button in ["Start page", "The usual companions", "Replace it"] { second.click(button) }
+  expect asked_carton(first) == "C-115" and first.is_visible("Flex them for me")
+  expect first.count(css(".column")) == 48
+}
+
 test "once few suspects remain, the nearest that were cleared are listed with the reason" {
   tab = open_sheet(["A1xD", "B1xD", "B1xD"], [(1, 2), (2, 0), (3, 0)])
   expect text_of(tab, ".cleared .cause") == "Press 1 / Mold x / Shift D | Glue B"
