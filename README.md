@@ -11,8 +11,6 @@ It's written in Stet, whose pages are experimental, and has only been tried in C
 
 ## Open questions
 
-- **Should it be harder to release cartons?** If the fault is scattered and isn't on the sheet, from a tenth to a third of simulated interviews release a bad carton (see [Scattered faults](#scattered-faults)). The owner has accepted the rule for clearing, and a stricter one would likely make every interview longer, so it stands.
-- **Should the page start by expecting 20% of pairs to peel?** It starts at 40%. If two separate faults peel 20% and the setting is left alone, 83 interviews in 300 release a bad carton, against 8 with it set to 20% (see [Faults on the sheet](#faults-on-the-sheet)). The price is 10 pairs in each sample, in place of 5.
 - **Should a few peeled pairs in a large sample count against a cause?** Today even 1 of 100 counts in favor. The bench takes at most 12 pairs, but a sheet's results can have 999. With 20, 50, 100 and 200 pairs tested from each of the example's cartons, a bad glue is the explanation in 100, 92, 16 and 0 runs of 100. Its cartons were always held. The alternative is a background rate of peeling that a sample has to beat.
 - **Should a carton with an unknown value be held?** A cell such as "?" or "n/a" is taken as one more glue, press, mold or shift, so its carton can be released though it really had the bad one. The page could refuse such cells, as it does empty ones, or hold their cartons.
 - **Should the chart divide a chance among causes that touch the same cartons?** If press 1 ran just glues A and B, and they ran nowhere else, all three can show 99% as part of the cause. The list of suspects says that they're inseparable, but the chart only says "shared" of conditions that always occurred together.
@@ -20,7 +18,7 @@ It's written in Stet, whose pages are experimental, and has only been tried in C
 ## Using it
 
 1. Open a practice case, where the page can flex the pairs for you, or your own sheet as a CSV file or pasted cells. It needs the columns `carton`, `glue`, `press`, `mold` and `shift`, and may have `tested` and `peeled`. Peeled pairs with no number tested count as returns. A sheet can have 2,000 cartons and 80 *conditions*, such as "press 2". Case, extra spaces and the factor's own name don't matter, so "2" and "Press 2" are one press. The page names the columns that it doesn't use. It refuses a sheet that repeats a column that it reads, or where stray quotation marks, such as ditto marks, would hide a row.
-2. On **Interview**, mark the pairs that peeled and record them. You can skip a carton, remove a mistaken sample, or choose your own carton from the chart or from **Sheet**. Once you've begun on a carton, it stays on the bench even if the suggestion changes. Marks are only saved when you record them, so a reload or a visit to the start page clears them.
+2. On **Interview**, mark the pairs that peeled and record them. You can skip a carton, remove a mistaken sample, or choose your own carton from the chart or from **Sheet**. Once you've begun on a carton, it stays on the bench even if the suggestion changes. Marks are only saved when you record them, so a reload or a visit to the start page clears them. A reload also clears pasted cells that you haven't started on.
 3. **Report** has the explanation and the hold list at any time, to download, copy or print. In the file, a value that a spreadsheet would change as a number, such as 007 or an 18-digit id, has a ' before it. One such as MAR12 doesn't, and may be shown as a date. The copy has the ids just as they are.
 
 ## How it decides
@@ -30,9 +28,9 @@ The brief leaves these open, so they're this page's choices.
 - **The suspects** are each condition alone, each two where they meet, each two as separate faults, a fault in every carton, and something that isn't on the sheet. Causes that touch the very same cartons are one suspect, except that something off the sheet is never merged with anything.
 - **A fault in every carton** is weighed and cleared just as a single condition is. It's named for the conditions that every carton had, or else "Something in every carton". When it leads, the verdict warns that the sheet can't tell it from anything else that all the cartons shared.
 - **Something not on the sheet** is a scattered fault, taken to affect one carton in three. It starts ahead of the others, and the verdict says so if that's the only reason that it leads a condition or pair. Everything is held while it or a fault in every carton remains. Once only those two do, the interview ends, and the page says that both hold every carton.
-- **Their chances** follow Bayes' rule, with simpler causes starting ahead, except for the limits below. The page assumes that soles are peeling somewhere, in 40% of an affected carton's pairs (or 20% or 70%, as you choose) and 1.5% of any other's. It takes samples to be independent, even two from one carton. The percentages are only as good as those assumptions.
+- **Their chances** follow Bayes' rule, with simpler causes starting ahead, except for the limits below. The page assumes that soles are peeling somewhere, in 20%, 40% or 70% of an affected carton's pairs, as you choose, and 1.5% of any other's. Your own sheet starts at 20%, which takes twice the pairs but releases fewer bad cartons (see [Faults on the sheet](#faults-on-the-sheet)). A practice case starts at 40%, and a saved investigation keeps its setting. It takes samples to be independent, even two from one carton. The percentages are only as good as those assumptions.
 - **One sample's weight is limited.** A clean one divides the odds of a cause that touches its carton by at most 23, and a failed one multiplies them by at most 128. A failed sample always counts in favor, and at least doubles the odds of such a cause on the sheet. That's so even for 1 pair in 100, which Bayes' rule would count heavily against it. So large samples mislead: at 1.5%, three in four sound cartons would fail a test of 100 pairs, and be held.
-- **A suspect is cleared** in one of two ways. Either it has two clean samples against it, and is 64 times less likely than the leader. Or there are two failures that it can't explain, and it would be that far behind even with its own clean samples left out, so that a first clean sample never tips it over. A later sample can bring it back. So cartons come off hold late: ruling out a second fault takes two clean samples that had each innocent condition, and a sheet with many molds makes a long interview.
+- **A suspect is cleared** in one of two ways. Either it has two clean samples against it, and is 64 times less likely than the leader. Or there are two failures that it can't explain, and it would be that far behind even with its own clean samples left out, so that a first clean sample never tips it over. A later sample can bring it back. So cartons come off hold late: ruling out a second fault takes two clean samples that had each innocent condition, and a sheet with many molds makes a long interview. Even so, if the fault is scattered and isn't on the sheet, from a tenth to a third of simulated interviews release a bad carton (see [Scattered faults](#scattered-faults)).
 - **The next carton** is the one that divides the remaining suspicion most evenly. It counts half as much again if *usual companions* came apart in it, and a third as much for each sample that it has already given, up to three. Usual companions are two conditions that share at least three cartons and 60% of their cartons, and that each have a 5% chance of being part of the cause.
 
 ## The rules that it keeps
