@@ -4,6 +4,8 @@ import test_tabs { BrowserTab, css, open_blank_tab, open_tab, wait }
 import ./rules/evidence { Sample }
 import ./rules/examples { sheet_of }
 import ./rules/investigation { Investigation }
+import ./rules/practice
+import ./rules/sheet { Carton }
 import ./rules/suspects { Cause }
 
 // Opens a sheet as if it had been saved. Each result is a carton's number, and how many of five
@@ -19,6 +21,25 @@ pub fn open_saved(investigation: Investigation) -> BrowserTab {
   tab = open_blank_tab()
   tab.store(:local, "investigation", `{"current":` + json.encode(investigation) + "}")
   tab.visit("/")
+  tab
+}
+
+// A sheet's cells, which have room for one sample from each carton.
+pub fn cells_of(cartons: [Carton], samples: [Sample] = []) -> Text {
+  rows = cartons.map(it => {
+    result = samples.first_where(sample => sample.carton == it)
+      .map(sample => "{sample.tested},{sample.peeled}")
+    "{it.id},{it.glue},{it.press},{it.mold},{it.shift},{result else ","}"
+  })
+
+  "carton,glue,press,mold,shift,tested,peeled\n{rows.join("\n")}"
+}
+
+// Opens a sheet as her own.
+pub fn open_pasted(cartons: [Carton], samples: [Sample]) -> BrowserTab {
+  tab = open_tab("/")
+  tab.type(css("textarea"), cells_of(cartons, samples))
+  tab.click("Start the interview")
   tab
 }
 
@@ -41,6 +62,22 @@ pub fn answer(tab: BrowserTab, peeled: Int) {
   if peeled == 0 { tab.click("None peeled") }
   for pair in 1..=peeled { tab.click("Pair {pair} peeled") }
   tab.click(css(".submit"))
+}
+
+// Answers as if the example sheet's glue G-212 were bad. It returns each carton that was asked for,
+// with the chances that were showing.
+pub fn answer_for_bad_glue(tab: BrowserTab) -> List<Text> {
+  var questions = List<Text>()
+  while asked_carton(tab) != "" {
+    questions.push("{asked_carton(tab)}: {text_of(tab, ".suspects li, .chances b")}")
+    answer(tab, if bad_glue_ids().has(asked_carton(tab)) { 2 } else { 0 })
+  }
+
+  questions
+}
+
+pub fn bad_glue_ids() -> List<Text> {
+  practice.cartons().filter(carton => carton.glue == "G-212").map(carton => carton.id)
 }
 
 pub fn play_to_the_end(tab: BrowserTab) {

@@ -26,6 +26,11 @@ pub fn sample(carton: Int, peeled: Int, of: PairCount = 5) -> Sample {
   Sample { carton: small_sheet()[carton - 1], tested: of, peeled }
 }
 
+// A sample from the example sheet, by the number in its carton's name.
+pub fn example_sample(carton: Int, peeled: Int, of: PairCount = 5) -> Sample {
+  Sample { carton: practice.cartons()[carton - 101], tested: of, peeled }
+}
+
 // The example sheet, as if the whole run had used one batch of glue.
 pub fn one_glue_sheet() -> List<Carton> {
   practice.cartons().map(carton => Carton { ..carton, glue: "G-211" })

@@ -1,5 +1,9 @@
 import test_tabs { BrowserTab, css, open_blank_tab, open_tab }
-import ../steps { answer, open_three_cartons, text_of }
+import ../rules/examples { example_sample }
+import ../steps {
+  answer, answer_for_bad_glue, asked_carton, bad_glue_ids, open_case, open_pasted,
+  open_three_cartons, text_of,
+}
 
 with test_tabs
 
@@ -19,8 +23,38 @@ test "a pasted sheet is described, and then investigated with its results" {
   tab.type(paste_box, cells)
   expect text_of(tab, ".outcome") == "Found 3 cartons, 6 conditions and 1 result. Not used: notes."
   tab.click("Start the interview")
+  tab.type(css(".severity select"), "about 40% of pairs to peel")
   expect text_of(tab, ".suspects .chance") == "26% | 26% | 26% | 17% | 3%"
   expect tab.is_disabled("Record") and not tab.is_visible("Flex them for me")
+}
+
+fn setting(tab: BrowserTab) -> Text { tab.value(css(".severity select")) }
+
+test "her own sheet starts at 20%, and finds a bad glue that peels that many" {
+  set_time_limit(120s)
+  tab = open_pasted(practice.cartons(), [example_sample(106, 2)])
+  expect setting(tab) == "occasional"
+  expect asked_carton(tab) == "C-141" and text_of(tab, "output") == "10 pairs"
+  expect answer_for_bad_glue(tab).size == 13
+  expect text_of(tab, ".verdict h2") == "Glue G-212" and text_of(tab, ".suspects .chance") == "99%"
+  tab.click("See the hold list")
+  expect tab.texts(css("td.carton-id")) == bad_glue_ids()
+}
+
+test "a practice case starts at 40%" {
+  tab = open_case(each(practice.Case.all).title)
+  expect setting(tab) == "frequent" and text_of(tab, "output") == "5 pairs"
+}
+
+// It's written out, so that it stays just as an earlier page saved it.
+const earlier_save = `{"current":{"id":1,"title":"Week 9","cartons":[{"id":"1","glue":"A","press":"1","mold":"x","shift":"D"},{"id":"2","glue":"?","press":"1","mold":"x","shift":"D"}],"samples":[{"carton":{"id":"1","glue":"A","press":"1","mold":"x","shift":"D"},"tested":5,"peeled":2}],"out_of_reach":[],"severity":"frequent"}}`
+
+test "a saved investigation opens with its own setting and cartons" {
+  tab = open_blank_tab()
+  tab.store(:local, "investigation", earlier_save)
+  tab.visit("/")
+  expect setting(tab) == "frequent" and text_of(tab, "output") == "5 pairs"
+  expect text_of(tab, ".names span") == "Glue ? | Glue A | Press 1 | Mold x | Shift D"
 }
 
 test "a mistake in the sheet is pointed out, and can be mended in place" {

@@ -14,7 +14,12 @@ pub view Start(on.open) {
   }
 
   fn open_sheet(sheet: NamedSheet) {
-    open(Investigation(desk.new_id(), sheet.title, sheet.reading.cartons, sheet.reading.samples))
+    var investigation =
+      Investigation(desk.new_id(), sheet.title, sheet.reading.cartons, sheet.reading.samples)
+
+    // Expecting too much peeling ships bad cartons, and expecting too little only costs pairs.
+    investigation.severity = :occasional
+    open(investigation)
   }
 
   <main class="start">
