@@ -1,7 +1,8 @@
 import test_tabs { BrowserTab, css, open_blank_tab, open_tab }
 import ../rules/examples { example_sample }
+import ../rules/sheet { Carton }
 import ../steps {
-  answer, answer_for_bad_glue, asked_carton, bad_glue_ids, open_case, open_pasted,
+  answer, answer_for_bad_glue, asked_carton, bad_glue_ids, cells_of, open_case, open_pasted,
   open_three_cartons, text_of,
 }
 
@@ -65,6 +66,40 @@ test "a mistake in the sheet is pointed out, and can be mended in place" {
   tab.type(paste_box, cells)
   tab.click("Start the interview")
   expect text_of(tab, "h1") == "week 12"
+}
+
+const advice = "Fill it in, or else take the row out and hold that carton by hand."
+
+// C-146 really had the bad glue.
+fn with_three_glues_as(glue: Str) -> Text {
+  cells_of(practice.cartons().map(carton => {
+    if ["C-103", "C-104", "C-146"].has(carton.id) { Carton { ..carton, glue } } else { carton }
+  }))
+}
+
+test "a sheet with an unknown glue is refused at its first such line, and stays in the box" {
+  glue = each("?", "-", "N/A", "#N/A", "Unknown", "TBD")
+  tab = open_tab("/")
+  tab.type(paste_box, with_three_glues_as(glue))
+  expect text_of(tab, ".outcome") == "Line 4 has an unknown glue, “{glue}”. {advice}"
+  expect tab.is_disabled("Start the interview")
+  expect tab.value(paste_box) == with_three_glues_as(glue)
+}
+
+test "anything else is a real glue" {
+  tab = open_tab("/")
+  tab.type(paste_box, with_three_glues_as(each("NA", "G-2?")))
+  expect text_of(tab, ".outcome") == "Found 48 cartons, 17 conditions and 0 results."
+}
+
+test "a plant that doesn't record its molds can say so in every row, but not in some" {
+  var cartons = practice.cartons().map(carton => Carton { ..carton, mold: "n/a" })
+  tab = open_tab("/")
+  tab.type(paste_box, cells_of(cartons))
+  expect text_of(tab, ".outcome") == "Found 48 cartons, 12 conditions and 0 results."
+  cartons[0].mold = "M1"
+  tab.type(paste_box, cells_of(cartons))
+  expect text_of(tab, ".outcome") == "Line 3 has an unknown mold, “n/a”. {advice}"
 }
 
 test "a file gives the investigation its name, and a bad file doesn't leave the last one ready" {
