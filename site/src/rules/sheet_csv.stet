@@ -37,6 +37,16 @@ pub fn read(text: Str) -> Reading fails Unreadable {
     every sample in result.samples { result.cartons.has(sample.carton) }
   }
 
+  // An unknown never tells two cartons apart, so none is released for having one.
+  claim if succeeds {
+    every factor in Factor.all {
+      every carton in result.cartons {
+        not is_unknown(carton.value(factor))
+          or every other in result.cartons { other.value(factor) == carton.value(factor) }
+      }
+    }
+  }
+
   (rows, unused_columns) = read_rows(text) catch csv.ParseError(problem) {
     fail Unreadable { message: "Line {problem.line} can't be read: {problem.kind.message()}." }
   }
@@ -166,6 +176,17 @@ fn Spellings.usual(edit self, factor: Factor, typed: Str) -> Text {
   key = unicode.name_key(typed)
   value = unicode.words(key).filter(word => word != factor.name).join(" ")
   @first_seen.get_or_insert(Condition { factor, value }, typed)
+}
+
+// Whether a cell says that nobody knows its value.
+fn is_unknown(cell: Str) -> Bool {
+  unicode.name_key(cell) is "n/a" | "#n/a" | "unknown" | "tbd"
+    or unicode.trim_where(cell, char => not is_letter_or_digit(char)).is_empty()
+}
+
+fn is_letter_or_digit(char: Char) -> Bool {
+  unicode.is_letter(char)
+    or unicode.category(char) is :decimal_number | :letter_number | :other_number
 }
 
 fn Row.refuse(self, reason: Str) -> never { fail Unreadable { message: "Line {@line} {reason}" } }

@@ -133,6 +133,53 @@ test "every row gives a carton, or else the sheet is refused for a stray quotati
   if strays == 0 or refusal(text) == "accepted" { expect read(text).cartons.size == 3 }
 }
 
+const advice = "Fill it in, or else take the row out and hold that carton by hand."
+
+// Each list has the ways to write one value.
+const unknowns: List<List<Str>> = [
+  ["?"], ["???"], ["-"], ["—"], ["？"], ["n/a", "N/A", " N/a "], ["#N/A", "#n/a"],
+  ["unknown", "UNKNOWN"], ["tbd", "TBD"],
+]
+
+const real_values: [Str] = ["A", "0", "NA", "G-2?", "none", "unknown 2", "Glue ?", "夜", "٣", "②"]
+
+test "a sheet is refused at its first unknown, unless that fills its column" (seed: u32) {
+  var rng = random.new(seed)
+  size = 1 + rng.below(4)
+  var lines = List.filled_by(size, at => "C{at}"), problems = List<(Int, Text)>()
+  for factor in Factor.all {
+    // A column starts as all one unknown or all real, and then a few of its cells change.
+    usual = if rng.chance(0.3) { some(rng.below(unknowns.size)) } else { none }
+    kinds = List.filled_by(size, _ => match rng.below(16) {
+      0 => some(rng.below(unknowns.size))
+      1 => none
+      else => usual
+    })
+
+    for at, kind in kinds {
+      ways = if kind is some(which) { unknowns[which][..] } else { real_values }
+      cell = ways[rng.below(ways.size)]
+      lines[at].add(",{cell}")
+      if kind is not none and kinds.any(other => other != kind) {
+        problems.push((at, "Line {at + 2} has an unknown {factor.name}, “{cell.trim()}”. {advice}"))
+      }
+    }
+  }
+
+  expect refusal(headings + lines.join("\n"))
+    == (problems.min_by(((at, _)) => at).map(((_, message)) => message) else "accepted")
+}
+
+test "every unknown is refused beside a real value, and accepted by itself" {
+  for unknown in unknowns.flat_map(ways => ways) {
+    expect refusal("{headings}1,{unknown},1,x,D\n2,{unknown},2,x,D") == "accepted"
+    for real in real_values {
+      expect refusal("{headings}1,{real},1,x,D\n2,{unknown},1,x,D")
+        == "Line 3 has an unknown glue, “{unknown.trim()}”. {advice}"
+    }
+  }
+}
+
 test "a row that's wrong is refused, with its line" {
   rows = [
     ("c1,B,2,y,N", "repeats carton c1."),
