@@ -11,13 +11,15 @@ It's written in Stet, whose pages are experimental, and has only been tried in C
 
 ## Open questions
 
+- **Should a column that's empty in every row be accepted?** One that's all "n/a" is. An empty one has always been refused, and can mean that the rows have lost a cell, so it still is. The page then says to put n/a in every row.
 - **Should a few peeled pairs in a large sample count against a cause?** Today even 1 of 100 counts in favor. The bench takes at most 12 pairs, but a sheet's results can have 999. With 20, 50, 100 and 200 pairs tested from each of the example's cartons, a bad glue is the explanation in 100, 92, 16 and 0 runs of 100. Its cartons were always held. The alternative is a background rate of peeling that a sample has to beat.
-- **Should a carton with an unknown value be held?** A cell such as "?" or "n/a" is taken as one more glue, press, mold or shift, so its carton can be released though it really had the bad one. The page could refuse such cells, as it does empty ones, or hold their cartons.
 - **Should the chart divide a chance among causes that touch the same cartons?** If press 1 ran just glues A and B, and they ran nowhere else, all three can show 99% as part of the cause. The list of suspects says that they're inseparable, but the chart only says "shared" of conditions that always occurred together.
 
 ## Using it
 
 1. Open a practice case, where the page can flex the pairs for you, or your own sheet as a CSV file or pasted cells. It needs the columns `carton`, `glue`, `press`, `mold` and `shift`, and may have `tested` and `peeled`. Peeled pairs with no number tested count as returns. A sheet can have 2,000 cartons and 80 *conditions*, such as "press 2". Case, extra spaces and the factor's own name don't matter, so "2" and "Press 2" are one press. The page names the columns that it doesn't use. It refuses a sheet that repeats a column that it reads, or where stray quotation marks, such as ditto marks, would hide a row.
+
+   It also refuses a sheet with an empty or *unknown* glue, press, mold or shift, and gives the first such line. An unknown is a cell with no letter or digit, or one that reads n/a, #N/A, unknown or tbd, in any case. Fill it in, or else take the row out and hold that carton by hand. **Anything else counts as a real value,** even "NA", "G-2?" or "Glue ?". A column with the same unknown in every row is accepted, since some plants don't record one. An investigation that's already saved keeps any unknowns that it has.
 2. On **Interview**, mark the pairs that peeled and record them. You can skip a carton, remove a mistaken sample, or choose your own carton from the chart or from **Sheet**. Once you've begun on a carton, it stays on the bench even if the suggestion changes. Marks are only saved when you record them, so a reload or a visit to the start page clears them. A reload also clears pasted cells that you haven't started on.
 3. **Report** has the explanation and the hold list at any time, to download, copy or print. In the file, a value that a spreadsheet would change as a number, such as 007 or an 18-digit id, has a ' before it. One such as MAR12 doesn't, and may be shown as a date. The copy has the ids just as they are.
 
@@ -72,6 +74,7 @@ A sample is *misleading* if it's clean though its carton is affected, or if any 
 | The carton that's asked for is one that the remaining suspects disagree about, and there's a question for as long as such a carton is within reach and has given fewer than three samples. Something off the sheet counts as disagreeing with any other suspect, but nothing is asked once only it and a fault in every carton remain. | `assess` |
 | Of two cartons that were sampled as often, one where companions came apart beats one where they didn't, unless that one splits the suspicion more evenly. | `assess`, `split_by` |
 | The companions that count are just those that the rule above calls usual, given each condition's chance. | `usual_companions`, `assess` |
+| If a sheet is accepted and one of its cartons has an unknown, they all have the same one in that column. | `sheet_csv.read` |
 | A sheet that's accepted has no carton twice. Recording, removing or restoring a sample changes only that sample, and skipping a carton changes only whether that one can be asked for. | `sheet_csv.read`, `Investigation` |
 
 The rest is only tested:
@@ -81,7 +84,7 @@ The rest is only tested:
 - that a clean sample lowers the *chance* of each cause on the sheet that touches its carton. It can raise the chance of something off the sheet, if it hurts the others more
 - which cartons count as those where companions came apart
 - how a condition's name is spelled, and that each cause that was merged into a suspect is shown once
-- reading a sheet's cells, including that no row, column or result is lost, writing the hold list's file, saving, and all that the views draw, including which names and sentences they pick
+- reading a sheet's cells, including which ones are unknown and that no row, column or result is lost, writing the hold list's file, saving, and all that the views draw, including which names and sentences they pick
 - whole interviews. In 200 runs of each practice case, where half of an affected carton's pairs peel and 1% of any other's, at least 198 end on the planted cause, at most 2 release an affected carton, and they average no more than 13 questions. If every carton is bad, and 40% of pairs peel, at most 2 runs in 200 release one
 
 ### Faults on the sheet

@@ -27,7 +27,8 @@ pub fn open_saved(investigation: Investigation) -> BrowserTab {
 // A sheet's cells, which have room for one sample from each carton.
 pub fn cells_of(cartons: [Carton], samples: [Sample] = []) -> Text {
   rows = cartons.map(it => {
-    result = samples.first_where(sample => sample.carton == it)
+    result = samples
+      .first_where(sample => sample.carton == it)
       .map(sample => "{sample.tested},{sample.peeled}")
     "{it.id},{it.glue},{it.press},{it.mold},{it.shift},{result else ","}"
   })

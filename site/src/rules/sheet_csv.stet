@@ -24,6 +24,13 @@ table Column | headings: [Str] {
   peeled     | ["peeled", "pairs peeled"]
 }
 
+table column_of(factor: Factor) -> Column {
+  :glue  => :glue
+  :press => :press
+  :mold  => :mold
+  :shift => :shift
+}
+
 // One row's cells, with the line that it's on.
 data Row { line: Int, cells: Map<Column, Text> }
 
@@ -57,19 +64,22 @@ pub fn read(text: Str) -> Reading fails Unreadable {
 
   var reading = Reading { cartons: [], samples: [], unused_columns }
   var ids = Set<Text>(), spellings = Spellings {}
+  unrecorded = find_unrecorded(rows)
   for done, row in rows {
     invariant reading.cartons.size == done and are_distinct(reading.cartons)
     invariant every seen in reading.cartons { ids.has(unicode.name_key(seen.id)) }
+    invariant every seen in reading.cartons { is_known_or_unrecorded(seen, unrecorded) }
 
-    carton = row.carton(edit spellings)
+    carton = row.carton(unrecorded, edit spellings)
     if not ids.add(unicode.name_key(carton.id)) { row.refuse("repeats carton {carton.id}.") }
     if row.sample(carton) is some(sample) { reading.samples.push(sample) }
     reading.cartons.push(carton)
   }
 
-  if spellings.first_seen.size > max_conditions {
+  conditions = spellings.first_seen.size + unrecorded.size
+  if conditions > max_conditions {
     fail Unreadable {
-      message: "There are {spellings.first_seen.size} different glues, presses, molds and shifts, and this page can compare {max_conditions}. Try a shorter period.",
+      message: "There are {conditions} different glues, presses, molds and shifts, and this page can compare {max_conditions}. Try a shorter period.",
     }
   }
 
@@ -170,9 +180,12 @@ fn find_columns(headings: [Text]) -> List<(Column, Size)> {
 }
 
 // "Night", "night" and "Night shift" are one shift, which is spelled as it was the first time.
-data Spellings { first_seen: Map<Condition, Text> = Map() }
+type Spellings { first_seen: Map<Condition, Text> = Map() }
+  claim every _, spelling in @first_seen { not is_unknown(spelling) }
 
 fn Spellings.usual(edit self, factor: Factor, typed: Str) -> Text {
+  proved require not is_unknown(typed)
+
   key = unicode.name_key(typed)
   value = unicode.words(key).filter(word => word != factor.name).join(" ")
   @first_seen.get_or_insert(Condition { factor, value }, typed)
@@ -189,22 +202,66 @@ fn is_letter_or_digit(char: Char) -> Bool {
     or unicode.category(char) is :decimal_number | :letter_number | :other_number
 }
 
+// The factors that have the same unknown in every row, each with its first row's spelling.
+fn find_unrecorded(rows: [Row]) -> Map<Factor, Text> {
+  var found = Map<Factor, Text>()
+  for factor in Factor.all {
+    cells = rows.map(row => row.cell(column_of(factor)))
+    if is_unknown(cells[0]) and Set.of(cells.map(unicode.name_key)).size == 1 {
+      found[factor] = cells[0]
+    }
+  }
+
+  found
+}
+
+spec fn is_known_or_unrecorded(carton: Carton, unrecorded: Map<Factor, Text>) -> Bool {
+  every factor in Factor.all {
+    match unrecorded.get(factor) {
+      some(unknown) => carton.value(factor) == unknown
+      none => not is_unknown(carton.value(factor))
+    }
+  }
+}
+
 fn Row.refuse(self, reason: Str) -> never { fail Unreadable { message: "Line {@line} {reason}" } }
 
 fn Row.cell(self, column: Column) -> Str { @cells.get(column) else "" }
 
-fn Row.required(self, column: Column) -> Str {
-  if @cell(column).is_empty() { @refuse("has no {column.name}.") }
-  @cell(column)
+// An unknown would pass for a value of its own, and its carton be released whatever it really had.
+fn Row.value(
+  self,
+  factor: Factor,
+  unrecorded: Map<Factor, Text>,
+  edit spellings: Spellings,
+) -> Text {
+  cell = @cell(column_of(factor))
+  advice = "Fill it in, or else take the row out and hold that carton by hand."
+  if cell.is_empty() {
+    hint = if unrecorded.has(factor) {
+      " If it's never recorded, put n/a in every row."
+    } else {
+      ""
+    }
+
+    @refuse("has no {factor.name}. {advice}{hint}")
+  }
+
+  if unrecorded.get(factor) is some(unknown) { return unknown }
+  if is_unknown(cell) { @refuse("has an unknown {factor.name}, “{cell}”. {advice}") }
+  spellings.usual(factor, cell)
 }
 
-fn Row.carton(self, edit spellings: Spellings) -> Carton {
+fn Row.carton(self, unrecorded: Map<Factor, Text>, edit spellings: Spellings) -> Carton {
+  claim if succeeds { is_known_or_unrecorded(result, unrecorded) }
+
+  if @cell(:carton).is_empty() { @refuse("has no carton.") }
   Carton {
-    id: @required(:carton),
-    glue: spellings.usual(:glue, @required(:glue)),
-    press: spellings.usual(:press, @required(:press)),
-    mold: spellings.usual(:mold, @required(:mold)),
-    shift: spellings.usual(:shift, @required(:shift)),
+    id: @cell(:carton),
+    glue: @value(:glue, unrecorded, edit spellings),
+    press: @value(:press, unrecorded, edit spellings),
+    mold: @value(:mold, unrecorded, edit spellings),
+    shift: @value(:shift, unrecorded, edit spellings),
   }
 }
 

@@ -180,11 +180,25 @@ test "every unknown is refused beside a real value, and accepted by itself" {
   }
 }
 
+test "an empty cell is refused even in a column that's never recorded" {
+  expect refusal("{headings}1,A,1,,D\n2,B,1,,D")
+    == "Line 2 has no mold. {advice} If it's never recorded, put n/a in every row."
+  expect refusal("{headings}1,A,1,n/a,D\n2,B,1,,D") == "Line 2 has an unknown mold, “n/a”. {advice}"
+}
+
+test "a column that's never recorded is one condition, and counts toward the limit" {
+  expect read("{headings}1,A,1,N/A,D\n2,B,1,n/a,D").cartons.map(it => it.mold) == ["N/A", "N/A"]
+  expect refusal(numbered_sheet(100, 77).replace(",x,", ",?,")) == "accepted"
+  expect refusal(numbered_sheet(100, 78).replace(",x,", ",?,"))
+    .starts_with("There are 81 different")
+}
+
 test "a row that's wrong is refused, with its line" {
-  rows = [
+  rows: List<(Str, Text)> = [
     ("c1,B,2,y,N", "repeats carton c1."),
-    ("C2,B,,y,N", "has no press."),
-    ("C2,B,2,y", "has no shift."),
+    (",B,2,y,N", "has no carton."),
+    ("C2,B,,y,N", "has no press. {advice}"),
+    ("C2,B,2,y", "has no shift. {advice}"),
     ("C2,B,2,y,N,5,0,7", "has more cells than there are headings."),
     ("C2,B,2,y,N,2,3", "has more pairs peeled than tested."),
     ("C2,B,2,y,N,5,", "says that pairs were tested, but not how many peeled."),

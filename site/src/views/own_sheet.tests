@@ -9,6 +9,7 @@ import ../steps {
 with test_tabs
 
 const paste_box = "Or paste the cells from a spreadsheet"
+const advice = "Fill it in, or else take the row out and hold that carton by hand."
 
 const cells =
   "carton,glue,press,mold,shift,tested,peeled,notes\n1,A,1,x,D\n2,A,2,x,D,5,2\n3,B,2,x,D"
@@ -61,14 +62,12 @@ test "a saved investigation opens with its own setting and cartons" {
 test "a mistake in the sheet is pointed out, and can be mended in place" {
   tab = open_tab("/")
   drop_file(tab, "week 12.csv", "{cells}\n4,B,,x,D")
-  expect text_of(tab, ".outcome") == "Line 5 has no press."
+  expect text_of(tab, ".outcome") == "Line 5 has no press. {advice}"
     and tab.is_disabled("Start the interview")
   tab.type(paste_box, cells)
   tab.click("Start the interview")
   expect text_of(tab, "h1") == "week 12"
 }
-
-const advice = "Fill it in, or else take the row out and hold that carton by hand."
 
 // C-146 really had the bad glue.
 fn with_three_glues_as(glue: Str) -> Text {
