@@ -1,0 +1,49 @@
+// What the page makes of samples in which very few pairs peeled.
+import test_tabs { BrowserTab, css }
+import ../rules/evidence { Sample }
+import ../rules/examples { example_sample }
+import ../rules/practice
+import ../steps { answer_for_bad_glue, asked_carton, bad_glue_ids, open_pasted, text_of }
+
+with test_tabs
+
+fn open_example(samples: [Sample]) -> BrowserTab { open_pasted(practice.cartons(), samples) }
+
+test "one pair in a hundred from each sound carton doesn't hide a bad glue" {
+  tab = open_example(practice.cartons().map(carton => {
+    Sample { carton, tested: 100, peeled: if carton.glue == "G-212" { 40 } else { 1 } }
+  }))
+
+  expect tab.texts(css(".suspects .cause"))[..2] == ["Glue G-212", "Something in every carton"]
+  expect tab.texts(css(".suspects .chance"))[..2] == ["35%", "35%"]
+  expect text_of(tab, ".totals dd") == "48 | 23 of 191 | 48 of 48" and asked_carton(tab) == "C-126"
+  expect text_of(tab, ".latest")
+    == "Latest, carton C-148: 1 of 100 peeled. So few count neither way."
+  expect text_of(tab, ".in-common") == "The 48 failed cartons have nothing in common on the sheet."
+  expect tab.count(css(".column[data-outcome=failed]")) == 48
+  tab.click("Report")
+  expect text_of(tab, ".summary").starts_with("Its chance is 35%, level with 1 other.")
+  expect text_of(tab, ".figure") == "480 of 1200 peeled | 36 of 3600 peeled"
+}
+
+test "a trace changes no question and no chance, but its carton is held" {
+  set_time_limit(120s)
+  trace = each(example_sample(101, 1, of: 20), example_sample(101, 5, of: 100))
+  plain = open_example([example_sample(106, 2)])
+  questions = answer_for_bad_glue(plain)
+  plain.store(:local, "investigation", none)
+  plain.close()
+  tab = open_example([trace, example_sample(106, 2)])
+  expect answer_for_bad_glue(tab) == questions
+  expect text_of(tab, ".verdict h2") == "Glue G-212" and text_of(tab, ".suspects .chance") == "99%"
+  tab.click("See the hold list")
+  expect tab.texts(css("td.carton-id")) == [Text("C-101")] + bad_glue_ids()
+  expect tab.texts(css("td.reason"))[0] == "Failed its test"
+}
+
+test "one pair in nineteen isn't a trace" {
+  tab = open_example([example_sample(101, 1, of: 19), example_sample(106, 2)])
+  expect text_of(tab, ".suspects li:first-child .cause") == "Something in every carton"
+  expect text_of(tab, ".suspects li:first-child .chance") == "17%"
+  expect text_of(tab, ".totals dd") == "2 | 106 of 191 | 48 of 48" and asked_carton(tab) == "C-115"
+}
