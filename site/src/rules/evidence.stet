@@ -33,6 +33,12 @@ pub data Sample { carton: Carton, tested: PairCount, peeled: Int } where 0 <= pe
 
 pub fn Sample.is_clean(self) -> Bool { @peeled == 0 }
 
+// The samples that count for or against a cause. That leaves out each trace, in which some pairs
+// peeled but at most 1 in 20.
+pub spec fn counted(samples: [Sample]) -> [Sample] {
+  samples.filter(it => it.peeled == 0 or it.peeled * 20 > it.tested)
+}
+
 // Simpler causes start ahead: a single one is 8 times as likely as a meeting of two conditions, and
 // 16 times as likely as two separate faults. `unrecorded` stands for every other cause at once, and
 // with less of a start it would too often lose to a pair that fits by chance.

@@ -1,5 +1,5 @@
 import json
-import ./evidence { Sample, Severity }
+import ./evidence { PairCount, Sample, Severity }
 import ./examples { Recipe, glue, sample, sheet_from, sheet_of, small_sheet }
 
 fn with_samples(samples: [Sample]) -> Investigation {
@@ -101,6 +101,45 @@ test "the hold list covers every cause of every remaining suspect" (
   }
 
   expect findings.held.map(carton => carton.id).sorted() == expected.keys().sorted()
+}
+
+type LargeCount = PairCount where it >= 20
+
+test "traces change nothing but which cartons failed, and those are held" (
+  first: Recipe,
+  others: [Recipe],
+  results: [(u8, Bool)],
+  traces: [(u8, u8, LargeCount, u8)],
+  severity: Severity,
+) {
+  cartons = sheet_from(first, others)
+  var investigation = Investigation(1, "Test", cartons, drawn_samples(cartons, results))
+  investigation.severity = severity
+  was = findings_of(investigation)
+  var traced = List<Carton>()
+  for (place, at, tested, pick) in traces {
+    carton = cartons[Int(at) % cartons.size]
+    investigation.insert(place, Sample { carton, tested, peeled: 1 + Int(pick) % (tested / 20) })
+    traced.push(carton)
+  }
+
+  now = findings_of(investigation)
+  expect now == Findings {
+    ..was,
+    held: cartons.filter(carton => was.held.has(carton) or traced.has(carton)),
+    failed: cartons.filter(carton => was.failed.has(carton) or traced.has(carton)),
+  }
+
+  if not was.failed.is_empty() { expect now.stage() == was.stage() }
+}
+
+test "traces don't use up the three samples that a carton can give" {
+  var investigation = with_samples([sample(1, 3)])
+  investigation.set_reachable(small_sheet()[3], false)
+  _ = finish(edit investigation)
+  investigation.set_reachable(small_sheet()[3], true)
+  for _ in 0..3 { investigation.record(sample(4, 1, of: 20)) }
+  expect findings_of(investigation).next?.id == "4"
 }
 
 test "a fault in every carton is as likely as any narrower one, until a sample outside that is clean" (

@@ -1,6 +1,6 @@
 // What the quality lead can count on, proved of the findings that the page shows her.
 import ./evidence {
-  Sample, Severity, head_start, lead_over_every_carton, sample_moves_score, tally,
+  Sample, Severity, counted, head_start, lead_over_every_carton, sample_moves_score, tally,
   weighed_as_every_carton,
 }
 import ./findings { Findings, Survey, is_assessed }
@@ -165,6 +165,23 @@ pub proof fn one_clean_sample_clears_nothing(
     later.severity,
   )
   prove now.remaining.has(own)
+}
+
+// Traces can be added anywhere among the samples, or taken out, and that changes no suspect, no
+// chance and no question.
+pub proof fn traces_count_neither_way(
+  one: Findings,
+  first: Investigation,
+  other: Findings,
+  second: Investigation,
+  sheet: Survey,
+) {
+  require is_assessed(one, first, sheet) and is_assessed(other, second, sheet)
+  require counted(first.samples) == counted(second.samples)
+  require first.severity == second.severity and first.out_of_reach == second.out_of_reach
+  claim one.remaining == other.remaining and one.cleared == other.cleared
+  claim one.total_weight == other.total_weight and identical(one.suspicions, other.suspicions)
+  claim one.next == other.next
 }
 
 // A better score never has a lower chance. It has a higher one unless it's too far behind the

@@ -1,9 +1,12 @@
 // What the page makes of samples in which very few pairs peeled.
 import test_tabs { BrowserTab, css }
 import ../rules/evidence { Sample }
-import ../rules/examples { example_sample }
+import ../rules/examples { example_sample, sheet_of }
+import ../rules/investigation { Investigation }
 import ../rules/practice
-import ../steps { answer_for_bad_glue, asked_carton, bad_glue_ids, open_pasted, text_of }
+import ../steps {
+  answer_for_bad_glue, asked_carton, bad_glue_ids, open_pasted, open_saved, text_of,
+}
 
 with test_tabs
 
@@ -46,4 +49,30 @@ test "one pair in nineteen isn't a trace" {
   expect text_of(tab, ".suspects li:first-child .cause") == "Something in every carton"
   expect text_of(tab, ".suspects li:first-child .chance") == "17%"
   expect text_of(tab, ".totals dd") == "2 | 106 of 191 | 48 of 48" and asked_carton(tab) == "C-115"
+}
+
+test "traces alone support no explanation, and the page doesn't deny that they peeled" {
+  tab = open_example([example_sample(101, 0), example_sample(106, 2, of: 50)][each(0, 1)..])
+  expect text_of(tab, ".in-common").starts_with("The failed carton had Glue G-212")
+  tab.click("Report")
+  expect text_of(tab, ".verdict .eyebrow") == "Too few have peeled"
+  expect text_of(tab, ".verdict h2") == "No explanation is supported"
+  expect text_of(tab, ".summary")
+    == "No sample has had more than 1 pair in 20 peel, and so few count neither way. The page assumes that soles are peeling somewhere, and so still holds what its suspects touch, and each carton that failed."
+  expect tab.count(css(".contrast, .caveat")) == 0
+}
+
+test "a trace in a saved investigation puts a released carton back on hold, and moves nothing else" {
+  cartons = sheet_of(["A1xD", "B1xD", "B1xD"])
+  samples = List.filled_by(9, at => {
+    Sample { carton: cartons[at % 3], tested: 5, peeled: if at % 3 == 0 { 3 } else { 0 } }
+  })
+
+  trace = Sample { carton: cartons[2], tested: 40, peeled: 2 }
+  tab = open_saved(Investigation(1, "Week 12", cartons, samples + [trace]))
+  expect text_of(tab, ".latest")
+    == "Latest, carton 3: 2 of 40 peeled. So few count neither way. 1 carton went back on hold."
+  expect text_of(tab, ".suspects .cause") == "Glue A" and text_of(tab, ".stamp") == "Hold 2 of 3"
+  expect text_of(tab, ".figure") == "9 of 15 peeled | 2 of 70 peeled"
+  expect tab.texts(css(".samples .failed")).last() == "3 2 of 40 peeled"
 }
