@@ -12,7 +12,6 @@ It's written in Stet, whose pages are experimental, and has only been tried in C
 ## Open questions
 
 - **Should a column that's empty in every row be accepted?** One that's all "n/a" is. An empty one has always been refused, and can mean that the rows have lost a cell, so it still is. The page then says to put n/a in every row.
-- **Should a few peeled pairs in a large sample count against a cause?** Today even 1 of 100 counts in favor. The bench takes at most 12 pairs, but a sheet's results can have 999. With 20, 50, 100 and 200 pairs tested from each of the example's cartons, a bad glue is the explanation in 100, 92, 16 and 0 runs of 100. Its cartons were always held. The alternative is a background rate of peeling that a sample has to beat.
 - **Should the chart divide a chance among causes that touch the same cartons?** If press 1 ran just glues A and B, and they ran nowhere else, all three can show 99% as part of the cause. The list of suspects says that they're inseparable, but the chart only says "shared" of conditions that always occurred together.
 
 ## Using it
@@ -31,7 +30,8 @@ The brief leaves these open, so they're this page's choices.
 - **A fault in every carton** is weighed and cleared just as a single condition is. It's named for the conditions that every carton had, or else "Something in every carton". When it leads, the verdict warns that the sheet can't tell it from anything else that all the cartons shared.
 - **Something not on the sheet** is a scattered fault, taken to affect one carton in three. It starts ahead of the others, and the verdict says so if that's the only reason that it leads a condition or pair. Everything is held while it or a fault in every carton remains. Once only those two do, the interview ends, and the page says that both hold every carton.
 - **Their chances** follow Bayes' rule, with simpler causes starting ahead, except for the limits below. The page assumes that soles are peeling somewhere, in 20%, 40% or 70% of an affected carton's pairs, as you choose, and 1.5% of any other's. Your own sheet starts at 20%, which takes twice the pairs but releases fewer bad cartons (see [Faults on the sheet](#faults-on-the-sheet)). A practice case starts at 40%, and a saved investigation keeps its setting. It takes samples to be independent, even two from one carton. The percentages are only as good as those assumptions.
-- **One sample's weight is limited.** A clean one divides the odds of a cause that touches its carton by at most 23, and a failed one multiplies them by at most 128. A failed sample always counts in favor, and at least doubles the odds of such a cause on the sheet. That's so even for 1 pair in 100, which Bayes' rule would count heavily against it. So large samples mislead: at 1.5%, three in four sound cartons would fail a test of 100 pairs, and be held.
+- **One sample's weight is limited.** A clean one divides the odds of a cause that touches its carton by at most 23, and a failed one multiplies them by at most 128. Unless it's a trace, a failed sample always counts in favor, and at least doubles the odds of such a cause on the sheet. That's so even for 6 pairs in 100, which Bayes' rule would count against it.
+- **A *trace*** is a sample in which some pairs peeled, but at most 1 in 20, as they can in a sound carton. It counts neither for nor against any cause, nor as a clean sample, nor toward the three that a carton can give. So **a fault that peels so few pairs may not be found,** and traces alone support no explanation. Its carton has still failed: it's held, shown as peeled and counted among the failed cartons, and its pairs count in the verdict's totals. At 1.5%, three in four sound cartons would fail a test of 100 pairs, and be held. The bench takes at most 12 pairs, so only a sheet's results can be traces.
 - **A suspect is cleared** in one of two ways. Either it has two clean samples against it, and is 64 times less likely than the leader. Or there are two failures that it can't explain, and it would be that far behind even with its own clean samples left out, so that a first clean sample never tips it over. A later sample can bring it back. So cartons come off hold late: ruling out a second fault takes two clean samples that had each innocent condition, and a sheet with many molds makes a long interview. Even so, if the fault is scattered and isn't on the sheet, from a tenth to a third of simulated interviews release a bad carton (see [Scattered faults](#scattered-faults)).
 - **The next carton** is the one that divides the remaining suspicion most evenly. It counts half as much again if *usual companions* came apart in it, and a third as much for each sample that it has already given, up to three. Usual companions are two conditions that share at least three cartons and 60% of their cartons, and that each have a 5% chance of being part of the cause.
 
@@ -39,14 +39,14 @@ The brief leaves these open, so they're this page's choices.
 
 These are proved for every sheet and any samples, of each call that returns. That no call panics is only tested. The page gets its suspects, hold list and next carton from `assess`, so the rules about those are proved of what `assess` returns. That it's given the suspects of the same sheet is checked on every call.
 
-A sample is *misleading* if it's clean though its carton is affected, or if any pair peels though it isn't. At 40% that's about one sample in 13, so a long interview often has more than the proofs allow (see [Faults on the sheet](#faults-on-the-sheet)).
+A sample is *misleading* if it's clean though its carton is affected, or if any pair peels though it isn't, but a trace never is. At 40% that's about one sample in 13, so a long interview often has more than the proofs allow (see [Faults on the sheet](#faults-on-the-sheet)).
 
 | What's held | Where |
 |-|-|
-| The hold list has exactly the cartons that a remaining suspect touches, plus those that failed. | `assess` |
+| The hold list has exactly the cartons that a remaining suspect touches, plus every carton in which a pair peeled. | `assess` |
 | The rows that the report is given to show, copy and download are that list, carton for carton. | `rows_are_the_hold_list` |
 | If a condition, a pair of either kind or a fault in every carton is to blame, and at most one sample has been misleading, it's still suspected and all of its cartons are held. | `no_affected_carton_ships` |
-| If one of those is to blame and no sample has been misleading, just its cartons are held once the interview has ended. That needs a sheet of at least 8 cartons, none of them skipped, and the suggested number of pairs in each clean sample. It leaves out two separate faults at 20%. Outside those limits, sound cartons can stay on hold. | `every_sound_carton_is_released` |
+| If one of those is to blame and no sample has been misleading, just its cartons, and any that gave a trace, are held once the interview has ended. That needs a sheet of at least 8 cartons, none of them skipped, and the suggested number of pairs in each clean sample. It leaves out two separate faults at 20%. Outside those limits, sound cartons can stay on hold. | `every_sound_carton_is_released` |
 | No carton is released until two samples have come back clean from cartons that the leading suspect doesn't touch. | `release_takes_two_clean_samples` |
 
 | Who is suspected | Where |
@@ -59,7 +59,8 @@ A sample is *misleading* if it's clean though its carton is affected, or if any 
 
 | How likely they are | Where |
 |-|-|
-| A clean sample lowers the score of each cause that touches its carton, and a failed one raises it, within the limits above. Neither changes any other score. | `sample_moves_score`, `support_from`, `doubt_from` |
+| The suspects, their chances and the next carton are exactly what they'd be without any trace. | `traces_count_neither_way` |
+| A clean sample lowers the score of each cause that touches its carton, and a failed one that isn't a trace raises it, within the limits above. Neither changes any other score. | `sample_moves_score`, `support_from`, `doubt_from` |
 | The remaining suspects are in order of score, and so are the cleared ones. A better score never has a lower chance, and has a higher one unless it's some 33 million times behind the leader. No chance is zero. | `assess`, `chances_keep_the_order` |
 | A fault in every carton is never less likely than a suspect that touches fewer cartons, unless a sample from outside that suspect was clean. | `only_clean_samples_narrow_a_fault` |
 
@@ -71,7 +72,7 @@ A sample is *misleading* if it's clean though its carton is affected, or if any 
 
 | What's asked and recorded | Where |
 |-|-|
-| The carton that's asked for is one that the remaining suspects disagree about, and there's a question for as long as such a carton is within reach and has given fewer than three samples. Something off the sheet counts as disagreeing with any other suspect, but nothing is asked once only it and a fault in every carton remain. | `assess` |
+| The carton that's asked for is one that the remaining suspects disagree about, and there's a question for as long as such a carton is within reach and has given fewer than three samples, traces aside. Something off the sheet counts as disagreeing with any other suspect, but nothing is asked once only it and a fault in every carton remain. | `assess` |
 | Of two cartons that were sampled as often, one where companions came apart beats one where they didn't, unless that one splits the suspicion more evenly. | `assess`, `split_by` |
 | The companions that count are just those that the rule above calls usual, given each condition's chance. | `usual_companions`, `assess` |
 | If a sheet is accepted and one of its cartons has an unknown, they all have the same one in that column. | `sheet_csv.read` |
@@ -86,6 +87,7 @@ The rest is only tested:
 - how a condition's name is spelled, and that each cause that was merged into a suspect is shown once
 - reading a sheet's cells, including which ones are unknown and that no row, column or result is lost, writing the hold list's file, saving, and all that the views draw, including which names and sentences they pick
 - whole interviews. In 200 runs of each practice case, where half of an affected carton's pairs peel and 1% of any other's, at least 198 end on the planted cause, at most 2 release an affected carton, and they average no more than 13 questions. If every carton is bad, and 40% of pairs peel, at most 2 runs in 200 release one
+- large samples. With 20, 50, 100, 200 and 999 pairs tested from each of the example's cartons, a bad glue leads in at least 99 runs of 100, and its cartons are always held. With hardly a clean sample to rule out wider causes, it's only level with another in 18 runs at 200 pairs, and in every run at 999
 
 ### Faults on the sheet
 

@@ -39,7 +39,7 @@ pub fn cells_of(cartons: [Carton], samples: [Sample] = []) -> Text {
 // Opens a sheet as her own.
 pub fn open_pasted(cartons: [Carton], samples: [Sample]) -> BrowserTab {
   tab = open_tab("/")
-  tab.type(css("textarea"), cells_of(cartons, samples))
+  tab.paste(css("textarea"), cells_of(cartons, samples))
   tab.click("Start the interview")
   tab
 }

@@ -8,7 +8,7 @@ import ./suspects { Cause }
 pub const points_to_double = 10
 
 // A carton can be mislabeled, and its pairs aren't independent, so no sample counts for more than
-// these. A failed one always counts for something, however many sound pairs came with it.
+// these. A failed one that's weighed at all counts for something, however few of its pairs peeled.
 const most_doubt = 45
 const most_support = 70
 const least_support = 10
@@ -33,8 +33,10 @@ pub data Sample { carton: Carton, tested: PairCount, peeled: Int } where 0 <= pe
 
 pub fn Sample.is_clean(self) -> Bool { @peeled == 0 }
 
-// The samples that count for or against a cause. That leaves out each trace, in which some pairs
-// peeled but at most 1 in 20.
+// A sound carton can peel this few, so `assess` never weighs a trace. Its carton has still failed.
+pub fn Sample.is_trace(self) -> Bool { 0 < @peeled <= @tested / 20 }
+
+// The samples that aren't traces, as README.md words it, for the claims to hold `is_trace` to.
 pub spec fn counted(samples: [Sample]) -> [Sample] {
   samples.filter(it => it.peeled == 0 or it.peeled * 20 > it.tested)
 }

@@ -29,14 +29,22 @@ test "every sample that the bench can give follows Bayes' rule, within the limit
   }
 }
 
-test "one pair in a hundred counts for a cause, though Bayes' rule would count it heavily against" {
+test "a trace has some pairs that peeled, but at most 1 in 20" {
+  results: List<(Int, PairCount)> = [
+    (0, 20), (1, 19), (1, 20), (2, 39), (2, 40), (49, 999), (50, 999),
+  ]
+  expect results.map(((peeled, tested)) => sample(1, peeled, of: tested).is_trace())
+    == [false, false, true, false, true, true, false]
+}
+
+test "six pairs in a hundred count for a cause, though Bayes' rule would count them against" {
   severity = each(Severity.all)
-  expect bayes_points(1, 100, severity) < -250.0
-  expect tally(:single(glue("A")), [sample(1, 1, of: 100)], severity).score == 10
+  expect bayes_points(6, 100, severity) < -50.0
+  expect tally(:single(glue("A")), [sample(1, 6, of: 100)], severity).score == 10
 }
 
 test "a sample counts for more as more of it peels, within limits" {
-  results: List<(PairCount, Int)> = [(1, 0), (5, 0), (50, 0), (50, 1), (5, 1), (1, 1), (5, 5)]
+  results: List<(PairCount, Int)> = [(1, 0), (5, 0), (50, 0), (50, 3), (5, 1), (1, 1), (5, 5)]
   scores = results.map(((tested, peeled)) => {
     tally(:single(glue("A")), [sample(1, peeled, of: tested)], :frequent).score
   })

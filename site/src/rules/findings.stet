@@ -1,6 +1,6 @@
 // Puts the rules together, to say where an investigation stands.
 import ./companions { Companions, Twins, inseparable, usual_companions }
-import ./evidence { head_start, tally }
+import ./evidence { counted, head_start, tally }
 import ./holds { has_failed, hold_list }
 import ./investigation { Investigation }
 import ./next_carton { choose, is_preferred, is_suspected, is_worth_asking, suspected }
@@ -35,6 +35,7 @@ pub fn survey(cartons: [Carton]) -> Survey {
 
 pub type Stage =
   | nothing_peeled  // With no failure to explain, no explanation has any support.
+  | only_traces     // Nor has any when every failure is a trace.
   | searching
   | confirming  // One suspect is more likely than all the others together.
   | settled     // Only one suspect remains.
@@ -50,6 +51,7 @@ pub data Findings {
   held: List<Carton>,
   next: Carton?,
   failed: List<Carton>,
+  has_failure_to_explain: Bool,  // A trace isn't one.
 }
 
 pub spec fn Findings.standings(self) -> [Standing] { @remaining + @cleared }
@@ -60,6 +62,7 @@ pub fn assess(investigation: Investigation, sheet: Survey) -> Findings {
 
   spec cartons = investigation.cartons
   spec tested = investigation.samples
+  spec weighed = counted(tested)
   spec severity = investigation.severity
 
   // Each suspect is listed once, with its own tally, and the leader has the best score.
@@ -71,7 +74,7 @@ pub fn assess(investigation: Investigation, sheet: Survey) -> Findings {
   claim result.remaining.size > 0
   claim every it in result.standings() {
     sheet.suspects.has(it.suspect)
-      and it.tally == tally(it.suspect.cause, tested, severity)
+      and it.tally == tally(it.suspect.cause, weighed, severity)
       and it.tally.score <= result.leader().tally.score
   }
 
@@ -85,11 +88,11 @@ pub fn assess(investigation: Investigation, sheet: Survey) -> Findings {
 
   // The rule for clearing decides which list it's in.
   claim every it in result.remaining {
-    not is_ruled_out(it.suspect.cause, result.leader().tally.score, tested, severity)
+    not is_ruled_out(it.suspect.cause, result.leader().tally.score, weighed, severity)
   }
 
   claim every it in result.cleared {
-    is_ruled_out(it.suspect.cause, result.leader().tally.score, tested, severity)
+    is_ruled_out(it.suspect.cause, result.leader().tally.score, weighed, severity)
   }
 
   claim every it in result.cleared { it.weight * 64 <= result.leader().weight }
@@ -104,6 +107,8 @@ pub fn assess(investigation: Investigation, sheet: Survey) -> Findings {
       or any sample in tested { sample.carton == carton and sample.peeled > 0 }
   })
 
+  claim result.has_failure_to_explain == any sample in weighed { sample.peeled > 0 }
+
   // The companions that count are the usual ones that are both under suspicion.
   claim every pair in result.companions {
     sheet.companions.has(pair) and is_suspected(pair, result.suspicions)
@@ -116,18 +121,19 @@ pub fn assess(investigation: Investigation, sheet: Survey) -> Findings {
   // There's a question for as long as one is worth asking, and no carton would make a better one.
   claim match result.next {
     some(chosen) => investigation.can_reach(chosen)
-      and is_worth_asking(chosen, result.remaining, tested)
+      and is_worth_asking(chosen, result.remaining, weighed)
       and every other in cartons {
         if investigation.can_reach(other) {
-          is_preferred(chosen, other, result.remaining, tested, result.companions)
+          is_preferred(chosen, other, result.remaining, weighed, result.companions)
         }
       }
     none => every carton in cartons {
-      not (investigation.can_reach(carton) and is_worth_asking(carton, result.remaining, tested))
+      not (investigation.can_reach(carton) and is_worth_asking(carton, result.remaining, weighed))
     }
   }
 
-  samples = investigation.samples
+  samples = investigation.samples.filter(sample => not sample.is_trace())
+  prove samples == weighed
   standings = rank(sheet.suspects, samples, investigation.severity)
   remaining = standings.filter(standing => standing.remains)
   cleared = standings.filter(standing => not standing.remains)
@@ -144,13 +150,14 @@ pub fn assess(investigation: Investigation, sheet: Survey) -> Findings {
   within_reach = investigation.cartons.filter(carton => not investigation.out_of_reach.has(carton))
   Findings {
     next: choose(within_reach, remaining, samples, companions),
-    held: hold_list(investigation.cartons, samples, standings),
+    held: hold_list(investigation.cartons, investigation.samples, standings),
     remaining,
     cleared,
     total_weight: total_weight(standings),
     suspicions: chances,
     companions,
-    failed: investigation.cartons.filter(carton => has_failed(carton, samples)),
+    failed: investigation.cartons.filter(carton => has_failed(carton, investigation.samples)),
+    has_failure_to_explain: samples.any(sample => not sample.is_clean()),
   }
 }
 
@@ -168,6 +175,7 @@ pub fn Findings.chance(self, weight: Int) -> F64 { F64(weight) / F64(@total_weig
 
 pub fn Findings.stage(self) -> Stage {
   if @failed.is_empty() { return :nothing_peeled }
+  if not @has_failure_to_explain { return :only_traces }
   if @remaining.size == 1 { return :settled }
   if all_hold_everything(@remaining) { return :all_held }
   if @next is none { return :stuck }

@@ -13,6 +13,7 @@ import ./suspects { Cause, is_on_sheet, lookalikes_agree, stands_for }
 part proofs/guarantees
 
 // A sample misleads if it's clean though the culprit touches its carton, or the other way round.
+// The guarantees only ask that of the samples that are counted, so a trace never misleads.
 spec fn times_misled(culprit: Cause, samples: [Sample]) -> Int {
   samples.count(sample => culprit.touches(sample.carton) != (sample.peeled > 0))
 }
@@ -33,7 +34,7 @@ pub proof fn no_affected_carton_ships(
 ) {
   require is_assessed(findings, investigation, sheet)
   require is_on_sheet(culprit, investigation.cartons)
-    and times_misled(culprit, investigation.samples) <= 1
+    and times_misled(culprit, counted(investigation.samples)) <= 1
   claim any it in findings.remaining {
     stands_for(it.suspect.cause, culprit, investigation.cartons)
   }
@@ -45,21 +46,21 @@ pub proof fn no_affected_carton_ships(
   own = findings.standings()
       .first_where(it => stands_for(it.suspect.cause, culprit, investigation.cartons))
     else return
-  prove every sample in investigation.samples {
+  prove every sample in counted(investigation.samples) {
     own.suspect.cause.touches(sample.carton) == culprit.touches(sample.carton)
   }
 
   one_surprise_is_forgiven(
     own.suspect.cause,
     findings.leader().tally.score,
-    investigation.samples,
+    counted(investigation.samples),
     investigation.severity,
   )
 }
 
 // The opposite harm would be to hold good shoes for ever. If no sample has misled, and she has
 // tested as many pairs as the page suggests from every carton that it asked for, then the interview
-// ends with just the culprit's cartons on hold.
+// ends with just the culprit's cartons on hold, and any that gave a trace.
 pub proof fn every_sound_carton_is_released(
   findings: Findings,
   investigation: Investigation,
@@ -68,7 +69,7 @@ pub proof fn every_sound_carton_is_released(
 ) {
   require is_assessed(findings, investigation, sheet) and findings.next is none
   require is_on_sheet(culprit, investigation.cartons)
-    and times_misled(culprit, investigation.samples) == 0
+    and times_misled(culprit, counted(investigation.samples)) == 0
   require investigation.out_of_reach.is_empty()
     and is_thorough(investigation.samples, investigation.severity)
 
@@ -77,17 +78,20 @@ pub proof fn every_sound_carton_is_released(
 
   // Where peeling is rare, three clean samples don't make up for this kind's late start.
   require not (culprit is :either(_, _) and investigation.severity == :occasional)
-  claim findings.held == investigation.cartons.filter(carton => culprit.touches(carton))
+  claim findings.held == investigation.cartons.filter(carton => {
+    culprit.touches(carton)
+      or any it in investigation.samples { it.carton == carton and it.is_trace() }
+  })
 
   no_affected_carton_ships(findings, investigation, sheet, culprit)
   own = findings.remaining.first_where(
     it => stands_for(it.suspect.cause, culprit, investigation.cartons)
   ) else return
-  prove every sample in investigation.samples {
+  prove every sample in counted(investigation.samples) {
     culprit.touches(sample.carton) == (sample.peeled > 0)
   }
 
-  prove every sample in investigation.samples {
+  prove every sample in counted(investigation.samples) {
     own.suspect.cause.touches(sample.carton) == (sample.peeled > 0)
   }
 
@@ -97,6 +101,18 @@ pub proof fn every_sound_carton_is_released(
     }
   } by {
     no_rival_is_wider(findings, investigation, sheet, own, rival, carton)
+  }
+
+  prove every sample in investigation.samples {
+    sample.is_trace() or counted(investigation.samples).has(sample)
+  }
+
+  prove every sample in investigation.samples {
+    sample.peeled == 0 or sample.is_trace() or culprit.touches(sample.carton)
+  }
+
+  prove every carton in investigation.cartons {
+    (any it in findings.remaining { it.suspect.cause.touches(carton) }) == culprit.touches(carton)
   }
 }
 
@@ -120,16 +136,16 @@ pub proof fn release_takes_two_clean_samples(
   widest = findings.standings()
       .first_where(it => stands_for(it.suspect.cause, :everywhere, investigation.cartons))
     else return
-  weighed_as_every_carton(widest.suspect.cause, investigation.samples, investigation.severity)
-  lead_over_every_carton(leader, investigation.samples, investigation.severity)
+  (samples, severity) = (counted(investigation.samples), investigation.severity)
+  prove every sample in samples { widest.suspect.cause.touches(sample.carton) }
+  weighed_as_every_carton(widest.suspect.cause, samples, severity)
+  lead_over_every_carton(leader, samples, severity)
+  prove spared == samples.count(it => it.peeled == 0 and not leader.touches(it.carton))
   prove findings.standings().has(findings.leader())
+  prove findings.leader().tally == tally(leader, samples, severity)
+  prove samples.count(it => it.peeled > 0 and not widest.suspect.cause.touches(it.carton)) == 0
   prove spared >= 2
-    or not is_ruled_out(
-      widest.suspect.cause,
-      findings.leader().tally.score,
-      investigation.samples,
-      investigation.severity,
-    )
+    or not is_ruled_out(widest.suspect.cause, findings.leader().tally.score, samples, severity)
   prove spared >= 2 or findings.remaining.has(widest)
 }
 
@@ -151,17 +167,20 @@ pub proof fn one_clean_sample_clears_nothing(
     or not earlier.samples.any(it => it.peeled == 0 and standing.suspect.cause.touches(it.carton))
   claim any it in now.remaining { it.suspect == standing.suspect }
 
+  (earlier_counted, later_counted) = (counted(earlier.samples), counted(later.samples))
+  prove later_counted == earlier_counted + [clean]
+
   // No score rises, so the leader's doesn't.
   prove now.standings().has(now.leader()) and sheet.suspects.has(now.leader().suspect)
 
   rival = was.standings().first_where(it => it.suspect == now.leader().suspect) else return
-  sample_moves_score(rival.suspect.cause, earlier.samples, clean, later.samples, later.severity)
+  sample_moves_score(rival.suspect.cause, earlier_counted, clean, later_counted, later.severity)
   prove now.leader().tally.score <= rival.tally.score <= was.leader().tally.score
   prove was.standings().has(standing) and sheet.suspects.has(standing.suspect)
   own = now.standings().first_where(it => it.suspect == standing.suspect) else return
   scores = (was.leader().tally.score, now.leader().tally.score)
   first_clean_sample_is_forgiven(
-    standing.suspect.cause, scores.0, scores.1, earlier.samples, clean, later.samples,
+    standing.suspect.cause, scores.0, scores.1, earlier_counted, clean, later_counted,
     later.severity,
   )
   prove now.remaining.has(own)
@@ -219,7 +238,7 @@ pub proof fn every_carton_is_suspected(
   require is_assessed(findings, investigation, sheet)
   claim any widest in findings.standings() {
     stands_for(widest.suspect.cause, :everywhere, investigation.cartons)
-      and widest.tally == tally(:everywhere, investigation.samples, investigation.severity)
+      and widest.tally == tally(:everywhere, counted(investigation.samples), investigation.severity)
   }
 
   prove is_on_sheet(:everywhere, investigation.cartons)
@@ -227,7 +246,11 @@ pub proof fn every_carton_is_suspected(
   widest = findings.standings()
       .first_where(it => stands_for(it.suspect.cause, :everywhere, investigation.cartons))
     else return
-  weighed_as_every_carton(widest.suspect.cause, investigation.samples, investigation.severity)
+  weighed_as_every_carton(
+    widest.suspect.cause,
+    counted(investigation.samples),
+    investigation.severity,
+  )
 }
 
 // A suspect that touches fewer cartons only gets more likely than a fault in every carton by a
@@ -253,15 +276,19 @@ pub proof fn only_clean_samples_narrow_a_fault(
   every_carton_is_suspected(findings, investigation, sheet)
   widest = findings.standings().first_where(it => {
     stands_for(it.suspect.cause, :everywhere, investigation.cartons)
-      and it.tally == tally(:everywhere, investigation.samples, investigation.severity)
+      and it.tally == tally(:everywhere, counted(investigation.samples), investigation.severity)
   }) else return
 
-  lead_over_every_carton(narrower.suspect.cause, investigation.samples, investigation.severity)
-  prove investigation.samples.count(
-    it => it.peeled == 0 and not narrower.suspect.cause.touches(it.carton)
-  ) == 0
+  lead_over_every_carton(
+    narrower.suspect.cause,
+    counted(investigation.samples),
+    investigation.severity,
+  )
+  prove counted(investigation.samples)
+      .count(it => it.peeled == 0 and not narrower.suspect.cause.touches(it.carton))
+    == 0
   prove narrower.tally
-    == tally(narrower.suspect.cause, investigation.samples, investigation.severity)
+    == tally(narrower.suspect.cause, counted(investigation.samples), investigation.severity)
   prove widest.tally.score >= narrower.tally.score
   chances_keep_the_order(findings, investigation, sheet, widest, narrower)
 }

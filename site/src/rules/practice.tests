@@ -178,10 +178,11 @@ test "a fault that's on the sheet releases bad cartons as often as the README sa
   expect counts == (covered, releasing)
 }
 
-// These figures are in README.md's open questions.
-test "large samples hide a bad glue as often as the README says, but release none of it" {
+// These figures are in README.md. With hardly a clean sample, a wider cause is level with the glue.
+test "large samples don't hide a bad glue, and release none of it" {
   set_time_limit(120s)
-  (tested, found) = each((20, 100), (50, 92), (100, 16), (200, 0))
+  (tested, found, alone) =
+    each((20, 100, 100), (50, 100, 100), (100, 100, 100), (200, 99, 82), (999, 100, 0))
   (sheet, culprit) = (survey(cartons()), Cause.single(glue("G-212")))
   runs = List.filled_by(100, seed => {
     var rng = random.new(seed)
@@ -190,5 +191,7 @@ test "large samples hide a bad glue as often as the README says, but release non
   })
 
   expect runs.count(it => it.leader().suspect.includes(culprit)) == found
+  expect runs.count(it => it.remaining.count(rival => rival.weight == it.leader().weight) == 1)
+    == alone
   expect runs.all(it => it.held.count(carton => culprit.touches(carton)) == 12)
 }

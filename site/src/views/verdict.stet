@@ -17,10 +17,10 @@ pub view Verdict(investigation: Investigation, findings: Findings, twins: [Twins
     <div class="words">
       <p class="eyebrow">{heading(findings.stage())}</p>
       <h2>
-        if findings.stage() == :nothing_peeled {
-          "No explanation is supported"
-        } else {
+        if findings.has_failure_to_explain {
           <CauseName cause={@cause} twins={twins}/>
+        } else {
+          "No explanation is supported"
         }
       </h2>
       <p class="summary">{summary(findings)}</p>
@@ -38,7 +38,7 @@ pub view Verdict(investigation: Investigation, findings: Findings, twins: [Twins
       <span>"of {investigation.cartons.size}"</span>
     </p>
   </div>
-  if findings.stage() != :nothing_peeled {
+  if findings.has_failure_to_explain {
     if @cause is :unrecorded {
       <p class="caveat">
         if findings.as_good_a_fit() is some(rival) {
@@ -74,6 +74,7 @@ pub view Verdict(investigation: Investigation, findings: Findings, twins: [Twins
 
 table heading(stage: Stage) -> Str {
   :nothing_peeled => "Nothing has peeled"
+  :only_traces    => "Too few have peeled"
   :searching      => "Too early to say"
   :confirming     => "Best supported so far"
   :settled        => "The best supported explanation"
@@ -89,6 +90,7 @@ fn summary(findings: Findings) -> Text {
   rivals = (findings.remaining.size - 1).with_noun("other suspect remains", "other suspects remain")
   match findings.stage() {
     :nothing_peeled => "No sample has failed, so there's nothing to explain yet. The page assumes that soles are peeling somewhere, and so still holds what its suspects touch."
+    :only_traces => "No sample has had more than 1 pair in 20 peel, and so few count neither way. The page assumes that soles are peeling somewhere, and so still holds what its suspects touch, and each carton that failed."
     :searching | :confirming => "{chance}{tie}. {rivals}, so keep testing."
     :settled => "{chance}, and no other suspect remains."
     :all_held => "{chance}{tie}. {rivals}."

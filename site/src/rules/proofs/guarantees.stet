@@ -50,20 +50,20 @@ proof fn no_rival_is_wider(
 ) {
   require is_assessed(findings, investigation, sheet) and findings.next is none
   require investigation.out_of_reach.is_empty()
-    and is_thorough(investigation.samples, investigation.severity)
+    and is_thorough(counted(investigation.samples), investigation.severity)
   require investigation.cartons.size >= 8 and are_distinct(investigation.cartons)
   require findings.remaining.has(own)
     and findings.remaining.has(rival)
     and investigation.cartons.has(carton)
   require own.suspect.cause is not :unrecorded
   require not (own.suspect.cause is :either(_, _) and investigation.severity == :occasional)
-  require every sample in investigation.samples {
+  require every sample in counted(investigation.samples) {
     own.suspect.cause.touches(sample.carton) == (sample.peeled > 0)
   }
 
   claim own.suspect.cause.touches(carton) or not rival.suspect.cause.touches(carton)
 
-  (right, wrong, samples) = (own.suspect.cause, rival.suspect.cause, investigation.samples)
+  (right, wrong, samples) = (own.suspect.cause, rival.suspect.cause, counted(investigation.samples))
   if right.touches(carton) or not wrong.touches(carton) { return }
   prove findings.standings().has(own) and sheet.suspects.has(own.suspect)
   if own.suspect.includes(:everywhere) { lookalikes_agree(sheet.cartons, own.suspect, :everywhere) }
