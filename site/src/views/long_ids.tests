@@ -1,5 +1,5 @@
 // Carton ids have to be shown whole, since they often differ only at the end.
-import test_tabs { BrowserTab, css }
+import test_tabs { BrowserTab, css, wait }
 import ../rules/evidence { Sample }
 import ../rules/practice
 import ../rules/sheet { Carton }
@@ -33,4 +33,40 @@ test "on a wide screen, a long id is whole and takes no more lines than a short 
   expect tab.texts(css("td.carton-id"))[..2] == ["{prefix}01", "{prefix}02"]
   expect not tab.overflows_horizontally(css("td.carton-id"))
   expect row_heights(tab) == heights
+}
+
+// Whether these are all within the window, and hold nothing that's wider than they are.
+fn are_whole(tab: BrowserTab, selector: Str, width: Int) -> Bool {
+  not tab.overflows_horizontally(css(selector))
+    and tab.bounding_boxes(css(selector)).all(box => 0.0 <= box.x <= F64(width) - box.width)
+}
+
+test "an id of any length is whole on every screen, at any width and in print" {
+  set_time_limit(120s)
+  prefix = each("C-1", "003401234500000000", "CTN-2027-00", "箱".repeat(14), "W".repeat(120))
+  tab = open_with_ids(prefix)
+  tab.click("I can't get this carton")
+  wait(1s)
+  for (screen, ids) in [
+    ("Interview", ".carton .id dd, #question h2, .latest p, .samples b, .skipped button"),
+    ("Sheet", "td.carton-id"),
+    ("Report", "td.carton-id"),
+  ] {
+    tab.click(screen)
+    wait(1s)
+    for (width, is_printing) in [
+      (320, false), (390, false), (700, false), (700, true), (1280, false),
+    ] {
+      tab.resize(width, 900)
+      tab.set_printing(is_printing)
+      expect are_whole(tab, ids, width) and not tab.overflows_horizontally(css("html"))
+    }
+  }
+}
+
+test "on a phone, the pinned ids leave room to scroll to the rest of the hold list" {
+  tab = open_with_ids("W".repeat(120))
+  tab.resize(390, 800)
+  tab.click("Report")
+  expect tab.bounding_boxes(css("td.carton-id"))[0].width <= 390.0 / 2.0
 }
