@@ -39,10 +39,13 @@ h2 { font-size: 1.3rem }
 }
 
 .panel tr { --row-background: var(--card) }
-.carton-id { font-family: var(--font-label); font-weight: 700 }
+.carton-id { min-width: 6rem; font-family: var(--font-label); font-weight: 700; overflow-wrap: anywhere }
 
 @media screen {
   .cartons { max-height: 75vh }
+
+  /* The ids stay in view as the hold list scrolls sideways, so they have to leave room for the rest. */
+  .cartons th:first-child { width: min(var(--width), 45vw); min-width: 0 }
 }
 
 @media print {
@@ -51,5 +54,6 @@ h2 { font-size: 1.3rem }
   /* Every column of the hold list has to fit on the paper. */
   .cartons table { width: 100% !important; min-width: 0 !important; table-layout: auto !important; font-size: 0.8rem }
   .cartons :is(col, th, td) { width: auto !important; min-width: 0 !important; height: auto; padding-block: 0.2rem }
+  .cartons th:first-child { width: min(var(--width) * 0.8, 40vw) !important }
   .screen-only { display: none !important }
 }

@@ -64,9 +64,13 @@ test "an id of any length is whole on every screen, at any width and in print" {
   }
 }
 
-test "on a phone, the pinned ids leave room to scroll to the rest of the hold list" {
+test "where ids wrap, the hold list still scrolls to its other columns and its last row" {
   tab = open_with_ids("W".repeat(120))
   tab.resize(390, 800)
   tab.click("Report")
   expect tab.bounding_boxes(css("td.carton-id"))[0].width <= 390.0 / 2.0
+  for _ in 0..20 { tab.scroll_by(css(".cartons"), 0.0, 1000.0) }
+  (list, last) =
+    (tab.bounding_box(css(".cartons")), tab.bounding_box(css("td", text: "{"W".repeat(120)}48")))
+  expect list.y < last.y and last.y + last.height <= list.y + list.height + 1.0
 }

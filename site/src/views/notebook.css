@@ -10,5 +10,6 @@ li b { font-family: var(--font-label); color: var(--foreground); overflow-wrap: 
 li small { color: inherit }
 
 .skipped, .severity { display: flex; flex-wrap: wrap; align-items: center; gap: 0.4rem 0.6rem }
+.skipped button { height: auto; max-width: 100%; padding-block: 0.2rem; white-space: normal; overflow-wrap: anywhere }
 .severity { padding-top: 0.9rem; border-top: 1px solid var(--border); font-weight: 400 }
 .severity select { width: auto }

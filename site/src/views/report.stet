@@ -1,6 +1,7 @@
 // What to hand to the warehouse and the line: the explanation, and the cartons to hold.
 import browser
 import icons { Icon }
+import unicode
 import extra/data_table
 import widgets/toasts
 import ../carton_rows { CartonRow, hold_rows, to_csv }
@@ -47,9 +48,16 @@ view Inseparable(twins: [Twins]) {
   </ul>
 }
 
+// One long list can't size a column by its cells, so this allows 10 pixels for each character of
+// the longest id, and some padding. An id wraps if that would crowd out the other columns.
+fn id_width(rows: [CartonRow]) -> data_table.Width {
+  longest = rows.map(row => unicode.display_width(row.id)).max() else 0
+  (longest * 10 + 30).clamp(110, 500)
+}
+
 view HoldList(rows: [CartonRow]) {
   live columns = [
-    data_table.column("id", "Carton", width: 110, cell_class: "carton-id wrap"),
+    data_table.column("id", "Carton", width: id_width(rows), cell_class: "carton-id wrap"),
     data_table.column("glue", "Glue", width: 100, cell_class: "wrap"),
     data_table.column("press", "Press", width: 80, cell_class: "wrap"),
     data_table.column("mold", "Mold", width: 80, cell_class: "wrap"),

@@ -4,7 +4,7 @@ import ../carton_rows { CartonRow }
 import ../rules/sheet { Factor }
 
 pub view SheetTable(rows: [CartonRow], on.pick: Text) {
-  live columns = [data_table.column("id", "Carton", cell_class: "carton-id")]
+  live columns = [data_table.column("id", "Carton", cell_class: "carton-id wrap")]
     + Factor.all.map(factor => data_table.column(factor.name, factor.label, filter: true))
     + [
       data_table.column("result", "Result"),
