@@ -1,5 +1,9 @@
 import test_tabs { BrowserTab, css }
-import ../steps { answer, asked_carton, bar_width, open_sheet, open_three_cartons, text_of }
+import ../rules/evidence { Sample }
+import ../rules/examples { sheet_of }
+import ../steps {
+  answer, asked_carton, bar_width, open_pasted, open_sheet, open_three_cartons, text_of,
+}
 
 with test_tabs
 
@@ -17,6 +21,30 @@ test "each row gives the chance that its condition is part of the cause" {
   expect text_of(tab, ".chances b") == "30% | <1% | <1% | 30% | 26% | 26%"
   expect bar_width(tab, ".chances span:nth-of-type(4) i") == "30"
   expect text_of(tab, ".chances span:has(em) b") == "26% | 26%"
+}
+
+// Each row's name, with what's shown in its bar.
+fn rows(tab: BrowserTab) -> List<(Text, Text)> {
+  (names, bars) = (tab.texts(css(".names span")), tab.texts(css(".chances span")))
+  List.filled_by(names.size, at => (names[at], bars[at]))
+}
+
+fn shared_names(tab: BrowserTab) -> List<Text> {
+  rows(tab).filter(((_, bar)) => bar.contains("shared")).map(((name, _)) => name)
+}
+
+// Press 1 ran just glues A and B, which ran nowhere else, and all of their cartons peeled.
+fn open_press_or_glues() -> BrowserTab {
+  cartons = sheet_of(["A1xD", "A1yN", "B1xN", "B1yD", "C2xD", "C2yN", "C2xN", "C2yD"])
+  open_pasted(cartons, cartons.map(carton => {
+    Sample { carton, tested: 10, peeled: if carton.press == "1" { 4 } else { 0 } }
+  }))
+}
+
+test "where it's either the press or its two glues, all three are marked as shared" {
+  tab = open_press_or_glues()
+  expect shared_names(tab) == ["Glue A", "Glue B", "Glue C", "Press 1", "Press 2"]
+  expect text_of(tab, ".chances span:has(em) b") == "99% | 99% | <1% | 99% | <1%"
 }
 
 test "each mark is level with the name of its carton's condition" {
