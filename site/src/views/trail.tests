@@ -1,8 +1,10 @@
 import test_tabs { BrowserTab, css }
-import ../rules/evidence { Sample }
-import ../rules/examples { sheet_of }
+import ../rules/evidence { Sample, Severity }
+import ../rules/examples { Recipe, sheet_from, sheet_of }
+import ../rules/findings { assess, survey }
+import ../rules/investigation { Investigation }
 import ../steps {
-  answer, asked_carton, bar_width, open_pasted, open_sheet, open_three_cartons, text_of,
+  answer, asked_carton, bar_width, open_pasted, open_saved, open_sheet, open_three_cartons, text_of,
 }
 
 with test_tabs
@@ -45,6 +47,49 @@ test "where it's either the press or its two glues, all three are marked as shar
   tab = open_press_or_glues()
   expect shared_names(tab) == ["Glue A", "Glue B", "Glue C", "Press 1", "Press 2"]
   expect text_of(tab, ".chances span:has(em) b") == "99% | 99% | <1% | 99% | <1%"
+}
+
+test "a row is unmarked just if it has no twin, and no likely suspect that names it can do without it" (
+  first: Recipe,
+  others: [Recipe],
+  results: [(u8, Bool)],
+  severity: Severity,
+) {
+  set_time_limit(120s)
+  cartons = sheet_from(first, others[..min(others.size, 5)])
+  samples = results[..min(results.size, 6)].map(((at, has_peeled)) => {
+    Sample {
+      carton: cartons[Int(at) % cartons.size],
+      tested: 5,
+      peeled: if has_peeled { 2 } else { 0 },
+    }
+  })
+
+  var investigation = Investigation(1, "Week 12", cartons, samples)
+  investigation.severity = severity
+  sheet = survey(cartons)
+  findings = assess(investigation, sheet)
+  likely = findings.remaining.filter(it => findings.chance(it.weight) >= 0.05).map(it => it.suspect)
+  marked = shared_names(open_saved(investigation))
+  for condition in sheet.conditions {
+    alike = sheet.conditions.count(other => cartons.all(it => it.has(other) == it.has(condition)))
+    is_needed = likely.filter(it => it.conditions().has(condition)).all(suspect => {
+      ([suspect.cause] + suspect.lookalikes).all(cause => cause.conditions().has(condition))
+    })
+
+    expect marked.has(wording.condition_name(condition)) != (alike == 1 and is_needed)
+  }
+}
+
+test "the marks and what they mean can be read without a mouse, even on a phone" {
+  tab = open_press_or_glues()
+  tab.resize(each(320, 390, 1280), 800)
+  (marks, numbers) =
+    (tab.bounding_boxes(css(".chances em")), tab.bounding_boxes(css(".chances span:has(em) b")))
+  expect marks.size == 5
+  for at, mark in marks { expect not mark.overlaps(numbers[at]) }
+  expect text_of(tab, ".legend .meaning")
+    == "shared: Some or all of this chance could belong to another cause that touches the very same cartons."
 }
 
 test "each mark is level with the name of its carton's condition" {
