@@ -12,7 +12,6 @@ It's written in Stet, whose pages are experimental, and has only been tried in C
 ## Open questions
 
 - **Should a column that's empty in every row be accepted?** One that's all "n/a" is. An empty one has always been refused, and can mean that the rows have lost a cell, so it still is. The page then says to put n/a in every row.
-- **Should the chart divide a chance among causes that touch the same cartons?** If press 1 ran just glues A and B, and they ran nowhere else, all three can show 99% as part of the cause. The list of suspects says that they're inseparable, but the chart only says "shared" of conditions that always occurred together.
 
 ## Using it
 
@@ -30,6 +29,7 @@ The brief leaves these open, so they're this page's choices.
 - **A fault in every carton** is weighed and cleared just as a single condition is. It's named for the conditions that every carton had, or else "Something in every carton". When it leads, the verdict warns that the sheet can't tell it from anything else that all the cartons shared.
 - **Something not on the sheet** is a scattered fault, taken to affect one carton in three. It starts ahead of the others, and the verdict says so if that's the only reason that it leads a condition or pair. Everything is held while it or a fault in every carton remains. Once only those two do, the interview ends, and the page says that both hold every carton.
 - **Their chances** follow Bayes' rule, with simpler causes starting ahead, except for the limits below. The page assumes that soles are peeling somewhere, in 20%, 40% or 70% of an affected carton's pairs, as you choose, and 1.5% of any other's. Your own sheet starts at 20%, which takes twice the pairs but releases fewer bad cartons (see [Faults on the sheet](#faults-on-the-sheet)). A practice case starts at 40%, and a saved investigation keeps its setting. It takes samples to be independent, even two from one carton. The percentages are only as good as those assumptions.
+- **The chart** gives each condition the chances of all the suspects that name it, in any of their causes. It marks a condition "shared" if it always occurred with another, or if it's in some, but not all, of the causes of a remaining suspect whose chance is at least 5%, before rounding. So if press 1 ran just glues A and B, and they ran nowhere else, all three can show 99% and "shared". A condition that every carton had shares with a fault in every carton.
 - **One sample's weight is limited.** A clean one divides the odds of a cause that touches its carton by at most 23, and a failed one multiplies them by at most 128. Unless it's a trace, a failed sample always counts in favor, and at least doubles the odds of such a cause on the sheet. That's so even for 6 pairs in 100, which Bayes' rule would count against it.
 - **A *trace*** is a sample in which some pairs peeled, but at most 1 in 20, as they can in a sound carton. It counts neither for nor against any cause, nor as a clean sample, nor toward the three that a carton can give. So **a fault that peels so few pairs may not be found,** and traces alone support no explanation. Its carton has still failed: it's held, shown as peeled and counted among the failed cartons, and its pairs count in the verdict's totals. At 1.5%, three in four sound cartons would fail a test of 100 pairs, and be held. The bench takes at most 12 pairs, so only a sheet's results can be traces.
 - **A suspect is cleared** in one of two ways. Either it has two clean samples against it, and is 64 times less likely than the leader. Or there are two failures that it can't explain, and it would be that far behind even with its own clean samples left out, so that a first clean sample never tips it over. A later sample can bring it back. So cartons come off hold late: ruling out a second fault takes two clean samples that had each innocent condition, and a sheet with many molds makes a long interview. Even so, if the fault is scattered and isn't on the sheet, from a tenth to a third of simulated interviews release a bad carton (see [Scattered faults](#scattered-faults)).
@@ -81,7 +81,7 @@ A sample is *misleading* if it's clean though its carton is affected, or if any 
 The rest is only tested:
 
 - the head starts, and how many points a sample is worth within its limits. Each result that the bench can give is compared with Bayes' rule
-- that ten points halve a chance, that the chances add up to 100%, each condition's chance of being part of the cause, and rounding to a percentage
+- that ten points halve a chance, that the chances add up to 100%, each condition's chance of being part of the cause, which are marked "shared", and rounding to a percentage
 - that a clean sample lowers the *chance* of each cause on the sheet that touches its carton. It can raise the chance of something off the sheet, if it hurts the others more
 - which cartons count as those where companions came apart
 - how a condition's name is spelled, and that each cause that was merged into a suspect is shown once

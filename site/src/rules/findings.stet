@@ -173,6 +173,16 @@ pub fn Findings.leader(self) -> read Standing { @remaining[0] }
 // Turns a weight into a chance from 0 to 1.
 pub fn Findings.chance(self, weight: Int) -> F64 { F64(weight) / F64(@total_weight) }
 
+// The conditions whose chance of being part of the cause may belong to something else: those with a
+// twin, and those that a suspect with a chance of at least 5% is unsure of.
+pub fn Findings.shared(self, sheet: Survey) -> List<Condition> {
+  likely = @remaining.filter(standing => standing.weight * 20 >= @total_weight)
+  sheet.conditions.filter(condition => {
+    sheet.twins.any(it => it.first == condition or it.second == condition)
+      or likely.any(standing => standing.suspect.is_unsure_of(condition))
+  })
+}
+
 pub fn Findings.stage(self) -> Stage {
   if @failed.is_empty() { return :nothing_peeled }
   if not @has_failure_to_explain { return :only_traces }

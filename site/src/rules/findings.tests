@@ -1,6 +1,6 @@
 import json
 import ./evidence { PairCount, Sample, Severity }
-import ./examples { Recipe, glue, sample, sheet_from, sheet_of, small_sheet }
+import ./examples { Recipe, glue, press, sample, sheet_from, sheet_of, small_sheet }
 
 fn with_samples(samples: [Sample]) -> Investigation {
   Investigation(1, "Test", small_sheet(), samples)
@@ -52,6 +52,18 @@ test "a cleared suspect keeps its share of the chances" {
     chance = findings.suspicions.get(condition) else panic("every condition is suspected")
     expect (chance - findings.chance(naming.sum(it => Int(it.weight)))).abs() < 1e-9
   }
+}
+
+test "a suspect's conditions are shared from a chance of exactly 5%" {
+  sheet = survey(sheet_of(["A1xD", "A1yN", "B1xN", "B1yD", "C2xD", "C3yN", "D2xN", "D3yD"]))
+  findings = assess(Investigation(1, "Test", sheet.cartons, []), sheet)
+  standing = findings.standing_of(:single(press("1")))
+  shared = [0, 1].map(extra => {
+    Findings { ..findings, remaining: [standing], total_weight: standing.weight * 20 + extra }.shared(sheet)
+  })
+
+  expect shared[0].has(press("1")) and shared[0].has(glue("A")) and shared[0].has(glue("B"))
+  expect not shared[1].has(press("1")) and not shared[1].has(glue("A"))
 }
 
 test "clean samples alone support no explanation" {

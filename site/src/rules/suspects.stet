@@ -47,6 +47,12 @@ pub fn Suspect.conditions(self) -> Set<Condition> {
   Set.of(@cause.conditions() + @lookalikes.flat_map(cause => cause.conditions()))
 }
 
+// Whether some of its causes name the condition, and some do without it.
+pub fn Suspect.is_unsure_of(self, condition: Condition) -> Bool {
+  is_named = @cause.conditions().has(condition)
+  @lookalikes.any(other => other.conditions().has(condition) != is_named)
+}
+
 // Causes are the same suspect if they touch the same cartons, and only then.
 spec fn is_grouped(suspects: [Suspect], cartons: [Carton]) -> Bool {
   every at, suspect in suspects {

@@ -81,7 +81,7 @@ pub view Interview(
     <Trail
       states={states}
       conditions={sheet.conditions}
-      twins={sheet.twins}
+      shared={findings.shared(sheet)}
       suspicions={findings.suspicions}
       asked={@asked}
       on.pick={ask_about(value)}

@@ -39,10 +39,12 @@ header label { display: flex; align-items: center; gap: 0.5rem; font-weight: 400
 
 .legend { display: flex; flex-wrap: wrap; gap: 0.3rem 1.2rem; margin: 0; padding: 0; list-style: none; font-size: 0.85rem; color: var(--muted-foreground) }
 .legend li { display: flex; align-items: center; gap: 0.4rem; margin: 0 }
+.legend .meaning { display: block; flex-basis: 100% }
 .legend .box { width: 1.1rem }
 
 @media (max-width: 40rem) {
   .chart { --tested-width: 0.5rem; grid-template-columns: fit-content(6rem) minmax(0, 1fr) 3rem; gap: 0.35rem; font-size: 0.75rem }
-  .chances em { display: none }
+  .chart:has(em) { grid-template-columns: fit-content(6rem) minmax(0, 1fr) 5rem }
+  .chances em { font-size: 0.65rem; line-height: 1.7 }
   .chart small, .chart .box { font-size: 0.6rem }
 }

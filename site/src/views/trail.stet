@@ -1,13 +1,15 @@
 // The whole sheet as a chart, with a column for each carton and a row for each condition.
 import ../carton_states { CartonState }
-import ../rules/companions { Twins }
 import ../rules/sheet { Carton, Condition, Factor }
 import ../wording
+
+const shared_meaning =
+  "Some or all of this chance could belong to another cause that touches the very same cartons."
 
 pub view Trail(
   states: [CartonState],
   conditions: [Condition],
-  twins: [Twins],
+  shared: [Condition],
   suspicions: Map<Condition, F64>,
   asked: Carton?,
   on.pick: Carton,
@@ -54,14 +56,9 @@ pub view Trail(
         <small>"Part of the cause"</small>
         for condition in @rows key condition {
           chance = suspicions.get(condition) else panic("every condition is suspected")
-          is_shared = twins.any(it => it.first == condition or it.second == condition)
           <span data-factor={condition.factor}>
             <i style.width="{chance * 100.0}%"></i>
-            if is_shared {
-              <em data-tip="It shares this chance with a condition that it always occurred with.">
-                "shared"
-              </em>
-            }
+            if shared.has(condition) { <em data-tip={shared_meaning}>"shared"</em> }
             <b>{wording.percent(chance)}</b>
           </span>
         }
@@ -99,6 +96,7 @@ view Legend() {
     <li data-outcome="clean"><span class="box"></span>"Tested clean"</li>
     <li><span class="box asked"></span>"On the bench"</li>
     <li>"Choose any column to test that carton."</li>
+    <li class="meaning"><em>"shared"</em>": {shared_meaning}"</li>
   </ul>
 }
 

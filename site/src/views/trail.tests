@@ -49,6 +49,10 @@ test "where it's either the press or its two glues, all three are marked as shar
   expect text_of(tab, ".chances span:has(em) b") == "99% | 99% | <1% | 99% | <1%"
 }
 
+test "a condition of every carton shares its chance with anything else in every carton" {
+  expect shared_names(open_sheet(["A1xD", "A2yD", "B1yD", "B2xD"], [(1, 2)])) == ["Shift D"]
+}
+
 test "a row is unmarked just if it has no twin, and no likely suspect that names it can do without it" (
   first: Recipe,
   others: [Recipe],
