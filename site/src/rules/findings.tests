@@ -59,7 +59,11 @@ test "a suspect's conditions are shared from a chance of exactly 5%" {
   findings = assess(Investigation(1, "Test", sheet.cartons, []), sheet)
   standing = findings.standing_of(:single(press("1")))
   shared = [0, 1].map(extra => {
-    Findings { ..findings, remaining: [standing], total_weight: standing.weight * 20 + extra }.shared(sheet)
+    Findings {
+      ..findings,
+      remaining: [standing],
+      total_weight: standing.weight * 20 + extra,
+    }.shared(sheet)
   })
 
   expect shared[0].has(press("1")) and shared[0].has(glue("A")) and shared[0].has(glue("B"))

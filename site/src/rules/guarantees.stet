@@ -103,10 +103,7 @@ pub proof fn every_sound_carton_is_released(
     no_rival_is_wider(findings, investigation, sheet, own, rival, carton)
   }
 
-  prove every sample in investigation.samples {
-    sample.is_trace() or counted(investigation.samples).has(sample)
-  }
-
+  // So the rest are only held for a failure, and that has to be a trace.
   prove every sample in investigation.samples {
     sample.peeled == 0 or sample.is_trace() or culprit.touches(sample.carton)
   }
@@ -241,8 +238,6 @@ pub proof fn every_carton_is_suspected(
       and widest.tally == tally(:everywhere, counted(investigation.samples), investigation.severity)
   }
 
-  prove is_on_sheet(:everywhere, investigation.cartons)
-
   widest = findings.standings()
       .first_where(it => stands_for(it.suspect.cause, :everywhere, investigation.cartons))
     else return
@@ -287,8 +282,6 @@ pub proof fn only_clean_samples_narrow_a_fault(
   prove counted(investigation.samples)
       .count(it => it.peeled == 0 and not narrower.suspect.cause.touches(it.carton))
     == 0
-  prove narrower.tally
-    == tally(narrower.suspect.cause, counted(investigation.samples), investigation.severity)
   prove widest.tally.score >= narrower.tally.score
   chances_keep_the_order(findings, investigation, sheet, widest, narrower)
 }
