@@ -28,7 +28,7 @@ The brief leaves these open, so they're this page's choices.
 - **The suspects** are each condition alone, each two where they meet, each two as separate faults, a fault in every carton, and something that isn't on the sheet. Causes that touch the very same cartons are one suspect, except that something off the sheet is never merged with anything.
 - **A fault in every carton** is weighed and cleared just as a single condition is. It's named for the conditions that every carton had, or else "Something in every carton". When it leads, the verdict warns that the sheet can't tell it from anything else that all the cartons shared.
 - **Something not on the sheet** is a scattered fault, taken to affect one carton in three. It starts ahead of the others, and the verdict says so if that's the only reason that it leads a condition or pair. Everything is held while it or a fault in every carton remains. Once only those two do, the interview ends, and the page says that both hold every carton.
-- **Their chances** follow Bayes' rule, with simpler causes starting ahead, except for the limits below. The page assumes that soles are peeling somewhere, in 20%, 40% or 70% of an affected carton's pairs, as you choose, and 1.5% of any other's. Your own sheet starts at 20%, which takes twice the pairs but releases fewer bad cartons (see [Faults on the sheet](#faults-on-the-sheet)). A practice case starts at 40%, and a saved investigation keeps its setting. It takes samples to be independent, even two from one carton. The percentages are only as good as those assumptions.
+- **Their chances** follow Bayes' rule, with simpler causes starting ahead, except for the limits below. The page assumes that soles are peeling somewhere, in 20%, 40% or 70% of an affected carton's pairs, as you choose, and 1.5% of any other's. Your own sheet starts at 20%, which takes twice the pairs but releases fewer bad cartons (see [Faults on the sheet](#faults-on-the-sheet)). A practice case starts at 40%, and a saved investigation keeps its setting. The page takes samples to be independent, even two from one carton. The percentages are only as good as those assumptions.
 - **The chart** gives each condition the chances of all the suspects that name it, in any of their causes. It marks a condition "shared" if it always occurred with another, or if it's in some, but not all, of the causes of a remaining suspect whose chance is at least 5%, before rounding. So if press 1 ran just glues A and B, and they ran nowhere else, all three can show 99% and "shared". A condition that every carton had shares with a fault in every carton.
 - **One sample's weight is limited.** A clean one divides the odds of a cause that touches its carton by at most 23, and a failed one multiplies them by at most 128. Unless it's a trace, a failed sample always counts in favor, and at least doubles the odds of such a cause on the sheet. That's so even for 6 pairs in 100, which Bayes' rule would count against it.
 - **A *trace*** is a sample in which some pairs peeled, but at most 1 in 20, as they can in a sound carton. It counts neither for nor against any cause, nor as a clean sample, nor toward the three that a carton can give. So **a fault that peels so few pairs may not be found,** and traces alone support no explanation. Its carton has still failed: it's held, shown as peeled and counted among the failed cartons, and its pairs count in the verdict's totals. At 1.5%, three in four sound cartons would fail a test of 100 pairs, and be held. The bench takes at most 12 pairs, so only a sheet's results can be traces.
@@ -46,7 +46,7 @@ A sample is *misleading* if it's clean though its carton is affected, or if any 
 | The hold list has exactly the cartons that a remaining suspect touches, plus every carton in which a pair peeled. | `assess` |
 | The rows that the report is given to show, copy and download are that list, carton for carton. | `rows_are_the_hold_list` |
 | If a condition, a pair of either kind or a fault in every carton is to blame, and at most one sample has been misleading, it's still suspected and all of its cartons are held. | `no_affected_carton_ships` |
-| If one of those is to blame and no sample has been misleading, just its cartons, and any that gave a trace, are held once the interview has ended. That needs a sheet of at least 8 cartons, none of them skipped, and the suggested number of pairs in each clean sample. It leaves out two separate faults at 20%. Outside those limits, sound cartons can stay on hold. | `every_sound_carton_is_released` |
+| If one of those is to blame and no sample has been misleading, just its cartons, and any that gave a trace, are held once the interview has ended. That needs a sheet of at least 8 cartons, none of them skipped, and the suggested number of pairs in each clean sample. It leaves out two separate faults at 20%, which is where your own sheet starts. Outside those limits, sound cartons can stay on hold. | `every_sound_carton_is_released` |
 | No carton is released until two samples have come back clean from cartons that the leading suspect doesn't touch. | `release_takes_two_clean_samples` |
 
 | Who is suspected | Where |
