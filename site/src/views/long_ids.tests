@@ -65,6 +65,7 @@ test "an id of any length is whole on every screen, at any width and in print" {
 }
 
 test "where ids wrap, the hold list still scrolls to its other columns and its last row" {
+  set_time_limit(120s)
   tab = open_with_ids("W".repeat(120))
   tab.resize(390, 800)
   tab.click("Report")

@@ -79,7 +79,7 @@ fn with_three_glues_as(glue: Str) -> Text {
 test "a sheet with an unknown glue is refused at its first such line, and stays in the box" {
   glue = each("?", "-", "N/A", "#N/A", "Unknown", "TBD")
   tab = open_tab("/")
-  tab.type(paste_box, with_three_glues_as(glue))
+  tab.paste(paste_box, with_three_glues_as(glue))
   expect text_of(tab, ".outcome") == "Line 4 has an unknown glue, “{glue}”. {advice}"
   expect tab.is_disabled("Start the interview")
   expect tab.value(paste_box) == with_three_glues_as(glue)
@@ -87,17 +87,18 @@ test "a sheet with an unknown glue is refused at its first such line, and stays 
 
 test "anything else is a real glue" {
   tab = open_tab("/")
-  tab.type(paste_box, with_three_glues_as(each("NA", "G-2?")))
+  tab.paste(paste_box, with_three_glues_as(each("NA", "G-2?")))
   expect text_of(tab, ".outcome") == "Found 48 cartons, 17 conditions and 0 results."
 }
 
 test "a plant that doesn't record its molds can say so in every row, but not in some" {
   var cartons = practice.cartons().map(carton => Carton { ..carton, mold: "n/a" })
   tab = open_tab("/")
-  tab.type(paste_box, cells_of(cartons))
+  tab.paste(paste_box, cells_of(cartons))
   expect text_of(tab, ".outcome") == "Found 48 cartons, 12 conditions and 0 results."
   cartons[0].mold = "M1"
-  tab.type(paste_box, cells_of(cartons))
+  tab.type(paste_box, "")
+  tab.paste(paste_box, cells_of(cartons))
   expect text_of(tab, ".outcome") == "Line 3 has an unknown mold, “n/a”. {advice}"
 }
 

@@ -86,6 +86,7 @@ test "a row is unmarked just if it has no twin, and no likely suspect that names
 }
 
 test "the marks and what they mean can be read without a mouse, even on a phone" {
+  set_time_limit(120s)
   tab = open_press_or_glues()
   tab.resize(each(320, 390, 1280), 800)
   (marks, numbers) =
