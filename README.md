@@ -11,13 +11,15 @@ It's written in Stet, whose pages are experimental, and has only been tried in C
 
 ## Open questions
 
-- **Should a column that's empty in every row be accepted?** One that's all "n/a" is. An empty one has always been refused, and can mean that the rows have lost a cell, so it still is. The page then says to put n/a in every row.
+- **Does a spell lead when it's only inseparable from the leader?** If glue B ran on just two days, and nothing else did, the suspect is named and weighed as Glue B. The verdict then names the spell as inseparable, but gives no warning about dates. It gives them whenever the leader is named for a spell.
 
 ## Using it
 
-1. Open a practice case, where the page can flex the pairs for you, or your own sheet as a CSV file or pasted cells. It needs the columns `carton`, `glue`, `press`, `mold` and `shift`, and may have `tested` and `peeled`. Peeled pairs with no number tested count as returns. A sheet can have 2,000 cartons and 80 *conditions*, such as "press 2". Case, extra spaces and the factor's own name don't matter, so "2" and "Press 2" are one press. The page names the columns that it doesn't use. It refuses a sheet that repeats a column that it reads, or where stray quotation marks, such as ditto marks, would hide a row.
+1. Open a practice case, where the page can flex the pairs for you, or your own sheet as a CSV file or pasted cells. It needs the columns `carton`, `glue`, `press`, `mold` and `shift`, and may have `date`, `tested` and `peeled`. Peeled pairs with no number tested count as returns. A sheet can have 2,000 cartons and 80 *conditions*, such as "press 2". Case, extra spaces and the factor's own name don't matter, so "2" and "Press 2" are one press. The page names the columns that it doesn't use. It refuses a sheet that repeats a column that it reads, or where stray quotation marks, such as ditto marks, would hide a row.
 
-   It also refuses a sheet with an empty or *unknown* glue, press, mold or shift, and gives the first such line. An unknown is a cell with no letter or digit, or one that reads n/a, #N/A, unknown or tbd, in any case. Fill it in, or else take the row out and hold that carton by hand. **Anything else counts as a real value,** even "NA", "G-2?" or "Glue ?". A column with the same unknown in every row is accepted, since some plants don't record one. An investigation that's already saved keeps any unknowns that it has.
+   It also refuses a sheet with an empty or *unknown* glue, press, mold or shift, and gives the first such line. An unknown is a cell with no letter or digit, or one that reads n/a, #N/A, unknown or tbd, in any case. Fill it in, or else take the row out and hold that carton by hand. **Anything else counts as a real value,** even "NA", "G-2?" or "Glue ?". A column with the same unknown in every row is accepted, since some plants don't record one, but one that's empty in every row is refused. An investigation that's already saved keeps any unknowns that it has.
+
+   A *date* is a real day, written as 2027-01-04. A time may follow it, and is ignored. Rows may come in any order. Any other cell in that column is refused, at the first such line, unless the column is empty throughout or has the same unknown throughout. The sheet is then undated, as are the example sheet and investigations that were saved without dates. A sheet can have 31 different dates. Each carton's date is on the bench, on **Sheet**, and in the hold list, its file and its print, and the page gives the failed cartons' span of dates.
 2. On **Interview**, mark the pairs that peeled and record them. You can skip a carton, remove a mistaken sample, or choose your own carton from the chart or from **Sheet**. Once you've begun on a carton, it stays on the bench even if the suggestion changes. Marks are only saved when you record them, so a reload or a visit to the start page clears them. A reload also clears pasted cells that you haven't started on.
 3. **Report** has the explanation and the hold list at any time, to download, copy or print. In the file, a value that a spreadsheet would change as a number, such as 007 or an 18-digit id, has a ' before it. One such as MAR12 doesn't, and may be shown as a date. The copy has the ids just as they are. On the screen and in print, an id is always shown whole, and wraps where there's no room.
 
@@ -25,13 +27,15 @@ It's written in Stet, whose pages are experimental, and has only been tried in C
 
 The brief leaves these open, so they're this page's choices.
 
-- **The suspects** are each condition alone, each two where they meet, each two as separate faults, a fault in every carton, and something that isn't on the sheet. Causes that touch the very same cartons are one suspect, except that something off the sheet is never merged with anything.
+- **The suspects** are each condition alone, each two where they meet, each two as separate faults, a fault in every carton, something that isn't on the sheet, and on a dated sheet each spell. Causes that touch the very same cartons are one suspect, except that something off the sheet is never merged with anything.
+- **A *spell*** is one condition, or every carton, from one date to another, both included. Each is suspected, unless it touches nothing or is simply its whole condition or the whole sheet. Pairs have no spells. A spell has the same head start as two separate faults, and is weighed, cleared, held and asked about like any cause on the sheet. It's named by the first and last dates of the cartons that it touches. A suspect is only named for a spell if all of its causes are spells, and then for a spell of every carton if it has one.
+- **When a spell leads,** the verdict says that cartons from the days on either side may be partly affected, since **dates can't show the hour at which a fault began or ended.** It warns that the fault may still be going on if the spell reaches the last date on which its condition ran, and that it may have begun earlier if it reaches the first. For every carton, those are the sheet's dates. A spell that's inseparable from the leading one can set off those two warnings as well.
 - **A fault in every carton** is weighed and cleared just as a single condition is. It's named for the conditions that every carton had, or else "Something in every carton". When it leads, the verdict warns that the sheet can't tell it from anything else that all the cartons shared.
 - **Something not on the sheet** is a scattered fault, taken to affect one carton in three. It starts ahead of the others, and the verdict says so if that's the only reason that it leads a condition or pair. Everything is held while it or a fault in every carton remains. Once only those two do, the interview ends, and the page says that both hold every carton.
 - **Their chances** follow Bayes' rule, with simpler causes starting ahead, except for the limits below. The page assumes that soles are peeling somewhere, in 20%, 40% or 70% of an affected carton's pairs, as you choose, and 1.5% of any other's. Your own sheet starts at 20%, which takes twice the pairs but releases fewer bad cartons (see [Faults on the sheet](#faults-on-the-sheet)). A practice case starts at 40%, and a saved investigation keeps its setting. The page takes samples to be independent, even two from one carton. The percentages are only as good as those assumptions.
-- **The chart** gives each condition the chances of all the suspects that name it, in any of their causes. It marks a condition "shared" if it always occurred with another, or if it's in some, but not all, of the causes of a remaining suspect whose chance is at least 5%, before rounding. So if press 1 ran just glues A and B, and they ran nowhere else, all three can show 99% and "shared". A condition that every carton had shares with a fault in every carton.
+- **The chart** gives each condition the chances of all the suspects that name it, in any of their causes. It marks a condition "shared" if it always occurred with another, or if it's in some, but not all, of the causes of a remaining suspect whose chance is at least 5%, before rounding. So if press 1 ran just glues A and B, and they ran nowhere else, all three can show 99% and "shared". A condition that every carton had shares with a fault in every carton. A spell counts toward its condition. A dated sheet's chart starts in order of date, with the days marked.
 - **One sample's weight is limited.** A clean one divides the odds of a cause that touches its carton by at most 23, and a failed one multiplies them by at most 128. Unless it's a trace, a failed sample always counts in favor, and at least doubles the odds of such a cause on the sheet. That's so even for 6 pairs in 100, which Bayes' rule would count against it.
-- **A *trace*** is a sample in which some pairs peeled, but at most 1 in 20, as they can in a sound carton. It counts neither for nor against any cause, nor as a clean sample, nor toward the three that a carton can give. So **a fault that peels so few pairs may not be found,** and traces alone support no explanation. Its carton has still failed: it's held, shown as peeled and counted among the failed cartons, and its pairs count in the verdict's totals. At 1.5%, three in four sound cartons would fail a test of 100 pairs, and be held. The bench takes at most 12 pairs, so only a sheet's results can be traces.
+- **A *trace*** is a sample in which some pairs peeled, but at most 1 in 20, as they can in a sound carton. It counts neither for nor against any cause, nor as a clean sample, nor toward the three that a carton can give. So **a fault that peels so few pairs may not be found,** and traces alone support no explanation. Its carton has still failed: it's held and counted among the failed cartons, and its pairs count in the verdict's totals. If its only failures are traces, it has a quieter mark on the chart. At 1.5%, three in four sound cartons would fail a test of 100 pairs, and be held. The bench takes at most 12 pairs, so only a sheet's results can be traces.
 - **A suspect is cleared** in one of two ways. Either it has two clean samples against it, and is 64 times less likely than the leader. Or there are two failures that it can't explain, and it would be that far behind even with its own clean samples left out, so that a first clean sample never tips it over. A later sample can bring it back. So cartons come off hold late: ruling out a second fault takes two clean samples that had each innocent condition, and a sheet with many molds makes a long interview. Even so, if the fault is scattered and isn't on the sheet, from a tenth to a third of simulated interviews release a bad carton (see [Scattered faults](#scattered-faults)).
 - **The next carton** is the one that divides the remaining suspicion most evenly. It counts half as much again if *usual companions* came apart in it, and a third as much for each sample that it has already given, up to three. Usual companions are two conditions that share at least three cartons and 60% of their cartons, and that each have a 5% chance of being part of the cause.
 
