@@ -30,10 +30,12 @@ pub fn cells_of(cartons: [Carton], samples: [Sample] = []) -> Text {
     result = samples
       .first_where(sample => sample.carton == it)
       .map(sample => "{sample.tested},{sample.peeled}")
-    "{it.id},{it.glue},{it.press},{it.mold},{it.shift},{result else ","}"
+    date = it.date.map(date => ",{date}") else ""
+    "{it.id},{it.glue},{it.press},{it.mold},{it.shift},{result else ","}{date}"
   })
 
-  "carton,glue,press,mold,shift,tested,peeled\n{rows.join("\n")}"
+  date_heading = if cartons[0].date is none { "" } else { ",date" }
+  "carton,glue,press,mold,shift,tested,peeled{date_heading}\n{rows.join("\n")}"
 }
 
 // Opens a sheet as her own.

@@ -1,5 +1,6 @@
 // An imaginary plant, where the real cause is known and the page can play the test bench.
 import random
+import time { Date }
 import ./evidence { PairCount, Sample }
 import ./investigation { Investigation }
 import ./sheet { Carton, Condition, Factor }
@@ -23,6 +24,14 @@ pub table Case | title: Str             | teaser: Str {
 
 pub fn cartons() -> List<Carton> {
   (sheet_csv.read(sheet_text) catch _ { panic("the practice sheet is valid") }).cartons
+}
+
+pub fn january(day: Int) -> Date { Date.of(2027, 1, day) else panic("it's a day of January") }
+
+// The same sheet, with twelve cartons to a day from January 4.
+pub fn dated_cartons() -> List<Carton> {
+  undated = cartons()
+  List.filled_by(undated.size, at => Carton { ..undated[at], date: january(4 + at / 12) })
 }
 
 fn made_with(factor: Factor, value: Str) -> Condition { Condition { factor, value } }

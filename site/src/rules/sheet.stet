@@ -1,4 +1,5 @@
 // What a production sheet records about each carton.
+import time { Date }
 
 pub table Factor | label: Str {
   glue           | "Glue"
@@ -7,7 +8,14 @@ pub table Factor | label: Str {
   shift          | "Shift"
 }
 
-pub data Carton { key id: Text, glue: Text, press: Text, mold: Text, shift: Text }
+pub data Carton {
+  key id: Text,
+  glue: Text,
+  press: Text,
+  mold: Text,
+  shift: Text,
+  date: Date? = none,  // A sheet dates all of its cartons or none of them.
+}
 
 // One value of one factor, such as press 2 or the night shift.
 pub data Condition { factor: Factor, value: Text }
@@ -82,4 +90,11 @@ pub fn in_common(cartons: [Carton]) -> List<Condition> {
   }
 
   conditions_of(cartons).filter(condition => cartons.all(carton => carton.has(condition)))
+}
+
+// Lists each of these cartons' dates once, with the earliest first.
+pub fn dates_of(cartons: [Carton]) -> List<Date> {
+  claim every date: Date { result.has(date) == cartons.any(carton => carton.date == date) }
+
+  Set.of(cartons.filter_map(carton => carton.date)).keys().sorted()
 }

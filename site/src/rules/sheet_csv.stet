@@ -1,12 +1,16 @@
 // Reads a production sheet from a CSV file, or from cells that were copied out of a spreadsheet.
 import csv
+import time { Date, TimeOfDay }
 import unicode
 import ./evidence { PairCount, Sample, max_pairs }
-import ./sheet { Carton, Condition, Factor, are_distinct }
+import ./sheet { Carton, Condition, Factor, are_distinct, dates_of }
 
 // Every pair of conditions is tried on every carton, so a larger sheet would make the page slow.
 pub const max_cartons = 2000
 pub const max_conditions = 80
+
+// Every two dates make a spell of each condition.
+pub const max_dates = 31
 
 // `samples` has the results that were already on the sheet.
 pub data Reading { cartons: List<Carton>, samples: List<Sample>, unused_columns: List<Text> }
@@ -20,6 +24,7 @@ table Column | headings: [Str] {
   press      | ["press", "press id", "press no", "press number"]
   mold       | ["mold", "mould", "mold id", "mould id", "mold no", "mould no"]
   shift      | ["shift"]
+  date       | ["date"]
   tested     | ["tested", "pairs tested"]
   peeled     | ["peeled", "pairs peeled"]
 }
@@ -54,6 +59,11 @@ pub fn read(text: Str) -> Reading fails Unreadable {
     }
   }
 
+  // Nor can a carton slip out of a spell for lack of a date.
+  claim if succeeds {
+    result.cartons.all(it => it.date is none) or result.cartons.all(it => it.date is not none)
+  }
+
   (rows, unused_columns) = read_rows(text) catch csv.ParseError(problem) {
     fail Unreadable { message: "Line {problem.line} can't be read: {problem.kind.message()}." }
   }
@@ -65,12 +75,14 @@ pub fn read(text: Str) -> Reading fails Unreadable {
   var reading = Reading { cartons: [], samples: [], unused_columns }
   var ids = Set<Text>(), spellings = Spellings {}
   unrecorded = find_unrecorded(rows)
+  is_dated = not is_never_recorded(:date, rows)
   for done, row in rows {
     invariant reading.cartons.size == done and are_distinct(reading.cartons)
     invariant every seen in reading.cartons { ids.has(unicode.name_key(seen.id)) }
     invariant every seen in reading.cartons { is_known_or_unrecorded(seen, unrecorded) }
+    invariant every seen in reading.cartons { (seen.date is not none) == is_dated }
 
-    carton = row.carton(unrecorded, edit spellings)
+    carton = row.carton(unrecorded, is_dated, edit spellings)
     if not ids.add(unicode.name_key(carton.id)) { row.refuse("repeats carton {carton.id}.") }
     if row.sample(carton) is some(sample) { reading.samples.push(sample) }
     reading.cartons.push(carton)
@@ -80,6 +92,13 @@ pub fn read(text: Str) -> Reading fails Unreadable {
   if conditions > max_conditions {
     fail Unreadable {
       message: "There are {conditions} different glues, presses, molds and shifts, and this page can compare {max_conditions}. Try a shorter period.",
+    }
+  }
+
+  dates = dates_of(reading.cartons).size
+  if dates > max_dates {
+    fail Unreadable {
+      message: "There are {dates.with_commas()} different dates, and this page can compare {max_dates}. Try a shorter period, or remove the date column.",
     }
   }
 
@@ -169,7 +188,7 @@ fn find_columns(headings: [Text]) -> List<(Column, Size)> {
       }
 
       places.push((column, at))
-    } else if column is not :tested | :peeled {
+    } else if column is not :date | :tested | :peeled {
       fail Unreadable {
         message: "There's no “{column.name}” column. The first row needs the headings carton, glue, press, mold and shift.",
       }
@@ -202,14 +221,18 @@ fn is_letter_or_digit(char: Char) -> Bool {
     or unicode.category(char) is :decimal_number | :letter_number | :other_number
 }
 
-// The factors that have the same unknown in every row, each with its first row's spelling.
+// Whether the column is empty in every row, or has the same unknown in every row.
+fn is_never_recorded(column: Column, rows: [Row]) -> Bool {
+  cells = rows.map(row => row.cell(column))
+  is_unknown(cells[0]) and Set.of(cells.map(unicode.name_key)).size == 1
+}
+
+// The factors that are never recorded, each with its first row's spelling.
 fn find_unrecorded(rows: [Row]) -> Map<Factor, Text> {
   var found = Map<Factor, Text>()
   for factor in Factor.all {
-    cells = rows.map(row => row.cell(column_of(factor)))
-    if is_unknown(cells[0]) and Set.of(cells.map(unicode.name_key)).size == 1 {
-      found[factor] = cells[0]
-    }
+    column = column_of(factor)
+    if is_never_recorded(column, rows) { found[factor] = rows[0].cell(column) }
   }
 
   found
@@ -252,8 +275,47 @@ fn Row.value(
   spellings.usual(factor, cell)
 }
 
-fn Row.carton(self, unrecorded: Map<Factor, Text>, edit spellings: Spellings) -> Carton {
+fn Row.date(self) -> Date {
+  cell = @cell(:date)
+  advice = "Write each date as a real day, like 2027-01-04, or else remove the date column."
+  if cell.is_empty() { @refuse("has no date. {advice}") }
+  parse_date(cell) else @refuse("has “{cell}” for its date. {advice}")
+}
+
+// A time after the day is ignored, but anything else there, such as a second date, isn't.
+fn parse_date(cell: Str) -> Date? {
+  day = cell.first_bytes(10)
+  rest = cell[day.size..]
+  if not rest.is_empty() and not (rest[0] is ' ' | 'T' | 't' and is_time(rest[1..].trim())) {
+    return none
+  }
+
+  Date.parse(day)
+}
+
+const clock_characters = ascii_set("0123456789:.")
+
+// A time is like 06:30, 6:30:00 PM or 06:30:00.5+01:00.
+fn is_time(text: Str) -> Bool {
+  clock = text[..text.bytes.skip(0, clock_characters)]
+  ending = unicode.trim(text[clock.size..]).lower_ascii()
+  (TimeOfDay.parse(clock) else TimeOfDay.parse("0{clock}")) is not none
+    and (ending is "" | "am" | "pm" | "z" | "utc" or is_offset(ending))
+}
+
+fn is_offset(text: Str) -> Bool {
+  digits = text.strip_prefix("+") else text.strip_prefix("-") else return false
+  digits.replace(":", "").size is 2 | 4 and digits.replace(":", "").parse_digits(10) is not none
+}
+
+fn Row.carton(
+  self,
+  unrecorded: Map<Factor, Text>,
+  is_dated: Bool,
+  edit spellings: Spellings,
+) -> Carton {
   claim if succeeds { is_known_or_unrecorded(result, unrecorded) }
+  claim if succeeds { (result.date is not none) == is_dated }
 
   if @cell(:carton).is_empty() { @refuse("has no carton.") }
   Carton {
@@ -262,6 +324,7 @@ fn Row.carton(self, unrecorded: Map<Factor, Text>, edit spellings: Spellings) ->
     press: @value(:press, unrecorded, edit spellings),
     mold: @value(:mold, unrecorded, edit spellings),
     shift: @value(:shift, unrecorded, edit spellings),
+    date: if is_dated { @date() } else { none },
   }
 }
 

@@ -64,7 +64,9 @@ pub view OwnSheet(on.start: NamedSheet) {
         <b>"carton, glue, press, mold"</b>
         " and "
         <b>"shift"</b>
-        ". If you already have results, add "
+        ". To look for a fault that lasted only some days, add "
+        <b>"date"</b>
+        ", written as 2027-01-04. If you already have results, add "
         <b>"tested"</b>
         " and "
         <b>"peeled"</b>
