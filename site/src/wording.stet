@@ -1,4 +1,5 @@
 // Names and numbers, as the page says them.
+import time { Date }
 import unicode
 import ./rules/companions { Twins, always_together }
 import ./rules/evidence { Tally }
@@ -70,9 +71,15 @@ pub fn cause_name(cause: Cause, twins: [Twins]) -> Text {
 
   if cause is :unrecorded { return "Something not on the sheet" }
   if cause is :everywhere { return "Something in every carton" }
-  cause.conditions()
+  conditions = cause.conditions()
     .map(condition => with_twins(condition, twins).map(condition_name).join(" / "))
     .join(" {link(cause)} ")
+  :spell(spell) = cause else return conditions
+  "{if spell.condition is none { "Every carton" } else { conditions }} {span(spell.from, spell.to)}"
+}
+
+pub fn span(from: Date, to: Date) -> Text {
+  if from == to { "on {from}" } else { "from {from} to {to}" }
 }
 
 // The other causes that touch a suspect's very cartons, apart from those that its name covers.

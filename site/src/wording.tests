@@ -1,5 +1,7 @@
 import ./rules/companions { inseparable }
-import ./rules/examples { Recipe, glue, mold, press, sheet_from, sheet_of, shift, small_sheet }
+import ./rules/examples {
+  Recipe, glue, mold, press, sheet_from, sheet_of, shift, small_sheet, spell,
+}
 import ./rules/sheet { Carton, conditions_of }
 import ./rules/sheet_csv
 import ./rules/suspects { line_up }
@@ -55,6 +57,9 @@ test "a cause's name has its twins, and says how a pair acts" {
   twins = inseparable(small_sheet())
   expect cause_name(:single(glue("C")), twins) == "Glue C / Mold z"
   expect cause_name(:together(glue("C"), shift("N")), twins) == "Glue C / Mold z with Shift N"
+  expect cause_name(spell(glue("C"), 5, 6), twins)
+    == "Glue C / Mold z from 2027-01-05 to 2027-01-06"
+  expect cause_name(spell(none, 5, 5), twins) == "Every carton on 2027-01-05"
   expect cause_name(:either(glue("A"), press("3")), twins) == "Glue A and, separately, Press 3"
 }
 

@@ -2,6 +2,8 @@
 import ./evidence { PairCount, Sample }
 import ./practice
 import ./sheet { Carton, Condition }
+import ./spells { Spell }
+import ./suspects { Cause }
 
 pub fn glue(value: Str) -> Condition { Condition { factor: :glue, value } }
 pub fn press(value: Str) -> Condition { Condition { factor: :press, value } }
@@ -31,6 +33,11 @@ pub fn example_sample(carton: Int, peeled: Int, of: PairCount = 5) -> Sample {
   Sample { carton: practice.cartons()[carton - 101], tested: of, peeled }
 }
 
+// The same, from the example sheet with dates.
+pub fn dated_sample(carton: Int, peeled: Int, of: PairCount = 5) -> Sample {
+  Sample { carton: practice.dated_cartons()[carton - 101], tested: of, peeled }
+}
+
 // The example sheet, as if the whole run had used one batch of glue.
 pub fn one_glue_sheet() -> List<Carton> {
   practice.cartons().map(carton => Carton { ..carton, glue: "G-211" })
@@ -46,4 +53,18 @@ pub fn sheet_from(first: Recipe, others: [Recipe]) -> List<Carton> {
   })
 
   sheet_of(rows.map(row => row[..]))
+}
+
+pub type DayOfJanuary = Int where 1 <= it <= 5
+
+// Gives the cartons these dates, over and over, in no particular order.
+pub fn with_days(cartons: [Carton], first: DayOfJanuary, others: [DayOfJanuary]) -> List<Carton> {
+  days = [first] + others
+  List.filled_by(cartons.size, at => {
+    Carton { ..cartons[at], date: practice.january(days[at % days.size]) }
+  })
+}
+
+pub fn spell(condition: Condition?, from: Int, to: Int) -> Cause {
+  :spell(Spell { condition, from: practice.january(from), to: practice.january(to) })
 }

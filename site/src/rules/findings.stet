@@ -200,11 +200,11 @@ pub fn Findings.favored(self, carton: Carton, has_peeled: Bool) -> Cause? {
     else causes.first_where(cause => cause is :unrecorded)
 }
 
-// The best supported condition or pair that fits the samples at least as well as the leader, head
-// starts aside.
+// The best supported condition, pair or spell that fits the samples at least as well as the leader,
+// head starts aside.
 pub fn Findings.as_good_a_fit(self) -> Cause? {
   (@remaining + @cleared)
-    .first_where(it => not it.suspect.cause.conditions().is_empty() and fit(it) >= fit(@leader()))
+    .first_where(it => it.suspect.cause is not :unrecorded | :everywhere and fit(it) >= fit(@leader()))
     .map(it => it.suspect.cause)
 }
 

@@ -60,7 +60,7 @@ fn draw_cause(sheet: [Carton], edit rng: random.Rng) -> Cause {
       :single(_) => kind == 0
       :together(_, _) => kind == 1
       :either(_, _) => kind == 2
-      :unrecorded | :everywhere => false
+      :unrecorded | :everywhere | :spell(_) => false
     }
 
     is_of_kind and 4 <= sheet.count(carton => cause.touches(carton)) <= sheet.size / 2

@@ -1,6 +1,7 @@
 // The explanations that a sheet allows: each condition alone, each pair of them, a fault in every
-// carton, and something off the sheet.
+// carton, something off the sheet, and the spells of a dated sheet.
 import ./sheet { Carton, Condition, conditions_of, count_with, count_with_both }
+import ./spells { Spell, spells_of }
 
 part proofs/suspects
 
@@ -10,22 +11,25 @@ pub type Cause =
   | single(Condition)
   | together(Condition, Condition)  // Soles peel only where the two meet.
   | either(Condition, Condition)    // There are two separate faults.
+  | spell(Spell)
 
 pub fn Cause.touches(self, carton: Carton) -> Bool {
   // A carton needs all of the conditions that a cause names, or just one if they're separate
-  // faults.
-  claim result
-    == if self is :either(_, _) {
-      @conditions().any(condition => carton.has(condition))
-    } else {
-      @conditions().all(condition => carton.has(condition))
-    }
+  // faults. For a spell it also has to be from one of those days.
+  claim result == match self {
+    :either(_, _) => @conditions().any(condition => carton.has(condition))
+    :spell(spell) => @conditions().all(condition => carton.has(condition))
+      and carton.date is some(date)
+      and spell.from <= date <= spell.to
+    else => @conditions().all(condition => carton.has(condition))
+  }
 
   match self {
     :unrecorded | :everywhere => true
     :single(condition) => carton.has(condition)
     :together(first, second) => carton.has(first) and carton.has(second)
     :either(first, second) => carton.has(first) or carton.has(second)
+    :spell(spell) => spell.touches(carton)
   }
 }
 
@@ -34,6 +38,7 @@ pub fn Cause.conditions(self) -> List<Condition> {
     :unrecorded | :everywhere => []
     :single(condition) => [condition]
     :together(first, second) | :either(first, second) => [first, second]
+    :spell(spell) => if spell.condition is some(condition) { [condition] } else { [] }
   }
 }
 
@@ -67,7 +72,7 @@ pub spec fn touch_alike(first: Cause, second: Cause, cartons: [Carton]) -> Bool 
   every carton in cartons { first.touches(carton) == second.touches(carton) }
 }
 
-// A condition, a pair of either kind or a fault in every carton, if it touches any carton at all.
+// A condition, a pair of either kind, a spell or a fault in every carton, if it touches any carton.
 pub spec fn is_on_sheet(cause: Cause, cartons: [Carton]) -> Bool {
   cause is not :unrecorded and any carton in cartons { cause.touches(carton) }
 }
@@ -76,6 +81,7 @@ pub spec fn complexity(cause: Cause) -> Int {
   match cause {
     :together(_, _) => 1
     :either(_, _) => 2
+    :spell(_) => 3
     else => 0
   }
 }
@@ -88,7 +94,7 @@ pub spec fn stands_for(named: Cause, cause: Cause, cartons: [Carton]) -> Bool {
 }
 
 pub fn line_up(cartons: [Carton]) -> List<Suspect> {
-  // Whichever condition or pair is to blame, it has a suspect.
+  // Whichever condition, pair or spell is to blame, it has a suspect.
   claim every cause: Cause {
     if is_on_sheet(cause, cartons) {
       any suspect in result { stands_for(suspect.cause, cause, cartons) }
@@ -143,9 +149,10 @@ fn causes_of(cartons: [Carton]) -> List<Cause> {
   conditions = conditions_of(cartons)
   singles = conditions.map(condition => Cause.single(condition))
   (meetings, alternatives) = pairs(conditions, cartons)
+  spells = spells_of(none, cartons) + conditions.flat_map(it => spells_of(it, cartons))
 
   // The singles go first, so that a condition of every carton names the fault in every carton.
-  causes = singles + [Cause.everywhere] + meetings + alternatives
+  causes = singles + [Cause.everywhere] + meetings + alternatives + spells.map(it => Cause.spell(it))
   prove every condition: Condition {
     if cartons.any(carton => carton.has(condition)) {
       conditions.has(condition) and causes.has(:single(condition))

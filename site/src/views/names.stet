@@ -19,6 +19,9 @@ pub view CauseName(cause: Cause, twins: [Twins]) {
         if at > 0 { " / " }
         <ConditionName condition={twin}/>
       }
+      if cause is :spell(spell) {
+        " " <span class="name">{wording.span(spell.from, spell.to)}</span>
+      }
     }
   </span>
 }

@@ -1,0 +1,84 @@
+// Whole interviews on dated sheets, and what the page says of a spell.
+import test_tabs { BrowserTab, css, open_tab }
+import ../rules/evidence { Sample }
+import ../rules/examples { dated_sample, glue, press, spell }
+import ../rules/practice { dated_cartons }
+import ../steps { asked_carton, open_pasted, play_dated, text_of }
+
+with test_tabs
+
+fn open_dated(samples: [Sample]) -> BrowserTab { open_pasted(dated_cartons(), samples) }
+
+fn leaders(tab: BrowserTab, count: Size) -> List<Text> {
+  (names, chances) = (tab.texts(css(".suspects .cause")), tab.texts(css(".suspects .chance")))
+  List.filled_by(count, at => "{names[at]}: {chances[at]}")
+}
+
+test "a press that ran cold for two days is found, and just those cartons are held" {
+  set_time_limit(120s)
+  tab = open_dated([dated_sample(113, 2), dated_sample(133, 2)])
+  expect leaders(tab, 3) == ["Press 1: 17%", "Mold M2: 17%", "Something in every carton: 17%"]
+  expect text_of(tab, ".totals dd") == "2 | 121 of 306 | 48 of 48" and asked_carton(tab) == "C-106"
+  expect play_dated(tab, spell(press("1"), 5, 6)) == 10
+  for _ in 0..2 {
+    expect text_of(tab, ".verdict h2") == "Press 1 from 2027-01-05 to 2027-01-06"
+    expect text_of(tab, ".summary").starts_with("Its chance is 93%")
+    tab.click("See the hold list")
+    expect text_of(tab, "td.carton-id") == "C-113 | C-117 | C-121 | C-125 | C-129 | C-133"
+    tab.reload()
+  }
+}
+
+test "two damp days at the end of the sheet are found" {
+  set_time_limit(120s)
+  tab = open_dated([dated_sample(125, 2)])
+  expect play_dated(tab, spell(none, 6, 7)) == 9
+  expect text_of(tab, ".verdict h2") == "Every carton from 2027-01-06 to 2027-01-07"
+  expect text_of(tab, ".summary").starts_with("Its chance is 97%")
+  tab.click("See the hold list")
+  expect tab.texts(css("td.carton-id")) == List.filled_by(24, at => "C-{125 + at}")
+}
+
+test "a glue that's bad on every day is still found, with no warning about dates" {
+  set_time_limit(120s)
+  tab = open_dated([dated_sample(106, 2)])
+  expect asked_carton(tab) == "C-142"
+  expect play_dated(tab, :single(glue("G-212"))) == 14
+  expect leaders(tab, 1) == ["Glue G-212: 99%"] and text_of(tab, ".stamp") == "Hold 12 of 48"
+  expect tab.count(css(".caveat")) == 0
+}
+
+test "a spell starts level with two separate faults, whatever the order of the rows" {
+  set_time_limit(120s)
+  samples = [113, 121, 133].map(it => dated_sample(it, 3, of: 10))
+    + [109, 137].map(it => dated_sample(it, 0, of: 10))
+    + [dated_sample(101, 1, of: 20)][each(0, 1)..]
+  tab = open_pasted(each(dated_cartons(), dated_cartons().reversed()), samples)
+  expect tab.texts(css(".totals dd"))[1] == "48 of 306"
+  expect leaders(tab, 3) == [
+    "Glue G-213 and, separately, Mold M2: 19%",
+    "Every carton from 2027-01-05 to 2027-01-06: 19%",
+    "Press 1 from 2027-01-05 to 2027-01-06: 19%",
+  ]
+}
+
+test "a glue that had two days to itself names the suspect, and shares it with those days" {
+  tab = open_tab("/")
+  tab.paste(css("textarea"), """
+    carton,glue,press,mold,shift,date,tested,peeled
+    1,A,1,x,D,2027-01-29,10,0
+    2,A,2,y,N,2027-01-29,10,0
+    3,B,1,y,N,2027-02-01,10,4
+    4,B,2,x,D,2027-02-01,10,4
+    5,B,1,y,D,2027-02-02,10,4
+    6,B,2,x,N,2027-02-02,10,4
+    7,C,1,x,N,2027-02-03,10,0
+    8,C,2,y,D,2027-02-03,10,0
+    """)
+  tab.click("Start the interview")
+  expect text_of(tab, ".totals dd") == "8 | 1 of 82 | 4 of 8" and leaders(tab, 1) == ["Glue B: 99%"]
+  expect text_of(tab, ".caveat")
+    == "It's inseparable from whatever touches the same cartons: Every carton from 2027-02-01 to 2027-02-02."
+  expect tab.texts(css(".names span"))[1] == "Glue B"
+  expect text_of(tab, ".chances span:nth-of-type(2) em") == "shared"
+}
