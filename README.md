@@ -19,7 +19,7 @@ It's written in Stet, whose pages are experimental, and has only been tried in C
 
    It also refuses a sheet with an empty or *unknown* glue, press, mold or shift, and gives the first such line. An unknown is a cell with no letter or digit, or one that reads n/a, #N/A, unknown or tbd, in any case. Fill it in, or else take the row out and hold that carton by hand. **Anything else counts as a real value,** even "NA", "G-2?" or "Glue ?". A column with the same unknown in every row is accepted, since some plants don't record one, but one that's empty in every row is refused. An investigation that's already saved keeps any unknowns that it has.
 
-   A *date* is a real day, written as 2027-01-04. A time may follow it, and is ignored. Rows may come in any order. Any other cell in that column is refused, at the first such line, unless the column is empty throughout or has the same unknown throughout. The sheet is then undated, as are the example sheet and investigations that were saved without dates. A sheet can have 31 different dates. Each carton's date is on the bench, on **Sheet**, and in the hold list, its file and its print, and the page gives the failed cartons' span of dates.
+   A *date* is a real day, written as 2027-01-04. A time may follow it, and is ignored. Rows may come in any order. Any other cell in that column is refused, at the first such line, unless the column is empty throughout or has the same unknown throughout. The sheet is then undated, as are the example sheet and investigations that were saved without dates. A sheet can have 31 different dates. With more than 14, its cartons times its conditions can be at most 50,000, such as 1,000 cartons with 50 conditions, or 2,000 with 25. Each carton's date is on the bench, on **Sheet**, and in the hold list, its file and its print, and the page gives the failed cartons' span of dates.
 2. On **Interview**, mark the pairs that peeled and record them. You can skip a carton, remove a mistaken sample, or choose your own carton from the chart or from **Sheet**. Once you've begun on a carton, it stays on the bench even if the suggestion changes. Marks are only saved when you record them, so a reload or a visit to the start page clears them. A reload also clears pasted cells that you haven't started on.
 3. **Report** has the explanation and the hold list at any time, to download, copy or print. In the file, a value that a spreadsheet would change as a number, such as 007 or an 18-digit id, has a ' before it. One such as MAR12 doesn't, and may be shown as a date. The copy has the ids just as they are. On the screen and in print, an id is always shown whole, and wraps where there's no room.
 

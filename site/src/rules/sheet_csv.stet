@@ -9,8 +9,12 @@ import ./sheet { Carton, Condition, Factor, are_distinct, dates_of }
 pub const max_cartons = 2000
 pub const max_conditions = 80
 
-// Every two dates make a spell of each condition.
 pub const max_dates = 31
+
+// Every two dates make a spell of each condition, which is tried on every carton too. So with more
+// than this many dates, there's a limit on the cartons times the conditions.
+const few_dates = 14
+const max_cartons_by_conditions = 1000 * 50
 
 // `samples` has the results that were already on the sheet.
 pub data Reading { cartons: List<Carton>, samples: List<Sample>, unused_columns: List<Text> }
@@ -95,14 +99,25 @@ pub fn read(text: Str) -> Reading fails Unreadable {
     }
   }
 
-  dates = dates_of(reading.cartons).size
+  check_dated_size(reading.cartons, conditions)
+  reading
+}
+
+fn check_dated_size(cartons: [Carton], conditions: Int) {
+  dates = dates_of(cartons).size
+  advice = "Try a shorter period, or remove the date column."
   if dates > max_dates {
     fail Unreadable {
-      message: "There are {dates.with_commas()} different dates, and this page can compare {max_dates}. Try a shorter period, or remove the date column.",
+      message: "There are {dates.with_commas()} different dates, and this page can compare {max_dates}. {advice}",
     }
   }
 
-  reading
+  if dates > few_dates and cartons.size * conditions > max_cartons_by_conditions {
+    most = (max_cartons_by_conditions / conditions).with_commas()
+    fail Unreadable {
+      message: "With {conditions} conditions and more than {few_dates} dates, this page can take {most} cartons. {advice}",
+    }
+  }
 }
 
 fn read_rows(text: Str) -> (List<Row>, List<Text>) {

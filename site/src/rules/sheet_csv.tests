@@ -305,6 +305,22 @@ test "a sheet is taken up to the limits, and no further" {
   expect refusal(numbered_sheet(100, 78)).starts_with("There are 81 different")
 }
 
+fn dated_sheet(cartons: Int, conditions: Int, dates: Int) -> Text {
+  rows = List.filled_by(cartons, at => {
+    "{at},G{at % (conditions - 3)},1,x,Day,2027-01-{(at % dates + 1).zero_pad(2)}"
+  })
+
+  "carton,glue,press,mold,shift,date\n{rows.join("\n")}"
+}
+
+test "a sheet with many dates is taken up to its own limit, and no further" {
+  (cartons, conditions, dates) = each((1000, 50, 31), (625, 80, 31), (2000, 25, 31), (2000, 80, 14))
+  expect refusal(dated_sheet(cartons, conditions, dates)) == "accepted"
+  expect refusal(dated_sheet(cartons + 1, conditions, dates)) != "accepted"
+  expect refusal(dated_sheet(1000, 51, 15))
+    == "With 51 conditions and more than 14 dates, this page can take 980 cartons. Try a shorter period, or remove the date column."
+}
+
 test "no text makes the reader panic" (text: Text) {
   _ = refusal(text)
   _ = refusal(headings + text)

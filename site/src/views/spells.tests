@@ -3,7 +3,7 @@ import test_tabs { BrowserTab, css, open_tab }
 import ../rules/evidence { Sample }
 import ../rules/examples { dated_sample, glue, press, spell }
 import ../rules/practice { dated_cartons }
-import ../steps { asked_carton, open_pasted, play_dated, text_of }
+import ../steps { answer, asked_carton, open_pasted, play_dated, text_of }
 
 with test_tabs
 
@@ -81,4 +81,22 @@ test "a glue that had two days to itself names the suspect, and shares it with t
     == "It's inseparable from whatever touches the same cartons: Every carton from 2027-02-01 to 2027-02-02."
   expect tab.texts(css(".names span"))[1] == "Glue B"
   expect text_of(tab, ".chances span:nth-of-type(2) em") == "shared"
+}
+
+test "a month of a thousand cartons can be opened, tested and reported on" {
+  set_time_limit(120s)
+  rows = List.filled_by(1000, n => {
+    conditions = "G{n / 100},{n % 8},M{n % 23},{["A", "B", "C"][n / 11 % 3]}"
+    "C{n},{conditions},2027-01-{(n / 33 + 1).zero_pad(2)},{if n == 500 { "5,2" } else { "," }}"
+  })
+
+  expect rows[500] == "C500,G5,4,M17,A,2027-01-16,5,2"
+  tab = open_tab("/")
+  tab.paste(css("textarea"), "carton,glue,press,mold,shift,date,tested,peeled\n{rows.join("\n")}")
+  tab.click("Start the interview")
+  expect text_of(tab, ".totals dd") == "1 | 18339 of 18339 | 1000 of 1000"
+  expect asked_carton(tab) == "C628"
+  answer(tab, 0)
+  tab.click("Report")
+  expect text_of(tab, ".holds h2") == "Hold 1,000 cartons"
 }
