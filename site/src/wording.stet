@@ -5,6 +5,7 @@ import ./rules/companions { Twins, always_together }
 import ./rules/evidence { Tally }
 import ./rules/findings { Survey }
 import ./rules/sheet { Carton, Condition, Factor, conditions_of }
+import ./rules/spells { Spell }
 import ./rules/suspects { Cause, Suspect }
 
 part proofs/wording
@@ -145,4 +146,28 @@ pub fn inseparable_sentences(cause: Cause, twins: [Twins]) -> List<Text> {
     .map(condition => with_twins(condition, twins))
     .filter(group => group.size > 1)
     .map(group => "{group.map(condition_name).join(" and ")} are inseparable.")
+}
+
+// What the dates can't show about a suspect that's named for a spell. Any of its spells could be
+// the real one, so any of them can be the reason for a warning.
+pub fn date_warnings(suspect: Suspect, cartons: [Carton]) -> List<Text> {
+  if suspect.cause is not :spell(_) { return [] }
+  var warnings = List<Text>()
+  if suspect.spells().first_where(it => it.reaches_last_date(cartons)) is some(spell) {
+    warnings.push("The fault may still be going on, since {spell.to} is the last {date_of(spell)}.")
+  }
+
+  if suspect.spells().first_where(it => it.reaches_first_date(cartons)) is some(spell) {
+    warnings.push("The fault may have begun earlier, since {spell.from} is the first {date_of(spell)}.")
+  }
+
+  warnings.push(
+    "Dates can't show the hour at which a fault began or ended, so cartons from the days on either side may be partly affected."
+  )
+  warnings
+}
+
+fn date_of(spell: Spell) -> Text {
+  condition = spell.condition else return "date on the sheet"
+  "date on which the sheet has {condition_name(condition)}"
 }

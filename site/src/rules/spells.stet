@@ -14,6 +14,15 @@ pub fn Spell.touches(self, carton: Carton) -> Bool {
   carton.date is some(date) and @from <= date <= @to and ran_with(@condition, carton)
 }
 
+// Whether its condition never ran after it, so that the sheet can't show that the fault ended.
+pub fn Spell.reaches_last_date(self, cartons: [Carton]) -> Bool {
+  not cartons.any(it => ran_with(@condition, it) and it.date is some(date) and date > @to)
+}
+
+pub fn Spell.reaches_first_date(self, cartons: [Carton]) -> Bool {
+  not cartons.any(it => ran_with(@condition, it) and it.date is some(date) and date < @from)
+}
+
 // Lists each spell by the first and last dates of the cartons that it touches, and leaves out one
 // that's simply its whole condition or the whole sheet.
 pub fn spells_of(condition: Condition?, cartons: [Carton]) -> List<Spell> {

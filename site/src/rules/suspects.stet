@@ -52,6 +52,10 @@ pub fn Suspect.conditions(self) -> Set<Condition> {
   Set.of(@cause.conditions() + @lookalikes.flat_map(cause => cause.conditions()))
 }
 
+pub fn Suspect.spells(self) -> List<Spell> {
+  ([@cause] + @lookalikes).filter_map(cause => if cause is :spell(spell) { spell } else { none })
+}
+
 // Whether some of its causes name the condition, and some do without it.
 pub fn Suspect.is_unsure_of(self, condition: Condition) -> Bool {
   is_named = @cause.conditions().has(condition)

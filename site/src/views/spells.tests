@@ -1,8 +1,9 @@
 // Whole interviews on dated sheets, and what the page says of a spell.
 import test_tabs { BrowserTab, css, open_tab }
 import ../rules/evidence { Sample }
-import ../rules/examples { dated_sample, glue, press, spell }
+import ../rules/examples { dated_sample, glue, press, sheet_of, spell, with_days }
 import ../rules/practice { dated_cartons }
+import ../rules/suspects { Cause }
 import ../steps { answer, asked_carton, open_pasted, play_dated, text_of }
 
 with test_tabs
@@ -14,6 +15,8 @@ fn leaders(tab: BrowserTab, count: Size) -> List<Text> {
   List.filled_by(count, at => "{names[at]}: {chances[at]}")
 }
 
+const either_side = "Dates can't show the hour at which a fault began or ended, so cartons from the days on either side may be partly affected."
+
 test "a press that ran cold for two days is found, and just those cartons are held" {
   set_time_limit(120s)
   tab = open_dated([dated_sample(113, 2), dated_sample(133, 2)])
@@ -23,6 +26,7 @@ test "a press that ran cold for two days is found, and just those cartons are he
   for _ in 0..2 {
     expect text_of(tab, ".verdict h2") == "Press 1 from 2027-01-05 to 2027-01-06"
     expect text_of(tab, ".summary").starts_with("Its chance is 93%")
+    expect text_of(tab, ".caveat") == either_side
     tab.click("See the hold list")
     expect text_of(tab, "td.carton-id") == "C-113 | C-117 | C-121 | C-125 | C-129 | C-133"
     tab.reload()
@@ -35,6 +39,10 @@ test "two damp days at the end of the sheet are found" {
   expect play_dated(tab, spell(none, 6, 7)) == 9
   expect text_of(tab, ".verdict h2") == "Every carton from 2027-01-06 to 2027-01-07"
   expect text_of(tab, ".summary").starts_with("Its chance is 97%")
+  expect tab.texts(css(".caveat")) == [
+    "The fault may still be going on, since 2027-01-07 is the last date on the sheet.",
+    either_side,
+  ]
   tab.click("See the hold list")
   expect tab.texts(css("td.carton-id")) == List.filled_by(24, at => "C-{125 + at}")
 }
@@ -81,6 +89,69 @@ test "a glue that had two days to itself names the suspect, and shares it with t
     == "It's inseparable from whatever touches the same cartons: Every carton from 2027-02-01 to 2027-02-02."
   expect tab.texts(css(".names span"))[1] == "Glue B"
   expect text_of(tab, ".chances span:nth-of-type(2) em") == "shared"
+}
+
+// Opens the dated example's report, with every carton tested and just the cause's having peeled.
+fn report_on(cause: Cause) -> BrowserTab {
+  tab = open_dated(dated_cartons().map(carton => {
+    Sample { carton, tested: 10, peeled: if cause.touches(carton) { 4 } else { 0 } }
+  }))
+
+  tab.click("Report")
+  tab
+}
+
+// Glue G-213 ran on January 5 and 6, and the sheet runs from the 4th to the 7th.
+test "a spell's warnings go by the dates on which its own condition ran" {
+  set_time_limit(120s)
+  (cause, name, warning) = each(
+    (
+      spell(none, 4, 4),
+      "Every carton on 2027-01-04",
+      "have begun earlier, since 2027-01-04 is the first date on the sheet",
+    ),
+    (
+      spell(glue("G-213"), 5, 5),
+      "Glue G-213 on 2027-01-05",
+      "have begun earlier, since 2027-01-05 is the first date on which the sheet has Glue G-213",
+    ),
+    (
+      spell(glue("G-213"), 6, 6),
+      "Glue G-213 on 2027-01-06",
+      "still be going on, since 2027-01-06 is the last date on which the sheet has Glue G-213",
+    ),
+  )
+  tab = report_on(cause)
+  expect text_of(tab, ".verdict h2") == name
+  expect tab.texts(css(".caveat")) == ["The fault may {warning}.", either_side]
+}
+
+test "a spell that's inseparable from the leading one can be the reason for a warning" {
+  cartons =
+    with_days(sheet_of(["A1xD", "A2yN", "A1yD", "A2xN", "B1xN", "B2yD"]), 1, [1, 2, 2, 3, 3])
+  tab = open_pasted(cartons, cartons.map(carton => {
+    Sample { carton, tested: 10, peeled: if carton.date?.day == 2 { 4 } else { 0 } }
+  }))
+
+  tab.click("Report")
+  expect text_of(tab, ".verdict h2") == "Every carton on 2027-01-02"
+  expect tab.texts(css(".caveat")) == [
+    "The fault may still be going on, since 2027-01-02 is the last date on which the sheet has Glue A.",
+    either_side,
+    "It's inseparable from whatever touches the same cartons: Glue A on 2027-01-02.",
+  ]
+}
+
+test "something off the sheet doesn't claim the best fit when a spell of every carton fits better" {
+  cartons = with_days(sheet_of(["A1xD", "A1xD", "B2yN", "B2yN"]), 4, [5, 5, 4])
+  tab = open_pasted(cartons, List.filled_by(3, at => {
+    Sample { carton: cartons[at], tested: 10, peeled: if at == 0 { 0 } else { 4 } }
+  }))
+
+  tab.click("Report")
+  expect text_of(tab, ".verdict h2") == "Something not on the sheet"
+  expect text_of(tab, ".caveat")
+    == "It leads only because it starts ahead. Every carton on 2027-01-05 fits the samples at least as well."
 }
 
 test "a month of a thousand cartons can be opened, tested and reported on" {

@@ -56,6 +56,9 @@ pub view Verdict(investigation: Investigation, findings: Findings, twins: [Twins
         "This sheet can't tell it from anything else that all the cartons shared, such as the soles' supplier."
       </p>
     }
+    for warning in wording.date_warnings(@leader.suspect, investigation.cartons) {
+      <p class="caveat">{warning}</p>
+    }
     for sentence in wording.inseparable_sentences(@cause, twins) {
       <p class="caveat">
         "{sentence} No carton on this sheet can show which is to blame, so make a trial run that has one without the other."
