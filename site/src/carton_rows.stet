@@ -1,6 +1,7 @@
 // Cartons as rows of text, for the tables and for the hold list's file.
 import csv
 import fields
+import time { Date }
 import ./carton_states { CartonState, carton_states }
 import ./rules/companions { Twins }
 import ./rules/findings { Findings, Survey, is_assessed }
@@ -14,6 +15,7 @@ pub data CartonRow {
   press: Text,
   mold: Text,
   shift: Text,
+  date: Date?,
   result: Text,
   status: Text,
   reason: Text,
@@ -22,8 +24,10 @@ pub data CartonRow {
 pub CartonRow is fields.Fields
 
 spec fn CartonRow.describes(self, carton: Carton) -> Bool {
-  carton == Carton { id: @id, glue: @glue, press: @press, mold: @mold, shift: @shift }
+  carton == Carton { id: @id, glue: @glue, press: @press, mold: @mold, shift: @shift, date: @date }
 }
+
+pub fn are_dated(rows: [CartonRow]) -> Bool { rows.any(row => row.date is not none) }
 
 // The rows of the hold list, as it's shown, copied, printed and downloaded.
 pub fn hold_rows(states: [CartonState], findings: Findings, twins: [Twins]) -> List<CartonRow> {
@@ -65,6 +69,7 @@ pub fn carton_rows(states: [CartonState], findings: Findings, twins: [Twins]) ->
     press: state.carton.press,
     mold: state.carton.mold,
     shift: state.carton.shift,
+    date: state.carton.date,
     result: state.result(),
     status: state.status(),
     reason: reason_to_hold(state, findings, twins),
@@ -83,9 +88,15 @@ fn reason_to_hold(state: CartonState, findings: Findings, twins: [Twins]) -> Tex
 pub fn to_csv(rows: [CartonRow]) -> Text {
   // The sheet's five columns are words, or a spreadsheet would round a long id and make 7 of 007.
   var writer = csv.Writer.for_people(',', List.filled(5, csv.ColumnFormat.words))
-  writer.write_row(["carton", "glue", "press", "mold", "shift", "result", "reason"])
+  date_heading: List<Text> = if are_dated(rows) { ["date"] } else { [] }
+  writer.write_row(
+    ["carton", "glue", "press", "mold", "shift"] + date_heading + ["result", "reason"]
+  )
   for row in rows {
-    writer.write_row([row.id, row.glue, row.press, row.mold, row.shift, row.result, row.reason])
+    date: List<Text> = if row.date is some(day) { ["{day}"] } else { [] }
+    writer.write_row(
+      [row.id, row.glue, row.press, row.mold, row.shift] + date + [row.result, row.reason]
+    )
   }
 
   // Excel needs this mark to read the file as UTF-8.

@@ -1,5 +1,5 @@
 import ./rules/evidence { Sample }
-import ./rules/examples { Recipe, sheet_from }
+import ./rules/examples { DayOfJanuary, Recipe, sheet_from, with_days }
 import ./rules/findings { assess, survey }
 import ./rules/sheet_csv
 
@@ -10,10 +10,13 @@ test "the file reads back as the hold list, and just the held cartons have a rea
   first: Recipe,
   others: [Recipe],
   results: [u8],
+  days: [DayOfJanuary],
 ) {
-  cartons = sheet_from(first, others).map(carton => {
+  undated = sheet_from(first, others).map(carton => {
     Carton { ..carton, id: odd_names[(carton.id.to_int() else 0) % odd_names.size] + carton.id }
   })
+
+  cartons = if days.is_empty() { undated } else { with_days(undated, days[0], days[1..]) }
 
   // The first carton's glue is bad, so that enough samples will release the others.
   samples = results[..min(results.size, 30)].map(at => {

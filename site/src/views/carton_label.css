@@ -10,6 +10,7 @@ dl {
 dt { font-size: 0.68rem; letter-spacing: 0.06em; text-transform: uppercase; color: var(--muted-foreground) }
 dd { margin: 0; font-weight: 700; color: var(--factor); overflow-wrap: anywhere }
 .id { grid-column: 1 / -1; padding-bottom: 0.3rem; border-bottom: 2px solid }
+.date { grid-column: 1 / -1 }
 .id dd { font-size: 1.7rem }
 
 @keyframes arrive { from { translate: 2rem 0; opacity: 0 } }

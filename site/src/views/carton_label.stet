@@ -8,6 +8,7 @@ pub view CartonLabel(carton: Carton) {
       for factor in Factor.all {
         <div data-factor={factor}><dt>{factor.label}</dt><dd>{carton.value(factor)}</dd></div>
       }
+      if carton.date is some(date) { <div class="date"><dt>"Date"</dt><dd>"{date}"</dd></div> }
     </dl>
   </div>
 }

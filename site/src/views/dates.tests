@@ -1,8 +1,8 @@
 // What the page makes of a sheet's dates.
 import test_tabs { BrowserTab, css, open_tab }
-import ../rules/examples { example_sample }
+import ../rules/examples { dated_sample, example_sample }
 import ../rules/practice { dated_cartons }
-import ../steps { asked_carton, cells_of, text_of }
+import ../steps { asked_carton, cells_of, open_pasted, text_of }
 
 with test_tabs
 
@@ -43,4 +43,55 @@ test "with no dates, or only one, the example has the suspects and the question 
   expect text_of(tab, ".totals dd") == "1 | 191 of 191 | 48 of 48" and asked_carton(tab) == "C-141"
   expect text_of(tab, ".suspects li:first-child .cause") == "Glue G-212"
   expect text_of(tab, ".suspects li:first-child .chance") == "10%"
+}
+
+test "a carton's date is on the bench and on the sheet, without its time" {
+  tab = paste_sheet(with_third_date(each("2027-01-04 06:30", "2027-01-04T06:30:00")))
+  tab.click("Sheet")
+  tab.type(css("input[type=search]"), "C-103")
+  expect text_of(tab, "tbody td")
+    == "C-103 | G-211 | 3 | M3 | Day | 2027-01-04 | not tested | held | Test"
+  tab.click("Test C-103")
+  expect text_of(tab, ".carton dd") == "C-103 | G-211 | 3 | M3 | Day | 2027-01-04"
+}
+
+test "an undated sheet has no place for a date" {
+  tab = open_pasted(practice.cartons(), [])
+  expect text_of(tab, ".carton dt") == "Carton | Glue | Press | Mold | Shift"
+  tab.click("Report")
+  expect text_of(tab, ".holds th")
+    == "Carton | Glue | Press | Mold | Shift | Result | Held because of"
+}
+
+test "the failed cartons' span of dates is given with what they share" {
+  (other, sentence) = each(
+    (
+      113,
+      "The failed carton had Glue G-211, Press 1, Mold M2 and Day shift. It was made on 2027-01-05.",
+    ),
+    (
+      133,
+      "The 2 failed cartons share Press 1 and Mold M2. They were made from 2027-01-05 to 2027-01-06.",
+    ),
+    (
+      122,
+      "The 2 failed cartons have no glue, press, mold or shift in common. They were made on 2027-01-05.",
+    ),
+  )
+  samples = [dated_sample(113, 2), dated_sample(other, 2), dated_sample(148, 0)]
+  expect text_of(open_pasted(dated_cartons().reversed(), samples), ".in-common") == sentence
+}
+
+test "the hold list's dates are whole on a phone and in print" {
+  set_time_limit(120s)
+  tab = open_pasted(dated_cartons(), [dated_sample(113, 2)])
+  tab.click("Report")
+  for (width, is_printing) in [(320, false), (1280, false), (700, true)] {
+    tab.resize(width, 900)
+    tab.set_printing(is_printing)
+    expect tab.texts(css(".holds td:nth-child(6)"))[0] == "2027-01-04"
+    expect not tab.overflows_horizontally(css(".holds td:nth-child(6), html"))
+  }
+
+  expect not tab.overflows_horizontally(css(".cartons"))
 }

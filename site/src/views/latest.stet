@@ -3,7 +3,7 @@ import ../news
 import ../rules/findings { Findings, Survey }
 import ../rules/investigation { Investigation }
 import ../rules/practice
-import ../rules/sheet { Carton, in_common }
+import ../rules/sheet { Carton, dates_of, in_common }
 import ../wording
 import ./names { ConditionName }
 import ./shoe { Shoe }
@@ -34,12 +34,15 @@ pub view Latest(investigation: Investigation, sheet: Survey, findings: Findings)
 
 pub view InCommon(failed: [Carton]) {
   live shared = in_common(failed)
+  live dates = dates_of(failed)
 
   <p class="in-common">
     if failed.is_empty() {
       "No carton has failed yet."
-    } else if @shared.is_empty() {
+    } else if @shared.is_empty() and @dates.is_empty() {
       "The {failed.size} failed cartons have nothing in common on the sheet."
+    } else if @shared.is_empty() {
+      "The {failed.size} failed cartons have no glue, press, mold or shift in common."
     } else {
       if failed.size == 1 {
         "The failed carton had "
@@ -53,6 +56,9 @@ pub view InCommon(failed: [Carton]) {
         <ConditionName condition={condition}/>
       }
       "."
+    }
+    if @dates.first() is some(first) and @dates.last() is some(last) {
+      " {if failed.size == 1 { "It was" } else { "They were" }} made {wording.span(first, last)}."
     }
   </p>
 }

@@ -4,7 +4,7 @@ import icons { Icon }
 import unicode
 import extra/data_table
 import widgets/toasts
-import ../carton_rows { CartonRow, hold_rows, to_csv }
+import ../carton_rows { CartonRow, are_dated, hold_rows, to_csv }
 import ../carton_states { CartonState }
 import ../rules/companions { Twins }
 import ../rules/findings { Findings }
@@ -62,6 +62,7 @@ view HoldList(rows: [CartonRow]) {
     data_table.column("press", "Press", width: 80, cell_class: "wrap"),
     data_table.column("mold", "Mold", width: 80, cell_class: "wrap"),
     data_table.column("shift", "Shift", width: 90, cell_class: "wrap"),
+    data_table.column("date", "Date", hidden: not are_dated(rows), width: 120),
     data_table.column("result", "Result", width: 150, cell_class: "wrap"),
     data_table.column("reason", "Held because of", cell_class: "reason wrap"),
   ]

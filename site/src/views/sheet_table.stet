@@ -1,11 +1,12 @@
 // The production sheet, where she can look up any carton and choose to test it.
 import extra/data_table
-import ../carton_rows { CartonRow }
+import ../carton_rows { CartonRow, are_dated }
 import ../rules/sheet { Factor }
 
 pub view SheetTable(rows: [CartonRow], on.pick: Text) {
   live columns = [data_table.column("id", "Carton", cell_class: "carton-id wrap")]
     + Factor.all.map(factor => data_table.column(factor.name, factor.label, filter: true))
+    + (if are_dated(rows) { [data_table.column("date", "Date", filter: true)] } else { [] })
     + [
       data_table.column("result", "Result"),
       data_table.column("status", "Status", filter: true),

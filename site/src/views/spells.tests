@@ -29,6 +29,13 @@ test "a press that ran cold for two days is found, and just those cartons are he
     expect text_of(tab, ".caveat") == either_side
     tab.click("See the hold list")
     expect text_of(tab, "td.carton-id") == "C-113 | C-117 | C-121 | C-125 | C-129 | C-133"
+    dates = List.filled(3, Text("2027-01-05")) + List.filled(3, Text("2027-01-06"))
+    expect tab.texts(css(".holds td:nth-child(6)")) == dates
+    tab.click("Download")
+    file = tab.downloads().last()?.body.utf8_lossy().lines() else []
+    expect file[0] == "carton,glue,press,mold,shift,date,result,reason"
+    expect file[1] == "C-113,G-211,1,M2,Day,2027-01-05,2 of 5 peeled,Failed its test"
+    expect file[1..].map(line => Text(line.split(',').list()[5])) == dates
     tab.reload()
   }
 }
