@@ -2,6 +2,7 @@
 import test_tabs { BrowserTab, css, open_tab }
 import ../rules/examples { dated_sample, example_sample }
 import ../rules/practice { dated_cartons }
+import ../rules/sheet { Carton }
 import ../steps { asked_carton, cells_of, open_pasted, text_of }
 
 with test_tabs
@@ -94,4 +95,52 @@ test "the hold list's dates are whole on a phone and in print" {
   }
 
   expect not tab.overflows_horizontally(css(".cartons"))
+}
+
+fn day_columns(tab: BrowserTab, day: Int) -> List<Text> {
+  List.filled_by(tab.count(css(".day:nth-child({day}) .column")), at => {
+    label = tab.attribute(css(".day:nth-child({day}) .column:nth-of-type({at + 1})"), "aria-label")
+    Text((label else "").cut(':').0)
+  })
+}
+
+test "a dated sheet's chart starts in order of date, whatever the order of its rows" {
+  tab = open_pasted(each(dated_cartons(), dated_cartons().reversed()), [])
+  expect tab.value(css(".trail select")) == "date"
+  expect tab.texts(css(".day time")) == ["2027-01-04", "2027-01-05", "2027-01-06", "2027-01-07"]
+  for day in 0..4 {
+    expect day_columns(tab, day + 1).sorted() == List.filled_by(12, at => "C-{101 + day * 12 + at}")
+  }
+
+  tab.click("C-148: not tested, held")
+  expect asked_carton(tab) == "C-148"
+  tab.type(css(".trail select"), "Press")
+  expect tab.count(css(".day")) == 0 and tab.count(css(".column")) == 48
+}
+
+test "an undated sheet's chart starts by glue, and can't be ordered by date" {
+  tab = open_pasted(practice.cartons(), [])
+  expect tab.value(css(".trail select")) == "glue"
+  expect text_of(tab, ".trail option") == "Glue | Press | Mold | Shift | Place on the sheet"
+}
+
+test "each day's mark fits over its own columns, and the rows stay level with their names" {
+  set_time_limit(120s)
+  days = each(4, 31)
+  cartons = practice.cartons().map(carton => {
+    Carton { ..carton, date: practice.january(1 + (carton.id[2..].to_int() else 0) % days) }
+  })
+
+  tab = open_pasted(cartons, [])
+  for width in [320, 1280] {
+    tab.resize(width, 900)
+    expect tab.count(css(".day")) == days
+    expect not tab.overflows_horizontally(css(".day, .day time, html"))
+    (mark, column) =
+      (tab.bounding_boxes(css(".day time"))[0], tab.bounding_boxes(css(".column"))[0])
+    expect mark.y + mark.height <= column.y
+    dot = tab.bounding_boxes(css(".column i")).min_by(box => box.y) else panic("there are cartons")
+    name = tab.bounding_boxes(css(".names span"))[0]
+    expect name.y <= dot.y and dot.y + dot.height <= name.y + name.height
+  }
 }

@@ -27,6 +27,17 @@ header label { display: flex; align-items: center; gap: 0.5rem; font-weight: 400
 .column.asked i { background: var(--foreground) }
 .column.asked, .box.asked { outline: 2px solid var(--foreground); outline-offset: -2px; border-radius: 3px }
 
+.by-date { --day-mark: 1.6rem }
+.by-date :is(.names, .chances), .day { padding-top: var(--day-mark) }
+.day { position: relative; display: flex; flex: 1 0 1.4rem; border-left: 1px solid var(--muted-foreground) }
+/* A day is at least as wide as its columns have to be, and as its mark is on two lines. */
+.day .column { width: 0 }
+.day time {
+  position: absolute; inset: 0 0 auto; container-type: inline-size; padding-left: 2px;
+  font-size: 0.7rem; line-height: 1.1; color: var(--muted-foreground); font-variant-numeric: tabular-nums;
+}
+@container (width < 4.2rem) { .year { display: none } }
+
 .box {
   display: grid; place-items: center; justify-self: center; width: min(82%, 1.1rem); height: 1.1rem; font-size: 0.75rem; font-weight: 700; line-height: 1;
   border: 1px dashed var(--input); border-radius: 2px; transition: background-color 0.6s;

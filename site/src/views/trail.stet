@@ -1,10 +1,20 @@
 // The whole sheet as a chart, with a column for each carton and a row for each condition.
+import time { Date }
 import ../carton_states { CartonState }
-import ../rules/sheet { Carton, Condition, Factor }
+import ../rules/sheet { Carton, Condition, Factor, dates_of }
 import ../wording
 
 const shared_meaning =
   "Some or all of this chance could belong to another cause that touches the very same cartons."
+
+table Order | label: Str           | factor: Factor? {
+  date      | "Date"               | none
+  glue      | "Glue"               | :glue
+  press     | "Press"              | :press
+  mold      | "Mold"               | :mold
+  shift     | "Shift"              | :shift
+  place     | "Place on the sheet" | none
+}
 
 pub view Trail(
   states: [CartonState],
@@ -14,10 +24,11 @@ pub view Trail(
   asked: Carton?,
   on.pick: Carton,
 ) {
-  var grouping: Factor? = :glue
+  live dates = dates_of(states.map(state => state.carton))
+  var order: Order = if @dates.is_empty() { :glue } else { :date }
   live rows = in_reading_order(conditions)
   live row_of = Map.of(List.filled_by(@rows.size, at => at), at => (@rows[at], at))
-  live columns = grouped(states, @grouping, @row_of)
+  live columns = in_order(states, @order, @row_of)
 
   <section class="panel trail">
     <header>
@@ -29,13 +40,15 @@ pub view Trail(
       </div>
       <label>
         "Order by"
-        <select value={edit @grouping}>
-          for factor in Factor.all { <option value={factor.name}>{factor.label}</option> }
-          <option value="">"Place on the sheet"</option>
+        <select value={edit @order}>
+          for choice in Order.all {
+            if choice == :date and @dates.is_empty() { continue }
+            <option value={choice.name}>{choice.label}</option>
+          }
         </select>
       </label>
     </header>
-    <div class="chart" style.--rows={@rows.size}>
+    <div class="chart" class.by-date={@order == :date} style.--rows={@rows.size}>
       <div class="names">
         <small>"Cartons"</small>
         for condition in @rows key condition {
@@ -43,13 +56,16 @@ pub view Trail(
         }
       </div>
       <div class="plot">
-        for state in @columns key state.carton.id {
-          <Column
-            state={state}
-            row_of={@row_of}
-            is_asked={asked == state.carton}
-            on.pick={on.pick(state.carton)}
-          />
+        if @order == :date {
+          for date in @dates key date {
+            own = @columns.filter(state => state.carton.date == date)
+            <div class="day" style.flex-grow={own.size}>
+              <DayMark date={date}/>
+              <Columns states={own} row_of={@row_of} asked={asked} on.pick={on.pick(value)}/>
+            </div>
+          }
+        } else {
+          <Columns states={@columns} row_of={@row_of} asked={asked} on.pick={on.pick(value)}/>
         }
       </div>
       <div class="chances">
@@ -66,6 +82,25 @@ pub view Trail(
     </div>
     <Legend/>
   </section>
+}
+
+// The year is in a span of its own, so that a narrow day can do without it.
+view DayMark(date: Date) {
+  <time datetime="{date}">
+    <span class="year">"{date.year.zero_pad(4)}-"</span>
+    "{date.month.zero_pad(2)}-" <wbr/> "{date.day.zero_pad(2)}"
+  </time>
+}
+
+view Columns(states: [CartonState], row_of: Map<Condition, Int>, asked: Carton?, on.pick: Carton) {
+  for state in states key state.carton.id {
+    <Column
+      state={state}
+      row_of={row_of}
+      is_asked={asked == state.carton}
+      on.pick={on.pick(state.carton)}
+    />
+  }
 }
 
 // The Sheet tab offers the same choice to a keyboard, without a stop for each of these.
@@ -112,12 +147,9 @@ fn row_for(carton: Carton, factor: Factor, row_of: Map<Condition, Int>) -> Int {
   row_of.get(carton.condition(factor)) else panic("each of the sheet's conditions has a row")
 }
 
-fn grouped(
-  states: [CartonState],
-  grouping: Factor?,
-  row_of: Map<Condition, Int>,
-) -> List<CartonState> {
-  first = grouping else return states
-  factors = [first] + Factor.all.filter(factor => factor != first)
+// Cartons go by the chosen factor, and then by the others. The view splits them into days.
+fn in_order(states: [CartonState], order: Order, row_of: Map<Condition, Int>) -> List<CartonState> {
+  if order == :place { return states }
+  factors = Factor.all.sorted_by(factor => order.factor != factor)
   states.sorted_by(state => factors.map(factor => row_for(state.carton, factor, row_of)))
 }
