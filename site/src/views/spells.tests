@@ -67,8 +67,10 @@ test "a spell starts level with two separate faults, whatever the order of the r
   set_time_limit(120s)
   samples = [113, 121, 133].map(it => dated_sample(it, 3, of: 10))
     + [109, 137].map(it => dated_sample(it, 0, of: 10))
-    + [dated_sample(101, 1, of: 20)][each(0, 1)..]
-  tab = open_pasted(each(dated_cartons(), dated_cartons().reversed()), samples)
+  traces = [dated_sample(101, 1, of: 20)][each(0, 1)..]
+  tab = open_pasted(each(dated_cartons(), dated_cartons().reversed()), samples + traces)
+  expect tab.count(css(`.column[data-outcome=trace][aria-label^="C-101"]`)) == traces.size
+  expect tab.texts(css(".day time"))[0] == "2027-01-04"
   expect tab.texts(css(".totals dd"))[1] == "48 of 306"
   expect leaders(tab, 3) == [
     "Glue G-213 and, separately, Mold M2: 19%",

@@ -1,6 +1,6 @@
 // What the page makes of samples in which very few pairs peeled.
 import test_tabs { BrowserTab, css }
-import ../rules/evidence { Sample }
+import ../rules/evidence { PairCount, Sample }
 import ../rules/examples { example_sample, sheet_of }
 import ../rules/investigation { Investigation }
 import ../rules/practice
@@ -23,7 +23,8 @@ test "one pair in a hundred from each sound carton doesn't hide a bad glue" {
   expect text_of(tab, ".latest")
     == "Latest, carton C-148: 1 of 100 peeled. So few count neither way."
   expect text_of(tab, ".in-common") == "The 48 failed cartons have nothing in common on the sheet."
-  expect tab.count(css(".column[data-outcome=failed]")) == 48
+  expect tab.count(css(".column[data-outcome=failed]")) == 12
+  expect tab.count(css(".column[data-outcome=trace]")) == 36
   tab.click("Report")
   expect text_of(tab, ".summary").starts_with("Its chance is 35%, level with 1 other.")
   expect text_of(tab, ".figure") == "480 of 1200 peeled | 36 of 3600 peeled"
@@ -75,4 +76,17 @@ test "a trace in a saved investigation puts a released carton back on hold, and 
   expect text_of(tab, ".suspects .cause") == "Glue A" and text_of(tab, ".stamp") == "Hold 2 of 3"
   expect text_of(tab, ".figure") == "9 of 15 peeled | 2 of 70 peeled"
   expect tab.texts(css(".samples .failed")).last() == "3 2 of 40 peeled"
+}
+
+// Each carton's samples would add up to at most 1 pair in 20.
+test "a carton has the quieter mark just if its only failures are traces" {
+  cartons = sheet_of(["A1xD", "B1xD", "C1xD"])
+  results: List<(Int, PairCount, Int)> = [
+    (0, 20, 1), (0, 5, 0), (1, 100, 1), (1, 5, 1), (2, 100, 0), (2, 19, 1),
+  ]
+  samples = results.map(((at, tested, peeled)) => Sample { carton: cartons[at], tested, peeled })
+  tab = open_saved(Investigation(1, "Week 12", cartons, samples))
+  expect [1, 2, 3].map(at => tab.attribute(css(".column:nth-child({at})"), "data-outcome") else "")
+    == ["trace", "failed", "failed"]
+  expect text_of(tab, ".legend [data-outcome=trace]") == "Only a trace, at most 1 pair in 20"
 }

@@ -110,7 +110,7 @@ view Column(state: CartonState, row_of: Map<Condition, Int>, is_asked: Bool, on.
   <button
     class="plain column"
     class.asked={is_asked}
-    data-outcome={state.outcome()}
+    data-outcome={state.outcome}
     tabindex="-1"
     aria-label={@summary}
     data-tip={@summary}
@@ -128,6 +128,7 @@ view Legend() {
     <li><span class="box held"></span>"Held"</li>
     <li><span class="box"></span>"Released"</li>
     <li data-outcome="failed"><span class="box held"></span>"Peeled"</li>
+    <li data-outcome="trace"><span class="box held"></span>"Only a trace, at most 1 pair in 20"</li>
     <li data-outcome="clean"><span class="box"></span>"Tested clean"</li>
     <li><span class="box asked"></span>"On the bench"</li>
     <li>"Choose any column to test that carton."</li>
