@@ -5,6 +5,7 @@ import ./evidence { PairCount, Sample }
 import ./investigation { Investigation }
 import ./sheet { Carton, Condition, Factor }
 import ./sheet_csv
+import ./spells { Spell }
 import ./suspects { Cause, line_up }
 
 // Four days on four presses. Glue G-212 usually went to press 2, mold M1 was usually on press 1,
@@ -19,6 +20,7 @@ pub table Case | title: Str             | teaser: Str {
   companions   | "The usual companions" | "The failed cartons share a glue and a press. Only one is to blame."
   meeting      | "A bad combination"    | "Every glue, press, mold and shift has made good shoes. Yet some peel."
   twins        | "Never seen apart"     | "Some questions can't be answered from the cartons that you have."
+  cold_days    | "Only some days"       | "This sheet has dates, and whatever went wrong didn't last all week."
   mystery      | "A new mystery"        | "A different cause each time. It could be one thing, or it could be two."
 }
 
@@ -43,6 +45,10 @@ fn plant(case: Case, sheet: [Carton], seed: Int) -> (Cause, List<Text>) {
     :meeting =>
       (:together(made_with(:glue, "G-214"), made_with(:shift, "Night")), ["C-133", "C-147"])
     :twins => (:single(made_with(:mold, "M5")), ["C-104", "C-116"])
+    :cold_days => {
+      spell = Spell { condition: made_with(:press, "1"), from: january(5), to: january(6) }
+      (:spell(spell), ["C-113", "C-133"])
+    }
     :mystery => {
       var rng = random.new(seed)
       cause = draw_cause(sheet, edit rng)
@@ -70,7 +76,7 @@ fn draw_cause(sheet: [Carton], edit rng: random.Rng) -> Cause {
 }
 
 pub fn open(case: Case, id: Int) -> Investigation {
-  sheet = cartons()
+  sheet = if case == :cold_days { dated_cartons() } else { cartons() }
   (cause, returned) = plant(case, sheet, id)
   complaints = sheet
     .filter(carton => returned.has(carton.id))

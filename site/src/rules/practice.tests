@@ -45,6 +45,11 @@ test "the complaints that open a case are from cartons that its cause touches" (
   expect investigation.samples.all(sample => investigation.planted?.touches(sample.carton) == true)
 }
 
+test "just one case has dates" {
+  case = each(Case.all)
+  expect open(case, 0).cartons == if case == :cold_days { dated_cartons() } else { cartons() }
+}
+
 test "the first case begins with a carton where the glue and the press came apart" {
   investigation = open(:companions, 0)
   next = assess(investigation, survey(investigation.cartons)).next else panic("it has a question")

@@ -4,7 +4,9 @@ import ../rules/evidence { Sample }
 import ../rules/examples { dated_sample, glue, press, sheet_of, spell, with_days }
 import ../rules/practice { dated_cartons }
 import ../rules/suspects { Cause }
-import ../steps { answer, asked_carton, open_pasted, play_dated, text_of }
+import ../steps {
+  answer, asked_carton, open_case, open_pasted, play_dated, play_to_the_end, text_of,
+}
 
 with test_tabs
 
@@ -38,6 +40,18 @@ test "a press that ran cold for two days is found, and just those cartons are he
     expect file[1..].map(line => Text(line.split(',').list()[5])) == dates
     tab.reload()
   }
+}
+
+test "a practice case has that sheet, those complaints and that cause" {
+  set_time_limit(120s)
+  tab = open_case("Only some days")
+  expect text_of(tab, ".latest b") == "Customers have sent back pairs from two cartons."
+  expect text_of(tab, ".samples .failed") == "C-113 2 of 5 peeled | C-133 2 of 5 peeled"
+  play_to_the_end(tab)
+  tab.reload()
+  expect text_of(tab, ".verdict h2") == "Press 1 from 2027-01-05 to 2027-01-06"
+  expect text_of(tab, ".reveal")
+    == "The cause planted in this practice case was Press 1 from 2027-01-05 to 2027-01-06. Your hold list has 6 of its 6 cartons."
 }
 
 test "two damp days at the end of the sheet are found" {

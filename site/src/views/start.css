@@ -11,7 +11,7 @@ section { display: grid; gap: 0.9rem }
 }
 
 /* Each case is drawn as a taped carton. */
-.cases { display: grid; grid-template-columns: repeat(auto-fit, minmax(14rem, 1fr)); gap: 1rem }
+.cases { display: grid; grid-template-columns: repeat(auto-fit, minmax(12rem, 1fr)); gap: 1rem }
 .case {
   display: grid; gap: 0.4rem; align-content: start; justify-items: start; padding: 1.2rem;
   text-align: start; white-space: normal; color: var(--kraft-ink); border-radius: 4px;

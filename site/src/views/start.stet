@@ -70,5 +70,6 @@ table icon(case: Case) -> icons.Drawing {
   :companions => icons.split
   :meeting    => icons.blend
   :twins      => icons.link
+  :cold_days  => icons.calendar_range
   :mystery    => icons.dices
 }
