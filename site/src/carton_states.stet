@@ -23,8 +23,9 @@ pub fn carton_states(investigation: Investigation, findings: Findings) -> List<C
 
   // One sample in which more than 1 pair in 20 peeled gets it the full mark, whatever its others.
   claim every state in result {
-    (state.outcome == :failed)
-      == any it in investigation.samples { it.carton == state.carton and it.peeled * 20 > it.tested }
+    (state.outcome == :failed) == any it in investigation.samples {
+      it.carton == state.carton and it.peeled * 20 > it.tested
+    }
   }
 
   held = Set.of(findings.held)

@@ -158,7 +158,9 @@ pub fn date_warnings(suspect: Suspect, cartons: [Carton]) -> List<Text> {
   }
 
   if suspect.spells().first_where(it => it.reaches_first_date(cartons)) is some(spell) {
-    warnings.push("The fault may have begun earlier, since {spell.from} is the first {date_of(spell)}.")
+    warnings.push(
+      "The fault may have begun earlier, since {spell.from} is the first {date_of(spell)}."
+    )
   }
 
   warnings.push(

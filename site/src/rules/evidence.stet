@@ -42,8 +42,8 @@ pub spec fn counted(samples: [Sample]) -> [Sample] {
 }
 
 // Simpler causes start ahead: a single one is 8 times as likely as a meeting of two conditions, and
-// 16 times as likely as two separate faults or a spell. `unrecorded` stands for every other cause at
-// once, and with less of a start it would too often lose to a pair that fits by chance.
+// 16 times as likely as two separate faults or a spell. `unrecorded` stands for every other cause
+// at once, and with less of a start it would too often lose to a pair that fits by chance.
 pub table head_start(cause: Cause) -> Int {
   :single(_)      => 0
   :everywhere     => 0

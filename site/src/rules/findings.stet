@@ -204,7 +204,9 @@ pub fn Findings.favored(self, carton: Carton, has_peeled: Bool) -> Cause? {
 // head starts aside.
 pub fn Findings.as_good_a_fit(self) -> Cause? {
   (@remaining + @cleared)
-    .first_where(it => it.suspect.cause is not :unrecorded | :everywhere and fit(it) >= fit(@leader()))
+    .first_where(
+      it => it.suspect.cause is not :unrecorded | :everywhere and fit(it) >= fit(@leader())
+    )
     .map(it => it.suspect.cause)
 }
 

@@ -23,9 +23,9 @@ spec fn is_thorough(samples: [Sample], severity: Severity) -> Bool {
   every sample in samples { sample.peeled > 0 or sample.tested >= severity.pairs_to_test }
 }
 
-// The harm would be to ship bad shoes. If a condition, a pair or a fault in every carton is to
-// blame, and no more than one sample has misled, then it's still suspected and its cartons are
-// held.
+// The harm would be to ship bad shoes. If a condition, a pair, a spell or a fault in every carton
+// is to blame, and no more than one sample has misled, then it's still suspected and its cartons
+// are held.
 pub proof fn no_affected_carton_ships(
   findings: Findings,
   investigation: Investigation,
@@ -76,8 +76,8 @@ pub proof fn every_sound_carton_is_released(
   // With fewer cartons, there may be too few samples to clear something off the sheet.
   require investigation.cartons.size >= 8 and are_distinct(investigation.cartons)
 
-  // Where peeling is rare, three clean samples don't make up for this kind's late start.
-  require not (culprit is :either(_, _) and investigation.severity == :occasional)
+  // Where peeling is rare, three clean samples don't make up for these kinds' late start.
+  require not (culprit is :either(_, _) | :spell(_) and investigation.severity == :occasional)
   claim findings.held == investigation.cartons.filter(carton => {
     culprit.touches(carton)
       or any it in investigation.samples { it.carton == carton and it.is_trace() }

@@ -1,4 +1,4 @@
-import ./examples { Recipe, glue, press, sheet_from, sheet_of }
+import ./examples { DayOfJanuary, Recipe, glue, press, sheet_from, sheet_of, spell, with_days }
 import ./findings { assess, survey }
 import ./suspects { line_up }
 
@@ -32,10 +32,14 @@ test "a truthful interview holds just the culprit's cartons, however few pairs p
   pick: u16,
   severity: Severity,
   peeled: Bool,
+  day: DayOfJanuary,
+  days: [DayOfJanuary],
 ) {
-  cartons = sheet_from(first, others)
+  undated = sheet_from(first, others)
+  cartons = each(undated, with_days(undated, day, days))
   causes = line_up(cartons).map(it => it.cause).filter(cause => {
-    cause is not :unrecorded and not (cause is :either(_, _) and severity == :occasional)
+    cause is not :unrecorded
+      and not (cause is :either(_, _) | :spell(_) and severity == :occasional)
   })
 
   culprit = causes[Int(pick) % causes.size]
@@ -53,4 +57,10 @@ test "where peeling is rare, two separate faults can end with a sound carton on 
   culprit = Cause.either(glue("A"), press("1"))
   expect held_at_the_end(cartons, culprit, :occasional) == cartons
   expect held_at_the_end(cartons, culprit, :frequent) == cartons[..7]
+}
+
+test "where peeling is rare, so can a spell" {
+  cartons = with_days(sheet_of(List.filled(8, "A1xD")), 1, [1, 1, 1, 1, 1, 1, 2])
+  expect held_at_the_end(cartons, spell(none, 1, 1), :occasional) == cartons
+  expect held_at_the_end(cartons, spell(none, 1, 1), :frequent) == cartons[..7]
 }

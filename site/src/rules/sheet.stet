@@ -94,7 +94,9 @@ pub fn in_common(cartons: [Carton]) -> List<Condition> {
 
 // Lists each of these cartons' dates once, with the earliest first.
 pub fn dates_of(cartons: [Carton]) -> List<Date> {
-  claim every date: Date { result.has(date) == cartons.any(carton => carton.date == date) }
+  claim every date: Date {
+    result.has(date) == cartons.any(carton => carton.date == date)
+  }
 
   Set.of(cartons.filter_map(carton => carton.date)).keys().sorted()
 }

@@ -1,7 +1,7 @@
 // The explanations that a sheet allows: each condition alone, each pair of them, a fault in every
 // carton, something off the sheet, and the spells of a dated sheet.
 import ./sheet { Carton, Condition, conditions_of, count_with, count_with_both }
-import ./spells { Spell, spells_of }
+import ./spells { Spell, can_be_tightened, is_tight, is_whole, spells_on }
 
 part proofs/suspects
 
@@ -97,6 +97,10 @@ pub spec fn stands_for(named: Cause, cause: Cause, cartons: [Carton]) -> Bool {
     and touch_alike(named, cause, cartons)
 }
 
+spec fn has_one_date_at_most(cartons: [Carton]) -> Bool {
+  every carton in cartons { carton.date == cartons[0].date }
+}
+
 pub fn line_up(cartons: [Carton]) -> List<Suspect> {
   // Whichever condition, pair or spell is to blame, it has a suspect.
   claim every cause: Cause {
@@ -116,6 +120,19 @@ pub fn line_up(cartons: [Carton]) -> List<Suspect> {
     }
   }
 
+  // Each spell goes by its cartons' first and last dates, and none is simply its whole condition.
+  claim every spell: Spell {
+    result.any(suspect => suspect.includes(:spell(spell)))
+      == (is_tight(spell, cartons) and not is_whole(spell, cartons))
+  }
+
+  // It takes two dates to make a spell.
+  claim if has_one_date_at_most(cartons) {
+    every suspect in result {
+      suspect.cause is not :spell(_) and suspect.lookalikes.all(it => it is not :spell(_))
+    }
+  }
+
   // Something off the sheet is never merged. It could be in any carton, but it doesn't expect them
   // all to fail, so samples can tell it from a fault in every one.
   claim result.first() == Suspect { cause: :unrecorded }
@@ -130,12 +147,20 @@ pub fn line_up(cartons: [Carton]) -> List<Suspect> {
     }
   }
 
+  prove every spell: Spell {
+    suspects.any(suspect => suspect.includes(:spell(spell))) == causes.has(:spell(spell))
+  }
+
   [Suspect { cause: :unrecorded }] + suspects
 }
 
 // Lists the causes that the sheet allows, with the simplest first.
 fn causes_of(cartons: [Carton]) -> List<Cause> {
   claim result.has(:everywhere) and not result.has(:unrecorded)
+  claim every spell: Spell {
+    result.has(:spell(spell)) == (is_tight(spell, cartons) and not is_whole(spell, cartons))
+  }
+
   claim every condition: Condition {
     if cartons.any(carton => carton.has(condition)) { result.has(:single(condition)) }
   }
@@ -153,10 +178,10 @@ fn causes_of(cartons: [Carton]) -> List<Cause> {
   conditions = conditions_of(cartons)
   singles = conditions.map(condition => Cause.single(condition))
   (meetings, alternatives) = pairs(conditions, cartons)
-  spells = spells_of(none, cartons) + conditions.flat_map(it => spells_of(it, cartons))
+  spells = spells_on(cartons).map(spell => Cause.spell(spell))
 
   // The singles go first, so that a condition of every carton names the fault in every carton.
-  causes = singles + [Cause.everywhere] + meetings + alternatives + spells.map(it => Cause.spell(it))
+  causes = singles + [Cause.everywhere] + meetings + alternatives + spells
   prove every condition: Condition {
     if cartons.any(carton => carton.has(condition)) {
       conditions.has(condition) and causes.has(:single(condition))
@@ -170,6 +195,8 @@ fn causes_of(cartons: [Carton]) -> List<Cause> {
   } by {
     if cause is :together(first, second) | :either(first, second) {
       pair_is_listed(cause, first, second, conditions, causes, cartons)
+    } else if cause is :spell(spell) {
+      spell_is_listed(spell, causes, cartons)
     } else {
       prove causes.has(cause) and stands_for(cause, cause, cartons)
     }

@@ -56,7 +56,8 @@ proof fn no_rival_is_wider(
     and findings.remaining.has(rival)
     and investigation.cartons.has(carton)
   require own.suspect.cause is not :unrecorded
-  require not (own.suspect.cause is :either(_, _) and investigation.severity == :occasional)
+  require not (own.suspect.cause is :either(_, _) | :spell(_)
+    and investigation.severity == :occasional)
   require every sample in counted(investigation.samples) {
     own.suspect.cause.touches(sample.carton) == (sample.peeled > 0)
   }
@@ -100,7 +101,8 @@ proof fn wider_rival_is_cleared(
   samples: [Sample],
   severity: Severity,
 ) {
-  require right is not :unrecorded and not (right is :either(_, _) and severity == :occasional)
+  require right is not :unrecorded
+    and not (right is :either(_, _) | :spell(_) and severity == :occasional)
   require every sample in samples { right.touches(sample.carton) == (sample.peeled > 0) }
   require is_thorough(samples, severity) and tally(right, samples, severity).score <= leading_score
   require wrong.touches(carton)

@@ -57,3 +57,26 @@ proof fn pair_is_listed(
     prove has_pairs_of(conditions[min(i, j)], conditions[max(i, j)], causes, causes, cartons)
   }
 }
+
+// A spell that's left out touches the same cartons as its condition, or as a shorter spell.
+proof fn spell_is_listed(spell: Spell, causes: [Cause], cartons: [Carton]) {
+  require is_on_sheet(:spell(spell), cartons)
+  require causes.has(:everywhere)
+  require every condition: Condition {
+    if cartons.any(carton => carton.has(condition)) { causes.has(:single(condition)) }
+  }
+
+  require every other: Spell {
+    if is_tight(other, cartons) and not is_whole(other, cartons) { causes.has(:spell(other)) }
+  }
+
+  claim any listed in causes { stands_for(listed, :spell(spell), cartons) }
+
+  if not is_whole(spell, cartons) {
+    can_be_tightened(spell, cartons)
+  } else if spell.condition is some(condition) {
+    prove stands_for(:single(condition), :spell(spell), cartons)
+  } else {
+    prove stands_for(:everywhere, :spell(spell), cartons)
+  }
+}
