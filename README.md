@@ -29,7 +29,7 @@ The brief leaves these open, so they're this page's choices.
 
 - **The suspects** are each condition alone, each two where they meet, each two as separate faults, a fault in every carton, something that isn't on the sheet, and on a dated sheet each spell. Causes that touch the very same cartons are one suspect, except that something off the sheet is never merged with anything.
 - **A *spell*** is one condition, or every carton, from one date to another, both included. Each is suspected, unless it touches nothing or is simply its whole condition or the whole sheet. Pairs have no spells. A spell has the same head start as two separate faults, and is weighed, cleared, held and asked about like any cause on the sheet. It's named by the first and last dates of the cartons that it touches. A suspect is only named for a spell if all of its causes are spells, and then for a spell of every carton if it has one.
-- **When a spell leads,** the verdict says that cartons from the days on either side may be partly affected, since **dates can't show the hour at which a fault began or ended.** It warns that the fault may still be going on if the spell reaches the last date on which its condition ran, and that it may have begun earlier if it reaches the first. For every carton, those are the sheet's dates. A spell that's inseparable from the leading one can set off those two warnings as well.
+- **When a spell leads,** the verdict says that cartons from the days on either side may be partly affected, since **dates can't show the hour at which a fault began or ended.** It warns that the fault may still be going on if the spell reaches the last date on which its condition ran, and that it may have begun earlier if it reaches the first. For every carton, those are the sheet's dates. A spell that's inseparable from the leading one can set off those two warnings as well. [Spells](#spells) says how often the missing hour releases a bad carton.
 - **A fault in every carton** is weighed and cleared just as a single condition is. It's named for the conditions that every carton had, or else "Something in every carton". When it leads, the verdict warns that the sheet can't tell it from anything else that all the cartons shared.
 - **Something not on the sheet** is a scattered fault, taken to affect one carton in three. It starts ahead of the others, and the verdict says so if that's the only reason that it leads a condition or pair. Everything is held while it or a fault in every carton remains. Once only those two do, the interview ends, and the page says that both hold every carton.
 - **Their chances** follow Bayes' rule, with simpler causes starting ahead, except for the limits below. The page assumes that soles are peeling somewhere, in 20%, 40% or 70% of an affected carton's pairs, as you choose, and 1.5% of any other's. Your own sheet starts at 20%, which takes twice the pairs but releases fewer bad cartons (see [Faults on the sheet](#faults-on-the-sheet)). A practice case starts at 40%, and a saved investigation keeps its setting. The page takes samples to be independent, even two from one carton. The percentages are only as good as those assumptions.
@@ -104,6 +104,19 @@ Each row is 300 interviews on the example sheet, with the cause drawn at random.
 | Two separate faults | 40% | 40% | 234 | 3 |
 | Two separate faults | 20% | 20% | 167 | 8 |
 | Two separate faults | 20% | 40% | 74 | 83 |
+
+### Spells
+
+A spell is made of whole days. A real fault can begin or end partway through one, and no proof covers that. If a sample from the sound part of that day is clean, the page can release the bad part. **That releases a bad carton in about one interview in ten.**
+
+Each row is 300 interviews on the example sheet, with twelve cartons to a day, made in the sheet's order. The bad cartons are two or more in a row, drawn at random from one condition's or from the whole sheet's. The interviews start from two complaints, the page's setting is the real rate, and 1.5% of a sound carton's pairs peel.
+
+| The fault | Pairs that peel | Runs that release a bad carton | Those in which a spell leads, so the verdict warns | Bad cartons released, in all | Those from a day on either side of the leading spell |
+|-|-:|-:|-:|-:|-:|
+| Lasts whole days | 40% | 0 | 0 | 0 | 0 |
+| Lasts whole days | 20% | 3 (1%) | 1 | 15 | 0 |
+| Begins or ends partway through a day | 40% | 30 (10%) | 21 | 45 | 27 |
+| Begins or ends partway through a day | 20% | 31 (10%) | 18 | 50 | 29 |
 
 ### Scattered faults
 

@@ -1,6 +1,7 @@
 import ./evidence { Severity }
 import ./examples { glue, one_glue_sheet }
 import ./findings { Findings, Survey, assess, survey }
+import ./spells { ran_with }
 
 data Outcome { questions: Int, found_cause: Bool, shipped_bad_carton: Bool }
 
@@ -199,4 +200,65 @@ test "large samples don't hide a bad glue, and release none of it" {
   expect runs.count(it => it.remaining.count(rival => rival.weight == it.leader().weight) == 1)
     == alone
   expect runs.all(it => it.held.count(carton => culprit.touches(carton)) == 12)
+}
+
+// The runs that release a bad carton, those of them in which a spell leads, the bad cartons that
+// they release, and those of them that are within a day of the leading spell.
+data Releases { runs: Int = 0, warned: Int = 0, cartons: Int = 0, beside: Int = 0 }
+
+// Draws two or more cartons in a row, from one condition's or the whole sheet's, but not all of
+// them. A partial run begins or ends partway through a day, and any other is a spell.
+fn draw_spell(sheet: Survey, is_partial: Bool, edit rng: random.Rng) -> List<Carton> {
+  conditions = [none] + sheet.conditions.map(it => some(it))
+  loop {
+    condition = conditions[rng.below(conditions.size)]
+    own = sheet.cartons.filter(carton => ran_with(condition, carton))
+    (start, end) = (rng.below(own.size), rng.below(own.size + 1))
+    if end < start + 2 or end - start == own.size { continue }
+    splits_a_day = [start, end].any(at => 0 < at < own.size and own[at - 1].date == own[at].date)
+    if splits_a_day == is_partial { return own[start..end] }
+  }
+}
+
+fn play_spells(is_partial: Bool, rate: F64, severity: Severity) -> Releases {
+  sheet = survey(dated_cartons())
+  var releases = Releases {}
+  for seed in 0..300 {
+    var rng = random.new(seed)
+    affected = draw_spell(sheet, is_partial, edit rng)
+    complaints = rng.sample(affected, 2).map(carton => Sample { carton, tested: 5, peeled: 2 })
+    var investigation = Investigation(seed, "Test", sheet.cartons, complaints)
+    investigation.severity = severity
+    while assess(investigation, sheet).next is some(carton) {
+      chance = if affected.has(carton) { rate } else { 0.015 }
+      peeled = List.filled_by(severity.pairs_to_test, _ => rng.chance(chance)).count(it => it)
+      investigation.record(Sample { carton, tested: severity.pairs_to_test, peeled })
+    }
+
+    findings = assess(investigation, sheet)
+    released = affected.filter(carton => not findings.held.has(carton))
+    if released.is_empty() { continue }
+    releases.runs += 1
+    releases.cartons += released.size
+    if findings.leader().suspect.cause is :spell(spell) {
+      releases.warned += 1
+      releases.beside += released.count(it => {
+        it.date == spell.from.plus_days(-1) or it.date == spell.to.plus_days(1)
+      })
+    }
+  }
+
+  releases
+}
+
+// This is README.md's table of spells, so change the two together.
+test "a spell releases bad cartons as often as the README says" {
+  set_time_limit(120s)
+  (is_partial, rate, severity, releases) = each(
+    (false, 0.4, Severity.frequent, Releases {}),
+    (false, 0.2, Severity.occasional, Releases { runs: 3, warned: 1, cartons: 15, beside: 0 }),
+    (true, 0.4, Severity.frequent, Releases { runs: 30, warned: 21, cartons: 45, beside: 27 }),
+    (true, 0.2, Severity.occasional, Releases { runs: 31, warned: 18, cartons: 50, beside: 29 }),
+  )
+  expect play_spells(is_partial, rate, severity) == releases
 }
