@@ -55,5 +55,6 @@ h2 { font-size: 1.3rem }
   .cartons table { width: 100% !important; min-width: 0 !important; table-layout: auto !important; font-size: 0.8rem }
   .cartons :is(col, th, td) { width: auto !important; min-width: 0 !important; height: auto; padding-block: 0.2rem }
   .cartons th:first-child { width: min(var(--width) * 0.8, 40vw) !important }
+  .cartons :is(th, td.date) { white-space: nowrap !important }
   .screen-only { display: none !important }
 }

@@ -70,13 +70,19 @@ pub fn link(cause: Cause) -> Str {
 pub fn cause_name(cause: Cause, twins: [Twins]) -> Text {
   claim every half in cause.conditions() { names_all(result, with_twins(half, twins)) }
 
+  name = name_without_dates(cause, twins)
+  if cause is :spell(spell) { "{name} {span(spell.from, spell.to)}" } else { name }
+}
+
+pub fn name_without_dates(cause: Cause, twins: [Twins]) -> Text {
+  claim every half in cause.conditions() { names_all(result, with_twins(half, twins)) }
+
   if cause is :unrecorded { return "Something not on the sheet" }
   if cause is :everywhere { return "Something in every carton" }
-  conditions = cause.conditions()
+  if cause is :spell(spell) and spell.condition is none { return "Every carton" }
+  cause.conditions()
     .map(condition => with_twins(condition, twins).map(condition_name).join(" / "))
     .join(" {link(cause)} ")
-  :spell(spell) = cause else return conditions
-  "{if spell.condition is none { "Every carton" } else { conditions }} {span(spell.from, spell.to)}"
 }
 
 pub fn span(from: Date, to: Date) -> Text {

@@ -1,5 +1,6 @@
 // What the page makes of a sheet's dates.
 import test_tabs { BrowserTab, css, open_tab }
+import ../rules/evidence { Sample }
 import ../rules/examples { dated_sample, example_sample }
 import ../rules/practice { dated_cartons }
 import ../rules/sheet { Carton }
@@ -85,7 +86,9 @@ test "the failed cartons' span of dates is given with what they share" {
 
 test "the hold list's dates are whole on a phone and in print" {
   set_time_limit(120s)
-  tab = open_pasted(dated_cartons(), [dated_sample(113, 2)])
+  prefix = each("", "003401234500000")
+  cartons = dated_cartons().map(carton => Carton { ..carton, id: prefix + carton.id })
+  tab = open_pasted(cartons, [Sample { carton: cartons[12], tested: 5, peeled: 2 }])
   tab.click("Report")
   for (width, is_printing) in [(320, false), (1280, false), (700, true)] {
     tab.resize(width, 900)

@@ -5,7 +5,7 @@ import ../rules/investigation { Investigation }
 import ../rules/practice
 import ../rules/sheet { Carton, dates_of, in_common }
 import ../wording
-import ./names { ConditionName }
+import ./names { ConditionName, Span }
 import ./shoe { Shoe }
 
 pub view Latest(investigation: Investigation, sheet: Survey, findings: Findings) {
@@ -58,7 +58,7 @@ pub view InCommon(failed: [Carton]) {
       "."
     }
     if @dates.first() is some(first) and @dates.last() is some(last) {
-      " {if failed.size == 1 { "It was" } else { "They were" }} made {wording.span(first, last)}."
+      " {if failed.size == 1 { "It was" } else { "They were" }} made" <Span from={first} to={last}/> "."
     }
   </p>
 }

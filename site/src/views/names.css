@@ -4,3 +4,4 @@
   background: color-mix(in srgb, var(--factor, var(--foreground)) 11%, transparent);
   display: inline-block; line-height: 1.35;
 }
+.word { white-space: nowrap }

@@ -1,4 +1,5 @@
 // Conditions and causes, drawn in the color of their factor.
+import time { Date }
 import ../rules/companions { Twins }
 import ../rules/sheet { Condition }
 import ../rules/suspects { Cause }
@@ -11,7 +12,7 @@ pub view ConditionName(condition: Condition) {
 pub view CauseName(cause: Cause, twins: [Twins]) {
   <span class="cause">
     if cause.conditions().is_empty() {
-      <span class="name">{wording.cause_name(cause, twins)}</span>
+      <span class="name">{wording.name_without_dates(cause, twins)}</span>
     }
     for half, condition in cause.conditions() key half {
       if half > 0 { " {wording.link(cause)} " }
@@ -19,9 +20,14 @@ pub view CauseName(cause: Cause, twins: [Twins]) {
         if at > 0 { " / " }
         <ConditionName condition={twin}/>
       }
-      if cause is :spell(spell) {
-        " " <span class="name">{wording.span(spell.from, spell.to)}</span>
-      }
     }
+    if cause is :spell(spell) { <Span from={spell.from} to={spell.to}/> }
   </span>
+}
+
+// Says " from … to …" or " on …", and keeps each date from breaking at a hyphen.
+pub view Span(from: Date, to: Date) {
+  for at, word in wording.span(from, to).split(' ').list() key at {
+    " " <span class="word">{word}</span>
+  }
 }

@@ -62,7 +62,7 @@ view HoldList(rows: [CartonRow]) {
     data_table.column("press", "Press", width: 80, cell_class: "wrap"),
     data_table.column("mold", "Mold", width: 80, cell_class: "wrap"),
     data_table.column("shift", "Shift", width: 90, cell_class: "wrap"),
-    data_table.column("date", "Date", hidden: not are_dated(rows), width: 120),
+    data_table.column("date", "Date", hidden: not are_dated(rows), width: 120, cell_class: "date"),
     data_table.column("result", "Result", width: 150, cell_class: "wrap"),
     data_table.column("reason", "Held because of", cell_class: "reason wrap"),
   ]
