@@ -19,7 +19,7 @@ It's written in Stet, whose pages are experimental, and has only been tried in C
 
    It also refuses a sheet with an empty or *unknown* glue, press, mold or shift, and gives the first such line. An unknown is a cell with no letter or digit, or one that reads n/a, #N/A, unknown or tbd, in any case. Fill it in, or else take the row out and hold that carton by hand. **Anything else counts as a real value,** even "NA", "G-2?" or "Glue ?". A column with the same unknown in every row is accepted, since some plants don't record one, but one that's empty in every row is refused. An investigation that's already saved keeps any unknowns that it has.
 
-   A *date* is a real day, written as 2027-01-04. A time may follow it, and is ignored. Rows may come in any order. Any other cell in that column is refused, at the first such line, unless the column is empty throughout or has the same unknown throughout. The sheet is then undated, as are the example sheet and investigations that were saved without dates. A sheet can have 31 different dates. With more than 14, its cartons times its conditions can be at most 50,000, such as 1,000 cartons with 50 conditions, or 2,000 with 25. Each carton's date is on the bench, on **Sheet**, and in the hold list, its file and its print, and the page gives the failed cartons' span of dates.
+   A *date* is a real day, written as 2027-01-04. A time may follow it, such as 06:30, 6:30 PM or T06:30:00Z, and is ignored, as is its zone. Rows may come in any order. Any other cell in that column is refused, at the first such line, unless the column is empty throughout or has the same unknown throughout. The sheet is then undated, as are the example sheet and investigations that were saved without dates. A sheet can have 31 different dates. With more than 14, its cartons times its conditions can be at most 50,000, such as 1,000 cartons with 50 conditions, or 2,000 with 25. Each carton's date is on the bench, on **Sheet**, and in the hold list, its file and its print, and the page gives the failed cartons' span of dates.
 2. On **Interview**, mark the pairs that peeled and record them. You can skip a carton, remove a mistaken sample, or choose your own carton from the chart or from **Sheet**. Once you've begun on a carton, it stays on the bench even if the suggestion changes. Marks are only saved when you record them, so a reload or a visit to the start page clears them. A reload also clears pasted cells that you haven't started on.
 3. **Report** has the explanation and the hold list at any time, to download, copy or print. In the file, a value that a spreadsheet would change as a number, such as 007 or an 18-digit id, has a ' before it. One such as MAR12 doesn't, and may be shown as a date. The copy has the ids just as they are. On the screen and in print, an id is always shown whole, and wraps where there's no room.
 
@@ -41,7 +41,7 @@ The brief leaves these open, so they're this page's choices.
 
 ## The rules that it keeps
 
-These are proved for every sheet and any samples, of each call that returns. That no call panics is only tested. The page gets its suspects, hold list and next carton from `assess`, so the rules about those are proved of what `assess` returns. That it's given the suspects of the same sheet is checked on every call.
+These are proved for every sheet, dated or not, and any samples, of each call that returns. That no call panics is only tested. The page gets its suspects, hold list and next carton from `assess`, so the rules about those are proved of what `assess` returns. That it's given the suspects of the same sheet is checked on every call.
 
 A sample is *misleading* if it's clean though its carton is affected, or if any pair peels though it isn't, but a trace never is. At 40% that's about one sample in 13, so a long interview often has more than the proofs allow (see [Faults on the sheet](#faults-on-the-sheet)).
 
@@ -49,14 +49,16 @@ A sample is *misleading* if it's clean though its carton is affected, or if any 
 |-|-|
 | The hold list has exactly the cartons that a remaining suspect touches, plus every carton in which a pair peeled. | `assess` |
 | The rows that the report is given to show, copy and download are that list, carton for carton. | `rows_are_the_hold_list` |
-| If a condition, a pair of either kind or a fault in every carton is to blame, and at most one sample has been misleading, it's still suspected and all of its cartons are held. | `no_affected_carton_ships` |
-| If one of those is to blame and no sample has been misleading, just its cartons, and any that gave a trace, are held once the interview has ended. That needs a sheet of at least 8 cartons, none of them skipped, and the suggested number of pairs in each clean sample. It leaves out two separate faults at 20%, which is where your own sheet starts. Outside those limits, sound cartons can stay on hold. | `every_sound_carton_is_released` |
+| If a condition, a pair of either kind, a spell or a fault in every carton is to blame, and at most one sample has been misleading, it's still suspected and all of its cartons are held. | `no_affected_carton_ships` |
+| If one of those is to blame and no sample has been misleading, just its cartons, and any that gave a trace, are held once the interview has ended. That needs a sheet of at least 8 cartons, none of them skipped, and the suggested number of pairs in each clean sample. It leaves out two separate faults and spells at 20%, which is where your own sheet starts. Outside those limits, sound cartons can stay on hold. | `every_sound_carton_is_released` |
 | No carton is released until two samples have come back clean from cartons that the leading suspect doesn't touch. | `release_takes_two_clean_samples` |
 
 | Who is suspected | Where |
 |-|-|
-| A condition touches the cartons that have it in its own column. Two that meet touch those that have both, two separate faults those that have either, and the other causes touch them all. | `Carton.has`, `Cause.touches` |
+| A condition touches the cartons that have it in its own column. Two that meet touch those that have both, two separate faults those that have either, a spell those from its dates that have its condition, if it has one, and the other causes touch them all. | `Carton.has`, `Cause.touches` |
 | Every condition on the sheet is a suspect, and so is a fault in every carton. Each pair that touches a carton has a suspect with just the same cartons, which is a pair of that kind or something simpler. | `line_up` |
+| The spells that are suspected are just those whose dates are the first and last of their cartons, apart from a whole condition or the whole sheet. Any other spell that touches a carton has a suspect with just the same cartons. A suspect is only named for a spell if no condition, pair or fault in every carton has its cartons. | `line_up` |
+| A sheet with no dates, or only one, has no spells. | `line_up` |
 | Something off the sheet is a suspect by itself. Other causes are merged into one suspect if they touch the same cartons, and only then. | `line_up` |
 | A suspect is cleared exactly when the rule above says so. The one with the best score leads, and always remains. | `assess`, `rank` |
 | A suspect is never cleared by its first clean sample, however large, or by one from a carton that it doesn't touch. | `one_clean_sample_clears_nothing` |
@@ -80,6 +82,7 @@ A sample is *misleading* if it's clean though its carton is affected, or if any 
 | Of two cartons that were sampled as often, one where companions came apart beats one where they didn't, unless that one splits the suspicion more evenly. | `assess`, `split_by` |
 | The companions that count are just those that the rule above calls usual, given each condition's chance. | `usual_companions`, `assess` |
 | If a sheet is accepted and one of its cartons has an unknown, they all have the same one in that column. | `sheet_csv.read` |
+| A sheet that's accepted has a date for every carton, or for none. | `sheet_csv.read` |
 | A sheet that's accepted has no carton twice. Recording, removing or restoring a sample changes only that sample, and skipping a carton changes only whether that one can be asked for. | `sheet_csv.read`, `Investigation` |
 
 The rest is only tested:
@@ -88,14 +91,16 @@ The rest is only tested:
 - that ten points halve a chance, that the chances add up to 100%, each condition's chance of being part of the cause, which are marked "shared", and rounding to a percentage
 - that a clean sample lowers the *chance* of each cause on the sheet that touches its carton. It can raise the chance of something off the sheet, if it hurts the others more
 - which cartons count as those where companions came apart
-- how a condition's name is spelled, and that each cause that was merged into a suspect is shown once
-- reading a sheet's cells, including which ones are unknown and that no row, column or result is lost, writing the hold list's file, saving, and all that the views draw, including which names and sentences they pick
+- that a sheet with one date has just the suspects, chances, questions and hold list that it has with none
+- which warnings a spell gets
+- how a condition's or a spell's name is spelled, and that each cause that was merged into a suspect is shown once
+- reading a sheet's cells, including which ones are unknown or are dates, the limits, and that no row, column or result is lost, writing the hold list's file, saving, and all that the views draw, including which names and sentences they pick
 - whole interviews. In 200 runs of each practice case, where half of an affected carton's pairs peel and 1% of any other's, at least 198 end on the planted cause, at most 2 release an affected carton, and they average no more than 13 questions. If every carton is bad, and 40% of pairs peel, at most 2 runs in 200 release one
-- large samples. With 20, 50, 100, 200 and 999 pairs tested from each of the example's cartons, a bad glue leads in at least 99 runs of 100, and its cartons are always held. With hardly a clean sample to rule out wider causes, it's only level with another in 18 runs at 200 pairs, and in every run at 999
+- large samples, without dates. With 20, 50, 100, 200 and 999 pairs tested from each of the example's cartons, a bad glue leads in at least 99 runs of 100, and its cartons are always held. With hardly a clean sample to rule out wider causes, it's only level with another in 18 runs at 200 pairs, and in every run at 999
 
 ### Faults on the sheet
 
-Each row is 300 interviews on the example sheet, with the cause drawn at random. They start from two complaints, and 1.5% of a sound carton's pairs peel. The proof that bad cartons are held covers the runs with at most one misleading sample.
+Each row is 300 interviews on the undated example sheet, with the cause drawn at random. They start from two complaints, and 1.5% of a sound carton's pairs peel. The proof that bad cartons are held covers the runs with at most one misleading sample.
 
 | Cause | Pairs that peel | The page's setting | Runs that the proof covers | Runs that release a bad carton |
 |-|-:|-:|-:|-:|
@@ -120,7 +125,7 @@ Each row is 300 interviews on the example sheet, with twelve cartons to a day, m
 
 ### Scattered faults
 
-No proof covers a fault that isn't on the sheet, and the page does release bad cartons then, when some condition or pair fits the samples by chance. Each row is 300 interviews on the example sheet, with the bad cartons drawn at random. They start from two complaints, and pairs peel at the rates that the page assumes, 40% and 1.5%.
+No proof covers a fault that isn't on the sheet, and the page does release bad cartons then, when some condition or pair fits the samples by chance. Each row is 300 interviews on the undated example sheet, with the bad cartons drawn at random. They start from two complaints, and pairs peel at the rates that the page assumes, 40% and 1.5%.
 
 | Bad cartons, of 48 | Runs that release a bad carton | Bad cartons released in such a run, on average | Runs that say it's off the sheet or in every carton |
 |-:|-:|-:|-:|
