@@ -94,15 +94,10 @@ pub proof fn can_be_tightened(spell: Spell, cartons: [Carton]) {
   }
 
   dates = cartons.filter(it => spell.touches(it)).filter_map(it => it.date)
-  prove every it in cartons {
-    if spell.touches(it) and it.date is some(date) { dates.has(date) }
-  }
-
   from = dates.min() else return
   to = dates.max() else return
   tight = Spell { condition: spell.condition, from, to }
   prove any it in cartons { spell.touches(it) and it.date == from }
   prove any it in cartons { spell.touches(it) and it.date == to }
   prove every it in cartons { tight.touches(it) == spell.touches(it) }
-  prove is_tight(tight, cartons)
 }

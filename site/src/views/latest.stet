@@ -58,7 +58,8 @@ pub view InCommon(failed: [Carton]) {
       "."
     }
     if @dates.first() is some(first) and @dates.last() is some(last) {
-      " {if failed.size == 1 { "It was" } else { "They were" }} made" <Span from={first} to={last}/> "."
+      " {if failed.size == 1 { "It was" } else { "They were" }} made"
+      <Span from={first} to={last}/> "."
     }
   </p>
 }

@@ -75,8 +75,10 @@ proof fn spell_is_listed(spell: Spell, causes: [Cause], cartons: [Carton]) {
   if not is_whole(spell, cartons) {
     can_be_tightened(spell, cartons)
   } else if spell.condition is some(condition) {
+    // It's simply its whole condition.
     prove stands_for(:single(condition), :spell(spell), cartons)
   } else {
+    // It's simply the whole sheet.
     prove stands_for(:everywhere, :spell(spell), cartons)
   }
 }
