@@ -31,7 +31,7 @@ The brief leaves these open, so they're this page's choices.
 - **A *spell*** is one condition, or every carton, from one date to another, both included. Each is suspected, unless it touches nothing or is simply its whole condition or the whole sheet. Pairs have no spells. A spell has the same head start as two separate faults, and is weighed, cleared, held and asked about like any cause on the sheet. It's named by the first and last dates of the cartons that it touches. A suspect is only named for a spell if all of its causes are spells, and then for a spell of every carton if it has one.
 - **When a spell leads,** the verdict says that cartons from the days on either side may be partly affected, since **dates can't show the hour at which a fault began or ended.** It warns that the fault may still be going on if the spell reaches the last date on which its condition ran, and that it may have begun earlier if it reaches the first. For every carton, those are the sheet's dates. A spell that's inseparable from the leading one can set off those two warnings as well. [Spells](#spells) says how often the missing hour releases a bad carton.
 - **A fault in every carton** is weighed and cleared just as a single condition is. It's named for the conditions that every carton had, or else "Something in every carton". When it leads, the verdict warns that the sheet can't tell it from anything else that all the cartons shared.
-- **Something not on the sheet** is a scattered fault, taken to affect one carton in three. It starts ahead of the others, and the verdict says so if that's the only reason that it leads a condition or pair. Everything is held while it or a fault in every carton remains. Once only those two do, the interview ends, and the page says that both hold every carton.
+- **Something not on the sheet** is a scattered fault, taken to affect one carton in three. It starts ahead of the others, and the verdict says so if that's the only reason that it leads a condition, pair or spell. Everything is held while it or a fault in every carton remains. Once only those two do, the interview ends, and the page says that both hold every carton.
 - **Their chances** follow Bayes' rule, with simpler causes starting ahead, except for the limits below. The page assumes that soles are peeling somewhere, in 20%, 40% or 70% of an affected carton's pairs, as you choose, and 1.5% of any other's. Your own sheet starts at 20%, which takes twice the pairs but releases fewer bad cartons (see [Faults on the sheet](#faults-on-the-sheet)). A practice case starts at 40%, and a saved investigation keeps its setting. The page takes samples to be independent, even two from one carton. The percentages are only as good as those assumptions.
 - **The chart** gives each condition the chances of all the suspects that name it, in any of their causes. It marks a condition "shared" if it always occurred with another, or if it's in some, but not all, of the causes of a remaining suspect whose chance is at least 5%, before rounding. So if press 1 ran just glues A and B, and they ran nowhere else, all three can show 99% and "shared". A condition that every carton had shares with a fault in every carton. A spell counts toward its condition. A dated sheet's chart starts in order of date, with the days marked.
 - **One sample's weight is limited.** A clean one divides the odds of a cause that touches its carton by at most 23, and a failed one multiplies them by at most 128. Unless it's a trace, a failed sample always counts in favor, and at least doubles the odds of such a cause on the sheet. That's so even for 6 pairs in 100, which Bayes' rule would count against it.
