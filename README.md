@@ -11,7 +11,7 @@ It's written in Stet, whose pages are experimental, and has only been tried in C
 
 ## Open questions
 
-- **Does a spell lead when it's only inseparable from the leader?** If glue B ran on just two days, and nothing else did, the suspect is named and weighed as Glue B. The verdict then names the spell as inseparable, but gives no warning about dates. It gives them whenever the leader is named for a spell.
+- **What if the cartons that are added record more than the sheet does?** The old cartons can't be changed to match, and a sheet that's only partly dated or recorded could release a bad carton. So an undated sheet stays undated, and the page names the date column as not used. A real mold is refused if every old carton has the same unknown one, and likewise a glue, press or shift. To use either, she has to start again with the whole sheet.
 
 ## Using it
 
@@ -22,6 +22,9 @@ It's written in Stet, whose pages are experimental, and has only been tried in C
    A *date* is a real day, written as 2027-01-04. A time may follow it, such as 06:30, 6:30 PM or T06:30:00Z, and is ignored, as is its zone. Rows may come in any order. Any other cell in that column is refused, at the first such line, unless the column is empty throughout or has the same unknown throughout. The sheet is then undated, as are the example sheet and investigations that were saved without dates. A sheet can have 31 different dates. With more than 14, its cartons times its conditions can be at most 50,000, such as 1,000 cartons with 50 conditions, or 2,000 with 25. Each carton's date is on the bench, on **Sheet**, and in the hold list, its file and its print, and the page gives the failed cartons' span of dates.
 2. On **Interview**, mark the pairs that peeled and record them. You can skip a carton, remove a mistaken sample, or choose your own carton from the chart or from **Sheet**. Once you've begun on a carton, it stays on the bench even if the suggestion changes. Marks are only saved when you record them, so a reload or a visit to the start page clears them. A reload also clears pasted cells that you haven't started on.
 3. **Report** has the explanation and the hold list at any time, to download, copy or print. In the file, a value that a spreadsheet would change as a number, such as 007 or an 18-digit id, has a ' before it. One such as MAR12 doesn't, and may be shown as a date. The copy has the ids just as they are. On the screen and in print, an id is always shown whole, and wraps where there's no room.
+4. To go on with a trial run's cartons, or the next day's, choose **Add cartons** on **Sheet**. A practice case doesn't have it. Paste cells or open a file, with a row of headings and then just the new cartons. The page says how many cartons and results it found, and adds them when you confirm. They go after the old ones, in your order, and their results become the latest samples. The name, the setting, the samples and the skipped cartons stay. The page works everything out again, and says how many cartons were added and how many of those are held. An interview that had ended goes on if there's now something to ask. **You can't remove or edit a carton,** so check the cells first.
+
+   Either all of them are added and saved, or nothing changes and your cells stay in the box with the reason, even if that's a browser with no room to save them. They're read as the later rows of one longer sheet, so the limits on size count the old cartons too, a carton that's already there is refused, and "press 4" is the sheet's press 4, spelled as it was. An unknown is refused, unless every old carton has that one in that column, and then nothing else is accepted there. On a dated sheet each new carton needs a date. On an undated one, a date column isn't used.
 
 ## How it decides
 
@@ -29,7 +32,7 @@ The brief leaves these open, so they're this page's choices.
 
 - **The suspects** are each condition alone, each two where they meet, each two as separate faults, a fault in every carton, something that isn't on the sheet, and on a dated sheet each spell. Causes that touch the very same cartons are one suspect, except that something off the sheet is never merged with anything.
 - **A *spell*** is one condition, or every carton, from one date to another, both included. Each is suspected, unless it touches nothing or is simply its whole condition or the whole sheet. Pairs have no spells. A spell has the same head start as two separate faults, and is weighed, cleared, held and asked about like any cause on the sheet. It's named by the first and last dates of the cartons that it touches. A suspect is only named for a spell if all of its causes are spells, and then for a spell of every carton if it has one.
-- **When a spell leads,** the verdict says that cartons from the days on either side may be partly affected, since **dates can't show the hour at which a fault began or ended.** It warns that the fault may still be going on if the spell reaches the last date on which its condition ran, and that it may have begun earlier if it reaches the first. For every carton, those are the sheet's dates. A spell that's inseparable from the leading one can set off those two warnings as well. [Spells](#spells) says how often the missing hour releases a bad carton.
+- **When a spell leads,** the verdict says that cartons from the days on either side may be partly affected, since **dates can't show the hour at which a fault began or ended.** It warns that the fault may still be going on if the spell reaches the last date on which its condition ran, and that it may have begun earlier if it reaches the first. For every carton, those are the sheet's dates. A spell that's inseparable from the leading one can set off those two warnings as well. A leader that isn't named for a spell gets no warning about dates, even if it's inseparable from one. [Spells](#spells) says how often the missing hour releases a bad carton.
 - **A fault in every carton** is weighed and cleared just as a single condition is. It's named for the conditions that every carton had, or else "Something in every carton". When it leads, the verdict warns that the sheet can't tell it from anything else that all the cartons shared.
 - **Something not on the sheet** is a scattered fault, taken to affect one carton in three. It starts ahead of the others, and the verdict says so if that's the only reason that it leads a condition, pair or spell. Everything is held while it or a fault in every carton remains. Once only those two do, the interview ends, and the page says that both hold every carton.
 - **Their chances** follow Bayes' rule, with simpler causes starting ahead, except for the limits below. The page assumes that soles are peeling somewhere, in 20%, 40% or 70% of an affected carton's pairs, as you choose, and 1.5% of any other's. Your own sheet starts at 20%, which takes twice the pairs but releases fewer bad cartons (see [Faults on the sheet](#faults-on-the-sheet)). A practice case starts at 40%, and a saved investigation keeps its setting. The page takes samples to be independent, even two from one carton. The percentages are only as good as those assumptions.
