@@ -3,7 +3,7 @@ import csv
 import time { Date, TimeOfDay }
 import unicode
 import ./evidence { PairCount, Sample, max_pairs }
-import ./sheet { Carton, Condition, Factor, are_distinct, dates_of }
+import ./sheet { Carton, Condition, Factor, are_distinct, conditions_of, dates_of }
 
 // Every pair of conditions is tried on every carton, so a larger sheet would make the page slow.
 pub const max_cartons = 2000
@@ -40,6 +40,23 @@ table column_of(factor: Factor) -> Column {
   :shift => :shift
 }
 
+type Purpose = new_sheet | addition
+
+table size_advice(purpose: Purpose) -> Str {
+  :new_sheet => "Try a shorter period."
+  :addition  => "That includes those already on the sheet, so add fewer, or start a new investigation."
+}
+
+table dated_size_advice(purpose: Purpose) -> Str {
+  :new_sheet => "Try a shorter period, or remove the date column."
+  :addition  => size_advice(:addition)
+}
+
+table day_advice(purpose: Purpose) -> Str {
+  :new_sheet => "Write each date as a real day, like 2027-01-04, or else remove the date column."
+  :addition  => "This sheet is dated, so each carton needs a real day in a “date” column, like 2027-01-04."
+}
+
 // One row's cells, with the line that it's on.
 data Row { line: Int, cells: Map<Column, Text> }
 
@@ -53,22 +70,42 @@ pub fn read(text: Str) -> Reading fails Unreadable {
     every sample in result.samples { result.cartons.has(sample.carton) }
   }
 
-  // An unknown never tells two cartons apart, so none is released for having one.
-  claim if succeeds {
-    every factor in Factor.all {
-      every carton in result.cartons {
-        not is_unknown(carton.value(factor))
-          or every other in result.cartons { other.value(factor) == carton.value(factor) }
-      }
+  claim if succeeds { unknowns_tell_none_apart(result.cartons) }
+  claim if succeeds { are_dated_alike(result.cartons) }
+
+  read_after([], text)
+}
+
+// An unknown never tells two cartons apart, so none is released for having one.
+pub spec fn unknowns_tell_none_apart(cartons: [Carton]) -> Bool {
+  every factor in Factor.all {
+    every carton in cartons {
+      not is_unknown(carton.value(factor))
+        or every other in cartons { other.value(factor) == carton.value(factor) }
     }
   }
+}
 
-  // Nor can a carton slip out of a spell for lack of a date.
+// Nor can a carton slip out of a spell for lack of a date.
+pub spec fn are_dated_alike(cartons: [Carton]) -> Bool {
+  cartons.all(it => it.date is none) or cartons.all(it => it.date is not none)
+}
+
+// Reads cartons as the later rows of a sheet that has `earlier`, and returns just the new ones.
+pub fn read_after(earlier: [Carton], text: Str) -> Reading fails Unreadable {
+  claim if succeeds { not result.cartons.is_empty() }
   claim if succeeds {
-    result.cartons.all(it => it.date is none) or result.cartons.all(it => it.date is not none)
+    every sample in result.samples { result.cartons.has(sample.carton) }
   }
 
-  (rows, unused_columns) = read_rows(text) catch csv.ParseError(problem) {
+  // The longer sheet keeps each of these rules that the shorter one did.
+  claim if succeeds and are_distinct(earlier) { are_distinct(earlier + result.cartons) }
+  claim if succeeds and are_dated_alike(earlier) { are_dated_alike(earlier + result.cartons) }
+  claim if succeeds and unknowns_tell_none_apart(earlier) {
+    unknowns_tell_none_apart(earlier + result.cartons)
+  }
+
+  (rows, unused_columns) = read_rows(earlier, text) catch csv.ParseError(problem) {
     fail Unreadable { message: "Line {problem.line} can't be read: {problem.kind.message()}." }
   }
 
@@ -77,35 +114,52 @@ pub fn read(text: Str) -> Reading fails Unreadable {
   }
 
   var reading = Reading { cartons: [], samples: [], unused_columns }
-  var ids = Set<Text>(), spellings = Spellings {}
-  unrecorded = find_unrecorded(rows)
-  is_dated = not is_never_recorded(:date, rows)
+  var ids = Set<Text>(), spellings = spellings_of(earlier)
+  earlier_ids = Set.of(earlier.map(carton => unicode.name_key(carton.id)))
+  purpose = purpose_after(earlier)
+  unrecorded = if purpose == :new_sheet { find_unrecorded(rows) } else { unrecorded_on(earlier) }
+  is_dated = if purpose == :new_sheet {
+    not is_never_recorded(:date, rows)
+  } else {
+    earlier[0].date is not none
+  }
+
   for done, row in rows {
     invariant reading.cartons.size == done and are_distinct(reading.cartons)
     invariant every seen in reading.cartons { ids.has(unicode.name_key(seen.id)) }
+    invariant every seen in reading.cartons { not earlier_ids.has(unicode.name_key(seen.id)) }
     invariant every seen in reading.cartons { is_known_or_unrecorded(seen, unrecorded) }
     invariant every seen in reading.cartons { (seen.date is not none) == is_dated }
 
-    carton = row.carton(unrecorded, is_dated, edit spellings)
-    if not ids.add(unicode.name_key(carton.id)) { row.refuse("repeats carton {carton.id}.") }
+    carton = row.carton(unrecorded, is_dated, purpose, edit spellings)
+    id = unicode.name_key(carton.id)
+    if earlier_ids.has(id) {
+      row.refuse("has carton {carton.id}, which is already on the sheet.")
+    }
+
+    if not ids.add(id) { row.refuse("repeats carton {carton.id}.") }
     if row.sample(carton) is some(sample) { reading.samples.push(sample) }
     reading.cartons.push(carton)
   }
 
-  conditions = spellings.first_seen.size + unrecorded.size
-  if conditions > max_conditions {
-    fail Unreadable {
-      message: "There are {conditions} different glues, presses, molds and shifts, and this page can compare {max_conditions}. Try a shorter period.",
-    }
-  }
-
-  check_dated_size(reading.cartons, conditions)
+  check_size(earlier + reading.cartons, purpose)
   reading
 }
 
-fn check_dated_size(cartons: [Carton], conditions: Int) {
+fn purpose_after(earlier: [Carton]) -> Purpose {
+  if earlier.is_empty() { :new_sheet } else { :addition }
+}
+
+fn check_size(cartons: [Carton], purpose: Purpose) {
+  conditions = count_conditions(cartons)
+  if conditions > max_conditions {
+    fail Unreadable {
+      message: "There are {conditions} different glues, presses, molds and shifts, and this page can compare {max_conditions}. {size_advice(purpose)}",
+    }
+  }
+
   dates = dates_of(cartons).size
-  advice = "Try a shorter period, or remove the date column."
+  advice = dated_size_advice(purpose)
   if dates > max_dates {
     fail Unreadable {
       message: "There are {dates.with_commas()} different dates, and this page can compare {max_dates}. {advice}",
@@ -120,13 +174,21 @@ fn check_dated_size(cartons: [Carton], conditions: Int) {
   }
 }
 
-fn read_rows(text: Str) -> (List<Row>, List<Text>) {
+// Listing them with `conditions_of` would be slow for a sheet that's far over the limit.
+fn count_conditions(cartons: [Carton]) -> Int {
+  Factor.all.sum(factor => Set.of(cartons.map(carton => carton.condition(factor))).size)
+}
+
+fn read_rows(earlier: [Carton], text: Str) -> (List<Row>, List<Text>) {
   separator = csv.guess_separator(text)
   repaired = csv.repair(text, separator)
   var reader = csv.reader(repaired, separator)
   if not reader.next() { fail Unreadable { message: "The sheet is empty." } }
   headings = reader.row.map(heading => Text(unicode.trim(heading)))
-  places = find_columns(headings)
+
+  // The earlier cartons can't be given dates, so an undated sheet stays undated.
+  is_undated = earlier.first() is some(first) and first.date is none
+  places = find_columns(headings, Column.all.filter(column => not (is_undated and column == :date)))
   var rows = List<Row>(), filled = Set<Int>()
   while reader.next() {
     cells = reader.row.map(cell => Text(unicode.trim(cell)))
@@ -147,9 +209,9 @@ fn read_rows(text: Str) -> (List<Row>, List<Text>) {
       row.refuse("has more cells than there are headings.")
     }
 
-    if rows.size == max_cartons {
+    if earlier.size + rows.size >= max_cartons {
       fail Unreadable {
-        message: "This page can take {max_cartons.with_commas()} cartons. Try a shorter period.",
+        message: "This page can take {max_cartons.with_commas()} cartons. {size_advice(purpose_after(earlier))}",
       }
     }
 
@@ -187,13 +249,13 @@ fn name_unused(headings: [Text], used: [Size], filled: Set<Int>) -> List<Text> {
   names
 }
 
-fn find_columns(headings: [Text]) -> List<(Column, Size)> {
+fn find_columns(headings: [Text], columns: [Column]) -> List<(Column, Size)> {
   keys = headings.map(heading => {
     unicode.name_key(heading.replace("_", " ").replace(".", "").replace("#", ""))
   })
 
   var places = List<(Column, Size)>()
-  for column in Column.all {
+  for column in columns {
     found = column.headings.filter_map(name => keys.find_where(key => key == name))
     if found.first() is some(at) {
       if keys.count(key => key == keys[at]) > 1 {
@@ -225,6 +287,15 @@ fn Spellings.usual(edit self, factor: Factor, typed: Str) -> Text {
   @first_seen.get_or_insert(Condition { factor, value }, typed)
 }
 
+fn spellings_of(cartons: [Carton]) -> Spellings {
+  var spellings = Spellings {}
+  for condition in conditions_of(cartons) {
+    if not is_unknown(condition.value) { _ = spellings.usual(condition.factor, condition.value) }
+  }
+
+  spellings
+}
+
 // Whether a cell says that nobody knows its value.
 fn is_unknown(cell: Str) -> Bool {
   unicode.name_key(cell) is "n/a" | "#n/a" | "unknown" | "tbd"
@@ -253,6 +324,17 @@ fn find_unrecorded(rows: [Row]) -> Map<Factor, Text> {
   found
 }
 
+// The same, of a sheet that has been read. An old save may have an unknown in only some cartons.
+fn unrecorded_on(cartons: [Carton]) -> Map<Factor, Text> {
+  var found = Map<Factor, Text>()
+  for factor in Factor.all {
+    value = cartons[0].value(factor)
+    if is_unknown(value) and cartons.all(it => it.value(factor) == value) { found[factor] = value }
+  }
+
+  found
+}
+
 spec fn is_known_or_unrecorded(carton: Carton, unrecorded: Map<Factor, Text>) -> Bool {
   every factor in Factor.all {
     match unrecorded.get(factor) {
@@ -274,6 +356,11 @@ fn Row.value(
   edit spellings: Spellings,
 ) -> Text {
   cell = @cell(column_of(factor))
+  if unrecorded.get(factor) is some(unknown)
+      and unicode.name_key(cell) != unicode.name_key(unknown) {
+    @refuse("needs “{unknown}” for its {factor.name}, since this sheet doesn't record that.")
+  }
+
   advice = "Fill it in, or else take the row out and hold that carton by hand."
   if cell.is_empty() {
     hint = if unrecorded.has(factor) {
@@ -290,9 +377,9 @@ fn Row.value(
   spellings.usual(factor, cell)
 }
 
-fn Row.date(self) -> Date {
+fn Row.date(self, purpose: Purpose) -> Date {
   cell = @cell(:date)
-  advice = "Write each date as a real day, like 2027-01-04, or else remove the date column."
+  advice = day_advice(purpose)
   if cell.is_empty() { @refuse("has no date. {advice}") }
   parse_date(cell) else @refuse("has “{cell}” for its date. {advice}")
 }
@@ -327,6 +414,7 @@ fn Row.carton(
   self,
   unrecorded: Map<Factor, Text>,
   is_dated: Bool,
+  purpose: Purpose,
   edit spellings: Spellings,
 ) -> Carton {
   claim if succeeds { is_known_or_unrecorded(result, unrecorded) }
@@ -339,7 +427,7 @@ fn Row.carton(
     press: @value(:press, unrecorded, edit spellings),
     mold: @value(:mold, unrecorded, edit spellings),
     shift: @value(:shift, unrecorded, edit spellings),
-    date: if is_dated { @date() } else { none },
+    date: if is_dated { @date(purpose) } else { none },
   }
 }
 

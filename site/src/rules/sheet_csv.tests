@@ -1,10 +1,15 @@
 import random
-import ./examples { Recipe, sheet_from }
+import ./examples { Recipe, sheet_from, sheet_of }
 
 const headings = "carton,glue,press,mold,shift,tested,peeled\n"
 
 fn refusal(text: Str) -> Text {
   _ = read(text) catch problem { return problem.message }
+  "accepted"
+}
+
+fn refusal_after(earlier: [Carton], text: Str) -> Text {
+  _ = read_after(earlier, text) catch problem { return problem.message }
   "accepted"
 }
 
@@ -321,9 +326,122 @@ test "a sheet with many dates is taken up to its own limit, and no further" {
     == "With 51 conditions and more than 14 dates, this page can take 980 cartons. Try a shorter period, or remove the date column."
 }
 
+// Each column's cells, with several spellings of one value, and several unknowns.
+const cell_choices: List<List<Str>> = [
+  ["A", "a", "Glue A", "B", "?"],
+  ["1", "Press 1", "2"],
+  ["n/a", "N/A", "?", "x", ""],
+  ["Day", "day shift", "Night"],
+  ["", "2027-01-04", "2027-01-05 06:30", "Mon"],
+  [",", "5,0", "5,2", ",1", "5,6"],
+]
+
+test "later rows are read just as they would be at the end of one longer sheet" {
+  var rng = random.new(each(0..20))
+  for _ in 0..100 {
+    // A column mostly keeps to one cell, or else hardly any sheet would be accepted.
+    usual = cell_choices.map(cells => cells[rng.below(cells.size)])
+    rows = List.filled_by(2 + rng.below(3), at => {
+      id = if rng.chance(0.1) { "c0" } else { "C{at}" }
+      cells = List.filled_by(usual.size, column => {
+        choices = cell_choices[column]
+        if rng.chance(0.7) { usual[column] } else { choices[rng.below(choices.size)] }
+      })
+
+      "{id},{cells.join(",")}"
+    })
+
+    top = "carton,glue,press,mold,shift,date,tested,peeled\n"
+    cut = 1 + rng.below(rows.size - 1)
+    first = read(top + rows[..cut].join("\n")) catch _ { continue }
+
+    // An undated sheet doesn't use the date column.
+    whole = (if first.cartons[0].date is none { top.replace("date", "day") } else { top })
+      + rows.join("\n")
+    later = top + rows[cut..].join("\n")
+    if refusal(whole) == "accepted" {
+      rest = read_after(first.cartons, later)
+      expect first.cartons + rest.cartons == read(whole).cartons
+      expect first.samples + rest.samples == read(whole).samples
+    } else {
+      expect refusal_after(first.cartons, later) != "accepted"
+    }
+  }
+}
+
+test "a later row takes the sheet's spelling of each value" {
+  earlier = read("{headings}C1,G-1,4,N/A,Night").cartons
+  expect read_after(earlier, "{headings}C2,g-1,Press 4,n/a,night shift").cartons
+    == [Carton { ..earlier[0], id: "C2" }]
+}
+
+test "a later row that doesn't fit the sheet is refused, with its own line" {
+  earlier = read("{headings}C1,A,1,?,D").cartons
+  no_mold = "needs “?” for its mold, since this sheet doesn't record that."
+  rows: List<(Str, Text)> = [
+    ("c1,A,1,?,D", "has carton c1, which is already on the sheet."),
+    ("C2,n/a,1,?,D", "has an unknown glue, “n/a”. {advice}"),
+    ("C2,A,1,x,D", no_mold),
+    ("C2,A,1,n/a,D", no_mold),
+    ("C2,A,1,,D", no_mold),
+  ]
+
+  for (row, reason) in rows {
+    expect refusal_after(earlier, headings + row) == "Line 2 {reason}"
+  }
+}
+
+test "an old save with an unknown in some cartons takes real values, but no more unknowns" {
+  earlier = sheet_of(["?1xD", "A1xD"])
+  expect read_after(earlier, "{headings}3,a,1,x,D").cartons == [Carton { ..earlier[1], id: "3" }]
+  expect refusal_after(earlier, "{headings}3,?,1,x,D")
+    == "Line 2 has an unknown glue, “?”. {advice}"
+}
+
+test "a dated sheet needs the later rows' dates" {
+  earlier = read(dated_sheet(1, 4, 1)).cartons
+  how = "This sheet is dated, so each carton needs a real day in a “date” column, like 2027-01-04."
+  top = "carton,glue,press,mold,shift,date\n"
+  expect refusal_after(earlier, "{each(headings, top)}C2,A,1,x,D,") == "Line 2 has no date. {how}"
+  expect refusal_after(earlier, "{top}C2,A,1,x,D,n/a") == "Line 2 has “n/a” for its date. {how}"
+}
+
+test "an undated sheet names the later rows' date column as unused" {
+  reading = read_after(sheet_of(["A1xD"]), with_dates(["2027-01-04"]))
+  expect reading.cartons[0].date is none and reading.unused_columns == ["Date"]
+}
+
+// Reads the sheet's last row after its others.
+fn refusal_of_last_row(text: Str) -> Text {
+  lines = text.lines()
+  earlier = read(lines[..lines.size - 1].join("\n")).cartons
+  refusal_after(earlier, "{lines[0]}\n{lines[lines.size - 1]}")
+}
+
+test "each limit on size counts the earlier cartons too" {
+  for text in [
+    numbered_sheet(2000, 1), numbered_sheet(77, 77), dated_sheet(31, 4, 31),
+    dated_sheet(1000, 50, 15),
+  ] {
+    expect refusal_of_last_row(text) == "accepted"
+  }
+
+  how = "That includes those already on the sheet, so add fewer, or start a new investigation."
+  expect refusal_of_last_row(numbered_sheet(2001, 1)) == "This page can take 2,000 cartons. {how}"
+  expect refusal_of_last_row(numbered_sheet(78, 78))
+    == "There are 81 different glues, presses, molds and shifts, and this page can compare 80. {how}"
+  expect refusal_of_last_row(dated_sheet(31, 4, 31) + "\nC,G0,1,x,Day,2027-02-01")
+    == "There are 32 different dates, and this page can compare 31. {how}"
+  for text in [dated_sheet(1001, 50, 15), dated_sheet(1500, 50, 14) + "\nC,G0,1,x,Day,2027-02-01"] {
+    expect refusal_of_last_row(text)
+      == "With 50 conditions and more than 14 dates, this page can take 1,000 cartons. {how}"
+  }
+}
+
 test "no text makes the reader panic" (text: Text) {
   _ = refusal(text)
   _ = refusal(headings + text)
+  _ = refusal_after(sheet_of(["A1?D"]), headings + text)
   _ = refusal(with_dates([text, "2027-01-04{text}"][each(0, 1)..]))
   _ = refusal(with_dates(["2027-01-04 06:30{text}"]))
 }
