@@ -5,6 +5,7 @@ import ../steps {
   answer, answer_for_bad_glue, asked_carton, bad_glue_ids, cells_of, open_case, open_pasted,
   open_three_cartons, text_of,
 }
+import ./sheet_form { max_file_bytes }
 
 with test_tabs
 
