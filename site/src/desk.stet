@@ -44,6 +44,19 @@ fn change(id: Int, make_change: pure fn(edit Investigation)) {
 
 pub fn record(id: Int, sample: Sample) { change(id, it => it.record(sample)) }
 
+pub data NotAdded { message: Text }
+
+// Returns the new cartons. The cells are read here, since another tab may have added to the sheet.
+pub fn add_cartons(id: Int, cells: Str) -> List<Carton> fails NotAdded {
+  @store.change(saved => {
+    if edit saved.current is some(it) and it.id == id {
+      return it.add_cartons(cells).cartons catch problem { fail NotAdded { message: problem.message } }
+    }
+
+    fail NotAdded { message: "Another tab has replaced this investigation." }
+  })
+}
+
 pub fn set_reachable(id: Int, carton: Carton, is_reachable: Bool) {
   change(id, it => it.set_reachable(carton, is_reachable))
 }

@@ -81,8 +81,11 @@ pub fn answer_for_bad_glue(tab: BrowserTab) -> List<Text> {
 
 // Answers 2 pairs for each of the dated example's cartons that the cause touches, and none for any
 // other, until the interview ends. It returns how many questions that took.
-pub fn play_dated(tab: BrowserTab, cause: Cause) -> Int {
-  bad = practice.dated_cartons().filter(carton => cause.touches(carton)).map(carton => carton.id)
+pub fn play_dated(tab: BrowserTab, cause: Cause) -> Int { play(tab, practice.dated_cartons(), cause) }
+
+// The same, for any cartons.
+pub fn play(tab: BrowserTab, cartons: [Carton], cause: Cause) -> Int {
+  bad = cartons.filter(carton => cause.touches(carton)).map(carton => carton.id)
   var questions = 0
   while asked_carton(tab) != "" {
     answer(tab, if bad.has(asked_carton(tab)) { 2 } else { 0 })

@@ -2,6 +2,7 @@
 import json { Json }
 import ./evidence { Sample, Severity }
 import ./sheet { Carton }
+import ./sheet_csv { Reading }
 import ./suspects { Cause }
 
 pub type Investigation {
@@ -29,6 +30,23 @@ pub fn Investigation.new(
   claim result.cartons == cartons and result.samples == samples and result.out_of_reach.is_empty()
 
   Investigation { id, title, cartons, samples, planted }
+}
+
+// Adds the cartons in these cells after the others, and their results as the latest samples.
+pub fn Investigation.add_cartons(edit self, cells: Str) -> Reading {
+  claim succeeds == (sheet_csv.read_after(old @cartons, cells) returns _)
+  claim if fails { identical(self, old self) }
+  claim if succeeds {
+    result == sheet_csv.read_after(old @cartons, cells)
+      and @cartons == old @cartons + result.cartons
+      and @samples == old @samples + result.samples
+      and identical(self, Investigation { ..old self, cartons: @cartons, samples: @samples })
+  }
+
+  reading = sheet_csv.read_after(@cartons, cells)
+  @cartons.extend(reading.cartons)
+  @samples.extend(reading.samples)
+  reading
 }
 
 // Adds a sample after the others.

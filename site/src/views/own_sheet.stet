@@ -22,6 +22,7 @@ pub view OwnSheet(on.start: NamedSheet) {
   }
 
   <SheetForm
+    earlier={[]}
     placeholder={placeholder}
     on.file_read={@title = value.strip_suffix(".csv") else value}
     on.accept={start(value.reading)}

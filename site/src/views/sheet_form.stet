@@ -2,7 +2,7 @@
 import browser
 import icons { Icon }
 import uploads
-import ../rules/sheet { conditions_of }
+import ../rules/sheet { Carton, conditions_of }
 import ../rules/sheet_csv { Reading }
 import ../wording
 
@@ -12,14 +12,15 @@ pub data Cells { text: Text, reading: Reading }
 
 type Attempt = blank | unreadable(Text) | ready(Reading)
 
-fn attempt_to_read(text: Str) -> Attempt {
+fn attempt_to_read(earlier: [Carton], text: Str) -> Attempt {
   if text.is_blank() { return :blank }
-  :ready(sheet_csv.read(text) catch problem { return :unreadable(problem.message) })
+  :ready(sheet_csv.read_after(earlier, text) catch problem { return :unreadable(problem.message) })
 }
 
-// `finish` has the form's buttons, and is told whether the cells can be accepted. `on.file_read`
-// gives the file's name.
+// The cells are to go after the cartons in `earlier`. `finish` has the form's buttons, and is told
+// whether the cells can be accepted. `on.file_read` gives the file's name.
 pub view SheetForm(
+  earlier: [Carton],
   placeholder: Str,
   about: view(),
   links: view(),
@@ -32,7 +33,7 @@ pub view SheetForm(
   live attempt = if @file_problem is some(problem) {
     Attempt.unreadable(problem)
   } else {
-    attempt_to_read(@text)
+    attempt_to_read(earlier, @text)
   }
 
   action open_file(file: File) {
@@ -77,6 +78,7 @@ pub view SheetForm(
           value={edit @text}
           placeholder={placeholder}
           spellcheck="false"
+          autofocus={not earlier.is_empty()}
           on.paste={event.stop_propagation()}
           on.input={@file_problem = none}
         ></textarea>
@@ -85,7 +87,7 @@ pub view SheetForm(
         match @attempt {
           :blank => {}
           :unreadable(problem) => <span class="danger">{problem}</span>
-          :ready(reading) => "{describe(reading)}"
+          :ready(reading) => "{describe(reading, earlier.is_empty())}"
         }
       </p>
       finish(not open_file.running and @attempt is :ready(_))
@@ -93,8 +95,8 @@ pub view SheetForm(
   </uploads.DropZone>
 }
 
-fn describe(reading: Reading) -> Text {
-  conditions = conditions_of(reading.cartons).size
+fn describe(reading: Reading, is_whole_sheet: Bool) -> Text {
+  conditions = if is_whole_sheet { ", {conditions_of(reading.cartons).size} conditions" } else { "" }
   results = reading.samples.size.with_noun("result", "results")
   unused = if reading.unused_columns.is_empty() {
     ""
@@ -102,5 +104,5 @@ fn describe(reading: Reading) -> Text {
     " Not used: {reading.unused_columns.join(", ")}."
   }
 
-  "Found {wording.cartons(reading.cartons.size)}, {conditions} conditions and {results}.{unused}"
+  "Found {wording.cartons(reading.cartons.size)}{conditions} and {results}.{unused}"
 }

@@ -3,7 +3,7 @@ import extra/data_table
 import ../carton_rows { CartonRow, are_dated }
 import ../rules/sheet { Factor }
 
-pub view SheetTable(rows: [CartonRow], on.pick: Text) {
+pub view SheetTable(rows: [CartonRow], children: view(), on.pick: Text) {
   live columns = [data_table.column("id", "Carton", cell_class: "carton-id wrap")]
     + Factor.all.map(factor => data_table.column(factor.name, factor.label, filter: true))
     + (if are_dated(rows) { [data_table.column("date", "Date", filter: true)] } else { [] })
@@ -15,6 +15,7 @@ pub view SheetTable(rows: [CartonRow], on.pick: Text) {
   live table = data_table.table(rows, row => row.id, @columns)
 
   <section class="panel">
+    children()
     <data_table.DataTable table={@table} label="Production sheet">
       view cell(row, field) {
         match field {

@@ -6,6 +6,7 @@ import ../carton_states { carton_states }
 import ../rules/findings { Findings, assess, survey }
 import ../rules/investigation { Investigation }
 import ../rules/sheet { Carton }
+import ./add_cartons { AddCartons }
 import ./interview { Interview, focus_question }
 import ./report { Report }
 import ./sheet_table { SheetTable }
@@ -74,7 +75,11 @@ pub view Workspace(investigation: Investigation, on.leave) {
         />
       </div>
       if @screen == :sheet {
-        <SheetTable rows={carton_rows(@states, @findings, @sheet.twins)} on.pick={pick(value)}/>
+        <SheetTable rows={carton_rows(@states, @findings, @sheet.twins)} on.pick={pick(value)}>
+          if investigation.planted is none {
+            <AddCartons id={investigation.id} cartons={@cartons} held={@findings.held}/>
+          }
+        </SheetTable>
       }
       if @screen == :report {
         <Report

@@ -1,0 +1,2 @@
+.adding { width: 56rem; max-width: calc(100vw - 1.5rem) }
+h2 { margin-bottom: 0.9rem }

@@ -1,0 +1,204 @@
+import test_tabs { BrowserTab, css }
+import ../rules/examples { dated_sample, example_sample, glue, mold, spell }
+import ../rules/practice
+import ../steps { answer, asked_carton, bad_glue_ids, open_case, open_pasted, play, text_of }
+
+with test_tabs
+
+const headings = "carton,glue,press,mold,shift"
+const confirm = "Add to the sheet"
+
+fn enter(tab: BrowserTab, cells: Str) {
+  tab.click("Sheet")
+  tab.click("Add cartons")
+  expect tab.is_focused(css("textarea"))
+  tab.paste(css("textarea"), cells)
+}
+
+// Adds the cells, and returns what the page says of them.
+fn add(tab: BrowserTab, cells: Str) -> Text {
+  enter(tab, cells)
+  tab.click(confirm)
+  said = text_of(tab, ".added")
+  tab.click("Interview")
+  said
+}
+
+fn totals(tab: BrowserTab) -> Text { text_of(tab, ".totals dd") }
+
+fn leaders(tab: BrowserTab) -> List<Text> {
+  (names, chances) = (tab.texts(css(".suspects .cause")), tab.texts(css(".suspects .chance")))
+  List.filled_by(min(2, names.size), at => "{names[at]}: {chances[at]}")
+}
+
+const trial_run = [
+  Carton { id: "C-149", glue: "G-214", press: "4", mold: "M1", shift: "Day" },
+  Carton { id: "C-150", glue: "G-214", press: "1", mold: "M5", shift: "Day" },
+]
+
+fn end_on_press_and_mold() -> BrowserTab {
+  tab = open_pasted(practice.cartons(), [example_sample(104, 2)])
+  expect play(tab, practice.cartons(), :single(mold("M5"))) == 11
+  expect leaders(tab) == ["Press 4 / Mold M5: 99%"] and text_of(tab, ".stamp") == "Hold 12 of 48"
+  tab
+}
+
+test "a trial run parts a press from its mold, and the interview goes on" {
+  set_time_limit(120s)
+  tab = end_on_press_and_mold()
+  samples = text_of(tab, ".samples li")
+  tab.click("Report")
+  expect tab.is_visible("Inseparable on this sheet")
+  expect add(tab, "{headings}\nC-149,G-214,4,M1,Day\nC-150,G-214,1,M5,Day")
+    == "Added 2 cartons, and 2 of them are held."
+  for _ in 0..2 {
+    expect totals(tab) == "12 | 4 of 210 | 14 of 50" and text_of(tab, ".samples li") == samples
+    expect leaders(tab) == ["Press 4: 45%", "Mold M5: 45%"] and asked_carton(tab) == "C-149"
+    tab.click("Report")
+    expect not tab.is_visible("Inseparable on this sheet")
+    tab.reload()
+  }
+
+  expect play(tab, practice.cartons() + trial_run, :single(mold("M5"))) == 4
+  for _ in 0..2 {
+    expect text_of(tab, ".verdict h2") == "Mold M5" and leaders(tab) == ["Mold M5: 99%"]
+    tab.click("See the hold list")
+    expect tab.texts(css("td.carton-id"))
+      == List.filled_by(12, at => "C-{104 + 4 * at}") + ["C-150"]
+    tab.reload()
+  }
+}
+
+test "a file's results become the latest samples" {
+  set_time_limit(120s)
+  tab = end_on_press_and_mold()
+  tab.click("Sheet")
+  tab.click("Add cartons")
+  file = "Peeled,Tested,Shift,Mold,Press,Glue,Carton\n0,10,Day,M1,4,G-214,C-149\n3,10,Day,M5,1,G-214,C-150"
+  tab.add_file("trial.csv", "text/csv", file)
+  tab.drop_files(css(".own-sheet"), ["trial.csv"])
+  expect text_of(tab, ".outcome") == "Found 2 cartons and 2 results."
+  tab.click(confirm)
+  tab.click("Interview")
+  expect tab.texts(css(".samples li"))[12..] == ["C-149 none of 10 peeled", "C-150 3 of 10 peeled"]
+  expect leaders(tab)[0] == "Mold M5: 98%" and totals(tab).ends_with("| 14 of 50")
+  expect asked_carton(tab) == "C-149" and text_of(tab, "h1") == "My production sheet"
+}
+
+test "a new glue is suspected, charted and asked about" {
+  set_time_limit(120s)
+  tab = open_pasted(practice.cartons(), [example_sample(106, 2)])
+  expect play(tab, practice.cartons(), :single(glue("G-212"))) == 13
+  expect text_of(tab, ".stamp") == "Hold 12 of 48"
+  expect add(tab, "{headings}\nC-149,G-212,1,M1,Day\nC-150,G-214,3,M3,Day\nC-151,G-215,3,M3,Day")
+    == "Added 3 cartons, and 2 of them are held."
+  expect totals(tab) == "14 | 2 of 204 | 14 of 51" and asked_carton(tab) == "C-151"
+  expect leaders(tab) == ["Glue G-212: 93%", "Glue G-212 and, separately, Glue G-215: 6%"]
+  expect tab.texts(css(".names span")).has("Glue G-215")
+  tab.click("Report")
+  held = bad_glue_ids() + ["C-149", "C-151"]
+  expect tab.texts(css("td.carton-id")) == held
+  tab.click("Download")
+  expect tab.downloads()[0].body.utf8_lossy().lines()[1..].map(line => Text(line.cut(',').0))
+    == held
+}
+
+test "the next day's cartons show that a spell has ended" {
+  set_time_limit(120s)
+  tab = open_pasted(practice.dated_cartons(), [dated_sample(125, 2)])
+  expect play(tab, practice.dated_cartons(), spell(none, 6, 7)) == 9
+  expect text_of(tab, ".caveat").contains("may still be going on")
+  rows = [
+    "C-149,G-214,1,M1,Day", "C-150,G-214,2,M2,Day", "C-151,G-214,3,M3,Night",
+    "C-152,G-214,4,M5,Night",
+  ]
+  expect add(tab, "{headings},date\n{rows.map(row => "{row},2027-01-08").join("\n")}")
+    == "Added 4 cartons, and 4 of them are held."
+  expect totals(tab) == "10 | 2 of 354 | 28 of 52"
+  expect leaders(tab) == [
+    "Every carton from 2027-01-06 to 2027-01-07: 49%",
+    "Every carton from 2027-01-06 to 2027-01-08: 49%",
+  ]
+  expect tab.count(css(".day")) == 5
+  for id in ["C-149", "C-150"] {
+    expect asked_carton(tab) == id
+    answer(tab, 0)
+  }
+
+  expect text_of(tab, ".verdict h2") == "Every carton from 2027-01-06 to 2027-01-07"
+  expect text_of(tab, ".summary").starts_with("Its chance is 97%")
+  expect text_of(tab, ".stamp") == "Hold 24 of 52"
+  expect not text_of(tab, ".caveat").contains("may still be going on")
+}
+
+test "the name, the setting and a skipped carton all stay" {
+  tab = test_tabs.open_tab("/")
+  tab.paste(css("textarea"), steps.cells_of(practice.cartons(), [example_sample(106, 2)]))
+  tab.type("Name", "Week 2")
+  tab.click("Start the interview")
+  tab.type(css(".severity select"), "about 70% of pairs to peel")
+  expect asked_carton(tab) == "C-141"
+  tab.click("I can't get this carton")
+  expect asked_carton(tab) == "C-126"
+  expect add(tab, "{headings}\nC-149,G-211,3,M3,Day") == "Added 1 carton, and it is held."
+  for _ in 0..2 {
+    expect text_of(tab, "h1") == "Week 2" and text_of(tab, ".skipped button") == "Bring back C-141"
+    expect tab.value(css(".severity select")) == "severe"
+    expect totals(tab) == "1 | 191 of 191 | 49 of 49" and asked_carton(tab) == "C-126"
+    tab.reload()
+  }
+}
+
+test "cells that are refused or canceled change nothing" {
+  set_time_limit(120s)
+  tab = open_pasted(practice.cartons(), [])
+  saved = tab.stored(:local, "investigation")
+  attempts: List<(Text, Str)> = [
+    (
+      "carton,glue,press,shift\nC-149,G-211,3,Day",
+      "There's no “mold” column. The first row needs the headings carton, glue, press, mold and shift.",
+    ),
+    (headings, "There are no cartons under the headings."),
+    (
+      "{headings},tested,peeled\nC-149,G-211,3,M3,Day,5,0\nC-150,G-211,3,M3,Day,5,6",
+      "Line 3 has more pairs peeled than tested.",
+    ),
+    ("{headings}\nC-149,G-211,3,M3,Day", "Found 1 carton and 0 results."),
+  ]
+
+  for (cells, outcome) in attempts {
+    enter(tab, cells)
+    expect text_of(tab, ".outcome") == outcome and tab.value(css("textarea")) == cells
+    expect tab.is_disabled(confirm) == not outcome.starts_with("Found")
+    tab.click("Cancel")
+    expect totals(tab).ends_with("48 of 48") and text_of(tab, ".added") == ""
+    expect tab.stored(:local, "investigation") == saved
+  }
+
+  tab.reload()
+  expect totals(tab).ends_with("48 of 48")
+}
+
+test "a sheet of 1,999 cartons takes one more, but not two" {
+  set_time_limit(120s)
+  cartons = List.filled_by(1999, at => Carton { ..trial_run[at % 2], id: "{at}" })
+  tab = open_pasted(cartons, [])
+  enter(tab, "{headings}\nC-149,G-214,4,M1,Day\nC-150,G-214,1,M5,Day")
+  expect text_of(tab, ".outcome").starts_with("This page can take 2,000 cartons.")
+  expect tab.is_disabled(confirm)
+  tab.type(css("textarea"), "{headings}\nC-149,G-214,4,M1,Day")
+  tab.click(confirm)
+  expect totals(tab).ends_with("2000 of 2000")
+}
+
+test "a practice case can't be added to" {
+  tab = open_case(each(practice.Case.all).title)
+  tab.click("Sheet")
+  expect tab.is_visible("Test C-101") and not tab.is_visible("Add cartons")
+}
+
+test summary {
+  1, 0    => "Added 1 carton, and it isn't held."
+  2, 0    => "Added 2 cartons, and 0 of them are held."
+  1200, 1 => "Added 1,200 cartons, and 1 of them is held."
+}
