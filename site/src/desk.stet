@@ -46,16 +46,29 @@ pub fn record(id: Int, sample: Sample) { change(id, it => it.record(sample)) }
 
 pub data NotAdded { message: Text }
 
-// Returns the new cartons. The cells are read here, since another tab may have added to the sheet.
+// Returns the new cartons, once they're saved. The cells are read here, since another tab may have
+// added to the sheet.
 pub fn add_cartons(id: Int, cells: Str) -> List<Carton> fails NotAdded {
-  @store.change(saved => {
-    if edit saved.current is some(it) and it.id == id {
-      return it.add_cartons(cells).cartons catch problem { fail NotAdded { message: problem.message } }
+  (earlier, reading) = @store.change(saved => {
+    var investigation = saved.current else fail replaced()
+    if investigation.id != id { fail replaced() }
+    found = investigation.add_cartons(cells) catch problem {
+      fail NotAdded { message: problem.message }
     }
 
-    fail NotAdded { message: "Another tab has replaced this investigation." }
+    (replace(edit saved.current, investigation), found)
   })
+
+  // The store keeps a change that it couldn't save, so the cartons would show until a reload.
+  if @store.has_failed {
+    @store.change(saved => saved.current = copy earlier)
+    fail NotAdded { message: "This browser couldn't save the new cartons, so none were added." }
+  }
+
+  reading.cartons
 }
+
+fn replaced() -> NotAdded { NotAdded { message: "Another tab has replaced this investigation." } }
 
 pub fn set_reachable(id: Int, carton: Carton, is_reachable: Bool) {
   change(id, it => it.set_reachable(carton, is_reachable))

@@ -1,7 +1,10 @@
-import test_tabs { BrowserTab, css }
+import test_tabs { BrowserTab, css, open_tab }
 import ../rules/examples { dated_sample, example_sample, glue, mold, spell }
 import ../rules/practice
-import ../steps { answer, asked_carton, bad_glue_ids, open_case, open_pasted, play, text_of }
+import ../steps {
+  answer, asked_carton, bad_glue_ids, cells_of, open_case, open_pasted, open_three_cartons, play,
+  text_of,
+}
 
 with test_tabs
 
@@ -132,8 +135,8 @@ test "the next day's cartons show that a spell has ended" {
 }
 
 test "the name, the setting and a skipped carton all stay" {
-  tab = test_tabs.open_tab("/")
-  tab.paste(css("textarea"), steps.cells_of(practice.cartons(), [example_sample(106, 2)]))
+  tab = open_tab("/")
+  tab.paste(css("textarea"), cells_of(practice.cartons(), [example_sample(106, 2)]))
   tab.type("Name", "Week 2")
   tab.click("Start the interview")
   tab.type(css(".severity select"), "about 70% of pairs to peel")
@@ -189,6 +192,76 @@ test "a sheet of 1,999 cartons takes one more, but not two" {
   tab.type(css("textarea"), "{headings}\nC-149,G-214,4,M1,Day")
   tab.click(confirm)
   expect totals(tab).ends_with("2000 of 2000")
+}
+
+const fourth_carton = "{headings},tested,peeled\n4,B,1,x,D,5,3"
+
+test "cartons that can't be saved aren't added, and no sample is lost with them" {
+  tab = open_three_cartons()
+  saved = tab.stored(:local, "investigation")
+  tab.set_storage_full(true)
+  answer(tab, 0)
+  enter(tab, fourth_carton)
+  tab.click(confirm)
+  expect text_of(tab, "dialog [role=alert].danger")
+    == "This browser couldn't save the new cartons, so none were added."
+  expect tab.value(css("textarea")) == fourth_carton and text_of(tab, ".added") == ""
+  expect totals(tab) == "2 | 8 of 8 | 3 of 3" and tab.stored(:local, "investigation") == saved
+
+  // They can be added once there's room, but don't slip in with the next save of something else.
+  tab.set_storage_full(false)
+  tries_again = each(true, false)
+  if tries_again {
+    tab.click(confirm)
+  } else {
+    tab.click("Cancel")
+    tab.click("Interview")
+    answer(tab, 1)
+  }
+
+  tab.reload()
+  expect tab.count(css(".column")) == if tries_again { 4 } else { 3 }
+  expect tab.texts(css(".samples li")) == [
+    "2 2 of 5 peeled",
+    "1 none of 5 peeled",
+    if tries_again { "4 3 of 5 peeled" } else { "3 1 of 5 peeled" },
+  ]
+}
+
+test "three tabs record and add at once, and none loses another's work or adds a carton twice" {
+  (first, second, third) = (open_three_cartons(), open_tab("/"), open_tab("/"))
+  third.click("Pair 1 peeled")
+  enter(first, fourth_carton)
+  enter(second, "{fourth_carton}\n5,C,1,x,D")
+  first.click(confirm)
+  expect text_of(second, ".outcome") == "Line 2 has carton 4, which is already on the sheet."
+  expect second.is_disabled(confirm)
+  second.type(css("textarea"), "{headings}\n5,C,1,x,D")
+  third.click("Record: 1 of 5 peeled")
+  second.click(confirm)
+  for tab in [first, second, third] {
+    tab.reload()
+    expect text_of(tab, ".samples li") == "2 2 of 5 peeled | 4 3 of 5 peeled | 1 1 of 5 peeled"
+    expect totals(tab).ends_with("5 of 5")
+  }
+}
+
+test "cells that were meant for one investigation aren't offered to the next" {
+  (first, second) = (open_three_cartons(), open_tab("/"))
+  enter(first, fourth_carton)
+  expect first.is_visible(confirm)
+  for button in ["Start page", "The usual companions", "Replace it"] { second.click(button) }
+  expect not first.is_visible(confirm) and totals(first).ends_with("48 of 48")
+}
+
+test "a half-marked sample and a removed one's Undo both outlast an addition" {
+  tab = open_three_cartons()
+  tab.click("Pair 1 peeled")
+  tab.click("Remove sample 1")
+  _ = add(tab, fourth_carton)
+  tab.click("Undo")
+  tab.click("Record: 1 of 5 peeled")
+  expect text_of(tab, ".samples li") == "2 2 of 5 peeled | 4 3 of 5 peeled | 1 1 of 5 peeled"
 }
 
 test "a practice case can't be added to" {
