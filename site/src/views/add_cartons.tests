@@ -49,6 +49,9 @@ fn end_on_press_and_mold() -> BrowserTab {
 test "a trial run parts a press from its mold, and the interview goes on" {
   set_time_limit(120s)
   tab = end_on_press_and_mold()
+  expect text_of(tab, ".caveat").ends_with(
+    "make a trial run that has one without the other. Then add its cartons with “Add cartons” on Sheet."
+  )
   samples = text_of(tab, ".samples li")
   tab.click("Report")
   expect tab.is_visible("Inseparable on this sheet")

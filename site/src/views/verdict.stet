@@ -62,6 +62,7 @@ pub view Verdict(investigation: Investigation, findings: Findings, twins: [Twins
     for sentence in wording.inseparable_sentences(@cause, twins) {
       <p class="caveat">
         "{sentence} No carton on this sheet can show which is to blame, so make a trial run that has one without the other."
+        if investigation.planted is none { " Then add its cartons with “Add cartons” on Sheet." }
       </p>
     }
     if not @lookalikes.is_empty() {

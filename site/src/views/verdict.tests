@@ -29,6 +29,9 @@ test "the third case ends with two conditions that are reported as inseparable" 
   play_to_the_end(tab)
   expect text_of(tab, ".verdict h2") == "Press 4 / Mold M5"
   expect tab.texts(css(".caveat"))[0].starts_with("Press 4 and Mold M5 are inseparable.")
+
+  // A practice case has nowhere to add a trial run's cartons.
+  expect text_of(tab, ".caveat").ends_with("make a trial run that has one without the other.")
 }
 
 test "with no carton left to ask for, a tie is called a tie" {
