@@ -267,6 +267,17 @@ test "a half-marked sample and a removed one's Undo both outlast an addition" {
   expect text_of(tab, ".samples li") == "2 2 of 5 peeled | 4 3 of 5 peeled | 1 1 of 5 peeled"
 }
 
+test "the dialog fits a phone, and Escape cancels it" {
+  tab = open_three_cartons()
+  tab.resize(360, 640)
+  enter(tab, fourth_carton)
+  box = tab.bounding_box(css(".adding"))
+  expect box.x >= 0.0 and box.x + box.width <= 360.0
+  expect not tab.overflows_horizontally(css(".adding"))
+  tab.press("escape")
+  expect tab.is_focused("Add cartons") and totals(tab).ends_with("3 of 3")
+}
+
 test "a practice case can't be added to" {
   tab = open_case(each(practice.Case.all).title)
   tab.click("Sheet")
