@@ -87,6 +87,8 @@ A sample is *misleading* if it's clean though its carton is affected, or if any 
 | If a sheet is accepted and one of its cartons has an unknown, they all have the same one in that column. | `sheet_csv.read` |
 | A sheet that's accepted has a date for every carton, or for none. | `sheet_csv.read` |
 | A sheet that's accepted has no carton twice. Recording, removing or restoring a sample changes only that sample, and skipping a carton changes only whether that one can be asked for. | `sheet_csv.read`, `Investigation` |
+| Adding cartons puts those that were read after the old ones, and their results after the old samples. It changes nothing else, so no sample is lost and no old carton changes. If the cells are refused, nothing changes. That nothing changes if they can't be saved is only tested. | `Investigation.add_cartons` |
+| If a sheet has no carton twice, has dates for all of its cartons or none, or keeps the rule above about unknowns, that's still so after cartons are added. | `sheet_csv.read_after` |
 
 The rest is only tested:
 
@@ -96,6 +98,7 @@ The rest is only tested:
 - which cartons count as those where companions came apart
 - that a sheet with one date has just the suspects, chances, questions and hold list that it has with none
 - which warnings a spell gets
+- which added cartons are accepted, and how they're read, which is compared with reading one longer sheet. Also their limits, adding from several tabs, and the count of those that are held
 - how a condition's or a spell's name is spelled, and that each cause that was merged into a suspect is shown once
 - reading a sheet's cells, including which ones are unknown or are dates, the limits, and that no row, column or result is lost, writing the hold list's file, saving, and all that the views draw, including which names and sentences they pick
 - whole interviews. In 200 runs of each practice case, where half of an affected carton's pairs peel and 1% of any other's, at least 198 end on the planted cause, at most 2 release an affected carton, and they average no more than 13 questions. If every carton is bad, and 40% of pairs peel, at most 2 runs in 200 release one
