@@ -68,7 +68,9 @@ pub fn add_cartons(id: Int, cells: Str) -> List<Carton> fails NotAdded {
   reading.cartons
 }
 
-fn replaced() -> NotAdded { NotAdded { message: "Another tab has replaced this investigation." } }
+fn replaced() -> NotAdded {
+  NotAdded { message: "Another tab has replaced this investigation." }
+}
 
 pub fn set_reachable(id: Int, carton: Carton, is_reachable: Bool) {
   change(id, it => it.set_reachable(carton, is_reachable))

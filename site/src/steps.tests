@@ -81,7 +81,9 @@ pub fn answer_for_bad_glue(tab: BrowserTab) -> List<Text> {
 
 // Answers 2 pairs for each of the dated example's cartons that the cause touches, and none for any
 // other, until the interview ends. It returns how many questions that took.
-pub fn play_dated(tab: BrowserTab, cause: Cause) -> Int { play(tab, practice.dated_cartons(), cause) }
+pub fn play_dated(tab: BrowserTab, cause: Cause) -> Int {
+  play(tab, practice.dated_cartons(), cause)
+}
 
 // The same, for any cartons.
 pub fn play(tab: BrowserTab, cartons: [Carton], cause: Cause) -> Int {

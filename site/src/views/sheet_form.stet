@@ -96,7 +96,12 @@ pub view SheetForm(
 }
 
 fn describe(reading: Reading, is_whole_sheet: Bool) -> Text {
-  conditions = if is_whole_sheet { ", {conditions_of(reading.cartons).size} conditions" } else { "" }
+  conditions = if is_whole_sheet {
+    ", {conditions_of(reading.cartons).size} conditions"
+  } else {
+    ""
+  }
+
   results = reading.samples.size.with_noun("result", "results")
   unused = if reading.unused_columns.is_empty() {
     ""
