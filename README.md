@@ -44,17 +44,25 @@ The brief leaves these open, so they're this page's choices.
 
 ## The rules that it keeps
 
-These are proved for every sheet, dated or not, and any samples, of each call that returns. That no call panics is only tested. The page gets its suspects, hold list and next carton from `assess`, so the rules about those are proved of what `assess` returns. That it's given the suspects of the same sheet is checked on every call.
+The rules in these tables are proved for every sheet, dated or not, and any samples. The second column names the code that has the proof. Three things limit them all:
 
-A sample is *misleading* if it's clean though its carton is affected, or if any pair peels though it isn't, but a trace never is. At 40% that's about one sample in 13, so a long interview often has more than the proofs allow (see [Faults on the sheet](#faults-on-the-sheet)).
+- **They take the sheet to be right.** A carton with a mistyped value, such as G-241 for G-214, counts as having another glue, and can be released untested.
+- They're about what the page works out. That it's shown and saved correctly is only tested.
+- They hold whenever the page reaches an answer. That it never stops with an error is only tested. It checks on every call that its suspects belong to the open sheet.
+
+A cause is *on the sheet* if it's a condition, two that meet, two separate faults, a spell of whole days, or a fault in every carton. For any other cause, such as three separate faults or a scattered one, nothing proves that the bad cartons are held.
+
+A sample is *misleading* if it's clean though its carton is affected, or if any pair peels though the carton is sound. A trace is never misleading. With the suggested number of pairs, from one sample in 7 to one in 9 misleads at 20%, where your own sheet starts, and about one in 13 at 40%. So a long interview, or a sheet with many results, often has more than the proofs allow (see [Faults on the sheet](#faults-on-the-sheet)).
+
+A suspect's *score* is its head start, plus points for failed samples and minus points for clean ones. Its chance is worked out from that.
 
 | What's held | Where |
 |-|-|
 | The hold list has exactly the cartons that a remaining suspect touches, plus every carton in which a pair peeled. | `assess` |
-| The rows that the report is given to show, copy and download are that list, carton for carton. | `rows_are_the_hold_list` |
-| If a condition, a pair of either kind, a spell or a fault in every carton is to blame, and at most one sample has been misleading, it's still suspected and all of its cartons are held. | `no_affected_carton_ships` |
-| If one of those is to blame and no sample has been misleading, just its cartons, and any that gave a trace, are held once the interview has ended. That needs a sheet of at least 8 cartons, none of them skipped, and the suggested number of pairs in each clean sample. It leaves out two separate faults and spells at 20%, which is where your own sheet starts. Outside those limits, sound cartons can stay on hold. | `every_sound_carton_is_released` |
-| No carton is released until two samples have come back clean from cartons that the leading suspect doesn't touch. | `release_takes_two_clean_samples` |
+| The report's rows, to show, copy and download, are that list, carton for carton. | `rows_are_the_hold_list` |
+| If the cause is on the sheet, and at most one sample has been misleading, it's still suspected and all of its cartons are held. | `no_affected_carton_ships` |
+| If the cause is on the sheet, and no sample has been misleading, a finished interview holds just its cartons and any that gave a trace. That needs at least 8 cartons, none of them skipped, and at least the suggested number of pairs in each clean sample. At 20%, it isn't proved for a spell or for two separate faults. Outside those limits, sound cartons can stay on hold. | `every_sound_carton_is_released` |
+| No carton is released until two samples have come back clean from cartons that the leading suspect doesn't touch. Both can be from one carton, and of any size. | `release_takes_two_clean_samples` |
 
 | Who is suspected | Where |
 |-|-|
@@ -63,7 +71,7 @@ A sample is *misleading* if it's clean though its carton is affected, or if any 
 | The spells that are suspected are just those whose dates are the first and last of their cartons, apart from a whole condition or the whole sheet. Any other spell that touches a carton has a suspect with just the same cartons. A suspect is only named for a spell if no condition, pair or fault in every carton has its cartons. | `line_up` |
 | A sheet with no dates, or only one, has no spells. | `line_up` |
 | Something off the sheet is a suspect by itself. Other causes are merged into one suspect if they touch the same cartons, and only then. | `line_up` |
-| A suspect is cleared exactly when the rule above says so. The one with the best score leads, and always remains. | `assess`, `rank` |
+| A suspect is cleared exactly when [How it decides](#how-it-decides) says so. The one with the best score leads, and always remains. | `assess`, `rank` |
 | A suspect is never cleared by its first clean sample, however large, or by one from a carton that it doesn't touch. | `one_clean_sample_clears_nothing` |
 
 | How likely they are | Where |
@@ -76,19 +84,18 @@ A sample is *misleading* if it's clean though its carton is affected, or if any 
 | What's inseparable | Where |
 |-|-|
 | Any two conditions that always occurred together are found to be inseparable, and no others are. | `inseparable` |
-| A cause's name has each of its conditions, and all that are inseparable from them. Each of its conditions that has any gets a sentence that names them all, and there are no other such sentences. | `cause_name`, `inseparable_sentences`, `twins_are_named_together` |
+| Where the hold list names a cause, it names each of its conditions, and all that are inseparable from them. The names in the verdict's heading and the list of suspects are built separately, and are only tested. | `cause_name`, `twins_are_named_together` |
+| Each of a cause's conditions that's inseparable from others gets a sentence that names them all, and there are no other such sentences. | `inseparable_sentences`, `twins_are_named_together` |
 | Two conditions are in one of the report's groups if they always occurred together, and only then. | `twin_groups`, `twins_share_a_group` |
 
 | What's asked and recorded | Where |
 |-|-|
 | The carton that's asked for is one that the remaining suspects disagree about, and there's a question for as long as such a carton is within reach and has given fewer than three samples, traces aside. Something off the sheet counts as disagreeing with any other suspect, but nothing is asked once only it and a fault in every carton remain. | `assess` |
-| Of two cartons that were sampled as often, one where companions came apart beats one where they didn't, unless that one splits the suspicion more evenly. | `assess`, `split_by` |
-| The companions that count are just those that the rule above calls usual, given each condition's chance. | `usual_companions`, `assess` |
-| If a sheet is accepted and one of its cartons has an unknown, they all have the same one in that column. | `sheet_csv.read` |
-| A sheet that's accepted has a date for every carton, or for none. | `sheet_csv.read` |
-| A sheet that's accepted has no carton twice. Recording, removing or restoring a sample changes only that sample, and skipping a carton changes only whether that one can be asked for. | `sheet_csv.read`, `Investigation` |
-| Adding cartons puts those that were read after the old ones, and their results after the old samples. It changes nothing else, so no sample is lost and no old carton changes. If the cells are refused, nothing changes. That nothing changes if they can't be saved is only tested. | `Investigation.add_cartons` |
-| If a sheet has no carton twice, has dates for all of its cartons or none, or keeps the rule above about unknowns, that's still so after cartons are added. | `sheet_csv.read_after` |
+| Of two cartons that were sampled as often, one where companions came apart beats one where they didn't, unless the second splits the suspicion more evenly. | `assess`, `split_by` |
+| The companions that count are just the *usual companions*, as defined above. | `usual_companions`, `assess` |
+| A sheet that's accepted has no carton twice, and has a date for every carton or for none. If one of its cartons has an unknown, they all have the same one in that column. Adding cartons never breaks any of these. That each row of your cells becomes the right carton is only tested. | `sheet_csv.read_after` |
+| Recording, removing or restoring a sample changes only that sample, and skipping a carton changes only whether that one can be asked for. | `Investigation` |
+| Added cartons go after the old ones, and their results after the old samples. Nothing else changes, so no sample is lost and no old carton changes. If the cells are refused, nothing changes. That nothing changes if they can't be saved is only tested. | `Investigation.add_cartons` |
 
 The rest is only tested:
 
