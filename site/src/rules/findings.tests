@@ -1,6 +1,7 @@
 import json
 import ./evidence { PairCount, Sample, Severity }
 import ./examples { Recipe, glue, press, sample, sheet_from, sheet_of, small_sheet }
+import ./sheet_csv
 
 fn with_samples(samples: [Sample]) -> Investigation {
   Investigation(1, "Test", small_sheet(), samples)
@@ -147,6 +148,36 @@ test "traces change nothing but which cartons failed, and those are held" (
   }
 
   if not was.failed.is_empty() { expect now.stage() == was.stage() }
+}
+
+// It starts from the cells, so that it covers how returns are read as well as how they're weighed.
+test "a sheet's returns change nothing but which cartons failed, and those are held" (
+  first: Recipe,
+  others: [Recipe],
+  results: [(u8, Bool)],
+  returns: [PairCount?],
+  severity: Severity,
+) {
+  cartons = sheet_from(first, others)
+  var cells = "carton,glue,press,mold,shift,peeled{each("", ",tested")}", returned = List<Carton>()
+  for at, it in cartons {
+    cells.add("\n{it.id},{it.glue},{it.press},{it.mold},{it.shift},")
+    if returns.get(at) is some(some(pairs)) {
+      cells.add("{pairs}")
+      returned.push(it)
+    }
+  }
+
+  var investigation = Investigation(1, "Test", cartons, drawn_samples(cartons, results))
+  investigation.severity = severity
+  was = findings_of(investigation)
+  for at, sample in sheet_csv.read(cells).samples { investigation.insert(2 * at, sample) }
+  now = findings_of(investigation)
+  expect now.remaining == was.remaining and now.cleared == was.cleared
+  expect now.total_weight == was.total_weight and now.suspicions == was.suspicions
+  expect now.next == was.next and now.has_failure_to_explain == was.has_failure_to_explain
+  expect now.held == cartons.filter(carton => was.held.has(carton) or returned.has(carton))
+  expect now.failed == cartons.filter(carton => was.failed.has(carton) or returned.has(carton))
 }
 
 test "traces don't use up the three samples that a carton can give" {
