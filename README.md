@@ -15,7 +15,7 @@ It's written in Stet, whose pages are experimental, and has only been tried in C
 
 ## Using it
 
-1. Open a practice case, where the page can flex the pairs for you, or your own sheet as a CSV file or pasted cells. It needs the columns `carton`, `glue`, `press`, `mold` and `shift`, and may have `date`, `tested` and `peeled`. Peeled pairs with no number tested count as returns. A sheet can have 2,000 cartons and 80 *conditions*, such as "press 2". Case, extra spaces and the factor's own name don't matter, so "2" and "Press 2" are one press. The page names the columns that it doesn't use. It refuses a sheet that repeats a column that it reads, or where stray quotation marks, such as ditto marks, would hide a row.
+1. Open a practice case, where the page can flex the pairs for you, or your own sheet as a CSV file or pasted cells. It needs the columns `carton`, `glue`, `press`, `mold` and `shift`, and may have `date`, `tested` and `peeled`. Peeled pairs with no number tested are a *return*. **Returns hold their cartons, but don't steer the questions.** A sheet can have 2,000 cartons and 80 *conditions*, such as "press 2". Case, extra spaces and the factor's own name don't matter, so "2" and "Press 2" are one press. The page names the columns that it doesn't use. It refuses a sheet that repeats a column that it reads, or where stray quotation marks, such as ditto marks, would hide a row.
 
    It also refuses a sheet with an empty or *unknown* glue, press, mold or shift, and gives the first such line. An unknown is a cell with no letter or digit, or one that reads n/a, #N/A, unknown or tbd, in any case. Fill it in, or else take the row out and hold that carton by hand. **Anything else counts as a real value,** even "NA", "G-2?" or "Glue ?". A column with the same unknown in every row is accepted, since some plants don't record one, but one that's empty in every row is refused. An investigation that's already saved keeps any unknowns that it has.
 
@@ -37,8 +37,9 @@ The brief leaves these open, so they're this page's choices.
 - **Something not on the sheet** is a scattered fault, taken to affect one carton in three. It starts ahead of the others, and the verdict says so if that's the only reason that it leads a condition, pair or spell. Everything is held while it or a fault in every carton remains. Once only those two do, the interview ends, and the page says that both hold every carton.
 - **Their chances** follow Bayes' rule, with simpler causes starting ahead, except for the limits below. The page assumes that soles are peeling somewhere, in 20%, 40% or 70% of an affected carton's pairs, as you choose, and 1.5% of any other's. Your own sheet starts at 20%, which takes twice the pairs but releases fewer bad cartons (see [Faults on the sheet](#faults-on-the-sheet)). A practice case starts at 40%, and a saved investigation keeps its setting. The page takes samples to be independent, even two from one carton. The percentages are only as good as those assumptions.
 - **The chart** gives each condition the chances of all the suspects that name it, in any of their causes. It marks a condition "shared" if it always occurred with another, or if it's in some, but not all, of the causes of a remaining suspect whose chance is at least 5%, before rounding. So if press 1 ran just glues A and B, and they ran nowhere else, all three can show 99% and "shared". A condition that every carton had shares with a fault in every carton. A spell counts toward its condition. A dated sheet's chart starts in order of date, with the days marked.
-- **One sample's weight is limited.** A clean one divides the odds of a cause that touches its carton by at most 23, and a failed one multiplies them by at most 128. Unless it's a trace, a failed sample always counts in favor, and at least doubles the odds of such a cause on the sheet. That's so even for 6 pairs in 100, which Bayes' rule would count against it.
+- **One sample's weight is limited.** A clean one divides the odds of a cause that touches its carton by at most 23, and a failed one multiplies them by at most 128. Unless it's a trace or a return, a failed sample always counts in favor, and at least doubles the odds of such a cause on the sheet. That's so even for 6 pairs in 100, which Bayes' rule would count against it.
 - **A *trace*** is a sample in which some pairs peeled, but at most 1 in 20, as they can in a sound carton. It counts neither for nor against any cause, nor as a clean sample, nor toward the three that a carton can give. So **a fault that peels so few pairs may not be found,** and traces alone support no explanation. Its carton has still failed: it's held and counted among the failed cartons, and its pairs count in the verdict's totals. If its only failures are traces, it has a quieter mark on the chart. At 1.5%, three in four sound cartons would fail a test of 100 pairs, and be held. The bench takes at most 12 pairs, so only a sheet's results can be traces.
+- **A return** doesn't say how many pairs were sound, so it counts neither way, as a trace does. It changes no suspect, no chance and no question, however many pairs came back. Returns alone support no explanation, so the page says that, and suggests testing their cartons, though the carton that it asks for may be another. A carton with a return has still failed: it's held, it's counted among the failed cartons, and it has an R on the chart if that's its only failure. A return is listed and counted among the samples, and can be removed like one, but its pairs are never shown or totalled as tested. The verdict's totals give them separately, for the cartons that its cause touches and for the rest. It has no totals for something off the sheet. Samples that were saved before returns were told apart keep their weight, so 3 returns there still read "3 of 3 peeled" until she removes them. A practice case's two complaints are ordinary samples.
 - **A suspect is cleared** in one of two ways. Either it has two clean samples against it, and is 64 times less likely than the leader. Or there are two failures that it can't explain, and it would be that far behind even with its own clean samples left out, so that a first clean sample never tips it over. A later sample can bring it back. So cartons come off hold late: ruling out a second fault takes two clean samples that had each innocent condition, and a sheet with many molds makes a long interview. Even so, if the fault is scattered and isn't on the sheet, from a tenth to a third of simulated interviews release a bad carton (see [Scattered faults](#scattered-faults)).
 - **The next carton** is the one that divides the remaining suspicion most evenly. It counts half as much again if *usual companions* came apart in it, and a third as much for each sample that it has already given, up to three. Usual companions are two conditions that share at least three cartons and 60% of their cartons, and that each have a 5% chance of being part of the cause.
 
@@ -52,16 +53,16 @@ The rules in these tables are proved for every sheet, dated or not, and any samp
 
 A cause is *on the sheet* if it's a condition, two that meet, two separate faults, a spell of whole days, or a fault in every carton. For any other cause, such as three separate faults or a scattered one, nothing proves that the bad cartons are held.
 
-A sample is *misleading* if it's clean though its carton is affected, or if any pair peels though the carton is sound. A trace is never misleading. With the suggested number of pairs, from one sample in 7 to one in 9 misleads at 20%, where your own sheet starts, and about one in 13 at 40%. So a long interview, or a sheet with many results, often has more than the proofs allow (see [Faults on the sheet](#faults-on-the-sheet)).
+A sample is *misleading* if it's clean though its carton is affected, or if any pair peels though the carton is sound. A trace or a return is never misleading. With the suggested number of pairs, from one sample in 7 to one in 9 misleads at 20%, where your own sheet starts, and about one in 13 at 40%. So a long interview, or a sheet with many results, often has more than the proofs allow (see [Faults on the sheet](#faults-on-the-sheet)).
 
 A suspect's *score* is its head start, plus points for failed samples and minus points for clean ones. Its chance is worked out from that.
 
 | What's held | Where |
 |-|-|
-| The hold list has exactly the cartons that a remaining suspect touches, plus every carton in which a pair peeled. | `assess` |
+| The hold list has exactly the cartons that a remaining suspect touches, plus every carton in which a pair peeled, which includes every carton with a return. | `assess` |
 | The report's rows, to show, copy and download, are that list, carton for carton. | `rows_are_the_hold_list` |
 | If the cause is on the sheet, and at most one sample has been misleading, it's still suspected and all of its cartons are held. | `no_affected_carton_ships` |
-| If the cause is on the sheet, and no sample has been misleading, a finished interview holds just its cartons and any that gave a trace. That needs at least 8 cartons, none of them skipped, and at least the suggested number of pairs in each clean sample. At 20%, it isn't proved for a spell or for two separate faults. Outside those limits, sound cartons can stay on hold. | `every_sound_carton_is_released` |
+| If the cause is on the sheet, and no sample has been misleading, a finished interview holds just its cartons and any that gave a trace or a return. That needs at least 8 cartons, none of them skipped, and at least the suggested number of pairs in each clean sample. At 20%, it isn't proved for a spell or for two separate faults. Outside those limits, sound cartons can stay on hold. | `every_sound_carton_is_released` |
 | No carton is released until two samples have come back clean from cartons that the leading suspect doesn't touch. Both can be from one carton, and of any size. | `release_takes_two_clean_samples` |
 
 | Who is suspected | Where |
@@ -76,8 +77,8 @@ A suspect's *score* is its head start, plus points for failed samples and minus 
 
 | How likely they are | Where |
 |-|-|
-| The suspects, their chances and the next carton are exactly what they'd be without any trace. | `traces_count_neither_way` |
-| A clean sample lowers the score of each cause that touches its carton, and a failed one that isn't a trace raises it, within the limits above. Neither changes any other score. | `sample_moves_score`, `support_from`, `doubt_from` |
+| The suspects, their chances and the next carton are exactly what they'd be without any trace or return. That a row with no number tested is read as a return is only tested. | `traces_and_returns_count_neither_way` |
+| A clean sample lowers the score of each cause that touches its carton, and a failed one that isn't a trace or a return raises it, within the limits above. Neither changes any other score. | `sample_moves_score`, `support_from`, `doubt_from` |
 | The remaining suspects are in order of score, and so are the cleared ones. A better score never has a lower chance, and has a higher one unless it's some 33 million times behind the leader. No chance is zero. | `assess`, `chances_keep_the_order` |
 | A fault in every carton is never less likely than a suspect that touches fewer cartons, unless a sample from outside that suspect was clean. | `only_clean_samples_narrow_a_fault` |
 
@@ -90,10 +91,11 @@ A suspect's *score* is its head start, plus points for failed samples and minus 
 
 | What's asked and recorded | Where |
 |-|-|
-| The carton that's asked for is one that the remaining suspects disagree about, and there's a question for as long as such a carton is within reach and has given fewer than three samples, traces aside. Something off the sheet counts as disagreeing with any other suspect, but nothing is asked once only it and a fault in every carton remain. | `assess` |
+| The carton that's asked for is one that the remaining suspects disagree about, and there's a question for as long as such a carton is within reach and has given fewer than three samples, traces and returns aside. Something off the sheet counts as disagreeing with any other suspect, but nothing is asked once only it and a fault in every carton remain. | `assess` |
 | Of two cartons that were sampled as often, one where companions came apart beats one where they didn't, unless the second splits the suspicion more evenly. | `assess`, `split_by` |
 | The companions that count are just the *usual companions*, as defined above. | `usual_companions`, `assess` |
 | A sheet that's accepted has no carton twice, and has a date for every carton or for none. If one of its cartons has an unknown, they all have the same one in that column. Adding cartons never breaks any of these. That each row of your cells becomes the right carton is only tested. | `sheet_csv.read_after` |
+| Returned pairs are totalled by themselves, and never among the pairs that were tested or the peeled ones of those. Which samples go into each total is only tested. | `pair_totals` |
 | Recording, removing or restoring a sample changes only that sample, and skipping a carton changes only whether that one can be asked for. | `Investigation` |
 | Added cartons go after the old ones, and their results after the old samples. Nothing else changes, so no sample is lost and no old carton changes. If the cells are refused, nothing changes. That nothing changes if they can't be saved is only tested. | `Investigation.add_cartons` |
 

@@ -78,6 +78,7 @@ pub fn carton_rows(states: [CartonState], findings: Findings, twins: [Twins]) ->
 
 // Names the likeliest suspect that touches the carton, or is empty if there's no reason to hold it.
 fn reason_to_hold(state: CartonState, findings: Findings, twins: [Twins]) -> Text {
+  if state.outcome == :returned { return "Pairs were returned" }
   if state.has_failed() { return "Failed its test" }
   standing =
     findings.remaining.first_where(it => it.suspect.cause.touches(state.carton)) else return ""

@@ -1,5 +1,5 @@
 // Each carton with all that the page knows of it, for the chart and the tables.
-import ./rules/evidence { Sample }
+import ./rules/evidence { PairTotals, Sample, pair_totals }
 import ./rules/findings { Findings }
 import ./rules/investigation { Investigation }
 import ./rules/sheet { Carton }
@@ -8,10 +8,11 @@ import ./wording
 pub type Outcome =
   | untested
   | clean
-  | trace  // It has failed, but only by traces.
+  | trace     // It has failed, but only by traces.
+  | returned  // It has failed, but only by returns.
   | failed
 
-pub data CartonState { carton: Carton, outcome: Outcome, tested: Int, peeled: Int, is_held: Bool }
+pub data CartonState { carton: Carton, outcome: Outcome, pairs: PairTotals, is_held: Bool }
 
 pub fn carton_states(investigation: Investigation, findings: Findings) -> List<CartonState> {
   claim result.map(state => state.carton) == investigation.cartons
@@ -24,7 +25,7 @@ pub fn carton_states(investigation: Investigation, findings: Findings) -> List<C
   // One sample in which more than 1 pair in 20 peeled gets it the full mark, whatever its others.
   claim every state in result {
     (state.outcome == :failed) == any it in investigation.samples {
-      it.carton == state.carton and it.peeled * 20 > it.tested
+      it.carton == state.carton and it.tested is some(tested) and it.peeled * 20 > tested
     }
   }
 
@@ -34,23 +35,29 @@ pub fn carton_states(investigation: Investigation, findings: Findings) -> List<C
     CartonState {
       carton,
       outcome: outcome_of(samples),
-      tested: samples.sum(sample => Int(sample.tested)),
-      peeled: samples.sum(sample => sample.peeled),
+      pairs: pair_totals(samples),
       is_held: held.has(carton),
     }
   })
 }
 
 fn outcome_of(samples: [Sample]) -> Outcome {
-  if samples.any(it => not it.is_clean() and not it.is_trace()) { return :failed }
+  if samples.any(it => not it.is_clean() and it.is_weighed()) { return :failed }
   if samples.any(it => it.is_trace()) { return :trace }
+  if samples.any(it => it.is_return()) { return :returned }
   if samples.is_empty() { :untested } else { :clean }
 }
 
-pub fn CartonState.has_failed(self) -> Bool { @outcome is :trace | :failed }
+pub fn CartonState.has_failed(self) -> Bool { @outcome is :trace | :returned | :failed }
 
 pub fn CartonState.result(self) -> Text {
-  if @tested == 0 { "not tested" } else { wording.result(@peeled, @tested) }
+  tests = if @pairs.tested == 0 {
+    "not tested"
+  } else {
+    wording.result(@pairs.peeled, @pairs.tested)
+  }
+
+  if @pairs.returned == 0 { tests } else { "{tests}, {wording.returned(@pairs.returned)}" }
 }
 
 pub fn CartonState.status(self) -> Str {

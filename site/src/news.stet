@@ -20,6 +20,7 @@ pub fn latest(investigation: Investigation, sheet: Survey, now: Findings) -> New
 // Follows the suspect that had the most to lose from a clean sample, or gained most from a failure.
 fn biggest_move(sample: Sample, was: Findings, now: Findings, twins: [Twins]) -> Text? {
   if sample.is_trace() { return "So few count neither way." }
+  if sample.is_return() { return "Returns count neither way." }
   cause = try (if sample.is_clean() { was } else { now }).favored(sample.carton, true)
   if cause is :unrecorded { return none }
   (old_standing, standing) = (was.standing_of(cause), now.standing_of(cause))

@@ -29,7 +29,7 @@ pub fn cells_of(cartons: [Carton], samples: [Sample] = []) -> Text {
   rows = cartons.map(it => {
     result = samples
       .first_where(sample => sample.carton == it)
-      .map(sample => "{sample.tested},{sample.peeled}")
+      .map(sample => "{sample.tested.map(pairs => "{pairs}") else ""},{sample.peeled}")
     date = it.date.map(date => ",{date}") else ""
     "{it.id},{it.glue},{it.press},{it.mold},{it.shift},{result else ","}{date}"
   })

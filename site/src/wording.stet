@@ -2,7 +2,7 @@
 import time { Date }
 import unicode
 import ./rules/companions { Twins, always_together }
-import ./rules/evidence { Tally }
+import ./rules/evidence { Sample, Tally }
 import ./rules/findings { Survey }
 import ./rules/sheet { Carton, Condition, Factor, conditions_of }
 import ./rules/spells { Spell }
@@ -135,6 +135,18 @@ pub fn objections(tally: Tally) -> Text {
 
 pub fn result(peeled: Int, tested: Int) -> Text {
   "{if peeled == 0 { "none" } else { "{peeled}" }} of {tested} peeled"
+}
+
+pub fn returned(count: Int) -> Text { "{if count == 0 { "none" } else { "{count}" }} returned" }
+
+pub const returns_advice = "Returns alone support no explanation, since they don't say how many pairs were sound. Try testing the cartons that they came from, which you can choose on the chart or on Sheet."
+
+pub fn sample_result(sample: Sample) -> Text {
+  if sample.tested is some(tested) {
+    result(sample.peeled, tested)
+  } else {
+    returned(sample.peeled)
+  }
 }
 
 // Says "Press 4 and Mold M5 are inseparable." for each half of the cause that has twins.

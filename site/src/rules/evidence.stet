@@ -29,16 +29,48 @@ pub table Severity | percent: Int | pairs_to_test: PairCount | per_peeled: Int |
 pub const max_pairs = 999
 
 pub type PairCount = Int where 1 <= it <= max_pairs
-pub data Sample { carton: Carton, tested: PairCount, peeled: Int } where 0 <= peeled <= tested
+
+// Peeled pairs with no number tested are a return.
+pub data Sample { carton: Carton, tested: PairCount?, peeled: Int }
+  where if tested is some(pairs) { 0 <= peeled <= pairs } else { 1 <= peeled <= max_pairs }
 
 pub fn Sample.is_clean(self) -> Bool { @peeled == 0 }
+pub fn Sample.is_return(self) -> Bool { @tested is none }
+pub fn Sample.is_trace(self) -> Bool { @tested is some(tested) and 0 < @peeled <= tested / 20 }
 
-// A sound carton can peel this few, so `assess` never weighs a trace. Its carton has still failed.
-pub fn Sample.is_trace(self) -> Bool { 0 < @peeled <= @tested / 20 }
+// A sound carton can give a trace, and a return doesn't say how many pairs were sound, so `assess`
+// never weighs either. Their cartons have still failed.
+pub fn Sample.is_weighed(self) -> Bool { not @is_trace() and not @is_return() }
 
-// The samples that aren't traces, as README.md words it, for the claims to hold `is_trace` to.
+// The samples that count, as README.md words it, for the claims to hold `is_weighed` to.
 pub spec fn counted(samples: [Sample]) -> [Sample] {
-  samples.filter(it => it.peeled == 0 or it.peeled * 20 > it.tested)
+  samples.filter(it => it.tested is some(tested) and (it.peeled == 0 or it.peeled * 20 > tested))
+}
+
+// The pairs that were tested, and didn't peel.
+fn Sample.sound(self) -> Int {
+  if @tested is some(tested) { tested - @peeled } else { 0 }
+}
+
+// `peeled` is out of `tested`, and the pairs that were returned are in neither.
+pub data PairTotals { tested: Int, peeled: Int, returned: Int }
+
+pub fn pair_totals(samples: [Sample]) -> PairTotals {
+  claim result.tested == samples.sum(it => Int(it.tested else 0))
+  claim result.returned == samples.sum(it => if it.tested is none { it.peeled } else { 0 })
+  claim result.peeled + result.returned == samples.sum(it => it.peeled)
+
+  var totals = PairTotals { tested: 0, peeled: 0, returned: 0 }
+  for sample in samples {
+    if sample.tested is some(tested) {
+      totals.tested += tested
+      totals.peeled += sample.peeled
+    } else {
+      totals.returned += sample.peeled
+    }
+  }
+
+  totals
 }
 
 // Simpler causes start ahead: a single one is 8 times as likely as a meeting of two conditions, and
@@ -62,8 +94,7 @@ pub fn support_from(sample: Sample, cause: Cause, severity: Severity) -> Int {
   claim result <= 70 and if result > 0 and cause is not :unrecorded { result >= 10 }
 
   if sample.is_clean() or not cause.touches(sample.carton) { return 0 }
-  sound = sample.tested - sample.peeled
-  raw = sample.peeled * severity.per_peeled - sound * severity.per_sound
+  raw = sample.peeled * severity.per_peeled - sample.sound() * severity.per_sound
   points = raw.clamp(least_support, most_support)
   if cause is :unrecorded { max(1, points - unrecorded_discount) } else { points }
 }
@@ -78,7 +109,7 @@ pub fn doubt_from(sample: Sample, cause: Cause, severity: Severity) -> Int {
 
   if not sample.is_clean() or not cause.touches(sample.carton) { return 0 }
   most = if cause is :unrecorded { unrecorded_most_doubt } else { most_doubt }
-  min(sample.tested * severity.per_sound, most)
+  min(sample.sound() * severity.per_sound, most)
 }
 
 // What all the samples say about one cause.

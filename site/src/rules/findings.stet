@@ -36,6 +36,7 @@ pub fn survey(cartons: [Carton]) -> Survey {
 pub type Stage =
   | nothing_peeled  // With no failure to explain, no explanation has any support.
   | only_traces     // Nor has any when every failure is a trace.
+  | only_returns    // Or when some are returns, and any others are traces.
   | searching
   | confirming  // One suspect is more likely than all the others together.
   | settled     // Only one suspect remains.
@@ -51,7 +52,8 @@ pub data Findings {
   held: List<Carton>,
   next: Carton?,
   failed: List<Carton>,
-  has_failure_to_explain: Bool,  // A trace isn't one.
+  has_failure_to_explain: Bool,  // Neither a trace nor a return is one.
+  has_returns: Bool,
 }
 
 pub spec fn Findings.standings(self) -> [Standing] { @remaining + @cleared }
@@ -108,6 +110,7 @@ pub fn assess(investigation: Investigation, sheet: Survey) -> Findings {
   })
 
   claim result.has_failure_to_explain == any sample in weighed { sample.peeled > 0 }
+  claim result.has_returns == any sample in tested { sample.tested is none }
 
   // The companions that count are the usual ones that are both under suspicion.
   claim every pair in result.companions {
@@ -132,7 +135,7 @@ pub fn assess(investigation: Investigation, sheet: Survey) -> Findings {
     }
   }
 
-  samples = investigation.samples.filter(sample => not sample.is_trace())
+  samples = investigation.samples.filter(sample => sample.is_weighed())
   prove samples == weighed
   standings = rank(sheet.suspects, samples, investigation.severity)
   remaining = standings.filter(standing => standing.remains)
@@ -158,6 +161,7 @@ pub fn assess(investigation: Investigation, sheet: Survey) -> Findings {
     companions,
     failed: investigation.cartons.filter(carton => has_failed(carton, investigation.samples)),
     has_failure_to_explain: samples.any(sample => not sample.is_clean()),
+    has_returns: investigation.samples.any(sample => sample.is_return()),
   }
 }
 
@@ -185,7 +189,10 @@ pub fn Findings.shared(self, sheet: Survey) -> List<Condition> {
 
 pub fn Findings.stage(self) -> Stage {
   if @failed.is_empty() { return :nothing_peeled }
-  if not @has_failure_to_explain { return :only_traces }
+  if not @has_failure_to_explain {
+    return if @has_returns { :only_returns } else { :only_traces }
+  }
+
   if @remaining.size == 1 { return :settled }
   if all_hold_everything(@remaining) { return :all_held }
   if @next is none { return :stuck }

@@ -13,14 +13,16 @@ import ./suspects { Cause, is_on_sheet, lookalikes_agree, stands_for }
 part proofs/guarantees
 
 // A sample misleads if it's clean though the culprit touches its carton, or the other way round.
-// The guarantees only ask that of the samples that are counted, so a trace never misleads.
+// The guarantees only ask that of the samples that are counted, so no trace or return misleads.
 spec fn times_misled(culprit: Cause, samples: [Sample]) -> Int {
   samples.count(sample => culprit.touches(sample.carton) != (sample.peeled > 0))
 }
 
 // Each clean sample has at least as many pairs as the page suggests.
 spec fn is_thorough(samples: [Sample], severity: Severity) -> Bool {
-  every sample in samples { sample.peeled > 0 or sample.tested >= severity.pairs_to_test }
+  every sample in samples {
+    sample.peeled > 0 or (sample.tested is some(tested) and tested >= severity.pairs_to_test)
+  }
 }
 
 // The harm would be to ship bad shoes. If a condition, a pair, a spell or a fault in every carton
@@ -60,7 +62,7 @@ pub proof fn no_affected_carton_ships(
 
 // The opposite harm would be to hold good shoes for ever. If no sample has misled, and she has
 // tested as many pairs as the page suggests from every carton that it asked for, then the interview
-// ends with just the culprit's cartons on hold, and any that gave a trace.
+// ends with just the culprit's cartons on hold, and any that gave a trace or a return.
 pub proof fn every_sound_carton_is_released(
   findings: Findings,
   investigation: Investigation,
@@ -79,8 +81,9 @@ pub proof fn every_sound_carton_is_released(
   // Where peeling is rare, three clean samples don't make up for these kinds' late start.
   require not (culprit is :either(_, _) | :spell(_) and investigation.severity == :occasional)
   claim findings.held == investigation.cartons.filter(carton => {
-    culprit.touches(carton)
-      or any it in investigation.samples { it.carton == carton and it.is_trace() }
+    culprit.touches(carton) or any it in investigation.samples {
+      it.carton == carton and (it.is_trace() or it.is_return())
+    }
   })
 
   no_affected_carton_ships(findings, investigation, sheet, culprit)
@@ -103,13 +106,17 @@ pub proof fn every_sound_carton_is_released(
     no_rival_is_wider(findings, investigation, sheet, own, rival, carton)
   }
 
-  // So the rest are only held for a failure, and that has to be a trace.
+  // So the rest are only held for a failure, and that has to be a trace or a return.
   prove every sample in investigation.samples {
-    sample.peeled == 0 or sample.is_trace() or culprit.touches(sample.carton)
+    sample.peeled == 0 or not sample.is_weighed() or culprit.touches(sample.carton)
   }
 
   prove every carton in investigation.cartons {
     (any it in findings.remaining { it.suspect.cause.touches(carton) }) == culprit.touches(carton)
+  }
+
+  prove every it in investigation.samples {
+    (it.is_trace() or it.is_return()) == (it.peeled > 0 and not it.is_weighed())
   }
 }
 
@@ -183,9 +190,9 @@ pub proof fn one_clean_sample_clears_nothing(
   prove now.remaining.has(own)
 }
 
-// Traces can be added anywhere among the samples, or taken out, and that changes no suspect, no
-// chance and no question.
-pub proof fn traces_count_neither_way(
+// Traces and returns can be added anywhere among the samples, or taken out, and that changes no
+// suspect, no chance and no question.
+pub proof fn traces_and_returns_count_neither_way(
   one: Findings,
   first: Investigation,
   other: Findings,
@@ -198,6 +205,9 @@ pub proof fn traces_count_neither_way(
   claim one.remaining == other.remaining and one.cleared == other.cleared
   claim one.total_weight == other.total_weight and identical(one.suspicions, other.suspicions)
   claim one.next == other.next
+
+  prove first.samples.filter(it => it.is_weighed()) == counted(first.samples)
+  prove second.samples.filter(it => it.is_weighed()) == counted(second.samples)
 }
 
 // A better score never has a lower chance. It has a higher one unless it's too far behind the

@@ -2,7 +2,7 @@
 import csv
 import time { Date, TimeOfDay }
 import unicode
-import ./evidence { PairCount, Sample, max_pairs }
+import ./evidence { Sample, max_pairs }
 import ./sheet { Carton, Condition, Factor, are_distinct, conditions_of, dates_of }
 
 // Every pair of conditions is tried on every carton, so a larger sheet would make the page slow.
@@ -439,14 +439,15 @@ fn Row.pairs(self, column: Column) -> Int? {
   )
 }
 
-// Peeled pairs with no number tested are returns, and are all that's known of their carton.
+// No pairs tested, or none returned, says nothing about a carton.
 fn Row.sample(self, carton: Carton) -> Sample? {
-  (tested, peeled) = match (@pairs(:tested), @pairs(:peeled)) {
-    (none | some(0), none) => return none
+  match (@pairs(:tested), @pairs(:peeled)) {
+    (none | some(0), none | some(0)) => none
     (some(_), none) => @refuse("says that pairs were tested, but not how many peeled.")
-    (tested, some(peeled)) => (tested else peeled, peeled)
+    (none, some(peeled)) => Sample { carton, tested: none, peeled }
+    (some(tested), some(peeled)) => {
+      if peeled > tested { @refuse("has more pairs peeled than tested.") }
+      Sample { carton, tested, peeled }
+    }
   }
-
-  if peeled > tested { @refuse("has more pairs peeled than tested.") }
-  Sample { carton, tested: try PairCount.of(tested), peeled }
 }

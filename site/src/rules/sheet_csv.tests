@@ -1,4 +1,5 @@
 import random
+import ./evidence { PairCount }
 import ./examples { Recipe, sheet_from, sheet_of }
 
 const headings = "carton,glue,press,mold,shift,tested,peeled\n"
@@ -37,8 +38,8 @@ test "a value is the same with or without its factor's name" {
 
 test "results on the sheet become samples" {
   rows = "1,A,1,x,D,5,2\n2,A,1,x,D,4,0\n3,A,1,x,D,,3\n4,A,1,x,D,,\n5,A,1,x,D,,0\n6,A,1,x,D,0,0\n7,A,1,x,D,0,"
-  expect read(headings + rows).samples.map(it => "{it.carton.id}: {it.peeled}/{it.tested}")
-    == ["1: 2/5", "2: 0/4", "3: 3/3"]
+  expect read(headings + rows).samples.map(it => (it.carton.id, it.peeled, it.tested))
+    == [("1", 2, some(5)), ("2", 0, some(4)), ("3", 3, none)]
 }
 
 test "any sheet and its results read back, whatever the order of the columns" (

@@ -22,7 +22,7 @@ pub view Latest(investigation: Investigation, sheet: Survey, findings: Findings)
       sample = report.sample
       <Shoe is_peeled={not sample.is_clean()} class="picture" class.failed={not sample.is_clean()}/>
       <p>
-        <b>"Latest, carton {sample.carton.id}: {wording.result(sample.peeled, sample.tested)}."</b>
+        <b>"Latest, carton {sample.carton.id}: {wording.sample_result(sample)}."</b>
         " {report.effects}"
       </p>
     } else {

@@ -45,7 +45,7 @@ pub view Notebook(investigation: Investigation) {
 view Ticket(sample: Sample, number: Int, on.remove) {
   <li class.failed={not sample.is_clean()}>
     <span>
-      <b>{sample.carton.id}</b> " " <small>{wording.result(sample.peeled, sample.tested)}</small>
+      <b>{sample.carton.id}</b> " " <small>{wording.sample_result(sample)}</small>
     </span>
     // The second click of a double click would land on the next sample's button.
     <button

@@ -2,7 +2,7 @@
 import ../rules/companions { Companions, Twins }
 import ../rules/findings { Findings }
 import ../rules/investigation { Investigation }
-import ../rules/next_carton { split_by, times_sampled }
+import ../rules/next_carton { split_by }
 import ../rules/sheet { Carton }
 import ../rules/suspects { Cause }
 import ../wording
@@ -16,7 +16,7 @@ pub view Question(
   carton: Carton,
 ) {
   live is_suggested = findings.next == carton
-  live is_repeat = times_sampled(carton, investigation.samples) > 0
+  live is_repeat = investigation.samples.any(it => it.carton == carton and not it.is_return())
 
   <div class="question">
     <CartonLabel key={carton.id} carton={carton}/>

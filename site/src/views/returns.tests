@@ -1,8 +1,8 @@
 // What the page makes of peeled pairs that have no number tested.
-import test_tabs { BrowserTab, css, open_tab }
+import test_tabs { BrowserTab, css, open_blank_tab, open_tab }
 import ../rules/examples { example_sample, glue }
 import ../rules/practice
-import ../steps { asked_carton, bad_glue_ids, open_pasted, play, text_of }
+import ../steps { answer, asked_carton, bad_glue_ids, open_pasted, play, text_of }
 
 with test_tabs
 
@@ -40,6 +40,7 @@ test "a few stray returns don't hide a bad glue" {
     expect text_of(tab, ".verdict h2") == "Glue G-212"
     expect text_of(tab, ".suspects .chance") == "99%"
     expect text_of(tab, ".figure") == "6 of 30 peeled | none of 100 peeled"
+    expect text_of(tab, ".returned") == "36 returned | 4 returned"
     tab.click("See the hold list")
     expect tab.texts(css("td.carton-id")) == (bad_glue_ids() + strays).sorted()
     tab.reload()
@@ -50,6 +51,8 @@ test "the same numbers are weighed if they have a number tested" {
   tab = open_cells(example_cells(tested: 10))
   expect text_of(tab, ".verdict h2") == "Glue G-212" and text_of(tab, ".suspects .chance") == ">99%"
   expect text_of(tab, ".stamp") == "Hold 16 of 48"
+  expect text_of(tab, ".figure") == "36 of 120 peeled | 4 of 360 peeled"
+  expect tab.count(css(".returned")) == 0
 }
 
 test "added cartons with returns are held, and leave the verdict as it was" {
@@ -67,4 +70,53 @@ test "added cartons with returns are held, and leave the verdict as it was" {
   tab.click("Interview")
   expect text_of(tab, ".suspects .cause") == "Glue G-212"
   expect text_of(tab, ".suspects .chance") == "99%" and text_of(tab, ".stamp") == "Hold 14 of 50"
+  expect text_of(tab, ".returned") == "none returned | 6 returned"
+}
+
+const three_cartons = "carton,glue,press,mold,shift,peeled\n1,A,1,x,D,3\n2,A,2,x,D,0\n3,B,2,x,D,1"
+
+test "returns alone support no explanation, with or without traces and clean samples" {
+  others = each("", "\n4,B,1,x,D,0,5\n5,B,1,x,D,1,20")
+  tab = open_cells(three_cartons.replace("peeled", "peeled,tested") + others)
+  tab.click("Report")
+  expect text_of(tab, ".verdict .eyebrow") == "Returns aren't enough"
+  expect text_of(tab, ".verdict h2") == "No explanation is supported"
+  expect text_of(tab, ".summary").starts_with(
+    "Returns alone support no explanation, since they don't say how many pairs were sound. Try testing the cartons that they came from"
+  )
+  expect tab.count(css(".contrast, .caveat")) == 0
+}
+
+test "returned pairs are never shown as tested, even once their carton has been" {
+  set_time_limit(120s)
+  tab = open_cells(three_cartons)
+  expect text_of(tab, ".latest") == "Latest, carton 3: 1 returned. Returns count neither way."
+  expect text_of(tab, ".in-common") == "The 2 failed cartons share Mold x and Shift D."
+  expect tab.count(css(".column[data-outcome=returned]")) == 2
+  tab.click("1: not tested, 3 returned, held")
+  expect text_of(tab, ".question h2") == "Test a few pairs from carton 1"
+  answer(tab, 0)
+  tab.click("1: none of 10 peeled, 3 returned, held")
+  expect text_of(tab, ".question h2") == "Test a few more pairs from carton 1"
+  tab.click("3: not tested, 1 returned, held")
+  answer(tab, 2)
+  expect text_of(tab, ".samples li")
+    == "1 3 returned | 3 1 returned | 1 none of 10 peeled | 3 2 of 10 peeled"
+  tab.click("Report")
+  tab.click("Download")
+  rows = tab.downloads()[0].body.utf8_lossy().lines()
+  expect rows[1] == `1,A,1,x,D,"none of 10 peeled, 3 returned",Pairs were returned`
+  expect rows[3] == `3,B,2,x,D,"2 of 10 peeled, 1 returned",Failed its test`
+}
+
+// An earlier page saved 3 returns like this.
+const earlier_save = `{"current":{"id":1,"title":"Week 9","cartons":[{"id":"1","glue":"A","press":"1","mold":"x","shift":"D"},{"id":"2","glue":"B","press":"1","mold":"x","shift":"D"}],"samples":[{"carton":{"id":"1","glue":"A","press":"1","mold":"x","shift":"D"},"tested":3,"peeled":3}],"out_of_reach":[],"severity":"occasional"}}`
+
+// The odds are glue A 1, every carton 1, off the sheet 0.66 and glue B 0.008.
+test "a sample that's already saved keeps its weight" {
+  tab = open_blank_tab()
+  tab.store(:local, "investigation", earlier_save)
+  tab.visit("/")
+  expect text_of(tab, ".samples li") == "1 3 of 3 peeled"
+  expect text_of(tab, ".suspects .chance") == "37% | 37% | 25% | <1%"
 }

@@ -46,6 +46,7 @@ header label { display: flex; align-items: center; gap: 0.5rem; font-weight: 400
 [data-outcome="failed"] .box.held { color: var(--card); background: var(--peeled) }
 [data-outcome="failed"] .box::before { content: "✕" }
 [data-outcome="trace"] .box::before { content: ""; width: min(70%, 0.35rem); aspect-ratio: 1; border-radius: 50%; background: var(--kraft-ink) }
+[data-outcome="returned"] .box::before { content: "R" }
 [data-outcome="clean"] .box:not(.held) { color: var(--clean) }
 [data-outcome="clean"] .box::before { content: "✓" }
 

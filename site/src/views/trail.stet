@@ -129,6 +129,7 @@ view Legend() {
     <li><span class="box"></span>"Released"</li>
     <li data-outcome="failed"><span class="box held"></span>"Peeled"</li>
     <li data-outcome="trace"><span class="box held"></span>"Only a trace, at most 1 pair in 20"</li>
+    <li data-outcome="returned"><span class="box held"></span>"Pairs were returned"</li>
     <li data-outcome="clean"><span class="box"></span>"Tested clean"</li>
     <li><span class="box asked"></span>"On the bench"</li>
     <li>"Choose any column to test that carton."</li>

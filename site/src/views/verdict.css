@@ -16,6 +16,7 @@ h2 { font-size: clamp(1.5rem, 4vw, 2.2rem); line-height: 1.5 }
 dt { color: var(--muted-foreground) }
 dd { margin: 0 }
 .figure { font-size: 1.25rem; font-weight: 700 }
+.returned { margin-top: 0.5rem; font-weight: 600 }
 .dots { display: flex; flex-wrap: wrap; gap: 4px; margin-top: 0.5rem }
 .dots i { width: 0.7rem; height: 0.7rem; border: 1.5px solid var(--clean); border-radius: 50%; print-color-adjust: exact }
 .dots .peeled { border-color: var(--peeled); background: var(--peeled) }

@@ -1,6 +1,6 @@
 // The best supported explanation, and how far it can be trusted.
 import ../rules/companions { Twins }
-import ../rules/evidence { Sample }
+import ../rules/evidence { PairTotals, pair_totals }
 import ../rules/findings { Findings, Stage }
 import ../rules/investigation { Investigation }
 import ../rules/ranking { all_hold_everything }
@@ -49,7 +49,7 @@ pub view Verdict(investigation: Investigation, findings: Findings, twins: [Twins
         }
       </p>
     } else {
-      <Contrast investigation={investigation} cause={@cause}/>
+      <Contrast investigation={investigation} cause={@cause} has_returns={findings.has_returns}/>
     }
     if @leader.suspect.includes(:everywhere) {
       <p class="caveat">
@@ -79,6 +79,7 @@ pub view Verdict(investigation: Investigation, findings: Findings, twins: [Twins
 table heading(stage: Stage) -> Str {
   :nothing_peeled => "Nothing has peeled"
   :only_traces    => "Too few have peeled"
+  :only_returns   => "Returns aren't enough"
   :searching      => "Too early to say"
   :confirming     => "Best supported so far"
   :settled        => "The best supported explanation"
@@ -95,6 +96,7 @@ fn summary(findings: Findings) -> Text {
   match findings.stage() {
     :nothing_peeled => "No sample has failed, so there's nothing to explain yet. The page assumes that soles are peeling somewhere, and so still holds what its suspects touch."
     :only_traces => "No sample has had more than 1 pair in 20 peel, and so few count neither way. The page assumes that soles are peeling somewhere, and so still holds what its suspects touch, and each carton that failed."
+    :only_returns => "{wording.returns_advice} The page assumes that soles are peeling somewhere, and so still holds what its suspects touch, and each carton that failed."
     :searching | :confirming => "{chance}{tie}. {rivals}, so keep testing."
     :settled => "{chance}, and no other suspect remains."
     :all_held => "{chance}{tie}. {rivals}."
@@ -103,18 +105,20 @@ fn summary(findings: Findings) -> Text {
 }
 
 // Compares the samples from the cartons that the cause touches with those from the rest.
-view Contrast(investigation: Investigation, cause: Cause) {
+view Contrast(investigation: Investigation, cause: Cause, has_returns: Bool) {
   live touched = investigation.cartons.count(carton => cause.touches(carton))
 
   <dl class="contrast">
     <Group
       title="In the {wording.cartons(@touched)} that it touches"
-      samples={investigation.samples.filter(it => cause.touches(it.carton))}
+      pairs={pair_totals(investigation.samples.filter(it => cause.touches(it.carton)))}
+      shows_returns={has_returns}
     />
     if @touched < investigation.cartons.size {
       <Group
         title="In the other {wording.cartons(investigation.cartons.size - @touched)}"
-        samples={investigation.samples.filter(it => not cause.touches(it.carton))}
+        pairs={pair_totals(investigation.samples.filter(it => not cause.touches(it.carton)))}
+        shows_returns={has_returns}
       />
     }
   </dl>
@@ -122,19 +126,23 @@ view Contrast(investigation: Investigation, cause: Cause) {
 
 const most_dots = 120
 
-view Group(title: Str, samples: [Sample]) {
-  live tested = samples.sum(sample => Int(sample.tested))
-  live peeled = samples.sum(sample => sample.peeled)
-
+view Group(title: Str, pairs: PairTotals, shows_returns: Bool) {
   <div>
     <dt>{title}</dt>
     <dd class="figure">
-      if @tested == 0 { "nothing was tested" } else { {wording.result(@peeled, @tested)} }
+      if pairs.tested == 0 {
+        "nothing was tested"
+      } else {
+        {wording.result(pairs.peeled, pairs.tested)}
+      }
     </dd>
-    if @tested <= most_dots {
+    if pairs.tested <= most_dots {
       <dd class="dots" aria-hidden="true">
-        for pair in 0..@tested { <i class.peeled={pair < @peeled}></i> }
+        for pair in 0..pairs.tested { <i class.peeled={pair < pairs.peeled}></i> }
       </dd>
+    }
+    if shows_returns {
+      <dd class="returned">{wording.returned(pairs.returned)}</dd>
     }
   </div>
 }
