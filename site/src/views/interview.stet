@@ -5,6 +5,7 @@ import ../rules/evidence { Sample }
 import ../rules/findings { Findings, Survey }
 import ../rules/investigation { Investigation }
 import ../rules/sheet { Carton }
+import ../wording
 import ./bench { Bench }
 import ./latest { InCommon, Latest }
 import ./notebook { Notebook }
@@ -73,6 +74,10 @@ pub view Interview(
     <section class="panel">
       <h2>"Suspects"</h2>
       <InCommon failed={findings.failed}/>
+      // The verdict says this too, but isn't shown while there's a carton to test.
+      if findings.stage() == :only_returns and @asked is not none {
+        <p class="only-returns">{wording.returns_advice}</p>
+      }
       <SuspectList findings={findings} twins={sheet.twins} at_first={5}/>
       <small class="rule">
         "A suspect is only cleared once two samples have gone against it, and it's 64 times less likely than the leader."

@@ -31,7 +31,7 @@ test "a few stray returns don't hide a bad glue" {
   tab = open_cells(example_cells())
   for _ in 0..2 {
     expect text_of(tab, ".totals dd") == "16 | 191 of 191 | 48 of 48"
-    expect asked_carton(tab) == "C-113"
+    expect asked_carton(tab) == "C-113" and tab.count(css(".only-returns")) == 1
     tab.reload()
   }
 
@@ -41,6 +41,7 @@ test "a few stray returns don't hide a bad glue" {
     expect text_of(tab, ".suspects .chance") == "99%"
     expect text_of(tab, ".figure") == "6 of 30 peeled | none of 100 peeled"
     expect text_of(tab, ".returned") == "36 returned | 4 returned"
+    expect tab.count(css(".only-returns")) == 0
     tab.click("See the hold list")
     expect tab.texts(css("td.carton-id")) == (bad_glue_ids() + strays).sorted()
     tab.reload()
@@ -65,6 +66,8 @@ test "added cartons with returns are held, and leave the verdict as it was" {
     css("textarea"),
     "carton,glue,press,mold,shift,peeled\nC-149,G-211,1,M1,Day,2\nC-150,G-213,3,M3,Day,4",
   )
+  expect text_of(tab, ".outcome")
+    .starts_with("Found 2 cartons and 2 results. 2 results are returns")
   tab.click("Add to the sheet")
   expect text_of(tab, ".added") == "Added 2 cartons, and 2 of them are held."
   tab.click("Interview")
@@ -75,13 +78,28 @@ test "added cartons with returns are held, and leave the verdict as it was" {
 
 const three_cartons = "carton,glue,press,mold,shift,peeled\n1,A,1,x,D,3\n2,A,2,x,D,0\n3,B,2,x,D,1"
 
+test "she's told how many results are returns before she starts" {
+  tab = open_tab("/")
+  tab.paste(css("textarea"), example_cells())
+  expect text_of(tab, ".outcome")
+    == "Found 48 cartons, 16 conditions and 16 results. 16 results are returns, with no number tested. They hold their cartons, but don't steer the questions."
+  tab.type(
+    css("textarea"),
+    "carton,glue,press,mold,shift,tested,peeled\n1,A,1,x,D,3,3\n2,A,1,x,D,,3",
+  )
+  expect text_of(tab, ".outcome")
+    == "Found 2 cartons, 4 conditions and 2 results. 1 result is a return, with no number tested. It holds its carton, but doesn't steer the questions."
+}
+
 test "returns alone support no explanation, with or without traces and clean samples" {
   others = each("", "\n4,B,1,x,D,0,5\n5,B,1,x,D,1,20")
   tab = open_cells(three_cartons.replace("peeled", "peeled,tested") + others)
+  advice = text_of(tab, ".only-returns")
   tab.click("Report")
   expect text_of(tab, ".verdict .eyebrow") == "Returns aren't enough"
   expect text_of(tab, ".verdict h2") == "No explanation is supported"
-  expect text_of(tab, ".summary").starts_with(
+  expect text_of(tab, ".summary").starts_with(advice)
+  expect advice.starts_with(
     "Returns alone support no explanation, since they don't say how many pairs were sound. Try testing the cartons that they came from"
   )
   expect tab.count(css(".contrast, .caveat")) == 0

@@ -103,11 +103,18 @@ fn describe(reading: Reading, is_whole_sheet: Bool) -> Text {
   }
 
   results = reading.samples.size.with_noun("result", "results")
+  returns = returns_note(reading.samples.count(sample => sample.is_return()))
   unused = if reading.unused_columns.is_empty() {
     ""
   } else {
     " Not used: {reading.unused_columns.join(", ")}."
   }
 
-  "Found {wording.cartons(reading.cartons.size)}{conditions} and {results}.{unused}"
+  "Found {wording.cartons(reading.cartons.size)}{conditions} and {results}.{returns}{unused}"
+}
+
+table returns_note(count: Size) -> Text {
+  0    => ""
+  1    => " 1 result is a return, with no number tested. It holds its carton, but doesn't steer the questions."
+  else => " {count.with_commas()} results are returns, with no number tested. They hold their cartons, but don't steer the questions."
 }
