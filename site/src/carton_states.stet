@@ -51,13 +51,14 @@ fn outcome_of(samples: [Sample]) -> Outcome {
 pub fn CartonState.has_failed(self) -> Bool { @outcome is :trace | :returned | :failed }
 
 pub fn CartonState.result(self) -> Text {
-  tests = if @pairs.tested == 0 {
-    "not tested"
-  } else {
-    wording.result(@pairs.peeled, @pairs.tested)
+  tests = wording.result(@pairs.peeled, @pairs.tested)
+  returns = wording.returned(@pairs.returned)
+  match (@pairs.tested, @pairs.returned) {
+    (0, 0) => "not tested"
+    (_, 0) => tests
+    (0, _) => returns
+    else => "{tests}, {returns}"
   }
-
-  if @pairs.returned == 0 { tests } else { "{tests}, {wording.returned(@pairs.returned)}" }
 }
 
 pub fn CartonState.status(self) -> Str {

@@ -111,12 +111,12 @@ test "returned pairs are never shown as tested, even once their carton has been"
   expect text_of(tab, ".latest") == "Latest, carton 3: 1 returned. Returns count neither way."
   expect text_of(tab, ".in-common") == "The 2 failed cartons share Mold x and Shift D."
   expect tab.count(css(".column[data-outcome=returned]")) == 2
-  tab.click("1: not tested, 3 returned, held")
+  tab.click("1: 3 returned, held")
   expect text_of(tab, ".question h2") == "Test a few pairs from carton 1"
   answer(tab, 0)
   tab.click("1: none of 10 peeled, 3 returned, held")
   expect text_of(tab, ".question h2") == "Test a few more pairs from carton 1"
-  tab.click("3: not tested, 1 returned, held")
+  tab.click("3: 1 returned, held")
   answer(tab, 2)
   expect text_of(tab, ".samples li")
     == "1 3 returned | 3 1 returned | 1 none of 10 peeled | 3 2 of 10 peeled"
