@@ -1,5 +1,5 @@
 import test_tabs { BrowserTab, css, open_tab }
-import ../rules/examples { dated_sample, example_sample, glue, mold, spell }
+import ../rules/examples { dated_sample, example_sample, glue, mold, shift, spell }
 import ../rules/practice
 import ../steps {
   answer, asked_carton, bad_glue_ids, cells_of, open_case, open_pasted, open_three_cartons, play,
@@ -183,6 +183,18 @@ test "cells that are refused or canceled change nothing" {
 
   tab.reload()
   expect totals(tab).ends_with("48 of 48")
+}
+
+test "a second day's headings are refused, and don't release its bad carton" {
+  set_time_limit(120s)
+  tab = open_pasted(practice.cartons(), [example_sample(133, 2)])
+  _ = play(tab, practice.cartons(), :together(glue("G-214"), shift("Night")))
+  enter(
+    tab,
+    "{headings}\nC-149,G-211,1,M1,Day\ncarton,shift,glue,press,mold\nC-150,Night,G-214,1,M1",
+  )
+  expect text_of(tab, ".outcome").starts_with("Line 3 repeats the headings.")
+  expect tab.is_disabled(confirm) and totals(tab).ends_with("6 of 48")
 }
 
 test "a sheet of 1,999 cartons takes one more, but not two" {

@@ -70,6 +70,17 @@ test "a mistake in the sheet is pointed out, and can be mended in place" {
   expect text_of(tab, "h1") == "week 12"
 }
 
+test "a second row of headings is refused, however it's worded" {
+  again = each("carton,shift,glue,press,mold", "Carton No.,Adhesive,Press,Mould,Shift")
+  tab = open_tab("/")
+  tab.paste(
+    paste_box,
+    "carton,glue,press,mold,shift\nC-149,G-211,1,M1,Day\n{again}\nC-150,Night,G-214,1,M1",
+  )
+  expect text_of(tab, ".outcome").starts_with("Line 3 repeats the headings.")
+  expect tab.is_disabled("Start the interview")
+}
+
 // C-146 really had the bad glue.
 fn with_three_glues_as(glue: Str) -> Text {
   cells_of(practice.cartons().map(carton => {
