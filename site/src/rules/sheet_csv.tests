@@ -106,6 +106,46 @@ test "every column is read or is named as unused, or else the sheet is refused" 
   }
 }
 
+// Each list has ways to head one of the five columns. Joining two files leaves a byte-order mark.
+const heading_choices: List<List<Str>> = [
+  ["carton", "Carton No.", "Carton #", "BOX", "id", "\u{feff}carton"],
+  ["glue", " Glue_Batch ", "Adhesive", "\u{feff}Glue lot"],
+  ["press", "Press No.", "PRESS ID"],
+  ["mold", "Mould", "mold_id"],
+  ["shift", "Shift"],
+]
+
+test "a row becomes one carton, unless it has all five headings, and then it's refused" (
+  seed: u32,
+) {
+  var rng = random.new(seed)
+  separator = [",", ";", "\t", ", "][rng.below(4)]
+  var lines: List<Text> = ["carton,glue,press,mold,shift,notes".replace(",", separator)]
+  var ids = List<Text>(), repeats = List<Int>()
+  for line in 2..=2 + rng.below(4) {
+    var cells = heading_choices.map(ways => Text(ways[rng.below(ways.size)]))
+    if rng.chance(0.3) {
+      cells.extend(["notes", "tested", ""][..rng.below(4)].map(it => Text(it)))
+      rng.shuffle(edit cells)
+      repeats.push(line)
+    } else {
+      // Even a carton whose other cells all read like headings isn't a row of them.
+      cells[0] = "C{line}"
+      cells.push(["", "peeled", "mold"][rng.below(3)])
+      ids.push(cells[0])
+    }
+
+    lines.push(cells.join(separator))
+  }
+
+  (earlier, text) = (sheet_of(["A1xD"])[..rng.below(2)], lines.join("\n"))
+  if repeats.first() is some(line) {
+    expect refusal_after(earlier, text).starts_with("Line {line} repeats the headings.")
+  } else {
+    expect read_after(earlier, text).cartons.map(it => it.id) == ids
+  }
+}
+
 test "ditto marks don't swallow a carton" {
   rows = ["carton,glue,press,mold,shift,notes", "1,A,1,x,D,damp", `2,A,1,x,D,"`, `3,A,1,x,D,"`]
   expect refusal(rows.join("\n").replace(",", each(",", "\t")))
