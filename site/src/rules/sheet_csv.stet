@@ -33,6 +33,8 @@ table Column | headings: [Str] {
   peeled     | ["peeled", "pairs peeled"]
 }
 
+fn Column.is_optional(self) -> Bool { self is :date | :tested | :peeled }
+
 table column_of(factor: Factor) -> Column {
   :glue  => :glue
   :press => :press
@@ -204,6 +206,13 @@ fn read_rows(earlier: [Carton], text: Str) -> (List<Row>, List<Text>) {
       )
     }
 
+    // The rows under a second set of headings may have their columns in another order.
+    if are_headings(cells) {
+      row.refuse(
+        "repeats the headings. Take it out, and check that the rows under it have their columns in the same order as those above."
+      )
+    }
+
     // A stray separator would put every later value under the wrong heading.
     if cells[min(headings.size, cells.size)..].any(cell => not cell.is_empty()) {
       row.refuse("has more cells than there are headings.")
@@ -249,11 +258,18 @@ fn name_unused(headings: [Text], used: [Size], filled: Set<Int>) -> List<Text> {
   names
 }
 
-fn find_columns(headings: [Text], columns: [Column]) -> List<(Column, Size)> {
-  keys = headings.map(heading => {
-    unicode.name_key(heading.replace("_", " ").replace(".", "").replace("#", ""))
-  })
+fn heading_key(heading: Str) -> Text {
+  unicode.name_key(heading.replace("_", " ").replace(".", "").replace("#", ""))
+}
 
+// Whether these cells have a heading for each column that a sheet needs.
+fn are_headings(cells: [Text]) -> Bool {
+  keys = cells.map(heading_key)
+  Column.all.all(column => column.is_optional() or column.headings.any(name => keys.has(name)))
+}
+
+fn find_columns(headings: [Text], columns: [Column]) -> List<(Column, Size)> {
+  keys = headings.map(heading_key)
   var places = List<(Column, Size)>()
   for column in columns {
     found = column.headings.filter_map(name => keys.find_where(key => key == name))
@@ -265,7 +281,7 @@ fn find_columns(headings: [Text], columns: [Column]) -> List<(Column, Size)> {
       }
 
       places.push((column, at))
-    } else if column is not :date | :tested | :peeled {
+    } else if not column.is_optional() {
       fail Unreadable {
         message: "There's no “{column.name}” column. The first row needs the headings carton, glue, press, mold and shift.",
       }
