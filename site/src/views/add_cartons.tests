@@ -1,5 +1,5 @@
 import test_tabs { BrowserTab, css, open_tab }
-import ../rules/examples { dated_sample, example_sample, glue, mold, shift, spell }
+import ../rules/examples { dated_sample, example_sample, glue, mold, press, shift, spell }
 import ../rules/practice
 import ../steps {
   answer, asked_carton, bad_glue_ids, cells_of, open_case, open_pasted, open_three_cartons, play,
@@ -135,6 +135,30 @@ test "the next day's cartons show that a spell has ended" {
   expect text_of(tab, ".summary").starts_with("Its chance is 97%")
   expect text_of(tab, ".stamp") == "Hold 24 of 52"
   expect not text_of(tab, ".caveat").contains("may still be going on")
+}
+
+test "a misspelled press is named as new before its carton is added" {
+  set_time_limit(120s)
+  tab = open_pasted(practice.dated_cartons(), [dated_sample(126, 2)])
+  _ = play(tab, practice.dated_cartons(), spell(press("2"), 6, 7))
+  enter(tab, "{headings},date\nC-149,G-214,02,M2,Day,2027-01-08")
+  expect text_of(tab, ".new-conditions")
+    == "New to this sheet: Press 02. Check its spelling, since a carton with a misspelled value can be released untested."
+  tab.type(css("textarea"), "{headings},date\nC-149,G-214,Press 2,M2,Day,2027-01-08")
+  expect tab.count(css(".new-conditions")) == 0
+  tab.click(confirm)
+  expect text_of(tab, ".added") == "Added 1 carton, and it is held."
+  tab.click("Interview")
+  expect asked_carton(tab) == "C-149"
+}
+
+test "each new condition is named once, and its cartons can still be added" {
+  tab = open_pasted(practice.cartons(), [])
+  enter(tab, "{headings}\nC-149,G-215,1,M6,Day\nC-150,G-215,1,M1,Day")
+  expect text_of(tab, ".new-conditions")
+    .starts_with("New to this sheet: Glue G-215, Mold M6. Check their spelling")
+  tab.click(confirm)
+  expect totals(tab).ends_with("50 of 50")
 }
 
 test "the name, the setting and a skipped carton all stay" {

@@ -97,6 +97,25 @@ test "a sheet with an unknown glue is refused at its first such line, and stays 
   expect tab.value(paste_box) == with_three_glues_as(glue)
 }
 
+test "a spreadsheet's error isn't taken for a glue" {
+  glue = each("#REF!", "#name?", "NULL")
+  var cartons = practice.cartons()
+  cartons[44].glue = glue
+  tab = open_tab("/")
+  tab.paste(paste_box, cells_of(cartons))
+  expect text_of(tab, ".outcome") == "Line 46 has an unknown glue, “{glue}”. {advice}"
+}
+
+test "a press #1 and a mold NA are real, and a mold that's always NULL was never recorded" {
+  var cartons = practice.cartons()
+  (cartons[44].press, cartons[44].mold) = ("#1", "NA")
+  tab = open_tab("/")
+  tab.paste(paste_box, cells_of(cartons))
+  expect text_of(tab, ".outcome") == "Found 48 cartons, 18 conditions and 0 results."
+  tab.type(paste_box, cells_of(practice.cartons().map(carton => Carton { ..carton, mold: "NULL" })))
+  expect text_of(tab, ".outcome") == "Found 48 cartons, 12 conditions and 0 results."
+}
+
 test "anything else is a real glue" {
   tab = open_tab("/")
   tab.paste(paste_box, with_three_glues_as(each("NA", "G-2?")))
