@@ -184,11 +184,27 @@ const advice = "Fill it in, or else take the row out and hold that carton by han
 
 // Each list has the ways to write one value.
 const unknowns: List<List<Str>> = [
-  ["?"], ["???"], ["-"], ["—"], ["？"], ["n/a", "N/A", " N/a "], ["#N/A", "#n/a"],
-  ["unknown", "UNKNOWN"], ["tbd", "TBD"],
+  ["?"],
+  ["???"],
+  ["-"],
+  ["—"],
+  ["？"],
+  ["n/a", "N/A", " N/a "],
+  ["#N/A", "#n/a"],
+  ["unknown", "UNKNOWN"],
+  ["tbd", "TBD"],
+  ["NULL", "null"],
+  ["#NULL!", "#Null!"],
+  ["#REF!", "#ref!"],
+  ["#VALUE!", "#value!"],
+  ["#NAME?", "#name?"],
+  ["#NUM!", "#num!"],
+  ["#DIV/0!", "#div/0!"],
 ]
 
-const real_values: [Str] = ["A", "0", "NA", "G-2?", "none", "unknown 2", "Glue ?", "夜", "٣", "②"]
+const real_values: [Str] = [
+  "A", "0", "NA", "G-2?", "none", "unknown 2", "Glue ?", "夜", "٣", "②", "#1", "REF", "null 2",
+]
 
 test "a sheet is refused at its first unknown, unless that fills its column" (seed: u32) {
   var rng = random.new(seed)

@@ -1,3 +1,4 @@
+import random
 import test_tabs { BrowserTab, css, open_tab }
 import ../rules/examples { dated_sample, example_sample, glue, mold, press, shift, spell }
 import ../rules/practice
@@ -159,6 +160,30 @@ test "each new condition is named once, and its cartons can still be added" {
     .starts_with("New to this sheet: Glue G-215, Mold M6. Check their spelling")
   tab.click(confirm)
   expect totals(tab).ends_with("50 of 50")
+}
+
+// Each column's cells: the sheet's own value, other ways to write it, and some that only look so.
+const spellings: List<List<Str>> = [
+  ["A", "glue a", "AA", "aa", "1"],
+  ["1", "Press 1", "01", "Press1", "Press #1"],
+  ["x", "MOLD X", "Mould x", "A"],
+  ["D", "d shift", "Day", "day shift"],
+]
+
+test "she's told beforehand of just the conditions that the chart gains" {
+  set_time_limit(120s)
+  var rng = random.new(each(0..12))
+  rows = List.filled_by(1 + rng.below(3), at => {
+    "new {at},{spellings.map(ways => ways[rng.below(ways.size)]).join(",")}"
+  })
+
+  tab = open_three_cartons()
+  charted = tab.texts(css(".names span"))
+  enter(tab, "{headings}\n{rows.join("\n")}")
+  named = tab.texts(css(".new-conditions .name"))
+  tab.click(confirm)
+  tab.click("Interview")
+  expect (charted + named).sorted() == tab.texts(css(".names span")).sorted()
 }
 
 test "the name, the setting and a skipped carton all stay" {
