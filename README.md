@@ -17,12 +17,12 @@ It's written in Stet, whose pages are experimental, and has only been tried in C
 
 1. Open a practice case, where the page can flex the pairs for you, or your own sheet as a CSV file or pasted cells. It needs the columns `carton`, `glue`, `press`, `mold` and `shift`, and may have `date`, `tested` and `peeled`. Peeled pairs with no number tested are a *return*. **Returns hold their cartons, but don't steer the questions.** Before you start or add cartons, the page says how many of the results are returns. A sheet can have 2,000 cartons and 80 *conditions*, such as "press 2". Case, extra spaces and the factor's own name don't matter, so "2" and "Press 2" are one press. The page names the columns that it doesn't use. It refuses a sheet that repeats a column that it reads, that has a later row with headings for all of carton, glue, press, mold and shift, in any order, or where stray quotation marks, such as ditto marks, would hide a row.
 
-   It also refuses a sheet with an empty or *unknown* glue, press, mold or shift, and gives the first such line. An unknown is a cell with no letter or digit, or one that reads n/a, #N/A, unknown or tbd, in any case. Fill it in, or else take the row out and hold that carton by hand. **Anything else counts as a real value,** even "NA", "G-2?" or "Glue ?". A column with the same unknown in every row is accepted, since some plants don't record one, but one that's empty in every row is refused. An investigation that's already saved keeps any unknowns that it has.
+   It also refuses a sheet with an empty or *unknown* glue, press, mold or shift, and gives the first such line. An unknown is a cell with no letter or digit, or one that reads n/a, unknown, tbd, NULL, #N/A, #NULL!, #REF!, #VALUE!, #NAME?, #NUM! or #DIV/0!, in any case. Fill it in, or else take the row out and hold that carton by hand. **Anything else counts as a real value,** even "NA", "#1", "G-2?" or "Glue ?". A column with the same unknown in every row is accepted, since some plants don't record one, but one that's empty in every row is refused. An investigation that's already saved keeps any unknowns that it has.
 
    A *date* is a real day, written as 2027-01-04. A time may follow it, such as 06:30, 6:30 PM or T06:30:00Z, and is ignored, as is its zone. Rows may come in any order. Any other cell in that column is refused, at the first such line, unless the column is empty throughout or has the same unknown throughout. The sheet is then undated, as are the example sheet and investigations that were saved without dates. A sheet can have 31 different dates. With more than 14, its cartons times its conditions can be at most 50,000, such as 1,000 cartons with 50 conditions, or 2,000 with 25. Each carton's date is on the bench, on **Sheet**, and in the hold list, its file and its print, and the page gives the failed cartons' span of dates.
 2. On **Interview**, mark the pairs that peeled and record them. You can skip a carton, remove a mistaken sample, or choose your own carton from the chart or from **Sheet**. Once you've begun on a carton, it stays on the bench even if the suggestion changes. Marks are only saved when you record them, so a reload or a visit to the start page clears them. A reload also clears pasted cells that you haven't started on.
 3. **Report** has the explanation and the hold list at any time, to download, copy or print. In the file, a value that a spreadsheet would change as a number, such as 007 or an 18-digit id, has a ' before it. One such as MAR12 doesn't, and may be shown as a date. The copy has the ids just as they are. On the screen and in print, an id is always shown whole, and wraps where there's no room.
-4. To go on with a trial run's cartons, or the next day's, choose **Add cartons** on **Sheet**. A practice case doesn't have it. Paste cells or open a file, with a row of headings and then just the new cartons. The page says how many cartons and results it found, and adds them when you confirm. They go after the old ones, in your order, and their results become the latest samples. The name, the setting, the samples and the skipped cartons stay. The page works everything out again, and says how many cartons were added and how many of those are held. An interview that had ended goes on if there's now something to ask. **You can't remove or edit a carton,** so check the cells first.
+4. To go on with a trial run's cartons, or the next day's, choose **Add cartons** on **Sheet**. A practice case doesn't have it. Paste cells or open a file, with a row of headings and then just the new cartons. The page says how many cartons and results it found. It names each condition that's new to the sheet, and asks you to check its spelling, but still adds the cartons when you confirm. They go after the old ones, in your order, and their results become the latest samples. The name, the setting, the samples and the skipped cartons stay. The page works everything out again, and says how many cartons were added and how many of those are held. An interview that had ended goes on if there's now something to ask. **You can't remove or edit a carton,** so check the cells first.
 
    Either all of them are added and saved, or nothing changes and your cells stay in the box with the reason, even if that's a browser with no room to save them. They're read as the later rows of one longer sheet, so the limits on size count the old cartons too, a carton that's already there is refused, and "press 4" is the sheet's press 4, spelled as it was. An unknown is refused, unless every old carton has that one in that column, and then nothing else is accepted there. On a dated sheet each new carton needs a date. On an undated one, a date column isn't used.
 
@@ -96,6 +96,7 @@ A suspect's *score* is its head start, plus points for failed samples and minus 
 | The companions that count are just the *usual companions*, as defined above. | `usual_companions`, `assess` |
 | A sheet that's accepted has no carton twice, and has a date for every carton or for none. If one of its cartons has an unknown, they all have the same one in that column. Adding cartons never breaks any of these. That each row of your cells becomes the right carton is only tested. | `sheet_csv.read_after` |
 | Returned pairs are totalled by themselves, and never among the pairs that were tested or the peeled ones of those. Which samples go into each total is only tested. | `pair_totals` |
+| The conditions that count as new are just those that an added carton has and no old one does. Which spellings are the same condition is only tested. | `new_conditions` |
 | Recording, removing or restoring a sample changes only that sample, and skipping a carton changes only whether that one can be asked for. | `Investigation` |
 | Added cartons go after the old ones, and their results after the old samples. Nothing else changes, so no sample is lost and no old carton changes. If the cells are refused, nothing changes. That nothing changes if they can't be saved is only tested. | `Investigation.add_cartons` |
 

@@ -70,6 +70,16 @@ pub fn conditions_of(cartons: [Carton]) -> List<Condition> {
   found
 }
 
+// The conditions that an added carton has, and no earlier one does.
+pub fn new_conditions(earlier: [Carton], added: [Carton]) -> List<Condition> {
+  claim every condition: Condition {
+    result.has(condition)
+      == (added.any(it => it.has(condition)) and not earlier.any(it => it.has(condition)))
+  }
+
+  conditions_of(added).filter(condition => not earlier.any(carton => carton.has(condition)))
+}
+
 pub fn count_with(cartons: [Carton], condition: Condition) -> Size {
   cartons.count(carton => carton.has(condition))
 }

@@ -312,9 +312,11 @@ fn spellings_of(cartons: [Carton]) -> Spellings {
   spellings
 }
 
-// Whether a cell says that nobody knows its value.
+// Whether a cell says that nobody knows its value, or that a spreadsheet couldn't work it out.
 fn is_unknown(cell: Str) -> Bool {
-  unicode.name_key(cell) is "n/a" | "#n/a" | "unknown" | "tbd"
+  key = unicode.name_key(cell)
+  key is "n/a" | "unknown" | "tbd" | "null"
+    or key is "#n/a" | "#null!" | "#ref!" | "#value!" | "#name?" | "#num!" | "#div/0!"
     or unicode.trim_where(cell, char => not is_letter_or_digit(char)).is_empty()
 }
 

@@ -7,6 +7,7 @@
 textarea { field-sizing: fixed; width: 100%; height: 5.5rem; font: 0.85rem / 1.4 var(--font-label); white-space: pre }
 .outcome { overflow-wrap: anywhere }
 .outcome:empty { margin-top: -0.8rem }
+.new-conditions { padding: 0.7rem 0.9rem; border-radius: var(--radius); background: var(--warning-soft) }
 
 @media (max-width: 44rem) {
   .own-sheet { grid-template-columns: minmax(0, 1fr) }

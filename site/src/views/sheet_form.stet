@@ -2,9 +2,10 @@
 import browser
 import icons { Icon }
 import uploads
-import ../rules/sheet { Carton, conditions_of }
+import ../rules/sheet { Carton, Condition, conditions_of, new_conditions }
 import ../rules/sheet_csv { Reading }
 import ../wording
+import ./names { ConditionName }
 
 pub const max_file_bytes = 2_000_000
 
@@ -90,9 +91,26 @@ pub view SheetForm(
           :ready(reading) => "{describe(reading, earlier.is_empty())}"
         }
       </p>
+      if @attempt is :ready(reading) and not earlier.is_empty() {
+        <NewConditions conditions={new_conditions(earlier, reading.cartons)}/>
+      }
       finish(not open_file.running and @attempt is :ready(_))
     </form>
   </uploads.DropZone>
+}
+
+// A misspelled value passes for a condition of its own, and an added carton can't be corrected.
+view NewConditions(conditions: [Condition]) {
+  if not conditions.is_empty() {
+    <p role="status" class="new-conditions">
+      "New to this sheet: "
+      for at, condition in conditions key at {
+        if at > 0 { ", " }
+        <ConditionName condition={condition}/>
+      }
+      ". Check {if conditions.size == 1 { "its" } else { "their" }} spelling, since a carton with a misspelled value can be released untested."
+    </p>
+  }
 }
 
 fn describe(reading: Reading, is_whole_sheet: Bool) -> Text {
