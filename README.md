@@ -25,6 +25,7 @@ It's written in Stet, whose pages are experimental, and has only been tried in C
 4. To go on with a trial run's cartons, or the next day's, choose **Add cartons** on **Sheet**. A practice case doesn't have it. Paste cells or open a file, with a row of headings and then just the new cartons. The page says how many cartons and results it found. It names each condition that's new to the sheet, and asks you to check its spelling, but still adds the cartons when you confirm. They go after the old ones, in your order, and their results become the latest samples. The name, the setting, the samples and the skipped cartons stay. The page works everything out again, and says how many cartons were added and how many of those are held. An interview that had ended goes on if there's now something to ask. **You can't remove or edit a carton,** so check the cells first.
 
    Either all of them are added and saved, or nothing changes and your cells stay in the box with the reason, even if that's a browser with no room to save them. They're read as the later rows of one longer sheet, so the limits on size count the old cartons too, a carton that's already there is refused, and "press 4" is the sheet's press 4, spelled as it was. An unknown is refused, unless every old carton has that one in that column, and then nothing else is accepted there. On a dated sheet each new carton needs a date. On an undated one, a date column isn't used.
+5. Starting another sheet or a practice case replaces the open investigation. If that's your own, the page first asks, with its name and its numbers of cartons and samples. If another tab has meanwhile replaced it with another of yours, or given it a sample or a carton, **Replace it** erases nothing, and asks again about what's there now. A practice case is replaced without asking, and so is a save that the start page says it can't read.
 
 ## How it decides
 
@@ -109,6 +110,7 @@ The rest is only tested:
 - that a sheet with one date has just the suspects, chances, questions and hold list that it has with none
 - which warnings a spell gets
 - which added cartons are accepted, and how they're read, which is compared with reading one longer sheet. Also their limits, adding from several tabs, and the count of those that are held
+- that **Replace it** erases only what its question described, whatever another tab has done
 - how a condition's or a spell's name is spelled, and that each cause that was merged into a suspect is shown once
 - reading a sheet's cells, including which ones are unknown or are dates, the limits, and that no row, column or result is lost, writing the hold list's file, saving, and all that the views draw, including which names and sentences they pick
 - whole interviews. In 200 runs of each practice case, where half of an affected carton's pairs peel and 1% of any other's, at least 198 end on the planted cause, at most 2 release an affected carton, and they average no more than 13 questions. If every carton is bad, and 40% of pairs peel, at most 2 runs in 200 release one

@@ -6,6 +6,7 @@ import widgets/toasts
 import ./rules/evidence { Sample, Severity }
 import ./rules/investigation { Investigation }
 import ./rules/sheet { Carton }
+import ./wording
 
 data Saved { current: Investigation? = none }
 Saved is Json
@@ -17,22 +18,46 @@ pub live is_unreadable = @store.is_unreadable
 
 pub fn new_id() -> Int { Random.below(1_000_000_000) }
 
-// Only one investigation is kept, so this asks before it replaces one of her own. It returns false
-// if she declines.
-pub fn open(take investigation: Investigation) -> Bool {
-  if @current is some(earlier) and earlier.planted is none {
-    is_sure = await dialog.confirm(
-      "Replace “{earlier.title}”?",
-      detail: "Its sheet and its {earlier.samples.size.with_noun("sample", "samples")} will be erased from this browser.",
-      accept: "Replace it",
-      decline: "Keep it",
-      is_destructive: true,
-    )
-    if not is_sure { return false }
-  }
+// Her own investigation, which has something that she hasn't agreed to lose.
+data AtStake { investigation: Investigation }
 
-  @store.set(Saved { current: investigation })
-  true
+// Only one investigation is kept, so this asks before it replaces one of her own, and asks again if
+// another tab has meanwhile given her more to lose. It returns false if she declines.
+pub fn open(investigation: Investigation) -> Bool {
+  var agreed: Investigation? = none
+  loop {
+    replace_agreed(agreed, investigation) catch at_stake {
+      if not await ask_to_erase(at_stake.investigation, agreed is not none) { return false }
+      agreed = at_stake.investigation
+      continue
+    }
+
+    return true
+  }
+}
+
+// The check is part of the change, so that no other tab can save between the two.
+fn replace_agreed(agreed: Investigation?, replacement: Investigation) fails AtStake {
+  @store.change(saved => {
+    if saved.current is some(earlier) and earlier.planted is none {
+      is_agreed = agreed is some(described) and earlier.has_no_more_than(described)
+      if not is_agreed { fail AtStake { investigation: earlier } }
+    }
+
+    saved.current = replacement
+  })
+}
+
+fn ask_to_erase(earlier: Investigation, is_asked_again: Bool) -> Bool {
+  why = if is_asked_again { "What's saved has changed since you were asked. " } else { "" }
+  samples = earlier.samples.size.with_noun("sample", "samples")
+  await dialog.confirm(
+    "Replace “{earlier.title}”?",
+    detail: "{why}It has {wording.cartons(earlier.cartons.size)}. Its sheet and its {samples} will be erased from this browser.",
+    accept: "Replace it",
+    decline: "Keep it",
+    is_destructive: true,
+  )
 }
 
 // Another tab may have opened a different investigation, which `id` keeps from being changed.

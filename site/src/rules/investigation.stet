@@ -91,6 +91,16 @@ pub fn Investigation.set_reachable(edit self, carton: Carton, is_reachable: Bool
   if not is_reachable { @out_of_reach.push(carton) }
 }
 
+// Whether this is the same investigation as `earlier`, and has gained no carton and no sample. A
+// sample that has taken the place of another is a gain.
+pub fn Investigation.has_no_more_than(self, earlier: Investigation) -> Bool {
+  @id == earlier.id
+    and @cartons == earlier.cartons
+    and @samples.all(sample => {
+      @samples.count(it => it == sample) <= earlier.samples.count(it => it == sample)
+    })
+}
+
 pub spec fn Investigation.can_reach(self, carton: Carton) -> Bool {
   @cartons.has(carton) and not @out_of_reach.has(carton)
 }

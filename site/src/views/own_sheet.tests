@@ -186,11 +186,14 @@ test "Undo doesn't put a sample into a later investigation of the same sheet" {
   expect tab.count(css(".samples li")) == 1
 }
 
-test "a damaged save is reported" {
+test "a damaged save is reported, and she can start again" {
   tab = open_blank_tab()
   tab.store(:local, "investigation", `{"current":{"id":1,"title":"x","cartons":[]}}`)
   tab.visit("/")
   expect tab.is_visible("The investigation that was saved in this browser can't be read.")
+  tab.click("Never seen apart")
+  tab.reload()
+  expect text_of(tab, "h1") == "Never seen apart"
 }
 
 test "the largest sheet can be opened, tested and reported on" {

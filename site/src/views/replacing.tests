@@ -54,6 +54,31 @@ test "nor is a sample that another tab has recorded" {
   expect text_of(first, "h1") == "Never seen apart"
 }
 
+test "a double click on one question doesn't answer the next" {
+  (first, second) = (open_three_cartons(), open_tab("/"))
+  ask_to_replace(first)
+  for samples in 2..=3 {
+    answer(second, 0)
+    button = first.bounding_box("Replace it")
+    first.double_click("Replace it")
+    expect question(first).contains("its {samples} samples") and text_of(second, "h1") == "Week 12"
+    expect first.is_focused("Keep it")
+    if samples == 3 { expect first.bounding_box("Replace it").y == button.y }
+  }
+}
+
+test "a sample that the browser couldn't save is asked about too" {
+  tab = open_three_cartons()
+  tab.set_storage_full(true)
+  answer(tab, 0)
+  ask_to_replace(tab)
+  expect question(tab).starts_with(
+    "Replace “Week 12”? | It has 3 cartons. Its sheet and its 2 samples will be erased from this browser."
+  )
+  tab.click("Replace it")
+  expect text_of(tab, "h1") == "Never seen apart"
+}
+
 type Step = record | remove | add_carton | change_setting | start_again | practice
 
 // It has the name, the cartons and the sample of `open_three_cartons`.
