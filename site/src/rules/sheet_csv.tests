@@ -152,6 +152,23 @@ test "ditto marks don't swallow a carton" {
     == "Line 3 has a quotation mark that runs on into the next row. If it's a ditto mark, write out what it stands for."
 }
 
+const spaced_sheet = """
+  notes, carton, glue, press, mold, shift, tested, peeled
+  damp, C-1, A, 1, M1, Day, 5, 0
+  ", C-2, B, 1, M1, Day, 5, 3
+  ", C-3, A, 2, M2, Day, 5, 0
+  """
+
+const short_note = "\"Damp, cold.\nSee the log.\""
+
+test "nor do they if the separators have spaces after them" {
+  text = spaced_sheet.replace(",", each(",", ";", "\t", "|"))
+  expect refusal(text).starts_with("Line 3 has a quotation mark that runs on into the next row.")
+  reading = read(text.replace(`"`, each("damp", short_note)))
+  expect reading.cartons.map(it => it.id) == ["C-1", "C-2", "C-3"]
+  expect reading.samples.map(it => it.peeled) == [0, 3, 0]
+}
+
 const stray_quotes: [Str] = [`"`, `"rush`, `9"`]
 
 // It's quoted properly, and has as many commas as a row.
