@@ -197,6 +197,47 @@ test "every row gives a carton, or else the sheet is refused for a stray quotati
   if strays == 0 or refusal(text) == "accepted" { expect read(text).cartons.size == 3 }
 }
 
+test "two ditto marks never hide a row, wherever they are and however the sheet is laid out" {
+  var rng = random.new(each(0..20))
+  for _ in 0..200 {
+    var names: List<Text> = ["carton", "glue", "press", "mold", "shift"]
+    for _ in 0..rng.below(7) {
+      names.insert(if rng.chance(0.5) { names.size } else { rng.below(names.size + 1) }, "notes")
+    }
+
+    var rows: List<List<Text>> = [names]
+    for id in 1..=3 {
+      var cells = names.map(name => if name == "carton" { "C{id}" } else { "x" })
+
+      // A row that's typed by hand may leave off its last notes.
+      while names[cells.size - 1] == "notes" and rng.chance(0.6) { _ = cells.pop() }
+      rows.push(cells)
+    }
+
+    for row in rng.sample([0, 1, 2, 3], 2) {
+      column = rng.below(rows[row].size)
+      rows[row][column] = `"`
+    }
+
+    separator = [",", ";", "\t", "|"][rng.below(4)] + ["", " ", "  "][rng.below(3)]
+
+    // A mark after a space opens no cell, so one is tried without the space too.
+    spaced = rows.map(cells => cells.join(separator)).join(["\n", "\r\n", "\r"][rng.below(3)])
+    text = if rng.chance(0.8) { spaced.replace(`  "`, `"`).replace(` "`, `"`) } else { spaced }
+    if refusal(text) == "accepted" { expect (text, read(text).cartons.size) == (text, 3) }
+  }
+}
+
+test "a short note of two lines is accepted in any column of a wide sheet" {
+  (at, separator) = (each(0..=11), each(",", ";", "\t"))
+  var names: List<Text> =
+    "carton glue press mold shift a b c d e f".words().list().map(it => Text(it))
+  var cells = names.map(_ => Text("1"))
+  names.insert(at, "notes")
+  cells.insert(at, short_note)
+  expect read("{names.join(separator)}\n{cells.join(separator)}").cartons.size == 1
+}
+
 const advice = "Fill it in, or else take the row out and hold that carton by hand."
 
 // Each list has the ways to write one value.
