@@ -15,7 +15,9 @@ It's written in Stet, whose pages are experimental, and has only been tried in C
 
 ## Using it
 
-1. Open a practice case, where the page can flex the pairs for you, or your own sheet as a CSV file or pasted cells. It needs the columns `carton`, `glue`, `press`, `mold` and `shift`, and may have `date`, `tested` and `peeled`. Peeled pairs with no number tested are a *return*. **Returns hold their cartons, but don't steer the questions.** Before you start or add cartons, the page says how many of the results are returns. A sheet can have 2,000 cartons and 80 *conditions*, such as "press 2". Case, extra spaces and the factor's own name don't matter, so "2" and "Press 2" are one press. The page names the columns that it doesn't use. It refuses a sheet that repeats a column that it reads, that has a later row with headings for all of carton, glue, press, mold and shift, in any order, or where stray quotation marks, such as ditto marks, would hide a row.
+1. Open a practice case, where the page can flex the pairs for you, or your own sheet as a CSV file or pasted cells. It needs the columns `carton`, `glue`, `press`, `mold` and `shift`, and may have `date`, `tested` and `peeled`. Peeled pairs with no number tested are a *return*. **Returns hold their cartons, but don't steer the questions.** Before you start or add cartons, the page says how many of the results are returns. A sheet can have 2,000 cartons and 80 *conditions*, such as "press 2". Case, extra spaces and the factor's own name don't matter, so "2" and "Press 2" are one press. The page names the columns that it doesn't use. It refuses a sheet that repeats a column that it reads, that has a later row with headings for all of carton, glue, press, mold and shift, in any order, or where stray quotation marks, such as ditto marks, would hide a row, whatever the separator and the spaces after it.
+
+   **A note of several lines can't always be told from a hidden row,** and is then refused, even if it's properly quoted. Put it on one line. That's when it shows two of three signs: two of its row's lines have five or more cells each, counting the note's own separators; the note has four or more separators; or it begins or ends with a separator or a line break. Stray marks that show only one sign are read as a note's. That can still hide a row if it has fewer than five cells, or if it follows a row that leaves off its last cells and both marks touch text, as in `"rush` and `9"`. Two ditto marks on one line are read as one cell, so check a row that has them.
 
    It also refuses a sheet with an empty or *unknown* glue, press, mold or shift, and gives the first such line. An unknown is a cell with no letter or digit, or one that reads n/a, unknown, tbd, NULL, #N/A, #NULL!, #REF!, #VALUE!, #NAME?, #NUM! or #DIV/0!, in any case. Fill it in, or else take the row out and hold that carton by hand. **Anything else counts as a real value,** even "NA", "#1", "G-2?" or "Glue ?". A column with the same unknown in every row is accepted, since some plants don't record one, but one that's empty in every row is refused. An investigation that's already saved keeps any unknowns that it has.
 

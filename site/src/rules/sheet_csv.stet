@@ -185,25 +185,19 @@ fn read_rows(earlier: [Carton], text: Str) -> (List<Row>, List<Text>) {
   separator = csv.guess_separator(text)
   repaired = csv.repair(text, separator)
   var reader = csv.reader(repaired, separator)
-  if not reader.next() { fail Unreadable { message: "The sheet is empty." } }
+  if not next_row(edit reader, separator) { fail Unreadable { message: "The sheet is empty." } }
   headings = reader.row.map(heading => Text(unicode.trim(heading)))
 
   // The earlier cartons can't be given dates, so an undated sheet stays undated.
   is_undated = earlier.first() is some(first) and first.date is none
   places = find_columns(headings, Column.all.filter(column => not (is_undated and column == :date)))
   var rows = List<Row>(), filled = Set<Int>()
-  while reader.next() {
+  while next_row(edit reader, separator) {
     cells = reader.row.map(cell => Text(unicode.trim(cell)))
     if cells.all(cell => cell.is_empty()) { continue }
     row = Row {
       line: reader.line,
       cells: Map.of(places, ((column, at)) => (column, cells.get(at) else "")),
-    }
-
-    if reader.row.any(cell => hides_a_row(cell, separator)) {
-      row.refuse(
-        "has a quotation mark that runs on into the next row. If it's a ditto mark, write out what it stands for."
-      )
     }
 
     // The rows under a second set of headings may have their columns in another order.
@@ -234,13 +228,40 @@ fn read_rows(earlier: [Carton], text: Str) -> (List<Row>, List<Text>) {
   (rows, name_unused(headings, places.map(((_, at)) => at), filled))
 }
 
-// Stray quotation marks in two rows make one cell of all that's between them. It has a line break,
-// and at least a separator for each factor. A note can have both too, but its punctuation is
-// followed by a space.
-fn hides_a_row(cell: Str, separator: csv.Separator) -> Bool {
-  unpunctuated = cell.replace(", ", "").replace("; ", "")
-  (cell.has('\n') or cell.has('\r'))
-    and unpunctuated.bytes.count(byte => byte == separator) >= Factor.all.size
+// Reads the next row, as `reader.next` does, but refuses one that may have another inside it.
+fn next_row(edit reader: csv.Reader, separator: csv.Separator) -> Bool {
+  if not reader.next() { return false }
+  if may_hide_a_row(reader.row, separator) {
+    fail Unreadable {
+      message: "Line {reader.line} has a quotation mark that runs on into the next row. If it's a ditto mark, write out what it stands for. If it's a note, put it on one line.",
+    }
+  }
+
+  true
+}
+
+// Stray quotation marks in two rows make one cell of all that's between them, line break and all.
+// A note of several lines can show any one of these signs, so it takes two.
+fn may_hide_a_row(cells: [Text], separator: csv.Separator) -> Bool {
+  unified = cells.map(cell => cell.replace("\r", "\n"))
+  wrapped = unified.filter(cell => cell.has('\n'))
+  lines = unified.join("{Char(separator)}").lines()
+  signs = [
+    lines.count(line => is_as_long_as_a_row(line, separator)) > 1,
+    wrapped.any(cell => is_as_long_as_a_row(cell, separator)),
+    wrapped.any(cell => has_lone_mark(cell, separator)),
+  ]
+  signs.count(is_there => is_there) >= 2
+}
+
+fn is_as_long_as_a_row(text: Str, separator: csv.Separator) -> Bool {
+  text.bytes.count(byte => byte == separator) >= Factor.all.size
+}
+
+// Whether either of a quoted cell's marks would be a cell by itself, as a ditto mark is.
+fn has_lone_mark(cell: Str, separator: csv.Separator) -> Bool {
+  pieces = cell.replace("{Char(separator)}", "\n").split('\n').list()
+  pieces[0].is_blank() or pieces[pieces.size - 1].is_blank()
 }
 
 // A column with no heading is named by its place, if there's anything in it.

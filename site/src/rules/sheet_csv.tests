@@ -149,7 +149,7 @@ test "a row becomes one carton, unless it has all five headings, and then it's r
 test "ditto marks don't swallow a carton" {
   rows = ["carton,glue,press,mold,shift,notes", "1,A,1,x,D,damp", `2,A,1,x,D,"`, `3,A,1,x,D,"`]
   expect refusal(rows.join("\n").replace(",", each(",", "\t")))
-    == "Line 3 has a quotation mark that runs on into the next row. If it's a ditto mark, write out what it stands for."
+    == "Line 3 has a quotation mark that runs on into the next row. If it's a ditto mark, write out what it stands for. If it's a note, put it on one line."
 }
 
 const spaced_sheet = """
@@ -183,7 +183,9 @@ test "every row gives a carton, or else the sheet is refused for a stray quotati
   for _ in 0..rng.below(4) {
     place = rng.below(rows[0].size + 1)
     rows[0].insert(place, "notes")
-    for at in 1..=3 { rows[at].insert(place, ["", "ok", long_note][rng.below(3)]) }
+    for at in 1..=3 {
+      rows[at].insert(place, ["", "ok", short_note, long_note][rng.below(4)])
+    }
   }
 
   strays = rng.below(4)
@@ -194,7 +196,34 @@ test "every row gives a carton, or else the sheet is refused for a stray quotati
 
   separator = [",", ";", "\t"][rng.below(3)]
   text = rows.map(cells => cells.join(separator)).join("\n")
-  if strays == 0 or refusal(text) == "accepted" { expect read(text).cartons.size == 3 }
+
+  // The long note can't be told from a hidden row if two of its row's lines have five cells.
+  is_ambiguous = separator == "," and rows.any(cells => {
+    cells.has(long_note) and cells.join(",").lines().count(it => it.split(',').list().size >= 5) > 1
+  })
+
+  if strays == 0 and is_ambiguous {
+    expect refusal(text).contains("has a quotation mark that runs on into the next row.")
+  } else if strays == 0 or refusal(text) == "accepted" {
+    expect read(text).cartons.size == 3
+  }
+}
+
+test "a note with a row's worth of commas is only refused if a second line could be a row" {
+  top = "carton,glue,press,mold,shift,notes\n1,A,1,x,D,"
+  expect refusal(top + long_note) == "accepted"
+  expect refusal("{top}\"Damp.\nToe, heel, arch, side, edge.\"")
+    .starts_with("Line 2 has a quotation")
+}
+
+test "a ditto mark doesn't hide a row from the headings, after a short row, or when it's cut short" {
+  (rows, line) = each(
+    (`"/1,A,1,x,D,"/2,A,1,x,D`, 1),
+    (`notes,by/1,A,1,x,D,"/2,A,1,",D`, 2),
+    (`notes,tested,peeled/1,A,1,x,D,",5,3/2,A,"`, 2),
+  )
+  expect refusal("carton,glue,press,mold,shift,{rows.replace("/", "\n")}")
+    .starts_with("Line {line} has a quotation mark that runs on into the next row.")
 }
 
 test "two ditto marks never hide a row, wherever they are and however the sheet is laid out" {
@@ -224,7 +253,7 @@ test "two ditto marks never hide a row, wherever they are and however the sheet 
     // A mark after a space opens no cell, so one is tried without the space too.
     spaced = rows.map(cells => cells.join(separator)).join(["\n", "\r\n", "\r"][rng.below(3)])
     text = if rng.chance(0.8) { spaced.replace(`  "`, `"`).replace(` "`, `"`) } else { spaced }
-    if refusal(text) == "accepted" { expect (text, read(text).cartons.size) == (text, 3) }
+    expect read(text) fails Unreadable { .. }
   }
 }
 
