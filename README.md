@@ -9,10 +9,6 @@ Soles are peeling, and you have a production sheet with each carton's glue batch
 
 It's written in Stet, whose pages are experimental, and has only been tried in Chromium. Its tests and `stet run` need Node 22.15 or later.
 
-## Open questions
-
-- **What if the cartons that are added record more than the sheet does?** The old cartons can't be changed to match, and a sheet that's only partly dated or recorded could release a bad carton. So an undated sheet stays undated, and the page names the date column as not used. A real mold is refused if every old carton has the same unknown one, and likewise a glue, press or shift. To use either, she has to start again with the whole sheet.
-
 ## Using it
 
 1. Open a practice case, where the page can flex the pairs for you, or your own sheet as a CSV file or pasted cells. It needs the columns `carton`, `glue`, `press`, `mold` and `shift`, and may have `date`, `tested` and `peeled`. Peeled pairs with no number tested are a *return*. **Returns hold their cartons, but don't steer the questions.** Before you start or add cartons, the page says how many of the results are returns. A sheet can have 2,000 cartons and 80 *conditions*, such as "press 2". Case, extra spaces and the factor's own name don't matter, so "2" and "Press 2" are one press. The page names the columns that it doesn't use. It refuses a sheet that repeats a column that it reads, that has a later row with headings for all of carton, glue, press, mold and shift, in any order, or where stray quotation marks, such as ditto marks, would hide a row, whatever the separator and the spaces after it.
@@ -26,7 +22,7 @@ It's written in Stet, whose pages are experimental, and has only been tried in C
 3. **Report** has the explanation and the hold list at any time, to download, copy or print. In the file, a value that a spreadsheet would change as a number, such as 007 or an 18-digit id, has a ' before it. One such as MAR12 doesn't, and may be shown as a date. The copy has the ids just as they are. On the screen and in print, an id is always shown whole, and wraps where there's no room.
 4. To go on with a trial run's cartons, or the next day's, choose **Add cartons** on **Sheet**. A practice case doesn't have it. Paste cells or open a file, with a row of headings and then just the new cartons. The page says how many cartons and results it found. It names each condition that's new to the sheet, and asks you to check its spelling, but still adds the cartons when you confirm. They go after the old ones, in your order, and their results become the latest samples. The name, the setting, the samples and the skipped cartons stay. The page works everything out again, and says how many cartons were added and how many of those are held. An interview that had ended goes on if there's now something to ask. **You can't remove or edit a carton,** so check the cells first.
 
-   Either all of them are added and saved, or nothing changes and your cells stay in the box with the reason, even if that's a browser with no room to save them. They're read as the later rows of one longer sheet, so the limits on size count the old cartons too, a carton that's already there is refused, and "press 4" is the sheet's press 4, spelled as it was. An unknown is refused, unless every old carton has that one in that column, and then nothing else is accepted there. On a dated sheet each new carton needs a date. On an undated one, a date column isn't used.
+   Either all of them are added and saved, or nothing changes and your cells stay in the box with the reason, even if that's a browser with no room to save them. They're read as the later rows of one longer sheet, so the limits on size count the old cartons too, a carton that's already there is refused, and "press 4" is the sheet's press 4, spelled as it was. An unknown is refused, unless every old carton has that one in that column, and then nothing else is accepted there. On a dated sheet each new carton needs a date. An undated sheet stays undated, and the page names the date column as not used. A sheet that's only partly dated or recorded could release a bad carton, so to use dates, or a column that was never recorded, start again with the whole sheet.
 5. Starting another sheet or a practice case replaces the open investigation. If that's your own, the page first asks, with its name and its numbers of cartons and samples. If another tab has meanwhile replaced it with another of yours, or given it a sample or a carton, **Replace it** erases nothing, and asks again about what's there now. A practice case is replaced without asking, and so is a save that the start page says it can't read.
 
 ## How it decides
@@ -45,6 +41,29 @@ The brief leaves these open, so they're this page's choices.
 - **A return** doesn't say how many pairs were sound, so it counts neither way, as a trace does. It changes no suspect, no chance and no question, however many pairs came back. Returns alone support no explanation, so the page says that, and suggests testing their cartons, though the carton that it asks for may be another. A carton with a return has still failed: it's held, it's counted among the failed cartons, and it has an R on the chart if that's its only failure. A return is listed and counted among the samples, and can be removed like one, but its pairs are never shown or totalled as tested. The verdict's totals give them separately, for the cartons that its cause touches and for the rest. It has no totals for something off the sheet. Samples that were saved before returns were told apart keep their weight, so 3 returns there still read "3 of 3 peeled" until she removes them. A practice case's two complaints are ordinary samples.
 - **A suspect is cleared** in one of two ways. Either it has two clean samples against it, and is 64 times less likely than the leader. Or there are two failures that it can't explain, and it would be that far behind even with its own clean samples left out, so that a first clean sample never tips it over. A later sample can bring it back. So cartons come off hold late: ruling out a second fault takes two clean samples that had each innocent condition, and a sheet with many molds makes a long interview. Even so, if the fault is scattered and isn't on the sheet, from a tenth to a third of simulated interviews release a bad carton (see [Scattered faults](#scattered-faults)).
 - **The next carton** is the one that divides the remaining suspicion most evenly. It counts half as much again if *usual companions* came apart in it, and a third as much for each sample that it has already given, up to three. Usual companions are two conditions that share at least three cartons and 60% of their cartons, and that each have a 5% chance of being part of the cause.
+
+## Its limits
+
+In reading a sheet:
+
+- **Values are only the same if they differ in case, spaces or the factor's own name.** So `01`, `Press1` and `Press #1` aren't press 1, and "Mould M5" isn't mold M5, though "mould" is accepted as a heading. A slip like that can release a bad carton, or part two conditions that really always occurred together, so that one takes the blame alone. New conditions are only named for added cartons. On a new sheet, check the chart's rows.
+- **Of two different headings for one column, only one is read.** `glue` is read and not `glue batch`, and `peeled` and not `pairs peeled`. The only sign is "Not used" before you start, and the wrong column can blame the wrong cause and release a bad carton. Likewise, results become returns if their number tested is under a heading that the page doesn't know, such as `sample size`.
+- A heading that's wrapped onto two lines isn't recognized. A later row that lacks an accepted heading for any of the five columns is read as a carton.
+- A quotation mark within a cell that isn't quoted, as in `9"`, gets the cells refused at that line, even in a column that isn't used.
+- If several files are dropped at once, one is read, and nothing is said of the others.
+
+In finding the cause:
+
+- **A fault that isn't one of the suspects can end on a confident wrong answer,** and release bad cartons. Three separate faults and a [scattered one](#scattered-faults) are such faults. The verdict doesn't warn when its leader can't explain several failures, though the list of suspects counts them.
+- So are **a second fault that lasts only some days, and a fault that comes back.** Their cartons can be released with every sample fitting the verdict, and no warning.
+- The verdict warns of the days on either side of a spell, but their cartons aren't held for that.
+- **There's no setting below 20%.** With one bad condition on the example sheet, and 10% of its pairs peeling, 11 interviews in 100 released a bad carton. A fault that gives only traces can end with no explanation, and with its other cartons released.
+- **The verdict can advise a trial run that can't help.** One that's made after a spell has ended doesn't show which of two conditions was to blame, yet the verdict's heading and the hold list then name just one, and the other is only in a note. And if two columns were never recorded, it can advise a run to part them, whose cartons would be refused.
+
+In the browser:
+
+- **If the browser is killed, the last minute's samples and added cartons can be lost,** with no notice. Closing it properly loses nothing.
+- The chart cuts a row's name at about 20 characters, with no tip. In high contrast mode, it has no bars, and no mark for "Held".
 
 ## The rules that it keeps
 
@@ -114,7 +133,7 @@ The rest is only tested:
 - which added cartons are accepted, and how they're read, which is compared with reading one longer sheet. Also their limits, adding from several tabs, and the count of those that are held
 - that **Replace it** erases only what its question described, whatever another tab has done
 - how a condition's or a spell's name is spelled, and that each cause that was merged into a suspect is shown once
-- reading a sheet's cells, including which ones are unknown or are dates, the limits, and that no row, column or result is lost, writing the hold list's file, saving, and all that the views draw, including which names and sentences they pick
+- reading a sheet's cells, including which ones are unknown or are dates, the limits, that a row of headings is refused, and that no row, column or result is lost, writing the hold list's file, saving, and all that the views draw, including which names and sentences they pick
 - whole interviews. In 200 runs of each practice case, where half of an affected carton's pairs peel and 1% of any other's, at least 198 end on the planted cause, at most 2 release an affected carton, and they average no more than 13 questions. If every carton is bad, and 40% of pairs peel, at most 2 runs in 200 release one
 - large samples, without dates. With 20, 50, 100, 200 and 999 pairs tested from each of the example's cartons, a bad glue leads in at least 99 runs of 100, and its cartons are always held. With hardly a clean sample to rule out wider causes, it's only level with another in 18 runs at 200 pairs, and in every run at 999
 
