@@ -94,11 +94,9 @@ pub fn Investigation.set_reachable(edit self, carton: Carton, is_reachable: Bool
 // Whether this is the same investigation as `earlier`, and has gained no carton and no sample. A
 // sample that has taken the place of another is a gain.
 pub fn Investigation.has_no_more_than(self, earlier: Investigation) -> Bool {
-  @id == earlier.id
-    and @cartons == earlier.cartons
-    and @samples.all(sample => {
-      @samples.count(it => it == sample) <= earlier.samples.count(it => it == sample)
-    })
+  @id == earlier.id and @cartons == earlier.cartons and @samples.all(sample => {
+    @samples.count(it => it == sample) <= earlier.samples.count(it => it == sample)
+  })
 }
 
 pub spec fn Investigation.can_reach(self, carton: Carton) -> Bool {
