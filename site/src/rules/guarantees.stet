@@ -115,8 +115,10 @@ pub proof fn every_sound_carton_is_released(
     (any it in findings.remaining { it.suspect.cause.touches(carton) }) == culprit.touches(carton)
   }
 
-  prove every it in investigation.samples {
-    (it.is_trace() or it.is_return()) == (it.peeled > 0 and not it.is_weighed())
+  prove every carton in investigation.cartons {
+    culprit.touches(carton) or every it in investigation.samples {
+      if it.carton == carton { (it.peeled > 0) == (it.is_trace() or it.is_return()) }
+    }
   }
 }
 
