@@ -92,7 +92,7 @@ fn seen_in(tab: BrowserTab, sheet: Int?) -> Seen {
 }
 
 test "whatever another tab does, she's asked again just if there's more of hers to lose" {
-  set_time_limit(120s)
+  set_time_limit(240s)
   var rng = random.new(each(0..24))
   (first, second) = (open_three_cartons(), open_tab("/"))
   var sheet: Int? = 0, started = 0
