@@ -2,24 +2,35 @@
 import json
 import test_tabs { BrowserTab, css, open_blank_tab, open_tab, wait }
 import ./rules/evidence { Sample }
-import ./rules/examples { sheet_of }
+import ./rules/examples { sample_from, sheet_of }
 import ./rules/investigation { Investigation }
 import ./rules/practice
 import ./rules/sheet { Carton }
 import ./rules/suspects { Cause }
 
-// Opens a sheet as if it had been saved. Each result is a carton's number, and how many of five
-// pairs peeled.
-pub fn open_sheet(rows: [Str], results: [(Int, Int)], planted: Cause? = none) -> BrowserTab {
-  cartons = sheet_of(rows)
-  samples =
-    results.map(((number, peeled)) => Sample { carton: cartons[number - 1], tested: 5, peeled })
+// Opens a sheet as if it had been saved. Each result is the number in a carton's name, and how many
+// of five pairs peeled.
+pub fn open_cartons(
+  cartons: [Carton],
+  results: [(Int, Int)],
+  planted: Cause? = none,
+) -> BrowserTab {
+  samples = results.map(((number, peeled)) => sample_from(cartons, number, peeled))
   open_saved(Investigation(1, "Week 12", cartons, samples, planted: planted))
 }
 
+// The same, for rows as `sheet_of` takes them.
+pub fn open_sheet(rows: [Str], results: [(Int, Int)], planted: Cause? = none) -> BrowserTab {
+  open_cartons(sheet_of(rows), results, planted: planted)
+}
+
 pub fn open_saved(investigation: Investigation) -> BrowserTab {
+  open_stored(`{"current":` + json.encode(investigation) + "}")
+}
+
+pub fn open_stored(save: Str) -> BrowserTab {
   tab = open_blank_tab()
-  tab.store(:local, "investigation", `{"current":` + json.encode(investigation) + "}")
+  tab.store(:local, "investigation", save)
   tab.visit("/")
   tab
 }
@@ -38,12 +49,22 @@ pub fn cells_of(cartons: [Carton], samples: [Sample] = []) -> Text {
   "carton,glue,press,mold,shift,tested,peeled{date_heading}\n{rows.join("\n")}"
 }
 
-// Opens a sheet as her own.
-pub fn open_pasted(cartons: [Carton], samples: [Sample]) -> BrowserTab {
+// Pastes cells into the start page, without starting on them.
+pub fn paste_cells(cells: Str) -> BrowserTab {
   tab = open_tab("/")
-  tab.paste(css("textarea"), cells_of(cartons, samples))
+  tab.paste(css("textarea"), cells)
+  tab
+}
+
+// Opens cells as her own sheet.
+pub fn open_cells(cells: Str) -> BrowserTab {
+  tab = paste_cells(cells)
   tab.click("Start the interview")
   tab
+}
+
+pub fn open_pasted(cartons: [Carton], samples: [Sample]) -> BrowserTab {
+  open_cells(cells_of(cartons, samples))
 }
 
 // This is small enough to work out by hand. After carton 2's failure, the suspects' odds are:
@@ -61,52 +82,74 @@ pub fn text_of(tab: BrowserTab, selector: Str) -> Text { tab.texts(css(selector)
 
 pub fn asked_carton(tab: BrowserTab) -> Text { text_of(tab, ".carton .id dd") }
 
+// The first few suspects with their chances, or all of them if there are fewer.
+pub fn leaders(tab: BrowserTab, most: Size) -> List<Text> {
+  (names, chances) = (tab.texts(css(".suspects .cause")), tab.texts(css(".suspects .chance")))
+  List.filled_by(min(most, names.size), at => "{names[at]}: {chances[at]}")
+}
+
 pub fn answer(tab: BrowserTab, peeled: Int) {
   if peeled == 0 { tab.click("None peeled") }
   for pair in 1..=peeled { tab.click("Pair {pair} peeled") }
   tab.click(css(".submit"))
 }
 
-// Answers as if the example sheet's glue G-212 were bad. It returns each carton that was asked for,
-// with the chances that were showing.
-pub fn answer_for_bad_glue(tab: BrowserTab) -> List<Text> {
-  var questions = List<Text>()
-  while asked_carton(tab) != "" {
-    questions.push("{asked_carton(tab)}: {text_of(tab, ".suspects li, .chances b")}")
-    answer(tab, if bad_glue_ids().has(asked_carton(tab)) { 2 } else { 0 })
-  }
+// `chances` has the list of suspects and the chart's figures, as they showed while it was asked.
+pub data Question { carton: Text, chances: Text }
 
-  questions
+// Answers 2 pairs for each of the bad cartons, and none for any other, until the interview ends.
+pub fn play(tab: BrowserTab, bad_ids: [Text]) -> List<Question> {
+  var questions = List<Question>()
+  loop {
+    carton = asked_carton(tab)
+    if carton == "" { return questions }
+    questions.push(Question { carton, chances: text_of(tab, ".suspects li, .chances b") })
+    answer(tab, if bad_ids.has(carton) { 2 } else { 0 })
+  }
 }
 
-// Answers 2 pairs for each of the dated example's cartons that the cause touches, and none for any
-// other, until the interview ends. It returns how many questions that took.
-pub fn play_dated(tab: BrowserTab, cause: Cause) -> Int {
-  play(tab, practice.dated_cartons(), cause)
-}
-
-// The same, for any cartons.
-pub fn play(tab: BrowserTab, cartons: [Carton], cause: Cause) -> Int {
-  bad = cartons.filter(carton => cause.touches(carton)).map(carton => carton.id)
-  var questions = 0
-  while asked_carton(tab) != "" {
-    answer(tab, if bad.has(asked_carton(tab)) { 2 } else { 0 })
-    questions += 1
-  }
-
-  questions
+pub fn ids_touched(cause: Cause, cartons: [Carton]) -> List<Text> {
+  cartons.filter(carton => cause.touches(carton)).map(carton => carton.id)
 }
 
 pub fn bad_glue_ids() -> List<Text> {
   practice.cartons().filter(carton => carton.glue == "G-212").map(carton => carton.id)
 }
 
+// Lets the practice bench answer every question.
 pub fn play_to_the_end(tab: BrowserTab) {
   while tab.is_visible("Flex them for me") {
     tab.click("Flex them for me")
     wait(2s)
     tab.click(css(".submit"))
   }
+}
+
+pub const confirm_adding = "Add to the sheet"
+
+pub fn begin_adding(tab: BrowserTab) {
+  tab.click("Sheet")
+  tab.click("Add cartons")
+}
+
+// Pastes cells into "Add cartons", without adding them.
+pub fn offer_cartons(tab: BrowserTab, cells: Str) {
+  begin_adding(tab)
+  expect tab.is_focused(css("textarea"))
+  tab.paste(css("textarea"), cells)
+}
+
+// Adds the cells that were offered, goes back to the interview, and returns what the page said.
+pub fn finish_adding(tab: BrowserTab) -> Text {
+  tab.click(confirm_adding)
+  said = text_of(tab, ".added")
+  tab.click("Interview")
+  said
+}
+
+pub fn add_cartons(tab: BrowserTab, cells: Str) -> Text {
+  offer_cartons(tab, cells)
+  finish_adding(tab)
 }
 
 // The width that a bar is given, to the nearest percent.

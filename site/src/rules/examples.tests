@@ -23,19 +23,23 @@ pub fn small_sheet() -> List<Carton> {
   sheet_of(["A1xD", "A1yN", "A1xN", "A2yD", "B2xD", "B2yN", "C2zD", "C3zN"])
 }
 
-// A sample from the small sheet.
+// A sample from the carton that has this number in its name, such as 3 or C-103.
+pub fn sample_from(cartons: [Carton], number: Int, peeled: Int, of: PairCount = 5) -> Sample {
+  carton = cartons.first_where(it => it.id == "{number}" or it.id == "C-{number}")
+    else panic("the sheet has that carton")
+  Sample { carton, tested: of, peeled }
+}
+
 pub fn sample(carton: Int, peeled: Int, of: PairCount = 5) -> Sample {
-  Sample { carton: small_sheet()[carton - 1], tested: of, peeled }
+  sample_from(small_sheet(), carton, peeled, of: of)
 }
 
-// A sample from the example sheet, by the number in its carton's name.
 pub fn example_sample(carton: Int, peeled: Int, of: PairCount = 5) -> Sample {
-  Sample { carton: practice.cartons()[carton - 101], tested: of, peeled }
+  sample_from(practice.cartons(), carton, peeled, of: of)
 }
 
-// The same, from the example sheet with dates.
 pub fn dated_sample(carton: Int, peeled: Int, of: PairCount = 5) -> Sample {
-  Sample { carton: practice.dated_cartons()[carton - 101], tested: of, peeled }
+  sample_from(practice.dated_cartons(), carton, peeled, of: of)
 }
 
 // The example sheet, as if the whole run had used one batch of glue.

@@ -3,37 +3,16 @@ import test_tabs { BrowserTab, css, open_tab }
 import ../rules/examples { dated_sample, example_sample, glue, mold, press, shift, spell }
 import ../rules/practice
 import ../steps {
-  answer, asked_carton, bad_glue_ids, cells_of, open_case, open_pasted, open_three_cartons, play,
-  text_of,
+  add_cartons, answer, asked_carton, bad_glue_ids, begin_adding, cells_of, confirm_adding,
+  finish_adding, ids_touched, leaders, offer_cartons, open_case, open_pasted, open_three_cartons,
+  paste_cells, play, text_of,
 }
 
 with test_tabs
 
 const headings = "carton,glue,press,mold,shift"
-const confirm = "Add to the sheet"
-
-fn enter(tab: BrowserTab, cells: Str) {
-  tab.click("Sheet")
-  tab.click("Add cartons")
-  expect tab.is_focused(css("textarea"))
-  tab.paste(css("textarea"), cells)
-}
-
-// Adds the cells, and returns what the page says of them.
-fn add(tab: BrowserTab, cells: Str) -> Text {
-  enter(tab, cells)
-  tab.click(confirm)
-  said = text_of(tab, ".added")
-  tab.click("Interview")
-  said
-}
 
 fn totals(tab: BrowserTab) -> Text { text_of(tab, ".totals dd") }
-
-fn leaders(tab: BrowserTab) -> List<Text> {
-  (names, chances) = (tab.texts(css(".suspects .cause")), tab.texts(css(".suspects .chance")))
-  List.filled_by(min(2, names.size), at => "{names[at]}: {chances[at]}")
-}
 
 const trial_run = [
   Carton { id: "C-149", glue: "G-214", press: "4", mold: "M1", shift: "Day" },
@@ -42,8 +21,8 @@ const trial_run = [
 
 fn end_on_press_and_mold() -> BrowserTab {
   tab = open_pasted(practice.cartons(), [example_sample(104, 2)])
-  expect play(tab, practice.cartons(), :single(mold("M5"))) == 11
-  expect leaders(tab) == ["Press 4 / Mold M5: 99%"] and text_of(tab, ".stamp") == "Hold 12 of 48"
+  expect play(tab, ids_touched(:single(mold("M5")), practice.cartons())).size == 11
+  expect leaders(tab, 2) == ["Press 4 / Mold M5: 99%"] and text_of(tab, ".stamp") == "Hold 12 of 48"
   tab
 }
 
@@ -56,19 +35,19 @@ test "a trial run parts a press from its mold, and the interview goes on" {
   samples = text_of(tab, ".samples li")
   tab.click("Report")
   expect tab.is_visible("Inseparable on this sheet")
-  expect add(tab, "{headings}\nC-149,G-214,4,M1,Day\nC-150,G-214,1,M5,Day")
+  expect add_cartons(tab, "{headings}\nC-149,G-214,4,M1,Day\nC-150,G-214,1,M5,Day")
     == "Added 2 cartons, and 2 of them are held."
   for _ in 0..2 {
     expect totals(tab) == "12 | 4 of 210 | 14 of 50" and text_of(tab, ".samples li") == samples
-    expect leaders(tab) == ["Press 4: 45%", "Mold M5: 45%"] and asked_carton(tab) == "C-149"
+    expect leaders(tab, 2) == ["Press 4: 45%", "Mold M5: 45%"] and asked_carton(tab) == "C-149"
     tab.click("Report")
     expect not tab.is_visible("Inseparable on this sheet")
     tab.reload()
   }
 
-  expect play(tab, practice.cartons() + trial_run, :single(mold("M5"))) == 4
+  expect play(tab, ids_touched(:single(mold("M5")), practice.cartons() + trial_run)).size == 4
   for _ in 0..2 {
-    expect text_of(tab, ".verdict h2") == "Mold M5" and leaders(tab) == ["Mold M5: 99%"]
+    expect text_of(tab, ".verdict h2") == "Mold M5" and leaders(tab, 2) == ["Mold M5: 99%"]
     tab.click("See the hold list")
     expect tab.texts(css("td.carton-id"))
       == List.filled_by(12, at => "C-{104 + 4 * at}") + ["C-150"]
@@ -79,28 +58,28 @@ test "a trial run parts a press from its mold, and the interview goes on" {
 test "a file's results become the latest samples" {
   set_time_limit(120s)
   tab = end_on_press_and_mold()
-  tab.click("Sheet")
-  tab.click("Add cartons")
+  begin_adding(tab)
   file = "Peeled,Tested,Shift,Mold,Press,Glue,Carton\n0,10,Day,M1,4,G-214,C-149\n3,10,Day,M5,1,G-214,C-150"
   tab.add_file("trial.csv", "text/csv", file)
   tab.drop_files(css(".own-sheet"), ["trial.csv"])
   expect text_of(tab, ".outcome") == "Found 2 cartons and 2 results."
-  tab.click(confirm)
-  tab.click("Interview")
+  _ = finish_adding(tab)
   expect tab.texts(css(".samples li"))[12..] == ["C-149 none of 10 peeled", "C-150 3 of 10 peeled"]
-  expect leaders(tab)[0] == "Mold M5: 98%" and totals(tab).ends_with("| 14 of 50")
+  expect leaders(tab, 2)[0] == "Mold M5: 98%" and totals(tab).ends_with("| 14 of 50")
   expect asked_carton(tab) == "C-149" and text_of(tab, "h1") == "My production sheet"
 }
 
 test "a new glue is suspected, charted and asked about" {
   set_time_limit(120s)
   tab = open_pasted(practice.cartons(), [example_sample(106, 2)])
-  expect play(tab, practice.cartons(), :single(glue("G-212"))) == 13
+  expect play(tab, bad_glue_ids()).size == 13
   expect text_of(tab, ".stamp") == "Hold 12 of 48"
-  expect add(tab, "{headings}\nC-149,G-212,1,M1,Day\nC-150,G-214,3,M3,Day\nC-151,G-215,3,M3,Day")
-    == "Added 3 cartons, and 2 of them are held."
+  expect add_cartons(
+    tab,
+    "{headings}\nC-149,G-212,1,M1,Day\nC-150,G-214,3,M3,Day\nC-151,G-215,3,M3,Day",
+  ) == "Added 3 cartons, and 2 of them are held."
   expect totals(tab) == "14 | 2 of 204 | 14 of 51" and asked_carton(tab) == "C-151"
-  expect leaders(tab) == ["Glue G-212: 93%", "Glue G-212 and, separately, Glue G-215: 6%"]
+  expect leaders(tab, 2) == ["Glue G-212: 93%", "Glue G-212 and, separately, Glue G-215: 6%"]
   expect tab.texts(css(".names span")).has("Glue G-215")
   tab.click("Report")
   held = bad_glue_ids() + ["C-149", "C-151"]
@@ -113,16 +92,16 @@ test "a new glue is suspected, charted and asked about" {
 test "the next day's cartons show that a spell has ended" {
   set_time_limit(120s)
   tab = open_pasted(practice.dated_cartons(), [dated_sample(125, 2)])
-  expect play(tab, practice.dated_cartons(), spell(none, 6, 7)) == 9
+  expect play(tab, ids_touched(spell(none, 6, 7), practice.dated_cartons())).size == 9
   expect text_of(tab, ".caveat").contains("may still be going on")
   rows = [
     "C-149,G-214,1,M1,Day", "C-150,G-214,2,M2,Day", "C-151,G-214,3,M3,Night",
     "C-152,G-214,4,M5,Night",
   ]
-  expect add(tab, "{headings},date\n{rows.map(row => "{row},2027-01-08").join("\n")}")
+  expect add_cartons(tab, "{headings},date\n{rows.map(row => "{row},2027-01-08").join("\n")}")
     == "Added 4 cartons, and 4 of them are held."
   expect totals(tab) == "10 | 2 of 354 | 28 of 52"
-  expect leaders(tab) == [
+  expect leaders(tab, 2) == [
     "Every carton from 2027-01-06 to 2027-01-07: 49%",
     "Every carton from 2027-01-06 to 2027-01-08: 49%",
   ]
@@ -141,24 +120,22 @@ test "the next day's cartons show that a spell has ended" {
 test "a misspelled press is named as new before its carton is added" {
   set_time_limit(120s)
   tab = open_pasted(practice.dated_cartons(), [dated_sample(126, 2)])
-  _ = play(tab, practice.dated_cartons(), spell(press("2"), 6, 7))
-  enter(tab, "{headings},date\nC-149,G-214,02,M2,Day,2027-01-08")
+  _ = play(tab, ids_touched(spell(press("2"), 6, 7), practice.dated_cartons()))
+  offer_cartons(tab, "{headings},date\nC-149,G-214,02,M2,Day,2027-01-08")
   expect text_of(tab, ".new-conditions")
     == "New to this sheet: Press 02. Check its spelling, since a carton with a misspelled value can be released untested."
   tab.type(css("textarea"), "{headings},date\nC-149,G-214,Press 2,M2,Day,2027-01-08")
   expect tab.count(css(".new-conditions")) == 0
-  tab.click(confirm)
-  expect text_of(tab, ".added") == "Added 1 carton, and it is held."
-  tab.click("Interview")
+  expect finish_adding(tab) == "Added 1 carton, and it is held."
   expect asked_carton(tab) == "C-149"
 }
 
 test "each new condition is named once, and its cartons can still be added" {
   tab = open_pasted(practice.cartons(), [])
-  enter(tab, "{headings}\nC-149,G-215,1,M6,Day\nC-150,G-215,1,M1,Day")
+  offer_cartons(tab, "{headings}\nC-149,G-215,1,M6,Day\nC-150,G-215,1,M1,Day")
   expect text_of(tab, ".new-conditions")
     .starts_with("New to this sheet: Glue G-215, Mold M6. Check their spelling")
-  tab.click(confirm)
+  tab.click(confirm_adding)
   expect totals(tab).ends_with("50 of 50")
 }
 
@@ -179,23 +156,21 @@ test "she's told beforehand of just the conditions that the chart gains" {
 
   tab = open_three_cartons()
   charted = tab.texts(css(".names span"))
-  enter(tab, "{headings}\n{rows.join("\n")}")
+  offer_cartons(tab, "{headings}\n{rows.join("\n")}")
   named = tab.texts(css(".new-conditions .name"))
-  tab.click(confirm)
-  tab.click("Interview")
+  _ = finish_adding(tab)
   expect (charted + named).sorted() == tab.texts(css(".names span")).sorted()
 }
 
 test "the name, the setting and a skipped carton all stay" {
-  tab = open_tab("/")
-  tab.paste(css("textarea"), cells_of(practice.cartons(), [example_sample(106, 2)]))
+  tab = paste_cells(cells_of(practice.cartons(), [example_sample(106, 2)]))
   tab.type("Name", "Week 2")
   tab.click("Start the interview")
   tab.type(css(".severity select"), "about 70% of pairs to peel")
   expect asked_carton(tab) == "C-141"
   tab.click("I can't get this carton")
   expect asked_carton(tab) == "C-126"
-  expect add(tab, "{headings}\nC-149,G-211,3,M3,Day") == "Added 1 carton, and it is held."
+  expect add_cartons(tab, "{headings}\nC-149,G-211,3,M3,Day") == "Added 1 carton, and it is held."
   for _ in 0..2 {
     expect text_of(tab, "h1") == "Week 2" and text_of(tab, ".skipped button") == "Bring back C-141"
     expect tab.value(css(".severity select")) == "severe"
@@ -222,9 +197,9 @@ test "cells that are refused or canceled change nothing" {
   ]
 
   for (cells, outcome) in attempts {
-    enter(tab, cells)
+    offer_cartons(tab, cells)
     expect text_of(tab, ".outcome") == outcome and tab.value(css("textarea")) == cells
-    expect tab.is_disabled(confirm) == not outcome.starts_with("Found")
+    expect tab.is_disabled(confirm_adding) == not outcome.starts_with("Found")
     tab.click("Cancel")
     expect totals(tab).ends_with("48 of 48") and text_of(tab, ".added") == ""
     expect tab.stored(:local, "investigation") == saved
@@ -237,24 +212,24 @@ test "cells that are refused or canceled change nothing" {
 test "a second day's headings are refused, and don't release its bad carton" {
   set_time_limit(120s)
   tab = open_pasted(practice.cartons(), [example_sample(133, 2)])
-  _ = play(tab, practice.cartons(), :together(glue("G-214"), shift("Night")))
-  enter(
+  _ = play(tab, ids_touched(:together(glue("G-214"), shift("Night")), practice.cartons()))
+  offer_cartons(
     tab,
     "{headings}\nC-149,G-211,1,M1,Day\ncarton,shift,glue,press,mold\nC-150,Night,G-214,1,M1",
   )
   expect text_of(tab, ".outcome").starts_with("Line 3 repeats the headings.")
-  expect tab.is_disabled(confirm) and totals(tab).ends_with("6 of 48")
+  expect tab.is_disabled(confirm_adding) and totals(tab).ends_with("6 of 48")
 }
 
 test "a sheet of 1,999 cartons takes one more, but not two" {
   set_time_limit(120s)
   cartons = List.filled_by(1999, at => Carton { ..trial_run[at % 2], id: "{at}" })
   tab = open_pasted(cartons, [])
-  enter(tab, "{headings}\nC-149,G-214,4,M1,Day\nC-150,G-214,1,M5,Day")
+  offer_cartons(tab, "{headings}\nC-149,G-214,4,M1,Day\nC-150,G-214,1,M5,Day")
   expect text_of(tab, ".outcome").starts_with("This page can take 2,000 cartons.")
-  expect tab.is_disabled(confirm)
+  expect tab.is_disabled(confirm_adding)
   tab.type(css("textarea"), "{headings}\nC-149,G-214,4,M1,Day")
-  tab.click(confirm)
+  tab.click(confirm_adding)
   expect totals(tab).ends_with("2000 of 2000")
 }
 
@@ -265,8 +240,8 @@ test "cartons that can't be saved aren't added, and no sample is lost with them"
   saved = tab.stored(:local, "investigation")
   tab.set_storage_full(true)
   answer(tab, 0)
-  enter(tab, fourth_carton)
-  tab.click(confirm)
+  offer_cartons(tab, fourth_carton)
+  tab.click(confirm_adding)
   expect text_of(tab, "dialog [role=alert].danger")
     == "This browser couldn't save the new cartons, so none were added."
   expect tab.value(css("textarea")) == fourth_carton and text_of(tab, ".added") == ""
@@ -276,7 +251,7 @@ test "cartons that can't be saved aren't added, and no sample is lost with them"
   tab.set_storage_full(false)
   tries_again = each(true, false)
   if tries_again {
-    tab.click(confirm)
+    tab.click(confirm_adding)
   } else {
     tab.click("Cancel")
     tab.click("Interview")
@@ -295,14 +270,14 @@ test "cartons that can't be saved aren't added, and no sample is lost with them"
 test "three tabs record and add at once, and none loses another's work or adds a carton twice" {
   (first, second, third) = (open_three_cartons(), open_tab("/"), open_tab("/"))
   third.click("Pair 1 peeled")
-  enter(first, fourth_carton)
-  enter(second, "{fourth_carton}\n5,C,1,x,D")
-  first.click(confirm)
+  offer_cartons(first, fourth_carton)
+  offer_cartons(second, "{fourth_carton}\n5,C,1,x,D")
+  first.click(confirm_adding)
   expect text_of(second, ".outcome") == "Line 2 has carton 4, which is already on the sheet."
-  expect second.is_disabled(confirm)
+  expect second.is_disabled(confirm_adding)
   second.type(css("textarea"), "{headings}\n5,C,1,x,D")
   third.click("Record: 1 of 5 peeled")
-  second.click(confirm)
+  second.click(confirm_adding)
   for tab in [first, second, third] {
     tab.reload()
     expect text_of(tab, ".samples li") == "2 2 of 5 peeled | 4 3 of 5 peeled | 1 1 of 5 peeled"
@@ -312,17 +287,17 @@ test "three tabs record and add at once, and none loses another's work or adds a
 
 test "cells that were meant for one investigation aren't offered to the next" {
   (first, second) = (open_three_cartons(), open_tab("/"))
-  enter(first, fourth_carton)
-  expect first.is_visible(confirm)
+  offer_cartons(first, fourth_carton)
+  expect first.is_visible(confirm_adding)
   for button in ["Start page", "The usual companions", "Replace it"] { second.click(button) }
-  expect not first.is_visible(confirm) and totals(first).ends_with("48 of 48")
+  expect not first.is_visible(confirm_adding) and totals(first).ends_with("48 of 48")
 }
 
 test "a half-marked sample and a removed one's Undo both outlast an addition" {
   tab = open_three_cartons()
   tab.click("Pair 1 peeled")
   tab.click("Remove sample 1")
-  _ = add(tab, fourth_carton)
+  _ = add_cartons(tab, fourth_carton)
   tab.click("Undo")
   tab.click("Record: 1 of 5 peeled")
   expect text_of(tab, ".samples li") == "2 2 of 5 peeled | 4 3 of 5 peeled | 1 1 of 5 peeled"
@@ -331,7 +306,7 @@ test "a half-marked sample and a removed one's Undo both outlast an addition" {
 test "the dialog fits a phone, and Escape cancels it" {
   tab = open_three_cartons()
   tab.resize(360, 640)
-  enter(tab, fourth_carton)
+  offer_cartons(tab, fourth_carton)
   box = tab.bounding_box(css(".adding"))
   expect box.x >= 0.0 and box.x + box.width <= 360.0
   expect not tab.overflows_horizontally(css(".adding"))

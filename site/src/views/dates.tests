@@ -4,16 +4,9 @@ import ../rules/evidence { Sample }
 import ../rules/examples { dated_sample, example_sample }
 import ../rules/practice { dated_cartons }
 import ../rules/sheet { Carton }
-import ../steps { asked_carton, cells_of, open_pasted, text_of }
+import ../steps { asked_carton, cells_of, open_cells, open_pasted, paste_cells, text_of }
 
 with test_tabs
-
-fn paste_sheet(cells: Str) -> BrowserTab {
-  tab = open_tab("/")
-  tab.paste(css("textarea"), cells)
-  tab.click("Start the interview")
-  tab
-}
 
 fn with_third_date(date: Str) -> Text {
   cells_of(dated_cartons()).replace("M3,Day,,,2027-01-04", "M3,Day,,,{date}")
@@ -30,8 +23,7 @@ test "a sheet with a bad date is refused for that line, and stays in the box" {
     ("?", "has “?” for its date"),
     ("", "has no date"),
   )
-  tab = open_tab("/")
-  tab.paste(css("textarea"), with_third_date(date))
+  tab = paste_cells(with_third_date(date))
   expect text_of(tab, ".outcome")
     == "Line 4 {problem}. Write each date as a real day, like 2027-01-04, or else remove the date column."
   expect tab.is_disabled("Start the interview")
@@ -41,14 +33,14 @@ test "a sheet with a bad date is refused for that line, and stays in the box" {
 test "with no dates, or only one, the example has the suspects and the question that it always had" {
   lines = cells_of(practice.cartons(), [example_sample(106, 2)]).lines()
   (heading, cell) = each(("", ""), (",date", ","), (",date", ",n/a"), (",date", ",2027-01-04"))
-  tab = paste_sheet("{lines[0]}{heading}\n{lines[1..].map(line => "{line}{cell}").join("\n")}")
+  tab = open_cells("{lines[0]}{heading}\n{lines[1..].map(line => "{line}{cell}").join("\n")}")
   expect text_of(tab, ".totals dd") == "1 | 191 of 191 | 48 of 48" and asked_carton(tab) == "C-141"
   expect text_of(tab, ".suspects li:first-child .cause") == "Glue G-212"
   expect text_of(tab, ".suspects li:first-child .chance") == "10%"
 }
 
 test "a carton's date is on the bench and on the sheet, without its time" {
-  tab = paste_sheet(with_third_date(each("2027-01-04 06:30", "2027-01-04T06:30:00")))
+  tab = open_cells(with_third_date(each("2027-01-04 06:30", "2027-01-04T06:30:00")))
   tab.click("Sheet")
   tab.type(css("input[type=search]"), "C-103")
   expect text_of(tab, "tbody td")

@@ -1,22 +1,12 @@
 // What the page makes of a fault that's in every carton.
-import test_tabs { BrowserTab, css }
-import ../rules/evidence { Sample }
+import test_tabs { css }
 import ../rules/examples { one_glue_sheet }
-import ../rules/investigation { Investigation }
 import ../rules/practice
-import ../rules/sheet { Carton }
-import ../steps { answer, asked_carton, open_saved, open_sheet, text_of }
+import ../steps { answer, asked_carton, open_cartons, open_sheet, play, text_of }
 
 with test_tabs
 
 const warning = "This sheet can't tell it from anything else that all the cartons shared, such as the soles' supplier."
-
-// Each result is the number in a carton's name, and how many of five pairs peeled.
-fn open_with(cartons: [Carton], results: [(Int, Int)]) -> BrowserTab {
-  samples =
-    results.map(((number, peeled)) => Sample { carton: cartons[number - 101], tested: 5, peeled })
-  open_saved(Investigation(1, "Week 12", cartons, samples))
-}
 
 // They're all from presses 1 and 2, so they say nothing of the other 24 cartons.
 fn thirteen_results() -> List<(Int, Int)> {
@@ -29,7 +19,7 @@ fn ids_from(presses: [Str]) -> List<Text> {
 }
 
 test "a glue that every carton had leads two presses that fit no better" {
-  tab = open_with(one_glue_sheet(), thirteen_results())
+  tab = open_cartons(one_glue_sheet(), thirteen_results())
   expect text_of(tab, ".totals dd") == "13 | 2 of 98 | 48 of 48"
   expect text_of(tab, ".suspects .cause") == "Glue G-211 | Press 1 and, separately, Press 2"
   expect text_of(tab, ".suspects .chance") == "94% | 6%"
@@ -37,7 +27,7 @@ test "a glue that every carton had leads two presses that fit no better" {
 }
 
 test "it takes clean samples from the other presses to get their cartons off hold" {
-  tab = open_with(one_glue_sheet(), thirteen_results())
+  tab = open_cartons(one_glue_sheet(), thirteen_results())
   answer(tab, 0)
   expect text_of(tab, ".suspects .cause") == "Glue G-211 | Press 1 and, separately, Press 2"
   expect text_of(tab, ".suspects .chance") == "58% | 41%" and asked_carton(tab) == "C-104"
@@ -52,11 +42,8 @@ test "it takes clean samples from the other presses to get their cartons off hol
 }
 
 test "one bad press is still found on a sheet with one glue" {
-  tab = open_with(one_glue_sheet(), [(106, 2)])
-  while asked_carton(tab) != "" {
-    answer(tab, if ids_from(["2"]).has(asked_carton(tab)) { 2 } else { 0 })
-  }
-
+  tab = open_cartons(one_glue_sheet(), [(106, 2)])
+  _ = play(tab, ids_from(["2"]))
   expect text_of(tab, ".verdict h2") == "Press 2" and text_of(tab, ".stamp") == "Hold 12 of 48"
   expect tab.count(css(".caveat, .all-held")) == 0
   tab.click("See the hold list")
@@ -64,14 +51,14 @@ test "one bad press is still found on a sheet with one glue" {
 }
 
 test "a fault in every carton is a suspect even if they share nothing on the sheet" {
-  tab = open_with(practice.cartons(), thirteen_results())
+  tab = open_cartons(practice.cartons(), thirteen_results())
   expect text_of(tab, ".totals dd") == "13 | 3 of 191 | 48 of 48"
   expect text_of(tab, ".suspects li:first-child .cause") == "Something in every carton"
   expect text_of(tab, ".suspects li:first-child .chance") == "89%"
 }
 
 test "two samples that happen to be clean release nothing" {
-  tab = open_with(if each(true, false) { one_glue_sheet() } else { practice.cartons() }, [(106, 2)])
+  tab = open_cartons(each(one_glue_sheet(), practice.cartons()), [(106, 2)])
   var questions = 0
   while asked_carton(tab) != "" {
     questions += 1
@@ -82,7 +69,7 @@ test "two samples that happen to be clean release nothing" {
 }
 
 test "if every carton has peeled, the glue that they all had is the explanation" {
-  tab = open_with(one_glue_sheet(), List.filled_by(48, at => (101 + at, 3)))
+  tab = open_cartons(one_glue_sheet(), List.filled_by(48, at => (101 + at, 3)))
   expect text_of(tab, ".verdict h2") == "Glue G-211" and asked_carton(tab) == ""
   expect text_of(tab, ".suspects .cause") == "Glue G-211 | Something not on the sheet"
   expect text_of(tab, ".suspects .chance") == ">99% | <1%"
@@ -97,7 +84,7 @@ test "if every carton has peeled, the glue that they all had is the explanation"
 }
 
 test "a report that's read midway has the warning too" {
-  tab = open_with(one_glue_sheet(), thirteen_results())
+  tab = open_cartons(one_glue_sheet(), thirteen_results())
   tab.click("Report")
   expect text_of(tab, ".caveat") == warning and tab.count(css(".all-held")) == 0
 }

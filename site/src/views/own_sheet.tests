@@ -1,9 +1,9 @@
-import test_tabs { BrowserTab, css, open_blank_tab, open_tab }
+import test_tabs { BrowserTab, css, open_tab }
 import ../rules/examples { example_sample }
 import ../rules/sheet { Carton }
 import ../steps {
-  answer, answer_for_bad_glue, asked_carton, bad_glue_ids, cells_of, open_case, open_pasted,
-  open_three_cartons, text_of,
+  answer, asked_carton, bad_glue_ids, cells_of, open_case, open_pasted, open_stored,
+  open_three_cartons, paste_cells, play, text_of,
 }
 import ./sheet_form { max_file_bytes }
 
@@ -38,7 +38,7 @@ test "her own sheet starts at 20%, and finds a bad glue that peels that many" {
   tab = open_pasted(practice.cartons(), [example_sample(106, 2)])
   expect setting(tab) == "occasional"
   expect asked_carton(tab) == "C-141" and text_of(tab, "output") == "10 pairs"
-  expect answer_for_bad_glue(tab).size == 13
+  expect play(tab, bad_glue_ids()).size == 13
   expect text_of(tab, ".verdict h2") == "Glue G-212" and text_of(tab, ".suspects .chance") == "99%"
   tab.click("See the hold list")
   expect tab.texts(css("td.carton-id")) == bad_glue_ids()
@@ -53,9 +53,7 @@ test "a practice case starts at 40%" {
 const earlier_save = `{"current":{"id":1,"title":"Week 9","cartons":[{"id":"1","glue":"A","press":"1","mold":"x","shift":"D"},{"id":"2","glue":"?","press":"1","mold":"x","shift":"D"}],"samples":[{"carton":{"id":"1","glue":"A","press":"1","mold":"x","shift":"D"},"tested":5,"peeled":2}],"out_of_reach":[],"severity":"frequent"}}`
 
 test "a saved investigation opens with its own setting and cartons" {
-  tab = open_blank_tab()
-  tab.store(:local, "investigation", earlier_save)
-  tab.visit("/")
+  tab = open_stored(earlier_save)
   expect setting(tab) == "frequent" and text_of(tab, "output") == "5 pairs"
   expect text_of(tab, ".names span") == "Glue ? | Glue A | Press 1 | Mold x | Shift D"
 }
@@ -72,10 +70,8 @@ test "a mistake in the sheet is pointed out, and can be mended in place" {
 
 test "a second row of headings is refused, however it's worded" {
   again = each("carton,shift,glue,press,mold", "Carton No.,Adhesive,Press,Mould,Shift")
-  tab = open_tab("/")
-  tab.paste(
-    paste_box,
-    "carton,glue,press,mold,shift\nC-149,G-211,1,M1,Day\n{again}\nC-150,Night,G-214,1,M1",
+  tab = paste_cells(
+    "carton,glue,press,mold,shift\nC-149,G-211,1,M1,Day\n{again}\nC-150,Night,G-214,1,M1"
   )
   expect text_of(tab, ".outcome").starts_with("Line 3 repeats the headings.")
   expect tab.is_disabled("Start the interview")
@@ -90,8 +86,7 @@ fn with_three_glues_as(glue: Str) -> Text {
 
 test "a sheet with an unknown glue is refused at its first such line, and stays in the box" {
   glue = each("?", "-", "N/A", "#N/A", "Unknown", "TBD")
-  tab = open_tab("/")
-  tab.paste(paste_box, with_three_glues_as(glue))
+  tab = paste_cells(with_three_glues_as(glue))
   expect text_of(tab, ".outcome") == "Line 4 has an unknown glue, “{glue}”. {advice}"
   expect tab.is_disabled("Start the interview")
   expect tab.value(paste_box) == with_three_glues_as(glue)
@@ -101,31 +96,27 @@ test "a spreadsheet's error isn't taken for a glue" {
   glue = each("#REF!", "#name?", "NULL")
   var cartons = practice.cartons()
   cartons[44].glue = glue
-  tab = open_tab("/")
-  tab.paste(paste_box, cells_of(cartons))
+  tab = paste_cells(cells_of(cartons))
   expect text_of(tab, ".outcome") == "Line 46 has an unknown glue, “{glue}”. {advice}"
 }
 
 test "a press #1 and a mold NA are real, and a mold that's always NULL was never recorded" {
   var cartons = practice.cartons()
   (cartons[44].press, cartons[44].mold) = ("#1", "NA")
-  tab = open_tab("/")
-  tab.paste(paste_box, cells_of(cartons))
+  tab = paste_cells(cells_of(cartons))
   expect text_of(tab, ".outcome") == "Found 48 cartons, 18 conditions and 0 results."
   tab.type(paste_box, cells_of(practice.cartons().map(carton => Carton { ..carton, mold: "NULL" })))
   expect text_of(tab, ".outcome") == "Found 48 cartons, 12 conditions and 0 results."
 }
 
 test "anything else is a real glue" {
-  tab = open_tab("/")
-  tab.paste(paste_box, with_three_glues_as(each("NA", "G-2?")))
+  tab = paste_cells(with_three_glues_as(each("NA", "G-2?")))
   expect text_of(tab, ".outcome") == "Found 48 cartons, 17 conditions and 0 results."
 }
 
 test "a plant that doesn't record its molds can say so in every row, but not in some" {
   var cartons = practice.cartons().map(carton => Carton { ..carton, mold: "n/a" })
-  tab = open_tab("/")
-  tab.paste(paste_box, cells_of(cartons))
+  tab = paste_cells(cells_of(cartons))
   expect text_of(tab, ".outcome") == "Found 48 cartons, 12 conditions and 0 results."
   cartons[0].mold = "M1"
   tab.type(paste_box, "")
@@ -187,9 +178,7 @@ test "Undo doesn't put a sample into a later investigation of the same sheet" {
 }
 
 test "a damaged save is reported, and she can start again" {
-  tab = open_blank_tab()
-  tab.store(:local, "investigation", `{"current":{"id":1,"title":"x","cartons":[]}}`)
-  tab.visit("/")
+  tab = open_stored(`{"current":{"id":1,"title":"x","cartons":[]}}`)
   expect tab.is_visible("The investigation that was saved in this browser can't be read.")
   tab.click("Never seen apart")
   tab.reload()

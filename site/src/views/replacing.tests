@@ -3,7 +3,9 @@ import random
 import test_tabs { BrowserTab, css, open_tab }
 import ../rules/examples { example_sample, mold }
 import ../rules/practice
-import ../steps { answer, cells_of, open_pasted, open_three_cartons, play, text_of }
+import ../steps {
+  add_cartons, answer, cells_of, ids_touched, open_pasted, open_three_cartons, play, text_of,
+}
 
 with test_tabs
 
@@ -27,7 +29,7 @@ test "a sheet that another tab has started isn't erased until she's asked about 
   (first, second) = (open_pasted(practice.cartons(), [example_sample(106, 2)]), open_tab("/"))
   ask_to_replace(first)
   replace_with_own(second, "Week 2", cells_of(practice.cartons(), [example_sample(104, 2)]))
-  _ = play(second, practice.cartons(), :single(mold("M5")))
+  _ = play(second, ids_touched(:single(mold("M5")), practice.cartons()))
   saved = second.stored(:local, "investigation")
   first.click("Replace it")
   expect first.stored(:local, "investigation") == saved
@@ -108,9 +110,7 @@ test "whatever another tab does, she's asked again just if there's more of hers 
         :remove => if second.is_visible("Remove sample 1") { second.click("Remove sample 1") }
         :add_carton => if sheet is not none {
           id = second.count(css(".column")) + 1
-          for button in ["Sheet", "Add cartons"] { second.click(button) }
-          second.paste(css("textarea"), "carton,glue,press,mold,shift\n{id},B,1,x,D")
-          for button in ["Add to the sheet", "Interview"] { second.click(button) }
+          _ = add_cartons(second, "carton,glue,press,mold,shift\n{id},B,1,x,D")
         }
         :change_setting => second.type(css(".severity select"), "about 70% of pairs to peel")
         :start_again => {

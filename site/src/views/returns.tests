@@ -1,8 +1,11 @@
 // What the page makes of peeled pairs that have no number tested.
-import test_tabs { BrowserTab, css, open_blank_tab, open_tab }
-import ../rules/examples { example_sample, glue }
+import test_tabs { css }
+import ../rules/examples { example_sample }
 import ../rules/practice
-import ../steps { answer, asked_carton, bad_glue_ids, open_pasted, play, text_of }
+import ../steps {
+  answer, asked_carton, bad_glue_ids, finish_adding, offer_cartons, open_cells, open_pasted,
+  open_stored, paste_cells, play, text_of,
+}
 
 with test_tabs
 
@@ -19,13 +22,6 @@ fn example_cells(tested: Int? = none) -> Text {
   "{lines[0]},peeled{if tested is none { "" } else { ",tested" }}\n{rows.join("\n")}"
 }
 
-fn open_cells(cells: Str) -> BrowserTab {
-  tab = open_tab("/")
-  tab.paste(css("textarea"), cells)
-  tab.click("Start the interview")
-  tab
-}
-
 test "a few stray returns don't hide a bad glue" {
   set_time_limit(120s)
   tab = open_cells(example_cells())
@@ -35,7 +31,7 @@ test "a few stray returns don't hide a bad glue" {
     tab.reload()
   }
 
-  expect play(tab, practice.cartons(), :single(glue("G-212"))) == 13
+  expect play(tab, bad_glue_ids()).size == 13
   for _ in 0..2 {
     expect text_of(tab, ".verdict h2") == "Glue G-212"
     expect text_of(tab, ".suspects .chance") == "99%"
@@ -59,18 +55,14 @@ test "the same numbers are weighed if they have a number tested" {
 test "added cartons with returns are held, and leave the verdict as it was" {
   set_time_limit(120s)
   tab = open_pasted(practice.cartons(), [example_sample(106, 2)])
-  expect play(tab, practice.cartons(), :single(glue("G-212"))) == 13
-  tab.click("Sheet")
-  tab.click("Add cartons")
-  tab.paste(
-    css("textarea"),
+  expect play(tab, bad_glue_ids()).size == 13
+  offer_cartons(
+    tab,
     "carton,glue,press,mold,shift,peeled\nC-149,G-211,1,M1,Day,2\nC-150,G-213,3,M3,Day,4",
   )
   expect text_of(tab, ".outcome")
     .starts_with("Found 2 cartons and 2 results. 2 results are returns")
-  tab.click("Add to the sheet")
-  expect text_of(tab, ".added") == "Added 2 cartons, and 2 of them are held."
-  tab.click("Interview")
+  expect finish_adding(tab) == "Added 2 cartons, and 2 of them are held."
   expect text_of(tab, ".suspects .cause") == "Glue G-212"
   expect text_of(tab, ".suspects .chance") == "99%" and text_of(tab, ".stamp") == "Hold 14 of 50"
   expect text_of(tab, ".returned") == "none returned | 6 returned"
@@ -79,8 +71,7 @@ test "added cartons with returns are held, and leave the verdict as it was" {
 const three_cartons = "carton,glue,press,mold,shift,peeled\n1,A,1,x,D,3\n2,A,2,x,D,0\n3,B,2,x,D,1"
 
 test "she's told how many results are returns before she starts" {
-  tab = open_tab("/")
-  tab.paste(css("textarea"), example_cells())
+  tab = paste_cells(example_cells())
   expect text_of(tab, ".outcome")
     == "Found 48 cartons, 16 conditions and 16 results. 16 results are returns, with no number tested. They hold their cartons, but don't steer the questions."
   tab.type(
@@ -132,9 +123,7 @@ const earlier_save = `{"current":{"id":1,"title":"Week 9","cartons":[{"id":"1","
 
 // The odds are glue A 1, every carton 1, off the sheet 0.66 and glue B 0.008.
 test "a sample that's already saved keeps its weight" {
-  tab = open_blank_tab()
-  tab.store(:local, "investigation", earlier_save)
-  tab.visit("/")
+  tab = open_stored(earlier_save)
   expect text_of(tab, ".samples li") == "1 3 of 3 peeled"
   expect text_of(tab, ".suspects .chance") == "37% | 37% | 25% | <1%"
 }

@@ -1,21 +1,17 @@
 // Whole interviews on dated sheets, and what the page says of a spell.
-import test_tabs { BrowserTab, css, open_tab }
+import test_tabs { BrowserTab, css }
 import ../rules/evidence { Sample }
 import ../rules/examples { dated_sample, glue, press, sheet_of, spell, with_days }
 import ../rules/practice { dated_cartons }
 import ../rules/suspects { Cause }
 import ../steps {
-  answer, asked_carton, open_case, open_pasted, play_dated, play_to_the_end, text_of,
+  answer, asked_carton, ids_touched, leaders, open_case, open_cells, open_pasted, play,
+  play_to_the_end, text_of,
 }
 
 with test_tabs
 
 fn open_dated(samples: [Sample]) -> BrowserTab { open_pasted(dated_cartons(), samples) }
-
-fn leaders(tab: BrowserTab, count: Size) -> List<Text> {
-  (names, chances) = (tab.texts(css(".suspects .cause")), tab.texts(css(".suspects .chance")))
-  List.filled_by(count, at => "{names[at]}: {chances[at]}")
-}
 
 const either_side = "Dates can't show the hour at which a fault began or ended, so cartons from the days on either side may be partly affected."
 
@@ -24,7 +20,7 @@ test "a press that ran cold for two days is found, and just those cartons are he
   tab = open_dated([dated_sample(113, 2), dated_sample(133, 2)])
   expect leaders(tab, 3) == ["Press 1: 17%", "Mold M2: 17%", "Something in every carton: 17%"]
   expect text_of(tab, ".totals dd") == "2 | 121 of 306 | 48 of 48" and asked_carton(tab) == "C-106"
-  expect play_dated(tab, spell(press("1"), 5, 6)) == 10
+  expect play(tab, ids_touched(spell(press("1"), 5, 6), dated_cartons())).size == 10
   for _ in 0..2 {
     expect text_of(tab, ".verdict h2") == "Press 1 from 2027-01-05 to 2027-01-06"
     expect text_of(tab, ".summary").starts_with("Its chance is 93%")
@@ -57,7 +53,7 @@ test "a practice case has that sheet, those complaints and that cause" {
 test "two damp days at the end of the sheet are found" {
   set_time_limit(120s)
   tab = open_dated([dated_sample(125, 2)])
-  expect play_dated(tab, spell(none, 6, 7)) == 9
+  expect play(tab, ids_touched(spell(none, 6, 7), dated_cartons())).size == 9
   expect text_of(tab, ".verdict h2") == "Every carton from 2027-01-06 to 2027-01-07"
   expect text_of(tab, ".summary").starts_with("Its chance is 97%")
   expect tab.texts(css(".caveat")) == [
@@ -72,7 +68,7 @@ test "a glue that's bad on every day is still found, with no warning about dates
   set_time_limit(120s)
   tab = open_dated([dated_sample(106, 2)])
   expect asked_carton(tab) == "C-142"
-  expect play_dated(tab, :single(glue("G-212"))) == 14
+  expect play(tab, ids_touched(:single(glue("G-212")), dated_cartons())).size == 14
   expect leaders(tab, 1) == ["Glue G-212: 99%"] and text_of(tab, ".stamp") == "Hold 12 of 48"
   expect tab.count(css(".caveat")) == 0
 }
@@ -94,8 +90,7 @@ test "a spell starts level with two separate faults, whatever the order of the r
 }
 
 test "a glue that had two days to itself names the suspect, and shares it with those days" {
-  tab = open_tab("/")
-  tab.paste(css("textarea"), """
+  tab = open_cells("""
     carton,glue,press,mold,shift,date,tested,peeled
     1,A,1,x,D,2027-01-29,10,0
     2,A,2,y,N,2027-01-29,10,0
@@ -106,7 +101,6 @@ test "a glue that had two days to itself names the suspect, and shares it with t
     7,C,1,x,N,2027-02-03,10,0
     8,C,2,y,D,2027-02-03,10,0
     """)
-  tab.click("Start the interview")
   expect text_of(tab, ".totals dd") == "8 | 1 of 82 | 4 of 8" and leaders(tab, 1) == ["Glue B: 99%"]
   expect text_of(tab, ".caveat")
     == "It's inseparable from whatever touches the same cartons: Every carton from 2027-02-01 to 2027-02-02."
@@ -185,9 +179,7 @@ test "a month of a thousand cartons can be opened, tested and reported on" {
   })
 
   expect rows[500] == "C500,G5,4,M17,A,2027-01-16,5,2"
-  tab = open_tab("/")
-  tab.paste(css("textarea"), "carton,glue,press,mold,shift,date,tested,peeled\n{rows.join("\n")}")
-  tab.click("Start the interview")
+  tab = open_cells("carton,glue,press,mold,shift,date,tested,peeled\n{rows.join("\n")}")
   expect text_of(tab, ".totals dd") == "1 | 18339 of 18339 | 1000 of 1000"
   expect asked_carton(tab) == "C628"
   answer(tab, 0)

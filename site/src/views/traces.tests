@@ -4,9 +4,7 @@ import ../rules/evidence { PairCount, Sample }
 import ../rules/examples { example_sample, sheet_of }
 import ../rules/investigation { Investigation }
 import ../rules/practice
-import ../steps {
-  answer_for_bad_glue, asked_carton, bad_glue_ids, open_pasted, open_saved, text_of,
-}
+import ../steps { asked_carton, bad_glue_ids, open_pasted, open_saved, play, text_of }
 
 with test_tabs
 
@@ -34,11 +32,11 @@ test "a trace changes no question and no chance, but its carton is held" {
   set_time_limit(120s)
   trace = each(example_sample(101, 1, of: 20), example_sample(101, 5, of: 100))
   plain = open_example([example_sample(106, 2)])
-  questions = answer_for_bad_glue(plain)
+  questions = play(plain, bad_glue_ids())
   plain.store(:local, "investigation", none)
   plain.close()
   tab = open_example([trace, example_sample(106, 2)])
-  expect answer_for_bad_glue(tab) == questions
+  expect play(tab, bad_glue_ids()) == questions
   expect text_of(tab, ".verdict h2") == "Glue G-212" and text_of(tab, ".suspects .chance") == "99%"
   tab.click("See the hold list")
   expect tab.texts(css("td.carton-id")) == [Text("C-101")] + bad_glue_ids()
