@@ -2,26 +2,14 @@ import json
 import ./evidence { PairCount, Sample, Severity }
 import ./examples { Recipe, glue, press, sample, sheet_from, sheet_of, small_sheet }
 import ./sheet_csv
+import ./interviews { drawn_samples, findings_of, investigation_of, play, steady_sample }
 
-fn with_samples(samples: [Sample]) -> Investigation {
-  Investigation(1, "Test", small_sheet(), samples)
-}
-
-fn findings_of(investigation: Investigation) -> Findings {
-  assess(investigation, survey(investigation.cartons))
-}
+fn with_samples(samples: [Sample]) -> Investigation { investigation_of(small_sheet(), samples) }
 
 // Answers each question truthfully, for a plant where glue A is bad.
 fn finish(edit investigation: Investigation) -> Findings {
-  while findings_of(investigation).next is some(carton) {
-    investigation.record(Sample {
-      carton,
-      tested: 5,
-      peeled: if carton.glue == "A" { 3 } else { 0 },
-    })
-  }
-
-  findings_of(investigation)
+  sheet = survey(investigation.cartons)
+  play(edit investigation, sheet, carton => steady_sample(carton, carton.glue == "A", 3))
 }
 
 test "an interview settles on the cause, and holds just its cartons" {
@@ -57,7 +45,7 @@ test "a cleared suspect keeps its share of the chances" {
 
 test "a suspect's conditions are shared from a chance of exactly 5%" {
   sheet = survey(sheet_of(["A1xD", "A1yN", "B1xN", "B1yD", "C2xD", "C3yN", "D2xN", "D3yD"]))
-  findings = assess(Investigation(1, "Test", sheet.cartons, []), sheet)
+  findings = assess(investigation_of(sheet.cartons, []), sheet)
   standing = findings.standing_of(:single(press("1")))
   shared = [0, 1].map(extra => {
     Findings {
@@ -76,7 +64,7 @@ test "clean samples alone support no explanation" {
 }
 
 test "a sheet of one carton has nothing to ask, and holds it" {
-  findings = findings_of(Investigation(1, "Test", sheet_of(["A1xD"]), [sample(1, 1)]))
+  findings = findings_of(investigation_of(sheet_of(["A1xD"]), [sample(1, 1)]))
   expect findings.next is none and findings.held.size == 1
   expect findings.leader().suspect.cause == :single(glue("A"))
 }
@@ -89,17 +77,6 @@ test "a saved investigation reads back, unless a sample is from another sheet" {
     is none
 }
 
-// Each result picks a carton, and says whether it peeled.
-fn drawn_samples(cartons: [Carton], results: [(u8, Bool)]) -> List<Sample> {
-  results[..min(results.size, 12)].map(((at, has_peeled)) => {
-    Sample {
-      carton: cartons[Int(at) % cartons.size],
-      tested: 5,
-      peeled: if has_peeled { 3 } else { 0 },
-    }
-  })
-}
-
 test "the hold list covers every cause of every remaining suspect" (
   first: Recipe,
   others: [Recipe],
@@ -107,7 +84,7 @@ test "the hold list covers every cause of every remaining suspect" (
 ) {
   cartons = sheet_from(first, others)
   samples = drawn_samples(cartons, results)
-  findings = findings_of(Investigation(1, "Test", cartons, samples))
+  findings = findings_of(investigation_of(cartons, samples))
   var expected = Set.of(samples.filter(it => it.peeled > 0).map(it => it.carton.id))
   for standing in findings.remaining {
     for cause in [standing.suspect.cause] + standing.suspect.lookalikes {
@@ -130,8 +107,7 @@ test "traces change nothing but which cartons failed, and those are held" (
   severity: Severity,
 ) {
   cartons = sheet_from(first, others)
-  var investigation = Investigation(1, "Test", cartons, drawn_samples(cartons, results))
-  investigation.severity = severity
+  var investigation = investigation_of(cartons, drawn_samples(cartons, results), severity: severity)
   was = findings_of(investigation)
   var traced = List<Carton>()
   for (place, at, tested, pick) in traces {
@@ -168,8 +144,7 @@ test "a sheet's returns change nothing but which cartons failed, and those are h
     }
   }
 
-  var investigation = Investigation(1, "Test", cartons, drawn_samples(cartons, results))
-  investigation.severity = severity
+  var investigation = investigation_of(cartons, drawn_samples(cartons, results), severity: severity)
   was = findings_of(investigation)
   for at, sample in sheet_csv.read(cells).samples { investigation.insert(2 * at, sample) }
   now = findings_of(investigation)
@@ -197,9 +172,7 @@ test "a fault in every carton is as likely as any narrower one, until a sample o
 ) {
   cartons = sheet_from(first, others)
   samples = drawn_samples(cartons, results)
-  var investigation = Investigation(1, "Test", cartons, samples)
-  investigation.severity = severity
-  findings = findings_of(investigation)
+  findings = findings_of(investigation_of(cartons, samples, severity: severity))
   recorded =
     (findings.remaining + findings.cleared).filter(it => it.suspect.cause is not :unrecorded)
   widest = recorded.filter(it => cartons.all(carton => it.suspect.cause.touches(carton)))

@@ -1,6 +1,7 @@
 import ./examples { DayOfJanuary, Recipe, glue, press, sheet_from, sheet_of, spell, with_days }
-import ./findings { assess, survey }
+import ./findings { survey }
 import ./suspects { line_up }
+import ./interviews { investigation_of, play, steady_sample }
 
 // Runs a whole interview with a bench that's never wrong, and returns the cartons that are held.
 fn held_at_the_end(
@@ -9,18 +10,12 @@ fn held_at_the_end(
   severity: Severity,
   peeled: Int = 2,
 ) -> List<Carton> {
-  var investigation = Investigation(1, "Test", cartons, [])
-  investigation.severity = severity
-  sheet = survey(cartons)
-  while assess(investigation, sheet).next is some(carton) {
-    investigation.record(Sample {
-      carton,
-      tested: severity.pairs_to_test,
-      peeled: if culprit.touches(carton) { peeled } else { 0 },
-    })
-  }
+  var investigation = investigation_of(cartons, [], severity: severity)
+  findings = play(edit investigation, survey(cartons), carton => {
+    steady_sample(carton, culprit.touches(carton), peeled, of: severity.pairs_to_test)
+  })
 
-  assess(investigation, sheet).held
+  findings.held
 }
 
 type Recipes = List<Recipe> where 7 <= it.size <= 11

@@ -1,22 +1,21 @@
 import ./evidence { Severity }
 import ./examples { glue, one_glue_sheet }
-import ./findings { Findings, Survey, assess, survey }
+import ./findings { Survey, assess, survey }
 import ./spells { ran_with }
+import ./interviews { findings_of, investigation_of, noisy_sample, play, steady_sample }
 
 data Outcome { questions: Int, found_cause: Bool, shipped_bad_carton: Bool }
 
 // Runs a whole interview, with the practice bench answering for `planted`.
-fn play(case: Case, seed: Int) -> Outcome {
-  var investigation = open(case, seed)
+fn play_case(case: Case, seed: Int) -> Outcome {
+  var investigation = open(case, seed), questions = 0
   planted = investigation.planted else panic("a practice case has a cause")
   sheet = survey(investigation.cartons)
-  var findings = assess(investigation, sheet), questions = 0
-  while findings.next is some(carton) {
+  findings = play(edit investigation, sheet, carton => {
     peeled = flex(planted, carton, 5, seed * 1000 + questions).count(it => it)
-    investigation.record(Sample { carton, tested: 5, peeled })
-    findings = assess(investigation, sheet)
     questions += 1
-  }
+    Sample { carton, tested: 5, peeled }
+  })
 
   Outcome {
     questions,
@@ -31,7 +30,7 @@ fn play(case: Case, seed: Int) -> Outcome {
 test "interviews find the planted cause and hold its cartons, in about a dozen questions" {
   set_time_limit(120s)
   case = each(Case.all)
-  outcomes = List.filled_by(200, seed => play(case, seed))
+  outcomes = List.filled_by(200, seed => play_case(case, seed))
   expect outcomes.count(it => it.found_cause) >= 198
   expect outcomes.count(it => it.shipped_bad_carton) <= 2
   expect outcomes.sum(it => it.questions) <= 200 * 13
@@ -53,8 +52,12 @@ test "just one case has dates" {
 
 test "the first case begins with a carton where the glue and the press came apart" {
   investigation = open(:companions, 0)
-  next = assess(investigation, survey(investigation.cartons)).next else panic("it has a question")
+  next = findings_of(investigation).next else panic("it has a question")
   expect (next.glue == "G-212") != (next.press == "2")
+}
+
+fn complaints_about(cartons: [Carton]) -> List<Sample> {
+  cartons.map(carton => Sample { carton, tested: 5, peeled: 2 })
 }
 
 data Scattered { is_recognized: Bool, bad_released: Int }
@@ -69,20 +72,11 @@ fn play_scattered(runs: Size, bad: Size, bench: Bench) -> List<Scattered> {
   List.filled_by(runs, seed => {
     var rng = random.new(seed)
     affected = rng.sample(sheet.cartons, bad)
-    complaints = affected[..2].map(carton => Sample { carton, tested: 5, peeled: 2 })
-    var investigation = Investigation(seed, "Test", sheet.cartons, complaints)
-    var findings = assess(investigation, sheet)
-    while findings.next is some(carton) {
-      is_bad = affected.has(carton)
-      peeled = match bench {
-        :steady => if is_bad { 2 } else { 0 }
-        :noisy =>
-          List.filled_by(5, _ => rng.chance(if is_bad { 0.4 } else { 0.015 })).count(it => it)
-      }
-
-      investigation.record(Sample { carton, tested: 5, peeled })
-      findings = assess(investigation, sheet)
-    }
+    var investigation = investigation_of(sheet.cartons, complaints_about(affected[..2]))
+    findings = play(edit investigation, sheet, carton => match bench {
+      :steady => steady_sample(carton, affected.has(carton), 2)
+      :noisy => noisy_sample(carton, affected.has(carton), 5, 0.4, edit rng)
+    })
 
     Scattered {
       is_recognized: findings.leader().suspect.cause is :unrecorded | :everywhere,
@@ -122,29 +116,13 @@ test "when every carton is bad, hardly any interview releases one" {
   var releases = 0
   for seed in 0..200 {
     var rng = random.new(seed)
-    complaints = rng.sample(all, 2).map(carton => Sample { carton, tested: 5, peeled: 2 })
-    var investigation = Investigation(seed, "Test", all, complaints)
-    while assess(investigation, sheet).next is some(carton) {
-      peeled = List.filled_by(5, _ => rng.chance(0.4)).count(it => it)
-      investigation.record(Sample { carton, tested: 5, peeled })
-    }
-
-    if assess(investigation, sheet).held != all { releases += 1 }
+    var investigation = investigation_of(all, complaints_about(rng.sample(all, 2)))
+    findings =
+      play(edit investigation, sheet, carton => noisy_sample(carton, true, 5, 0.4, edit rng))
+    if findings.held != all { releases += 1 }
   }
 
   expect releases <= 2
-}
-
-// Each pair peels by chance, at `rate` in a carton that the culprit touches and 1.5% in any other.
-fn noisy_sample(
-  culprit: Cause,
-  carton: Carton,
-  tested: PairCount,
-  rate: F64,
-  edit rng: random.Rng,
-) -> Sample {
-  chance = if culprit.touches(carton) { rate } else { 0.015 }
-  Sample { carton, tested, peeled: List.filled_by(tested, _ => rng.chance(chance)).count(it => it) }
 }
 
 // This is README.md's table too. `covered` counts the runs that `no_affected_carton_ships` is
@@ -168,17 +146,15 @@ test "a fault that's on the sheet releases bad cartons as often as the README sa
     var rng = random.new(seed)
     culprit = rng.choice(culprits) else panic("the practice sheet has causes of each kind")
     affected = sheet.cartons.filter(carton => culprit.touches(carton))
-    complaints = rng.sample(affected, 2).map(carton => Sample { carton, tested: 5, peeled: 2 })
-    var investigation = Investigation(seed, "Test", sheet.cartons, complaints)
-    investigation.severity = severity
-    while assess(investigation, sheet).next is some(carton) {
-      investigation.record(noisy_sample(culprit, carton, severity.pairs_to_test, rate, edit rng))
-    }
+    complaints = complaints_about(rng.sample(affected, 2))
+    var investigation = investigation_of(sheet.cartons, complaints, severity: severity)
+    findings = play(edit investigation, sheet, carton => {
+      noisy_sample(carton, affected.has(carton), severity.pairs_to_test, rate, edit rng)
+    })
 
-    held = assess(investigation, sheet).held
     misled = investigation.samples.count(it => culprit.touches(it.carton) == it.is_clean())
     if misled <= 1 { counts.0 += 1 }
-    if affected.any(carton => not held.has(carton)) { counts.1 += 1 }
+    if affected.any(carton => not findings.held.has(carton)) { counts.1 += 1 }
   }
 
   expect counts == (covered, releasing)
@@ -192,8 +168,11 @@ test "large samples don't hide a bad glue, and release none of it" {
   (sheet, culprit) = (survey(cartons()), Cause.single(glue("G-212")))
   runs = List.filled_by(100, seed => {
     var rng = random.new(seed)
-    samples = sheet.cartons.map(carton => noisy_sample(culprit, carton, tested, 0.4, edit rng))
-    assess(Investigation(seed, "Test", sheet.cartons, samples), sheet)
+    samples = sheet.cartons.map(carton => {
+      noisy_sample(carton, culprit.touches(carton), tested, 0.4, edit rng)
+    })
+
+    assess(investigation_of(sheet.cartons, samples), sheet)
   })
 
   expect runs.count(it => it.leader().suspect.includes(culprit)) == found
@@ -226,16 +205,12 @@ fn play_spells(is_partial: Bool, rate: F64, severity: Severity) -> Releases {
   for seed in 0..300 {
     var rng = random.new(seed)
     affected = draw_spell(sheet, is_partial, edit rng)
-    complaints = rng.sample(affected, 2).map(carton => Sample { carton, tested: 5, peeled: 2 })
-    var investigation = Investigation(seed, "Test", sheet.cartons, complaints)
-    investigation.severity = severity
-    while assess(investigation, sheet).next is some(carton) {
-      chance = if affected.has(carton) { rate } else { 0.015 }
-      peeled = List.filled_by(severity.pairs_to_test, _ => rng.chance(chance)).count(it => it)
-      investigation.record(Sample { carton, tested: severity.pairs_to_test, peeled })
-    }
+    complaints = complaints_about(rng.sample(affected, 2))
+    var investigation = investigation_of(sheet.cartons, complaints, severity: severity)
+    findings = play(edit investigation, sheet, carton => {
+      noisy_sample(carton, affected.has(carton), severity.pairs_to_test, rate, edit rng)
+    })
 
-    findings = assess(investigation, sheet)
     released = affected.filter(carton => not findings.held.has(carton))
     if released.is_empty() { continue }
     releases.runs += 1

@@ -1,9 +1,9 @@
-import ./evidence { Sample, Severity }
+import ./evidence { Severity }
 import ./examples { DayOfJanuary, Recipe, sheet_from, spell, with_days }
 import ./findings { Findings, assess, survey }
-import ./investigation { Investigation }
 import ./sheet { conditions_of }
 import ./suspects { Cause, line_up }
+import ./interviews { drawn_samples, findings_of, investigation_of, steady_sample }
 
 // Every spell that the ticket's words allow, each with the cartons that it touches. This tries each
 // two days in turn, whether or not anything ran on them.
@@ -47,20 +47,6 @@ test "each spell is suspected once, with whatever else touches its cartons, and 
     == line_up(undated).map(it => it.cause)
 }
 
-fn findings_of(cartons: [Carton], results: [(u8, Bool)], severity: Severity) -> Findings {
-  samples = results[..min(results.size, 20)].map(((at, has_peeled)) => {
-    Sample {
-      carton: cartons[Int(at) % cartons.size],
-      tested: 5,
-      peeled: if has_peeled { 2 } else { 0 },
-    }
-  })
-
-  var investigation = Investigation(1, "Test", cartons, samples)
-  investigation.severity = severity
-  assess(investigation, survey(cartons))
-}
-
 test "a sheet with one date has just the findings that it has with none" (
   first: Recipe,
   others: [Recipe],
@@ -69,8 +55,13 @@ test "a sheet with one date has just the findings that it has with none" (
   severity: Severity,
 ) {
   cartons = sheet_from(first, others)
-  undated = findings_of(cartons, results, severity)
-  expect findings_of(with_days(cartons, day, []), results, severity) == Findings {
+  findings = [cartons, with_days(cartons, day, [])].map(own => {
+    samples = drawn_samples(own, results, most: 20, peeled: 2)
+    findings_of(investigation_of(own, samples, severity: severity))
+  })
+
+  (undated, dated) = (findings[0], findings[1])
+  expect dated == Findings {
     ..undated,
     held: with_days(undated.held, day, []),
     failed: with_days(undated.failed, day, []),
@@ -91,8 +82,7 @@ test "a spell's cartons are held at every step of an interview in which one samp
   spells = plain_spells(cartons)
   if spells.is_empty() { return }
   (culprit, bad) = spells[Int(pick) % spells.size]
-  var investigation = Investigation(1, "Test", cartons, [])
-  investigation.severity = severity
+  var investigation = investigation_of(cartons, [], severity: severity)
   sheet = survey(cartons)
   loop {
     findings = assess(investigation, sheet)
@@ -100,6 +90,6 @@ test "a spell's cartons are held at every step of an interview in which one samp
     expect bad.all(carton => findings.held.has(carton))
     carton = findings.next else break
     has_peeled = bad.has(carton) != (investigation.samples.size == Int(misleading) % 8)
-    investigation.record(Sample { carton, tested: 10, peeled: if has_peeled { 4 } else { 0 } })
+    investigation.record(steady_sample(carton, has_peeled, 4, of: 10))
   }
 }

@@ -2,7 +2,7 @@ import test_tabs { BrowserTab, css }
 import ../rules/evidence { Sample, Severity }
 import ../rules/examples { Recipe, sheet_from, sheet_of }
 import ../rules/findings { assess, survey }
-import ../rules/investigation { Investigation }
+import ../rules/interviews { drawn_samples, investigation_of }
 import ../steps {
   answer, asked_carton, bar_width, open_pasted, open_saved, open_sheet, open_three_cartons, text_of,
 }
@@ -61,16 +61,8 @@ test "a row is unmarked just if it has no twin, and no likely suspect that names
 ) {
   set_time_limit(120s)
   cartons = sheet_from(first, others[..min(others.size, 5)])
-  samples = results[..min(results.size, 6)].map(((at, has_peeled)) => {
-    Sample {
-      carton: cartons[Int(at) % cartons.size],
-      tested: 5,
-      peeled: if has_peeled { 2 } else { 0 },
-    }
-  })
-
-  var investigation = Investigation(1, "Week 12", cartons, samples)
-  investigation.severity = severity
+  samples = drawn_samples(cartons, results, most: 6, peeled: 2)
+  investigation = investigation_of(cartons, samples, severity: severity)
   sheet = survey(cartons)
   findings = assess(investigation, sheet)
   likely = findings.remaining.filter(it => findings.chance(it.weight) >= 0.05).map(it => it.suspect)
