@@ -454,6 +454,13 @@ test "a sheet is taken up to the limits, and no further" {
   expect refusal(numbered_sheet(100, 78)).starts_with("There are 81 different")
 }
 
+test "too many cartons are refused before any value is, and rows past the first extra one aren't read" {
+  too_many = "This page can take 2,000 cartons. Try a shorter period."
+  expect refusal(numbered_sheet(2001, 1).replace("\n0,G0", "\n0,?")) == too_many
+  expect refusal("{numbered_sheet(2001, 1)}\n{headings}") == too_many
+  expect refusal("{numbered_sheet(2000, 1)}\n{headings}").starts_with("Line 2002 repeats the")
+}
+
 fn dated_sheet(cartons: Int, conditions: Int, dates: Int) -> Text {
   rows = List.filled_by(cartons, at => {
     "{at},G{at % (conditions - 3)},1,x,Day,2027-01-{(at % dates + 1).zero_pad(2)}"
@@ -542,6 +549,14 @@ test "an old save with an unknown in some cartons takes real values, but no more
     == "Line 2 has an unknown glue, “?”. {advice}"
 }
 
+test "so does an old save that spells one unknown in two ways" {
+  mold_of = ["n/a", "N/A"]
+  earlier = List.filled_by(2, at => Carton { ..sheet_of(["A1xD", "A1xD"])[at], mold: mold_of[at] })
+  expect refusal_after(earlier, "{headings}3,A,1,x,D") == "accepted"
+  expect refusal_after(earlier, "{headings}3,A,1,n/a,D")
+    == "Line 2 has an unknown mold, “n/a”. {advice}"
+}
+
 test "a dated sheet needs the later rows' dates" {
   earlier = read(dated_sheet(1, 4, 1)).cartons
   how = "This sheet is dated, so each carton needs a real day in a “date” column, like 2027-01-04."
@@ -553,6 +568,10 @@ test "a dated sheet needs the later rows' dates" {
 test "an undated sheet names the later rows' date column as unused" {
   reading = read_after(sheet_of(["A1xD"]), with_dates(["2027-01-04"]))
   expect reading.cartons[0].date is none and reading.unused_columns == ["Date"]
+  expect read_after(
+    sheet_of(["A1xD"]),
+    "carton,glue,press,mold,shift,date,date\n2,A,1,x,D",
+  ).unused_columns == ["date", "date"]
 }
 
 // Reads the sheet's last row after its others.

@@ -4,8 +4,8 @@ import ../rules/examples { dated_sample, example_sample, glue, mold, press, shif
 import ../rules/practice
 import ../steps {
   add_cartons, answer, asked_carton, bad_glue_ids, begin_adding, cells_of, confirm_adding,
-  finish_adding, ids_touched, leaders, offer_cartons, open_case, open_pasted, open_three_cartons,
-  paste_cells, play, text_of,
+  finish_adding, ids_touched, leaders, offer_cartons, open_case, open_cells, open_pasted,
+  open_three_cartons, paste_cells, play, text_of,
 }
 
 with test_tabs
@@ -137,6 +137,18 @@ test "each new condition is named once, and its cartons can still be added" {
     .starts_with("New to this sheet: Glue G-215, Mold M6. Check their spelling")
   tab.click(confirm_adding)
   expect totals(tab).ends_with("50 of 50")
+}
+
+test "added cells can have their own separator, headings and spellings" {
+  tab = open_cells("{headings}\nC-1,A,1,n/a,Day\nC-2,B,2,n/a,Day")
+  offer_cartons(tab, """
+    Box;Adhesive;Press No.;Mould;Shift;Date;Pairs peeled;Line
+    C-3;glue b;3;N/A;day shift;soon;4;East
+    """)
+  expect text_of(tab, ".outcome")
+    == "Found 1 carton and 1 result. 1 result is a return, with no number tested. It holds its carton, but doesn't steer the questions. Not used: Date, Line."
+  expect text_of(tab, ".new-conditions .name") == "Press 3"
+  expect finish_adding(tab) == "Added 1 carton, and it is held."
 }
 
 // Each column's cells: the sheet's own value, other ways to write it, and some that only look so.

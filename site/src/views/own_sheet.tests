@@ -77,6 +77,36 @@ test "a second row of headings is refused, however it's worded" {
   expect tab.is_disabled("Start the interview")
 }
 
+test "a row with several mistakes is refused for one at a time" {
+  (row, reason) = each(
+    ("C-1,tbd,1,M1,Day,soon,2,3", "has an unknown glue, “tbd”."),
+    ("C-1,B,1,M1,Day,soon,2,3", "has “soon” for its date."),
+    ("C-1,B,1,M1,Day,2027-01-05,2,3", "repeats carton C-1."),
+    ("C-2,B,1,M1,Day,2027-01-05,2,3", "has more pairs peeled than tested."),
+  )
+  top = "carton,glue,press,mold,shift,date,tested,peeled\nC-1,A,1,M1,Day,2027-01-04"
+  expect text_of(paste_cells("{top}\n{row}"), ".outcome").starts_with("Line 3 {reason}")
+}
+
+test "a row that doesn't fit under the headings is refused before an earlier row's unknown" {
+  (row, reason) = each(
+    ("carton,glue,press,mold,shift", "repeats the headings."),
+    ("C-3,B,2,M2,Day,extra", "has more cells than there are headings."),
+  )
+  tab = paste_cells("carton,glue,press,mold,shift\nC-1,A,1,M1,Day\nC-2,tbd,1,M1,Day\n{row}")
+  expect text_of(tab, ".outcome").starts_with("Line 4 {reason}")
+}
+
+test "a second heading for the glue isn't used, and nor is an unknown one for the number tested" {
+  tab = paste_cells("""
+    carton,glue,press,mold,shift,glue batch,sample size,peeled
+    C-1,PU-40,1,M1,Day,G-1,5,2
+    C-2,PU-40,1,M1,Day,G-2,5,0
+    """)
+  expect text_of(tab, ".outcome")
+    == "Found 2 cartons, 4 conditions and 1 result. 1 result is a return, with no number tested. It holds its carton, but doesn't steer the questions. Not used: glue batch, sample size."
+}
+
 // C-146 really had the bad glue.
 fn with_three_glues_as(glue: Str) -> Text {
   cells_of(practice.cartons().map(carton => {
