@@ -1,9 +1,14 @@
 // Reads a production sheet from a CSV file, or from cells that were copied out of a spreadsheet.
 import csv
-import time { Date, TimeOfDay }
+import time { Date }
 import unicode
 import ./evidence { Sample, max_pairs }
-import ./sheet { Carton, Condition, Factor, are_distinct, conditions_of, dates_of }
+import ./reading/columns { Column, are_headings, column_of, find_columns, name_unused }
+import ./reading/dates { parse_date }
+import ./reading/refusals { Unreadable }
+import ./reading/stray_quotes { may_hide_a_row }
+import ./reading/values { Spellings, is_unknown, spellings_of }
+import ./sheet { Carton, Factor, are_distinct, dates_of }
 
 // Every pair of conditions is tried on every carton, so a larger sheet would make the page slow.
 pub const max_cartons = 2000
@@ -18,29 +23,6 @@ const max_cartons_by_conditions = 1000 * 50
 
 // `samples` has the results that were already on the sheet.
 pub data Reading { cartons: List<Carton>, samples: List<Sample>, unused_columns: List<Text> }
-
-// `message` says what's wrong, in words for the person who made the sheet.
-pub data Unreadable { message: Text }
-
-table Column | headings: [Str] {
-  carton     | ["carton", "carton id", "carton no", "carton number", "box", "id"]
-  glue       | ["glue", "glue batch", "glue lot", "adhesive", "adhesive batch"]
-  press      | ["press", "press id", "press no", "press number"]
-  mold       | ["mold", "mould", "mold id", "mould id", "mold no", "mould no"]
-  shift      | ["shift"]
-  date       | ["date"]
-  tested     | ["tested", "pairs tested"]
-  peeled     | ["peeled", "pairs peeled"]
-}
-
-fn Column.is_optional(self) -> Bool { self is :date | :tested | :peeled }
-
-table column_of(factor: Factor) -> Column {
-  :glue  => :glue
-  :press => :press
-  :mold  => :mold
-  :shift => :shift
-}
 
 type Purpose = new_sheet | addition
 
@@ -240,112 +222,6 @@ fn next_row(edit reader: csv.Reader, separator: csv.Separator) -> Bool {
   true
 }
 
-// Stray quotation marks in two rows make one cell of all that's between them, line break and all.
-// A note of several lines can show any one of these signs, so it takes two.
-fn may_hide_a_row(cells: [Text], separator: csv.Separator) -> Bool {
-  unified = cells.map(cell => cell.replace("\r", "\n"))
-  wrapped = unified.filter(cell => cell.has('\n'))
-  lines = unified.join("{Char(separator)}").lines()
-  signs = [
-    lines.count(line => is_as_long_as_a_row(line, separator)) > 1,
-    wrapped.any(cell => is_as_long_as_a_row(cell, separator)),
-    wrapped.any(cell => has_lone_mark(cell, separator)),
-  ]
-  signs.count(is_there => is_there) >= 2
-}
-
-fn is_as_long_as_a_row(text: Str, separator: csv.Separator) -> Bool {
-  text.bytes.count(byte => byte == separator) >= Factor.all.size
-}
-
-// Whether either of a quoted cell's marks would be a cell by itself, as a ditto mark is.
-fn has_lone_mark(cell: Str, separator: csv.Separator) -> Bool {
-  pieces = cell.replace("{Char(separator)}", "\n").split('\n').list()
-  pieces[0].is_blank() or pieces[pieces.size - 1].is_blank()
-}
-
-// A column with no heading is named by its place, if there's anything in it.
-fn name_unused(headings: [Text], used: [Size], filled: Set<Int>) -> List<Text> {
-  var names = List<Text>()
-  for at, heading in headings {
-    if used.has(at) { continue }
-    if not heading.is_empty() {
-      names.push(heading)
-    } else if filled.has(at) {
-      names.push("column {at + 1}")
-    }
-  }
-
-  names
-}
-
-fn heading_key(heading: Str) -> Text {
-  unicode.name_key(heading.replace("_", " ").replace(".", "").replace("#", ""))
-}
-
-// Whether these cells have a heading for each column that a sheet needs.
-fn are_headings(cells: [Text]) -> Bool {
-  keys = cells.map(heading_key)
-  Column.all.all(column => column.is_optional() or column.headings.any(name => keys.has(name)))
-}
-
-fn find_columns(headings: [Text], columns: [Column]) -> List<(Column, Size)> {
-  keys = headings.map(heading_key)
-  var places = List<(Column, Size)>()
-  for column in columns {
-    found = column.headings.filter_map(name => keys.find_where(key => key == name))
-    if found.first() is some(at) {
-      if keys.count(key => key == keys[at]) > 1 {
-        fail Unreadable {
-          message: "There's more than one “{headings[at]}” column. Combine them, or rename the ones to leave out.",
-        }
-      }
-
-      places.push((column, at))
-    } else if not column.is_optional() {
-      fail Unreadable {
-        message: "There's no “{column.name}” column. The first row needs the headings carton, glue, press, mold and shift.",
-      }
-    }
-  }
-
-  places
-}
-
-// "Night", "night" and "Night shift" are one shift, which is spelled as it was the first time.
-type Spellings { first_seen: Map<Condition, Text> = Map() }
-  claim every _, spelling in @first_seen { not is_unknown(spelling) }
-
-fn Spellings.usual(edit self, factor: Factor, typed: Str) -> Text {
-  proved require not is_unknown(typed)
-
-  key = unicode.name_key(typed)
-  value = unicode.words(key).filter(word => word != factor.name).join(" ")
-  @first_seen.get_or_insert(Condition { factor, value }, typed)
-}
-
-fn spellings_of(cartons: [Carton]) -> Spellings {
-  var spellings = Spellings {}
-  for condition in conditions_of(cartons) {
-    if not is_unknown(condition.value) { _ = spellings.usual(condition.factor, condition.value) }
-  }
-
-  spellings
-}
-
-// Whether a cell says that nobody knows its value, or that a spreadsheet couldn't work it out.
-fn is_unknown(cell: Str) -> Bool {
-  key = unicode.name_key(cell)
-  key is "n/a" | "unknown" | "tbd" | "null"
-    or key is "#n/a" | "#null!" | "#ref!" | "#value!" | "#name?" | "#num!" | "#div/0!"
-    or unicode.trim_where(cell, char => not is_letter_or_digit(char)).is_empty()
-}
-
-fn is_letter_or_digit(char: Char) -> Bool {
-  unicode.is_letter(char)
-    or unicode.category(char) is :decimal_number | :letter_number | :other_number
-}
-
 // Whether the column is empty in every row, or has the same unknown in every row.
 fn is_never_recorded(column: Column, rows: [Row]) -> Bool {
   cells = rows.map(row => row.cell(column))
@@ -421,32 +297,6 @@ fn Row.date(self, purpose: Purpose) -> Date {
   advice = day_advice(purpose)
   if cell.is_empty() { @refuse("has no date. {advice}") }
   parse_date(cell) else @refuse("has “{cell}” for its date. {advice}")
-}
-
-// A time after the day is ignored, but anything else there, such as a second date, isn't.
-fn parse_date(cell: Str) -> Date? {
-  day = cell.first_bytes(10)
-  rest = cell[day.size..]
-  if not rest.is_empty() and not (rest[0] is ' ' | 'T' | 't' and is_time(rest[1..].trim())) {
-    return none
-  }
-
-  Date.parse(day)
-}
-
-const clock_characters = ascii_set("0123456789:.")
-
-// A time is like 06:30, 6:30:00 PM or 06:30:00.5+01:00.
-fn is_time(text: Str) -> Bool {
-  clock = text[..text.bytes.skip(0, clock_characters)]
-  ending = unicode.trim(text[clock.size..]).lower_ascii()
-  (TimeOfDay.parse(clock) else TimeOfDay.parse("0{clock}")) is not none
-    and (ending is "" | "am" | "pm" | "z" | "utc" or is_offset(ending))
-}
-
-fn is_offset(text: Str) -> Bool {
-  digits = text.strip_prefix("+") else text.strip_prefix("-") else return false
-  digits.replace(":", "").size is 2 | 4 and digits.replace(":", "").parse_digits(10) is not none
 }
 
 fn Row.carton(
