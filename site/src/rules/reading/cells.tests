@@ -31,7 +31,7 @@ pub fn with_dates(dates: [Str]) -> Text {
   "carton,glue,press,mold,shift,Date\n{rows.join("\n")}"
 }
 
-pub const fill_it_in = "Fill it in, or else take the row out and hold that carton by hand."
+pub const unknown_advice = "Fill it in, or else take the row out and hold that carton by hand."
 
 // Each list has the ways to write one value.
 pub const unknowns: List<List<Str>> = [

@@ -1,5 +1,6 @@
-import ../sheet_csv { max_dates, read }
+import ../sheet_csv { read }
 import ./cells { refusal, unknowns, with_dates }
+import ./limits { max_dates }
 
 const date_advice =
   "Write each date as a real day, like 2027-01-04, or else remove the date column."

@@ -1,6 +1,6 @@
 import random
 import ../sheet_csv { read }
-import ./cells { fill_it_in, headings, numbered_sheet, refusal, unknowns }
+import ./cells { unknown_advice, headings, numbered_sheet, refusal, unknowns }
 
 test "a value is the same with or without its factor's name" {
   reading = read("{headings}1,A,2,x,Night\n2,A,Press 2,x,Night shift")
@@ -30,7 +30,7 @@ test "a sheet is refused at its first unknown, unless that fills its column" (se
       lines[at].add(",{cell}")
       if kind is not none and kinds.any(other => other != kind) {
         problems.push(
-          (at, "Line {at + 2} has an unknown {factor.name}, “{cell.trim()}”. {fill_it_in}")
+          (at, "Line {at + 2} has an unknown {factor.name}, “{cell.trim()}”. {unknown_advice}")
         )
       }
     }
@@ -45,16 +45,16 @@ test "every unknown is refused beside a real value, and accepted by itself" {
     expect refusal("{headings}1,{unknown},1,x,D\n2,{unknown},2,x,D") == "accepted"
     for real in real_values {
       expect refusal("{headings}1,{real},1,x,D\n2,{unknown},1,x,D")
-        == "Line 3 has an unknown glue, “{unknown.trim()}”. {fill_it_in}"
+        == "Line 3 has an unknown glue, “{unknown.trim()}”. {unknown_advice}"
     }
   }
 }
 
 test "an empty cell is refused even in a column that's never recorded" {
   expect refusal("{headings}1,A,1,,D\n2,B,1,,D")
-    == "Line 2 has no mold. {fill_it_in} If it's never recorded, put n/a in every row."
+    == "Line 2 has no mold. {unknown_advice} If it's never recorded, put n/a in every row."
   expect refusal("{headings}1,A,1,n/a,D\n2,B,1,,D")
-    == "Line 2 has an unknown mold, “n/a”. {fill_it_in}"
+    == "Line 2 has an unknown mold, “n/a”. {unknown_advice}"
 }
 
 test "a column that's never recorded is one condition, and counts toward the limit" {
