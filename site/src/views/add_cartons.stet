@@ -2,8 +2,9 @@
 import icons { Icon }
 import widgets/dialog
 import ../desk
-import ../rules/sheet { Carton }
+import ../rules/sheet { Carton, Condition, new_conditions }
 import ../wording
+import ./names { ConditionName }
 import ./sheet_form { SheetForm }
 
 pub view AddCartons(id: Int, cartons: [Carton], held: [Carton]) {
@@ -33,13 +34,22 @@ pub view AddCartons(id: Int, cartons: [Carton], held: [Carton]) {
     // A stray click outside an ordinary dialog would throw her cells away.
     <dialog.AlertDialog class="adding" aria-labelledby="adding-title" on.close={@is_open = false}>
       <h2 id="adding-title">"Add cartons to this sheet"</h2>
-      <SheetForm earlier={cartons} placeholder={placeholder(@is_dated)} on.accept={add(value.text)}>
+      <SheetForm
+        earlier={cartons}
+        placeholder={placeholder(@is_dated)}
+        autofocus
+        on.accept={add(value.text)}
+      >
         view about() {
           "It needs a row of headings, and then a row for each new carton, with its "
           <b>"carton, glue, press, mold"</b>
           if @is_dated { <b>", shift"</b> " and " <b>"date"</b> } else { " and " <b>"shift"</b> }
           ". If you already have results, add " <b>"tested"</b> " and " <b>"peeled"</b>
           ". Your samples are kept. A carton can't be removed or edited once it's added."
+        }
+        view extent(found) { {wording.cartons(found.size)} }
+        view warnings(found) {
+          <NewConditions conditions={new_conditions(cartons, found)}/>
         }
         view finish(is_ready) {
           if @problem is some(message) { <p role="alert" class="danger">{message}</p> }
@@ -50,6 +60,20 @@ pub view AddCartons(id: Int, cartons: [Carton], held: [Carton]) {
         }
       </SheetForm>
     </dialog.AlertDialog>
+  }
+}
+
+// A misspelled value passes for a condition of its own, and an added carton can't be corrected.
+view NewConditions(conditions: [Condition]) {
+  if not conditions.is_empty() {
+    <p role="status" class="new-conditions">
+      "New to this sheet: "
+      for at, condition in conditions key at {
+        if at > 0 { ", " }
+        <ConditionName condition={condition}/>
+      }
+      ". Check {if conditions.size == 1 { "its" } else { "their" }} spelling, since a carton with a misspelled value can be released untested."
+    </p>
   }
 }
 

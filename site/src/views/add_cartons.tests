@@ -61,7 +61,7 @@ test "a file's results become the latest samples" {
   begin_adding(tab)
   file = "Peeled,Tested,Shift,Mold,Press,Glue,Carton\n0,10,Day,M1,4,G-214,C-149\n3,10,Day,M5,1,G-214,C-150"
   tab.add_file("trial.csv", "text/csv", file)
-  tab.drop_files(css(".own-sheet"), ["trial.csv"])
+  tab.drop_files(css(".sheet-form"), ["trial.csv"])
   expect text_of(tab, ".outcome") == "Found 2 cartons and 2 results."
   _ = finish_adding(tab)
   expect tab.texts(css(".samples li"))[12..] == ["C-149 none of 10 peeled", "C-150 3 of 10 peeled"]

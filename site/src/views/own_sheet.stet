@@ -1,7 +1,9 @@
 // Takes her own production sheet, and a name for it, to start an investigation.
 import browser
 import ../rules/practice
+import ../rules/sheet { conditions_of }
 import ../rules/sheet_csv { Reading }
+import ../wording
 import ./sheet_form { SheetForm }
 
 const default_title = "My production sheet"
@@ -47,6 +49,9 @@ pub view OwnSheet(on.start: NamedSheet) {
       >
         "Download an example"
       </button>
+    }
+    view extent(found) {
+      "{wording.cartons(found.size)}, {conditions_of(found).size} conditions"
     }
     view finish(is_ready) {
       <div class="finish">

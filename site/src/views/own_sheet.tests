@@ -17,7 +17,7 @@ const cells =
 
 fn drop_file(tab: BrowserTab, name: Str, bytes: [u8]) {
   tab.add_file(name, "text/csv", bytes)
-  tab.drop_files(css(".own-sheet"), [name])
+  tab.drop_files(css(".sheet-form"), [name])
 }
 
 test "a pasted sheet is described, and then investigated with its results" {

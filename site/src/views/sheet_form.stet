@@ -2,10 +2,8 @@
 import browser
 import icons { Icon }
 import uploads
-import ../rules/sheet { Carton, Condition, conditions_of, new_conditions }
+import ../rules/sheet { Carton }
 import ../rules/sheet_csv { Reading }
-import ../wording
-import ./names { ConditionName }
 
 pub const max_file_bytes = 2_000_000
 
@@ -18,13 +16,17 @@ fn attempt_to_read(earlier: [Carton], text: Str) -> Attempt {
   :ready(sheet_csv.read_after(earlier, text) catch problem { return :unreadable(problem.message) })
 }
 
-// The cells are to go after the cartons in `earlier`. `finish` has the form's buttons, and is told
-// whether the cells can be accepted. `on.file_read` gives the file's name.
+// The cells are to go after the cartons in `earlier`. Once they can be read, `extent` says how much
+// was found apart from results, and `warnings` goes under that. `finish` has the form's buttons,
+// and is told whether the cells can be accepted. `on.file_read` gives the file's name.
 pub view SheetForm(
   earlier: [Carton],
   placeholder: Str,
+  autofocus: Bool = false,
   about: view(),
   links: view(),
+  extent: view([Carton]),
+  warnings: view([Carton]),
   finish: view(Bool),
   on.file_read: Text,
   on.accept: Cells,
@@ -60,7 +62,7 @@ pub view SheetForm(
     on.accept(Cells { text: @text, reading })
   }
 
-  <uploads.DropZone class="own-sheet" on.files={open_first(value)}>
+  <uploads.DropZone class="sheet-form" on.files={open_first(value)}>
     <div class="about">
       <p>about()</p>
       <div class="row">
@@ -79,7 +81,7 @@ pub view SheetForm(
           value={edit @text}
           placeholder={placeholder}
           spellcheck="false"
-          autofocus={not earlier.is_empty()}
+          autofocus={autofocus}
           on.paste={event.stop_propagation()}
           on.input={@file_problem = none}
         ></textarea>
@@ -88,47 +90,26 @@ pub view SheetForm(
         match @attempt {
           :blank => {}
           :unreadable(problem) => <span class="danger">{problem}</span>
-          :ready(reading) => "{describe(reading, earlier.is_empty())}"
+          :ready(reading) => {
+            "Found "
+            extent(reading.cartons)
+            " and {describe_results(reading)}{unused_note(reading.unused_columns)}"
+          }
         }
       </p>
-      if @attempt is :ready(reading) and not earlier.is_empty() {
-        <NewConditions conditions={new_conditions(earlier, reading.cartons)}/>
-      }
+      if @attempt is :ready(reading) { warnings(reading.cartons) }
       finish(not open_file.running and @attempt is :ready(_))
     </form>
   </uploads.DropZone>
 }
 
-// A misspelled value passes for a condition of its own, and an added carton can't be corrected.
-view NewConditions(conditions: [Condition]) {
-  if not conditions.is_empty() {
-    <p role="status" class="new-conditions">
-      "New to this sheet: "
-      for at, condition in conditions key at {
-        if at > 0 { ", " }
-        <ConditionName condition={condition}/>
-      }
-      ". Check {if conditions.size == 1 { "its" } else { "their" }} spelling, since a carton with a misspelled value can be released untested."
-    </p>
-  }
+fn describe_results(reading: Reading) -> Text {
+  results = reading.samples.size.with_noun("result", "results")
+  "{results}.{returns_note(reading.samples.count(sample => sample.is_return()))}"
 }
 
-fn describe(reading: Reading, is_whole_sheet: Bool) -> Text {
-  conditions = if is_whole_sheet {
-    ", {conditions_of(reading.cartons).size} conditions"
-  } else {
-    ""
-  }
-
-  results = reading.samples.size.with_noun("result", "results")
-  returns = returns_note(reading.samples.count(sample => sample.is_return()))
-  unused = if reading.unused_columns.is_empty() {
-    ""
-  } else {
-    " Not used: {reading.unused_columns.join(", ")}."
-  }
-
-  "Found {wording.cartons(reading.cartons.size)}{conditions} and {results}.{returns}{unused}"
+fn unused_note(columns: [Text]) -> Text {
+  if columns.is_empty() { "" } else { " Not used: {columns.join(", ")}." }
 }
 
 table returns_note(count: Size) -> Text {
