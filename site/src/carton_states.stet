@@ -42,7 +42,7 @@ pub fn carton_states(investigation: Investigation, findings: Findings) -> List<C
 }
 
 fn outcome_of(samples: [Sample]) -> Outcome {
-  if samples.any(it => not it.is_clean() and it.is_weighed()) { return :failed }
+  if samples.any(it => not (it.is_clean() or it.is_trace() or it.is_return())) { return :failed }
   if samples.any(it => it.is_trace()) { return :trace }
   if samples.any(it => it.is_return()) { return :returned }
   if samples.is_empty() { :untested } else { :clean }

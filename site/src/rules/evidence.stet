@@ -8,7 +8,7 @@ import ./suspects { Cause }
 pub const points_to_double = 10
 
 // A carton can be mislabeled, and its pairs aren't independent, so no sample counts for more than
-// these. A failed one that's weighed at all counts for something, however few of its pairs peeled.
+// these. A failed one that's weighed counts for something, however few of its pairs peeled.
 const most_doubt = 45
 const most_support = 70
 const least_support = 10
@@ -38,18 +38,34 @@ pub fn Sample.is_clean(self) -> Bool { @peeled == 0 }
 pub fn Sample.is_return(self) -> Bool { @tested is none }
 pub fn Sample.is_trace(self) -> Bool { @tested is some(tested) and 0 < @peeled <= tested / 20 }
 
-// A sound carton can give a trace, and a return doesn't say how many pairs were sound, so `assess`
-// never weighs either. Their cartons have still failed.
-pub fn Sample.is_weighed(self) -> Bool { not @is_trace() and not @is_return() }
+// A sample that counts for or against a cause, which is all that a score is worked out from. It's
+// never a trace, which a sound carton can give, nor a return, which doesn't say how many pairs were
+// sound. Their cartons have still failed.
+pub data WeighedSample { carton: Carton, tested: PairCount, peeled: Int }
+  where peeled == 0 or tested / 20 < peeled <= tested
 
-// The samples that count, as README.md words it, for the claims to hold `is_weighed` to.
-pub spec fn counted(samples: [Sample]) -> [Sample] {
-  samples.filter(it => it.tested is some(tested) and (it.peeled == 0 or it.peeled * 20 > tested))
+pub fn WeighedSample.is_clean(self) -> Bool { @peeled == 0 }
+fn WeighedSample.sound(self) -> Int { @tested - @peeled }
+
+// Returns none for a trace or a return.
+pub fn Sample.weighed(self) -> WeighedSample? {
+  tested = try @tested
+  if @is_trace() { none } else { WeighedSample { carton: @carton, tested, peeled: @peeled } }
 }
 
-// The pairs that were tested, and didn't peel.
-fn Sample.sound(self) -> Int {
-  if @tested is some(tested) { tested - @peeled } else { 0 }
+// The samples that count, as README.md words it, for the claims to hold `weighed` to.
+pub spec fn counted(samples: [Sample]) -> [WeighedSample] {
+  samples.filter_map(it => match it.tested {
+    some(tested) if it.peeled == 0 or it.peeled * 20 > tested =>
+      some(WeighedSample { carton: it.carton, tested, peeled: it.peeled })
+    else => none
+  })
+}
+
+pub fn weighed_only(samples: [Sample]) -> List<WeighedSample> {
+  claim result == counted(samples)
+
+  samples.filter_map(sample => sample.weighed())
 }
 
 // `peeled` is out of `tested`, and the pairs that were returned are in neither.
@@ -86,7 +102,7 @@ pub table head_start(cause: Cause) -> Int {
 }
 
 // The points that a cause gains from a failed sample.
-pub fn support_from(sample: Sample, cause: Cause, severity: Severity) -> Int {
+pub fn support_from(sample: WeighedSample, cause: Cause, severity: Severity) -> Int {
   claim result >= 0
   claim (result > 0) == (sample.peeled > 0 and cause.touches(sample.carton))
 
@@ -100,7 +116,7 @@ pub fn support_from(sample: Sample, cause: Cause, severity: Severity) -> Int {
 }
 
 // The points that a cause loses to a clean sample.
-pub fn doubt_from(sample: Sample, cause: Cause, severity: Severity) -> Int {
+pub fn doubt_from(sample: WeighedSample, cause: Cause, severity: Severity) -> Int {
   claim result >= 0
   claim (result > 0) == (sample.peeled == 0 and cause.touches(sample.carton))
 
@@ -112,7 +128,7 @@ pub fn doubt_from(sample: Sample, cause: Cause, severity: Severity) -> Int {
   min(sample.sound() * severity.per_sound, most)
 }
 
-// What all the samples say about one cause.
+// What all the weighed samples say about one cause.
 pub data Tally {
   score: Int,
   doubt: Int,            // What the clean samples took off the score.
@@ -120,7 +136,7 @@ pub data Tally {
   missed_failures: Int,  // These came from cartons that it doesn't.
 }
 
-pub fn tally(cause: Cause, samples: [Sample], severity: Severity) -> Tally {
+pub fn tally(cause: Cause, samples: [WeighedSample], severity: Severity) -> Tally {
   support = samples.sum(sample => support_from(sample, cause, severity))
   doubt = samples.sum(sample => doubt_from(sample, cause, severity))
   Tally {
@@ -132,7 +148,7 @@ pub fn tally(cause: Cause, samples: [Sample], severity: Severity) -> Tally {
 }
 
 // A cause gains on a fault in every carton only by the clean samples that it doesn't touch.
-pub proof fn lead_over_every_carton(cause: Cause, samples: [Sample], severity: Severity) {
+pub proof fn lead_over_every_carton(cause: Cause, samples: [WeighedSample], severity: Severity) {
   require cause is not :unrecorded
 
   spec spared = samples.count(sample => sample.peeled == 0 and not cause.touches(sample.carton))
@@ -143,7 +159,7 @@ pub proof fn lead_over_every_carton(cause: Cause, samples: [Sample], severity: S
 }
 
 // A fault in every carton is weighed just as a condition that every carton had.
-pub proof fn weighed_as_every_carton(cause: Cause, samples: [Sample], severity: Severity) {
+pub proof fn weighed_as_every_carton(cause: Cause, samples: [WeighedSample], severity: Severity) {
   require cause is :everywhere | :single(_)
   require every sample in samples { cause.touches(sample.carton) }
   claim tally(cause, samples, severity) == tally(:everywhere, samples, severity)
@@ -151,13 +167,13 @@ pub proof fn weighed_as_every_carton(cause: Cause, samples: [Sample], severity: 
   if samples.size > 0 { weighed_as_every_carton(cause, samples[1..], severity) }
 }
 
-// A sample that's clean lowers the score of each cause that touches its carton, one that fails
-// raises it, and neither changes any other cause's.
+// A weighed sample lowers the score of each cause that touches its carton if it's clean, and raises
+// it if it has failed. It changes no other cause's.
 pub proof fn sample_moves_score(
   cause: Cause,
-  earlier: [Sample],
-  sample: Sample,
-  later: [Sample],
+  earlier: [WeighedSample],
+  sample: WeighedSample,
+  later: [WeighedSample],
   severity: Severity,
 ) {
   require later == earlier + [sample]

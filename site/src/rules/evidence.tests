@@ -1,4 +1,4 @@
-import ./examples { glue, sample, shift }
+import ./examples { glue, sample, shift, weighed }
 
 test "the points for a pair follow from the share of pairs that peel" {
   for severity in Severity.all {
@@ -22,7 +22,7 @@ test "every sample that the bench can give follows Bayes' rule, within the limit
       for peeled in 0..=tested {
         exact = bayes_points(peeled, tested, severity)
         limited = if peeled == 0 { max(exact, -45.0) } else { exact.clamp(10.0, 70.0) }
-        score = tally(:single(glue("A")), [sample(1, peeled, of: tested)], severity).score
+        score = tally(:single(glue("A")), [weighed(1, peeled, of: tested)], severity).score
         expect (F64(score) - limited).abs() <= F64(tested) / 2.0
       }
     }
@@ -37,23 +37,28 @@ test "a trace has some pairs that peeled, but at most 1 in 20" {
     == [false, false, true, false, true, true, false]
 }
 
+test "a sample is weighed, with its own numbers, unless it's a trace or a return" (one: Sample) {
+  expect one.weighed().map(it => Sample { carton: it.carton, tested: it.tested, peeled: it.peeled })
+    == if one.is_trace() or one.is_return() { none } else { some(one) }
+}
+
 test "six pairs in a hundred count for a cause, though Bayes' rule would count them against" {
   severity = each(Severity.all)
   expect bayes_points(6, 100, severity) < -50.0
-  expect tally(:single(glue("A")), [sample(1, 6, of: 100)], severity).score == 10
+  expect tally(:single(glue("A")), [weighed(1, 6, of: 100)], severity).score == 10
 }
 
 test "a sample counts for more as more of it peels, within limits" {
   results: List<(PairCount, Int)> = [(1, 0), (5, 0), (50, 0), (50, 3), (5, 1), (1, 1), (5, 5)]
   scores = results.map(((tested, peeled)) => {
-    tally(:single(glue("A")), [sample(1, peeled, of: tested)], :frequent).score
+    tally(:single(glue("A")), [weighed(1, peeled, of: tested)], :frequent).score
   })
 
   expect scores == [-7, -35, -45, 10, 19, 47, 70]
 }
 
 test "a tally counts what spoke against a cause" {
-  samples = [sample(2, 2), sample(1, 0), sample(3, 0), sample(5, 1), sample(6, 0)]
+  samples = [weighed(2, 2), weighed(1, 0), weighed(3, 0), weighed(5, 1), weighed(6, 0)]
   expect tally(:single(glue("A")), samples, :frequent)
     == Tally { score: 70 - 35 - 35, doubt: 70, clean_samples: 2, missed_failures: 1 }
   expect tally(:together(glue("A"), shift("N")), samples, :frequent)

@@ -1,5 +1,5 @@
 // Small sheets, and short ways to write them, for the tests of the rules.
-import ./evidence { PairCount, Sample }
+import ./evidence { PairCount, Sample, WeighedSample }
 import ./practice
 import ./sheet { Carton, Condition }
 import ./spells { Spell }
@@ -32,6 +32,11 @@ pub fn sample_from(cartons: [Carton], number: Int, peeled: Int, of: PairCount = 
 
 pub fn sample(carton: Int, peeled: Int, of: PairCount = 5) -> Sample {
   sample_from(small_sheet(), carton, peeled, of: of)
+}
+
+// The same, as the functions that work out a score take it.
+pub fn weighed(carton: Int, peeled: Int, of: PairCount = 5) -> WeighedSample {
+  sample(carton, peeled, of: of).weighed() else panic("it isn't a trace")
 }
 
 pub fn example_sample(carton: Int, peeled: Int, of: PairCount = 5) -> Sample {

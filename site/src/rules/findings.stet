@@ -1,6 +1,6 @@
 // Puts the rules together, to say where an investigation stands.
 import ./companions { Companions, Twins, inseparable, usual_companions }
-import ./evidence { counted, head_start, tally }
+import ./evidence { counted, head_start, tally, weighed_only }
 import ./holds { has_failed, hold_list }
 import ./investigation { Investigation }
 import ./next_carton { choose, is_preferred, is_suspected, is_worth_asking, suspected }
@@ -63,8 +63,8 @@ pub fn assess(investigation: Investigation, sheet: Survey) -> Findings {
   require sheet.cartons == investigation.cartons
 
   spec cartons = investigation.cartons
-  spec tested = investigation.samples
-  spec weighed = counted(tested)
+  spec all_samples = investigation.samples
+  spec weighed = counted(all_samples)
   spec severity = investigation.severity
 
   // Each suspect is listed once, with its own tally, and the leader has the best score.
@@ -101,16 +101,16 @@ pub fn assess(investigation: Investigation, sheet: Survey) -> Findings {
 
   // The hold list has exactly the cartons that a remaining suspect touches, and those that failed.
   claim result.failed == cartons.filter(carton => {
-    any sample in tested { sample.carton == carton and sample.peeled > 0 }
+    any sample in all_samples { sample.carton == carton and sample.peeled > 0 }
   })
 
   claim result.held == cartons.filter(carton => {
     (any it in result.remaining { it.suspect.cause.touches(carton) })
-      or any sample in tested { sample.carton == carton and sample.peeled > 0 }
+      or any sample in all_samples { sample.carton == carton and sample.peeled > 0 }
   })
 
   claim result.has_failure_to_explain == any sample in weighed { sample.peeled > 0 }
-  claim result.has_returns == any sample in tested { sample.tested is none }
+  claim result.has_returns == any sample in all_samples { sample.tested is none }
 
   // The companions that count are the usual ones that are both under suspicion.
   claim every pair in result.companions {
@@ -135,9 +135,8 @@ pub fn assess(investigation: Investigation, sheet: Survey) -> Findings {
     }
   }
 
-  samples = investigation.samples.filter(sample => sample.is_weighed())
-  prove samples == weighed
-  standings = rank(sheet.suspects, samples, investigation.severity)
+  weighed_samples = weighed_only(investigation.samples)
+  standings = rank(sheet.suspects, weighed_samples, investigation.severity)
   remaining = standings.filter(standing => standing.remains)
   cleared = standings.filter(standing => not standing.remains)
   prove remaining.size > 0 and remaining[0] == standings[0]
@@ -152,7 +151,7 @@ pub fn assess(investigation: Investigation, sheet: Survey) -> Findings {
   companions = suspected(sheet.companions, chances)
   within_reach = investigation.cartons.filter(carton => not investigation.out_of_reach.has(carton))
   Findings {
-    next: choose(within_reach, remaining, samples, companions),
+    next: choose(within_reach, remaining, weighed_samples, companions),
     held: hold_list(investigation.cartons, investigation.samples, standings),
     remaining,
     cleared,
@@ -160,7 +159,7 @@ pub fn assess(investigation: Investigation, sheet: Survey) -> Findings {
     suspicions: chances,
     companions,
     failed: investigation.cartons.filter(carton => has_failed(carton, investigation.samples)),
-    has_failure_to_explain: samples.any(sample => not sample.is_clean()),
+    has_failure_to_explain: weighed_samples.any(sample => not sample.is_clean()),
     has_returns: investigation.samples.any(sample => sample.is_return()),
   }
 }

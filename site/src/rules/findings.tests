@@ -187,6 +187,6 @@ test "a fault in every carton is as likely as any narrower one, until a sample o
 test "the carton where glue A and press 1 came apart wins over a slightly more even split" {
   samples = [sample(3, 3), sample(8, 3)]
   findings = findings_of(with_samples(samples))
-  expect choose(small_sheet(), findings.remaining, samples, [])?.id == "1"
+  expect choose(small_sheet(), findings.remaining, weighed_only(samples), [])?.id == "1"
   expect findings.next?.id == "4"
 }

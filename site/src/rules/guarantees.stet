@@ -1,7 +1,7 @@
 // What the quality lead can count on, proved of the findings that the page shows her.
 import ./evidence {
-  Sample, Severity, counted, head_start, lead_over_every_carton, sample_moves_score, tally,
-  weighed_as_every_carton,
+  Sample, Severity, WeighedSample, counted, head_start, lead_over_every_carton, sample_moves_score,
+  tally, weighed_as_every_carton,
 }
 import ./findings { Findings, Survey, is_assessed }
 import ./investigation { Investigation }
@@ -14,15 +14,13 @@ part proofs/guarantees
 
 // A sample misleads if it's clean though the culprit touches its carton, or the other way round.
 // The guarantees only ask that of the samples that are counted, so no trace or return misleads.
-spec fn times_misled(culprit: Cause, samples: [Sample]) -> Int {
+spec fn times_misled(culprit: Cause, samples: [WeighedSample]) -> Int {
   samples.count(sample => culprit.touches(sample.carton) != (sample.peeled > 0))
 }
 
 // Each clean sample has at least as many pairs as the page suggests.
-spec fn is_thorough(samples: [Sample], severity: Severity) -> Bool {
-  every sample in samples {
-    sample.peeled > 0 or (sample.tested is some(tested) and tested >= severity.pairs_to_test)
-  }
+spec fn is_thorough(samples: [WeighedSample], severity: Severity) -> Bool {
+  every sample in samples { sample.peeled > 0 or sample.tested >= severity.pairs_to_test }
 }
 
 // The harm would be to ship bad shoes. If a condition, a pair, a spell or a fault in every carton
@@ -73,7 +71,7 @@ pub proof fn every_sound_carton_is_released(
   require is_on_sheet(culprit, investigation.cartons)
     and times_misled(culprit, counted(investigation.samples)) == 0
   require investigation.out_of_reach.is_empty()
-    and is_thorough(investigation.samples, investigation.severity)
+    and is_thorough(counted(investigation.samples), investigation.severity)
 
   // With fewer cartons, there may be too few samples to clear something off the sheet.
   require investigation.cartons.size >= 8 and are_distinct(investigation.cartons)
@@ -108,7 +106,7 @@ pub proof fn every_sound_carton_is_released(
 
   // So the rest are only held for a failure, and that has to be a trace or a return.
   prove every sample in investigation.samples {
-    sample.peeled == 0 or not sample.is_weighed() or culprit.touches(sample.carton)
+    sample.peeled == 0 or sample.weighed() is none or culprit.touches(sample.carton)
   }
 
   prove every carton in investigation.cartons {
@@ -174,19 +172,20 @@ pub proof fn one_clean_sample_clears_nothing(
   claim any it in now.remaining { it.suspect == standing.suspect }
 
   (earlier_counted, later_counted) = (counted(earlier.samples), counted(later.samples))
-  prove later_counted == earlier_counted + [clean]
+  latest = clean.weighed() else return
+  prove later_counted == earlier_counted + [latest]
 
   // No score rises, so the leader's doesn't.
   prove now.standings().has(now.leader()) and sheet.suspects.has(now.leader().suspect)
 
   rival = was.standings().first_where(it => it.suspect == now.leader().suspect) else return
-  sample_moves_score(rival.suspect.cause, earlier_counted, clean, later_counted, later.severity)
+  sample_moves_score(rival.suspect.cause, earlier_counted, latest, later_counted, later.severity)
   prove now.leader().tally.score <= rival.tally.score <= was.leader().tally.score
   prove was.standings().has(standing) and sheet.suspects.has(standing.suspect)
   own = now.standings().first_where(it => it.suspect == standing.suspect) else return
   scores = (was.leader().tally.score, now.leader().tally.score)
   first_clean_sample_is_forgiven(
-    standing.suspect.cause, scores.0, scores.1, earlier_counted, clean, later_counted,
+    standing.suspect.cause, scores.0, scores.1, earlier_counted, latest, later_counted,
     later.severity,
   )
   prove now.remaining.has(own)
@@ -207,9 +206,6 @@ pub proof fn traces_and_returns_count_neither_way(
   claim one.remaining == other.remaining and one.cleared == other.cleared
   claim one.total_weight == other.total_weight and identical(one.suspicions, other.suspicions)
   claim one.next == other.next
-
-  prove first.samples.filter(it => it.is_weighed()) == counted(first.samples)
-  prove second.samples.filter(it => it.is_weighed()) == counted(second.samples)
 }
 
 // A better score never has a lower chance. It has a higher one unless it's too far behind the

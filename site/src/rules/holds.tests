@@ -1,10 +1,13 @@
+import ./evidence { weighed_only }
 import ./examples { glue, sample, small_sheet }
 import ./ranking { rank }
 import ./suspects { Suspect, line_up }
 
 fn held(samples: [Sample]) -> Text {
   suspects = [Suspect { cause: :single(glue("A")) }, Suspect { cause: :single(glue("B")) }]
-  hold_list(small_sheet(), samples, rank(suspects, samples, :frequent)).map(it => it.id).join("")
+  hold_list(small_sheet(), samples, rank(suspects, weighed_only(samples), :frequent))
+    .map(it => it.id)
+    .join("")
 }
 
 test "a suspect's cartons are held until it's cleared, even one that tested clean" {

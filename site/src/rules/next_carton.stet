@@ -1,6 +1,6 @@
 // Chooses the carton whose test would best separate the remaining suspects.
 import ./companions { Companions }
-import ./evidence { Sample }
+import ./evidence { WeighedSample }
 import ./ranking { Standing, all_hold_everything }
 import ./sheet { Carton, Condition }
 import ./suspects { Cause }
@@ -58,7 +58,7 @@ fn evenness(carton: Carton, remaining: [Standing]) -> Int {
   min(split.affected, split.sound)
 }
 
-pub fn times_sampled(carton: Carton, samples: [Sample]) -> Size {
+pub fn times_sampled(carton: Carton, samples: [WeighedSample]) -> Size {
   samples.count(sample => sample.carton == carton)
 }
 
@@ -102,13 +102,17 @@ claim every earlier in 1..most_samples { bonus(false, earlier) * 3 == bonus(fals
 fn worth(
   carton: Carton,
   remaining: [Standing],
-  samples: [Sample],
+  samples: [WeighedSample],
   companions: [Companions],
 ) -> Int {
   evenness(carton, remaining) * bonus(parts_any(carton, companions), times_sampled(carton, samples))
 }
 
-pub spec fn is_worth_asking(carton: Carton, remaining: [Standing], samples: [Sample]) -> Bool {
+pub spec fn is_worth_asking(
+  carton: Carton,
+  remaining: [Standing],
+  samples: [WeighedSample],
+) -> Bool {
   remaining.size > 1
     and (any it in remaining {
       not it.suspect.includes(:everywhere) and not it.suspect.includes(:unrecorded)
@@ -125,7 +129,7 @@ pub spec fn is_preferred(
   chosen: Carton,
   other: Carton,
   remaining: [Standing],
-  samples: [Sample],
+  samples: [WeighedSample],
   companions: [Companions],
 ) -> Bool {
   lead = evenness(chosen, remaining) - evenness(other, remaining)
@@ -142,7 +146,7 @@ pub spec fn is_preferred(
 pub fn choose(
   within_reach: [Carton],
   remaining: [Standing],
-  samples: [Sample],
+  samples: [WeighedSample],
   companions: [Companions],
 ) -> Carton? {
   // She's never sent to a carton that the suspects agree about, and the interview doesn't end while

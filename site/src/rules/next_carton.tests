@@ -1,4 +1,4 @@
-import ./examples { glue, mold, press, sample, shift, small_sheet }
+import ./examples { glue, mold, press, shift, small_sheet, weighed }
 import ./ranking { rank }
 import ./suspects { Suspect }
 
@@ -7,7 +7,11 @@ fn tied(conditions: [Condition]) -> List<Standing> {
   rank(conditions.map(condition => Suspect { cause: :single(condition) }), [], :frequent)
 }
 
-fn chosen(conditions: [Condition], samples: [Sample] = [], companions: [Companions] = []) -> Text? {
+fn chosen(
+  conditions: [Condition],
+  samples: [WeighedSample] = [],
+  companions: [Companions] = [],
+) -> Text? {
   choose(small_sheet(), tied(conditions), samples, companions).map(carton => carton.id)
 }
 
@@ -22,7 +26,7 @@ test "a split adds up the suspects on each side" {
 
 test "the one carton that separates two suspects is asked for, up to three times" {
   rivals = [glue("A"), press("1")]
-  asked = List.filled_by(4, times => chosen(rivals, samples: List.filled(times, sample(4, 0))))
+  asked = List.filled_by(4, times => chosen(rivals, samples: List.filled(times, weighed(4, 0))))
   expect asked == [some("4"), some("4"), some("4"), none]
 }
 
@@ -30,7 +34,7 @@ test "the most even split wins, and then a carton that hasn't been sampled" {
   // Cartons 1, 3 and 4 each have two of these four.
   rivals = [glue("A"), press("1"), mold("y"), press("3")]
   expect chosen(rivals) == "1"
-  expect chosen(rivals, samples: [sample(1, 0)]) == "3"
+  expect chosen(rivals, samples: [weighed(1, 0)]) == "3"
 }
 
 test "a carton where companions came apart is preferred" {
@@ -45,7 +49,7 @@ test "nothing is asked when one suspect is left" {
 }
 
 test "against something off the sheet, a cause is tried on the cartons that it says are bad" {
-  samples = [sample(5, 3), sample(1, 0)]
+  samples = [weighed(5, 3), weighed(1, 0)]
   suspects = [Suspect { cause: :unrecorded }, Suspect { cause: :single(glue("B")) }]
   expect choose(small_sheet(), rank(suspects, samples, :frequent), samples, [])?.id == "6"
 }

@@ -1,5 +1,5 @@
 // Ranks the suspects by the evidence, and decides which of them remain.
-import ./evidence { Sample, Severity, Tally, points_to_double, tally }
+import ./evidence { WeighedSample, Severity, Tally, points_to_double, tally }
 import ./sheet { Condition }
 import ./suspects { Cause, Suspect }
 
@@ -23,7 +23,7 @@ fn is_cleared(own: Tally, best_score: Int) -> Bool {
     or (own.missed_failures >= 2 and own.score + own.doubt + far_behind <= best_score)
 }
 
-fn best_score(suspects: [Suspect], samples: [Sample], severity: Severity) -> Int {
+fn best_score(suspects: [Suspect], samples: [WeighedSample], severity: Severity) -> Int {
   suspects.map(suspect => tally(suspect.cause, samples, severity).score).max() else 0
 }
 
@@ -57,7 +57,7 @@ pub spec fn is_best_first(standings: [Standing]) -> Bool {
 pub spec fn is_ruled_out(
   cause: Cause,
   leading_score: Int,
-  samples: [Sample],
+  samples: [WeighedSample],
   severity: Severity,
 ) -> Bool {
   clean = samples.count(it => it.peeled == 0 and cause.touches(it.carton))
@@ -68,7 +68,7 @@ pub spec fn is_ruled_out(
   (clean >= 2 and gap >= 60) or (unexplained >= 2 and gap_from_failures >= 60)
 }
 
-fn judge(suspect: Suspect, best: Int, samples: [Sample], severity: Severity) -> Standing {
+fn judge(suspect: Suspect, best: Int, samples: [WeighedSample], severity: Severity) -> Standing {
   claim result.remains != is_ruled_out(suspect.cause, best, samples, severity)
   claim result.remains or result.weight * 64 <= leader_weight
   claim if result.tally.score == best { result.weight == leader_weight }
@@ -82,7 +82,7 @@ fn judge(suspect: Suspect, best: Int, samples: [Sample], severity: Severity) -> 
 }
 
 // Puts the best supported suspect first. The simpler of two that tie comes first.
-pub fn rank(suspects: [Suspect], samples: [Sample], severity: Severity) -> List<Standing> {
+pub fn rank(suspects: [Suspect], samples: [WeighedSample], severity: Severity) -> List<Standing> {
   claim result.size == suspects.size
   claim every suspect in suspects {
     any standing in result { standing.suspect == suspect }

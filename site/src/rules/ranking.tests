@@ -1,56 +1,56 @@
-import ./examples { Recipe, glue, mold, press, sample, sheet_from, shift, small_sheet }
+import ./examples { Recipe, glue, mold, press, sheet_from, shift, small_sheet, weighed }
 import ./suspects { line_up }
 
-fn standing_of(cause: Cause, samples: [Sample]) -> Standing {
+fn standing_of(cause: Cause, samples: [WeighedSample]) -> Standing {
   rank(line_up(small_sheet()), samples, :frequent).first_where(it => it.suspect.includes(cause))
     else panic("every cause that's tested here is in the line-up")
 }
 
-fn leader(samples: [Sample]) -> Cause {
+fn leader(samples: [WeighedSample]) -> Cause {
   rank(line_up(small_sheet()), samples, :frequent)[0].suspect.cause
 }
 
 test "the leader is what the failed cartons have in common" {
-  expect leader([sample(1, 3), sample(2, 3), sample(4, 3), sample(5, 0)]) == :single(glue("A"))
+  expect leader([weighed(1, 3), weighed(2, 3), weighed(4, 3), weighed(5, 0)]) == :single(glue("A"))
 }
 
 test "a pair of causes leads when no single one fits" {
-  met = [sample(2, 3), sample(3, 3), sample(1, 0), sample(4, 0), sample(6, 0), sample(8, 0)]
-  expect leader(met + [sample(1, 0)]) == :together(glue("A"), shift("N"))
+  met = [weighed(2, 3), weighed(3, 3), weighed(1, 0), weighed(4, 0), weighed(6, 0), weighed(8, 0)]
+  expect leader(met + [weighed(1, 0)]) == :together(glue("A"), shift("N"))
 
-  apart = [sample(5, 3), sample(6, 3), sample(8, 3), sample(7, 0), sample(2, 0), sample(4, 0)]
-  expect leader(apart + [sample(5, 3), sample(8, 3), sample(1, 0), sample(7, 0)])
+  apart = [weighed(5, 3), weighed(6, 3), weighed(8, 3), weighed(7, 0), weighed(2, 0), weighed(4, 0)]
+  expect leader(apart + [weighed(5, 3), weighed(8, 3), weighed(1, 0), weighed(7, 0)])
     == :either(glue("B"), press("3"))
 }
 
 test "even a huge clean sample leaves a cause in, and a second one clears it" {
   cause = Cause.single(mold("z"))
-  once = [sample(1, 5), sample(7, 0, of: 999)]
+  once = [weighed(1, 5), weighed(7, 0, of: 999)]
   expect standing_of(cause, once).remains
-  expect not standing_of(cause, once + [sample(8, 0)]).remains
+  expect not standing_of(cause, once + [weighed(8, 0)]).remains
 }
 
 test "a cause is cleared by the second failure that it can't explain" {
   cause = Cause.single(glue("B"))
-  expect standing_of(cause, [sample(1, 5)]).remains
-  expect not standing_of(cause, [sample(1, 5), sample(2, 5)]).remains
+  expect standing_of(cause, [weighed(1, 5)]).remains
+  expect not standing_of(cause, [weighed(1, 5), weighed(2, 5)]).remains
 }
 
 // Glue A leads with 38 points, and glue B's clean sample takes it from 0 to -35.
 test "one clean sample doesn't add to the gap that two unexplained failures have to open" {
   cause = Cause.single(glue("B"))
-  samples = [sample(1, 1), sample(2, 1), sample(5, 0)]
+  samples = [weighed(1, 1), weighed(2, 1), weighed(5, 0)]
   standing = standing_of(cause, samples)
   expect standing.tally == Tally { score: -35, doubt: 35, clean_samples: 1, missed_failures: 2 }
   expect standing.weight * 64 < standing_of(leader(samples), samples).weight
   expect standing.remains
-  expect not standing_of(cause, samples + [sample(6, 0, of: 1)]).remains
+  expect not standing_of(cause, samples + [weighed(6, 0, of: 1)]).remains
 }
 
 test "two clean samples don't clear a cause that's less than 64 times behind" {
   cause = Cause.single(glue("B"))
-  expect standing_of(cause, [sample(5, 0, of: 4), sample(6, 0, of: 4)]).remains
-  expect not standing_of(cause, [sample(5, 0, of: 4), sample(6, 0, of: 5)]).remains
+  expect standing_of(cause, [weighed(5, 0, of: 4), weighed(6, 0, of: 4)]).remains
+  expect not standing_of(cause, [weighed(5, 0, of: 4), weighed(6, 0, of: 5)]).remains
 }
 
 test "a suspect that's ten points behind has half the weight" {
@@ -91,12 +91,20 @@ test "a clean sample lowers the chance of each recorded cause that touches it" (
 ) {
   cartons = sheet_from(first, others)
   earlier = List.filled_by(min(peeled.size, 3), at => {
-    Sample { carton: cartons[at % cartons.size], tested: 2, peeled: if peeled[at] { 1 } else { 0 } }
+    WeighedSample {
+      carton: cartons[at % cartons.size],
+      tested: 2,
+      peeled: if peeled[at] { 1 } else { 0 },
+    }
   })
 
   suspects = line_up(cartons)
   was = rank(suspects, earlier, severity)
-  now = rank(suspects, earlier + [Sample { carton: cartons[0], tested: 2, peeled: 0 }], severity)
+  now = rank(
+    suspects,
+    earlier + [WeighedSample { carton: cartons[0], tested: 2, peeled: 0 }],
+    severity,
+  )
   (total_was, total_now) = (F64(total_weight(was)), F64(total_weight(now)))
   weights = Map.of(was, standing => (standing.suspect.cause, standing.weight))
   for standing in now {

@@ -4,7 +4,7 @@ part of guarantees
 proof fn one_surprise_is_forgiven(
   cause: Cause,
   leading_score: Int,
-  samples: [Sample],
+  samples: [WeighedSample],
   severity: Severity,
 ) {
   require times_misled(cause, samples) <= 1
@@ -15,9 +15,9 @@ proof fn first_clean_sample_is_forgiven(
   cause: Cause,
   lead_before: Int,
   lead_after: Int,
-  earlier: [Sample],
-  clean: Sample,
-  later: [Sample],
+  earlier: [WeighedSample],
+  clean: WeighedSample,
+  later: [WeighedSample],
   severity: Severity,
 ) {
   require later == earlier + [clean] and clean.peeled == 0 and lead_after <= lead_before
@@ -98,7 +98,7 @@ proof fn wider_rival_is_cleared(
   wrong: Cause,
   carton: Carton,
   leading_score: Int,
-  samples: [Sample],
+  samples: [WeighedSample],
   severity: Severity,
 ) {
   require right is not :unrecorded
@@ -120,7 +120,7 @@ proof fn rival_falls_behind(
   right: Cause,
   wrong: Cause,
   carton: Carton,
-  samples: [Sample],
+  samples: [WeighedSample],
   severity: Severity,
 ) {
   require right is not :unrecorded and wrong.touches(carton) and not right.touches(carton)
@@ -144,7 +144,7 @@ proof fn rival_falls_behind(
   }
 }
 
-proof fn samples_add_up(cartons: [Carton], samples: [Sample]) {
+proof fn samples_add_up(cartons: [Carton], samples: [WeighedSample]) {
   require are_distinct(cartons) and every carton in cartons { times_sampled(carton, samples) >= 3 }
   claim samples.count(sample => cartons.has(sample.carton)) >= 3 * cartons.size
 

@@ -13,7 +13,7 @@ proof fn weights_fall(nearer: Int, further: Int) {
 }
 
 // Giving a cause back its doubt is the same as leaving out the clean samples.
-proof fn score_from_failures(cause: Cause, samples: [Sample], severity: Severity) {
+proof fn score_from_failures(cause: Cause, samples: [WeighedSample], severity: Severity) {
   spec own = tally(cause, samples, severity)
   claim own.score + own.doubt == tally(cause, samples.filter(it => it.peeled > 0), severity).score
 
