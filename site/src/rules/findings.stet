@@ -1,6 +1,6 @@
 // Puts the rules together, to say where an investigation stands.
 import ./companions { Companions, Twins, inseparable, usual_companions }
-import ./evidence { counted, head_start, tally, weighed_only }
+import ./evidence { Sample, counted, head_start, tally, weighed_only }
 import ./holds { has_failed, hold_list }
 import ./investigation { Investigation }
 import ./next_carton { choose, is_preferred, is_suspected, is_worth_asking, suspected }
@@ -33,10 +33,14 @@ pub fn survey(cartons: [Carton]) -> Survey {
   }
 }
 
+// Why no explanation has any support.
+pub type Lack =
+  | nothing_peeled
+  | only_traces
+  | only_returns  // Some failures are returns, and any others are traces.
+
 pub type Stage =
-  | nothing_peeled  // With no failure to explain, no explanation has any support.
-  | only_traces     // Nor has any when every failure is a trace.
-  | only_returns    // Or when some are returns, and any others are traces.
+  | nothing_to_explain(Lack)  // No weighed sample has failed.
   | searching
   | confirming  // One suspect is more likely than all the others together.
   | settled     // Only one suspect remains.
@@ -52,8 +56,8 @@ pub data Findings {
   held: List<Carton>,
   next: Carton?,
   failed: List<Carton>,
-  has_failure_to_explain: Bool,  // Neither a trace nor a return is one.
   has_returns: Bool,
+  stage: Stage,
 }
 
 pub spec fn Findings.standings(self) -> [Standing] { @remaining + @cleared }
@@ -109,7 +113,7 @@ pub fn assess(investigation: Investigation, sheet: Survey) -> Findings {
       or any sample in all_samples { sample.carton == carton and sample.peeled > 0 }
   })
 
-  claim result.has_failure_to_explain == any sample in weighed { sample.peeled > 0 }
+  claim (result.stage is not :nothing_to_explain(_)) == any sample in weighed { sample.peeled > 0 }
   claim result.has_returns == any sample in all_samples { sample.tested is none }
 
   // The companions that count are the usual ones that are both under suspicion.
@@ -150,18 +154,38 @@ pub fn assess(investigation: Investigation, sheet: Survey) -> Findings {
   chances = suspicions(standings)
   companions = suspected(sheet.companions, chances)
   within_reach = investigation.cartons.filter(carton => not investigation.out_of_reach.has(carton))
+  next = choose(within_reach, remaining, weighed_samples, companions)
+  total = total_weight(standings)
+  stage = if weighed_samples.all(sample => sample.is_clean()) {
+    Stage.nothing_to_explain(lack_in(investigation.samples))
+  } else {
+    stage_of_search(remaining, total, next)
+  }
+
   Findings {
-    next: choose(within_reach, remaining, weighed_samples, companions),
+    next,
     held: hold_list(investigation.cartons, investigation.samples, standings),
     remaining,
     cleared,
-    total_weight: total_weight(standings),
+    total_weight: total,
     suspicions: chances,
     companions,
     failed: investigation.cartons.filter(carton => has_failed(carton, investigation.samples)),
-    has_failure_to_explain: weighed_samples.any(sample => not sample.is_clean()),
     has_returns: investigation.samples.any(sample => sample.is_return()),
+    stage,
   }
+}
+
+fn lack_in(samples: [Sample]) -> Lack {
+  if samples.any(sample => sample.is_return()) { return :only_returns }
+  if samples.any(sample => sample.is_trace()) { :only_traces } else { :nothing_peeled }
+}
+
+fn stage_of_search(remaining: [Standing], total: Int, next: Carton?) -> Stage {
+  if remaining.size == 1 { return :settled }
+  if all_hold_everything(remaining) { return :all_held }
+  if next is none { return :stuck }
+  if remaining[0].weight * 2 > total { :confirming } else { :searching }
 }
 
 // Whether `findings` is what `assess` gives the page.
@@ -184,18 +208,6 @@ pub fn Findings.shared(self, sheet: Survey) -> List<Condition> {
     sheet.twins.any(it => it.first == condition or it.second == condition)
       or likely.any(standing => standing.suspect.is_unsure_of(condition))
   })
-}
-
-pub fn Findings.stage(self) -> Stage {
-  if @failed.is_empty() { return :nothing_peeled }
-  if not @has_failure_to_explain {
-    return if @has_returns { :only_returns } else { :only_traces }
-  }
-
-  if @remaining.size == 1 { return :settled }
-  if all_hold_everything(@remaining) { return :all_held }
-  if @next is none { return :stuck }
-  if @chance(@leader().weight) > 0.5 { :confirming } else { :searching }
 }
 
 // The best supported suspect that would gain from this result. Something off the sheet allows

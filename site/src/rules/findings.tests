@@ -14,9 +14,9 @@ fn finish(edit investigation: Investigation) -> Findings {
 
 test "an interview settles on the cause, and holds just its cartons" {
   var investigation = with_samples([sample(1, 3)])
-  expect findings_of(investigation).stage() == :searching
+  expect findings_of(investigation).stage == :searching
   findings = finish(edit investigation)
-  expect findings.stage() == :settled
+  expect findings.stage == :settled
   expect findings.leader().suspect.cause == :single(glue("A"))
   expect findings.held.map(carton => carton.id) == ["1", "2", "3", "4"]
 }
@@ -25,7 +25,7 @@ test "without the one carton that separates two suspects, both remain and it's s
   var investigation = with_samples([sample(1, 3)])
   investigation.set_reachable(small_sheet()[3], false)
   findings = finish(edit investigation)
-  expect findings.stage() == :stuck
+  expect findings.stage == :stuck
   expect findings.held.map(carton => carton.id) == ["1", "2", "3", "4"]
   investigation.set_reachable(small_sheet()[3], true)
   expect findings_of(investigation).next?.id == "4"
@@ -60,7 +60,8 @@ test "a suspect's conditions are shared from a chance of exactly 5%" {
 }
 
 test "clean samples alone support no explanation" {
-  expect findings_of(with_samples([sample(1, 0), sample(5, 0)])).stage() == :nothing_peeled
+  expect findings_of(with_samples([sample(1, 0), sample(5, 0)])).stage
+    == :nothing_to_explain(:nothing_peeled)
 }
 
 test "a sheet of one carton has nothing to ask, and holds it" {
@@ -121,9 +122,12 @@ test "traces change nothing but which cartons failed, and those are held" (
     ..was,
     held: cartons.filter(carton => was.held.has(carton) or traced.has(carton)),
     failed: cartons.filter(carton => was.failed.has(carton) or traced.has(carton)),
+    stage: if was.failed.is_empty() and not traced.is_empty() {
+      :nothing_to_explain(:only_traces)
+    } else {
+      was.stage
+    },
   }
-
-  if not was.failed.is_empty() { expect now.stage() == was.stage() }
 }
 
 // It starts from the cells, so that it covers how returns are read as well as how they're weighed.
@@ -150,7 +154,9 @@ test "a sheet's returns change nothing but which cartons failed, and those are h
   now = findings_of(investigation)
   expect now.remaining == was.remaining and now.cleared == was.cleared
   expect now.total_weight == was.total_weight and now.suspicions == was.suspicions
-  expect now.next == was.next and now.has_failure_to_explain == was.has_failure_to_explain
+  expect now.next == was.next
+  has_only_returns = was.failed.is_empty() and not returned.is_empty()
+  expect now.stage == if has_only_returns { :nothing_to_explain(:only_returns) } else { was.stage }
   expect now.held == cartons.filter(carton => was.held.has(carton) or returned.has(carton))
   expect now.failed == cartons.filter(carton => was.failed.has(carton) or returned.has(carton))
 }

@@ -75,7 +75,7 @@ pub view Interview(
       <h2>"Suspects"</h2>
       <InCommon failed={findings.failed}/>
       // The verdict says this too, but isn't shown while there's a carton to test.
-      if findings.stage() == :only_returns and @asked is not none {
+      if findings.stage == :nothing_to_explain(:only_returns) and @asked is not none {
         <p class="only-returns">{wording.returns_advice}</p>
       }
       <SuspectList findings={findings} twins={sheet.twins} at_first={5}/>

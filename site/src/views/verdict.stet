@@ -15,9 +15,9 @@ pub view Verdict(investigation: Investigation, findings: Findings, twins: [Twins
 
   <div class="verdict">
     <div class="words">
-      <p class="eyebrow">{heading(findings.stage())}</p>
+      <p class="eyebrow">{heading(findings.stage)}</p>
       <h2>
-        if findings.has_failure_to_explain {
+        if findings.stage is not :nothing_to_explain(_) {
           <CauseName cause={@cause} twins={twins}/>
         } else {
           "No explanation is supported"
@@ -38,7 +38,7 @@ pub view Verdict(investigation: Investigation, findings: Findings, twins: [Twins
       <span>"of {investigation.cartons.size}"</span>
     </p>
   </div>
-  if findings.has_failure_to_explain {
+  if findings.stage is not :nothing_to_explain(_) {
     if @cause is :unrecorded {
       <p class="caveat">
         if findings.as_good_a_fit() is some(rival) {
@@ -77,14 +77,14 @@ pub view Verdict(investigation: Investigation, findings: Findings, twins: [Twins
 }
 
 table heading(stage: Stage) -> Str {
-  :nothing_peeled => "Nothing has peeled"
-  :only_traces    => "Too few have peeled"
-  :only_returns   => "Returns aren't enough"
-  :searching      => "Too early to say"
-  :confirming     => "Best supported so far"
-  :settled        => "The best supported explanation"
-  :all_held       => "The best supported explanation"
-  :stuck          => "As far as these cartons can go"
+  :nothing_to_explain(:nothing_peeled) => "Nothing has peeled"
+  :nothing_to_explain(:only_traces)    => "Too few have peeled"
+  :nothing_to_explain(:only_returns)   => "Returns aren't enough"
+  :searching                           => "Too early to say"
+  :confirming                          => "Best supported so far"
+  :settled                             => "The best supported explanation"
+  :all_held                            => "The best supported explanation"
+  :stuck                               => "As far as these cartons can go"
 }
 
 fn summary(findings: Findings) -> Text {
@@ -93,10 +93,10 @@ fn summary(findings: Findings) -> Text {
   ties = findings.remaining.count(it => it.tally.score == leader.tally.score) - 1
   tie = if ties > 0 { ", level with {ties.with_noun("other", "others")}" } else { "" }
   rivals = (findings.remaining.size - 1).with_noun("other suspect remains", "other suspects remain")
-  match findings.stage() {
-    :nothing_peeled => "No sample has failed, so there's nothing to explain yet. The page assumes that soles are peeling somewhere, and so still holds what its suspects touch."
-    :only_traces => "No sample has had more than 1 pair in 20 peel, and so few count neither way. The page assumes that soles are peeling somewhere, and so still holds what its suspects touch, and each carton that failed."
-    :only_returns => "{wording.returns_advice} The page assumes that soles are peeling somewhere, and so still holds what its suspects touch, and each carton that failed."
+  match findings.stage {
+    :nothing_to_explain(:nothing_peeled) => "No sample has failed, so there's nothing to explain yet. The page assumes that soles are peeling somewhere, and so still holds what its suspects touch."
+    :nothing_to_explain(:only_traces) => "No sample has had more than 1 pair in 20 peel, and so few count neither way. The page assumes that soles are peeling somewhere, and so still holds what its suspects touch, and each carton that failed."
+    :nothing_to_explain(:only_returns) => "{wording.returns_advice} The page assumes that soles are peeling somewhere, and so still holds what its suspects touch, and each carton that failed."
     :searching | :confirming => "{chance}{tie}. {rivals}, so keep testing."
     :settled => "{chance}, and no other suspect remains."
     :all_held => "{chance}{tie}. {rivals}."
