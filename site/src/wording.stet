@@ -1,14 +1,13 @@
-// Names and numbers, as the page says them.
+// Names, numbers and sentences, as the page says them.
 import time { Date }
 import unicode
-import ./rules/companions { Twins, always_together }
+import ./rules/companions { Twins }
+import ./rules/date_warnings { DateWarning }
 import ./rules/evidence { Sample, Tally }
-import ./rules/findings { Survey }
-import ./rules/sheet { Carton, Condition, Factor, conditions_of }
+import ./rules/sheet { Condition }
 import ./rules/spells { Spell }
 import ./rules/suspects { Cause, Suspect }
-
-part proofs/wording
+import ./rules/twin_groups { with_twins }
 
 // Gives "Press 2" whether the sheet says "2" or "Press 2", and "Night shift" but "Shift B".
 pub fn condition_name(condition: Condition) -> Text {
@@ -21,39 +20,6 @@ pub fn condition_name(condition: Condition) -> Text {
     "{value} shift"
   } else {
     "{condition.factor.label} {value}"
-  }
-}
-
-// A condition is always named along with its twins, so that none of them takes the blame alone.
-pub fn with_twins(condition: Condition, twins: [Twins]) -> List<Condition> {
-  claim is_group_of(result, condition, twins)
-
-  [condition]
-    + twins.filter(it => it.second == condition).map(it => it.first)
-    + twins.filter(it => it.first == condition).map(it => it.second)
-}
-
-// Each group of conditions that always occurred together, led by the one whose column comes first.
-pub fn twin_groups(twins: [Twins]) -> List<List<Condition>> {
-  claim every group in result {
-    any it in twins { is_group_of(group, it.first, twins) }
-  }
-
-  claim every it in twins {
-    twins.any(other => other.second == it.first)
-      or any group in result { is_group_of(group, it.first, twins) }
-  }
-
-  leaders = twins.map(it => it.first).filter(first => not twins.any(it => it.second == first))
-  Set.of(leaders).keys().map(leader => with_twins(leader, twins))
-}
-
-// The condition comes first, and then just its twins.
-spec fn is_group_of(group: [Condition], condition: Condition, twins: [Twins]) -> Bool {
-  group.first() == condition and every other: Condition {
-    group[1..].has(other)
-      == (twins.has(Twins { first: condition, second: other })
-        or twins.has(Twins { first: other, second: condition }))
   }
 }
 
@@ -166,25 +132,14 @@ pub fn inseparable_sentences(cause: Cause, twins: [Twins]) -> List<Text> {
     .map(group => "{group.map(condition_name).join(" and ")} are inseparable.")
 }
 
-// What the dates can't show about a suspect that's named for a spell. Any of its spells could be
-// the real one, so any of them can be the reason for a warning.
-pub fn date_warnings(suspect: Suspect, cartons: [Carton]) -> List<Text> {
-  if suspect.cause is not :spell(_) { return [] }
-  var warnings = List<Text>()
-  if suspect.spells().first_where(it => it.reaches_last_date(cartons)) is some(spell) {
-    warnings.push("The fault may still be going on, since {spell.to} is the last {date_of(spell)}.")
-  }
-
-  if suspect.spells().first_where(it => it.reaches_first_date(cartons)) is some(spell) {
-    warnings.push(
+pub fn date_warning(warning: DateWarning) -> Text {
+  match warning {
+    :may_go_on(spell) =>
+      "The fault may still be going on, since {spell.to} is the last {date_of(spell)}."
+    :may_have_begun_earlier(spell) =>
       "The fault may have begun earlier, since {spell.from} is the first {date_of(spell)}."
-    )
+    :hour_unknown => "Dates can't show the hour at which a fault began or ended, so cartons from the days on either side may be partly affected."
   }
-
-  warnings.push(
-    "Dates can't show the hour at which a fault began or ended, so cartons from the days on either side may be partly affected."
-  )
-  warnings
 }
 
 fn date_of(spell: Spell) -> Text {

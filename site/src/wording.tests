@@ -2,9 +2,10 @@ import ./rules/companions { inseparable }
 import ./rules/examples {
   Recipe, glue, mold, press, sheet_from, sheet_of, shift, small_sheet, spell,
 }
-import ./rules/sheet { Carton, conditions_of }
+import ./rules/sheet { Carton, Factor, conditions_of }
 import ./rules/sheet_csv
 import ./rules/suspects { line_up }
+import ./rules/twin_groups { groups_of }
 
 test "a condition's name says its factor once" {
   conditions = [
@@ -74,7 +75,7 @@ test "each half of a pair gets a sentence, and each group of twins is listed onc
   twins = inseparable(sheet_of(["A1xD", "A1yN", "B2xD", "C2zN", "B3zN", "C3xD"]))
   expect inseparable_sentences(:together(glue("A"), mold("x")), twins)
     == ["Glue A and Press 1 are inseparable.", "Mold x and Shift D are inseparable."]
-  expect twin_groups(twins) == [[glue("A"), press("1")], [mold("x"), shift("D")]]
+  expect groups_of(twins) == [[glue("A"), press("1")], [mold("x"), shift("D")]]
 }
 
 // The ways to write a cause, worked out from the cartons and not from the twins.

@@ -3,6 +3,7 @@ import time { Date }
 import ../rules/companions { Twins }
 import ../rules/sheet { Condition }
 import ../rules/suspects { Cause }
+import ../rules/twin_groups { with_twins }
 import ../wording
 
 pub view ConditionName(condition: Condition) {
@@ -16,7 +17,7 @@ pub view CauseName(cause: Cause, twins: [Twins]) {
     }
     for half, condition in cause.conditions() key half {
       if half > 0 { " {wording.link(cause)} " }
-      for at, twin in wording.with_twins(condition, twins) key at {
+      for at, twin in with_twins(condition, twins) key at {
         if at > 0 { " / " }
         <ConditionName condition={twin}/>
       }

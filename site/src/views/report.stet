@@ -9,6 +9,7 @@ import ../carton_states { CartonState }
 import ../rules/companions { Twins }
 import ../rules/findings { Findings }
 import ../rules/investigation { Investigation }
+import ../rules/twin_groups { groups_of }
 import ../wording
 import ./names { ConditionName }
 import ./suspect_list { SuspectList }
@@ -36,7 +37,7 @@ pub view Report(
 view Inseparable(twins: [Twins]) {
   <h2 class="later">"Inseparable on this sheet"</h2>
   <ul class="twins">
-    for group in wording.twin_groups(twins) key group {
+    for group in groups_of(twins) key group {
       <li>
         for at, condition in group key at {
           if at > 0 { " and " }

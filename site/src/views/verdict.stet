@@ -1,5 +1,6 @@
 // The best supported explanation, and how far it can be trusted.
 import ../rules/companions { Twins }
+import ../rules/date_warnings { warnings_for }
 import ../rules/evidence { PairTotals, pair_totals }
 import ../rules/findings { Findings, Stage }
 import ../rules/investigation { Investigation }
@@ -56,8 +57,8 @@ pub view Verdict(investigation: Investigation, findings: Findings, twins: [Twins
         "This sheet can't tell it from anything else that all the cartons shared, such as the soles' supplier."
       </p>
     }
-    for warning in wording.date_warnings(@leader.suspect, investigation.cartons) {
-      <p class="caveat">{warning}</p>
+    for warning in warnings_for(@leader.suspect, investigation.cartons) key warning {
+      <p class="caveat">{wording.date_warning(warning)}</p>
     }
     for sentence in wording.inseparable_sentences(@cause, twins) {
       <p class="caveat">

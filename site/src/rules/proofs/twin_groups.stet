@@ -1,5 +1,5 @@
 // What the groups of twins mean on a real sheet.
-part of wording
+part of twin_groups
 
 // What's named along with a condition is all that it always occurred with, and nothing else.
 pub proof fn twins_are_named_together(
@@ -17,7 +17,7 @@ pub proof fn twins_are_named_together(
 pub proof fn twins_share_a_group(sheet: Survey, condition: Condition, other: Condition) {
   require sheet.cartons.any(carton => carton.has(condition)) and other != condition
   require always_together(condition, other, sheet.cartons)
-  claim if twin_groups(sheet.twins) returns groups {
+  claim if groups_of(sheet.twins) returns groups {
     any group in groups { group.has(condition) and group.has(other) }
   }
 
@@ -32,7 +32,7 @@ pub proof fn twins_share_a_group(sheet: Survey, condition: Condition, other: Con
 
   follower = if leader == condition { other } else { condition }
   prove sheet.twins.has(Twins { first: leader, second: follower })
-  if twin_groups(sheet.twins) returns groups {
+  if groups_of(sheet.twins) returns groups {
     group = groups.first_where(it => is_group_of(it, leader, sheet.twins)) else return
 
     // The leader's group has them both.
