@@ -89,7 +89,8 @@ test "returns alone support no explanation, with or without traces and clean sam
   tab.click("Report")
   expect text_of(tab, ".verdict .eyebrow") == "Returns aren't enough"
   expect text_of(tab, ".verdict h2") == "No explanation is supported"
-  expect text_of(tab, ".summary").starts_with(advice)
+  expect text_of(tab, ".summary")
+    == "{advice} The page assumes that soles are peeling somewhere, and so still holds what its suspects touch, and each carton that failed."
   expect advice.starts_with(
     "Returns alone support no explanation, since they don't say how many pairs were sound. Try testing the cartons that they came from"
   )

@@ -47,6 +47,8 @@ test "with no carton left to ask for, a tie is called a tie" {
 test "nothing is blamed when nothing has peeled" {
   tab = open_sheet(["A1xD"], [(1, 0)])
   expect text_of(tab, ".verdict h2") == "No explanation is supported"
+  expect text_of(tab, ".summary")
+    == "No sample has failed, so there's nothing to explain yet. The page assumes that soles are peeling somewhere, and so still holds what its suspects touch."
 }
 
 test "failures everywhere point to something in every carton, and hold everything" {
