@@ -42,11 +42,11 @@ pub fn hold_rows(states: [CartonState], findings: Findings, twins: [Twins]) -> L
 pub proof fn rows_are_the_hold_list(
   findings: Findings,
   investigation: Investigation,
-  sheet: Survey,
+  survey: Survey,
 ) {
-  require is_assessed(findings, investigation, sheet)
+  require is_assessed(findings, investigation, survey)
   claim if carton_states(investigation, findings) returns states {
-    if hold_rows(states, findings, sheet.twins) returns rows {
+    if hold_rows(states, findings, survey.twins) returns rows {
       rows.size == findings.held.size and every at, row in rows { row.describes(findings.held[at]) }
     }
   }

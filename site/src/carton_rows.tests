@@ -1,6 +1,6 @@
 import ./rules/evidence { Sample }
 import ./rules/examples { DayOfJanuary, Recipe, sheet_from, with_days }
-import ./rules/findings { assess, survey }
+import ./rules/findings { Survey, assess }
 import ./rules/sheet_csv
 
 // Each of these would shift or split a cell if it weren't quoted.
@@ -25,11 +25,11 @@ test "the file reads back as the hold list, and just the held cartons have a rea
   })
 
   investigation = Investigation(1, "Test", cartons, samples)
-  sheet = survey(cartons)
-  findings = assess(investigation, sheet)
+  survey = Survey(cartons)
+  findings = assess(investigation, survey)
   states = carton_states(investigation, findings)
-  expect sheet_csv.read(to_csv(hold_rows(states, findings, sheet.twins))).cartons == findings.held
-  for row in carton_rows(states, findings, sheet.twins) {
+  expect sheet_csv.read(to_csv(hold_rows(states, findings, survey.twins))).cartons == findings.held
+  for row in carton_rows(states, findings, survey.twins) {
     if row.status == "held" { expect row.reason != "" } else { expect row.reason == "" }
   }
 }
@@ -46,7 +46,7 @@ test "the file marks just the values that a spreadsheet would turn into other on
   cartons = [Carton { id: value, glue: value, press: value, mold: value, shift: value }]
   investigation =
     Investigation(1, "Test", cartons, [Sample { carton: cartons[0], tested: 5, peeled: 2 }])
-  findings = assess(investigation, survey(cartons))
+  findings = assess(investigation, Survey(cartons))
   file = to_csv(hold_rows(carton_states(investigation, findings), findings, []))
   expect csv.rows(file, ',')[1]
     == List.filled(5, Text(written)) + ["2 of 5 peeled", "Failed its test"]

@@ -7,13 +7,13 @@ import ./wording
 
 pub data News { sample: Sample, effects: Text }
 
-pub fn latest(investigation: Investigation, sheet: Survey, now: Findings) -> News? {
+pub fn latest(investigation: Investigation, survey: Survey, now: Findings) -> News? {
   sample = try investigation.samples.last()
   var earlier = investigation
   _ = earlier.remove(earlier.samples.size - 1, sample)
-  was = assess(earlier, sheet)
+  was = assess(earlier, survey)
   sentences =
-    [biggest_move(sample, was, now, sheet.twins), clearings(was, now)] + hold_changes(was, now)
+    [biggest_move(sample, was, now, survey.twins), clearings(was, now)] + hold_changes(was, now)
   News { sample, effects: sentences.filter_map(sentence => sentence).join(" ") }
 }
 

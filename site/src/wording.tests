@@ -108,12 +108,12 @@ test "each cause that a suspect stands for is shown exactly once" (
 }
 
 test "lookalikes are named unless they only swap a twin" {
-  sheet = sheet_of(["A1xD", "B1yN", "C2zD", "C2zN", "D3xN"])
-  suspects = line_up(sheet)
+  cartons = sheet_of(["A1xD", "B1yN", "C2zD", "C2zN", "D3xN"])
+  suspects = line_up(cartons)
   names = [press("1"), glue("C")].map(condition => {
     suspect =
       suspects.first_where(it => it.cause == :single(condition)) else panic("it's a suspect")
-    lookalike_names(suspect, inseparable(sheet))
+    lookalike_names(suspect, inseparable(cartons))
   })
 
   expect names == [["Glue A and, separately, Glue B / Mold y"], []]

@@ -23,7 +23,7 @@ pub type Survey {
   claim inseparable(@cartons) returns _ and @twins == inseparable(@cartons)
   claim usual_companions(@cartons) returns _ and @companions == usual_companions(@cartons)
 
-pub fn survey(cartons: [Carton]) -> Survey {
+pub fn Survey.new(cartons: [Carton]) -> Survey {
   Survey {
     cartons,
     conditions: conditions_of(cartons),
@@ -63,8 +63,8 @@ pub data Findings {
 pub spec fn Findings.standings(self) -> [Standing] { @remaining + @cleared }
 
 // This is what the page calls, so its claims pass on the rules, and guarantees.stet builds on them.
-pub fn assess(investigation: Investigation, sheet: Survey) -> Findings {
-  require sheet.cartons == investigation.cartons
+pub fn assess(investigation: Investigation, survey: Survey) -> Findings {
+  require survey.cartons == investigation.cartons
 
   spec cartons = investigation.cartons
   spec all_samples = investigation.samples
@@ -72,14 +72,14 @@ pub fn assess(investigation: Investigation, sheet: Survey) -> Findings {
   spec severity = investigation.severity
 
   // Each suspect is listed once, with its own tally, and the leader has the best score.
-  claim result.standings().size == sheet.suspects.size
-  claim every suspect in sheet.suspects {
+  claim result.standings().size == survey.suspects.size
+  claim every suspect in survey.suspects {
     any it in result.standings() { it.suspect == suspect }
   }
 
   claim result.remaining.size > 0
   claim every it in result.standings() {
-    sheet.suspects.has(it.suspect)
+    survey.suspects.has(it.suspect)
       and it.tally == tally(it.suspect.cause, weighed, severity)
       and it.tally.score <= result.leader().tally.score
   }
@@ -118,10 +118,10 @@ pub fn assess(investigation: Investigation, sheet: Survey) -> Findings {
 
   // The companions that count are the usual ones that are both under suspicion.
   claim every pair in result.companions {
-    sheet.companions.has(pair) and is_suspected(pair, result.suspicions)
+    survey.companions.has(pair) and is_suspected(pair, result.suspicions)
   }
 
-  claim every pair in sheet.companions {
+  claim every pair in survey.companions {
     result.companions.has(pair) or not is_suspected(pair, result.suspicions)
   }
 
@@ -140,7 +140,7 @@ pub fn assess(investigation: Investigation, sheet: Survey) -> Findings {
   }
 
   weighed_samples = weighed_only(investigation.samples)
-  standings = rank(sheet.suspects, weighed_samples, investigation.severity)
+  standings = rank(survey.suspects, weighed_samples, investigation.severity)
   remaining = standings.filter(standing => standing.remains)
   cleared = standings.filter(standing => not standing.remains)
   prove remaining.size > 0 and remaining[0] == standings[0]
@@ -152,7 +152,7 @@ pub fn assess(investigation: Investigation, sheet: Survey) -> Findings {
   }
 
   chances = suspicions(standings)
-  companions = suspected(sheet.companions, chances)
+  companions = suspected(survey.companions, chances)
   within_reach = investigation.cartons.filter(carton => not investigation.out_of_reach.has(carton))
   next = choose(within_reach, remaining, weighed_samples, companions)
   total = total_weight(standings)
@@ -189,10 +189,10 @@ fn stage_of_search(remaining: [Standing], total: Int, next: Carton?) -> Stage {
 }
 
 // Whether `findings` is what `assess` gives the page.
-pub spec fn is_assessed(findings: Findings, investigation: Investigation, sheet: Survey) -> Bool {
-  sheet.cartons == investigation.cartons
-    and assess(investigation, sheet) returns _
-    and identical(findings, assess(investigation, sheet))
+pub spec fn is_assessed(findings: Findings, investigation: Investigation, survey: Survey) -> Bool {
+  survey.cartons == investigation.cartons
+    and assess(investigation, survey) returns _
+    and identical(findings, assess(investigation, survey))
 }
 
 pub fn Findings.leader(self) -> read Standing { @remaining[0] }
@@ -202,10 +202,10 @@ pub fn Findings.chance(self, weight: Int) -> F64 { F64(weight) / F64(@total_weig
 
 // The conditions whose chance of being part of the cause may belong to something else: those with a
 // twin, and those that a suspect with a chance of at least 5% is unsure of.
-pub fn Findings.shared(self, sheet: Survey) -> List<Condition> {
+pub fn Findings.shared(self, survey: Survey) -> List<Condition> {
   likely = @remaining.filter(standing => standing.weight * 20 >= @total_weight)
-  sheet.conditions.filter(condition => {
-    sheet.twins.any(it => it.first == condition or it.second == condition)
+  survey.conditions.filter(condition => {
+    survey.twins.any(it => it.first == condition or it.second == condition)
       or likely.any(standing => standing.suspect.is_unsure_of(condition))
   })
 }

@@ -8,8 +8,8 @@ fn with_samples(samples: [Sample]) -> Investigation { investigation_of(small_she
 
 // Answers each question truthfully, for a plant where glue A is bad.
 fn finish(edit investigation: Investigation) -> Findings {
-  sheet = survey(investigation.cartons)
-  play(edit investigation, sheet, carton => steady_sample(carton, carton.glue == "A", 3))
+  survey = Survey(investigation.cartons)
+  play(edit investigation, survey, carton => steady_sample(carton, carton.glue == "A", 3))
 }
 
 test "an interview settles on the cause, and holds just its cartons" {
@@ -44,15 +44,15 @@ test "a cleared suspect keeps its share of the chances" {
 }
 
 test "a suspect's conditions are shared from a chance of exactly 5%" {
-  sheet = survey(sheet_of(["A1xD", "A1yN", "B1xN", "B1yD", "C2xD", "C3yN", "D2xN", "D3yD"]))
-  findings = assess(investigation_of(sheet.cartons, []), sheet)
+  survey = Survey(sheet_of(["A1xD", "A1yN", "B1xN", "B1yD", "C2xD", "C3yN", "D2xN", "D3yD"]))
+  findings = assess(investigation_of(survey.cartons, []), survey)
   standing = findings.standing_of(:single(press("1")))
   shared = [0, 1].map(extra => {
     Findings {
       ..findings,
       remaining: [standing],
       total_weight: standing.weight * 20 + extra,
-    }.shared(sheet)
+    }.shared(survey)
   })
 
   expect shared[0].has(press("1")) and shared[0].has(glue("A")) and shared[0].has(glue("B"))

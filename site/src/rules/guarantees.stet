@@ -29,10 +29,10 @@ spec fn is_thorough(samples: [WeighedSample], severity: Severity) -> Bool {
 pub proof fn no_affected_carton_ships(
   findings: Findings,
   investigation: Investigation,
-  sheet: Survey,
+  survey: Survey,
   culprit: Cause,
 ) {
-  require is_assessed(findings, investigation, sheet)
+  require is_assessed(findings, investigation, survey)
   require is_on_sheet(culprit, investigation.cartons)
     and times_misled(culprit, counted(investigation.samples)) <= 1
   claim any it in findings.remaining {
@@ -64,10 +64,10 @@ pub proof fn no_affected_carton_ships(
 pub proof fn every_sound_carton_is_released(
   findings: Findings,
   investigation: Investigation,
-  sheet: Survey,
+  survey: Survey,
   culprit: Cause,
 ) {
-  require is_assessed(findings, investigation, sheet) and findings.next is none
+  require is_assessed(findings, investigation, survey) and findings.next is none
   require is_on_sheet(culprit, investigation.cartons)
     and times_misled(culprit, counted(investigation.samples)) == 0
   require investigation.out_of_reach.is_empty()
@@ -84,7 +84,7 @@ pub proof fn every_sound_carton_is_released(
     }
   })
 
-  no_affected_carton_ships(findings, investigation, sheet, culprit)
+  no_affected_carton_ships(findings, investigation, survey, culprit)
   own = findings.remaining.first_where(
     it => stands_for(it.suspect.cause, culprit, investigation.cartons)
   ) else return
@@ -101,7 +101,7 @@ pub proof fn every_sound_carton_is_released(
       own.suspect.cause.touches(carton) or not rival.suspect.cause.touches(carton)
     }
   } by {
-    no_rival_is_wider(findings, investigation, sheet, own, rival, carton)
+    no_rival_is_wider(findings, investigation, survey, own, rival, carton)
   }
 
   // So the rest are only held for a failure, and that has to be a trace or a return.
@@ -125,9 +125,9 @@ pub proof fn every_sound_carton_is_released(
 pub proof fn release_takes_two_clean_samples(
   findings: Findings,
   investigation: Investigation,
-  sheet: Survey,
+  survey: Survey,
 ) {
-  require is_assessed(findings, investigation, sheet)
+  require is_assessed(findings, investigation, survey)
 
   spec leader = findings.leader().suspect.cause
   spec spared = investigation.samples.count(it => it.peeled == 0 and not leader.touches(it.carton))
@@ -161,10 +161,10 @@ pub proof fn one_clean_sample_clears_nothing(
   clean: Sample,
   now: Findings,
   later: Investigation,
-  sheet: Survey,
+  survey: Survey,
   standing: Standing,
 ) {
-  require is_assessed(was, earlier, sheet) and is_assessed(now, later, sheet)
+  require is_assessed(was, earlier, survey) and is_assessed(now, later, survey)
   require later.samples == earlier.samples + [clean] and later.severity == earlier.severity
   require clean.peeled == 0 and was.remaining.has(standing)
   require not standing.suspect.cause.touches(clean.carton)
@@ -176,12 +176,12 @@ pub proof fn one_clean_sample_clears_nothing(
   prove later_counted == earlier_counted + [latest]
 
   // No score rises, so the leader's doesn't.
-  prove now.standings().has(now.leader()) and sheet.suspects.has(now.leader().suspect)
+  prove now.standings().has(now.leader()) and survey.suspects.has(now.leader().suspect)
 
   rival = was.standings().first_where(it => it.suspect == now.leader().suspect) else return
   sample_moves_score(rival.suspect.cause, earlier_counted, latest, later_counted, later.severity)
   prove now.leader().tally.score <= rival.tally.score <= was.leader().tally.score
-  prove was.standings().has(standing) and sheet.suspects.has(standing.suspect)
+  prove was.standings().has(standing) and survey.suspects.has(standing.suspect)
   own = now.standings().first_where(it => it.suspect == standing.suspect) else return
   scores = (was.leader().tally.score, now.leader().tally.score)
   first_clean_sample_is_forgiven(
@@ -198,9 +198,9 @@ pub proof fn traces_and_returns_count_neither_way(
   first: Investigation,
   other: Findings,
   second: Investigation,
-  sheet: Survey,
+  survey: Survey,
 ) {
-  require is_assessed(one, first, sheet) and is_assessed(other, second, sheet)
+  require is_assessed(one, first, survey) and is_assessed(other, second, survey)
   require counted(first.samples) == counted(second.samples)
   require first.severity == second.severity and first.out_of_reach == second.out_of_reach
   claim one.remaining == other.remaining and one.cleared == other.cleared
@@ -213,11 +213,11 @@ pub proof fn traces_and_returns_count_neither_way(
 pub proof fn chances_keep_the_order(
   findings: Findings,
   investigation: Investigation,
-  sheet: Survey,
+  survey: Survey,
   one: Standing,
   other: Standing,
 ) {
-  require is_assessed(findings, investigation, sheet)
+  require is_assessed(findings, investigation, survey)
   require findings.standings().has(one) and findings.standings().has(other)
 
   spec is_near = findings.leader().tally.score - one.tally.score < weighed_apart
@@ -238,9 +238,9 @@ pub proof fn chances_keep_the_order(
 pub proof fn every_carton_is_suspected(
   findings: Findings,
   investigation: Investigation,
-  sheet: Survey,
+  survey: Survey,
 ) {
-  require is_assessed(findings, investigation, sheet)
+  require is_assessed(findings, investigation, survey)
   claim any widest in findings.standings() {
     stands_for(widest.suspect.cause, :everywhere, investigation.cartons)
       and widest.tally == tally(:everywhere, counted(investigation.samples), investigation.severity)
@@ -261,10 +261,10 @@ pub proof fn every_carton_is_suspected(
 pub proof fn only_clean_samples_narrow_a_fault(
   findings: Findings,
   investigation: Investigation,
-  sheet: Survey,
+  survey: Survey,
   narrower: Standing,
 ) {
-  require is_assessed(findings, investigation, sheet) and findings.standings().has(narrower)
+  require is_assessed(findings, investigation, survey) and findings.standings().has(narrower)
   require investigation.cartons.any(carton => not narrower.suspect.cause.touches(carton))
   require every sample in investigation.samples {
     sample.peeled > 0 or narrower.suspect.cause.touches(sample.carton)
@@ -276,7 +276,7 @@ pub proof fn only_clean_samples_narrow_a_fault(
       and findings.chance(widest.weight) >= findings.chance(narrower.weight)
   }
 
-  every_carton_is_suspected(findings, investigation, sheet)
+  every_carton_is_suspected(findings, investigation, survey)
   widest = findings.standings().first_where(it => {
     stands_for(it.suspect.cause, :everywhere, investigation.cartons)
       and it.tally == tally(:everywhere, counted(investigation.samples), investigation.severity)
@@ -291,5 +291,5 @@ pub proof fn only_clean_samples_narrow_a_fault(
       .count(it => it.peeled == 0 and not narrower.suspect.cause.touches(it.carton))
     == 0
   prove widest.tally.score >= narrower.tally.score
-  chances_keep_the_order(findings, investigation, sheet, widest, narrower)
+  chances_keep_the_order(findings, investigation, survey, widest, narrower)
 }

@@ -1,5 +1,5 @@
 import ./examples { DayOfJanuary, Recipe, glue, press, sheet_from, sheet_of, spell, with_days }
-import ./findings { survey }
+import ./findings { Survey }
 import ./suspects { line_up }
 import ./interviews { investigation_of, play, steady_sample }
 
@@ -11,7 +11,7 @@ fn held_at_the_end(
   peeled: Int = 2,
 ) -> List<Carton> {
   var investigation = investigation_of(cartons, [], severity: severity)
-  findings = play(edit investigation, survey(cartons), carton => {
+  findings = play(edit investigation, Survey(cartons), carton => {
     steady_sample(carton, culprit.touches(carton), peeled, of: severity.pairs_to_test)
   })
 

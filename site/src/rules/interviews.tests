@@ -1,7 +1,7 @@
 // Samples and whole interviews, for the tests of the rules.
 import random
 import ./evidence { PairCount, Sample, Severity }
-import ./findings { Findings, Survey, assess, survey }
+import ./findings { Findings, Survey, assess }
 import ./investigation { Investigation }
 import ./sheet { Carton }
 
@@ -16,18 +16,18 @@ pub fn investigation_of(
 }
 
 pub fn findings_of(investigation: Investigation) -> Findings {
-  assess(investigation, survey(investigation.cartons))
+  assess(investigation, Survey(investigation.cartons))
 }
 
 // Records the bench's sample from each carton that's asked for, until the interview ends. The
 // survey is slow, so many interviews can share one.
 pub fn play(
   edit investigation: Investigation,
-  sheet: Survey,
+  survey: Survey,
   bench: fn(Carton) -> Sample,
 ) -> Findings {
   loop {
-    findings = assess(investigation, sheet)
+    findings = assess(investigation, survey)
     carton = findings.next else return findings
     investigation.record(bench(carton))
   }

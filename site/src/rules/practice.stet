@@ -39,7 +39,7 @@ pub fn dated_cartons() -> List<Carton> {
 fn made_with(factor: Factor, value: Str) -> Condition { Condition { factor, value } }
 
 // Returns the cause, and the two cartons that customers have already complained about.
-fn plant(case: Case, sheet: [Carton], seed: Int) -> (Cause, List<Text>) {
+fn plant(case: Case, cartons: [Carton], seed: Int) -> (Cause, List<Text>) {
   match case {
     :companions => (:single(made_with(:glue, "G-212")), ["C-106", "C-122"])
     :meeting =>
@@ -51,17 +51,17 @@ fn plant(case: Case, sheet: [Carton], seed: Int) -> (Cause, List<Text>) {
     }
     :mystery => {
       var rng = random.new(seed)
-      cause = draw_cause(sheet, edit rng)
-      affected = sheet.filter(carton => cause.touches(carton)).map(carton => carton.id)
+      cause = draw_cause(cartons, edit rng)
+      affected = cartons.filter(carton => cause.touches(carton)).map(carton => carton.id)
       (cause, rng.sample(affected, 2))
     }
   }
 }
 
 // Each kind of cause is as likely as the others, and touches from four cartons to half the sheet.
-fn draw_cause(sheet: [Carton], edit rng: random.Rng) -> Cause {
+fn draw_cause(cartons: [Carton], edit rng: random.Rng) -> Cause {
   kind = rng.below(3)
-  causes = line_up(sheet).map(suspect => suspect.cause).filter(cause => {
+  causes = line_up(cartons).map(suspect => suspect.cause).filter(cause => {
     is_of_kind = match cause {
       :single(_) => kind == 0
       :together(_, _) => kind == 1
@@ -69,19 +69,19 @@ fn draw_cause(sheet: [Carton], edit rng: random.Rng) -> Cause {
       :unrecorded | :everywhere | :spell(_) => false
     }
 
-    is_of_kind and 4 <= sheet.count(carton => cause.touches(carton)) <= sheet.size / 2
+    is_of_kind and 4 <= cartons.count(carton => cause.touches(carton)) <= cartons.size / 2
   })
 
   rng.choice(causes) else panic("the practice sheet has causes of each kind")
 }
 
 pub fn open(case: Case, id: Int) -> Investigation {
-  sheet = if case == :cold_days { dated_cartons() } else { cartons() }
-  (cause, returned) = plant(case, sheet, id)
-  complaints = sheet
-    .filter(carton => returned.has(carton.id))
+  case_cartons = if case == :cold_days { dated_cartons() } else { cartons() }
+  (cause, complained_of) = plant(case, case_cartons, id)
+  complaints = case_cartons
+    .filter(carton => complained_of.has(carton.id))
     .map(carton => Sample { carton, tested: 5, peeled: peeled_in_complaint })
-  Investigation(id, case.title, sheet, complaints, planted: cause)
+  Investigation(id, case.title, case_cartons, complaints, planted: cause)
 }
 
 // Whether this is a practice case that still has only its two complaints.

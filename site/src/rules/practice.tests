@@ -1,6 +1,6 @@
 import ./evidence { Severity }
 import ./examples { glue, one_glue_sheet }
-import ./findings { Survey, assess, survey }
+import ./findings { Survey, assess }
 import ./spells { ran_with }
 import ./interviews { findings_of, investigation_of, noisy_sample, play, steady_sample }
 
@@ -10,8 +10,8 @@ data Outcome { questions: Int, found_cause: Bool, shipped_bad_carton: Bool }
 fn play_case(case: Case, seed: Int) -> Outcome {
   var investigation = open(case, seed), questions = 0
   planted = investigation.planted else panic("a practice case has a cause")
-  sheet = survey(investigation.cartons)
-  findings = play(edit investigation, sheet, carton => {
+  survey = Survey(investigation.cartons)
+  findings = play(edit investigation, survey, carton => {
     peeled = flex(planted, carton, 5, seed * 1000 + questions).count(it => it)
     questions += 1
     Sample { carton, tested: 5, peeled }
@@ -68,12 +68,12 @@ type Bench = steady | noisy
 
 // Runs interviews on the example sheet, each with this many bad cartons drawn at random.
 fn play_scattered(runs: Size, bad: Size, bench: Bench) -> List<Scattered> {
-  sheet = survey(cartons())
+  survey = Survey(cartons())
   List.filled_by(runs, seed => {
     var rng = random.new(seed)
-    affected = rng.sample(sheet.cartons, bad)
-    var investigation = investigation_of(sheet.cartons, complaints_about(affected[..2]))
-    findings = play(edit investigation, sheet, carton => match bench {
+    affected = rng.sample(survey.cartons, bad)
+    var investigation = investigation_of(survey.cartons, complaints_about(affected[..2]))
+    findings = play(edit investigation, survey, carton => match bench {
       :steady => steady_sample(carton, affected.has(carton), 2)
       :noisy => noisy_sample(carton, affected.has(carton), 5, 0.4, edit rng)
     })
@@ -112,13 +112,13 @@ test "a scattered fault releases bad cartons as often as the README says" {
 test "when every carton is bad, hardly any interview releases one" {
   set_time_limit(120s)
   all = one_glue_sheet()
-  sheet = survey(all)
+  survey = Survey(all)
   var releases = 0
   for seed in 0..200 {
     var rng = random.new(seed)
     var investigation = investigation_of(all, complaints_about(rng.sample(all, 2)))
     findings =
-      play(edit investigation, sheet, carton => noisy_sample(carton, true, 5, 0.4, edit rng))
+      play(edit investigation, survey, carton => noisy_sample(carton, true, 5, 0.4, edit rng))
     if findings.held != all { releases += 1 }
   }
 
@@ -136,8 +136,8 @@ test "a fault that's on the sheet releases bad cartons as often as the README sa
     (2, 0.2, Severity.occasional, 167, 8),
     (2, 0.2, Severity.frequent, 74, 83),
   )
-  sheet = survey(cartons())
-  culprits = sheet.suspects.map(it => it.cause).filter(cause => {
+  survey = Survey(cartons())
+  culprits = survey.suspects.map(it => it.cause).filter(cause => {
     if faults == 1 { cause is :single(_) } else { cause is :either(_, _) }
   })
 
@@ -145,10 +145,10 @@ test "a fault that's on the sheet releases bad cartons as often as the README sa
   for seed in 0..300 {
     var rng = random.new(seed)
     culprit = rng.choice(culprits) else panic("the practice sheet has causes of each kind")
-    affected = sheet.cartons.filter(carton => culprit.touches(carton))
+    affected = survey.cartons.filter(carton => culprit.touches(carton))
     complaints = complaints_about(rng.sample(affected, 2))
-    var investigation = investigation_of(sheet.cartons, complaints, severity: severity)
-    findings = play(edit investigation, sheet, carton => {
+    var investigation = investigation_of(survey.cartons, complaints, severity: severity)
+    findings = play(edit investigation, survey, carton => {
       noisy_sample(carton, affected.has(carton), severity.pairs_to_test, rate, edit rng)
     })
 
@@ -165,14 +165,14 @@ test "large samples don't hide a bad glue, and release none of it" {
   set_time_limit(120s)
   (tested, found, alone) =
     each((20, 100, 100), (50, 100, 100), (100, 100, 100), (200, 99, 82), (999, 100, 0))
-  (sheet, culprit) = (survey(cartons()), Cause.single(glue("G-212")))
+  (survey, culprit) = (Survey(cartons()), Cause.single(glue("G-212")))
   runs = List.filled_by(100, seed => {
     var rng = random.new(seed)
-    samples = sheet.cartons.map(carton => {
+    samples = survey.cartons.map(carton => {
       noisy_sample(carton, culprit.touches(carton), tested, 0.4, edit rng)
     })
 
-    assess(investigation_of(sheet.cartons, samples), sheet)
+    assess(investigation_of(survey.cartons, samples), survey)
   })
 
   expect runs.count(it => it.leader().suspect.includes(culprit)) == found
@@ -187,11 +187,11 @@ data Releases { runs: Int = 0, warned: Int = 0, cartons: Int = 0, beside: Int = 
 
 // Draws two or more cartons in a row, from one condition's or the whole sheet's, but not all of
 // them. A partial run begins or ends partway through a day, and any other is a spell.
-fn draw_spell(sheet: Survey, is_partial: Bool, edit rng: random.Rng) -> List<Carton> {
-  conditions = [none] + sheet.conditions.map(it => some(it))
+fn draw_spell(survey: Survey, is_partial: Bool, edit rng: random.Rng) -> List<Carton> {
+  conditions = [none] + survey.conditions.map(it => some(it))
   loop {
     condition = conditions[rng.below(conditions.size)]
-    own = sheet.cartons.filter(carton => ran_with(condition, carton))
+    own = survey.cartons.filter(carton => ran_with(condition, carton))
     (start, end) = (rng.below(own.size), rng.below(own.size + 1))
     if end < start + 2 or end - start == own.size { continue }
     splits_a_day = [start, end].any(at => 0 < at < own.size and own[at - 1].date == own[at].date)
@@ -200,14 +200,14 @@ fn draw_spell(sheet: Survey, is_partial: Bool, edit rng: random.Rng) -> List<Car
 }
 
 fn play_spells(is_partial: Bool, rate: F64, severity: Severity) -> Releases {
-  sheet = survey(dated_cartons())
+  survey = Survey(dated_cartons())
   var releases = Releases {}
   for seed in 0..300 {
     var rng = random.new(seed)
-    affected = draw_spell(sheet, is_partial, edit rng)
+    affected = draw_spell(survey, is_partial, edit rng)
     complaints = complaints_about(rng.sample(affected, 2))
-    var investigation = investigation_of(sheet.cartons, complaints, severity: severity)
-    findings = play(edit investigation, sheet, carton => {
+    var investigation = investigation_of(survey.cartons, complaints, severity: severity)
+    findings = play(edit investigation, survey, carton => {
       noisy_sample(carton, affected.has(carton), severity.pairs_to_test, rate, edit rng)
     })
 

@@ -1,6 +1,6 @@
 import ./evidence { Severity }
 import ./examples { DayOfJanuary, Recipe, sheet_from, spell, with_days }
-import ./findings { Findings, assess, survey }
+import ./findings { Findings, Survey, assess }
 import ./sheet { conditions_of }
 import ./suspects { Cause, line_up }
 import ./interviews { drawn_samples, findings_of, investigation_of, steady_sample }
@@ -83,9 +83,9 @@ test "a spell's cartons are held at every step of an interview in which one samp
   if spells.is_empty() { return }
   (culprit, bad) = spells[Int(pick) % spells.size]
   var investigation = investigation_of(cartons, [], severity: severity)
-  sheet = survey(cartons)
+  survey = Survey(cartons)
   loop {
-    findings = assess(investigation, sheet)
+    findings = assess(investigation, survey)
     expect findings.remaining.any(it => it.suspect.includes(culprit))
     expect bad.all(carton => findings.held.has(carton))
     carton = findings.next else break

@@ -18,7 +18,7 @@ import ./verdict { Verdict }
 // suggests.
 pub view Interview(
   investigation: Investigation,
-  sheet: Survey,
+  survey: Survey,
   findings: Findings,
   states: [CartonState],
   edit picked: Carton?,
@@ -42,13 +42,13 @@ pub view Interview(
   }
 
   <div class="interview">
-    <Latest investigation={investigation} sheet={sheet} findings={findings}/>
+    <Latest investigation={investigation} survey={survey} findings={findings}/>
     <section class="panel" id="question" tabindex="-1" aria-label="Inspection">
       if @asked is some(carton) {
         <Question
           investigation={investigation}
           findings={findings}
-          twins={sheet.twins}
+          twins={survey.twins}
           carton={carton}
         />
         <Bench
@@ -67,7 +67,7 @@ pub view Interview(
           }
         </Bench>
       } else {
-        <Verdict investigation={investigation} findings={findings} twins={sheet.twins}/>
+        <Verdict investigation={investigation} findings={findings} twins={survey.twins}/>
         <button class="primary finish" on.click={on.finish()}>"See the hold list"</button>
       }
     </section>
@@ -78,15 +78,15 @@ pub view Interview(
       if findings.stage == :nothing_to_explain(:only_returns) and @asked is not none {
         <p class="only-returns">{wording.returns_advice}</p>
       }
-      <SuspectList findings={findings} twins={sheet.twins} at_first={5}/>
+      <SuspectList findings={findings} twins={survey.twins} at_first={5}/>
       <small class="rule">
         "A suspect is only cleared once two samples have gone against it, and it's 64 times less likely than the leader."
       </small>
     </section>
     <Trail
       states={states}
-      conditions={sheet.conditions}
-      shared={findings.shared(sheet)}
+      conditions={survey.conditions}
+      shared={findings.shared(survey)}
       suspicions={findings.suspicions}
       asked={@asked}
       on.pick={ask_about(value)}

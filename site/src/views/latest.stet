@@ -8,8 +8,8 @@ import ../wording
 import ./names { ConditionName, Span }
 import ./shoe { Shoe }
 
-pub view Latest(investigation: Investigation, sheet: Survey, findings: Findings) {
-  live latest = news.latest(investigation, sheet, findings)
+pub view Latest(investigation: Investigation, survey: Survey, findings: Findings) {
+  live latest = news.latest(investigation, survey, findings)
 
   <div class="latest" id="latest" role="status">
     if practice.is_untouched(investigation) {

@@ -1,7 +1,7 @@
 import test_tabs { BrowserTab, css }
 import ../rules/evidence { Sample, Severity }
 import ../rules/examples { Recipe, sheet_from, sheet_of }
-import ../rules/findings { assess, survey }
+import ../rules/findings { Survey, assess }
 import ../rules/interviews { drawn_samples, investigation_of }
 import ../steps {
   answer, asked_carton, bar_width, open_pasted, open_saved, open_sheet, open_three_cartons, text_of,
@@ -63,12 +63,12 @@ test "a row is unmarked just if it has no twin, and no likely suspect that names
   cartons = sheet_from(first, others[..min(others.size, 5)])
   samples = drawn_samples(cartons, results, most: 6, peeled: 2)
   investigation = investigation_of(cartons, samples, severity: severity)
-  sheet = survey(cartons)
-  findings = assess(investigation, sheet)
+  survey = Survey(cartons)
+  findings = assess(investigation, survey)
   likely = findings.remaining.filter(it => findings.chance(it.weight) >= 0.05).map(it => it.suspect)
   marked = shared_names(open_saved(investigation))
-  for condition in sheet.conditions {
-    alike = sheet.conditions.count(other => cartons.all(it => it.has(other) == it.has(condition)))
+  for condition in survey.conditions {
+    alike = survey.conditions.count(other => cartons.all(it => it.has(other) == it.has(condition)))
     is_needed = likely.filter(it => it.conditions().has(condition)).all(suspect => {
       ([suspect.cause] + suspect.lookalikes).all(cause => cause.conditions().has(condition))
     })

@@ -3,7 +3,7 @@ import icons { Icon }
 import widgets/tabs
 import ../carton_rows { carton_rows }
 import ../carton_states { carton_states }
-import ../rules/findings { Findings, assess, survey }
+import ../rules/findings { Findings, Survey, assess }
 import ../rules/investigation { Investigation }
 import ../rules/sheet { Carton }
 import ./add_cartons { AddCartons }
@@ -21,8 +21,8 @@ table Screen | label: Str {
 pub view Workspace(investigation: Investigation, on.leave) {
   // The survey is the slow part, and this keeps a new sample from repeating it.
   live cartons = investigation.cartons
-  live sheet = survey(@cartons)
-  live findings = assess(investigation, @sheet)
+  live survey = Survey(@cartons)
+  live findings = assess(investigation, @survey)
   live states = carton_states(investigation, @findings)
   var screen = Screen.interview
   var picked: Carton? = none
@@ -67,7 +67,7 @@ pub view Workspace(investigation: Investigation, on.leave) {
       <div hidden={@screen != :interview}>
         <Interview
           investigation={investigation}
-          sheet={@sheet}
+          survey={@survey}
           findings={@findings}
           states={@states}
           picked={edit @picked}
@@ -75,7 +75,7 @@ pub view Workspace(investigation: Investigation, on.leave) {
         />
       </div>
       if @screen == :sheet {
-        <SheetTable rows={carton_rows(@states, @findings, @sheet.twins)} on.pick={pick(value)}>
+        <SheetTable rows={carton_rows(@states, @findings, @survey.twins)} on.pick={pick(value)}>
           if investigation.planted is none {
             <AddCartons id={investigation.id} cartons={@cartons} held={@findings.held}/>
           }
@@ -85,7 +85,7 @@ pub view Workspace(investigation: Investigation, on.leave) {
         <Report
           investigation={investigation}
           findings={@findings}
-          twins={@sheet.twins}
+          twins={@survey.twins}
           states={@states}
         />
       }

@@ -43,12 +43,12 @@ proof fn shares_keep_order(findings: Findings, one: Weight, other: Weight) {
 proof fn no_rival_is_wider(
   findings: Findings,
   investigation: Investigation,
-  sheet: Survey,
+  survey: Survey,
   own: Standing,
   rival: Standing,
   carton: Carton,
 ) {
-  require is_assessed(findings, investigation, sheet) and findings.next is none
+  require is_assessed(findings, investigation, survey) and findings.next is none
   require investigation.out_of_reach.is_empty()
     and is_thorough(counted(investigation.samples), investigation.severity)
   require investigation.cartons.size >= 8 and are_distinct(investigation.cartons)
@@ -66,9 +66,15 @@ proof fn no_rival_is_wider(
 
   (right, wrong, samples) = (own.suspect.cause, rival.suspect.cause, counted(investigation.samples))
   if right.touches(carton) or not wrong.touches(carton) { return }
-  prove findings.standings().has(own) and sheet.suspects.has(own.suspect)
-  if own.suspect.includes(:everywhere) { lookalikes_agree(sheet.cartons, own.suspect, :everywhere) }
-  if own.suspect.includes(:unrecorded) { lookalikes_agree(sheet.cartons, own.suspect, :unrecorded) }
+  prove findings.standings().has(own) and survey.suspects.has(own.suspect)
+  if own.suspect.includes(:everywhere) {
+    lookalikes_agree(survey.cartons, own.suspect, :everywhere)
+  }
+
+  if own.suspect.includes(:unrecorded) {
+    lookalikes_agree(survey.cartons, own.suspect, :unrecorded)
+  }
+
   prove findings.remaining.size > 1
   prove not is_worth_asking(carton, findings.remaining, samples)
 
