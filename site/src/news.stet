@@ -22,7 +22,7 @@ fn biggest_move(sample: Sample, was: Findings, now: Findings, twins: [Twins]) ->
   if sample.is_trace() { return "So few count neither way." }
   if sample.is_return() { return "Returns count neither way." }
   cause = try (if sample.is_clean() { was } else { now }).favored(sample.carton, true)
-  if cause is :unrecorded { return none }
+  if cause is :off_sheet { return none }
   (old_standing, standing) = (was.standing_of(cause), now.standing_of(cause))
   from = wording.percent(was.chance(old_standing.weight))
   to = wording.percent(now.chance(standing.weight))

@@ -43,7 +43,7 @@ pub fn cause_name(cause: Cause, twins: [Twins]) -> Text {
 pub fn name_without_dates(cause: Cause, twins: [Twins]) -> Text {
   claim every half in cause.conditions() { names_all(result, with_twins(half, twins)) }
 
-  if cause is :unrecorded { return "Something not on the sheet" }
+  if cause is :off_sheet { return "Something not on the sheet" }
   if cause is :everywhere { return "Something in every carton" }
   if cause is :spell(spell) and spell.condition is none { return "Every carton" }
   cause.conditions()

@@ -15,8 +15,8 @@ const least_support = 10
 
 // Something off the sheet is taken to affect one carton in three, so it expects each failure less
 // than a cause that names the carton does, and a clean sample hardly surprises it.
-const unrecorded_discount = 16
-const unrecorded_most_doubt = 5
+const off_sheet_discount = 16
+const off_sheet_most_doubt = 5
 
 // The share of pairs that peel in an affected carton, against 1.5% in any other. The last two
 // columns are the points that follow for each peeled pair and each sound one.
@@ -90,12 +90,12 @@ pub fn pair_totals(samples: [Sample]) -> PairTotals {
 }
 
 // Simpler causes start ahead: a single one is 8 times as likely as a meeting of two conditions, and
-// 16 times as likely as two separate faults or a spell. `unrecorded` stands for every other cause
+// 16 times as likely as two separate faults or a spell. `off_sheet` stands for every other cause
 // at once, and with less of a start it would too often lose to a pair that fits by chance.
 pub table head_start(cause: Cause) -> Int {
   :single(_)      => 0
   :everywhere     => 0
-  :unrecorded     => 10
+  :off_sheet      => 10
   :together(_, _) => -30
   :either(_, _)   => -40
   :spell(_)       => -40
@@ -107,12 +107,12 @@ pub fn support_from(sample: WeighedSample, cause: Cause, severity: Severity) -> 
   claim (result > 0) == (sample.peeled > 0 and cause.touches(sample.carton))
 
   // It multiplies the odds by at most 128, and at least doubles them for a cause on the sheet.
-  claim result <= 70 and if result > 0 and cause is not :unrecorded { result >= 10 }
+  claim result <= 70 and if result > 0 and cause is not :off_sheet { result >= 10 }
 
   if sample.is_clean() or not cause.touches(sample.carton) { return 0 }
   raw = sample.peeled * severity.per_peeled - sample.sound() * severity.per_sound
   points = raw.clamp(least_support, most_support)
-  if cause is :unrecorded { max(1, points - unrecorded_discount) } else { points }
+  if cause is :off_sheet { max(1, points - off_sheet_discount) } else { points }
 }
 
 // The points that a cause loses to a clean sample.
@@ -124,7 +124,7 @@ pub fn doubt_from(sample: WeighedSample, cause: Cause, severity: Severity) -> In
   claim result <= 45
 
   if not sample.is_clean() or not cause.touches(sample.carton) { return 0 }
-  most = if cause is :unrecorded { unrecorded_most_doubt } else { most_doubt }
+  most = if cause is :off_sheet { off_sheet_most_doubt } else { most_doubt }
   min(sample.sound() * severity.per_sound, most)
 }
 
@@ -149,7 +149,7 @@ pub fn tally(cause: Cause, samples: [WeighedSample], severity: Severity) -> Tall
 
 // A cause gains on a fault in every carton only by the clean samples that it doesn't touch.
 pub proof fn lead_over_every_carton(cause: Cause, samples: [WeighedSample], severity: Severity) {
-  require cause is not :unrecorded
+  require cause is not :off_sheet
 
   spec spared = samples.count(sample => sample.peeled == 0 and not cause.touches(sample.carton))
   claim tally(cause, samples, severity).score

@@ -65,6 +65,6 @@ test "a tally counts what spoke against a cause" {
     == Tally { score: -30 + 70 - 35, doubt: 35, clean_samples: 1, missed_failures: 1 }
   expect tally(:everywhere, samples, :frequent)
     == Tally { score: 70 + 19 - 105, doubt: 105, clean_samples: 3, missed_failures: 0 }
-  expect tally(:unrecorded, samples, :frequent)
+  expect tally(:off_sheet, samples, :frequent)
     == Tally { score: 10 + 54 + 3 - 15, doubt: 15, clean_samples: 3, missed_failures: 0 }
 }

@@ -214,8 +214,8 @@ pub fn Findings.shared(self, survey: Survey) -> List<Condition> {
 // either result, so it's only named if nothing else expects this one.
 pub fn Findings.favored(self, carton: Carton, has_peeled: Bool) -> Cause? {
   causes = @remaining.map(standing => standing.suspect.cause)
-  causes.first_where(cause => cause is not :unrecorded and cause.touches(carton) == has_peeled)
-    else causes.first_where(cause => cause is :unrecorded)
+  causes.first_where(cause => cause is not :off_sheet and cause.touches(carton) == has_peeled)
+    else causes.first_where(cause => cause is :off_sheet)
 }
 
 // The best supported condition, pair or spell that fits the samples at least as well as the leader,
@@ -223,7 +223,7 @@ pub fn Findings.favored(self, carton: Carton, has_peeled: Bool) -> Cause? {
 pub fn Findings.as_good_a_fit(self) -> Cause? {
   (@remaining + @cleared)
     .first_where(
-      it => it.suspect.cause is not :unrecorded | :everywhere and fit(it) >= fit(@leader())
+      it => it.suspect.cause is not :off_sheet | :everywhere and fit(it) >= fit(@leader())
     )
     .map(it => it.suspect.cause)
 }

@@ -78,6 +78,15 @@ test "a saved investigation reads back, unless a sample is from another sheet" {
     is none
 }
 
+// It's written out, so that it stays just as an earlier page saved it.
+const earlier_save = `{"id":1,"title":"Week 9","cartons":[{"id":"1","glue":"A","press":"1","mold":"x","shift":"D"}],"samples":[],"planted":"unrecorded","out_of_reach":[],"severity":"frequent"}`
+
+test "something off the sheet is saved as it always was" {
+  investigation = Investigation(1, "Week 9", sheet_of(["A1xD"]), [], planted: :off_sheet)
+  expect json.encode(investigation) == earlier_save
+  expect json.try_decode<Investigation>(earlier_save) == investigation
+}
+
 test "the hold list covers every cause of every remaining suspect" (
   first: Recipe,
   others: [Recipe],
@@ -180,7 +189,7 @@ test "a fault in every carton is as likely as any narrower one, until a sample o
   samples = drawn_samples(cartons, results)
   findings = findings_of(investigation_of(cartons, samples, severity: severity))
   recorded =
-    (findings.remaining + findings.cleared).filter(it => it.suspect.cause is not :unrecorded)
+    (findings.remaining + findings.cleared).filter(it => it.suspect.cause is not :off_sheet)
   widest = recorded.filter(it => cartons.all(carton => it.suspect.cause.touches(carton)))
   expect widest.size == 1
   for standing in recorded {

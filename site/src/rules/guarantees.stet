@@ -133,7 +133,7 @@ pub proof fn release_takes_two_clean_samples(
   spec spared = investigation.samples.count(it => it.peeled == 0 and not leader.touches(it.carton))
   claim spared >= 2 or every carton in investigation.cartons { findings.held.has(carton) }
 
-  if leader is :unrecorded { return }
+  if leader is :off_sheet { return }
 
   // A fault in every carton has to be cleared first, and one sample can't put it that far behind.
   prove is_on_sheet(:everywhere, investigation.cartons)

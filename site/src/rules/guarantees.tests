@@ -33,8 +33,7 @@ test "a truthful interview holds just the culprit's cartons, however few pairs p
   undated = sheet_from(first, others)
   cartons = each(undated, with_days(undated, day, days))
   causes = line_up(cartons).map(it => it.cause).filter(cause => {
-    cause is not :unrecorded
-      and not (cause is :either(_, _) | :spell(_) and severity == :occasional)
+    cause is not :off_sheet and not (cause is :either(_, _) | :spell(_) and severity == :occasional)
   })
 
   culprit = causes[Int(pick) % causes.size]

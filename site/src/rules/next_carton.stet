@@ -17,11 +17,11 @@ pub data Split { affected: Int, sound: Int }
 // How sure a cause is that the carton is affected, in thirds. Something off the sheet could be in
 // any carton, but isn't in most.
 fn thirds_affected(cause: Cause, carton: Carton) -> Int {
-  if cause is :unrecorded { 1 } else if cause.touches(carton) { 3 } else { 0 }
+  if cause is :off_sheet { 1 } else if cause.touches(carton) { 3 } else { 0 }
 }
 
 spec fn may_spare(cause: Cause, carton: Carton) -> Bool {
-  cause is :unrecorded or not cause.touches(carton)
+  cause is :off_sheet or not cause.touches(carton)
 }
 
 pub fn split_by(carton: Carton, remaining: [Standing]) -> Split {
@@ -33,7 +33,7 @@ pub fn split_by(carton: Carton, remaining: [Standing]) -> Split {
   // sides.
   claim result.affected + result.sound == 3 * remaining.sum(it => Int(it.weight))
   claim result.affected == remaining.sum(it => {
-    if it.suspect.cause is :unrecorded {
+    if it.suspect.cause is :off_sheet {
       Int(it.weight)
     } else if it.suspect.cause.touches(carton) {
       3 * it.weight
@@ -115,7 +115,7 @@ pub spec fn is_worth_asking(
 ) -> Bool {
   remaining.size > 1
     and (any it in remaining {
-      not it.suspect.includes(:everywhere) and not it.suspect.includes(:unrecorded)
+      not it.suspect.includes(:everywhere) and not it.suspect.includes(:off_sheet)
     })
     and times_sampled(carton, samples) < most_samples
     and (any it in remaining { it.suspect.cause.touches(carton) })

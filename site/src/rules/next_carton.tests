@@ -44,13 +44,12 @@ test "a carton where companions came apart is preferred" {
 
 test "nothing is asked when one suspect is left" {
   expect chosen([glue("A")]) is none
-  expect choose(small_sheet(), rank([Suspect { cause: :unrecorded }], [], :frequent), [], [])
-    is none
+  expect choose(small_sheet(), rank([Suspect { cause: :off_sheet }], [], :frequent), [], []) is none
 }
 
 test "against something off the sheet, a cause is tried on the cartons that it says are bad" {
   samples = [weighed(5, 3), weighed(1, 0)]
-  suspects = [Suspect { cause: :unrecorded }, Suspect { cause: :single(glue("B")) }]
+  suspects = [Suspect { cause: :off_sheet }, Suspect { cause: :single(glue("B")) }]
   expect choose(small_sheet(), rank(suspects, samples, :frequent), samples, [])?.id == "6"
 }
 

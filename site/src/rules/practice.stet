@@ -66,7 +66,7 @@ fn draw_cause(cartons: [Carton], edit rng: random.Rng) -> Cause {
       :single(_) => kind == 0
       :together(_, _) => kind == 1
       :either(_, _) => kind == 2
-      :unrecorded | :everywhere | :spell(_) => false
+      :off_sheet | :everywhere | :spell(_) => false
     }
 
     is_of_kind and 4 <= cartons.count(carton => cause.touches(carton)) <= cartons.size / 2

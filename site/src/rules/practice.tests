@@ -79,7 +79,7 @@ fn play_scattered(runs: Size, bad: Size, bench: Bench) -> List<Scattered> {
     })
 
     Scattered {
-      is_recognized: findings.leader().suspect.cause is :unrecorded | :everywhere,
+      is_recognized: findings.leader().suspect.cause is :off_sheet | :everywhere,
       bad_released: affected.count(carton => not findings.held.has(carton)),
     }
   })

@@ -140,7 +140,7 @@ pub fn rank(suspects: [Suspect], samples: [WeighedSample], severity: Severity) -
 
 // Whether there's nothing here but a fault in every carton and something off the sheet.
 pub fn all_hold_everything(standings: [Standing]) -> Bool {
-  standings.all(it => it.suspect.includes(:everywhere) or it.suspect.includes(:unrecorded))
+  standings.all(it => it.suspect.includes(:everywhere) or it.suspect.includes(:off_sheet))
 }
 
 pub fn total_weight(standings: [Standing]) -> Int {

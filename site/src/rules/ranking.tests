@@ -54,7 +54,7 @@ test "two clean samples don't clear a cause that's less than 64 times behind" {
 }
 
 test "a suspect that's ten points behind has half the weight" {
-  expect standing_of(:unrecorded, []).weight == 1_000_000_000
+  expect standing_of(:off_sheet, []).weight == 1_000_000_000
   expect standing_of(:single(glue("A")), []).weight == 500_000_000
 }
 
@@ -109,7 +109,7 @@ test "a clean sample lowers the chance of each recorded cause that touches it" (
   weights = Map.of(was, standing => (standing.suspect.cause, standing.weight))
   for standing in now {
     cause = standing.suspect.cause
-    if cause is :unrecorded or not cause.touches(cartons[0]) { continue }
+    if cause is :off_sheet or not cause.touches(cartons[0]) { continue }
     expect F64(standing.weight) / total_now < F64(weights.get(cause) else 0) / total_was
   }
 }

@@ -1,17 +1,21 @@
 // The explanations that a sheet allows: each condition alone, each pair of them, a fault in every
 // carton, something off the sheet, and the spells of a dated sheet.
+import json { Json }
 import ./sheet { Carton, Condition, conditions_of, count_with, count_with_both }
 import ./spells { Spell, can_be_tightened, is_tight, is_whole, spells_on }
 
 part proofs/suspects
 
 pub type Cause =
-  | unrecorded  // Something that the sheet doesn't show, scattered among the cartons.
+  | off_sheet   // Something that the sheet doesn't show, scattered among the cartons.
   | everywhere  // A fault in every carton.
   | single(Condition)
   | together(Condition, Condition)  // Soles peel only where the two meet.
   | either(Condition, Condition)    // There are two separate faults.
   | spell(Spell)
+
+// Saves keep the name that it had first.
+pub Cause is Json { off_sheet as "unrecorded" }
 
 pub fn Cause.touches(self, carton: Carton) -> Bool {
   // A carton needs all of the conditions that a cause names, or just one if they're separate
@@ -25,7 +29,7 @@ pub fn Cause.touches(self, carton: Carton) -> Bool {
   }
 
   match self {
-    :unrecorded | :everywhere => true
+    :off_sheet | :everywhere => true
     :single(condition) => carton.has(condition)
     :together(first, second) => carton.has(first) and carton.has(second)
     :either(first, second) => carton.has(first) or carton.has(second)
@@ -35,7 +39,7 @@ pub fn Cause.touches(self, carton: Carton) -> Bool {
 
 pub fn Cause.conditions(self) -> List<Condition> {
   match self {
-    :unrecorded | :everywhere => []
+    :off_sheet | :everywhere => []
     :single(condition) => [condition]
     :together(first, second) | :either(first, second) => [first, second]
     :spell(spell) => if spell.condition is some(condition) { [condition] } else { [] }
@@ -78,7 +82,7 @@ pub spec fn touch_alike(first: Cause, second: Cause, cartons: [Carton]) -> Bool 
 
 // A condition, a pair of either kind, a spell or a fault in every carton, if it touches any carton.
 pub spec fn is_on_sheet(cause: Cause, cartons: [Carton]) -> Bool {
-  cause is not :unrecorded and any carton in cartons { cause.touches(carton) }
+  cause is not :off_sheet and any carton in cartons { cause.touches(carton) }
 }
 
 pub spec fn complexity(cause: Cause) -> Int {
@@ -92,7 +96,7 @@ pub spec fn complexity(cause: Cause) -> Int {
 
 // Whether `named` is the same explanation as `cause`, in a form that's at least as simple.
 pub spec fn stands_for(named: Cause, cause: Cause, cartons: [Carton]) -> Bool {
-  named is not :unrecorded
+  named is not :off_sheet
     and complexity(named) <= complexity(cause)
     and touch_alike(named, cause, cartons)
 }
@@ -135,8 +139,8 @@ pub fn line_up(cartons: [Carton]) -> List<Suspect> {
 
   // Something off the sheet is never merged. It could be in any carton, but it doesn't expect them
   // all to fail, so samples can tell it from a fault in every one.
-  claim result.first() == Suspect { cause: :unrecorded }
-  claim every suspect in result[1..] { not suspect.includes(:unrecorded) }
+  claim result.first() == Suspect { cause: :off_sheet }
+  claim every suspect in result[1..] { not suspect.includes(:off_sheet) }
   claim is_grouped(result[1..], cartons)
 
   causes = causes_of(cartons)
@@ -151,12 +155,12 @@ pub fn line_up(cartons: [Carton]) -> List<Suspect> {
     suspects.any(suspect => suspect.includes(:spell(spell))) == causes.has(:spell(spell))
   }
 
-  [Suspect { cause: :unrecorded }] + suspects
+  [Suspect { cause: :off_sheet }] + suspects
 }
 
 // Lists the causes that the sheet allows, with the simplest first.
 fn causes_of(cartons: [Carton]) -> List<Cause> {
-  claim result.has(:everywhere) and not result.has(:unrecorded)
+  claim result.has(:everywhere) and not result.has(:off_sheet)
   claim every spell: Spell {
     result.has(:spell(spell)) == (is_tight(spell, cartons) and not is_whole(spell, cartons))
   }

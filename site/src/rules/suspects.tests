@@ -10,7 +10,7 @@ test "each kind of cause touches its own cartons" {
     :together(glue("A"), shift("N")),
     :either(glue("B"), press("3")),
     :everywhere,
-    :unrecorded,
+    :off_sheet,
   ]
 
   touched = causes.map(cause => small_sheet().filter(it => cause.touches(it)).map(it => it.id))
@@ -38,7 +38,7 @@ test "a fault in every carton is one suspect with the conditions that they all h
 test "some suspect stands for each pair that touches a carton" (first: Recipe, others: [Recipe]) {
   cartons = sheet_from(first, others)
   known = line_up(cartons)
-    .filter(suspect => suspect.cause is not :unrecorded)
+    .filter(suspect => suspect.cause is not :off_sheet)
     .map(suspect => footprint(suspect.cause, cartons))
   for a in conditions_of(cartons) {
     for b in conditions_of(cartons) {

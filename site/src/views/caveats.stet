@@ -11,7 +11,7 @@ pub view Caveats(investigation: Investigation, findings: Findings, twins: [Twins
   live leader = findings.leader().suspect
   live lookalikes = wording.lookalike_names(@leader, twins)
 
-  if @leader.cause is :unrecorded {
+  if @leader.cause is :off_sheet {
     <OffSheet rival={findings.as_good_a_fit()} twins={twins}/>
   }
   if @leader.includes(:everywhere) { <InEveryCarton/> }

@@ -41,7 +41,7 @@ fn reason(findings: Findings, carton: Carton) -> Str {
   leader = findings.leader().suspect.cause
   if findings.next != carton {
     "Any carton's result counts as evidence."
-  } else if findings.stage != :confirming or leader is :unrecorded {
+  } else if findings.stage != :confirming or leader is :off_sheet {
     "The remaining suspects disagree about this carton, so either result narrows them down."
   } else if leader.touches(carton) {
     "The leading suspect says that this carton is bad, and some of its rivals say that it isn't."

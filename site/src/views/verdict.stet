@@ -18,7 +18,7 @@ pub view Verdict(investigation: Investigation, findings: Findings, twins: [Twins
   </div>
   if findings.stage is not :nothing_to_explain(_) {
     // Something off the sheet could be in any carton, so there are no two sides to total.
-    if @cause is not :unrecorded {
+    if @cause is not :off_sheet {
       <Contrast investigation={investigation} cause={@cause} has_returns={findings.has_returns}/>
     }
     <Caveats investigation={investigation} findings={findings} twins={twins}/>

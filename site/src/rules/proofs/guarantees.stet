@@ -55,7 +55,7 @@ proof fn no_rival_is_wider(
   require findings.remaining.has(own)
     and findings.remaining.has(rival)
     and investigation.cartons.has(carton)
-  require own.suspect.cause is not :unrecorded
+  require own.suspect.cause is not :off_sheet
   require not (own.suspect.cause is :either(_, _) | :spell(_)
     and investigation.severity == :occasional)
   require every sample in counted(investigation.samples) {
@@ -71,9 +71,7 @@ proof fn no_rival_is_wider(
     lookalikes_agree(survey.cartons, own.suspect, :everywhere)
   }
 
-  if own.suspect.includes(:unrecorded) {
-    lookalikes_agree(survey.cartons, own.suspect, :unrecorded)
-  }
+  if own.suspect.includes(:off_sheet) { lookalikes_agree(survey.cartons, own.suspect, :off_sheet) }
 
   prove findings.remaining.size > 1
   prove not is_worth_asking(carton, findings.remaining, samples)
@@ -81,7 +79,7 @@ proof fn no_rival_is_wider(
   // The two disagree about the carton, so the only reason not to ask is that it has given its
   // three.
   prove times_sampled(carton, samples) >= 3
-  if wrong is :unrecorded {
+  if wrong is :off_sheet {
     prove every other in investigation.cartons { times_sampled(other, samples) >= 3 } by {
       prove not is_worth_asking(other, findings.remaining, samples)
     }
@@ -107,14 +105,14 @@ proof fn wider_rival_is_cleared(
   samples: [WeighedSample],
   severity: Severity,
 ) {
-  require right is not :unrecorded
+  require right is not :off_sheet
     and not (right is :either(_, _) | :spell(_) and severity == :occasional)
   require every sample in samples { right.touches(sample.carton) == (sample.peeled > 0) }
   require is_thorough(samples, severity) and tally(right, samples, severity).score <= leading_score
   require wrong.touches(carton)
     and not right.touches(carton)
     and times_sampled(carton, samples) >= 3
-  require wrong is not :unrecorded or samples.size >= 24
+  require wrong is not :off_sheet or samples.size >= 24
   claim is_ruled_out(wrong, leading_score, samples, severity)
 
   rival_falls_behind(right, wrong, carton, samples, severity)
@@ -129,7 +127,7 @@ proof fn rival_falls_behind(
   samples: [WeighedSample],
   severity: Severity,
 ) {
-  require right is not :unrecorded and wrong.touches(carton) and not right.touches(carton)
+  require right is not :off_sheet and wrong.touches(carton) and not right.touches(carton)
   require every sample in samples { right.touches(sample.carton) == (sample.peeled > 0) }
   require is_thorough(samples, severity)
 
@@ -137,7 +135,7 @@ proof fn rival_falls_behind(
     - (tally(wrong, samples, severity).score - head_start(wrong))
   spec times = times_sampled(carton, samples)
   claim samples.count(it => it.peeled == 0 and wrong.touches(it.carton)) >= times
-  claim if wrong is :unrecorded {
+  claim if wrong is :off_sheet {
     gain >= 5 * samples.size
   } else if severity == :occasional {
     gain >= 30 * times
