@@ -144,6 +144,7 @@ pub proof fn release_takes_two_clean_samples(
   prove every sample in samples { widest.suspect.cause.touches(sample.carton) }
   weighed_as_every_carton(widest.suspect.cause, samples, severity)
   lead_over_every_carton(leader, samples, severity)
+  clean_samples_all_count(leader, investigation.samples)
   prove spared == samples.count(it => it.peeled == 0 and not leader.touches(it.carton))
   prove findings.standings().has(findings.leader())
   prove findings.leader().tally == tally(leader, samples, severity)

@@ -30,6 +30,14 @@ proof fn first_clean_sample_is_forgiven(
   prove later.filter(it => it.peeled > 0) == earlier.filter(it => it.peeled > 0)
 }
 
+// No clean sample is a trace or a return.
+proof fn clean_samples_all_count(cause: Cause, samples: [Sample]) {
+  claim counted(samples).count(it => it.peeled == 0 and not cause.touches(it.carton))
+    == samples.count(it => it.peeled == 0 and not cause.touches(it.carton))
+
+  if samples.size > 0 { clean_samples_all_count(cause, samples[1..]) }
+}
+
 // Dividing by the total rounds, but never enough to swap two weights or make them level.
 proof fn shares_keep_order(findings: Findings, one: Weight, other: Weight) {
   require one <= findings.total_weight and other <= findings.total_weight

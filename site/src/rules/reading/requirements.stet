@@ -24,6 +24,18 @@ pub spec fn Requirements.are_met_by(self, carton: Carton) -> Bool {
 
 // Returns none if there are no cartons yet. An old save may have an unknown in only some of them.
 pub fn set_by_cartons(earlier: [Carton]) -> Requirements? {
+  claim (result is none) == earlier.is_empty()
+  claim if result is some(settled) {
+    settled.is_dated == (earlier[0].date is not none) and every factor in Factor.all {
+      value = earlier[0].value(factor)
+      fills_column = is_unknown(value) and every it in earlier { it.value(factor) == value }
+      match settled.never_recorded.get(factor) {
+        some(unknown) => fills_column and unknown == value
+        none => not fills_column
+      }
+    }
+  }
+
   first = try earlier.first()
   Requirements {
     is_dated: first.date is not none,
