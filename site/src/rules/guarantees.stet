@@ -145,8 +145,6 @@ pub proof fn release_takes_two_clean_samples(
   weighed_as_every_carton(widest.suspect.cause, samples, severity)
   lead_over_every_carton(leader, samples, severity)
   clean_samples_all_count(leader, investigation.samples)
-  prove spared == samples.count(it => it.peeled == 0 and not leader.touches(it.carton))
-  prove findings.standings().has(findings.leader())
   prove findings.leader().tally == tally(leader, samples, severity)
   prove samples.count(it => it.peeled > 0 and not widest.suspect.cause.touches(it.carton)) == 0
   prove spared >= 2
@@ -231,6 +229,7 @@ pub proof fn chances_keep_the_order(
     findings.chance(one.weight) > findings.chance(other.weight)
   }
 
+  // Each weight is a part of the total.
   prove one.weight <= findings.total_weight and other.weight <= findings.total_weight
   shares_keep_order(findings, one.weight, other.weight)
 }

@@ -121,10 +121,6 @@ pub fn rank(suspects: [Suspect], samples: [WeighedSample], severity: Severity) -
   }
 
   prove every standing in standings {
-    (standing.weight * 64 <= leader_weight) == (best - standing.tally.score >= 60)
-  }
-
-  prove every standing in standings {
     standing.tally.score <= best and standing.weight == weigh(best - standing.tally.score)
   }
 

@@ -257,6 +257,7 @@ fn pairs(conditions: [Condition], cartons: [Carton]) -> (List<Cause>, List<Cause
     }
 
     for j in i + 1..conditions.size {
+      // The earlier conditions' pairs stay listed.
       invariant every a in 0..i {
         every b in a + 1..conditions.size {
           has_pairs_of(conditions[a], conditions[b], meetings, alternatives, cartons)

@@ -75,6 +75,8 @@ proof fn no_rival_is_wider(
   (right, wrong, samples) = (own.suspect.cause, rival.suspect.cause, counted(investigation.samples))
   if right.touches(carton) or not wrong.touches(carton) { return }
   prove findings.standings().has(own) and survey.suspects.has(own.suspect)
+
+  // The right suspect spares this carton, so it stands for no cause that touches them all.
   if own.suspect.includes(:everywhere) {
     lookalikes_agree(survey.cartons, own.suspect, :everywhere)
   }

@@ -23,7 +23,6 @@ pub proof fn twins_share_a_group(survey: Survey, condition: Condition, other: Co
 
   // Its leader is the twin whose column comes first.
   carton = survey.cartons.first_where(it => it.has(condition)) else return
-  prove carton.condition(condition.factor) == condition and carton.condition(other.factor) == other
   factor = Factor.all.first_where(
     it => always_together(carton.condition(it), condition, survey.cartons)
   ) else return

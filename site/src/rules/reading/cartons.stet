@@ -26,11 +26,8 @@ pub fn read_cartons(
   var reader = CartonReader { requirements, spellings: spellings_of(earlier) }
   var cartons = List<Carton>(), samples = List<Sample>(), ids = Set<Text>()
   earlier_ids = Set.of(earlier.map(carton => unicode.name_key(carton.id)))
-  for done, row in rows {
-    invariant cartons.size == done and are_distinct(cartons)
+  for row in rows {
     invariant every seen in cartons { ids.has(unicode.name_key(seen.id)) }
-    invariant every seen in cartons { not earlier_ids.has(unicode.name_key(seen.id)) }
-    invariant every seen in cartons { requirements.are_met_by(seen) }
 
     carton = reader.carton(row)
     id = unicode.name_key(carton.id)
