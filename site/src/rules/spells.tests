@@ -5,7 +5,7 @@ import ./sheet { conditions_of }
 import ./suspects { Cause, line_up }
 import ./interviews { drawn_samples, findings_of, investigation_of, steady_sample }
 
-// Every spell that the ticket's words allow, each with the cartons that it touches. This tries each
+// Every spell that README.md's words allow, each with the cartons that it touches. This tries each
 // two days in turn, whether or not anything ran on them.
 fn plain_spells(cartons: [Carton]) -> List<(Cause, List<Carton>)> {
   var found = List<(Cause, List<Carton>)>()
